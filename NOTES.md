@@ -1,0 +1,20 @@
+# Notes
+
+## Open questions
+SPEC.md is a short brief, so these were decided here.
+- **What does "without loading the whole list" ask of the caller?** The image is searched in place, as borrowed bytes, and only the parts that a lookup reaches are read. The package opens no file. An image that's built into the program is paged in on demand, but a caller who keeps it in a file has to put those bytes in memory.
+- **Does anything break a tie?** No. Only literal characters count, so `ab?` ties with `ab*`, and `abc` ties with `abc*`.
+- **What is blocked, a driver or a pattern?** A driver, by name, on one matcher and not in the image, as a boot option would.
+
+## Rules that must always hold
+1. I get every driver that has a pattern matching my device, and no other.
+2. I get each driver once.
+3. I never get a driver that I blocked, and blocking one hides no other.
+4. A driver that matches with more literal characters always comes before one with fewer, and I'm told of every tie.
+5. A lookup never visits the same node twice at the same position in the string, so no pattern can stall my startup.
+6. A lookup allocates nothing, and never runs out of the scratch space that was set aside when the image was opened.
+7. A damaged image can't crash or hang my startup.
+
+## Other rules
+- The image depends only on the set of rules. Their order doesn't change it, and nor does repeating one.
+- An empty pattern matches only the empty identity. Any text can be a driver's name, even an empty one.
