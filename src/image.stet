@@ -1,0 +1,87 @@
+// The layout of a whole image. Numbers are little-endian, of 32 bits each.
+//
+//   "DDM1"   the format and its version
+//   header   the image's size, the root node's offset, and the numbers of drivers, of searching
+//            nodes, and of steps that a lookup may have waiting at once
+//   bounds   the offset at which each driver's name starts, and at which the last one ends
+//   names    the drivers' names in byte order. A driver's id is its position among them
+//   nodes    each distinct node once, after its children (node.stet)
+//   padding
+//
+// There's no checksum, since testing one would mean reading the whole image.
+
+must not panic
+
+import ./node { Damaged }
+
+const magic = "DDM1"
+pub const header_size = 24
+
+// No lookup has more steps waiting than this for each byte of its image. A node with a label of n
+// tokens takes at least n + 3 bytes. Only its last n + 2 visits can have left steps that are still
+// waiting, at most three each, and a searching node has one more of its own.
+pub const max_steps_per_byte = 3
+
+pub type BadImage = unknown_format | wrong_size(Size) | impossible_header
+
+BadImage is Shown {
+  fn text(self) -> Text {
+    match self {
+      :unknown_format => "this isn't a driver image, or is one in another format"
+      :wrong_size(size) => "the driver image should have {size} bytes"
+      :impossible_header => "the driver image's header is damaged"
+    }
+  }
+}
+
+pub data Header { size: u32, root: u32, driver_count: u32, slot_count: u32, max_steps: u32 }
+
+pub type Image { pub readonly bytes: [u8], pub readonly header: Header }
+
+pub fn Header.encode(self) -> List<u8> {
+  var bytes = copy magic.bytes
+  for number in [@size, @root, @driver_count, @slot_count, @max_steps] { bytes.put_le32(number) }
+  bytes
+}
+
+// Returns what goes between the header and the nodes, or none if its offsets don't fit in 32 bits.
+pub fn encode_names(sorted_names: [Str]) -> List<u8>? {
+  var bytes = List<u8>(), bound = try u32.of(header_size + 4 * (sorted_names.size + 1))
+  bytes.put_le32(bound)
+  for name in sorted_names {
+    bound = try u32.of(Int(bound) + name.size)
+    bytes.put_le32(bound)
+  }
+
+  for name in sorted_names { bytes.extend(name) }
+  bytes
+}
+
+// Reads only the header. The rest is checked as lookups reach it.
+pub fn Image.open(bytes: [u8]) -> Image fails BadImage {
+  if bytes.size < header_size or not bytes.starts_with(magic) { fail :unknown_format }
+  header = Header {
+    size: bytes.load_le32(4),
+    root: bytes.load_le32(8),
+    driver_count: bytes.load_le32(12),
+    slot_count: bytes.load_le32(16),
+    max_steps: bytes.load_le32(20),
+  }
+
+  if header.size != bytes.size { fail :wrong_size(header.size) }
+
+  // The counts decide how much scratch space is allocated, so a small image can't have large ones.
+  is_possible = header.root < bytes.size
+    and header.driver_count <= bytes.size / 4
+    and header.slot_count <= bytes.size / 4
+    and header.max_steps <= max_steps_per_byte * bytes.size
+  if not is_possible { fail :impossible_header }
+  Image { bytes, header }
+}
+
+pub fn Image.driver_name(self, driver: u32) -> Str fails Damaged {
+  at = header_size + 4 * Int(driver)
+  start = @bytes.le32(at) else fail Damaged {}
+  end = @bytes.le32(at + 4) else fail Damaged {}
+  @bytes.slice(start, end)?.utf8() else fail Damaged {}
+}

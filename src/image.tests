@@ -1,0 +1,50 @@
+// Returns an image with these names and no nodes.
+fn image_of(names: [Str]) -> List<u8> {
+  encoded = encode_names(names) else panic("the names are short")
+  header = Header {
+    size: u32(header_size + encoded.size),
+    root: 0,
+    driver_count: u32(names.size),
+    slot_count: 1,
+    max_steps: 2,
+  }
+
+  header.encode() + encoded
+}
+
+test "the layout, worked by hand" {
+  header: List<u8> = [39, 0, 0, 0, 0, 0, 0, 0, 2, 0, 0, 0, 1, 0, 0, 0, 2, 0, 0, 0]
+  bounds: List<u8> = [36, 0, 0, 0, 37, 0, 0, 0, 39, 0, 0, 0]
+  expect image_of(["a", "bc"]) == concat(["DDM1", header, bounds, "abc"])
+}
+
+test "the header and the names read back" {
+  bytes = image_of(["", "snd", "écran"])
+  image = Image.open(bytes)
+  expect image.header.encode() == bytes[..header_size]
+  expect [u32(0), 1, 2].map(driver => image.driver_name(driver)) == ["", "snd", "écran"]
+}
+
+test "other files are refused" {
+  expect Image.open("") fails :unknown_format
+  expect Image.open("alias pci:v00008086d* e1000") fails :unknown_format
+}
+
+test "an image that's cut short or has grown is refused" {
+  bytes = image_of(["a", "bc"])
+  expect Image.open(bytes[..each(header_size..bytes.size)]) fails :wrong_size(39)
+  expect Image.open(bytes + [0]) fails :wrong_size(39)
+}
+
+test "a header can't ask for more scratch space than its image could need" {
+  var bytes = image_of(["a"])
+  bytes.store_le32(each(8, 12, 16, 20), 1000)
+  expect Image.open(bytes) fails :impossible_header
+}
+
+test "a name that's outside the image or isn't text is refused" {
+  var bytes = image_of(["a"])
+  bytes[each(24, 28, 32)] = 0xff
+  image = Image.open(bytes)
+  expect image.driver_name(0) fails Damaged {}
+}
