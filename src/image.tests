@@ -1,16 +1,4 @@
-// Returns an image with these names and no nodes.
-fn image_of(names: [Str]) -> List<u8> {
-  encoded = encode_names(names) else panic("the names are short")
-  header = Header {
-    size: u32(header_size + encoded.size),
-    root: 0,
-    driver_count: u32(names.size),
-    slot_count: 1,
-    max_steps: 2,
-  }
-
-  header.encode() + encoded
-}
+import ./image_helpers { image_of }
 
 test "the layout, worked by hand" {
   header: List<u8> = [39, 0, 0, 0, 0, 0, 0, 0, 2, 0, 0, 0, 1, 0, 0, 0, 2, 0, 0, 0]

@@ -1,0 +1,15 @@
+import ./image { Header, encode_names, header_size }
+
+// Returns an image with these names and no nodes.
+pub fn image_of(names: [Str]) -> List<u8> {
+  encoded = encode_names(names) else panic("the names are short")
+  header = Header {
+    size: u32(header_size + encoded.size),
+    root: 0,
+    driver_count: u32(names.size),
+    slot_count: 1,
+    max_steps: 2,
+  }
+
+  header.encode() + encoded
+}

@@ -1,0 +1,78 @@
+// Collects the drivers that a lookup finds, once each, and puts them in order.
+
+must not panic
+
+import sorted
+
+import ./image { Image }
+import ./node { Damaged }
+
+// A driver that has a matching pattern.
+pub data Match {
+  driver: Str,
+  literals: u32,  // The number of literal characters in its most specific pattern that matches.
+  is_tied: Bool,  // Whether another of the lookup's matches has as many.
+}
+
+data Hit { driver: u32, literals: u32 }
+
+// The first `size` hits are this lookup's. A driver's place is its index among them. Places are
+// never cleared, since one that's left from an earlier lookup doesn't lead back to its driver.
+pub type Ranking { hits: List<Hit>, places: List<u32>, size: Size }
+  where size <= hits.size and places.size == hits.size and hits.size < 1 << 32
+
+pub fn Ranking.new(driver_count: u32) -> Ranking {
+  Ranking {
+    hits: List.filled(driver_count, Hit { driver: 0, literals: 0 }),
+    places: List.filled(driver_count, u32(0)),
+    size: 0,
+  }
+}
+
+pub fn Ranking.clear(edit self) { @size = 0 }
+
+// Records that one of a driver's patterns matched. The driver is ranked by the best of them.
+pub fn Ranking.offer(edit self, driver: u32, literals: u32) fails Damaged {
+  if driver >= @places.size { fail Damaged {} }
+
+  place = @places[driver]
+  if place < @size and @hits[place].driver == driver {
+    @hits[place].literals = max(@hits[place].literals, literals)
+    return
+  }
+
+  if @size == @hits.size { fail Damaged {} }
+  @hits[@size] = Hit { driver, literals }
+  @places[driver] = u32(@size)
+  @size += 1
+}
+
+// Writes the matches, most specific first, and returns how many there are. Ties are in order of id,
+// which is the order of their names. This leaves the ranking empty.
+pub fn Ranking.finish(edit self, image: Image, edit matches: [Match]) -> Size fails Damaged {
+  from image
+  require @hits.size <= matches.size
+
+  size = replace(edit @size, 0)
+  sorted.sort_unstable(edit @hits[..size], outranks)
+  ranked = @hits[..size]
+  for index, hit in ranked {
+    driver = image.driver_name(hit.driver)
+    matches[index] = Match { driver, literals: hit.literals, is_tied: is_tied(ranked, index) }
+  }
+
+  size
+}
+
+fn outranks(a: Hit, b: Hit) -> Bool {
+  a.literals > b.literals or (a.literals == b.literals and a.driver < b.driver)
+}
+
+// Whether another of the ranked hits has as many literal characters as this one.
+fn is_tied(ranked: [Hit], index: Size) -> Bool {
+  require index < ranked.size
+
+  literals = ranked[index].literals
+  (index > 0 and ranked[index - 1].literals == literals)
+    or (index + 1 < ranked.size and ranked[index + 1].literals == literals)
+}

@@ -1,0 +1,35 @@
+import ./image_helpers { image_of }
+
+const names: List<Text> = ["a", "b", "c", "d", "e"]
+
+type Few = u32 where it < 5
+
+fn plain_ranking(offers: [(Few, Few)]) -> List<Match> {
+  var best = Map<u32, u32>()
+  for (driver, literals) in offers { best[driver] = max(best.get(driver) else 0, literals) }
+  matches = best.map((driver, literals) => {
+    Match {
+      driver: names[driver],
+      literals,
+      is_tied: best.count((_, other) => other == literals) > 1,
+    }
+  })
+
+  matches.sorted_by(each => (-Int(each.literals), each.driver))
+}
+
+test "each lookup gets its own drivers, at their best" (lookups: List<List<(Few, Few)>>) {
+  bytes = image_of(names.map(name => name[..]))
+  image = Image.open(bytes)
+  var ranking = Ranking.new(5), matches = [Match { driver: "", literals: 0, is_tied: false }; 5]
+  for offers in lookups {
+    for (driver, literals) in offers { ranking.offer(driver, literals) }
+    count = ranking.finish(image, edit matches)
+    expect matches[..count] == plain_ranking(offers)
+  }
+}
+
+test "a driver that the image doesn't have is refused" {
+  var ranking = Ranking.new(5)
+  expect ranking.offer(5, 1) fails Damaged {}
+}
