@@ -1,0 +1,87 @@
+import drivermatch { Matcher, Rule, pack }
+
+import ./model { plain_lookup }
+
+fn rules_of(pairs: [(Str, Str)]) -> List<Rule> {
+  pairs.map(((pattern, driver)) => Rule { pattern, driver })
+}
+
+// Shows each match as its driver and its literals, with a = between them if it's tied.
+fn found(pairs: [(Str, Str)], identity: Str) -> Text {
+  image = pack(rules_of(pairs))
+  var matcher = Matcher.open(image)
+  matches = matcher.lookup(identity)
+  matches
+    .map(each => "{each.driver}{if each.is_tied { "=" } else { ":" }}{each.literals}")
+    .join(" ")
+}
+
+test "more literal characters come first" {
+  rules = [("pci:*", "generic"), ("pci:v8086d*", "intel"), ("pci:v8086d10??", "e1000")]
+  expect found(rules, "pci:v8086d10D3") == "e1000:12 intel:10 generic:4"
+  expect found(rules, "pci:v8086d10D") == "intel:10 generic:4"
+  expect found(rules, "usb:v8086d10D3") == ""
+}
+
+test "ties are reported at every rank, in order of name" {
+  rules = [("ab?", "z"), ("*bc", "y"), ("abc", "x"), ("a*", "w"), ("??c", "v"), ("*", "u")]
+  expect found(rules, "abc") == "x:3 y=2 z=2 v=1 w=1 u:0"
+}
+
+test "a driver comes once, at its best, and doesn't tie with itself" {
+  expect found([("a*", "x"), ("*bc", "x"), ("ab*", "x"), ("ab*", "x")], "abc") == "x:2"
+}
+
+test "paths that share a tail keep their own counts" {
+  rules = [("a*-*!", "x"), ("?bcd*-*!", "x")]
+  expect found(rules, "abcd-!") == "x:5" and found(rules, "ab-d-!") == "x:3"
+}
+
+test "a character counts once, however many bytes it has" {
+  expect found([("é?*", "x"), ("?€?", "y"), ("??", "z")], "é€😀") == "x=1 y=1"
+}
+
+test "nothing is special about being empty" {
+  expect found([], "a") == "" and found([("", "x")], "a") == ""
+  expect found([("", ""), ("*", "y"), ("?", "z")], "") == "=0 y=0"
+}
+
+test "a bad escape is refused, with its place" {
+  expect pack(rules_of([(`a\*`, "x"), (`ab\c`, "y")])) fails :bad_escape(1, 2)
+}
+
+// é and è have the same first byte, so the tree also branches inside a character.
+table Piece | text: Str {
+  a         | "a"
+  b         | "b"
+  acute     | "é"
+  grave     | "è"
+  one       | "?"
+  many      | "*"
+  star      | `\*`
+}
+
+table Letter | text: Str {
+  a          | "a"
+  b          | "b"
+  acute      | "é"
+  grave      | "è"
+  star       | "*"
+}
+
+type Driver = x | y | z
+type Pattern = List<Piece> where it.size <= 6
+type Identity = List<Letter> where it.size <= 10
+
+test "it agrees with a plain scan" (drawn: List<(Pattern, Driver)>, identities: List<Identity>) {
+  rules = drawn.map(((pieces, driver)) => {
+    Rule { pattern: pieces.map(piece => piece.text).join(""), driver: driver.name }
+  })
+
+  image = pack(rules)
+  var matcher = Matcher.open(image)
+  for letters in identities {
+    identity = letters.map(letter => letter.text).join("")
+    expect matcher.lookup(identity) == plain_lookup(rules, identity)
+  }
+}
