@@ -35,8 +35,17 @@ pub fn Matcher.open(bytes: [u8]) -> Matcher fails BadImage {
   }
 }
 
-// Returns each driver that has a matching pattern, with the most literal characters first, and ties
-// in order of name. The result is in the scratch space, so it lasts until the matcher's next call.
+// Leaves a driver out of this matcher's later lookups. Returns false if the image has no driver of
+// that name, which needn't be a mistake, since one block list may serve several images.
+pub fn Matcher.block(edit self, driver: Str) -> Bool fails Damaged {
+  id = @image.find_driver(driver) else return false
+  @ranking.block(id)
+  true
+}
+
+// Returns each driver that has a matching pattern and isn't blocked, with the most literal
+// characters first, and ties in order of name. The result is in the scratch space, so it lasts
+// until the matcher's next call.
 pub fn Matcher.lookup(edit self, identity: Str) -> edit [Match] fails Damaged {
   @ranking.clear()
   @walk.run(@image, identity, edit @ranking, _ => {})

@@ -85,3 +85,18 @@ pub fn Image.driver_name(self, driver: u32) -> Str fails Damaged {
   end = @bytes.le32(at + 4) else fail Damaged {}
   @bytes.slice(start, end)?.utf8() else fail Damaged {}
 }
+
+// Returns the id of the driver with this name, by binary search.
+pub fn Image.find_driver(self, name: Str) -> u32? fails Damaged {
+  claim if succeeds and result is some(driver) { driver < @header.driver_count }
+
+  var low = u32(0), high = @header.driver_count
+  while low < high {
+    middle = low + (high - low) / 2
+    candidate = @driver_name(middle)
+    if candidate == name { return middle }
+    if candidate < name { low = middle + 1 } else { high = middle }
+  }
+
+  none
+}

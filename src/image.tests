@@ -13,6 +13,18 @@ test "the header and the names read back" {
   expect [u32(0), 1, 2].map(driver => image.driver_name(driver)) == ["", "snd", "écran"]
 }
 
+test "a driver is found by its whole name, in byte order" {
+  names: List<Str> = ["", "Snd", "snd", "snd_hda", "écran"]
+  bytes = image_of(names[..each(0..=5)])
+  image = Image.open(bytes)
+  for driver, name in names {
+    expect image.find_driver(name)
+      == if driver < image.header.driver_count { u32(driver) } else { none }
+  }
+
+  expect image.find_driver("sn") is none
+}
+
 test "other files are refused" {
   expect Image.open("") fails :unknown_format
   expect Image.open("alias pci:v00008086d* e1000") fails :unknown_format

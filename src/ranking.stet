@@ -18,22 +18,35 @@ data Hit { driver: u32, literals: u32 }
 
 // The first `size` hits are this lookup's. A driver's place is its index among them. Places are
 // never cleared, since one that's left from an earlier lookup doesn't lead back to its driver.
-pub type Ranking { hits: List<Hit>, places: List<u32>, size: Size }
-  where size <= hits.size and places.size == hits.size and hits.size < 1 << 32
+pub type Ranking { hits: List<Hit>, places: List<u32>, is_blocked: List<Bool>, size: Size }
+  where size <= hits.size
+    and places.size == hits.size
+    and is_blocked.size == hits.size
+    and hits.size < 1 << 32
 
 pub fn Ranking.new(driver_count: u32) -> Ranking {
   Ranking {
     hits: List.filled(driver_count, Hit { driver: 0, literals: 0 }),
     places: List.filled(driver_count, u32(0)),
+    is_blocked: List.filled(driver_count, false),
     size: 0,
   }
 }
 
 pub fn Ranking.clear(edit self) { @size = 0 }
 
+// Leaves a driver out of every later lookup.
+pub fn Ranking.block(edit self, driver: u32) {
+  require driver < @is_blocked.size
+
+  @clear()
+  @is_blocked[driver] = true
+}
+
 // Records that one of a driver's patterns matched. The driver is ranked by the best of them.
 pub fn Ranking.offer(edit self, driver: u32, literals: u32) fails Damaged {
   if driver >= @places.size { fail Damaged {} }
+  if @is_blocked[driver] { return }
 
   place = @places[driver]
   if place < @size and @hits[place].driver == driver {

@@ -7,9 +7,10 @@ fn rules_of(pairs: [(Str, Str)]) -> List<Rule> {
 }
 
 // Shows each match as its driver and its literals, with a = between them if it's tied.
-fn found(pairs: [(Str, Str)], identity: Str) -> Text {
+fn found(pairs: [(Str, Str)], identity: Str, blocked: [Str] = []) -> Text {
   image = pack(rules_of(pairs))
   var matcher = Matcher.open(image)
+  for driver in blocked { expect matcher.block(driver) }
   matches = matcher.lookup(identity)
   matches
     .map(each => "{each.driver}{if each.is_tied { "=" } else { ":" }}{each.literals}")
@@ -35,6 +36,13 @@ test "a driver comes once, at its best, and doesn't tie with itself" {
 test "paths that share a tail keep their own counts" {
   rules = [("a*-*!", "x"), ("?bcd*-*!", "x")]
   expect found(rules, "abcd-!") == "x:5" and found(rules, "ab-d-!") == "x:3"
+}
+
+test "a blocked driver is left out, and neither ties with another nor hides it" {
+  rules = [("ab*", "x"), ("ab*", "y"), ("a*", "z"), ("*", "x")]
+  expect found(rules, "ab") == "x=2 y=2 z:1"
+  expect found(rules, "ab", blocked: ["x"]) == "y:2 z:1"
+  expect found(rules, "ab", blocked: ["y", "x", "y"]) == "z:1"
 }
 
 test "a character counts once, however many bytes it has" {
@@ -72,16 +80,25 @@ table Letter | text: Str {
 type Driver = x | y | z
 type Pattern = List<Piece> where it.size <= 6
 type Identity = List<Letter> where it.size <= 10
+type Action = look_up(Identity) | block(Driver)
 
-test "it agrees with a plain scan" (drawn: List<(Pattern, Driver)>, identities: List<Identity>) {
+test "it agrees with a plain scan" (drawn: List<(Pattern, Driver)>, actions: List<Action>) {
   rules = drawn.map(((pieces, driver)) => {
     Rule { pattern: pieces.map(piece => piece.text).join(""), driver: driver.name }
   })
 
   image = pack(rules)
-  var matcher = Matcher.open(image)
-  for letters in identities {
-    identity = letters.map(letter => letter.text).join("")
-    expect matcher.lookup(identity) == plain_lookup(rules, identity)
+  var matcher = Matcher.open(image), blocked = List<Str>()
+  for action in actions {
+    match action {
+      :look_up(letters) => {
+        identity = letters.map(letter => letter.text).join("")
+        expect matcher.lookup(identity) == plain_lookup(rules, identity, blocked)
+      }
+      :block(driver) => {
+        expect matcher.block(driver.name) == rules.any(rule => rule.driver == driver.name)
+        blocked.push(driver.name)
+      }
+    }
   }
 }

@@ -3,9 +3,10 @@
 
 import drivermatch { Match, Rule }
 
-pub fn plain_lookup(rules: [Rule], identity: Str) -> List<Match> {
+pub fn plain_lookup(rules: [Rule], identity: Str, blocked: [Str] = []) -> List<Match> {
   var best = Map<Str, u32>()
   for rule in rules {
+    if blocked.has(rule.driver) { continue }
     if literals_matched(rule.pattern.char_list(), identity.char_list()) is some(literals) {
       best[rule.driver] = max(best.get(rule.driver) else 0, literals)
     }
