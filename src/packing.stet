@@ -39,7 +39,7 @@ pub fn pack(rules: [Rule]) -> List<u8> fails BadRules {
     root: nodes.root,
     driver_count: u32(names.size),
     slot_count: nodes.slot_count,
-    max_steps: u32.of(max_steps_per_byte * bytes.size) else fail :too_large,
+    max_steps: u32.of(min(nodes.max_steps, max_steps_per_byte * bytes.size)) else fail :too_large,
   }
 
   bytes[..header_size].copy_from(header.encode())

@@ -2,19 +2,20 @@
 // distinct node once. Two nodes are the same if they have the same text, children and drivers, so a
 // tail that many patterns end with is stored once.
 
+import ./demand { Demand }
 import ./node { Draft, Kind, max_label_size }
 import ./pattern { stretch }
 
 pub data Entry { tokens: List<u8>, driver: u32 }
 
-pub data Tree { root: u32, slot_count: u32 }
+pub data Tree { root: u32, slot_count: u32, max_steps: Int }
 
 // The image would outgrow its 32-bit offsets.
 pub data TooLarge {}
 
 // A node whose children are still being written. It has a label that ends `depth` tokens into each
 // of its entries, and `pending` are the entries that have no child yet.
-type Branch { draft: Draft, depth: Size, pending: [Entry] }
+type Branch { draft: Draft, child_demands: List<Demand> = [], depth: Size, pending: [Entry] }
 
 type Writer { written: Map<Draft, u32> = Map(), slot_count: u32 = 0 }
 
@@ -33,8 +34,12 @@ pub fn write(take entries: List<Entry>, edit image: List<u8>) -> Tree fails TooL
     }
 
     offset = writer.write_once(branch.draft, edit image)
-    branch = ancestors.pop() else return Tree { root: offset, slot_count: writer.slot_count }
+    demand = Demand.of_node(branch.draft, branch.child_demands)
+    branch = ancestors.pop()
+      else return Tree { root: offset, slot_count: writer.slot_count, max_steps: demand.at_root() }
+
     branch.draft.children.push(offset)
+    branch.child_demands.push(demand)
   }
 }
 

@@ -1,3 +1,5 @@
+import random
+
 import drivermatch { Matcher, Rule, pack }
 
 import ./model { plain_lookup }
@@ -100,5 +102,49 @@ test "it agrees with a plain scan" (drawn: List<(Pattern, Driver)>, actions: Lis
         blocked.push(driver.name)
       }
     }
+  }
+}
+
+// Turns a text into a pattern that matches it, or that just fails to.
+fn blurred(edit rng: random.Rng, text: [Char]) -> Text {
+  var pattern = "", at = 0
+  while at < text.size {
+    match rng.below(16) {
+      0 | 1 => pattern.push('?')
+      2 | 3 => {
+        pattern.push('*')
+        at += rng.below(5) - 1
+      }
+      4 => pattern.push('a')
+      else => pattern.push_char(text[at])
+    }
+
+    at += 1
+  }
+
+  pattern
+}
+
+// Rules that are drawn apart from the identities seldom match them, or share a tail.
+test "it agrees with a plain scan where many rules match" (seed: Int) {
+  var rng = random.new(seed)
+  letters = "aabé€".char_list()
+  texts = List.filled_by(3, _ => List.filled_by(rng.between(2, 7), _ => letters[rng.below(5)]))
+  heads = List.filled_by(9, n => blurred(edit rng, texts[n % 3]))
+  tails =
+    List.filled_by(3, n => "{if rng.chance(0.5) { "*" } else { "" }}{blurred(edit rng, texts[n])}")
+  rules = List.filled_by(30, _ => {
+    Rule { pattern: heads[rng.below(9)] + tails[rng.below(3)], driver: "d{rng.below(5)}" }
+  })
+
+  image = pack(rules)
+  var matcher = Matcher.open(image)
+  for _ in 0..12 {
+    var identity = ""
+    for _ in 0..rng.between(2, 3) {
+      for letter in texts[rng.below(3)] { identity.push_char(letter) }
+    }
+
+    expect matcher.lookup(identity) == plain_lookup(rules, identity)
   }
 }
