@@ -110,22 +110,27 @@ inline fn advance(
   }
 
   literals = u32.of(count) else fail Damaged {}
-  byte = identity.get(position)
-  if byte is none { node.each_driver(driver => ranking.offer(driver, literals)) }
 
-  for index, key in node.keys {
-    if key == stretch {
-      queue.push(Step { position, node: node.child(index), literals })
-    } else if key == blank and position < identity.size {
-      queue.push(Step {
-        position: after_character(identity, position),
-        node: node.child(index),
-        literals,
-      })
-    } else if byte == key {
-      with_key = u32.of(count + Int(starts_character(key))) else fail Damaged {}
-      queue.push(Step { position: position + 1, node: node.child(index), literals: with_key })
+  // The wildcards sort last among the keys.
+  var keys = node.keys
+  if keys.last() == blank {
+    keys = keys[..keys.size - 1]
+    if position < identity.size {
+      next = after_character(identity, position)
+      queue.push(Step { position: next, node: node.child(keys.size), literals })
     }
+  }
+
+  if keys.last() == stretch {
+    keys = keys[..keys.size - 1]
+    queue.push(Step { position, node: node.child(keys.size), literals })
+  }
+
+  if position >= identity.size {
+    node.each_driver(driver => ranking.offer(driver, literals))
+  } else if not keys.is_empty() and keys.find(identity[position]) is some(index) {
+    with_key = u32.of(count + Int(starts_character(identity[position]))) else fail Damaged {}
+    queue.push(Step { position: position + 1, node: node.child(index), literals: with_key })
   }
 
   true
