@@ -1,0 +1,56 @@
+// Runs the built package on inputs of full size, and on the worst shapes that we know of.
+
+import random
+
+import drivermatch { Matcher, Rule }
+
+import ../bench/catalog
+import ../bench/scan
+
+fn main() {
+  invented = catalog.invent(50_000)
+  compare("a laptop's rules", invented.rules, invented.identities[..2000])
+
+  // Nearly every branch is live at once, and thousands of drivers match.
+  var rng = random.new(1)
+  crowded = List.filled_by(50_000, n => {
+    pattern = List.filled_by(8, _ => "*{"abcdef?"[rng.below(7)..][..1]}").join("")
+    Rule { pattern: "{pattern}*", driver: "driver_{n % 5000}" }
+  })
+
+  compare("only stretches", crowded, List.filled_by(5, _ => random_letters(edit rng, 60)))
+
+  // One driver makes the tails the same, so that many paths meet.
+  shared = crowded.map(rule => Rule { ..rule, driver: "one" })
+  compare("shared stretches", shared, List.filled_by(20, n => random_letters(edit rng, 4 + n)))
+
+  deep = Rule { pattern: "*a".repeat(200_000), driver: "deep" }
+  compare("a deep pattern", [deep], ["a".repeat(199_999), "ba".repeat(200_000)])
+
+  // The second stretch is reached at every position, and never finds what it's looking for.
+  waiting = [Rule { pattern: "*a*b", driver: "b" }, Rule { pattern: "*c", driver: "c" }]
+  compare("a long identity", waiting, ["{"a".repeat(10_000_000)}c"])
+}
+
+fn random_letters(edit rng: random.Rng, size: Size) -> Text {
+  List.filled_by(size, _ => u8('a' + rng.below(6))).into_text_lossy()
+}
+
+fn compare(title: Str, rules: [Rule], identities: [Text]) {
+  image = drivermatch.pack(rules)
+  var matcher = Matcher.open(image), spent = 0s
+  for identity in identities {
+    start = Clock.monotonic()
+    matches = matcher.lookup(identity)
+    spent += Clock.monotonic() - start
+
+    expected = scan.drivers(rules, identity)
+      .map((driver, literals) => (driver, literals))
+      .sorted_by(((driver, literals)) => (-literals, driver))
+    if matches.map(each => (each.driver, Int(each.literals))) != expected {
+      panic("{title}: the scan disagrees about {identity.first_bytes(100)}")
+    }
+  }
+
+  Console.print("{title}: {image.size} bytes, and {spent / identities.size} for a lookup")
+}

@@ -1,0 +1,66 @@
+import drivermatch { Damaged, Match, Matcher, Rule, pack }
+
+const identities: List<Text> = ["pci:v80d10sv1sd2", "pci:v80dé!sv", "acpi:A:B:", "usb", ""]
+
+// This has every kind of node, a shared tail, a blank in a label and a blank as a key.
+fn sample() -> List<u8> {
+  pack([
+    Rule { pattern: "pci:v80d10sv*sd*", driver: "net" },
+    Rule { pattern: "pci:v80d2?sv*sd*", driver: "net" },
+    Rule { pattern: "pci:v80d??*", driver: "écran" },
+    Rule { pattern: "acpi*:A:*", driver: "lid" },
+    Rule { pattern: "acpi*:B:", driver: "fan" },
+    Rule { pattern: "*b", driver: "hub" },
+    Rule { pattern: "*:", driver: "hub" },
+  ])
+}
+
+// Returns the matches, or none if the lookup met damage.
+fn try_lookup(edit matcher: Matcher, identity: Str) -> List<Text>? {
+  matches = matcher.lookup(identity) catch _ { return none }
+  matches.map(each => "{each.driver}:{each.literals}")
+}
+
+test "whichever bit is flipped, a lookup ends, and leaves nothing behind for the next" {
+  var image = sample(), refused_count = 0
+  for bit in 0..8 * image.size {
+    image[bit / 8] ^= u8(1) << (bit % 8)
+    refused_count += refusals(image)
+    image[bit / 8] ^= u8(1) << (bit % 8)
+  }
+
+  expect refused_count > 0 and refusals(image) == 0
+}
+
+// Returns how many of the lookups fail in an image that opens.
+fn refusals(image: [u8]) -> Int {
+  var reused = Matcher.open(image) catch _ { return 0 }
+  var count = 0
+  for identity in identities {
+    var fresh = Matcher.open(image)
+    expected = try_lookup(edit fresh, identity)
+    expect try_lookup(edit reused, identity) == expected
+    count += Int(expected is none)
+  }
+
+  count
+}
+
+test "damage that a lookup doesn't reach is never read" {
+  var image = sample()
+  at = image.find_bytes("0sv") else panic("the sample has this label")
+  image[at - 3] = 0xff
+
+  var matcher = Matcher.open(image)
+  expect matcher.lookup("pci:v80d10sv1sd2") fails Damaged {}
+  expect matcher.lookup("acpi:A:x") == [Match { driver: "lid", literals: 7, is_tied: false }]
+}
+
+test "blocking a driver reports a damaged table of names" {
+  var image = sample()
+  at = image.find_bytes("lid") else panic("the sample has this driver")
+  image[at] = 0xff
+
+  var matcher = Matcher.open(image)
+  expect matcher.block("lid") fails Damaged {}
+}
