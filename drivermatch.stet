@@ -22,9 +22,14 @@ pub fn pack(rules: [Rule]) -> List<u8> fails BadRules { packing.pack(rules) }
 
 // Borrows an image, and owns the scratch space for one lookup at a time.
 pub type Matcher { image: Image, walk: Walk, ranking: Ranking, matches: List<Match> }
+  where ranking.driver_count() == image.header.driver_count
+    and matches.size == image.header.driver_count
 
 // Reads the image's header, and allocates all the memory that any lookup in it can need.
 pub fn Matcher.open(bytes: [u8]) -> Matcher fails BadImage {
+  claim never panics
+  claim terminates
+
   opened = Image.open(bytes)
   driver_count = opened.header.driver_count
   Matcher {
@@ -38,6 +43,10 @@ pub fn Matcher.open(bytes: [u8]) -> Matcher fails BadImage {
 // Leaves a driver out of this matcher's later lookups. Returns false if the image has no driver of
 // that name, which needn't be a mistake, since one block list may serve several images.
 pub fn Matcher.block(edit self, driver: Str) -> Bool fails Damaged {
+  claim never allocates
+  claim never panics
+  claim terminates
+
   id = @image.find_driver(driver) else return false
   @ranking.block(id)
   true
@@ -47,8 +56,18 @@ pub fn Matcher.block(edit self, driver: Str) -> Bool fails Damaged {
 // characters first, and ties in order of name. The result is in the scratch space, so it lasts
 // until the matcher's next call.
 pub fn Matcher.lookup(edit self, identity: Str) -> edit [Match] fails Damaged {
+  count = @fill_matches(identity)
+  @matches[..count]
+}
+
+// Returns the number of matches. The claims are here because `lookup` returns a place.
+fn Matcher.fill_matches(edit self, identity: Str) -> Size fails Damaged {
+  claim never allocates
+  claim never panics
+  claim terminates
+  claim if succeeds { result <= @matches.size }
+
   @ranking.clear()
   @walk.run(@image, identity, edit @ranking, _ => {})
-  count = @ranking.finish(@image, edit @matches)
-  @matches[..count]
+  @ranking.finish(@image, edit @matches)
 }

@@ -49,7 +49,7 @@ pub type Node {
   pub readonly label: [u8],
   pub readonly keys: [u8],
   pub readonly ends_pattern: Bool,
-  offset: u32,
+  pub readonly offset: u32,
   width: Width,
   numbers: [u8],
 } where label.size <= max_label_size and keys.size <= 255

@@ -29,6 +29,6 @@ test "a full queue refuses another step" {
   step = Step { position: 0, node: 0, literals: 0 }
   queue.push(step)
   expect queue.push(step) fails Damaged {}
-  queue.clear()
+  queue.restart(proof_only(0))
   expect queue.push(step) succeeds
 }

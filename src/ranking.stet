@@ -33,6 +33,8 @@ pub fn Ranking.new(driver_count: u32) -> Ranking {
   }
 }
 
+pub fn Ranking.driver_count(self) -> Size { @hits.size }
+
 pub fn Ranking.clear(edit self) { @size = 0 }
 
 // Leaves a driver out of every later lookup.

@@ -12,7 +12,7 @@ must not panic
 import ./image { Image }
 import ./node { Damaged, Node }
 import ./pattern { blank, stretch }
-import ./queue { Queue, Step }
+import ./queue { Progress, Queue, Step }
 import ./ranking { Ranking }
 
 // Each searching node has a slot in `sleepers`. While it has a step in the queue to wake it, that
@@ -29,29 +29,55 @@ pub fn Walk.new(image: Image) -> Walk {
 // Offers the ranking each driver that has a matching pattern. `observe` sees every visit.
 pub fn Walk.run(edit self, image: Image, identity: Str, edit ranking: Ranking, observe: fn(Step))
     fails Damaged {
-  // Every sleeper has woken by the end of a walk, unless damage cut it short.
-  if not @is_tidy {
-    @queue.clear()
-    @sleepers.fill(none)
+  // No node is visited twice at the same position, even in a damaged image.
+  claim before Walk.visit(step: next) {
+    every Walk.visit(step: earlier) returned _ {
+      earlier.position != next.position or earlier.node != next.node
+    }
   }
 
+  // Every sleeper has woken by the end of a walk, unless damage cut it short.
+  if not @is_tidy { @sleepers.fill(none) }
   @is_tidy = false
+
+  @queue.restart(proof_only(identity.size))
   @queue.push(Step { position: 0, node: image.header.root, literals: 0 })
-  while @queue.pop() is some(step) {
+  loop {
+    invariant @queue.progress.end == identity.size
+    invariant every Walk.visit(step: earlier) returned _ { earlier.turn() <= @queue.progress.turn }
+    decreases max(0, (identity.size + 1) * (1 << 32) - @queue.progress.turn)
+
+    step = @queue.pop() else break
     observe(step)
-    node = Node.at(image.bytes, step.node)
-    match node.kind {
-      :fixed => _ = advance(node, step, identity, edit @queue, edit ranking)
-      :searching => @search(node, step, identity, edit ranking)
-      :trailing => node.each_driver(driver => ranking.offer(driver, step.literals))
-    }
+    @visit(image, step, identity, edit ranking)
   }
 
   @is_tidy = true
 }
 
+spec fn is_taking(queue: Queue, step: Step, identity: [u8]) -> Bool {
+  queue.progress == Progress { turn: step.turn(), end: identity.size }
+    and step.position <= identity.size
+}
+
+inline fn Walk.visit(edit self, image: Image, step: Step, identity: [u8], edit ranking: Ranking)
+    fails Damaged {
+  proved require is_taking(@queue, step, identity)
+  claim @queue.progress == old @queue.progress
+
+  node = Node.at(image.bytes, step.node)
+  match node.kind {
+    :fixed => _ = advance(node, step, identity, edit @queue, edit ranking)
+    :searching => @search(node, step, identity, edit ranking)
+    :trailing => node.each_driver(driver => ranking.offer(driver, step.literals))
+  }
+}
+
 inline fn Walk.search(edit self, node: Node, step: Step, identity: [u8], edit ranking: Ranking)
     fails Damaged {
+  proved require is_taking(@queue, step, identity) and node.offset == step.node
+  claim @queue.progress == old @queue.progress
+
   edit sleeper = @sleepers.get(node.slot()) else fail Damaged {}
   was_asleep = sleeper is not none
   literals = max(step.literals, sleeper else 0)
@@ -96,6 +122,9 @@ inline fn advance(
   edit queue: Queue,
   edit ranking: Ranking,
 ) -> Bool fails Damaged {
+  proved require is_taking(queue, step, identity) and node.offset == step.node
+  claim queue.progress == old queue.progress
+
   var position = step.position, count = Int(step.literals)
   for token in node.label {
     if position >= identity.size { return false }
