@@ -8,7 +8,7 @@ pub module
 import ./src/image { Image }
 import ./src/node
 import ./src/packing
-import ./src/ranking { Ranking }
+import ./src/ranking { Ranking, is_ranked }
 import ./src/walk { Walk }
 
 pub type Rule = packing.Rule
@@ -65,7 +65,7 @@ fn Matcher.fill_matches(edit self, identity: Str) -> Size fails Damaged {
   claim never allocates
   claim never panics
   claim terminates
-  claim if succeeds { result <= @matches.size }
+  claim if succeeds { result <= @matches.size and is_ranked(@matches[..result]) }
 
   @ranking.clear()
   @walk.run(@image, identity, edit @ranking, _ => {})

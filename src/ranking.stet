@@ -2,8 +2,6 @@
 
 must not panic
 
-import sorted
-
 import ./image { Image }
 import ./node { Damaged }
 
@@ -23,6 +21,9 @@ pub type Ranking { hits: List<Hit>, places: List<u32>, is_blocked: List<Bool>, s
     and places.size == hits.size
     and is_blocked.size == hits.size
     and hits.size < 1 << 32
+  claim every index, hit in @hits[..@size] {
+    hit.driver < @hits.size and @places[hit.driver] == index and not @is_blocked[hit.driver]
+  }
 
 pub fn Ranking.new(driver_count: u32) -> Ranking {
   Ranking {
@@ -40,6 +41,7 @@ pub fn Ranking.clear(edit self) { @size = 0 }
 // Leaves a driver out of every later lookup.
 pub fn Ranking.block(edit self, driver: u32) {
   require driver < @is_blocked.size
+  claim @is_blocked == (old @is_blocked).with_item_at(driver, true)
 
   @clear()
   @is_blocked[driver] = true
@@ -47,6 +49,10 @@ pub fn Ranking.block(edit self, driver: u32) {
 
 // Records that one of a driver's patterns matched. The driver is ranked by the best of them.
 pub fn Ranking.offer(edit self, driver: u32, literals: u32) fails Damaged {
+  claim if succeeds and not @is_blocked[driver] {
+    @hits[..@size].any(hit => hit.driver == driver and hit.literals >= literals)
+  }
+
   if driver >= @places.size { fail Damaged {} }
   if @is_blocked[driver] { return }
 
@@ -67,9 +73,22 @@ pub fn Ranking.offer(edit self, driver: u32, literals: u32) fails Damaged {
 pub fn Ranking.finish(edit self, image: Image, edit matches: [Match]) -> Size fails Damaged {
   from image
   require @hits.size <= matches.size
+  claim if succeeds { result <= matches.size and is_ranked(matches[..result]) }
+
+  // The matches are the drivers that were found, once each, and none of them is blocked.
+  claim if succeeds {
+    result == old @size
+      and is_permutation(@hits[..result], (old @hits)[..result])
+      and @hits[..result].all_distinct(hit => hit.driver)
+      and every index, hit in @hits[..result] {
+        not @is_blocked[hit.driver]
+          and matches[index].literals == hit.literals
+          and matches[index].driver == image.driver_name(hit.driver)
+      }
+  }
 
   size = replace(edit @size, 0)
-  sorted.sort_unstable(edit @hits[..size], outranks)
+  sort(edit @hits[..size])
   ranked = @hits[..size]
   for index, hit in ranked {
     driver = image.driver_name(hit.driver)
@@ -77,6 +96,58 @@ pub fn Ranking.finish(edit self, image: Image, edit matches: [Match]) -> Size fa
   }
 
   size
+}
+
+// More literal characters always come first, and a match is marked exactly if another has as many.
+pub spec fn is_ranked(matches: [Match]) -> Bool {
+  every i in 0..matches.size {
+    (every j in 0..i { matches[j].literals >= matches[i].literals })
+      and matches[i].is_tied
+        == any j in 0..matches.size { j != i and matches[j].literals == matches[i].literals }
+  }
+}
+
+// This is Shell sort, which needs no memory or recursion. The usual two or three hits go straight
+// to its last pass, an insertion sort.
+fn sort(edit hits: [Hit]) {
+  claim is_permutation(hits, old hits) and is_in_order(hits, hits.size)
+
+  var gap = hits.size / 3
+  while gap > 1 {
+    insertion_pass(edit hits, gap)
+    gap = gap * 5 / 11
+  }
+
+  insertion_pass(edit hits, 1)
+}
+
+fn insertion_pass(edit hits: [Hit], gap: Size) {
+  require gap > 0
+  claim is_permutation(hits, old hits)
+  claim if gap == 1 { is_in_order(hits, hits.size) }
+
+  for next in 0..hits.size {
+    invariant if gap == 1 { is_in_order(hits, next) }
+
+    var at = next
+    while at >= gap and outranks(hits[at], hits[at - gap]) {
+      invariant 0 <= at <= next
+      invariant if gap == 1 {
+        every i in 0..=next {
+          every j in 0..i { i == at or not outranks(hits[i], hits[j]) }
+        }
+      }
+
+      hits.swap(at, at - gap)
+      at -= gap
+    }
+  }
+}
+
+spec fn is_in_order(hits: [Hit], count: Int) -> Bool {
+  count <= hits.size and every i in 0..count {
+    every j in 0..i { not outranks(hits[i], hits[j]) }
+  }
 }
 
 fn outranks(a: Hit, b: Hit) -> Bool {
