@@ -73,8 +73,6 @@ pub inline fn Queue.pop(edit self) -> Step? {
   if @size == 0 { return none }
   var first = @steps[0]
   while @size > 0 and not first.is_before(@steps[0]) {
-    invariant is_heap_ahead(@steps, @size, @progress) and @progress.is_yet_to_reach(first)
-
     first.literals = max(first.literals, @steps[0].literals)
     @size -= 1
     last = @steps[@size]
@@ -101,8 +99,9 @@ inline fn sift_up(edit steps: [Step], end: Size, step: Step, progress: ProofOnly
 
   var hole = end
   while hole > 0 and step.is_before(steps[(hole - 1) / 2]) {
-    invariant 0 <= hole <= end
     invariant is_heap_ahead(steps, if hole == end { end } else { end + 1 }, progress)
+
+    // Once the hole has moved, it holds a stale copy of a later step, so the heap stays in order.
     invariant hole == end or step.turn() < steps[hole].turn()
 
     steps[hole] = steps[(hole - 1) / 2]

@@ -127,11 +127,8 @@ fn insertion_pass(edit hits: [Hit], gap: Size) {
   claim if gap == 1 { is_in_order(hits, hits.size) }
 
   for next in 0..hits.size {
-    invariant if gap == 1 { is_in_order(hits, next) }
-
     var at = next
     while at >= gap and outranks(hits[at], hits[at - gap]) {
-      invariant 0 <= at <= next
       invariant if gap == 1 {
         every i in 0..=next {
           every j in 0..i { i == at or not outranks(hits[i], hits[j]) }

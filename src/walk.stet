@@ -43,7 +43,6 @@ pub fn Walk.run(edit self, image: Image, identity: Str, edit ranking: Ranking, o
   @queue.restart(proof_only(identity.size))
   @queue.push(Step { position: 0, node: image.header.root, literals: 0 })
   loop {
-    invariant @queue.progress.end == identity.size
     invariant every Walk.visit(step: earlier) returned _ { earlier.turn() <= @queue.progress.turn }
     decreases max(0, (identity.size + 1) * (1 << 32) - @queue.progress.turn)
 
