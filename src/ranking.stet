@@ -24,6 +24,7 @@ pub type Ranking { hits: List<Hit>, places: List<u32>, is_blocked: List<Bool>, s
   claim every index, hit in @hits[..@size] {
     hit.driver < @hits.size and @places[hit.driver] == index and not @is_blocked[hit.driver]
   }
+  claim every method except [block] { @is_blocked == old @is_blocked }
 
 pub fn Ranking.new(driver_count: u32) -> Ranking {
   Ranking {
@@ -51,6 +52,11 @@ pub fn Ranking.block(edit self, driver: u32) {
 pub fn Ranking.offer(edit self, driver: u32, literals: u32) fails Damaged {
   claim if succeeds and not @is_blocked[driver] {
     @hits[..@size].any(hit => hit.driver == driver and hit.literals >= literals)
+  }
+
+  // No driver that was found earlier is lost, or ranked lower.
+  claim @size >= old @size and every index, hit in (old @hits)[..old @size] {
+    @hits[index].driver == hit.driver and @hits[index].literals >= hit.literals
   }
 
   if driver >= @places.size { fail Damaged {} }

@@ -54,6 +54,7 @@ pub fn Walk.run(edit self, image: Image, identity: Str, edit ranking: Ranking, o
   @is_tidy = true
 }
 
+// Whether this is the step that the queue gave out last, in a lookup of this identity.
 spec fn is_taking(queue: Queue, step: Step, identity: [u8]) -> Bool {
   queue.progress == Progress { turn: step.turn(), end: identity.size }
     and step.position <= identity.size
