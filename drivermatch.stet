@@ -6,16 +6,15 @@
 pub module
 
 import ./src/image { Image }
-import ./src/node
-import ./src/packing
+import ./src/v1/packing
 import ./src/ranking { Ranking, is_ranked }
-import ./src/walk { Walk }
+import ./src/v1/walk { Walk }
 
 pub type Rule = packing.Rule
 pub type Match = ranking.Match
 pub type BadRules = packing.BadRules
 pub type BadImage = image.BadImage
-pub type Damaged = node.Damaged
+pub type Damaged = image.Damaged
 
 // Returns the image for these rules. Their order doesn't matter, and nor do repeats.
 pub fn pack(rules: [Rule]) -> List<u8> fails BadRules { packing.pack(rules) }

@@ -5,14 +5,12 @@
 //            nodes, and of steps that a lookup may have waiting at once
 //   bounds   the offset at which each driver's name starts, and at which the last one ends
 //   names    the drivers' names in byte order. A driver's id is its position among them
-//   nodes    each distinct node once, after its children (node.stet)
+//   nodes    each distinct node once, after its children (v1/node.stet)
 //   padding
 //
 // There's no checksum, since testing one would mean reading the whole image.
 
 must not panic
-
-import ./node { Damaged }
 
 const magic = "DDM1"
 pub const header_size = 24
@@ -32,6 +30,13 @@ BadImage is Shown {
       :impossible_header => "the driver image's header is damaged"
     }
   }
+}
+
+// The image's bytes contradict each other.
+pub data Damaged {}
+
+Damaged is Shown {
+  fn text(self) -> Text { "the driver image is damaged" }
 }
 
 pub data Header { size: u32, root: u32, driver_count: u32, slot_count: u32, max_steps: u32 }

@@ -2,8 +2,7 @@
 
 must not panic
 
-import ./image { Image }
-import ./node { Damaged }
+import ./image { Damaged, Image }
 
 // A driver that has a matching pattern.
 pub data Match {

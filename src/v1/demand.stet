@@ -5,7 +5,7 @@
 // shared tail as if each parent had its own, so they may be too high, but never too low.
 
 import ./node { Draft, Kind }
-import ./pattern
+import ../pattern
 
 pub type Demand {
   kind: Kind,

@@ -4,7 +4,7 @@
 
 import ./demand { Demand }
 import ./node { Draft, Kind, max_label_size }
-import ./pattern { stretch }
+import ../pattern { stretch }
 
 pub data Entry { tokens: List<u8>, driver: u32 }
 

@@ -2,7 +2,7 @@
 
 must not panic
 
-import ./node { Damaged }
+import ../image { Damaged }
 
 // A node to try at a position in the identity, with the literal characters matched on the way
 // there.

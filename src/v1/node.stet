@@ -14,19 +14,14 @@
 
 must not panic
 
+import ../image { Damaged }
+
 pub const max_label_size = 255
 
 // A number is read with one 4-byte load, so this many bytes have to follow the last node.
 pub const padding_size = 3
 
 const ends_pattern_bit: u8 = 1 << 4
-
-// The image's bytes contradict each other.
-pub data Damaged {}
-
-Damaged is Shown {
-  fn text(self) -> Text { "the driver image is damaged" }
-}
 
 pub type Kind =
   | fixed      // The label has to start right where its parent left off.

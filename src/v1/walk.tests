@@ -1,6 +1,6 @@
 import random
 
-import ./image { max_steps_per_byte }
+import ../image { max_steps_per_byte }
 import ./packing { Rule, pack }
 
 fn rules_for(patterns: [Text]) -> List<Rule> {

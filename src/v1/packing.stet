@@ -1,8 +1,8 @@
 // Puts a list of rules together as one image.
 
-import ./image { Header, encode_names, header_size, max_steps_per_byte }
+import ../image { Header, encode_names, header_size, max_steps_per_byte }
 import ./node { padding_size }
-import ./pattern { tokenize }
+import ../pattern { tokenize }
 import ./tree { Entry }
 
 // A driver's claim to the devices whose whole identity matches a pattern. In the pattern, `?` is

@@ -9,11 +9,11 @@
 
 must not panic
 
-import ./image { Image }
-import ./node { Damaged, Node }
-import ./pattern { blank, stretch }
+import ../image { Damaged, Image }
+import ./node { Node }
+import ../pattern { blank, stretch }
 import ./queue { Progress, Queue, Step }
-import ./ranking { Ranking }
+import ../ranking { Ranking }
 
 // Each searching node has a slot in `sleepers`. While it has a step in the queue to wake it, that
 // holds the most literal characters of any path that has reached it.
