@@ -39,6 +39,9 @@ Damaged is Shown {
   fn text(self) -> Text { "the driver image is damaged" }
 }
 
+// The image would outgrow its 32-bit offsets.
+pub data TooLarge {}
+
 pub data Header { size: u32, root: u32, driver_count: u32, slot_count: u32, max_steps: u32 }
 
 pub type Image { pub readonly bytes: [u8], pub readonly header: Header }

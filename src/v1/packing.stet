@@ -31,7 +31,7 @@ pub fn pack(rules: [Rule]) -> List<u8> fails BadRules {
 
   var bytes = List.filled(header_size, u8(0))
   bytes.append(encode_names(names) else fail :too_large)
-  nodes = tree.write(entries, edit bytes) catch tree.TooLarge(_) { fail :too_large }
+  nodes = tree.write(entries, edit bytes) catch image.TooLarge(_) { fail :too_large }
   bytes.grow_by(padding_size, 0)
 
   header = Header {

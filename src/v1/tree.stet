@@ -2,6 +2,7 @@
 // distinct node once. Two nodes are the same if they have the same text, children and drivers, so a
 // tail that many patterns end with is stored once.
 
+import ../image { TooLarge }
 import ./demand { Demand }
 import ./node { Draft, Kind, max_label_size }
 import ../pattern { stretch }
@@ -9,9 +10,6 @@ import ../pattern { stretch }
 pub data Entry { tokens: List<u8>, driver: u32 }
 
 pub data Tree { root: u32, slot_count: u32, max_steps: Int }
-
-// The image would outgrow its 32-bit offsets.
-pub data TooLarge {}
 
 // A node whose children are still being written. It has a label that ends `depth` tokens into each
 // of its entries, and `pending` are the entries that have no child yet.

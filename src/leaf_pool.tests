@@ -1,0 +1,57 @@
+import ./haystack { in_place }
+import ./label { padding_size }
+import ./leaf { Leaf, Tail }
+import ./pattern { blank, tokenize }
+
+fn LeafPool.padded(self) -> List<u8> { @bytes + List.filled(padding_size, u8(0)) }
+
+fn latest_start(pattern: Str, identity: Str) -> Size? {
+  var pool = LeafPool.new()
+  offset = pool.add(tokenize(pattern), 0, [])
+  leaves = pool.padded()
+  :tail(tail) = Leaf.at(leaves, offset).ending() else panic("the pattern has a tail")
+  Tail.at(leaves, tail).latest_start(leaves, in_place(identity))
+}
+
+test "the layout, worked by hand" {
+  var pool = LeafPool.new()
+  expect pool.add(tokenize("éa?*bc*d"), 2, [7]) == 9
+  tail: List<u8> = [0, 5, 0, 1, 'd', 1, 2, 'b', 'c']
+  expect pool.bytes == tail + [5, 2, 1, 2, 'a', blank, 7, 0, 0, 0]
+}
+
+test "a leaf reads back as it was written" {
+  count = each(0, 2, 300)
+  others = List.filled_by(count, n => u32(1000 * n))
+  var pool = LeafPool.new(), drivers = List<u32>()
+  exact = pool.add("a".repeat(count), 0, others)
+  open = pool.add(tokenize("ab*"), 1, [])
+  leaves = pool.padded()
+
+  leaf = Leaf.at(leaves, exact)
+  leaf.each_other_driver(leaves, driver => drivers.push(driver))
+  expect leaf.literals == count and leaf.label.size == count and drivers == others
+  expect leaf.ending() is :exact and Leaf.at(leaves, open).ending() is :open
+}
+
+test "identical tails are stored once, and so are identical leaves" {
+  var pool = LeafPool.new()
+  first = pool.add(tokenize("a1x*sv*sd*"), 2, [])
+  size = pool.bytes.size
+  expect pool.add(tokenize("b2x*sv*sd*"), 2, []) == first and pool.bytes.size == size
+
+  // This adds a leaf, but no tail.
+  _ = pool.add(tokenize("b234*sv*sd*"), 2, [])
+  expect pool.bytes.size == size + 6 and pool.slot_count == 1
+}
+
+test latest_start {
+  "*a*b*", "abab" => 2
+  "*a*b*", "aba"  => 0
+  "*a*b*", "ba"   => none
+  "*a*b", "aba"   => none
+  "*a*a", "aa"    => 0
+  "*a*a", "a"     => none
+  "*a?", "aaé"    => 1
+  "*a?*é*", "aaé" => 0
+}
