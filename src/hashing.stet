@@ -7,24 +7,17 @@ pub data Shape { seed: u8, slot_count: u32 }
 
 pub inline fn Shape.bucket_count(self) -> Size { Int(@slot_count) / 2 + 1 }
 
-data Hash { bucket: Size, rest: u64 }
+pub data Hash { bucket: Size, rest: u64 }
 
-inline fn Shape.hash(self, key: u64) -> Hash {
+pub inline fn Shape.hash(self, key: u64) -> Hash {
   mixed = key *% (0x9e37_79b9_7f4a_7c15 *% (2 * u64(@seed) + 1))
   count = u64(@bucket_count())
   Hash { bucket: Int(mixed.mul_high(count)), rest: mixed *% count }
 }
 
-inline fn Shape.slot(self, rest: u64, pilot: u8) -> Size {
+// Returns the only slot that could have a key, given its bucket's pilot.
+pub inline fn Shape.slot(self, rest: u64, pilot: u8) -> Size {
   Int((rest *% (2 * u64(pilot) + 1)).mul_high(@slot_count))
-}
-
-// Returns the only slot that could have this key.
-pub inline fn Shape.slot_of(self, key: u64, pilots: [u8]) -> Size {
-  require pilots.size == @bucket_count()
-
-  hash = @hash(key)
-  @slot(hash.rest, pilots[hash.bucket])
 }
 
 // Finds perfect hashes, and keeps its lists from one to the next.

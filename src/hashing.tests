@@ -1,7 +1,8 @@
 fn check(edit arranger: Arranger, keys: [u64]) -> Shape {
   shape = arranger.arrange(keys) else panic("there are few keys")
   for index, key in keys {
-    expect arranger.slots[shape.slot_of(key, arranger.pilots)] == u32(index)
+    hash = shape.hash(key)
+    expect arranger.slots[shape.slot(hash.rest, arranger.pilots[hash.bucket])] == u32(index)
   }
 
   expect arranger.slots.count(slot => slot is not none) == keys.size

@@ -1,0 +1,125 @@
+// The ways on from the end of a node's label.
+//
+//   4 bytes  the number of slots
+//   1 byte   each for the hash's seed, the size of a key, the size of a link and the number of sides
+//   sides    links that are followed whatever comes next: to patterns that end here, or that go on
+//            with a wildcard
+//   pilots   of the perfect hash (hashing.stet), if there are any slots
+//   slots    a key and a link in each. The key is the literal bytes that lead to that child
+
+must not panic
+
+import ./hashing { Arranger, Shape }
+import ./haystack { Haystack }
+import ./image { Damaged, TooLarge }
+import ./label { padding_size }
+
+pub const max_key_size = 8
+
+pub type Width = Int where 1 <= it <= 8
+
+// Bit 0 is clear in a link to a leaf, and a driver's id and the leaf's offset follow it. In a link
+// to a node, bit 1 says whether it's a searching one, and the node's offset follows.
+pub data Link { bits: u64 }
+
+pub type DriverBits = Int where 0 <= it <= 30
+
+pub fn Link.to_leaf(offset: u32, driver: u32, driver_bits: DriverBits) -> Link {
+  Link { bits: (u64(offset) << driver_bits | driver) << 1 }
+}
+
+pub fn Link.to_node(offset: u32, is_searching: Bool) -> Link {
+  Link { bits: u64(offset) << 2 | if is_searching { 3 } else { 1 } }
+}
+
+pub inline fn Link.is_leaf(self) -> Bool { @bits & 1 == 0 }
+pub inline fn Link.is_searching(self) -> Bool { @bits & 3 == 3 }
+pub inline fn Link.node(self) -> u32 { u32.wrap(@bits >> 2) }
+
+pub inline fn Link.leaf(self, driver_bits: DriverBits) -> u32 {
+  u32.wrap(@bits >> 1 >> driver_bits)
+}
+
+pub inline fn Link.driver(self, driver_bits: DriverBits) -> u32 {
+  u32.wrap(@bits >> 1) & ((u32(1) << driver_bits) - 1)
+}
+
+// Branches that are yet to be written. Each key has the child with the same index.
+pub data Draft { key_size: Width, keys: [u64], children: [Link], sides: [Link] }
+
+pub fn Draft.write(self, edit arranger: Arranger, edit out: List<u8>) fails TooLarge {
+  require @keys.size == @children.size, @sides.size <= 255
+
+  var all_bits = u64(1)
+  for link in @children { all_bits |= link.bits }
+  for link in @sides { all_bits |= link.bits }
+  link_size = all_bits.bit_width().ceil_div(8)
+  shape = arranger.arrange(@keys) else fail TooLarge {}
+
+  out.put_le32(shape.slot_count)
+  out.extend([shape.seed, u8(@key_size), u8(link_size), u8(@sides.size)])
+  for link in @sides { put_bytes(edit out, link.bits, link_size) }
+  if @keys.is_empty() { return }
+
+  // A spare slot repeats the first key, which never hashes to it.
+  out.extend(arranger.pilots)
+  for slot in arranger.slots {
+    put_bytes(edit out, @keys[slot else 0], @key_size)
+    put_bytes(edit out, @children[slot else 0].bits, link_size)
+  }
+}
+
+inline fn put_bytes(edit out: List<u8>, number: u64, size: Width) {
+  out.put_le64(number)
+  out.truncate(out.size - 8 + size)
+}
+
+pub type Branches {
+  shape: Shape,
+  pub readonly key_size: Width,
+  link_size: Width,
+  pub readonly side_count: u8,
+  sides: Size,
+}
+
+pub inline fn Branches.at(image: [u8], offset: Size) -> Branches fails Damaged {
+  if offset + padding_size > image.size { fail Damaged {} }
+  Branches {
+    shape: Shape { slot_count: image.load_le32(offset), seed: image[offset + 4] },
+    key_size: Width.of(image[offset + 5]) else fail Damaged {},
+    link_size: Width.of(image[offset + 6]) else fail Damaged {},
+    side_count: image[offset + 7],
+    sides: offset + 8,
+  }
+}
+
+pub inline fn Branches.side(self, image: [u8], index: u8) -> Link fails Damaged {
+  word = image.le64(@sides + Int(index) * @link_size) else fail Damaged {}
+  Link { bits: low_bytes(word, @link_size) }
+}
+
+// Returns the child whose key is at this position.
+pub inline fn Branches.child<margin>(
+  self,
+  image: [u8],
+  haystack: Haystack<margin>,
+  position: Size,
+) -> Link? fails Damaged {
+  require position <= haystack.size
+  claim if succeeds and result is not none { position + @key_size <= haystack.size }
+
+  if @shape.slot_count == 0 or position + @key_size > haystack.size { return none }
+  key = low_bytes(haystack.word(position), @key_size)
+  pilots = @sides + Int(@side_count) * @link_size
+  hash = @shape.hash(key)
+  pilot = image.get(pilots + hash.bucket) else fail Damaged {}
+  slot = pilots + @shape.bucket_count() + @shape.slot(hash.rest, pilot) * (@key_size + @link_size)
+
+  if slot + padding_size > image.size { fail Damaged {} }
+  if low_bytes(image.load_le64(slot), @key_size) != key { return none }
+  Link { bits: low_bytes(image.load_le64(slot + @key_size), @link_size) }
+}
+
+pub inline fn low_bytes(word: u64, count: Width) -> u64 {
+  word & (u64.max_value() >> (64 - 8 * count))
+}
