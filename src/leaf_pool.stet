@@ -41,8 +41,9 @@ fn LeafPool.tail_number(edit self, tokens: [u8]) -> u32 fails TooLarge {
 
   number = @next_offset().checked_add(first_tail) else fail TooLarge {}
   segments = tokens.split(stretch).filter(segment => not segment.is_empty())
+  shape = 2 * segments.size + Int(tokens.last() != stretch)
   put_number(edit @bytes, @new_slot())
-  put_number(edit @bytes, u32(2 * segments.size + Int(tokens.last() != stretch)))
+  put_number(edit @bytes, u32.of(shape) else fail TooLarge {})
   for segment in reverse segments { put_segment(edit @bytes, segment) }
   @tails[tokens] = number
   number

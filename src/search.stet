@@ -16,7 +16,7 @@ must not panic
 import masks { bitmask_x32 }
 
 import ./haystack { Haystack, block_size }
-import ./image { Damaged }
+import ./image { Damaged, TooLarge }
 import ./label { Segment, number_at, padding_size, put_number, put_segment }
 import ./pattern { stretch }
 
@@ -24,7 +24,8 @@ const max_depth = 3
 const tables_size = 32
 
 // Writes what goes before the node's branches. The tokens are those of its chain and its label.
-pub fn put_search(edit out: List<u8>, slot: u32?, tokens: [u8], keys: [u64], key_size: Size) {
+pub fn put_search(edit out: List<u8>, slot: u32?, tokens: [u8], keys: [u64], key_size: Size)
+    fails TooLarge {
   var chain = List<u8>(), label = tokens
   while label.cut(stretch) is (segment, some(rest)) {
     put_segment(edit chain, segment)
@@ -32,7 +33,7 @@ pub fn put_search(edit out: List<u8>, slot: u32?, tokens: [u8], keys: [u64], key
   }
 
   put_number(edit out, if slot is some(number) { number + 1 } else { 0 })
-  put_number(edit out, u32(chain.size))
+  put_number(edit out, u32.of(chain.size) else fail TooLarge {})
   out.extend(chain)
 
   depth = if label.is_empty() { min(key_size, max_depth) } else { 0 }

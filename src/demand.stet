@@ -1,0 +1,26 @@
+// Works out how much scratch space a lookup can need below a node, whatever the identity is. The
+// counts may be too high, but never too low.
+
+pub data Demand {
+  steps: Int = 0,     // The most sides that are waiting to be followed at once.
+  searches: Int = 0,  // The most searching nodes that are reached.
+  matches: Int = 0,   // The most drivers that are found.
+}
+
+// For two branches that one lookup may both take.
+pub fn Demand.and_also(self, other: Demand) -> Demand {
+  Demand {
+    steps: max(@steps, other.steps),
+    searches: @searches + other.searches,
+    matches: @matches + other.matches,
+  }
+}
+
+// For two branches that exclude each other.
+pub fn Demand.or_else(self, other: Demand) -> Demand {
+  Demand {
+    steps: max(@steps, other.steps),
+    searches: max(@searches, other.searches),
+    matches: max(@matches, other.matches),
+  }
+}

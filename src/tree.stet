@@ -1,0 +1,220 @@
+// Builds the path-compressed trie of a set of patterns, from the leaves up.
+//
+// A plain node is a label (label.stet) and then its branches (branches.stet). The child after a
+// stretch is a searching node (search.stet), and one that has a single pattern is a leaf
+// (leaf.stet).
+
+import ./branches { Draft, DriverBits, Link, Width, low_bytes, max_key_size }
+import ./demand { Demand }
+import ./hashing { Arranger }
+import ./image { TooLarge }
+import ./label { put_label }
+import ./leaf_pool { LeafPool }
+import ./pattern { blank, stretch }
+import ./search { put_search }
+
+pub data Entry { tokens: [u8], driver: u32 }
+
+pub data Tree { root: u32, leaves: LeafPool, demand: Demand }
+
+// A node whose children are still being written.
+type Node {
+  entries: [Entry],
+  start: Size,  // Its text is these tokens of each entry.
+  end: Size,
+  is_searching: Bool,
+  is_below_search: Bool,
+  key_size: Width,
+  pending: [Entry],  // The entries that have no child yet.
+  first_key: Size,   // Where its own start in the writer's lists.
+  first_side: Size,
+  keyed: Demand = Demand {},   // That of the children which exclude each other.
+  demand: Demand = Demand {},  // That of the rest.
+}
+
+// The entries of one child, and the token at which its text starts.
+data Group { entries: [Entry], start: Size, way: Way }
+
+type Way = key(u64) | side | stretch
+
+type Writer {
+  driver_bits: DriverBits,
+  leaves: LeafPool = LeafPool.new(),
+  arranger: Arranger = Arranger.new(),
+  keys: List<u64> = [],
+  children: List<Link> = [],
+  sides: List<Link> = [],
+}
+
+// Adds the nodes to the end of the image. The entries have to be distinct and in order.
+pub fn write(entries: [Entry], driver_bits: DriverBits, edit image: List<u8>) -> Tree
+    fails TooLarge {
+  // A tree can be as deep as a pattern is long, so this keeps a stack and doesn't recurse.
+  var writer = Writer { driver_bits }, ancestors = List<(Node, Way)>()
+  var node = writer.start_node(Group { entries, start: 0, way: :side }, is_below_search: false)
+  loop {
+    if node.next_group() is some(group) {
+      if is_one_pattern(group) {
+        link = writer.write_leaf(group)
+        writer.adopt(edit node, group.way, link, Demand { matches: group.entries.size })
+      } else {
+        child = writer.start_node(group, node.is_repeated())
+        ancestors.push((replace(edit node, child), group.way))
+      }
+
+      continue
+    }
+
+    offset = u32.of(image.size) else fail TooLarge {}
+    demand = writer.write_node(node, edit image)
+    (parent, way) = ancestors.pop() else return Tree { root: offset, leaves: writer.leaves, demand }
+    link = Link.to_node(offset, node.is_searching)
+    node = copy parent
+    writer.adopt(edit node, way, link, demand)
+  }
+}
+
+fn is_one_pattern(group: Group) -> Bool {
+  group.entries.size == 1
+    or group.entries[0].tokens[group.start..]
+      == group.entries[group.entries.size - 1].tokens[group.start..]
+}
+
+// Whether a lookup may try the node at more than one position.
+fn Node.is_repeated(self) -> Bool { @is_searching or @is_below_search }
+
+fn Writer.start_node(self, group: Group, is_below_search: Bool) -> Node {
+  from group
+
+  is_searching = group.way is :stretch
+  start = group.start + Int(is_searching)
+  end = start + text_size(group.entries, start, is_searching)
+  Node {
+    entries: group.entries,
+    start,
+    end,
+    is_searching,
+    is_below_search,
+    key_size: key_size_for(group.entries, end),
+    pending: group.entries,
+    first_key: @keys.size,
+    first_side: @sides.size,
+  }
+}
+
+// Returns how many of the tokens that all the entries have next belong in one node.
+fn text_size(entries: [Entry], start: Size, is_searching: Bool) -> Size {
+  if entries.is_empty() { return 0 }
+  first = entries[0].tokens[start..]
+  common = first.common_prefix(entries[entries.size - 1].tokens[start..])
+  if not is_searching { return common.find_or_end(stretch) }
+
+  // A stretch that ends a pattern leaves nothing to search for, so it goes in a leaf.
+  common.size - Int(common.size == first.size and common.last() == stretch)
+}
+
+// A key is literal, and every entry that goes on with a literal needs one. Within that, keys are as
+// short as they can be without merging children.
+fn key_size_for(entries: [Entry], end: Size) -> Width {
+  var longest = max_key_size, previous: u64? = none, differences = u32(0)
+  for entry in entries {
+    next = entry.tokens[end..].first_items(longest)
+    run = next.find_where(token => token >= stretch) else next.size
+    if run == 0 { continue }
+    longest = run
+
+    word = next.load_le64_padded()
+    differences |= u32(1) << ((word ^ (previous else word)).trailing_zeros() / 8)
+    previous = word
+  }
+
+  max(1, (differences & ((u32(1) << longest) - 1)).bit_width())
+}
+
+// In order, the entries are those that end here, those with a key, those that end with a stretch,
+// those that go on after one, and those with a blank.
+fn Node.next_group(edit self) -> Group? {
+  (first, end) = ((try @pending.first()).tokens, @end)
+  (size, start, way) = match first.get(end) {
+    none => (@count_while(tokens => tokens.size == end), end, Way.side)
+    some(pattern.blank) => (@pending.size, end, Way.side)
+    some(pattern.stretch) if first.size == end + 1 =>
+      (@count_while(tokens => tokens[end..] == [stretch]), end, Way.side)
+    some(pattern.stretch) => (@count_while(tokens => tokens[end] == stretch), end, Way.stretch)
+    else => {
+      key = @key_of(first)
+      (@count_while(tokens => @key_of(tokens) == key), end + @key_size, Way.key(key))
+    }
+  }
+
+  group = Group { entries: @pending[..size], start, way }
+  @pending = @pending[size..]
+  group
+}
+
+fn Node.count_while(self, belongs: fn([u8]) -> Bool) -> Size {
+  @pending.find_where(entry => not belongs(entry.tokens)) else @pending.size
+}
+
+fn Node.key_of(self, tokens: [u8]) -> u64 {
+  low_bytes(tokens[@end..].load_le64_padded(), @key_size)
+}
+
+fn Writer.write_leaf(edit self, group: Group) -> Link fails TooLarge {
+  first = group.entries[0]
+  offset = @leaves.add(first.tokens, group.start, group.entries[1..].map(entry => entry.driver))
+  Link.to_leaf(offset, first.driver, @driver_bits)
+}
+
+fn Writer.adopt(edit self, edit parent: Node, way: Way, link: Link, demand: Demand) {
+  if way is :key(key) {
+    @keys.push(key)
+    @children.push(link)
+  } else {
+    @sides.push(link)
+  }
+
+  // Only one key is there at one position.
+  is_exclusive = way is :key(_) and not parent.is_repeated()
+  if is_exclusive {
+    parent.keyed = parent.keyed.or_else(demand)
+  } else {
+    parent.demand = parent.demand.and_also(demand)
+  }
+}
+
+// Returns the demand of the node and all that's below it.
+fn Writer.write_node(edit self, node: Node, edit image: List<u8>) -> Demand fails TooLarge {
+  text = node.entries.first()?.tokens.slice(node.start, node.end) else []
+  slot = if node.is_searching and node.is_below_search { @leaves.new_slot() } else { none }
+  draft = Draft {
+    key_size: node.key_size,
+    keys: @keys[node.first_key..],
+    children: @children[node.first_key..],
+    sides: @sides[node.first_side..],
+  }
+
+  if node.is_searching {
+    put_search(edit image, slot, text, draft.keys, draft.key_size)
+  } else {
+    put_label(edit image, text)
+  }
+
+  draft.write(edit @arranger, edit image)
+
+  var demand = node.demand.and_also(node.keyed)
+  demand.steps += draft.sides.count(link => not link.is_searching())
+  demand.searches += Int(node.is_searching)
+
+  // One identity can match all of many patterns that start with a stretch, but they share drivers.
+  if node.is_searching and not node.is_below_search {
+    var drivers = Set<u32>()
+    for entry in node.entries { drivers.add(entry.driver) }
+    demand.matches = min(demand.matches, drivers.size)
+  }
+
+  @keys.truncate(node.first_key)
+  @children.truncate(node.first_key)
+  @sides.truncate(node.first_side)
+  demand
+}

@@ -1,0 +1,57 @@
+import ./label { padding_size }
+import ./pattern { tokenize }
+
+data Written { nodes: List<u8>, leaves: List<u8>, slot_count: u32, demand: Demand }
+
+fn written(patterns: [(Str, u32)]) -> Written {
+  tokenized = patterns.map(((text, driver)) => (tokenize(text), driver)).sorted()
+  var nodes = List<u8>()
+  tree = write(tokenized.map(each => Entry { tokens: each.0, driver: each.1 }), 10, edit nodes)
+  Written {
+    nodes,
+    leaves: tree.leaves.bytes,
+    slot_count: tree.leaves.slot_count,
+    demand: tree.demand,
+  }
+}
+
+fn for_one_driver(patterns: [Text]) -> Written { written(patterns.map(text => (text[..], u32(0)))) }
+
+test "a path without a branch is one node, blanks and all" {
+  nodes = written([("pci:v????d0001", 0), ("pci:v????d0002", 1)]).nodes
+  label = concat([[u8(13)], tokenize("pci:v????d000")])
+  expect nodes.starts_with(label) and nodes.size == label.size + 8 + 2 + 2 * 2
+}
+
+test "identical tails are stored once, whatever leads to them and whichever driver they're for" {
+  two = written([("a1*sv*sd*", 0), ("b2*sv*sd*", 1)])
+  expect two.slot_count == 1 and two.leaves.find_all_bytes("sv").size == 1
+
+  many =
+    written(List.filled_by(1000, n => "v{n.zero_pad(3)}*sv*sd*").map(text => (text[..], u32(7))))
+  expect many.leaves.size < two.leaves.size
+}
+
+fn key_size(patterns: [Str]) -> Width {
+  tokenized = patterns.map(text => tokenize(text)).sorted()
+  key_size_for(tokenized.map(tokens => Entry { tokens, driver: 0 }), 0)
+}
+
+test key_size {
+  ["a1xyz", "a2xyz", "b1xyz"]            => 2
+  ["abcdefgh1", "abcdefgh2", "b-------"] => 1
+  ["abcdefg1-", "abcdefg2-"]             => 8
+  ["abc1", "abc2", "ax?", "b-*"]         => 2
+  ["", "?", "*a", "ab1", "ab2"]          => 3
+}
+
+test "rules that exclude each other need no more room than one of them" {
+  patterns = List.filled_by(1000, n => "v{(n / 2).zero_pad(3)}*s{n.zero_pad(3)}*")
+  expect for_one_driver(patterns).demand == for_one_driver(patterns[..2]).demand
+}
+
+test "rules that can all match need room for each of their drivers" {
+  patterns = List.filled_by(100, n => "*:{n}:*")
+  rules = List.filled_by(100, n => (patterns[n][..], u32(n % 7)))
+  expect written(rules).demand.matches == 7
+}
