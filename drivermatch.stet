@@ -6,9 +6,10 @@
 pub module
 
 import ./src/image { Image }
-import ./src/v1/packing
+import ./src/packing
 import ./src/ranking { Ranking, is_ranked }
-import ./src/v1/walk { Walk }
+import ./src/v1/walk as first_walk
+import ./src/walk { Walk }
 
 pub type Rule = packing.Rule
 pub type Match = ranking.Match
@@ -20,9 +21,12 @@ pub type Damaged = image.Damaged
 pub fn pack(rules: [Rule]) -> List<u8> fails BadRules { packing.pack(rules) }
 
 // Borrows an image, and owns the scratch space for one lookup at a time.
-pub type Matcher { image: Image, walk: Walk, ranking: Ranking, matches: List<Match> }
+pub type Matcher { image: Image, walk: AnyWalk, ranking: Ranking, matches: List<Match> }
   where ranking.driver_count() == image.header.driver_count
     and matches.size == image.header.driver_count
+
+// Each format of image has its own.
+type AnyWalk = current(Walk) | first(first_walk.Walk)
 
 // Reads the image's header, and allocates all the memory that any lookup in it can need.
 pub fn Matcher.open(bytes: [u8]) -> Matcher fails BadImage {
@@ -33,7 +37,10 @@ pub fn Matcher.open(bytes: [u8]) -> Matcher fails BadImage {
   driver_count = opened.header.driver_count
   Matcher {
     image: opened,
-    walk: Walk.new(opened),
+    walk: match opened.header.second {
+      some(part) => :current(Walk.new(opened, part))
+      none => :first(first_walk.Walk.new(opened))
+    },
     ranking: Ranking.new(driver_count),
     matches: List.filled(driver_count, Match { driver: "", literals: 0, is_tied: false }),
   }
@@ -67,6 +74,10 @@ fn Matcher.fill_matches(edit self, identity: Str) -> Size fails Damaged {
   claim if succeeds { result <= @matches.size and is_ranked(@matches[..result]) }
 
   @ranking.clear()
-  @walk.run(@image, identity, edit @ranking, _ => {})
+  match edit @walk {
+    :current(walk) => walk.run(identity, edit @ranking, _ => {})
+    :first(walk) => walk.run(@image, identity, edit @ranking, _ => {})
+  }
+
   @ranking.finish(@image, edit @matches)
 }

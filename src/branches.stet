@@ -24,6 +24,13 @@ pub data Link { bits: u64 }
 
 pub type DriverBits = Int where 0 <= it <= 30
 
+// An image has fewer than 2^30 drivers, since each takes at least four of its bytes.
+pub fn driver_bits_for(driver_count: u32) -> DriverBits {
+  require driver_count < 1 << 30
+
+  driver_count.bit_width()
+}
+
 pub fn Link.to_leaf(offset: u32, driver: u32, driver_bits: DriverBits) -> Link {
   Link { bits: (u64(offset) << driver_bits | driver) << 1 }
 }

@@ -1,23 +1,27 @@
 // The layout of a whole image. Numbers are little-endian, of 32 bits each.
 //
-//   "DDM1"   the format and its version
-//   header   the image's size, the root node's offset, and the numbers of drivers, of searching
-//            nodes, and of steps that a lookup may have waiting at once
+//   "DDM2"   the format and its version
+//   header   the fields of Header, and then those of SecondPart
 //   bounds   the offset at which each driver's name starts, and at which the last one ends
 //   names    the drivers' names in byte order. A driver's id is its position among them
-//   nodes    each distinct node once, after its children (v1/node.stet)
+//   nodes    each after its children (tree.stet)
+//   leaves   each distinct leaf and tail once (leaf.stet)
 //   padding
+//
+// "DDM1" is still read, but no longer written. It has no SecondPart or leaves, and its own kind of
+// node (v1/node.stet).
 //
 // There's no checksum, since testing one would mean reading the whole image.
 
 must not panic
 
-const magic = "DDM1"
-pub const header_size = 24
+pub const first_header_size = 24
+pub const header_size = 36
 
-// No lookup has more steps waiting than this for each byte of its image. A node with a label of n
-// tokens takes at least n + 3 bytes. Only its last n + 2 visits can have left steps that are still
-// waiting, at most three each, and a searching node has one more of its own.
+// No lookup has more steps waiting than this for each byte of its image. The first format needs the
+// most. There a node with a label of n tokens takes at least n + 3 bytes. Only its last n + 2
+// visits can have left steps that are still waiting, at most three each, and a searching node has
+// one more of its own.
 pub const max_steps_per_byte = 3
 
 pub type BadImage = unknown_format | wrong_size(Size) | impossible_header
@@ -42,19 +46,41 @@ Damaged is Shown {
 // The image would outgrow its 32-bit offsets.
 pub data TooLarge {}
 
-pub data Header { size: u32, root: u32, driver_count: u32, slot_count: u32, max_steps: u32 }
+pub data Header {
+  size: u32,
+  root: u32,
+  driver_count: u32,
+  slot_count: u32,
+  max_steps: u32,
+  second: SecondPart? = none,
+}
+
+// What the second format added: the offset of the leaves, and the most searching nodes and drivers
+// that one lookup can reach.
+pub data SecondPart { leaves: u32, max_searches: u32, max_matches: u32 }
+
+pub fn Header.encoded_size(self) -> Size {
+  if @second is none { first_header_size } else { header_size }
+}
+
+pub fn Header.max_matches(self) -> u32 { @second?.max_matches else @driver_count }
 
 pub type Image { pub readonly bytes: [u8], pub readonly header: Header }
+  where header.driver_count < 1 << 30
 
 pub fn Header.encode(self) -> List<u8> {
-  var bytes = copy magic.bytes
+  var bytes = concat([if @second is none { "DDM1" } else { "DDM2" }])
   for number in [@size, @root, @driver_count, @slot_count, @max_steps] { bytes.put_le32(number) }
+  if @second is some(part) {
+    for number in [part.leaves, part.max_searches, part.max_matches] { bytes.put_le32(number) }
+  }
+
   bytes
 }
 
 // Returns what goes between the header and the nodes, or none if its offsets don't fit in 32 bits.
-pub fn encode_names(sorted_names: [Str]) -> List<u8>? {
-  var bytes = List<u8>(), bound = try u32.of(header_size + 4 * (sorted_names.size + 1))
+pub fn encode_names(sorted_names: [Str], start: Size) -> List<u8>? {
+  var bytes = List<u8>(), bound = try u32.of(start + 4 * (sorted_names.size + 1))
   bytes.put_le32(bound)
   for name in sorted_names {
     bound = try u32.of(Int(bound) + name.size)
@@ -67,13 +93,25 @@ pub fn encode_names(sorted_names: [Str]) -> List<u8>? {
 
 // Reads only the header. The rest is checked as lookups reach it.
 pub fn Image.open(bytes: [u8]) -> Image fails BadImage {
-  if bytes.size < header_size or not bytes.starts_with(magic) { fail :unknown_format }
+  second = if bytes.size >= header_size and bytes.starts_with("DDM2") {
+    SecondPart {
+      leaves: bytes.load_le32(24),
+      max_searches: bytes.load_le32(28),
+      max_matches: bytes.load_le32(32),
+    }
+  } else if bytes.size >= first_header_size and bytes.starts_with("DDM1") {
+    none
+  } else {
+    fail :unknown_format
+  }
+
   header = Header {
     size: bytes.load_le32(4),
     root: bytes.load_le32(8),
     driver_count: bytes.load_le32(12),
     slot_count: bytes.load_le32(16),
     max_steps: bytes.load_le32(20),
+    second,
   }
 
   if header.size != bytes.size { fail :wrong_size(header.size) }
@@ -83,12 +121,15 @@ pub fn Image.open(bytes: [u8]) -> Image fails BadImage {
     and header.driver_count <= bytes.size / 4
     and header.slot_count <= bytes.size / 4
     and header.max_steps <= max_steps_per_byte * bytes.size
+    and header.max_matches() <= header.driver_count
+    and (second?.leaves else 0) <= bytes.size
+    and (second?.max_searches else 0) <= bytes.size / 4
   if not is_possible { fail :impossible_header }
   Image { bytes, header }
 }
 
 pub fn Image.driver_name(self, driver: u32) -> Str fails Damaged {
-  at = header_size + 4 * Int(driver)
+  at = @header.encoded_size() + 4 * Int(driver)
   start = @bytes.le32(at) else fail Damaged {}
   end = @bytes.le32(at + 4) else fail Damaged {}
   @bytes.slice(start, end)?.utf8() else fail Damaged {}

@@ -9,7 +9,7 @@ test "the layout, worked by hand" {
 test "the header and the names read back" {
   bytes = image_of(["", "snd", "écran"])
   image = Image.open(bytes)
-  expect image.header.encode() == bytes[..header_size]
+  expect image.header.encode() == bytes[..first_header_size]
   expect [u32(0), 1, 2].map(driver => image.driver_name(driver)) == ["", "snd", "écran"]
 }
 
@@ -32,7 +32,7 @@ test "other files are refused" {
 
 test "an image that's cut short or has grown is refused" {
   bytes = image_of(["a", "bc"])
-  expect Image.open(bytes[..each(header_size..bytes.size)]) fails :wrong_size(39)
+  expect Image.open(bytes[..each(first_header_size..bytes.size)]) fails :wrong_size(39)
   expect Image.open(bytes + [0]) fails :wrong_size(39)
 }
 

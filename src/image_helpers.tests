@@ -1,10 +1,10 @@
-import ./image { Header, encode_names, header_size }
+import ./image { Header, encode_names, first_header_size }
 
 // Returns an image with these names and no nodes.
 pub fn image_of(names: [Str]) -> List<u8> {
-  encoded = encode_names(names) else panic("the names are short")
+  encoded = encode_names(names, first_header_size) else panic("the names are short")
   header = Header {
-    size: u32(header_size + encoded.size),
+    size: u32(first_header_size + encoded.size),
     root: 0,
     driver_count: u32(names.size),
     slot_count: 1,

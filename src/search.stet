@@ -99,10 +99,35 @@ pub inline fn Chain.finder(self, image: [u8]) -> Finder fails Damaged {
 }
 
 // Returns the offset of the node's branches.
-pub inline fn Filter.end(self) -> Size { @start + @depth * tables_size }
+pub inline fn Finder.end(self) -> Size {
+  match self {
+    :label(segment) => segment.label.end()
+    :filter(filter) => filter.start + filter.depth * tables_size
+  }
+}
 
-// Returns a bit for each position of the block at `base` at which a key may start.
-pub inline fn Filter.candidates<margin>(self, haystack: Haystack<margin>, base: Size) -> u32 {
+// Returns a bit for each position of the block at `base` at which the node may start.
+pub inline fn Finder.candidates<margin>(self, haystack: Haystack<margin>, base: Size) -> u32 {
+  require base <= haystack.size
+
+  match self {
+    :label(segment) => segment.candidates(haystack, base)
+    :filter(filter) => filter.candidates(haystack, base)
+  }
+}
+
+// Returns where the node's label ends, if it matches at this position.
+pub inline fn Finder.match_at<margin>(self, haystack: Haystack<margin>, position: Size) -> Size? {
+  require position <= haystack.size
+  claim if result is some(end) { position <= end <= haystack.size }
+
+  match self {
+    :label(segment) => segment.label.match_at(haystack, position)
+    :filter(_) => position
+  }
+}
+
+inline fn Filter.candidates<margin>(self, haystack: Haystack<margin>, base: Size) -> u32 {
   require base <= haystack.size
 
   var groups = [u8(0xff); block_size]

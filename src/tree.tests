@@ -1,4 +1,3 @@
-import ./label { padding_size }
 import ./pattern { tokenize }
 
 data Written { nodes: List<u8>, leaves: List<u8>, slot_count: u32, demand: Demand }

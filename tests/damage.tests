@@ -1,10 +1,12 @@
-import drivermatch { Damaged, Match, Matcher, Rule, pack }
+import drivermatch { Damaged, Match, Matcher, Rule }
+
+import ./formats { Format }
 
 const identities: List<Text> = ["pci:v80d10sv1sd2", "pci:v80dé!sv", "acpi:A:B:", "usb", ""]
 
 // This has every kind of node, a shared tail, a blank in a label and a blank as a key.
-fn sample() -> List<u8> {
-  pack([
+fn sample(format: Format) -> List<u8> {
+  format.pack([
     Rule { pattern: "pci:v80d10sv*sd*", driver: "net" },
     Rule { pattern: "pci:v80d2?sv*sd*", driver: "net" },
     Rule { pattern: "pci:v80d??*", driver: "écran" },
@@ -22,7 +24,7 @@ fn try_lookup(edit matcher: Matcher, identity: Str) -> List<Text>? {
 }
 
 test "whichever bit is flipped, a lookup ends, and leaves nothing behind for the next" {
-  var image = sample(), refused_count = 0
+  var image = sample(each(Format.all)), refused_count = 0
   for bit in 0..8 * image.size {
     image[bit / 8] ^= u8(1) << (bit % 8)
     refused_count += refusals(image)
@@ -47,9 +49,11 @@ fn refusals(image: [u8]) -> Int {
 }
 
 test "damage that a lookup doesn't reach is never read" {
-  var image = sample()
+  // This spoils the first format's flags, or the current one's size of the label.
+  (format, distance) = each((Format.first, 3), (Format.current, 1))
+  var image = sample(format)
   at = image.find_bytes("0sv") else panic("the sample has this label")
-  image[at - 3] = 0xff
+  image[at - distance] = 0xff
 
   var matcher = Matcher.open(image)
   expect matcher.lookup("pci:v80d10sv1sd2") fails Damaged {}
@@ -57,7 +61,7 @@ test "damage that a lookup doesn't reach is never read" {
 }
 
 test "blocking a driver reports a damaged table of names" {
-  var image = sample()
+  var image = sample(each(Format.all))
   at = image.find_bytes("lid") else panic("the sample has this driver")
   image[at] = 0xff
 

@@ -1,7 +1,9 @@
+import codec
 import random
 
 import drivermatch { Matcher, Rule, pack }
 
+import ./formats { Format }
 import ./model { plain_lookup }
 
 fn rules_of(pairs: [(Str, Str)]) -> List<Rule> {
@@ -89,7 +91,7 @@ test "it agrees with a plain scan" (drawn: List<(Pattern, Driver)>, actions: Lis
     Rule { pattern: pieces.map(piece => piece.text).join(""), driver: driver.name }
   })
 
-  image = pack(rules)
+  image = each(Format.all).pack(rules)
   var matcher = Matcher.open(image), blocked = List<Str>()
   for action in actions {
     match action {
@@ -137,7 +139,7 @@ test "it agrees with a plain scan where many rules match" (seed: Int) {
     Rule { pattern: heads[rng.below(9)] + tails[rng.below(3)], driver: "d{rng.below(5)}" }
   })
 
-  image = pack(rules)
+  image = each(Format.all).pack(rules)
   var matcher = Matcher.open(image)
   for _ in 0..12 {
     var identity = ""
@@ -147,4 +149,17 @@ test "it agrees with a plain scan where many rules match" (seed: Int) {
 
     expect matcher.lookup(identity) == plain_lookup(rules, identity)
   }
+}
+
+// The rules are "pci:v80*d1?" for net, and "pci:*" for plain.
+const saved_image =
+  "44444d314f0000004100000002000000010000000400000024000000270000002c0000006e65747"
+    + "06c61696e1403006431ff0001000002013830fe0918000001010004027063693a76fe0c05000000"
+
+test "an image that the first release saved still works" {
+  image = codec.from_hex(saved_image) else panic("it's hex")
+  var matcher = Matcher.open(image)
+  expect matcher.lookup("pci:v80d10").map(each => (each.driver, each.literals))
+    == [("net", 9), ("plain", 4)]
+  expect matcher.block("net") and matcher.lookup("pci:v80d10").size == 1
 }

@@ -1,7 +1,8 @@
 import random
 
 import ../image { max_steps_per_byte }
-import ./packing { Rule, pack }
+import ../packing { Rule }
+import /tests/v1/packing as first_packing { pack }
 
 fn rules_for(patterns: [Text]) -> List<Rule> {
   patterns.map(pattern => Rule { pattern, driver: "x" })

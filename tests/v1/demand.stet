@@ -4,8 +4,8 @@
 // starts one sweep, and a searching node may start one at every character. The counts treat a
 // shared tail as if each parent had its own, so they may be too high, but never too low.
 
-import ./node { Draft, Kind }
-import ../pattern
+import /src/v1/node { Draft, Kind }
+import /src/pattern
 
 pub type Demand {
   kind: Kind,

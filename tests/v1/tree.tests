@@ -1,5 +1,5 @@
-import ./node { Node, padding_size }
-import ../pattern { blank, tokenize }
+import /src/v1/node { Node, padding_size }
+import /src/pattern { blank, tokenize }
 
 data Written { image: List<u8>, tree: Tree }
 

@@ -2,10 +2,10 @@
 // distinct node once. Two nodes are the same if they have the same text, children and drivers, so a
 // tail that many patterns end with is stored once.
 
-import ../image { TooLarge }
+import /src/image { TooLarge }
 import ./demand { Demand }
-import ./node { Draft, Kind, max_label_size }
-import ../pattern { stretch }
+import /src/v1/node { Draft, Kind, max_label_size }
+import /src/pattern { stretch }
 
 pub data Entry { tokens: List<u8>, driver: u32 }
 

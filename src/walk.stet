@@ -1,0 +1,259 @@
+// Follows every live branch of the tree along an identity.
+//
+// Only one path leads to a node, and it takes a set number of characters from the last stretch on
+// the way. A searching node is tried at each position once, from the earliest one at which it's
+// reached, so nothing below it is visited twice at one position either. Tails are shared by many
+// paths, but each is only matched once in a lookup.
+
+must not panic
+
+import hint
+
+import ./branches { Branches, DriverBits, Link, driver_bits_for }
+import ./haystack { Buffer, Haystack, block_size, can_copy, in_place }
+import ./image { Damaged, Image, SecondPart }
+import ./label { Label }
+import ./leaf { Leaf, Tail }
+import ./ranking { Ranking }
+import ./search { Chain, slot_at }
+
+// What a lookup is about to do. A leaf is reached at most once for each visit to its parent.
+pub type Visit = node(offset: u32, position: Size) | search(offset: Size) | tail(offset: u32)
+
+pub type Walk { tree: Tree, buffer: Buffer, scratch: Scratch }
+
+data Tree { bytes: [u8], leaves: [u8], root: u32, driver_bits: DriverBits }
+
+// A side that's yet to be followed.
+data Step { link: Link, position: Size }
+
+// A searching node that has been reached, with the offset of its chain.
+data Search { offset: Size, position: Size }
+
+type Scratch {
+  steps: List<Step>,
+  step_count: Size = 0,
+  searches: List<Search>,
+  search_count: Size = 0,
+
+  // A slot's mark is from this lookup if it's at least `clock`, so marks never need clearing. For a
+  // tail, the difference is how many positions it matches from.
+  marks: List<u64>,
+  clock: u64 = 0,
+  next_clock: u64 = 1,
+
+  // How many more steps this lookup may take. Only a damaged image, whose paths meet, runs out.
+  fuel: u64 = 0,
+} where step_count <= steps.size and search_count <= searches.size
+
+pub fn Walk.new(image: Image, second: SecondPart) -> Walk {
+  require second.leaves <= image.bytes.size
+
+  Walk {
+    tree: Tree {
+      bytes: image.bytes,
+      leaves: image.bytes[second.leaves..],
+      root: image.header.root,
+      driver_bits: driver_bits_for(image.header.driver_count),
+    },
+    buffer: Buffer.new(),
+    scratch: Scratch {
+      steps: List.filled(image.header.max_steps, Step { link: Link { bits: 0 }, position: 0 }),
+      searches: List.filled(second.max_searches, Search { offset: 0, position: 0 }),
+      marks: List.filled(image.header.slot_count, u64(0)),
+    },
+  }
+}
+
+// Offers the ranking each driver that has a matching pattern. `observe` sees every visit.
+pub simd fn Walk.run(edit self, identity: Str, edit ranking: Ranking, observe: fn(Visit))
+    fails Damaged {
+  if not can_copy(identity) {
+    return @scratch.walk_in_place(@tree, identity, edit ranking, observe)
+  }
+
+  @buffer.load(identity)
+  @scratch.walk(@tree, @buffer.haystack(identity), edit ranking, observe)
+}
+
+simd fn Scratch.walk_in_place(
+  edit self,
+  tree: Tree,
+  identity: Str,
+  edit ranking: Ranking,
+  observe: fn(Visit),
+) fails Damaged {
+  hint.no_inline()
+  @walk(tree, in_place(identity), edit ranking, observe)
+}
+
+inline fn Scratch.walk<margin>(
+  edit self,
+  tree: Tree,
+  haystack: Haystack<margin>,
+  edit ranking: Ranking,
+  observe: fn(Visit),
+) fails Damaged {
+  @restart(tree, haystack.size)
+  root = Step { link: Link.to_node(tree.root, is_searching: false), position: 0 }
+  @follow(tree, root, haystack, edit ranking, observe)
+
+  var done = 0
+  while done < @search_count {
+    @search(tree, @searches[done], haystack, edit ranking, observe)
+    done += 1
+  }
+}
+
+inline fn Scratch.restart(edit self, tree: Tree, identity_size: Size) {
+  @step_count = 0
+  @search_count = 0
+  @fuel = u64(tree.bytes.size).saturating_mul(u64(identity_size) + 1)
+  if @next_clock > 1 << 62 {
+    @marks.fill(0)
+    @next_clock = 1
+  }
+
+  @clock = @next_clock
+  @next_clock += u64(identity_size) + 2
+}
+
+// Takes a step and all that follow from it, as far as the next searching nodes.
+inline fn Scratch.follow<margin>(
+  edit self,
+  tree: Tree,
+  first: Step,
+  haystack: Haystack<margin>,
+  edit ranking: Ranking,
+  observe: fn(Visit),
+) fails Damaged {
+  var link = first.link, position = first.position
+  loop {
+    if position > haystack.size { fail Damaged {} }
+    if link.is_leaf() {
+      @visit_leaf(tree, link, haystack, position, edit ranking, observe)
+    } else {
+      observe(:node(link.node(), position))
+      label = Label.at(tree.bytes, link.node())
+      if label.match_at(haystack, position) is some(end) {
+        branches = Branches.at(tree.bytes, label.end())
+        @add_sides(tree, branches, end)
+        if branches.child(tree.bytes, haystack, end) is some(child) {
+          (link, position) = (child, end + branches.key_size)
+          continue
+        }
+      }
+    }
+
+    step = @next_step() else return
+    (link, position) = (step.link, step.position)
+  }
+}
+
+inline fn Scratch.next_step(edit self) -> Step? fails Damaged {
+  if @step_count == 0 { return none }
+  @fuel = @fuel.checked_sub(1) else fail Damaged {}
+  @step_count -= 1
+  @steps[@step_count]
+}
+
+// An image's header says how much room its lookups can need, so a full list means that it's wrong.
+inline fn Scratch.add_sides(edit self, tree: Tree, branches: Branches, position: Size)
+    fails Damaged {
+  for index in 0..branches.side_count {
+    link = branches.side(tree.bytes, index)
+    if link.is_searching() {
+      (slot, offset) = slot_at(tree.bytes, link.node())
+      if slot is some(number) {
+        edit mark = @marks.get(number) else fail Damaged {}
+        if mark >= @clock { continue }
+        mark = @clock
+      }
+
+      if @search_count == @searches.size { fail Damaged {} }
+      @searches[@search_count] = Search { offset, position }
+      @search_count += 1
+    } else {
+      if @step_count == @steps.size { fail Damaged {} }
+      @steps[@step_count] = Step { link, position }
+      @step_count += 1
+    }
+  }
+}
+
+// Tries a searching node at each position where it may start, in order.
+inline fn Scratch.search<margin>(
+  edit self,
+  tree: Tree,
+  search: Search,
+  haystack: Haystack<margin>,
+  edit ranking: Ranking,
+  observe: fn(Visit),
+) fails Damaged {
+  observe(:search(search.offset))
+  chain = Chain.at(tree.bytes, search.offset)
+  var base = chain.first_end(tree.bytes, haystack, search.position) else return
+  finder = chain.finder(tree.bytes)
+  branches = Branches.at(tree.bytes, finder.end())
+  while base < haystack.size {
+    var starts = finder.candidates(haystack, base)
+    while starts != 0 {
+      start = base + starts.trailing_zeros()
+      starts &= starts - 1
+      if start >= haystack.size { return }
+      end = finder.match_at(haystack, start) else continue
+      @add_sides(tree, branches, end)
+      step = if branches.child(tree.bytes, haystack, end) is some(link) {
+        Step { link, position: end + branches.key_size }
+      } else {
+        @next_step() else continue
+      }
+
+      @follow(tree, step, haystack, edit ranking, observe)
+    }
+
+    base += block_size
+  }
+}
+
+inline fn Scratch.visit_leaf<margin>(
+  edit self,
+  tree: Tree,
+  link: Link,
+  haystack: Haystack<margin>,
+  position: Size,
+  edit ranking: Ranking,
+  observe: fn(Visit),
+) fails Damaged {
+  require position <= haystack.size
+
+  leaf = Leaf.at(tree.leaves, link.leaf(tree.driver_bits))
+  end = leaf.label.match_at(haystack, position) else return
+  has_matched = match leaf.ending() {
+    :exact => end == haystack.size
+    :open => true
+    :tail(offset) => u64(end) < @start_count(tree, offset, haystack, observe)
+  }
+
+  if not has_matched { return }
+  ranking.offer(link.driver(tree.driver_bits), leaf.literals)
+  leaf.each_other_driver(tree.leaves, driver => ranking.offer(driver, leaf.literals))
+}
+
+// Returns how many positions, from the first on, a tail matches the rest of the identity from.
+inline fn Scratch.start_count<margin>(
+  edit self,
+  tree: Tree,
+  offset: u32,
+  haystack: Haystack<margin>,
+  observe: fn(Visit),
+) -> u64 fails Damaged {
+  tail = Tail.at(tree.leaves, offset)
+  edit mark = @marks.get(tail.slot) else fail Damaged {}
+  if mark >= @clock { return mark - @clock }
+
+  observe(:tail(offset))
+  count = if tail.latest_start(tree.leaves, haystack) is some(start) { u64(start) + 1 } else { 0 }
+  mark = @clock + count
+  count
+}

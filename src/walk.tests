@@ -1,0 +1,78 @@
+import random
+
+import ./packing { Rule, pack }
+
+fn image_for(patterns: [Text]) -> List<u8> {
+  pack(patterns.map(pattern => Rule { pattern, driver: "x" }))
+}
+
+fn walk_for(image: Image) -> Walk {
+  Walk.new(image, image.header.second else panic("pack writes the current format"))
+}
+
+// Returns what a walk visits. It fails if the image's header allows too little room.
+fn visits(bytes: [u8], identity: Str) -> List<Visit> {
+  opened = Image.open(bytes)
+  var walk = walk_for(opened), ranking = Ranking.new(opened.header.driver_count)
+  var seen = List<Visit>()
+  walk.run(identity, edit ranking, visit => seen.push(visit))
+  expect Set.of(seen).size == seen.size
+  seen
+}
+
+fn random_text(edit rng: random.Rng, alphabet: Str, max_size: Size) -> Text {
+  letters = alphabet.char_list()
+  var text = ""
+  for _ in 0..rng.between(0, max_size) { text.push_char(letters[rng.below(letters.size)]) }
+  text
+}
+
+// With so few letters, many branches are live at once, and a few rules leave the lists little
+// slack.
+test "no place is visited twice, and the scratch space never runs out" (seed: Int) {
+  var rng = random.new(seed)
+  for (pieces, letters) in [("a??*", "a"), ("aab?*", "aab"), ("a😀😁?*", "a😀😁")] {
+    for rule_count in [1, 2, 3, 20] {
+      bytes = image_for(List.filled_by(rule_count, _ => random_text(edit rng, pieces, 9)))
+      for _ in 0..4 {
+        expect not visits(bytes, random_text(edit rng, letters, 24)).is_empty()
+      }
+    }
+  }
+}
+
+test "a pattern that makes backtracking explode is matched once" {
+  bytes = image_for(["{"*a".repeat(30)}*b", "*a*c"])
+  expect visits(bytes, "a".repeat(1000)).size <= 4
+}
+
+test "a searching node or a tail is tried once, however many paths reach it" {
+  bytes = image_for(["*a*b", "*a*c", "*aa*d*", "*aaa*d*", "*e"])
+  seen = visits(bytes, "{"a".repeat(100)}---b")
+  expect seen.count(visit => visit is :search(_)) == 2
+  expect seen.count(visit => visit is :tail(_)) == 1
+}
+
+test "a lookup among many rules visits only the nodes on its way" {
+  bytes = pack(List.filled_by(1000, n => Rule { pattern: "v{n.zero_pad(3)}*", driver: "d{n}" }))
+  expect visits(bytes, "v123d456").size == 1
+}
+
+test "no mark outlasts the clock's restart" {
+  bytes = image_for(["*a*b*"])
+  opened = Image.open(bytes)
+  var walk = walk_for(opened), ranking = Ranking.new(1), tail_count = 0
+  walk.scratch.next_clock = 1 << 62
+  for _ in 0..3 {
+    walk.run("ab", edit ranking, visit => tail_count += Int(visit is :tail(_)))
+  }
+
+  expect tail_count == 3 and walk.scratch.clock < 100
+}
+
+test "a damaged image whose sides go round in a circle is refused" {
+  var bytes = image_for(["", "a"])
+  root = Image.open(bytes).header.root
+  bytes[root + 9] = u8(Link.to_node(root, is_searching: false).bits)
+  expect visits(bytes, "b") fails Damaged {}
+}

@@ -1,0 +1,41 @@
+// Packs rules in the first format, as the package used to, for the tests that those images still
+// work.
+
+import /src/image { Header, encode_names, first_header_size, max_steps_per_byte }
+import /src/v1/node { padding_size }
+import /src/pattern { tokenize }
+import /src/packing { BadRules, Rule }
+import ./tree { Entry }
+
+pub fn pack(rules: [Rule]) -> List<u8> fails BadRules {
+  var names = rules.map(rule => rule.driver[..]).sorted()
+  names.dedup()
+  entries = entries_for(rules, names)
+
+  var bytes = List.filled(first_header_size, u8(0))
+  bytes.append(encode_names(names, first_header_size) else fail :too_large)
+  nodes = tree.write(entries, edit bytes) catch image.TooLarge(_) { fail :too_large }
+  bytes.grow_by(padding_size, 0)
+
+  header = Header {
+    size: u32.of(bytes.size) else fail :too_large,
+    root: nodes.root,
+    driver_count: u32(names.size),
+    slot_count: nodes.slot_count,
+    max_steps: u32.of(min(nodes.max_steps, max_steps_per_byte * bytes.size)) else fail :too_large,
+  }
+
+  bytes[..first_header_size].copy_from(header.encode())
+  bytes
+}
+
+fn entries_for(rules: [Rule], sorted_names: [Str]) -> List<Entry> fails BadRules {
+  var entries = List<Entry>()
+  for index, rule in rules {
+    tokens = tokenize(rule.pattern) catch e { fail :bad_escape(index, e.offset) }
+    driver = u32(sorted_names.partition_point(name => name < rule.driver))
+    entries.push(Entry { tokens, driver })
+  }
+
+  entries
+}
