@@ -1,7 +1,7 @@
 // The ways on from the end of a node's label.
 //
 //   4 bytes  the number of slots
-//   1 byte   each for the hash's seed, the size of a key, the size of a link and the number of sides
+//   1 byte   each for the hash's seed, the sizes of a key and of a link, less one, and the number of sides
 //   sides    links that are followed whatever comes next: to patterns that end here, or that go on
 //            with a wildcard
 //   pilots   of the perfect hash (hashing.stet), if there are any slots
@@ -64,7 +64,7 @@ pub fn Draft.write(self, edit arranger: Arranger, edit out: List<u8>) fails TooL
   shape = arranger.arrange(@keys) else fail TooLarge {}
 
   out.put_le32(shape.slot_count)
-  out.extend([shape.seed, u8(@key_size), u8(link_size), u8(@sides.size)])
+  out.extend([shape.seed, u8(@key_size - 1), u8(link_size - 1), u8(@sides.size)])
   for link in @sides { put_bytes(edit out, link.bits, link_size) }
   if @keys.is_empty() { return }
 
@@ -89,12 +89,13 @@ pub type Branches {
   sides: Size,
 }
 
-pub inline fn Branches.at(image: [u8], offset: Size) -> Branches fails Damaged {
-  if offset + padding_size > image.size { fail Damaged {} }
+pub inline fn Branches.at(image: [u8], offset: Size) -> Branches {
+  require offset + 8 <= image.size
+
   Branches {
     shape: Shape { slot_count: image.load_le32(offset), seed: image[offset + 4] },
-    key_size: Width.of(image[offset + 5]) else fail Damaged {},
-    link_size: Width.of(image[offset + 6]) else fail Damaged {},
+    key_size: image[offset + 5] % 8 + 1,
+    link_size: image[offset + 6] % 8 + 1,
     side_count: image[offset + 7],
     sides: offset + 8,
   }

@@ -10,7 +10,7 @@ test "the layout, worked by hand" {
   children = [Link.to_leaf(3, 1, driver_bits: 2)]
   sides = [Link.to_node(64, is_searching: true)]
   image = written(Draft { key_size: 2, keys: [0x6261], children, sides })
-  expect image[..image.size - padding_size] == [1, 0, 0, 0, 0, 2, 2, 1, 3, 1, 0, 'a', 'b', 26, 0]
+  expect image[..image.size - padding_size] == [1, 0, 0, 0, 0, 1, 1, 1, 3, 1, 0, 'a', 'b', 26, 0]
 }
 
 test "a link reads back, at the ends of its ranges" {
@@ -42,10 +42,4 @@ test "each key leads to its child, and no other text to any" {
     expect branches.child(image, in_place("-{text}-"), 1) == copy children.get(n)
     expect branches.child(image, in_place(text[..key_size - 1]), 0) is none
   }
-}
-
-test "a size that no key or link has is refused" {
-  var image = written(Draft { key_size: 1, keys: [], children: [], sides: [] })
-  image[each(5, 6)] = each(u8(0), 9)
-  expect Branches.at(image, 0) fails Damaged {}
 }

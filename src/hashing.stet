@@ -11,14 +11,16 @@ pub data Hash { bucket: Size, rest: u64 }
 
 pub inline fn Shape.hash(self, key: u64) -> Hash {
   mixed = key *% (0x9e37_79b9_7f4a_7c15 *% (2 * u64(@seed) + 1))
-  count = u64(@bucket_count())
-  Hash { bucket: Int(mixed.mul_high(count)), rest: mixed *% count }
+  Hash { bucket: scale(mixed, @slot_count / 2 + 1), rest: mixed *% 0xd6e8_feb8_6659_fd93 }
 }
 
 // Returns the only slot that could have a key, given its bucket's pilot.
 pub inline fn Shape.slot(self, rest: u64, pilot: u8) -> Size {
-  Int((rest *% (2 * u64(pilot) + 1)).mul_high(@slot_count))
+  scale(rest *% (2 * u64(pilot) + 1), @slot_count)
 }
+
+// Returns a number below the count, from the high bits of a hash.
+inline fn scale(bits: u64, count: u32) -> Size { Int(((bits >> 32) * u64(count)) >> 32) }
 
 // Finds perfect hashes, and keeps its lists from one to the next.
 pub type Arranger {

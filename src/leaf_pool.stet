@@ -1,8 +1,9 @@
 // Writes leaves and their tails (leaf.stet), each distinct one once.
 
+import ./chain { put_chain }
 import ./image { TooLarge }
-import ./label { put_label, put_number, put_segment, starts_character }
-import ./leaf { first_tail, no_tail, open_tail }
+import ./label { put_label, starts_character }
+import ./leaf { exact_ending, open_ending, tail_ending, wide_counts }
 import ./pattern { blank, stretch }
 
 pub type LeafPool {
@@ -17,36 +18,48 @@ pub fn LeafPool.new() -> LeafPool { LeafPool {} }
 // Returns the offset of the leaf for a pattern's tokens from `start` on.
 pub fn LeafPool.add(edit self, tokens: [u8], start: Size, other_drivers: [u32]) -> u32
     fails TooLarge {
-  if tokens.size >= 1 << 32 { fail TooLarge {} }
-  (label, tail) = tokens[start..].cut(stretch)
-  tail_number = if tail is some(segments) { @tail_number(segments) } else { no_tail }
+  (label, rest) = tokens[start..].cut(stretch)
+  tail = if rest is some(text) and not text.is_empty() { @add_tail(text) } else { none }
+  ending = if tail is not none {
+    tail_ending
+  } else if rest is none {
+    exact_ending
+  } else {
+    open_ending
+  }
+
+  literals = tokens.count(token => (token != stretch) & (token != blank) & starts_character(token))
 
   offset = @next_offset()
-  literals = tokens.count(token => (token != stretch) & (token != blank) & starts_character(token))
-  put_number(edit @bytes, u32(literals))
-  put_number(edit @bytes, tail_number)
-  put_number(edit @bytes, u32(other_drivers.size))
+  if max(literals, other_drivers.size) <= 255 {
+    @bytes.extend([ending, u8(literals), u8(other_drivers.size)])
+  } else {
+    @bytes.push(ending + wide_counts)
+    @bytes.put_le32(u32.of(literals) else fail TooLarge {})
+    @bytes.put_le32(u32(other_drivers.size))
+  }
+
   put_label(edit @bytes, label)
   for driver in other_drivers { @bytes.put_le32(driver) }
+  if tail is some(at) { @bytes.put_le32(at) }
 
   first = @leaves.get_or_insert(@bytes[offset..], offset)
   if first != offset { @bytes.truncate(offset) }
   first
 }
 
-// Takes what follows the tail's first stretch.
-fn LeafPool.tail_number(edit self, tokens: [u8]) -> u32 fails TooLarge {
-  if tokens.is_empty() { return open_tail }
+// Takes what follows the tail's first stretch, and returns its offset.
+fn LeafPool.add_tail(edit self, tokens: [u8]) -> u32 fails TooLarge {
   if @tails.get(tokens) is some(known) { return known }
 
-  number = @next_offset().checked_add(first_tail) else fail TooLarge {}
-  segments = tokens.split(stretch).filter(segment => not segment.is_empty())
-  shape = 2 * segments.size + Int(tokens.last() != stretch)
-  put_number(edit @bytes, @new_slot())
-  put_number(edit @bytes, u32.of(shape) else fail TooLarge {})
-  for segment in reverse segments { put_segment(edit @bytes, segment) }
-  @tails[tokens] = number
-  number
+  offset = @next_offset()
+  segments = tokens.split(stretch).list().reversed()
+  slot = @new_slot()
+  @bytes.put_le32(slot)
+  put_label(edit @bytes, segments[0])
+  put_chain(edit @bytes, segments[1..])
+  @tails[tokens] = offset
+  offset
 }
 
 // Tails and searching nodes draw their slots from one count.

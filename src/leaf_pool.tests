@@ -1,27 +1,26 @@
 import ./haystack { in_place }
 import ./label { padding_size }
-import ./leaf { Leaf, Tail }
+import ./leaf { Leaf, latest_start }
 import ./pattern { blank, tokenize }
 
 fn LeafPool.padded(self) -> List<u8> { @bytes + List.filled(padding_size, u8(0)) }
 
-fn latest_start(pattern: Str, identity: Str) -> Size? {
+fn start_of(pattern: Str, identity: Str) -> Size? {
   var pool = LeafPool.new()
   offset = pool.add(tokenize(pattern), 0, [])
   leaves = pool.padded()
-  :tail(tail) = Leaf.at(leaves, offset).ending() else panic("the pattern has a tail")
-  Tail.at(leaves, tail).latest_start(leaves, in_place(identity))
+  latest_start(leaves, Leaf.at(leaves, offset).tail(leaves), in_place(identity))
 }
 
 test "the layout, worked by hand" {
   var pool = LeafPool.new()
-  expect pool.add(tokenize("éa?*bc*d"), 2, [7]) == 9
-  tail: List<u8> = [0, 5, 0, 1, 'd', 1, 2, 'b', 'c']
-  expect pool.bytes == tail + [5, 2, 1, 2, 'a', blank, 7, 0, 0, 0]
+  expect pool.add(tokenize("éa?*bc*d"), 2, [7]) == 14
+  tail: List<u8> = [0, 0, 0, 0, 1, 'd', 4, 0, 0, 0, 'b', 'b', 'c', 1]
+  expect pool.bytes == tail + [2, 5, 1, 2, 'a', blank, 7, 0, 0, 0, 0, 0, 0, 0]
 }
 
 test "a leaf reads back as it was written" {
-  count = each(0, 2, 300)
+  count = each(0, 2, 255, 256)
   others = List.filled_by(count, n => u32(1000 * n))
   var pool = LeafPool.new(), drivers = List<u32>()
   exact = pool.add("a".repeat(count), 0, others)
@@ -31,7 +30,7 @@ test "a leaf reads back as it was written" {
   leaf = Leaf.at(leaves, exact)
   leaf.each_other_driver(leaves, driver => drivers.push(driver))
   expect leaf.literals == count and leaf.label.size == count and drivers == others
-  expect leaf.ending() is :exact and Leaf.at(leaves, open).ending() is :open
+  expect leaf.ending == exact_ending and Leaf.at(leaves, open).ending == open_ending
 }
 
 test "identical tails are stored once, and so are identical leaves" {
@@ -42,10 +41,10 @@ test "identical tails are stored once, and so are identical leaves" {
 
   // This adds a leaf, but no tail.
   _ = pool.add(tokenize("b234*sv*sd*"), 2, [])
-  expect pool.bytes.size == size + 6 and pool.slot_count == 1
+  expect pool.bytes.size == size + 10 and pool.slot_count == 1
 }
 
-test latest_start {
+test start_of {
   "*a*b*", "abab" => 2
   "*a*b*", "aba"  => 0
   "*a*b*", "ba"   => none

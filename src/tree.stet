@@ -194,12 +194,13 @@ fn Writer.write_node(edit self, node: Node, edit image: List<u8>) -> Demand fail
     sides: @sides[node.first_side..],
   }
 
-  if node.is_searching {
+  label = if node.is_searching {
     put_search(edit image, slot, text, draft.keys, draft.key_size)
   } else {
-    put_label(edit image, text)
+    text
   }
 
+  put_label(edit image, label)
   draft.write(edit @arranger, edit image)
 
   var demand = node.demand.and_also(node.keyed)

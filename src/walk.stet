@@ -10,25 +10,26 @@ must not panic
 import hint
 
 import ./branches { Branches, DriverBits, Link, driver_bits_for }
+import ./chain { Chain }
 import ./haystack { Buffer, Haystack, block_size, can_copy, in_place }
 import ./image { Damaged, Image, SecondPart }
 import ./label { Label }
-import ./leaf { Leaf, Tail }
+import ./leaf as leaf_format { Leaf, latest_start, tail_slot }
 import ./ranking { Ranking }
-import ./search { Chain, slot_at }
+import ./search { after_finder, chain_offset, finder_candidates, search_slot }
 
 // What a lookup is about to do. A leaf is reached at most once for each visit to its parent.
-pub type Visit = node(offset: u32, position: Size) | search(offset: Size) | tail(offset: u32)
+pub type Visit = node(offset: u32, position: Size) | search(offset: u32) | tail(offset: Size)
 
 pub type Walk { tree: Tree, buffer: Buffer, scratch: Scratch }
 
-data Tree { bytes: [u8], leaves: [u8], root: u32, driver_bits: DriverBits }
+data Tree { bytes: [u8], leaves: u32, root: u32, driver_bits: DriverBits }
 
 // A side that's yet to be followed.
 data Step { link: Link, position: Size }
 
-// A searching node that has been reached, with the offset of its chain.
-data Search { offset: Size, position: Size }
+// A searching node that has been reached.
+data Search { offset: u32, position: Size }
 
 type Scratch {
   steps: List<Step>,
@@ -47,12 +48,10 @@ type Scratch {
 } where step_count <= steps.size and search_count <= searches.size
 
 pub fn Walk.new(image: Image, second: SecondPart) -> Walk {
-  require second.leaves <= image.bytes.size
-
   Walk {
     tree: Tree {
       bytes: image.bytes,
-      leaves: image.bytes[second.leaves..],
+      leaves: second.leaves,
       root: image.header.root,
       driver_bits: driver_bits_for(image.header.driver_count),
     },
@@ -163,15 +162,14 @@ inline fn Scratch.add_sides(edit self, tree: Tree, branches: Branches, position:
   for index in 0..branches.side_count {
     link = branches.side(tree.bytes, index)
     if link.is_searching() {
-      (slot, offset) = slot_at(tree.bytes, link.node())
-      if slot is some(number) {
+      if search_slot(tree.bytes, link.node()) is some(number) {
         edit mark = @marks.get(number) else fail Damaged {}
         if mark >= @clock { continue }
         mark = @clock
       }
 
       if @search_count == @searches.size { fail Damaged {} }
-      @searches[@search_count] = Search { offset, position }
+      @searches[@search_count] = Search { offset: link.node(), position }
       @search_count += 1
     } else {
       if @step_count == @steps.size { fail Damaged {} }
@@ -191,25 +189,16 @@ inline fn Scratch.search<margin>(
   observe: fn(Visit),
 ) fails Damaged {
   observe(:search(search.offset))
-  chain = Chain.at(tree.bytes, search.offset)
-  var base = chain.first_end(tree.bytes, haystack, search.position) else return
-  finder = chain.finder(tree.bytes)
-  branches = Branches.at(tree.bytes, finder.end())
+  chain = Chain.at(tree.bytes, chain_offset(search.offset))
+  var base = chain.first_end(haystack, search.position) else return
+  node = Link.to_node(u32.of(after_finder(tree.bytes, chain.end)) else fail Damaged {}, false)
   while base < haystack.size {
-    var starts = finder.candidates(haystack, base)
+    var starts = finder_candidates(tree.bytes, chain.end, haystack, base)
     while starts != 0 {
       start = base + starts.trailing_zeros()
       starts &= starts - 1
       if start >= haystack.size { return }
-      end = finder.match_at(haystack, start) else continue
-      @add_sides(tree, branches, end)
-      step = if branches.child(tree.bytes, haystack, end) is some(link) {
-        Step { link, position: end + branches.key_size }
-      } else {
-        @next_step() else continue
-      }
-
-      @follow(tree, step, haystack, edit ranking, observe)
+      @follow(tree, Step { link: node, position: start }, haystack, edit ranking, observe)
     }
 
     base += block_size
@@ -227,33 +216,33 @@ inline fn Scratch.visit_leaf<margin>(
 ) fails Damaged {
   require position <= haystack.size
 
-  leaf = Leaf.at(tree.leaves, link.leaf(tree.driver_bits))
+  leaf = Leaf.at(tree.bytes, Int(tree.leaves) + link.leaf(tree.driver_bits))
   end = leaf.label.match_at(haystack, position) else return
-  has_matched = match leaf.ending() {
-    :exact => end == haystack.size
-    :open => true
-    :tail(offset) => u64(end) < @start_count(tree, offset, haystack, observe)
+  has_matched = match leaf.ending {
+    leaf_format.exact_ending => end == haystack.size
+    leaf_format.open_ending => true
+    else =>
+      u64(end) < @start_count(tree, Int(tree.leaves) + leaf.tail(tree.bytes), haystack, observe)
   }
 
   if not has_matched { return }
   ranking.offer(link.driver(tree.driver_bits), leaf.literals)
-  leaf.each_other_driver(tree.leaves, driver => ranking.offer(driver, leaf.literals))
+  leaf.each_other_driver(tree.bytes, driver => ranking.offer(driver, leaf.literals))
 }
 
 // Returns how many positions, from the first on, a tail matches the rest of the identity from.
 inline fn Scratch.start_count<margin>(
   edit self,
   tree: Tree,
-  offset: u32,
+  offset: Size,
   haystack: Haystack<margin>,
   observe: fn(Visit),
 ) -> u64 fails Damaged {
-  tail = Tail.at(tree.leaves, offset)
-  edit mark = @marks.get(tail.slot) else fail Damaged {}
+  edit mark = @marks.get(tail_slot(tree.bytes, offset)) else fail Damaged {}
   if mark >= @clock { return mark - @clock }
 
   observe(:tail(offset))
-  count = if tail.latest_start(tree.leaves, haystack) is some(start) { u64(start) + 1 } else { 0 }
+  count = if latest_start(tree.bytes, offset, haystack) is some(start) { u64(start) + 1 } else { 0 }
   mark = @clock + count
   count
 }

@@ -43,7 +43,9 @@ test "no place is visited twice, and the scratch space never runs out" (seed: In
 
 test "a pattern that makes backtracking explode is matched once" {
   bytes = image_for(["{"*a".repeat(30)}*b", "*a*c"])
-  expect visits(bytes, "a".repeat(1000)).size <= 4
+
+  // These are the root, the search, its node at each position after the first, and one tail.
+  expect visits(bytes, "a".repeat(1000)).size == 1 + 1 + 999 + 1
 }
 
 test "a searching node or a tail is tried once, however many paths reach it" {
