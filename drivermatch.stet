@@ -22,8 +22,7 @@ pub fn pack(rules: [Rule]) -> List<u8> fails BadRules { packing.pack(rules) }
 
 // Borrows an image, and owns the scratch space for one lookup at a time.
 pub type Matcher { image: Image, walk: AnyWalk, ranking: Ranking, matches: List<Match> }
-  where ranking.driver_count() == image.header.driver_count
-    and matches.size == image.header.driver_count
+  where ranking.driver_count() == image.header.driver_count and matches.size == ranking.capacity()
 
 // Each format of image has its own.
 type AnyWalk = current(Walk) | first(first_walk.Walk)
@@ -34,15 +33,15 @@ pub fn Matcher.open(bytes: [u8]) -> Matcher fails BadImage {
   claim terminates
 
   opened = Image.open(bytes)
-  driver_count = opened.header.driver_count
+  capacity = opened.header.max_matches()
   Matcher {
     image: opened,
     walk: match opened.header.second {
       some(part) => :current(Walk.new(opened, part))
       none => :first(first_walk.Walk.new(opened))
     },
-    ranking: Ranking.new(driver_count),
-    matches: List.filled(driver_count, Match { driver: "", literals: 0, is_tied: false }),
+    ranking: Ranking.new(opened.header.driver_count, capacity),
+    matches: List.filled(capacity, Match { driver: "", literals: 0, is_tied: false }),
   }
 }
 

@@ -66,7 +66,7 @@ pub fn Header.encoded_size(self) -> Size {
 pub fn Header.max_matches(self) -> u32 { @second?.max_matches else @driver_count }
 
 pub type Image { pub readonly bytes: [u8], pub readonly header: Header }
-  where header.driver_count < 1 << 30
+  where header.max_matches() <= header.driver_count < 1 << 30
 
 pub fn Header.encode(self) -> List<u8> {
   var bytes = concat([if @second is none { "DDM1" } else { "DDM2" }])

@@ -13,43 +13,54 @@ pub data Match {
 
 data Hit { driver: u32, literals: u32 }
 
-// The first `size` hits are this lookup's. A driver's place is its index among them. Places are
-// never cleared, since one that's left from an earlier lookup doesn't lead back to its driver.
-pub type Ranking { hits: List<Hit>, places: List<u32>, is_blocked: List<Bool>, size: Size }
-  where size <= hits.size
-    and places.size == hits.size
-    and is_blocked.size == hits.size
-    and hits.size < 1 << 32
+// The first `size` hits are this lookup's. A driver's place is its index among them, unless it's
+// blocked. Places are never cleared, since one that's left from an earlier lookup doesn't lead back
+// to its driver.
+pub type Ranking { hits: List<Hit>, places: List<u32>, size: Size }
+  where size <= hits.size and hits.size < blocked and places.size <= blocked
   claim every index, hit in @hits[..@size] {
-    hit.driver < @hits.size and @places[hit.driver] == index and not @is_blocked[hit.driver]
+    hit.driver < @places.size and @places[hit.driver] == index
   }
-  claim every method except [block] { @is_blocked == old @is_blocked }
+  claim every method except [block] {
+    @places.size == old @places.size
+      and every driver in 0..@places.size { @is_blocked(driver) == (old self).is_blocked(driver) }
+  }
 
-pub fn Ranking.new(driver_count: u32) -> Ranking {
+const blocked: u32 = 0xffff_ffff
+
+spec fn Ranking.is_blocked(self, driver: Int) -> Bool {
+  0 <= driver < @places.size and @places[driver] == blocked
+}
+
+// The capacity is the most drivers that one lookup can find.
+pub fn Ranking.new(driver_count: u32, capacity: u32) -> Ranking {
+  require capacity < blocked
+
   Ranking {
-    hits: List.filled(driver_count, Hit { driver: 0, literals: 0 }),
+    hits: List.filled(capacity, Hit { driver: 0, literals: 0 }),
     places: List.filled(driver_count, u32(0)),
-    is_blocked: List.filled(driver_count, false),
     size: 0,
   }
 }
 
-pub fn Ranking.driver_count(self) -> Size { @hits.size }
+pub fn Ranking.driver_count(self) -> Size { @places.size }
+
+pub fn Ranking.capacity(self) -> Size { @hits.size }
 
 pub fn Ranking.clear(edit self) { @size = 0 }
 
 // Leaves a driver out of every later lookup.
 pub fn Ranking.block(edit self, driver: u32) {
-  require driver < @is_blocked.size
-  claim @is_blocked == (old @is_blocked).with_item_at(driver, true)
+  require driver < @places.size
+  claim @places == (old @places).with_item_at(driver, blocked)
 
   @clear()
-  @is_blocked[driver] = true
+  @places[driver] = blocked
 }
 
 // Records that one of a driver's patterns matched. The driver is ranked by the best of them.
 pub fn Ranking.offer(edit self, driver: u32, literals: u32) fails Damaged {
-  claim if succeeds and not @is_blocked[driver] {
+  claim if succeeds and not @is_blocked(driver) {
     @hits[..@size].any(hit => hit.driver == driver and hit.literals >= literals)
   }
 
@@ -59,9 +70,8 @@ pub fn Ranking.offer(edit self, driver: u32, literals: u32) fails Damaged {
   }
 
   if driver >= @places.size { fail Damaged {} }
-  if @is_blocked[driver] { return }
-
   place = @places[driver]
+  if place == blocked { return }
   if place < @size and @hits[place].driver == driver {
     @hits[place].literals = max(@hits[place].literals, literals)
     return
@@ -86,14 +96,14 @@ pub fn Ranking.finish(edit self, image: Image, edit matches: [Match]) -> Size fa
       and is_permutation(@hits[..result], (old @hits)[..result])
       and @hits[..result].all_distinct(hit => hit.driver)
       and every index, hit in @hits[..result] {
-        not @is_blocked[hit.driver]
+        not @is_blocked(hit.driver)
           and matches[index].literals == hit.literals
           and matches[index].driver == image.driver_name(hit.driver)
       }
   }
 
   size = replace(edit @size, 0)
-  sort(edit @hits[..size])
+  if size > 1 { sort(edit @hits[..size]) }
   ranked = @hits[..size]
   for index, hit in ranked {
     driver = image.driver_name(hit.driver)

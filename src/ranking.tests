@@ -21,7 +21,7 @@ fn plain_ranking(offers: [(Few, Few)]) -> List<Match> {
 test "each lookup gets its own drivers, at their best" (lookups: List<List<(Few, Few)>>) {
   bytes = image_of(names.map(name => name[..]))
   image = Image.open(bytes)
-  var ranking = Ranking.new(5), matches = [Match { driver: "", literals: 0, is_tied: false }; 5]
+  var ranking = Ranking.new(5, 5), matches = [Match { driver: "", literals: 0, is_tied: false }; 5]
   for offers in lookups {
     for (driver, literals) in offers { ranking.offer(driver, literals) }
     count = ranking.finish(image, edit matches)
@@ -30,6 +30,13 @@ test "each lookup gets its own drivers, at their best" (lookups: List<List<(Few,
 }
 
 test "a driver that the image doesn't have is refused" {
-  var ranking = Ranking.new(5)
+  var ranking = Ranking.new(5, 5)
   expect ranking.offer(5, 1) fails Damaged {}
+}
+
+test "more drivers than the image said that a lookup could find are refused" {
+  var ranking = Ranking.new(5, 1)
+  ranking.block(0)
+  for driver in [u32(0), 3, 3] { ranking.offer(driver, 1) }
+  expect ranking.offer(4, 1) fails Damaged {}
 }

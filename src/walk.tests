@@ -3,7 +3,7 @@ import random
 import ./packing { Rule, pack }
 
 fn image_for(patterns: [Text]) -> List<u8> {
-  pack(patterns.map(pattern => Rule { pattern, driver: "x" }))
+  pack(List.filled_by(patterns.size, n => Rule { pattern: patterns[n], driver: "d{n}" }))
 }
 
 fn walk_for(image: Image) -> Walk {
@@ -13,7 +13,8 @@ fn walk_for(image: Image) -> Walk {
 // Returns what a walk visits. It fails if the image's header allows too little room.
 fn visits(bytes: [u8], identity: Str) -> List<Visit> {
   opened = Image.open(bytes)
-  var walk = walk_for(opened), ranking = Ranking.new(opened.header.driver_count)
+  var walk = walk_for(opened)
+  var ranking = Ranking.new(opened.header.driver_count, opened.header.max_matches())
   var seen = List<Visit>()
   walk.run(identity, edit ranking, visit => seen.push(visit))
   expect Set.of(seen).size == seen.size
@@ -63,7 +64,7 @@ test "a lookup among many rules visits only the nodes on its way" {
 test "no mark outlasts the clock's restart" {
   bytes = image_for(["*a*b*"])
   opened = Image.open(bytes)
-  var walk = walk_for(opened), ranking = Ranking.new(1), tail_count = 0
+  var walk = walk_for(opened), ranking = Ranking.new(1, 1), tail_count = 0
   walk.scratch.next_clock = 1 << 62
   for _ in 0..3 {
     walk.run("ab", edit ranking, visit => tail_count += Int(visit is :tail(_)))

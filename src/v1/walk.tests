@@ -16,7 +16,8 @@ fn max_steps_for(patterns: [Text]) -> u32 {
 // Returns the places that a walk visits. It fails if the image's header allows too few steps.
 fn visits(bytes: [u8], identity: Str) -> List<(Size, u32)> {
   opened = Image.open(bytes)
-  var walk = Walk.new(opened), ranking = Ranking.new(opened.header.driver_count)
+  var walk = Walk.new(opened)
+  var ranking = Ranking.new(opened.header.driver_count, opened.header.max_matches())
   var places = List<(Size, u32)>()
   walk.run(opened, identity, edit ranking, step => places.push((step.position, step.node)))
   expect Set.of(places).size == places.size
