@@ -4,16 +4,19 @@
 //   header   the fields of Header, and then those of SecondPart
 //   bounds   the offset at which each driver's name starts, and at which the last one ends
 //   names    the drivers' names in byte order. A driver's id is its position among them
+//   index    of the names (name_index.stet)
 //   nodes    each after its children (tree.stet)
 //   leaves   each distinct leaf and tail once (leaf.stet)
 //   padding
 //
-// "DDM1" is still read, but no longer written. It has no SecondPart or leaves, and its own kind of
-// node (v1/node.stet).
+// "DDM1" is still read, but no longer written. It has no SecondPart, index or leaves, and its own
+// kind of node (v1/node.stet).
 //
 // There's no checksum, since testing one would mean reading the whole image.
 
 must not panic
+
+import ./name_index { Layout }
 
 pub const first_header_size = 24
 pub const header_size = 36
@@ -135,8 +138,27 @@ pub fn Image.driver_name(self, driver: u32) -> Str fails Damaged {
   @bytes.slice(start, end)?.utf8() else fail Damaged {}
 }
 
-// Returns the id of the driver with this name, by binary search.
+// Returns the id of the driver with this name.
 pub fn Image.find_driver(self, name: Str) -> u32? fails Damaged {
+  claim if succeeds and result is some(driver) { driver < @header.driver_count }
+
+  if @header.second is none { return @search_names(name) }
+  start = @bytes.le32(header_size + 4 * Int(@header.driver_count)) else fail Damaged {}
+  index = @bytes.slice(start, @bytes.size) else fail Damaged {}
+  layout = Layout.new(@header.driver_count)
+  first = layout.first_slot(name)
+  for attempt in 0..layout.slot_count {
+    number = layout.number_at(index, layout.slot(first, attempt)) else fail Damaged {}
+    driver = try number.checked_sub(1)
+    if driver >= @header.driver_count { fail Damaged {} }
+    if @driver_name(driver) == name { return driver }
+  }
+
+  fail Damaged {}
+}
+
+// The first format has no index, so this is a binary search.
+fn Image.search_names(self, name: Str) -> u32? fails Damaged {
   claim if succeeds and result is some(driver) { driver < @header.driver_count }
 
   var low = u32(0), high = @header.driver_count

@@ -3,6 +3,7 @@
 import ./branches { driver_bits_for }
 import ./image { Header, SecondPart, TooLarge, encode_names, header_size }
 import ./label { padding_size }
+import ./name_index { Layout }
 import ./pattern { tokenize }
 import ./tree { Entry }
 
@@ -48,6 +49,7 @@ fn write_image(entries: [Entry], names: [Str]) -> List<u8> fails TooLarge {
   var bytes = List.filled(header_size, u8(0))
   bytes.append(encode_names(names, header_size) else fail TooLarge {})
   driver_count = u32(names.size)
+  bytes.append(Layout.new(driver_count).encode(names))
   nodes = tree.write(entries, driver_bits_for(driver_count), edit bytes)
   leaves = narrow(bytes.size)
   bytes.extend(nodes.leaves.bytes)

@@ -49,6 +49,16 @@ test "a blocked driver is left out, and neither ties with another nor hides it" 
   expect found(rules, "ab", blocked: ["y", "x", "y"]) == "z:1"
 }
 
+test "each of many drivers can be blocked by its name, and no other name is known" {
+  names = List.filled_by(each(1, 255, 256), n => "{"x".repeat(n % 20)}{n}")
+  image = each(Format.all).pack(names.map(driver => Rule { pattern: driver, driver }))
+  var matcher = Matcher.open(image)
+  for name in names {
+    expect not matcher.block("{name}-") and matcher.lookup(name).size == 1
+    expect matcher.block(name) and matcher.lookup(name).is_empty()
+  }
+}
+
 test "a character counts once, however many bytes it has" {
   expect found([("é?*", "x"), ("?€?", "y"), ("??", "z")], "é€😀") == "x=1 y=1"
 }
