@@ -16,7 +16,7 @@ pub inline fn Shape.hash(self, key: u64) -> Hash {
 
 // Returns the only slot that could have a key, given its bucket's pilot.
 pub inline fn Shape.slot(self, rest: u64, pilot: u8) -> Size {
-  scale(rest *% (2 * u64(pilot) + 1), @slot_count)
+  scale(rest *% u64(pilot), @slot_count)
 }
 
 // Returns a number below the count, from the high bits of a hash.
@@ -83,7 +83,7 @@ fn Arranger.fill_buckets(edit self, keys: [u64], shape: Shape) -> u32 {
 
 // Puts a bucket's keys in free slots, and returns the pilot that sends them there.
 fn place(members: [Member], shape: Shape, edit slots: [u32?]) -> u8? {
-  for number in 0..256 {
+  for number in 1..256 {
     pilot = u8(number)
     var placed = 0
     for member in members {

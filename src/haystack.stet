@@ -30,8 +30,16 @@ pub inline fn can_copy(identity: [u8]) -> Bool { identity.size <= max_copied_siz
 pub inline fn Buffer.load(edit self, identity: [u8]) {
   require can_copy(identity)
 
-  @bytes[..identity.size].copy_from(identity)
   for k in 0..block_size { @bytes[identity.size + k] = filler }
+  if 16 <= identity.size <= 64 {
+    // The pieces overlap, so that one branch serves all the usual sizes.
+    last = identity.size - 16
+    for at in [last, min(32, last), min(16, last), 0] {
+      for k in 0..16 { @bytes[at + k] = identity[at + k] }
+    }
+  } else {
+    @bytes[..identity.size].copy_from(identity)
+  }
 }
 
 // Takes the identity that was loaded last.

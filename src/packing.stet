@@ -1,6 +1,6 @@
 // Puts a list of rules together as one image.
 
-import ./branches { driver_bits_for }
+import ./node { driver_bits_for }
 import ./image { Header, SecondPart, TooLarge, encode_names, header_size }
 import ./label { padding_size }
 import ./name_index { Layout }

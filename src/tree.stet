@@ -1,14 +1,13 @@
 // Builds the path-compressed trie of a set of patterns, from the leaves up.
 //
-// A plain node is a label (label.stet) and then its branches (branches.stet). The child after a
+// Most nodes are plain ones (node.stet). The child after a
 // stretch is a searching node (search.stet), and one that has a single pattern is a leaf
 // (leaf.stet).
 
-import ./branches { Draft, DriverBits, Link, Width, low_bytes, max_key_size }
+import ./node { Draft, DriverBits, Link, Width, low_bytes, max_key_size }
 import ./demand { Demand }
 import ./hashing { Arranger }
 import ./image { TooLarge }
-import ./label { put_label }
 import ./leaf_pool { LeafPool }
 import ./pattern { blank, stretch }
 import ./search { put_search }
@@ -18,7 +17,7 @@ pub data Entry { tokens: [u8], driver: u32 }
 pub data Tree { root: u32, leaves: LeafPool, demand: Demand }
 
 // A node whose children are still being written.
-type Node {
+type Branch {
   entries: [Entry],
   start: Size,  // Its text is these tokens of each entry.
   end: Size,
@@ -50,7 +49,7 @@ type Writer {
 pub fn write(entries: [Entry], driver_bits: DriverBits, edit image: List<u8>) -> Tree
     fails TooLarge {
   // A tree can be as deep as a pattern is long, so this keeps a stack and doesn't recurse.
-  var writer = Writer { driver_bits }, ancestors = List<(Node, Way)>()
+  var writer = Writer { driver_bits }, ancestors = List<(Branch, Way)>()
   var node = writer.start_node(Group { entries, start: 0, way: :side }, is_below_search: false)
   loop {
     if node.next_group() is some(group) {
@@ -81,15 +80,15 @@ fn is_one_pattern(group: Group) -> Bool {
 }
 
 // Whether a lookup may try the node at more than one position.
-fn Node.is_repeated(self) -> Bool { @is_searching or @is_below_search }
+fn Branch.is_repeated(self) -> Bool { @is_searching or @is_below_search }
 
-fn Writer.start_node(self, group: Group, is_below_search: Bool) -> Node {
+fn Writer.start_node(self, group: Group, is_below_search: Bool) -> Branch {
   from group
 
   is_searching = group.way is :stretch
   start = group.start + Int(is_searching)
   end = start + text_size(group.entries, start, is_searching)
-  Node {
+  Branch {
     entries: group.entries,
     start,
     end,
@@ -133,7 +132,7 @@ fn key_size_for(entries: [Entry], end: Size) -> Width {
 
 // In order, the entries are those that end here, those with a key, those that end with a stretch,
 // those that go on after one, and those with a blank.
-fn Node.next_group(edit self) -> Group? {
+fn Branch.next_group(edit self) -> Group? {
   (first, end) = ((try @pending.first()).tokens, @end)
   (size, start, way) = match first.get(end) {
     none => (@count_while(tokens => tokens.size == end), end, Way.side)
@@ -152,11 +151,11 @@ fn Node.next_group(edit self) -> Group? {
   group
 }
 
-fn Node.count_while(self, belongs: fn([u8]) -> Bool) -> Size {
+fn Branch.count_while(self, belongs: fn([u8]) -> Bool) -> Size {
   @pending.find_where(entry => not belongs(entry.tokens)) else @pending.size
 }
 
-fn Node.key_of(self, tokens: [u8]) -> u64 {
+fn Branch.key_of(self, tokens: [u8]) -> u64 {
   low_bytes(tokens[@end..].load_le64_padded(), @key_size)
 }
 
@@ -166,7 +165,7 @@ fn Writer.write_leaf(edit self, group: Group) -> Link fails TooLarge {
   Link.to_leaf(offset, first.driver, @driver_bits)
 }
 
-fn Writer.adopt(edit self, edit parent: Node, way: Way, link: Link, demand: Demand) {
+fn Writer.adopt(edit self, edit parent: Branch, way: Way, link: Link, demand: Demand) {
   if way is :key(key) {
     @keys.push(key)
     @children.push(link)
@@ -184,23 +183,22 @@ fn Writer.adopt(edit self, edit parent: Node, way: Way, link: Link, demand: Dema
 }
 
 // Returns the demand of the node and all that's below it.
-fn Writer.write_node(edit self, node: Node, edit image: List<u8>) -> Demand fails TooLarge {
+fn Writer.write_node(edit self, node: Branch, edit image: List<u8>) -> Demand fails TooLarge {
   text = node.entries.first()?.tokens.slice(node.start, node.end) else []
   slot = if node.is_searching and node.is_below_search { @leaves.new_slot() } else { none }
+  keys = @keys[node.first_key..]
   draft = Draft {
+    label: if node.is_searching {
+      put_search(edit image, slot, text, keys, node.key_size)
+    } else {
+      text
+    },
     key_size: node.key_size,
-    keys: @keys[node.first_key..],
+    keys,
     children: @children[node.first_key..],
     sides: @sides[node.first_side..],
   }
 
-  label = if node.is_searching {
-    put_search(edit image, slot, text, draft.keys, draft.key_size)
-  } else {
-    text
-  }
-
-  put_label(edit image, label)
   draft.write(edit @arranger, edit image)
 
   var demand = node.demand.and_also(node.keyed)

@@ -19,7 +19,7 @@ fn for_one_driver(patterns: [Text]) -> Written { written(patterns.map(text => (t
 test "a path without a branch is one node, blanks and all" {
   nodes = written([("pci:v????d0001", 0), ("pci:v????d0002", 1)]).nodes
   label = concat([[u8(13)], tokenize("pci:v????d000")])
-  expect nodes.starts_with(label) and nodes.size == label.size + 8 + 2 + 2 * 2
+  expect nodes[8..].starts_with(label) and nodes.size == label.size + 8 + 2 + 2 * 2
 }
 
 test "identical tails are stored once, whatever leads to them and whichever driver they're for" {

@@ -9,11 +9,10 @@ must not panic
 
 import hint
 
-import ./branches { Branches, DriverBits, Link, driver_bits_for }
+import ./node { DriverBits, Link, Node, driver_bits_for }
 import ./chain { Chain }
 import ./haystack { Buffer, Haystack, block_size, can_copy, in_place }
 import ./image { Damaged, Image, SecondPart }
-import ./label { Label }
 import ./leaf as leaf_format { Leaf, latest_start, tail_slot }
 import ./ranking { Ranking }
 import ./search { after_finder, chain_offset, finder_candidates, search_slot }
@@ -133,12 +132,11 @@ inline fn Scratch.follow<margin>(
       @visit_leaf(tree, link, haystack, position, edit ranking, observe)
     } else {
       observe(:node(link.node(), position))
-      label = Label.at(tree.bytes, link.node())
-      if label.match_at(haystack, position) is some(end) {
-        branches = Branches.at(tree.bytes, label.end())
-        @add_sides(tree, branches, end)
-        if branches.child(tree.bytes, haystack, end) is some(child) {
-          (link, position) = (child, end + branches.key_size)
+      node = Node.at(tree.bytes, link.node())
+      if node.label.match_at(haystack, position) is some(end) {
+        @add_sides(tree, node, end)
+        if node.child(tree.bytes, haystack, end) is some(child) {
+          (link, position) = (child, end + node.key_size)
           continue
         }
       }
@@ -157,10 +155,9 @@ inline fn Scratch.next_step(edit self) -> Step? fails Damaged {
 }
 
 // An image's header says how much room its lookups can need, so a full list means that it's wrong.
-inline fn Scratch.add_sides(edit self, tree: Tree, branches: Branches, position: Size)
-    fails Damaged {
-  for index in 0..branches.side_count {
-    link = branches.side(tree.bytes, index)
+inline fn Scratch.add_sides(edit self, tree: Tree, node: Node, position: Size) fails Damaged {
+  for index in 0..node.side_count {
+    link = node.side(tree.bytes, index)
     if link.is_searching() {
       if search_slot(tree.bytes, link.node()) is some(number) {
         edit mark = @marks.get(number) else fail Damaged {}

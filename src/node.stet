@@ -1,7 +1,8 @@
-// The ways on from the end of a node's label.
+// A plain node, which is a label and the ways on from its end.
 //
 //   4 bytes  the number of slots
 //   1 byte   each for the hash's seed, the sizes of a key and of a link, less one, and the number of sides
+//   a label  what all its patterns have next (label.stet)
 //   sides    links that are followed whatever comes next: to patterns that end here, or that go on
 //            with a wildcard
 //   pilots   of the perfect hash (hashing.stet), if there are any slots
@@ -12,7 +13,7 @@ must not panic
 import ./hashing { Arranger, Shape }
 import ./haystack { Haystack }
 import ./image { Damaged, TooLarge }
-import ./label { padding_size }
+import ./label { Label, padding_size, put_label }
 
 pub const max_key_size = 8
 
@@ -51,8 +52,8 @@ pub inline fn Link.driver(self, driver_bits: DriverBits) -> u32 {
   u32.wrap(@bits >> 1) & ((u32(1) << driver_bits) - 1)
 }
 
-// Branches that are yet to be written. Each key has the child with the same index.
-pub data Draft { key_size: Width, keys: [u64], children: [Link], sides: [Link] }
+// A node that's yet to be written. Each key has the child with the same index.
+pub data Draft { label: [u8], key_size: Width, keys: [u64], children: [Link], sides: [Link] }
 
 pub fn Draft.write(self, edit arranger: Arranger, edit out: List<u8>) fails TooLarge {
   require @keys.size == @children.size, @sides.size <= 255
@@ -65,6 +66,7 @@ pub fn Draft.write(self, edit arranger: Arranger, edit out: List<u8>) fails TooL
 
   out.put_le32(shape.slot_count)
   out.extend([shape.seed, u8(@key_size - 1), u8(link_size - 1), u8(@sides.size)])
+  put_label(edit out, @label)
   for link in @sides { put_bytes(edit out, link.bits, link_size) }
   if @keys.is_empty() { return }
 
@@ -81,33 +83,32 @@ inline fn put_bytes(edit out: List<u8>, number: u64, size: Width) {
   out.truncate(out.size - 8 + size)
 }
 
-pub type Branches {
+pub type Node {
+  pub readonly label: Label,
   shape: Shape,
   pub readonly key_size: Width,
   link_size: Width,
   pub readonly side_count: u8,
-  sides: Size,
 }
 
-pub inline fn Branches.at(image: [u8], offset: Size) -> Branches {
-  require offset + 8 <= image.size
-
-  Branches {
+pub inline fn Node.at(image: [u8], offset: Size) -> Node fails Damaged {
+  if offset + 8 + padding_size > image.size { fail Damaged {} }
+  Node {
+    label: Label.at(image, offset + 8),
     shape: Shape { slot_count: image.load_le32(offset), seed: image[offset + 4] },
     key_size: image[offset + 5] % 8 + 1,
     link_size: image[offset + 6] % 8 + 1,
     side_count: image[offset + 7],
-    sides: offset + 8,
   }
 }
 
-pub inline fn Branches.side(self, image: [u8], index: u8) -> Link fails Damaged {
-  word = image.le64(@sides + Int(index) * @link_size) else fail Damaged {}
+pub inline fn Node.side(self, image: [u8], index: u8) -> Link fails Damaged {
+  word = image.le64(@label.end() + Int(index) * @link_size) else fail Damaged {}
   Link { bits: low_bytes(word, @link_size) }
 }
 
 // Returns the child whose key is at this position.
-pub inline fn Branches.child<margin>(
+pub inline fn Node.child<margin>(
   self,
   image: [u8],
   haystack: Haystack<margin>,
@@ -118,7 +119,7 @@ pub inline fn Branches.child<margin>(
 
   if @shape.slot_count == 0 or position + @key_size > haystack.size { return none }
   key = low_bytes(haystack.word(position), @key_size)
-  pilots = @sides + Int(@side_count) * @link_size
+  pilots = @label.end() + Int(@side_count) * @link_size
   hash = @shape.hash(key)
   pilot = image.get(pilots + hash.bucket) else fail Damaged {}
   slot = pilots + @shape.bucket_count() + @shape.slot(hash.rest, pilot) * (@key_size + @link_size)

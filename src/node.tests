@@ -9,8 +9,9 @@ fn written(draft: Draft) -> List<u8> {
 test "the layout, worked by hand" {
   children = [Link.to_leaf(3, 1, driver_bits: 2)]
   sides = [Link.to_node(64, is_searching: true)]
-  image = written(Draft { key_size: 2, keys: [0x6261], children, sides })
-  expect image[..image.size - padding_size] == [1, 0, 0, 0, 0, 1, 1, 1, 3, 1, 0, 'a', 'b', 26, 0]
+  image = written(Draft { label: "x", key_size: 2, keys: [0x6261], children, sides })
+  expect image[..image.size - padding_size]
+    == [1, 0, 0, 0, 0, 1, 1, 1, 1, 'x', 3, 1, 1, 'a', 'b', 26, 0]
 }
 
 test "a link reads back, at the ends of its ranges" {
@@ -34,12 +35,12 @@ test "each key leads to its child, and no other text to any" {
   keys = texts[..count].map(text => text.bytes.load_le64_padded())
   children = List.filled_by(count, n => Link { bits: u64(n) << shift })
   sides = [Link { bits: 5 }, Link { bits: 700 }]
-  image = written(Draft { key_size, keys, children, sides })
+  image = written(Draft { label: "", key_size, keys, children, sides })
 
-  branches = Branches.at(image, 0)
-  expect branches.side_count == 2 and branches.side(image, 1) == sides[1]
+  node = Node.at(image, 0)
+  expect node.side_count == 2 and node.side(image, 1) == sides[1]
   for n, text in texts {
-    expect branches.child(image, in_place("-{text}-"), 1) == copy children.get(n)
-    expect branches.child(image, in_place(text[..key_size - 1]), 0) is none
+    expect node.child(image, in_place("-{text}-"), 1) == copy children.get(n)
+    expect node.child(image, in_place(text[..key_size - 1]), 0) is none
   }
 }
