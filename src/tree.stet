@@ -1,6 +1,6 @@
 // Builds the path-compressed trie of a set of patterns, from the leaves up.
 //
-// Most nodes are plain ones (node.stet). The child after a
+// Below the root (root.stet), most nodes are plain ones (node.stet). The child after a
 // stretch is a searching node (search.stet), and one that has a single pattern is a leaf
 // (leaf.stet).
 
@@ -10,6 +10,7 @@ import ./hashing { Arranger }
 import ./image { TooLarge }
 import ./leaf_pool { LeafPool }
 import ./pattern { blank, stretch }
+import ./root { put_root }
 import ./search { put_search }
 
 pub data Entry { tokens: [u8], driver: u32 }
@@ -48,16 +49,43 @@ type Writer {
 // Adds the nodes to the end of the image. The entries have to be distinct and in order.
 pub fn write(entries: [Entry], driver_bits: DriverBits, edit image: List<u8>) -> Tree
     fails TooLarge {
-  // A tree can be as deep as a pattern is long, so this keeps a stack and doesn't recurse.
-  var writer = Writer { driver_bits }, ancestors = List<(Branch, Way)>()
-  var node = writer.start_node(Group { entries, start: 0, way: :side }, is_below_search: false)
+  first_literal = entries.partition_point(entry => entry.tokens.is_empty())
+  first_wild = entries.partition_point(entry => (entry.tokens.first() else 0) < stretch)
+
+  var writer = Writer { driver_bits }, children = List<(u8, u32)>(), demand = Demand {}
+  for group in entries[first_literal..first_wild].chunks_by(entry => entry.tokens[0]) {
+    child = writer.write_subtree(group, edit image)
+    children.push((group[0].tokens[0], child.offset))
+    demand = demand.or_else(child.demand)
+  }
+
+  var wild: u32? = none
+  if first_literal > 0 or first_wild < entries.size {
+    child = writer.write_subtree(entries[..first_literal] + entries[first_wild..], edit image)
+    wild = child.offset
+    demand = demand.and_also(child.demand)
+    demand.steps += 1
+  }
+
+  root = u32.of(image.size) else fail TooLarge {}
+  put_root(edit image, wild, children)
+  Tree { root, leaves: writer.leaves, demand }
+}
+
+data Subtree { offset: u32, demand: Demand }
+
+// A tree can be as deep as a pattern is long, so this keeps a stack and doesn't recurse.
+fn Writer.write_subtree(edit self, entries: [Entry], edit image: List<u8>) -> Subtree
+    fails TooLarge {
+  var ancestors = List<(Branch, Way)>()
+  var node = @start_node(Group { entries, start: 0, way: :side }, is_below_search: false)
   loop {
     if node.next_group() is some(group) {
       if is_one_pattern(group) {
-        link = writer.write_leaf(group)
-        writer.adopt(edit node, group.way, link, Demand { matches: group.entries.size })
+        link = @write_leaf(group)
+        @adopt(edit node, group.way, link, Demand { matches: group.entries.size })
       } else {
-        child = writer.start_node(group, node.is_repeated())
+        child = @start_node(group, node.is_repeated())
         ancestors.push((replace(edit node, child), group.way))
       }
 
@@ -65,11 +93,11 @@ pub fn write(entries: [Entry], driver_bits: DriverBits, edit image: List<u8>) ->
     }
 
     offset = u32.of(image.size) else fail TooLarge {}
-    demand = writer.write_node(node, edit image)
-    (parent, way) = ancestors.pop() else return Tree { root: offset, leaves: writer.leaves, demand }
+    demand = @write_node(node, edit image)
+    (parent, way) = ancestors.pop() else return Subtree { offset, demand }
     link = Link.to_node(offset, node.is_searching)
     node = copy parent
-    writer.adopt(edit node, way, link, demand)
+    @adopt(edit node, way, link, demand)
   }
 }
 
@@ -103,7 +131,6 @@ fn Writer.start_node(self, group: Group, is_below_search: Bool) -> Branch {
 
 // Returns how many of the tokens that all the entries have next belong in one node.
 fn text_size(entries: [Entry], start: Size, is_searching: Bool) -> Size {
-  if entries.is_empty() { return 0 }
   first = entries[0].tokens[start..]
   common = first.common_prefix(entries[entries.size - 1].tokens[start..])
   if not is_searching { return common.find_or_end(stretch) }
@@ -184,7 +211,7 @@ fn Writer.adopt(edit self, edit parent: Branch, way: Way, link: Link, demand: De
 
 // Returns the demand of the node and all that's below it.
 fn Writer.write_node(edit self, node: Branch, edit image: List<u8>) -> Demand fails TooLarge {
-  text = node.entries.first()?.tokens.slice(node.start, node.end) else []
+  text = node.entries[0].tokens[node.start..node.end]
   slot = if node.is_searching and node.is_below_search { @leaves.new_slot() } else { none }
   keys = @keys[node.first_key..]
   draft = Draft {

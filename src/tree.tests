@@ -18,8 +18,9 @@ fn for_one_driver(patterns: [Text]) -> Written { written(patterns.map(text => (t
 
 test "a path without a branch is one node, blanks and all" {
   nodes = written([("pci:v????d0001", 0), ("pci:v????d0002", 1)]).nodes
+  root_size = 10
   label = concat([[u8(13)], tokenize("pci:v????d000")])
-  expect nodes[8..].starts_with(label) and nodes.size == label.size + 8 + 2 + 2 * 2
+  expect nodes[8..].starts_with(label) and nodes.size == 8 + label.size + 2 + 2 * 2 + root_size
 }
 
 test "identical tails are stored once, whatever leads to them and whichever driver they're for" {
@@ -28,7 +29,7 @@ test "identical tails are stored once, whatever leads to them and whichever driv
 
   many =
     written(List.filled_by(1000, n => "v{n.zero_pad(3)}*sv*sd*").map(text => (text[..], u32(7))))
-  expect many.leaves.size < two.leaves.size
+  expect many.leaves.size == two.leaves.size
 }
 
 fn key_size(patterns: [Str]) -> Width {

@@ -15,6 +15,7 @@ import ./haystack { Buffer, Haystack, block_size, can_copy, in_place }
 import ./image { Damaged, Image, SecondPart }
 import ./leaf as leaf_format { Leaf, latest_start, tail_slot }
 import ./ranking { Ranking }
+import ./root { starts_for }
 import ./search { after_finder, chain_offset, finder_candidates, search_slot }
 
 // What a lookup is about to do. A leaf is reached at most once for each visit to its parent.
@@ -26,6 +27,10 @@ data Tree { bytes: [u8], leaves: u32, root: u32, driver_bits: DriverBits }
 
 // A side that's yet to be followed.
 data Step { link: Link, position: Size }
+
+inline fn start_at(node: u32, position: Size) -> Step {
+  Step { link: Link.to_node(node, is_searching: false), position }
+}
 
 // A searching node that has been reached.
 data Search { offset: u32, position: Size }
@@ -93,8 +98,10 @@ inline fn Scratch.walk<margin>(
   observe: fn(Visit),
 ) fails Damaged {
   @restart(tree, haystack.size)
-  root = Step { link: Link.to_node(tree.root, is_searching: false), position: 0 }
-  @follow(tree, root, haystack, edit ranking, observe)
+  starts = starts_for(tree.bytes, tree.root, u8.wrap(haystack.word(0)))
+  if starts.wild is some(node) { @add_step(start_at(node, 0)) }
+  first = if starts.literal is some(node) { start_at(node, 0) } else { @next_step() else return }
+  @follow(tree, first, haystack, edit ranking, observe)
 
   var done = 0
   while done < @search_count {
@@ -155,6 +162,12 @@ inline fn Scratch.next_step(edit self) -> Step? fails Damaged {
 }
 
 // An image's header says how much room its lookups can need, so a full list means that it's wrong.
+inline fn Scratch.add_step(edit self, step: Step) fails Damaged {
+  if @step_count == @steps.size { fail Damaged {} }
+  @steps[@step_count] = step
+  @step_count += 1
+}
+
 inline fn Scratch.add_sides(edit self, tree: Tree, node: Node, position: Size) fails Damaged {
   for index in 0..node.side_count {
     link = node.side(tree.bytes, index)
@@ -169,9 +182,7 @@ inline fn Scratch.add_sides(edit self, tree: Tree, node: Node, position: Size) f
       @searches[@search_count] = Search { offset: link.node(), position }
       @search_count += 1
     } else {
-      if @step_count == @steps.size { fail Damaged {} }
-      @steps[@step_count] = Step { link, position }
-      @step_count += 1
+      @add_step(Step { link, position })
     }
   }
 }
@@ -188,14 +199,14 @@ inline fn Scratch.search<margin>(
   observe(:search(search.offset))
   chain = Chain.at(tree.bytes, chain_offset(search.offset))
   var base = chain.first_end(haystack, search.position) else return
-  node = Link.to_node(u32.of(after_finder(tree.bytes, chain.end)) else fail Damaged {}, false)
+  node = u32.of(after_finder(tree.bytes, chain.end)) else fail Damaged {}
   while base < haystack.size {
     var starts = finder_candidates(tree.bytes, chain.end, haystack, base)
     while starts != 0 {
       start = base + starts.trailing_zeros()
       starts &= starts - 1
       if start >= haystack.size { return }
-      @follow(tree, Step { link: node, position: start }, haystack, edit ranking, observe)
+      @follow(tree, start_at(node, start), haystack, edit ranking, observe)
     }
 
     base += block_size

@@ -31,15 +31,17 @@ fn random_text(edit rng: random.Rng, alphabet: Str, max_size: Size) -> Text {
 // With so few letters, many branches are live at once, and a few rules leave the lists little
 // slack.
 test "no place is visited twice, and the scratch space never runs out" (seed: Int) {
-  var rng = random.new(seed)
+  var rng = random.new(seed), visit_count = 0
   for (pieces, letters) in [("a??*", "a"), ("aab?*", "aab"), ("a😀😁?*", "a😀😁")] {
     for rule_count in [1, 2, 3, 20] {
       bytes = image_for(List.filled_by(rule_count, _ => random_text(edit rng, pieces, 9)))
       for _ in 0..4 {
-        expect not visits(bytes, random_text(edit rng, letters, 24)).is_empty()
+        visit_count += visits(bytes, random_text(edit rng, letters, 24)).size
       }
     }
   }
+
+  expect visit_count > 0
 }
 
 test "a pattern that makes backtracking explode is matched once" {
@@ -74,8 +76,8 @@ test "no mark outlasts the clock's restart" {
 }
 
 test "a damaged image whose sides go round in a circle is refused" {
-  var bytes = image_for(["", "a"])
-  root = Image.open(bytes).header.root
-  bytes[root + 9] = u8(Link.to_node(root, is_searching: false).bits)
+  var bytes = image_for([""])
+  wild = bytes.load_le32(Image.open(bytes).header.root)
+  bytes[wild + 9] = u8(Link.to_node(wild, is_searching: false).bits)
   expect visits(bytes, "b") fails Damaged {}
 }
