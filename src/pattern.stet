@@ -33,3 +33,36 @@ pub fn tokenize(pattern: Str) -> List<u8> fails BadEscape {
   if owes_stretch { tokens.push(stretch) }
   tokens
 }
+
+// Returns the byte that a pattern starts with, unless it's empty or starts with a wildcard.
+pub fn first_literal(pattern: Str) -> u8? {
+  match try pattern.get(0) {
+    '*' | '?' => none
+    '\\' => pattern.get(1)
+    else => pattern[0]
+  }
+}
+
+// Does what tokenize does without allocating, and returns the number of tokens. In nearly all
+// patterns, each byte is one token.
+pub fn write_tokens(pattern: Str, edit out: [u8]) -> Size fails BadEscape {
+  require out.size == pattern.size
+
+  var irregular = u8(pattern.get(0) == '\\')
+  for at in 1..pattern.size {
+    (before, byte) = (pattern[at - 1], pattern[at])
+    irregular |= u8((byte == '\\') | ((before == '*') & ((byte == '*') | (byte == '?'))))
+  }
+
+  if irregular != 0 {
+    tokens = tokenize(pattern)
+    out[..tokens.size].copy_from(tokens)
+    return tokens.size
+  }
+
+  for at, byte in pattern.bytes {
+    out[at] = if byte == '*' { stretch } else if byte == '?' { blank } else { byte }
+  }
+
+  pattern.size
+}

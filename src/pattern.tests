@@ -19,3 +19,22 @@ test "any other backslash is refused" {
   expect tokenize(`acpi:\_SB`) fails BadEscape { offset: 5 }
   expect tokenize(`\\\`) fails BadEscape { offset: 2 }
 }
+
+table Piece | text: Str {
+  letter    | "a"
+  acute     | "é"
+  one       | "?"
+  many      | "*"
+  star      | `\*`
+  backslash | `\\`
+}
+
+test "the quick ways agree with tokenize" (pieces: List<Piece>) {
+  pattern = pieces.map(piece => piece.text).join("")
+  tokens = tokenize(pattern)
+  var out = List.filled(pattern.size, u8(0))
+  count = write_tokens(pattern, edit out)
+  expect out[..count] == tokens
+  expect first_literal(pattern)
+    == if tokens.first() is some(byte) and byte < stretch { byte } else { none }
+}

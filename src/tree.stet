@@ -10,12 +10,9 @@ import ./hashing { Arranger }
 import ./image { TooLarge }
 import ./leaf_pool { LeafPool }
 import ./pattern { blank, stretch }
-import ./root { put_root }
 import ./search { put_search }
 
 pub data Entry { tokens: [u8], driver: u32 }
-
-pub data Tree { root: u32, leaves: LeafPool, demand: Demand }
 
 // A node whose children are still being written.
 type Branch {
@@ -37,46 +34,26 @@ data Group { entries: [Entry], start: Size, way: Way }
 
 type Way = key(u64) | side | stretch
 
-type Writer {
+pub type Writer {
   driver_bits: DriverBits,
-  leaves: LeafPool = LeafPool.new(),
+  pub readonly leaves: LeafPool = LeafPool.new(),
   arranger: Arranger = Arranger.new(),
   keys: List<u64> = [],
   children: List<Link> = [],
   sides: List<Link> = [],
 }
 
-// Adds the nodes to the end of the image. The entries have to be distinct and in order.
-pub fn write(entries: [Entry], driver_bits: DriverBits, edit image: List<u8>) -> Tree
+pub fn Writer.new(driver_bits: DriverBits) -> Writer { Writer { driver_bits } }
+
+pub data Subtree { offset: u32, demand: Demand }
+
+// Adds one of the root's children to the end of the image. Its entries have to be distinct and in
+// order.
+pub fn Writer.write_subtree(edit self, entries: [Entry], edit image: List<u8>) -> Subtree
     fails TooLarge {
-  first_literal = entries.partition_point(entry => entry.tokens.is_empty())
-  first_wild = entries.partition_point(entry => (entry.tokens.first() else 0) < stretch)
+  require not entries.is_empty()
 
-  var writer = Writer { driver_bits }, children = List<(u8, u32)>(), demand = Demand {}
-  for group in entries[first_literal..first_wild].chunks_by(entry => entry.tokens[0]) {
-    child = writer.write_subtree(group, edit image)
-    children.push((group[0].tokens[0], child.offset))
-    demand = demand.or_else(child.demand)
-  }
-
-  var wild: u32? = none
-  if first_literal > 0 or first_wild < entries.size {
-    child = writer.write_subtree(entries[..first_literal] + entries[first_wild..], edit image)
-    wild = child.offset
-    demand = demand.and_also(child.demand)
-    demand.steps += 1
-  }
-
-  root = u32.of(image.size) else fail TooLarge {}
-  put_root(edit image, wild, children)
-  Tree { root, leaves: writer.leaves, demand }
-}
-
-data Subtree { offset: u32, demand: Demand }
-
-// A tree can be as deep as a pattern is long, so this keeps a stack and doesn't recurse.
-fn Writer.write_subtree(edit self, entries: [Entry], edit image: List<u8>) -> Subtree
-    fails TooLarge {
+  // A tree can be as deep as a pattern is long, so this keeps a stack and doesn't recurse.
   var ancestors = List<(Branch, Way)>()
   var node = @start_node(Group { entries, start: 0, way: :side }, is_below_search: false)
   loop {

@@ -4,27 +4,22 @@ data Written { nodes: List<u8>, leaves: List<u8>, slot_count: u32, demand: Deman
 
 fn written(patterns: [(Str, u32)]) -> Written {
   tokenized = patterns.map(((text, driver)) => (tokenize(text), driver)).sorted()
-  var nodes = List<u8>()
-  tree = write(tokenized.map(each => Entry { tokens: each.0, driver: each.1 }), 10, edit nodes)
-  Written {
-    nodes,
-    leaves: tree.leaves.bytes,
-    slot_count: tree.leaves.slot_count,
-    demand: tree.demand,
-  }
+  var nodes = List<u8>(), writer = Writer.new(10)
+  entries = tokenized.map(each => Entry { tokens: each.0, driver: each.1 })
+  demand = writer.write_subtree(entries, edit nodes).demand
+  Written { nodes, leaves: writer.leaves.bytes, slot_count: writer.leaves.slot_count, demand }
 }
 
 fn for_one_driver(patterns: [Text]) -> Written { written(patterns.map(text => (text[..], u32(0)))) }
 
 test "a path without a branch is one node, blanks and all" {
   nodes = written([("pci:v????d0001", 0), ("pci:v????d0002", 1)]).nodes
-  root_size = 10
   label = concat([[u8(13)], tokenize("pci:v????d000")])
-  expect nodes[8..].starts_with(label) and nodes.size == 8 + label.size + 2 + 2 * 2 + root_size
+  expect nodes[8..].starts_with(label) and nodes.size == 8 + label.size + 2 + 2 * 2
 }
 
 test "identical tails are stored once, whatever leads to them and whichever driver they're for" {
-  two = written([("a1*sv*sd*", 0), ("b2*sv*sd*", 1)])
+  two = written([("a1*sv*sd*", 0), ("a2*sv*sd*", 1)])
   expect two.slot_count == 1 and two.leaves.find_all_bytes("sv").size == 1
 
   many =
