@@ -3,6 +3,8 @@
 // A key's hash picks a bucket. Each bucket has a pilot, a byte that was chosen to send the bucket's
 // keys to slots that no other key has. This is the method of Pibiri and Trani's PTHash.
 
+const golden_ratio: u64 = 0x9e37_79b9_7f4a_7c15
+
 pub data Shape { seed: u8, slot_count: u32 }
 
 pub inline fn Shape.bucket_count(self) -> Size { Int(@slot_count) / 2 + 1 }
@@ -10,7 +12,7 @@ pub inline fn Shape.bucket_count(self) -> Size { Int(@slot_count) / 2 + 1 }
 pub data Hash { bucket: Size, rest: u64 }
 
 pub inline fn Shape.hash(self, key: u64) -> Hash {
-  mixed = key *% (0x9e37_79b9_7f4a_7c15 *% (2 * u64(@seed) + 1))
+  mixed = key *% (golden_ratio *% (2 * u64(@seed) + 1))
   Hash { bucket: scale(mixed, @slot_count / 2 + 1), rest: mixed *% 0xd6e8_feb8_6659_fd93 }
 }
 
@@ -21,6 +23,16 @@ pub inline fn Shape.slot(self, rest: u64, pilot: u8) -> Size {
 
 // Returns a number below the count, from the high bits of a hash.
 inline fn scale(bits: u64, count: u32) -> Size { Int(((bits >> 32) * u64(count)) >> 32) }
+
+// An ordinary hash, for text of any size. It's part of the format, so it mustn't change.
+pub fn hash_bytes(bytes: [u8]) -> u32 {
+  var hash = u64(bytes.size)
+  for at in 0..bytes.size by 8 {
+    hash = (hash.rotate_left(29) ^ bytes[at..].load_le64_padded()) *% golden_ratio
+  }
+
+  u32(hash >> 32)
+}
 
 // Finds perfect hashes, and keeps its lists from one to the next.
 pub type Arranger {

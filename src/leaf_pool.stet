@@ -1,6 +1,7 @@
 // Writes leaves and their tails (leaf.stet), each distinct one once.
 
 import ./chain { put_chain }
+import ./hashing { hash_bytes }
 import ./image { TooLarge }
 import ./label { put_label, starts_character }
 import ./leaf { exact_ending, open_ending, tail_ending, wide_counts }
@@ -9,7 +10,7 @@ import ./pattern { blank, stretch }
 pub type LeafPool {
   pub readonly bytes: List<u8> = [],
   pub readonly slot_count: u32 = 0,
-  leaves: Map<List<u8>, u32> = Map(),
+  leaves: Map<u32, u32> = Map(),  // Each one's offset, under the first free key from its hash on.
   tails: Map<List<u8>, u32> = Map(),
 }
 
@@ -43,9 +44,23 @@ pub fn LeafPool.add(edit self, tokens: [u8], start: Size, other_drivers: [u32]) 
   for driver in other_drivers { @bytes.put_le32(driver) }
   if tail is some(at) { @bytes.put_le32(at) }
 
-  first = @leaves.get_or_insert(@bytes[offset..], offset)
-  if first != offset { @bytes.truncate(offset) }
-  first
+  @keep_once(offset)
+}
+
+// Takes the offset of the leaf that was just written. If there's an earlier one like it, this drops
+// the new one and returns the other's offset.
+fn LeafPool.keep_once(edit self, offset: u32) -> u32 {
+  var key = hash_bytes(@bytes[offset..])
+  loop {
+    known = @leaves.get_or_insert(key, offset)
+    if known == offset { return offset }
+    if @bytes[known..offset].starts_with(@bytes[offset..]) {
+      @bytes.truncate(offset)
+      return known
+    }
+
+    key +%= 1
+  }
 }
 
 // Takes what follows the tail's first stretch, and returns its offset.

@@ -54,3 +54,13 @@ test start_of {
   "*a?", "aaé"    => 1
   "*a?*é*", "aaé" => 0
 }
+
+test "two leaves with one hash are kept apart, and each is still stored once" {
+  var alone = LeafPool.new(), pool = LeafPool.new()
+  _ = alone.add("b", 0, [])
+  first = pool.add("a", 0, [])
+  pool.leaves[hash_bytes(alone.bytes)] = first
+
+  second = pool.add("b", 0, [])
+  expect second != first and pool.add("b", 0, []) == second
+}

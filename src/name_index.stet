@@ -3,6 +3,8 @@
 
 must not panic
 
+import ./hashing { hash_bytes }
+
 pub data Layout { slot_count: u32, width: Width } where slot_count > 0
 
 type Width = Int where 1 <= it <= 4
@@ -29,12 +31,7 @@ pub inline fn Layout.slot(self, first: u32, attempt: u32) -> Size {
 pub fn Layout.first_slot(self, name: [u8]) -> u32 {
   claim result < @slot_count
 
-  var hash = u64(name.size)
-  for at in 0..name.size by 8 {
-    hash = (hash.rotate_left(29) ^ name[at..].load_le64_padded()) *% 0x9e37_79b9_7f4a_7c15
-  }
-
-  u32(((hash >> 32) * u64(@slot_count)) >> 32)
+  u32((u64(hash_bytes(name)) * @slot_count) >> 32)
 }
 
 // Returns the number in a slot, or none if the bytes end too soon.

@@ -1,6 +1,8 @@
 // Puts a list of rules together as one image.
 
+import sorted { sort_unstable }
 import ./node { driver_bits_for }
+
 import ./demand { Demand }
 import ./image { Header, SecondPart, TooLarge, encode_names, header_size }
 import ./label { padding_size }
@@ -114,7 +116,10 @@ fn sorted_entries(tokens: [u8], take ends: List<(Size, u32)>) -> List<Entry> {
     Entry { tokens: tokens[start..ends[index].0], driver: ends[index].1 }
   })
 
-  entries.sort_by(entry => (entry.tokens, entry.driver))
+  sort_unstable(edit entries, (a, b) => {
+    if a.tokens == b.tokens { a.driver < b.driver } else { a.tokens < b.tokens }
+  })
+
   entries.dedup()
   entries
 }
