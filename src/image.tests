@@ -42,6 +42,16 @@ test "a header can't ask for more scratch space than its image could need" {
   expect Image.open(bytes) fails :impossible_header
 }
 
+test "the second format's header reads back, and can't ask for too much either" {
+  second = SecondPart { leaves: 37, max_searches: 3, max_matches: 1 }
+  header = Header { size: 40, root: 36, driver_count: 1, slot_count: 2, max_steps: 4, second }
+  var bytes = header.encode() + [0, 0, 0, 0]
+  expect bytes.starts_with("DDM2") and Image.open(bytes).header == header
+
+  bytes.store_le32(each(24, 28, 32), 41)
+  expect Image.open(bytes) fails :impossible_header
+}
+
 test "a name that's outside the image or isn't text is refused" {
   var bytes = image_of(["a"])
   bytes[each(24, 28, 32)] = 0xff

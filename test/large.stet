@@ -5,11 +5,23 @@ import random
 import drivermatch { Matcher, Rule }
 
 import ../bench/catalog
+import ../bench/laptop { Laptop }
 import ../bench/scan
+import ../tests/v1/packing as first_packing
 
 fn main() {
   invented = catalog.invent(50_000)
   compare("a laptop's rules", invented.rules, invented.identities[..2000])
+
+  var laptop = Laptop.new(50_000)
+  devices = List.filled_by(100_000, _ => laptop.any_identity())
+  compare("a laptop's startup", laptop.rules, devices[..2000])
+  compare_formats(laptop.rules, devices)
+
+  // One node has a key for every rule, and one leaf has thousands of drivers.
+  wide = List.filled_by(200_000, n => Rule { pattern: "{(n * 7919).hex(8)}*", driver: "d{n % 9}" })
+  same = List.filled_by(70_000, n => Rule { pattern: "0000*", driver: "d{n}" })
+  compare("a wide node", wide + same, List.filled_by(20, n => (n * n * 7919).hex(8)))
 
   // Nearly every branch is live at once, and thousands of drivers match.
   var rng = random.new(1)
@@ -53,4 +65,14 @@ fn compare(title: Str, rules: [Rule], identities: [Text]) {
   }
 
   Console.print("{title}: {image.size} bytes, and {spent / identities.size} for a lookup")
+}
+
+fn compare_formats(rules: [Rule], identities: [Text]) {
+  (first_image, image) = (first_packing.pack(rules), drivermatch.pack(rules))
+  var plain = Matcher.open(first_image), matcher = Matcher.open(image)
+  for identity in identities {
+    if matcher.lookup(identity) != plain.lookup(identity) {
+      panic("the formats disagree about {identity}")
+    }
+  }
 }

@@ -12,6 +12,8 @@ fn sample(format: Format) -> List<u8> {
     Rule { pattern: "pci:v80d??*", driver: "écran" },
     Rule { pattern: "acpi*:A:*", driver: "lid" },
     Rule { pattern: "acpi*:B:", driver: "fan" },
+    Rule { pattern: "pci:v80d??*", driver: "net" },
+    Rule { pattern: "pci:*v80d*s?1*2", driver: "fan" },
     Rule { pattern: "*b", driver: "hub" },
     Rule { pattern: "*:", driver: "hub" },
   ])
