@@ -76,6 +76,8 @@ pub inline fn Chain.first_end<margin>(self, haystack: Haystack<margin>, from: Si
     fails Damaged {
   var offset = @start, position = from
   while offset < @end {
+    decreases (@end - offset, max(0, haystack.size - position))
+
     if position >= haystack.size { return none }
     if @image[offset + 3] >= max_short_size {
       segment = Segment.at(@image, offset)
@@ -84,8 +86,11 @@ pub inline fn Chain.first_end<margin>(self, haystack: Haystack<margin>, from: Si
       continue
     }
 
+    spec first = offset
     var passed = 0
     while offset < @end and @image[offset + 3] < max_short_size and passed < block_size {
+      invariant offset >= first and passed >= 0
+
       probe = Int(@image[offset + 3])
       starts = candidates(@image, offset, probe, haystack, position) >> passed
       if starts == 0 {
@@ -110,6 +115,9 @@ pub inline fn Chain.last_start<margin>(self, haystack: Haystack<margin>, until: 
 
   var offset = @start, limit = until
   while offset < @end {
+    invariant 0 <= limit <= haystack.size
+    decreases (@end - offset, limit)
+
     if @image[offset + 3] >= max_short_size {
       segment = Segment.at(@image, offset)
       limit = try segment.last_start(haystack, limit)
@@ -118,18 +126,21 @@ pub inline fn Chain.last_start<margin>(self, haystack: Haystack<margin>, until: 
     }
 
     base = max(0, limit - block_size)
+    spec first = offset
     var left = limit - base
     while offset < @end and @image[offset + 3] < max_short_size {
+      invariant offset >= first and 0 <= left <= limit - base
+
       probe = Int(@image[offset + 3])
-      ends =
-        u64(candidates(@image, offset, probe, haystack, base)) << probe & ((u64(1) << left) - 1)
-      if ends == 0 {
+      starts = u64(candidates(@image, offset, probe, haystack, base))
+      fitting = if left > probe { starts & ((u64(1) << (left - probe)) - 1) } else { 0 }
+      if fitting == 0 {
         if base == 0 { return none }
         left = min(left, probe)
         break
       }
 
-      left = ends.bit_width() - 1 - probe
+      left = fitting.bit_width() - 1
       offset += sketch_size
     }
 

@@ -77,6 +77,7 @@ pub inline fn tail_slot(image: [u8], offset: Size) -> u32 fails Damaged {
 // stretch, so it also matches from every earlier one, and a lookup only has to ask this once.
 pub inline fn latest_start<margin>(image: [u8], offset: Size, haystack: Haystack<margin>) -> Size?
     fails Damaged {
+  if offset + 4 + padding_size > image.size { fail Damaged {} }
   suffix = Label.at(image, offset + 4)
   limit = if suffix.size == 0 { haystack.size } else { try suffix.suffix_start(haystack.text()) }
   Chain.at(image, suffix.end()).last_start(haystack, limit)

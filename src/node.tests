@@ -1,3 +1,5 @@
+import ./arranger { Arranger }
+import ./draft { Draft }
 import ./haystack { in_place }
 
 fn written(draft: Draft) -> List<u8> {

@@ -1,12 +1,12 @@
 // Puts a list of rules together as one image.
 
 import sorted { sort_unstable }
-import ./node { driver_bits_for }
 
 import ./demand { Demand }
 import ./image { Header, SecondPart, TooLarge, encode_names, header_size }
 import ./label { padding_size }
 import ./name_index { Layout }
+import ./node { driver_bits_for }
 import ./pattern { BadEscape, first_literal, stretch, tokenize, write_tokens }
 import ./root { put_root }
 import ./tree { Entry, Subtree, Writer }

@@ -1,7 +1,8 @@
 // The root of the tree. Every lookup waits for it, so it's indexed by a byte and not by a hash.
 //
 //   4 bytes   the node for the patterns that are empty or start with a wildcard
-//   1 byte    each for the lowest byte that any other pattern starts with, and the number of children
+//   1 byte    each for the lowest byte that any other pattern starts with, and how far above it the
+//             highest is
 //   children  the node for the patterns that start with each byte from that one on, in 4 bytes each
 //
 // An offset of 0 means that there's no such node. A child's own text includes its first byte.
@@ -10,18 +11,15 @@ must not panic
 
 import ./image { Damaged }
 
-// The children are in order of their bytes.
 pub fn put_root(edit out: List<u8>, wild: u32?, children: [(u8, u32)]) {
-  lowest = children.first()?.0 else 0
-  var offsets = List<u32>()
-  for (byte, offset) in children {
-    offsets.grow_to(Int(byte) - lowest, 0)
-    offsets.push(offset)
-  }
+  var offsets = [u32(0); 256]
+  for (byte, offset) in children { offsets[byte] = offset }
+  lowest = children.map(child => child.0).min() else 0
+  highest = max(lowest, children.map(child => child.0).max() else 0)
 
   out.put_le32(wild else 0)
-  out.extend([lowest, u8.of(offsets.size) else panic("UTF-8 starts with fewer than 256 bytes")])
-  for offset in offsets { out.put_le32(offset) }
+  out.extend([lowest, highest - lowest])
+  for offset in offsets[lowest..=highest] { out.put_le32(offset) }
 }
 
 pub data Starts { wild: u32?, literal: u32? }
@@ -30,7 +28,7 @@ pub data Starts { wild: u32?, literal: u32? }
 pub inline fn starts_for(image: [u8], root: u32, byte: u8) -> Starts fails Damaged {
   if Int(root) + 6 > image.size { fail Damaged {} }
   index = byte -% image[Int(root) + 4]
-  literal = if index < image[Int(root) + 5] {
+  literal = if index <= image[Int(root) + 5] {
     image.le32(Int(root) + 6 + 4 * Int(index)) else fail Damaged {}
   } else {
     0

@@ -1,7 +1,7 @@
 test "the layout, worked by hand" {
   var image = List<u8>()
   put_root(edit image, 9, [('a', 7), ('c', 8)])
-  expect image == [9, 0, 0, 0, 'a', 3, 7, 0, 0, 0, 0, 0, 0, 0, 8, 0, 0, 0]
+  expect image == [9, 0, 0, 0, 'a', 2, 7, 0, 0, 0, 0, 0, 0, 0, 8, 0, 0, 0]
 }
 
 test "each byte leads to its own child, or to none" {

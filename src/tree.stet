@@ -4,11 +4,12 @@
 // stretch is a searching node (search.stet), and one that has a single pattern is a leaf
 // (leaf.stet).
 
-import ./node { Draft, DriverBits, Link, Width, low_bytes, max_key_size }
+import ./arranger { Arranger }
 import ./demand { Demand }
-import ./hashing { Arranger }
+import ./draft { Draft }
 import ./image { TooLarge }
 import ./leaf_pool { LeafPool }
+import ./node { DriverBits, Link, Width, low_bytes, max_key_size }
 import ./pattern { blank, stretch }
 import ./search { put_search }
 

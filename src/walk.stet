@@ -9,11 +9,11 @@ must not panic
 
 import hint
 
-import ./node { DriverBits, Link, Node, driver_bits_for }
 import ./chain { Chain }
 import ./haystack { Buffer, Haystack, block_size, can_copy, in_place }
 import ./image { Damaged, Image, SecondPart }
 import ./leaf as leaf_format { Leaf, latest_start, tail_slot }
+import ./node { DriverBits, Link, Node, driver_bits_for }
 import ./ranking { Ranking }
 import ./root { starts_for }
 import ./search { after_finder, chain_offset, finder_candidates, search_slot }
@@ -134,6 +134,8 @@ inline fn Scratch.follow<margin>(
 ) fails Damaged {
   var link = first.link, position = first.position
   loop {
+    decreases (@fuel, max(0, haystack.size - position))
+
     if position > haystack.size { fail Damaged {} }
     if link.is_leaf() {
       @visit_leaf(tree, link, haystack, position, edit ranking, observe)
