@@ -2,7 +2,6 @@
 // blocks 10 drivers and looks up 300 identities. The arguments are the number of startups, and the
 // one bus to look up, if any.
 
-import hint
 import random
 
 import drivermatch { Matcher }
@@ -45,7 +44,6 @@ fn main() {
 data Tally { by_count: [Int; 5] = [0; 5], digest: Int = 0 }
 
 fn start_up(image: [u8], blocked: [Text], identities: [Text], edit tally: Tally) {
-  hint.no_inline()  // This keeps it apart in a profile.
   var matcher = Matcher.open(image)
   for driver in blocked { _ = matcher.block(driver) }
   for identity in identities {

@@ -10,7 +10,6 @@
 
 must not panic
 
-import hint
 import masks { bitmask_x32 }
 
 import ./haystack { Haystack, block_size }
@@ -167,7 +166,6 @@ inline fn Segment.candidates<margin>(self, haystack: Haystack<margin>, base: Siz
 
 // Returns the earliest end of a match that starts at this position or later.
 simd fn Segment.first_end<margin>(self, haystack: Haystack<margin>, position: Size) -> Size? {
-  hint.no_inline()
   var base = position
   while base < haystack.size {
     var starts = @candidates(haystack, base)
@@ -189,7 +187,6 @@ simd fn Segment.last_start<margin>(self, haystack: Haystack<margin>, limit: Size
   require limit <= haystack.size
   claim if result is some(start) { start <= limit }
 
-  hint.no_inline()
   var untried = limit + 1 - @label.size
   while untried > 0 {
     base = max(0, untried - block_size)

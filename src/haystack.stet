@@ -2,8 +2,6 @@
 
 must not panic
 
-import hint
-
 pub const block_size = 32
 
 // UTF-8 never uses this byte, so it matches no literal.
@@ -80,7 +78,6 @@ pub inline fn Haystack.word(self, position: Size) -> u64 {
 }
 
 fn last_block(bytes: [u8], position: Size) -> Block {
-  hint.no_inline()
   var block = [filler; block_size]
   for k in 0..block_size { block[k] = bytes.get(position + k) else filler }
   block

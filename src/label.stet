@@ -3,7 +3,6 @@
 
 must not panic
 
-import hint
 import masks { bitmask_x16 }
 
 import ./haystack { Haystack }
@@ -34,7 +33,6 @@ pub inline fn Label.at(image: [u8], offset: Size) -> Label fails Damaged {
     return Label { image, start: offset + 1, size: image[offset] }
   }
 
-  hint.cold_path()
   (start, size) = if image[offset] == wide_size {
     (offset + 5, image.load_le32(offset + 1))
   } else {
@@ -63,7 +61,6 @@ pub inline fn Label.match_at<margin>(self, haystack: Haystack<margin>, position:
 
   // That doesn't settle a long label, or one with a blank.
   if count < 16 and @image[@start + count] != blank { return none }
-  hint.cold_path()
   match_slowly(@tokens(), haystack.text(), position)
 }
 
@@ -71,7 +68,6 @@ fn match_slowly(tokens: [u8], text: [u8], position: Size) -> Size? {
   require position <= text.size
   claim if result is some(end) { position + tokens.size <= end <= text.size }
 
-  hint.no_inline()
   var end = position
   for index, token in tokens {
     invariant position + index <= end <= text.size

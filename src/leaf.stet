@@ -17,8 +17,6 @@
 
 must not panic
 
-import hint
-
 import ./chain { Chain }
 import ./haystack { Haystack }
 import ./image { Damaged }
@@ -48,7 +46,6 @@ pub inline fn Leaf.at(image: [u8], offset: Size) -> Leaf fails Damaged {
     }
   }
 
-  hint.cold_path()
   Leaf {
     ending: image[offset] - wide_counts,
     literals: image.load_le32(offset + 1),

@@ -7,8 +7,6 @@
 
 must not panic
 
-import hint
-
 import ./chain { Chain }
 import ./haystack { Buffer, Haystack, block_size, can_copy, in_place }
 import ./image { Damaged, Image, SecondPart }
@@ -86,7 +84,6 @@ simd fn Scratch.walk_in_place(
   edit ranking: Ranking,
   observe: fn(Visit),
 ) fails Damaged {
-  hint.no_inline()
   @walk(tree, in_place(identity), edit ranking, observe)
 }
 
