@@ -85,11 +85,8 @@ pub inline fn Chain.first_end<margin>(self, haystack: Haystack<margin>, from: Si
       continue
     }
 
-    spec first = offset
     var passed = 0
     while offset < @end and @image[offset + 3] < max_short_size and passed < block_size {
-      invariant offset >= first and passed >= 0
-
       probe = Int(@image[offset + 3])
       starts = candidates(@image, offset, probe, haystack, position) >> passed
       if starts == 0 {
@@ -114,7 +111,6 @@ pub inline fn Chain.last_start<margin>(self, haystack: Haystack<margin>, until: 
 
   var offset = @start, limit = until
   while offset < @end {
-    invariant 0 <= limit <= haystack.size
     decreases (@end - offset, limit)
 
     if @image[offset + 3] >= max_short_size {

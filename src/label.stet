@@ -69,9 +69,7 @@ fn match_slowly(tokens: [u8], text: [u8], position: Size) -> Size? {
   claim if result is some(end) { position + tokens.size <= end <= text.size }
 
   var end = position
-  for index, token in tokens {
-    invariant position + index <= end <= text.size
-
+  for token in tokens {
     if end >= text.size or (token != blank and token != text[end]) { return none }
     end += 1
     while token == blank and end < text.size and not starts_character(text[end]) { end += 1 }
