@@ -19,6 +19,8 @@ pub fn LeafPool.new() -> LeafPool { LeafPool {} }
 // Returns the offset of the leaf for a pattern's tokens from `start` on.
 pub fn LeafPool.add(edit self, tokens: [u8], start: Size, other_drivers: [u32]) -> u32
     fails TooLarge {
+  require start <= tokens.size
+
   (label, rest) = tokens[start..].cut(stretch)
   tail = if rest is some(text) and not text.is_empty() { @add_tail(text) } else { none }
   ending = if tail is not none {
