@@ -1,0 +1,69 @@
+// saved/second.ddm is what the release that wrote DDM2 made of these rules.
+
+import random
+
+import drivermatch { Matcher, Rule }
+
+import ./model { plain_lookup }
+
+pub const second_image: [u8] = embed "saved/second.ddm"
+
+// These make every kind of node and leaf that the format has.
+fn saved_rules() -> List<Rule> {
+  patterns = [
+    "",
+    "*",
+    "?",
+    "a",
+    "ab",
+    "ab*",
+    "ab?",
+    "ab?é*",
+    "ab??b",
+    "abab1*",
+    "abab2*",
+    "abba1",
+    "abba2*b",
+    "é1*a*b*",
+    "é2*a*b*",
+    "é2?*a?b*1",
+    "b*a*1",
+    "b*a*2",
+    "b*a*ab*1*",
+    "b*a*ab*2",
+    "b*aa?1",
+    "b*aa?2",
+    "*a1*",
+    "*a2*",
+    "*b1*é*1",
+    "*b1*é*2",
+    "*é?*",
+    "1*abab*1",
+    "1*abab*2*",
+    "2{"ab".repeat(150)}*",
+  ]
+
+  List.filled_by(patterns.size, n => Rule { pattern: patterns[n], driver: "d{n % 23}" })
+    + [Rule { pattern: "ab*", driver: "écran" }, Rule { pattern: "*a1*", driver: "" }]
+}
+
+test "an image in the second format still gives the same answers" (seed: Int) {
+  var rng = random.new(seed), matcher = Matcher.open(second_image)
+  rules = saved_rules()
+  expect second_image.starts_with("DDM2") and matcher.block("d1")
+
+  // Each identity is made from a pattern, so that every rule has its turn to match.
+  for rule in rules {
+    var identity = ""
+    for letter in rule.pattern.chars {
+      count = if letter == '*' { rng.below(5) } else { 1 }
+      for _ in 0..count {
+        identity.push_char(
+          if letter is '*' | '?' { "aabé12".char_list()[rng.below(6)] } else { letter }
+        )
+      }
+    }
+
+    expect matcher.lookup(identity) == plain_lookup(rules, identity, ["d1"])
+  }
+}
