@@ -5,6 +5,7 @@ pub data Demand {
   steps: Int = 0,     // The most sides that are waiting to be followed at once.
   searches: Int = 0,  // The most searching nodes that are reached.
   matches: Int = 0,   // The most drivers that are found.
+  marks: Int = 0,     // The marks that its nodes have between them.
 }
 
 // For two branches that one lookup may both take.
@@ -13,6 +14,7 @@ pub fn Demand.and_also(self, other: Demand) -> Demand {
     steps: max(@steps, other.steps),
     searches: @searches + other.searches,
     matches: @matches + other.matches,
+    marks: @marks + other.marks,
   }
 }
 
@@ -22,5 +24,6 @@ pub fn Demand.or_else(self, other: Demand) -> Demand {
     steps: max(@steps, other.steps),
     searches: max(@searches, other.searches),
     matches: max(@matches, other.matches),
+    marks: max(@marks, other.marks),
   }
 }

@@ -1,6 +1,6 @@
 // The layout of a whole image. Numbers are little-endian, of 32 bits each.
 //
-//   "DDM2"   the format and its version
+//   "DDM3"   the format and its version
 //   header   the fields of Header, and then those of SecondPart
 //   bounds   the offset at which each driver's name starts, and at which the last one ends
 //   names    the drivers' names in byte order. A driver's id is its position among them
@@ -9,8 +9,9 @@
 //   leaves   each distinct leaf and tail once (leaf.stet)
 //   padding
 //
-// "DDM1" is still read, but no longer written. It has no SecondPart, index or leaves, and its own
-// kind of node (v1/node.stet).
+// Two earlier formats are still read, but no longer written. "DDM2" has no `mark_count`, and its
+// nodes don't say where they're marked (layout.stet). "DDM1" has no SecondPart, index or leaves,
+// and its own kind of node (v1/node.stet).
 //
 // There's no checksum, since testing one would mean reading the whole image.
 
@@ -19,7 +20,8 @@ must not panic
 import ./name_index { Layout }
 
 pub const first_header_size = 24
-pub const header_size = 36
+const second_header_size = 36
+pub const header_size = 40
 
 // No lookup has more steps waiting than this for each byte of its image. The first format needs the
 // most. There a node with a label of n tokens takes at least n + 3 bytes. Only its last n + 2
@@ -59,11 +61,12 @@ pub data Header {
 }
 
 // What the second format added: the offset of the leaves, and the most searching nodes and drivers
-// that one lookup can reach.
-pub data SecondPart { leaves: u32, max_searches: u32, max_matches: u32 }
+// that one lookup can reach. The third added the number of marks that its nodes take turns with.
+pub data SecondPart { leaves: u32, max_searches: u32, max_matches: u32, mark_count: u32? }
 
 pub fn Header.encoded_size(self) -> Size {
-  if @second is none { first_header_size } else { header_size }
+  part = @second else return first_header_size
+  if part.mark_count is none { second_header_size } else { header_size }
 }
 
 pub fn Header.max_matches(self) -> u32 { @second?.max_matches else @driver_count }
@@ -72,10 +75,12 @@ pub type Image { pub readonly bytes: [u8], pub readonly header: Header }
   where header.max_matches() <= header.driver_count < 1 << 30
 
 pub fn Header.encode(self) -> List<u8> {
-  var bytes = concat([if @second is none { "DDM1" } else { "DDM2" }])
+  version = if @second is some(part) { 2 + Int(part.mark_count is not none) } else { 1 }
+  var bytes = concat(["DDM{version}"])
   for number in [@size, @root, @driver_count, @slot_count, @max_steps] { bytes.put_le32(number) }
   if @second is some(part) {
     for number in [part.leaves, part.max_searches, part.max_matches] { bytes.put_le32(number) }
+    if part.mark_count is some(number) { bytes.put_le32(number) }
   }
 
   bytes
@@ -96,12 +101,10 @@ pub fn encode_names(sorted_names: [Str], start: Size) -> List<u8>? {
 
 // Reads only the header. The rest is checked as lookups reach it.
 pub fn Image.open(bytes: [u8]) -> Image fails BadImage {
-  second = if bytes.size >= header_size and bytes.starts_with("DDM2") {
-    SecondPart {
-      leaves: bytes.load_le32(24),
-      max_searches: bytes.load_le32(28),
-      max_matches: bytes.load_le32(32),
-    }
+  second = if bytes.size >= header_size and bytes.starts_with("DDM3") {
+    second_part(bytes, bytes.load_le32(36))
+  } else if bytes.size >= second_header_size and bytes.starts_with("DDM2") {
+    second_part(bytes, none)
   } else if bytes.size >= first_header_size and bytes.starts_with("DDM1") {
     none
   } else {
@@ -127,8 +130,20 @@ pub fn Image.open(bytes: [u8]) -> Image fails BadImage {
     and header.max_matches() <= header.driver_count
     and (second?.leaves else 0) <= bytes.size
     and (second?.max_searches else 0) <= bytes.size / 4
+    and (second?.mark_count else 0) <= bytes.size / 4
   if not is_possible { fail :impossible_header }
   Image { bytes, header }
+}
+
+fn second_part(bytes: [u8], mark_count: u32?) -> SecondPart {
+  require bytes.size >= second_header_size
+
+  SecondPart {
+    leaves: bytes.load_le32(24),
+    max_searches: bytes.load_le32(28),
+    max_matches: bytes.load_le32(32),
+    mark_count,
+  }
 }
 
 pub fn Image.driver_name(self, driver: u32) -> Str fails Damaged {
@@ -143,7 +158,7 @@ pub fn Image.find_driver(self, name: Str) -> u32? fails Damaged {
   claim if succeeds and result is some(driver) { driver < @header.driver_count }
 
   if @header.second is none { return @search_names(name) }
-  start = @bytes.le32(header_size + 4 * Int(@header.driver_count)) else fail Damaged {}
+  start = @bytes.le32(@header.encoded_size() + 4 * Int(@header.driver_count)) else fail Damaged {}
   index = @bytes.slice(start, @bytes.size) else fail Damaged {}
   layout = Layout.new(@header.driver_count)
   first = layout.first_slot(name)

@@ -42,13 +42,16 @@ test "a header can't ask for more scratch space than its image could need" {
   expect Image.open(bytes) fails :impossible_header
 }
 
-test "the second format's header reads back, and can't ask for too much either" {
-  second = SecondPart { leaves: 37, max_searches: 3, max_matches: 1 }
-  header = Header { size: 40, root: 36, driver_count: 1, slot_count: 2, max_steps: 4, second }
-  var bytes = header.encode() + [0, 0, 0, 0]
-  expect bytes.starts_with("DDM2") and Image.open(bytes).header == header
+test "a later format's header reads back, and can't ask for too much either" {
+  (magic, mark_count, size): (Str, u32?, Size) = each(("DDM2", none, 36), ("DDM3", 5, 40))
+  second = SecondPart { leaves: 41, max_searches: 3, max_matches: 1, mark_count }
+  header = Header { size: 44, root: 40, driver_count: 1, slot_count: 2, max_steps: 4, second }
+  var bytes = header.encode()
+  expect bytes.size == size and header.encoded_size() == size
+  bytes.grow_to(44, 0)
+  expect bytes.starts_with(magic) and Image.open(bytes).header == header
 
-  bytes.store_le32(each(24, 28, 32), 41)
+  bytes.store_le32(each(24, 28, 32, size - 4), 45)
   expect Image.open(bytes) fails :impossible_header
 }
 

@@ -71,18 +71,12 @@ fn LeafPool.add_tail(edit self, tokens: [u8]) -> u32 fails TooLarge {
 
   offset = @next_offset()
   segments = tokens.split(stretch).list().reversed()
-  slot = @new_slot()
-  @bytes.put_le32(slot)
+  @bytes.put_le32(@slot_count)
+  @slot_count += 1
   put_label(edit @bytes, segments[0])
   put_chain(edit @bytes, segments[1..])
   @tails[tokens] = offset
   offset
-}
-
-// Tails and searching nodes draw their slots from one count.
-pub fn LeafPool.new_slot(edit self) -> u32 {
-  @slot_count += 1
-  @slot_count - 1
 }
 
 fn LeafPool.next_offset(self) -> u32 fails TooLarge { u32.of(@bytes.size) else fail TooLarge {} }

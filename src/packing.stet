@@ -91,7 +91,8 @@ fn write_tree(rules: [Rule], ids: [u32], edit writer: Writer, edit bytes: List<u
       ends.push((end, ids[index]))
     }
 
-    child = writer.write_subtree(sorted_entries(tokens, ends), edit bytes)
+    first_mark = if first == stretch { demand.marks } else { 0 }
+    child = writer.write_subtree(sorted_entries(tokens, ends), first_mark, edit bytes)
     if first == stretch {
       wild = child.offset
       demand = demand.and_also(child.demand)
@@ -148,6 +149,7 @@ fn write_image(rules: [Rule]) -> List<u8> {
       leaves,
       max_searches: narrow(root.demand.searches),
       max_matches: narrow(min(root.demand.matches, driver_count)),
+      mark_count: narrow(root.demand.marks),
     },
   }
 

@@ -1,6 +1,6 @@
 // A searching node, which follows a stretch, and so may start at any later position.
 //
-//   4 bytes   0 if only one path can reach it, or else 1 more than the slot that marks it as reached
+//   4 bytes   its mark (layout.stet)
 //   a chain   segments that all its patterns have next, each followed by another stretch
 //   a finder  a sketch of its label, or a filter if that's empty
 //   a plain node
@@ -26,12 +26,12 @@ const tables_size = 32
 
 // Takes the tokens of the node's chain and label. Writes what goes before the label, and returns
 // it.
-pub fn put_search(edit out: List<u8>, slot: u32?, tokens: [u8], keys: [u64], key_size: Size) -> [u8]
+pub fn put_search(edit out: List<u8>, mark: u32, tokens: [u8], keys: [u64], key_size: Size) -> [u8]
     fails TooLarge {
   from tokens
 
   label_start = if tokens.find_last(stretch) is some(at) { at + 1 } else { 0 }
-  out.put_le32(if slot is some(number) { number.checked_add(1) else fail TooLarge {} } else { 0 })
+  out.put_le32(mark)
   put_chain(edit out, tokens[..label_start].split(stretch).list())
 
   label = tokens[label_start..]
@@ -53,10 +53,6 @@ fn put_filter(edit out: List<u8>, keys: [u64], key_size: Size) {
 
     out.extend(tables)
   }
-}
-
-pub inline fn search_slot(image: [u8], offset: u32) -> u32? fails Damaged {
-  (image.le32(offset) else fail Damaged {}).checked_sub(1)
 }
 
 pub inline fn chain_offset(offset: u32) -> Size { Int(offset) + 4 }

@@ -1,24 +1,23 @@
 import ./haystack { in_place }
 import ./pattern { tokenize }
 
-fn written(slot: u32?, pattern: Str, keys: [Str] = []) -> List<u8> {
+fn written(mark: u32, pattern: Str, keys: [Str] = []) -> List<u8> {
   var image = List<u8>()
   words = keys.map(key => key.bytes.load_le64_padded())
   tokens = tokenize(pattern)
-  label = put_search(edit image, slot, tokens, words, keys.first()?.size else 1)
+  label = put_search(edit image, mark, tokens, words, keys.first()?.size else 1)
   concat([image, label, [u8(0); padding_size]])
 }
 
 test "the layout, worked by hand" {
-  image = written(4, "a*bc*d")
+  image = written(5, "a*bc*d")
   segments: List<u8> = [8, 0, 0, 0, 'a', 'a', 'a', 0, 'b', 'b', 'c', 1]
   expect image[..image.size - padding_size] == concat([[u8(5), 0, 0, 0], segments, "ddd\0d"])
-  expect search_slot(image, 0) == 4 and search_slot(written(none, "a"), 0) is none
   expect after_finder(image, 16) == 20
 }
 
 fn candidates(keys: [Str], identity: Str) -> u32 {
-  image = written(none, "", keys)
+  image = written(0, "", keys)
   expect after_finder(image, 8) == image.size - padding_size
   finder_candidates(image, 8, in_place(identity), 0)
 }

@@ -26,6 +26,7 @@ type Branch {
   pending: [Entry],  // The entries that have no child yet.
   first_key: Size,   // Where its own start in the writer's lists.
   first_side: Size,
+  first_mark: Int,             // Its subtree's marks start here, and end with its own.
   keyed: Demand = Demand {},   // That of the children which exclude each other.
   demand: Demand = Demand {},  // That of the rest.
 }
@@ -50,20 +51,25 @@ pub data Subtree { offset: u32, demand: Demand }
 
 // Adds one of the root's children to the end of the image. Its entries have to be distinct and in
 // order.
-pub fn Writer.write_subtree(edit self, entries: [Entry], edit image: List<u8>) -> Subtree
-    fails TooLarge {
+pub fn Writer.write_subtree(
+  edit self,
+  entries: [Entry],
+  first_mark: Int,
+  edit image: List<u8>,
+) -> Subtree fails TooLarge {
   require not entries.is_empty()
 
   // A tree can be as deep as a pattern is long, so this keeps a stack and doesn't recurse.
   var ancestors = List<(Branch, Way)>()
-  var node = @start_node(Group { entries, start: 0, way: :side }, is_below_search: false)
+  var node =
+    @start_node(Group { entries, start: 0, way: :side }, first_mark, is_below_search: false)
   loop {
     if node.next_group() is some(group) {
       if is_one_pattern(group) {
         link = @write_leaf(group)
         @adopt(edit node, group.way, link, Demand { matches: group.entries.size })
       } else {
-        child = @start_node(group, node.is_repeated())
+        child = @start_node(group, node.first_mark_for(group.way), node.is_repeated())
         ancestors.push((replace(edit node, child), group.way))
       }
 
@@ -88,7 +94,15 @@ fn is_one_pattern(group: Group) -> Bool {
 // Whether a lookup may try the node at more than one position.
 fn Branch.is_repeated(self) -> Bool { @is_searching or @is_below_search }
 
-fn Writer.start_node(self, group: Group, is_below_search: Bool) -> Branch {
+// Only one key is there at one position.
+fn Branch.is_exclusive(self, way: Way) -> Bool { way is :key(_) and not @is_repeated() }
+
+// Children that exclude each other use the same marks.
+fn Branch.first_mark_for(self, way: Way) -> Int {
+  @first_mark + @demand.marks + if @is_exclusive(way) { 0 } else { @keyed.marks }
+}
+
+fn Writer.start_node(self, group: Group, first_mark: Int, is_below_search: Bool) -> Branch {
   from group
 
   is_searching = group.way is :stretch
@@ -104,6 +118,7 @@ fn Writer.start_node(self, group: Group, is_below_search: Bool) -> Branch {
     pending: group.entries,
     first_key: @keys.size,
     first_side: @sides.size,
+    first_mark,
   }
 }
 
@@ -178,9 +193,7 @@ fn Writer.adopt(edit self, edit parent: Branch, way: Way, link: Link, demand: De
     @sides.push(link)
   }
 
-  // Only one key is there at one position.
-  is_exclusive = way is :key(_) and not parent.is_repeated()
-  if is_exclusive {
+  if parent.is_exclusive(way) {
     parent.keyed = parent.keyed.or_else(demand)
   } else {
     parent.demand = parent.demand.and_also(demand)
@@ -190,11 +203,14 @@ fn Writer.adopt(edit self, edit parent: Branch, way: Way, link: Link, demand: De
 // Returns the demand of the node and all that's below it.
 fn Writer.write_node(edit self, node: Branch, edit image: List<u8>) -> Demand fails TooLarge {
   text = node.entries[0].tokens[node.start..node.end]
-  slot = if node.is_searching and node.is_below_search { @leaves.new_slot() } else { none }
+  var demand = node.demand.and_also(node.keyed)
+  demand.marks += 1 + Int(node.is_searching)
+  last_mark = u32.of(node.first_mark + demand.marks - 1) else fail TooLarge {}
+
   keys = @keys[node.first_key..]
   draft = Draft {
     label: if node.is_searching {
-      put_search(edit image, slot, text, keys, node.key_size)
+      put_search(edit image, last_mark, text, keys, node.key_size)
     } else {
       text
     },
@@ -204,9 +220,9 @@ fn Writer.write_node(edit self, node: Branch, edit image: List<u8>) -> Demand fa
     sides: @sides[node.first_side..],
   }
 
+  image.put_le32(last_mark - u32(node.is_searching))
   draft.write(edit @arranger, edit image)
 
-  var demand = node.demand.and_also(node.keyed)
   demand.steps += draft.sides.count(link => not link.is_searching())
   demand.searches += Int(node.is_searching)
 

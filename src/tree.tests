@@ -6,7 +6,7 @@ fn written(patterns: [(Str, u32)]) -> Written {
   tokenized = patterns.map(((text, driver)) => (tokenize(text), driver)).sorted()
   var nodes = List<u8>(), writer = Writer.new(10)
   entries = tokenized.map(each => Entry { tokens: each.0, driver: each.1 })
-  demand = writer.write_subtree(entries, edit nodes).demand
+  demand = writer.write_subtree(entries, 0, edit nodes).demand
   Written { nodes, leaves: writer.leaves.bytes, slot_count: writer.leaves.slot_count, demand }
 }
 
@@ -15,7 +15,7 @@ fn for_one_driver(patterns: [Text]) -> Written { written(patterns.map(text => (t
 test "a path without a branch is one node, blanks and all" {
   nodes = written([("pci:v????d0001", 0), ("pci:v????d0002", 1)]).nodes
   label = concat([[u8(13)], tokenize("pci:v????d000")])
-  expect nodes[8..].starts_with(label) and nodes.size == 8 + label.size + 2 + 2 * 2
+  expect nodes[12..].starts_with(label) and nodes.size == 12 + label.size + 2 + 2 * 2
 }
 
 test "identical tails are stored once, whatever leads to them and whichever driver they're for" {
@@ -42,7 +42,10 @@ test key_size {
 
 test "rules that exclude each other need no more room than one of them" {
   patterns = List.filled_by(1000, n => "v{(n / 2).zero_pad(3)}*s{n.zero_pad(3)}*")
-  expect for_one_driver(patterns).demand == for_one_driver(patterns[..2]).demand
+  two = for_one_driver(patterns[..2]).demand
+
+  // There's one more node on the way, which branches on the number.
+  expect for_one_driver(patterns).demand == Demand { ..two, marks: two.marks + 1 }
 }
 
 test "rules that can all match need room for each of their drivers" {

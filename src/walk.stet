@@ -1,27 +1,29 @@
 // Follows every live branch of the tree along an identity.
 //
 // Only one path leads to a node, and it takes a set number of characters from the last stretch on
-// the way. A searching node is tried at each position once, from the earliest one at which it's
-// reached, so nothing below it is visited twice at one position either. Tails are shared by many
-// paths, but each is only matched once in a lookup.
+// the way. A searching node is tried at each position once and in order, from the earliest one at
+// which it's reached. So each node's visits are at rising positions, unless the image is damaged. A
+// node's mark is the last of them, and a lookup fails rather than make a visit that isn't later.
+//
+// Tails are shared by many paths, but each is only matched once in a lookup.
 
 must not panic
 
 import ./chain { Chain }
 import ./haystack { Buffer, Haystack, block_size, can_copy, in_place }
 import ./image { Damaged, Image, SecondPart }
+import ./layout { Tree, mark_count }
 import ./leaf as leaf_format { Leaf, latest_start, tail_slot }
-import ./node { DriverBits, Link, Node, driver_bits_for }
+import ./marks { Marks }
+import ./node { Link, Node }
 import ./ranking { Ranking }
 import ./root { starts_for }
-import ./search { after_finder, chain_offset, finder_candidates, search_slot }
+import ./search { after_finder, chain_offset, finder_candidates }
 
 // What a lookup is about to do. A leaf is reached at most once for each visit to its parent.
 pub type Visit = node(offset: u32, position: Size) | search(offset: u32) | tail(offset: Size)
 
 pub type Walk { tree: Tree, buffer: Buffer, scratch: Scratch }
-
-data Tree { bytes: [u8], leaves: u32, root: u32, driver_bits: DriverBits }
 
 // A side that's yet to be followed.
 data Step { link: Link, position: Size }
@@ -38,30 +40,23 @@ type Scratch {
   step_count: Size = 0,
   searches: List<Search>,
   search_count: Size = 0,
+  next_search: Size = 0,  // Those before this one have been started.
 
-  // A slot's mark is from this lookup if it's at least `clock`, so marks never need clearing. For a
-  // tail, the difference is how many positions it matches from.
-  marks: List<u64>,
-  clock: u64 = 0,
-  next_clock: u64 = 1,
-
-  // How many more steps this lookup may take. Only a damaged image, whose paths meet, runs out.
-  fuel: u64 = 0,
+  // A plain node's mark is the position of its last visit, and a searching one's is its index among
+  // the searches. A tail's is how many positions it matches from.
+  nodes: Marks,
+  tails: Marks,
 } where step_count <= steps.size and search_count <= searches.size
 
 pub fn Walk.new(image: Image, second: SecondPart) -> Walk {
   Walk {
-    tree: Tree {
-      bytes: image.bytes,
-      leaves: second.leaves,
-      root: image.header.root,
-      driver_bits: driver_bits_for(image.header.driver_count),
-    },
+    tree: Tree.new(image, second),
     buffer: Buffer.new(),
     scratch: Scratch {
       steps: List.filled(image.header.max_steps, Step { link: Link { bits: 0 }, position: 0 }),
       searches: List.filled(second.max_searches, Search { offset: 0, position: 0 }),
-      marks: List.filled(image.header.slot_count, u64(0)),
+      nodes: Marks.new(mark_count(image, second)),
+      tails: Marks.new(image.header.slot_count),
     },
   }
 }
@@ -94,30 +89,24 @@ inline fn Scratch.walk<margin>(
   edit ranking: Ranking,
   observe: fn(Visit),
 ) fails Damaged {
-  @restart(tree, haystack.size)
+  @restart()
   starts = starts_for(tree.bytes, tree.root, u8.wrap(haystack.word(0)))
   if starts.wild is some(node) { @add_step(start_at(node, 0)) }
   first = if starts.literal is some(node) { start_at(node, 0) } else { @next_step() else return }
   @follow(tree, first, haystack, edit ranking, observe)
 
-  var done = 0
-  while done < @search_count {
-    @search(tree, @searches[done], haystack, edit ranking, observe)
-    done += 1
+  while @next_search < @search_count {
+    decreases @searches.size - @next_search
+
+    @next_search += 1
+    @search(tree, @searches[@next_search - 1], haystack, edit ranking, observe)
   }
 }
 
-inline fn Scratch.restart(edit self, tree: Tree, identity_size: Size) {
-  @step_count = 0
-  @search_count = 0
-  @fuel = u64(tree.bytes.size).saturating_mul(u64(identity_size) + 1)
-  if @next_clock > 1 << 62 {
-    @marks.fill(0)
-    @next_clock = 1
-  }
-
-  @clock = @next_clock
-  @next_clock += u64(identity_size) + 2
+inline fn Scratch.restart(edit self) {
+  (@step_count, @search_count, @next_search) = (0, 0, 0)
+  @nodes.clear()
+  @tails.clear()
 }
 
 // Takes a step and all that follow from it, as far as the next searching nodes.
@@ -129,16 +118,20 @@ inline fn Scratch.follow<margin>(
   edit ranking: Ranking,
   observe: fn(Visit),
 ) fails Damaged {
+  claim terminates
+  claim @next_search == old @next_search and @searches.size == old @searches.size
+
   var link = first.link, position = first.position
   loop {
-    decreases (@fuel, max(0, haystack.size - position))
+    decreases (@nodes.room(), @step_count)
 
     if position > haystack.size { fail Damaged {} }
     if link.is_leaf() {
       @visit_leaf(tree, link, haystack, position, edit ranking, observe)
     } else {
+      @nodes.raise(tree.mark_of(link.node()), position)
       observe(:node(link.node(), position))
-      node = Node.at(tree.bytes, link.node())
+      node = tree.node_at(link.node())
       if node.label.match_at(haystack, position) is some(end) {
         @add_sides(tree, node, end)
         if node.child(tree.bytes, haystack, end) is some(child) {
@@ -153,9 +146,8 @@ inline fn Scratch.follow<margin>(
   }
 }
 
-inline fn Scratch.next_step(edit self) -> Step? fails Damaged {
+inline fn Scratch.next_step(edit self) -> Step? {
   if @step_count == 0 { return none }
-  @fuel = @fuel.checked_sub(1) else fail Damaged {}
   @step_count -= 1
   @steps[@step_count]
 }
@@ -168,22 +160,38 @@ inline fn Scratch.add_step(edit self, step: Step) fails Damaged {
 }
 
 inline fn Scratch.add_sides(edit self, tree: Tree, node: Node, position: Size) fails Damaged {
+  claim @nodes.room() <= (old @nodes).room()
+
   for index in 0..node.side_count {
+    invariant @nodes.room() <= (old @nodes).room()
+
     link = node.side(tree.bytes, index)
     if link.is_searching() {
-      if search_slot(tree.bytes, link.node()) is some(number) {
-        edit mark = @marks.get(number) else fail Damaged {}
-        if mark >= @clock { continue }
-        mark = @clock
-      }
-
-      if @search_count == @searches.size { fail Damaged {} }
-      @searches[@search_count] = Search { offset: link.node(), position }
-      @search_count += 1
+      @add_search(tree, Search { offset: link.node(), position })
     } else {
       @add_step(Step { link, position })
     }
   }
+}
+
+// A search covers all later positions, so it's only added when it's first reached. Its parent's
+// visits are all over before it starts, so anything else that has its mark means damage.
+inline fn Scratch.add_search(edit self, tree: Tree, search: Search) fails Damaged {
+  claim @nodes.room() <= (old @nodes).room()
+
+  mark = tree.mark_of(search.offset)
+  if @nodes.get(mark) is some(index) {
+    is_waiting = @next_search <= index < @search_count
+      and @searches[index].offset == search.offset
+      and @searches[index].position <= search.position
+    if not is_waiting { fail Damaged {} }
+    return
+  }
+
+  if @search_count == @searches.size { fail Damaged {} }
+  @nodes.raise(mark, @search_count)
+  @searches[@search_count] = search
+  @search_count += 1
 }
 
 // Tries a searching node at each position where it may start, in order.
@@ -195,6 +203,9 @@ inline fn Scratch.search<margin>(
   edit ranking: Ranking,
   observe: fn(Visit),
 ) fails Damaged {
+  claim terminates
+  claim @next_search == old @next_search and @searches.size == old @searches.size
+
   observe(:search(search.offset))
   chain = Chain.at(tree.bytes, chain_offset(search.offset))
   var base = chain.first_end(haystack, search.position) else return
@@ -228,8 +239,7 @@ inline fn Scratch.visit_leaf<margin>(
   has_matched = match leaf.ending {
     leaf_format.exact_ending => end == haystack.size
     leaf_format.open_ending => true
-    else =>
-      u64(end) < @start_count(tree, Int(tree.leaves) + leaf.tail(tree.bytes), haystack, observe)
+    else => end < @start_count(tree, Int(tree.leaves) + leaf.tail(tree.bytes), haystack, observe)
   }
 
   if not has_matched { return }
@@ -244,12 +254,12 @@ inline fn Scratch.start_count<margin>(
   offset: Size,
   haystack: Haystack<margin>,
   observe: fn(Visit),
-) -> u64 fails Damaged {
-  edit mark = @marks.get(tail_slot(tree.bytes, offset)) else fail Damaged {}
-  if mark >= @clock { return mark - @clock }
+) -> Size fails Damaged {
+  slot = tail_slot(tree.bytes, offset)
+  if @tails.get(slot) is some(count) { return count }
 
   observe(:tail(offset))
-  count = if latest_start(tree.bytes, offset, haystack) is some(start) { u64(start) + 1 } else { 0 }
-  mark = @clock + count
+  count = if latest_start(tree.bytes, offset, haystack) is some(start) { start + 1 } else { 0 }
+  @tails.raise(slot, count)
   count
 }

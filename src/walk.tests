@@ -2,6 +2,8 @@ import random
 
 import ./packing { Rule, pack }
 
+const second_image: [u8] = embed "../tests/saved/second.ddm"
+
 fn image_for(patterns: [Text]) -> List<u8> {
   pack(List.filled_by(patterns.size, n => Rule { pattern: patterns[n], driver: "d{n}" }))
 }
@@ -31,17 +33,17 @@ fn random_text(edit rng: random.Rng, alphabet: Str, max_size: Size) -> Text {
 // With so few letters, many branches are live at once, and a few rules leave the lists little
 // slack.
 test "no place is visited twice, and the scratch space never runs out" (seed: Int) {
-  var rng = random.new(seed), visit_count = 0
+  var rng = random.new(seed), total = 0
   for (pieces, letters) in [("a??*", "a"), ("aab?*", "aab"), ("a😀😁?*", "a😀😁")] {
     for rule_count in [1, 2, 3, 20] {
       bytes = image_for(List.filled_by(rule_count, _ => random_text(edit rng, pieces, 9)))
       for _ in 0..4 {
-        visit_count += visits(bytes, random_text(edit rng, letters, 24)).size
+        total += visits(bytes, random_text(edit rng, letters, 24)).size
       }
     }
   }
 
-  expect visit_count > 0
+  expect total > 0
 }
 
 test "a pattern that makes backtracking explode is matched once" {
@@ -67,17 +69,43 @@ test "no mark outlasts the clock's restart" {
   bytes = image_for(["*a*b*"])
   opened = Image.open(bytes)
   var walk = walk_for(opened), ranking = Ranking.new(1, 1), tail_count = 0
-  walk.scratch.next_clock = 1 << 62
-  for _ in 0..3 {
+  for _ in 0..20_000 {
     walk.run("ab", edit ranking, visit => tail_count += Int(visit is :tail(_)))
   }
 
-  expect tail_count == 3 and walk.scratch.clock < 100
+  expect tail_count == 20_000
 }
 
-test "a damaged image whose sides go round in a circle is refused" {
+// Returns how many visits a walk makes, which are all different even if it fails.
+fn visit_count(bytes: [u8], identity: Str) -> (Size, Bool) {
+  opened = Image.open(bytes) catch _ { return (0, false) }
+  second = opened.header.second else return (0, false)
+  var walk = Walk.new(opened, second), seen = Set<Visit>(), has_succeeded = true
+  var ranking = Ranking.new(opened.header.driver_count, opened.header.max_matches())
+  walk.run(identity, edit ranking, visit => { expect seen.add(visit) }) catch _ {
+    has_succeeded = false
+  }
+
+  (seen.size, has_succeeded)
+}
+
+test "a side that leads back to its own node is refused at once" {
   var bytes = image_for([""])
   wild = bytes.load_le32(Image.open(bytes).header.root)
-  bytes[wild + 9] = u8(Link.to_node(wild, is_searching: false).bits)
-  expect visits(bytes, "b") fails Damaged {}
+  bytes[wild + 13] = u8(Link.to_node(wild, is_searching: false).bits)
+  expect visit_count(bytes, "b".repeat(200)) == (1, false)
+}
+
+test "whichever bit is flipped, no place is visited twice" {
+  patterns: List<Text> = ["*a?b", "*a??1", "*a??2", "*ab*a1", "*ab*a2*b*", "a?a", "a?b", "a??*"]
+  identities = ["ababaéa2ab1", "baaab1aé1b2"]
+  var bytes = if each(false, true) { image_for(patterns) } else { copy second_image }
+  var refused_count = 0
+  for bit in 0..8 * bytes.size {
+    bytes[bit / 8] ^= u8(1) << (bit % 8)
+    for identity in identities { refused_count += Int(not visit_count(bytes, identity).1) }
+    bytes[bit / 8] ^= u8(1) << (bit % 8)
+  }
+
+  expect refused_count > 0 and visit_count(bytes, identities[0]).1
 }

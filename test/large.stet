@@ -42,6 +42,31 @@ fn main() {
   // The second stretch is reached at every position, and never finds what it's looking for.
   waiting = [Rule { pattern: "*a*b", driver: "b" }, Rule { pattern: "*c", driver: "c" }]
   compare("a long identity", waiting, ["{"a".repeat(10_000_000)}c"])
+
+  refuse_circle(wide + ["?", "?a", "??a", "??b"].map(pattern => Rule { pattern, driver: "blank" }))
+}
+
+// Points a side back at its own node, in a large image. If the lookups went round it for a time
+// that depends on the image's size, they would take hours.
+fn refuse_circle(rules: [Rule]) {
+  var image = drivermatch.pack(rules)
+  wild = image.load_le32(image.load_le32(8))
+  (link_size, side_count, label_size) = (image[wild + 10] + 1, image[wild + 11], image[wild + 12])
+  if (link_size, side_count, label_size) != (3, 2, 1) { panic("the node isn't as expected") }
+
+  // Without its label, the node's sides start a byte sooner, and don't move the position on.
+  image[wild + 12] = 0
+  image[wild + 13..wild + 16].copy_from((wild << 2 | 1).le_bytes()[..3])
+
+  var matcher = Matcher.open(image), refused_count = 0
+  identity = "x".repeat(200)
+  start = Clock.monotonic()
+  for _ in 0..10_000 {
+    _ = matcher.lookup(identity) catch _ { refused_count += 1 }
+    if Clock.monotonic() - start > 10s { panic("a circle stalls the lookups") }
+  }
+
+  if refused_count != 10_000 { panic("a circle wasn't reported") }
 }
 
 fn random_letters(edit rng: random.Rng, size: Size) -> Text {

@@ -1,0 +1,38 @@
+// What a lookup has to know to find its way around an image of the second or the third format.
+//
+// A lookup marks each node that it visits. In the third format, a node's first four bytes say which
+// mark is its own, and nodes that no lookup can reach together share one. The second format doesn't
+// say, so there a node's offset picks its mark, which takes more of them.
+
+must not panic
+
+import ./image { Damaged, Image, SecondPart }
+import ./node { DriverBits, Node, driver_bits_for }
+
+// No node is smaller than this.
+const min_node_size = 8
+
+pub data Tree { bytes: [u8], leaves: u32, root: u32, driver_bits: DriverBits, has_marks: Bool }
+
+pub fn Tree.new(image: Image, second: SecondPart) -> Tree {
+  Tree {
+    bytes: image.bytes,
+    leaves: second.leaves,
+    root: image.header.root,
+    driver_bits: driver_bits_for(image.header.driver_count),
+    has_marks: second.mark_count is not none,
+  }
+}
+
+pub fn mark_count(image: Image, second: SecondPart) -> u32 {
+  second.mark_count else image.header.root / min_node_size + 1
+}
+
+// Takes the offset of a node of either kind.
+pub inline fn Tree.mark_of(self, offset: u32) -> u32 fails Damaged {
+  if @has_marks { @bytes.le32(offset) else fail Damaged {} } else { offset / min_node_size }
+}
+
+pub inline fn Tree.node_at(self, offset: u32) -> Node fails Damaged {
+  Node.at(@bytes, Int(offset) + 4 * Int(@has_marks))
+}
