@@ -1,10 +1,11 @@
 // The part of a pattern that follows its last branch in the tree.
 //
 // A leaf has
-//   1 byte    its Ending, plus 4 if its counts are wide
+//   1 byte    its Ending, plus 4 if its counts are wide, plus 8 if its label is borrowed
 //   2 counts  of one byte each, or four if they're wide: the literal characters of the whole pattern,
 //             and the drivers that have it besides the one in the link that leads here
-//   a label   the tokens up to the first stretch
+//   a label   the tokens up to the first stretch. If an earlier leaf has the same text, this is
+//             borrowed instead, as the offset of that one's label in 4 bytes
 //   drivers   the ids of those others, in 32 bits each
 //   4 bytes   the offset of its tail, if it has one
 //
@@ -27,43 +28,61 @@ pub const exact_ending: u8 = 0
 pub const open_ending: u8 = 1
 pub const tail_ending: u8 = 2
 pub const wide_counts: u8 = 4
+pub const borrowed_label: u8 = 8
 
 pub type Leaf {
   pub readonly ending: u8,
   pub readonly literals: u32,
   other_count: u32,
   pub readonly label: Label,
+  others: Size,  // The offset of the other drivers.
 }
 
-pub inline fn Leaf.at(image: [u8], offset: Size) -> Leaf fails Damaged {
-  if offset + 3 + padding_size > image.size { fail Damaged {} }
-  if image[offset] < wide_counts {
+// Takes the offset of the leaves, and that of this one among them.
+pub inline fn Leaf.at(image: [u8], leaves: u32, offset: u32) -> Leaf fails Damaged {
+  at = Int(leaves) + offset
+  if at + 3 + padding_size > image.size { fail Damaged {} }
+  flags = image[at]
+  if flags < wide_counts {
+    label = Label.at(image, at + 3)
     return Leaf {
-      ending: image[offset],
-      literals: image[offset + 1],
-      other_count: image[offset + 2],
-      label: Label.at(image, offset + 3),
+      ending: flags,
+      literals: image[at + 1],
+      other_count: image[at + 2],
+      label,
+      others: label.end(),
     }
   }
 
-  Leaf {
-    ending: image[offset] - wide_counts,
-    literals: image.load_le32(offset + 1),
-    other_count: image.load_le32(offset + 5),
-    label: Label.at(image, offset + 9),
+  (literals, other_count) = if flags & wide_counts == 0 {
+    (u32(image[at + 1]), u32(image[at + 2]))
+  } else {
+    (image.load_le32(at + 1), image.load_le32(at + 5))
   }
+
+  after_counts = at + counts_end(flags)
+  is_borrowed = flags & borrowed_label != 0
+  label = Label.at(
+    image,
+    if is_borrowed { Int(leaves) + image.load_le32(after_counts) } else { after_counts },
+  )
+  others = if is_borrowed { after_counts + 4 } else { label.end() }
+  Leaf { ending: flags % wide_counts, literals, other_count, label, others }
+}
+
+// Returns how far into a leaf its label is.
+pub inline fn counts_end(flags: u8) -> Size {
+  if flags & wide_counts == 0 { 3 } else { 9 }
 }
 
 pub inline fn Leaf.each_other_driver(self, image: [u8], visit: fn(u32) fails Damaged)
     fails Damaged {
-  for index in 0..Int(@other_count) {
-    visit(image.le32(@label.end() + 4 * index) else fail Damaged {})
-  }
+  for index in 0..Int(@other_count) { visit(image.le32(@others + 4 * index) else fail Damaged {}) }
 }
 
 // Returns the offset of the tail among the leaves.
 pub inline fn Leaf.tail(self, image: [u8]) -> u32 fails Damaged {
-  image.le32(@label.end() + 4 * Int(@other_count)) else fail Damaged {}
+  image.le32(@others + 4 * Int(@other_count)) else fail Damaged {}
 }
 
 pub inline fn tail_slot(image: [u8], offset: Size) -> u32 fails Damaged {

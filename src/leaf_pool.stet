@@ -1,16 +1,21 @@
-// Writes leaves and their tails (leaf.stet), each distinct one once.
+// Writes leaves and their tails (leaf.stet), each distinct one once. Leaves that differ only in
+// their counts or drivers share their text.
 
 import ./chain { put_chain }
 import ./hashing { hash_bytes }
 import ./image { TooLarge }
 import ./label { put_label, starts_character }
-import ./leaf { exact_ending, open_ending, tail_ending, wide_counts }
+import ./leaf { borrowed_label, counts_end, exact_ending, open_ending, tail_ending, wide_counts }
 import ./pattern { blank, stretch }
 
 pub type LeafPool {
   pub readonly bytes: List<u8> = [],
   pub readonly slot_count: u32 = 0,
-  leaves: Map<u32, u32> = Map(),  // Each one's offset, under the first free key from its hash on.
+
+  // The offset of the first leaf with each text, and those of the leaves that hold none. Each is
+  // under the first free key from its hash on.
+  texts: Map<u32, u32> = Map(),
+  leaves: Map<u32, u32> = Map(),
   tails: Map<List<u8>, u32> = Map(),
 }
 
@@ -34,19 +39,55 @@ pub fn LeafPool.add(edit self, tokens: [u8], start: Size, other_drivers: [u32]) 
   literals = tokens.count(token => (token != stretch) & (token != blank) & starts_character(token))
 
   offset = @next_offset()
-  if max(literals, other_drivers.size) <= 255 {
-    @bytes.extend([ending, u8(literals), u8(other_drivers.size)])
+  @put_counts(ending, literals, other_drivers.size)
+  label_start = @bytes.size
+  put_label(edit @bytes, label)
+  label_end = @bytes.size
+  for driver in other_drivers { @bytes.put_le32(driver) }
+  if tail is some(at) { @bytes.put_le32(at) }
+  if label.is_empty() { return @keep_once(offset) }
+
+  first = @first_with(tokens[start..], offset, label_start, label_end)
+  if first == offset or @drop_if_like(offset, first) { return first }
+
+  lender = u32(@label_of(first))
+  @bytes[offset] += borrowed_label
+  @bytes.remove_range(label_start, label_end)
+  for index, byte in lender.le_bytes() { @bytes.insert(label_start + index, byte) }
+  @keep_once(offset)
+}
+
+fn LeafPool.put_counts(edit self, ending: u8, literals: Size, other_count: Size) fails TooLarge {
+  if max(literals, other_count) <= 255 {
+    @bytes.extend([ending, u8(literals), u8(other_count)])
   } else {
     @bytes.push(ending + wide_counts)
     @bytes.put_le32(u32.of(literals) else fail TooLarge {})
-    @bytes.put_le32(u32(other_drivers.size))
+    @bytes.put_le32(u32(other_count))
   }
+}
 
-  put_label(edit @bytes, label)
-  for driver in other_drivers { @bytes.put_le32(driver) }
-  if tail is some(at) { @bytes.put_le32(at) }
+fn LeafPool.label_of(self, leaf: u32) -> Size { Int(leaf) + counts_end(@bytes[leaf]) }
 
-  @keep_once(offset)
+// Takes the leaf that was just written, and where its label is. Returns the first leaf that has the
+// same text, which may be that one.
+fn LeafPool.first_with(edit self, text: [u8], offset: u32, start: Size, end: Size) -> u32 {
+  var key = hash_bytes(text)
+  loop {
+    known = copy @texts.get_or_insert(key, offset)
+    if known == offset or @bytes[@label_of(known)..].starts_with(@bytes[start..end]) {
+      return known
+    }
+
+    key +%= 1
+  }
+}
+
+// Drops the leaf that was just written, if an earlier one is like it.
+fn LeafPool.drop_if_like(edit self, offset: u32, earlier: u32) -> Bool {
+  is_like = @bytes[earlier..offset].starts_with(@bytes[offset..])
+  if is_like { @bytes.truncate(offset) }
+  is_like
 }
 
 // Takes the offset of the leaf that was just written. If there's an earlier one like it, this drops
@@ -54,13 +95,8 @@ pub fn LeafPool.add(edit self, tokens: [u8], start: Size, other_drivers: [u32]) 
 fn LeafPool.keep_once(edit self, offset: u32) -> u32 {
   var key = hash_bytes(@bytes[offset..])
   loop {
-    known = @leaves.get_or_insert(key, offset)
-    if known == offset { return offset }
-    if @bytes[known..offset].starts_with(@bytes[offset..]) {
-      @bytes.truncate(offset)
-      return known
-    }
-
+    known = copy @leaves.get_or_insert(key, offset)
+    if known == offset or @drop_if_like(offset, known) { return known }
     key +%= 1
   }
 }

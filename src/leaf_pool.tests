@@ -9,7 +9,7 @@ fn start_of(pattern: Str, identity: Str) -> Size? {
   var pool = LeafPool.new()
   offset = pool.add(tokenize(pattern), 0, [])
   leaves = pool.padded()
-  latest_start(leaves, Leaf.at(leaves, offset).tail(leaves), in_place(identity))
+  latest_start(leaves, Leaf.at(leaves, 0, offset).tail(leaves), in_place(identity))
 }
 
 test "the layout, worked by hand" {
@@ -27,10 +27,10 @@ test "a leaf reads back as it was written" {
   open = pool.add(tokenize("ab*"), 1, [])
   leaves = pool.padded()
 
-  leaf = Leaf.at(leaves, exact)
+  leaf = Leaf.at(leaves, 0, exact)
   leaf.each_other_driver(leaves, driver => drivers.push(driver))
   expect leaf.literals == count and leaf.label.size == count and drivers == others
-  expect leaf.ending == exact_ending and Leaf.at(leaves, open).ending == open_ending
+  expect leaf.ending == exact_ending and Leaf.at(leaves, 0, open).ending == open_ending
 }
 
 test "identical tails are stored once, and so are identical leaves" {
@@ -44,6 +44,22 @@ test "identical tails are stored once, and so are identical leaves" {
   expect pool.bytes.size == size + 10 and pool.slot_count == 1
 }
 
+test "a leaf with other counts or drivers borrows its label, and reads back" {
+  head = "x".repeat(each(1, 300))
+  others: List<u32> = each([], [5, 6])
+  var pool = LeafPool.new(), drivers = List<u32>()
+  _ = pool.add(tokenize("label*tail"), 0, [])
+  offset = pool.add(tokenize("{head}label*tail"), head.size, others)
+  expect pool.add(tokenize("{head}label*tail"), head.size, others) == offset
+  leaves = pool.padded()
+
+  leaf = Leaf.at(leaves, 0, offset)
+  leaf.each_other_driver(leaves, driver => drivers.push(driver))
+  expect leaves.find_all_bytes("label").size == 1 and leaf.label.tokens() == "label".bytes
+  expect leaf.literals == head.size + 9 and drivers == others
+  expect leaf.ending == tail_ending and leaf.tail(leaves) == 0
+}
+
 test start_of {
   "*a*b*", "abab" => 2
   "*a*b*", "aba"  => 0
@@ -55,12 +71,22 @@ test start_of {
   "*a?*é*", "aaé" => 0
 }
 
-test "two leaves with one hash are kept apart, and each is still stored once" {
-  var alone = LeafPool.new(), pool = LeafPool.new()
-  _ = alone.add("b", 0, [])
+test "two texts with one hash are kept apart, and each is still stored once" {
+  var pool = LeafPool.new()
   first = pool.add("a", 0, [])
-  pool.leaves[hash_bytes(alone.bytes)] = first
+  pool.texts[hash_bytes("b")] = first
 
   second = pool.add("b", 0, [])
   expect second != first and pool.add("b", 0, []) == second
+  expect Leaf.at(pool.padded(), 0, second).label.tokens() == ['b']
+}
+
+test "two leaves with one hash are kept apart, and each is still stored once" {
+  var alone = LeafPool.new(), pool = LeafPool.new()
+  _ = alone.add("b", 1, [])
+  first = pool.add("aa", 2, [])
+  pool.leaves[hash_bytes(alone.bytes)] = first
+
+  second = pool.add("b", 1, [])
+  expect second != first and pool.add("b", 1, []) == second
 }

@@ -107,7 +107,14 @@ fn Writer.start_node(self, group: Group, first_mark: Int, is_below_search: Bool)
 
   is_searching = group.way is :stretch
   start = group.start + Int(is_searching)
-  end = start + text_size(group.entries, start, is_searching)
+
+  // A child of the root may have one pattern, whose text then goes in a leaf, to be shared.
+  end = if is_one_pattern(group) {
+    start
+  } else {
+    start + text_size(group.entries, start, is_searching)
+  }
+
   Branch {
     entries: group.entries,
     start,

@@ -234,7 +234,7 @@ inline fn Scratch.visit_leaf<margin>(
 ) fails Damaged {
   require position <= haystack.size
 
-  leaf = Leaf.at(tree.bytes, Int(tree.leaves) + link.leaf(tree.driver_bits))
+  leaf = Leaf.at(tree.bytes, tree.leaves, link.leaf(tree.driver_bits))
   end = leaf.label.match_at(haystack, position) else return
   has_matched = match leaf.ending {
     leaf_format.exact_ending => end == haystack.size
