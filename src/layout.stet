@@ -28,8 +28,20 @@ pub fn mark_count(image: Image, second: SecondPart) -> u32 {
   second.mark_count else image.header.root / min_node_size + 1
 }
 
+// The mark of the node at an offset, and the slot of the tail at one. Each is -1 if it can't be
+// read.
+pub spec fn Tree.mark_at(self, offset: u32) -> Int {
+  if @has_marks { @slot_at(offset) } else { offset / min_node_size }
+}
+
+pub spec fn Tree.slot_at(self, offset: Size) -> Int {
+  if @bytes.le32(offset) is some(number) { number } else { -1 }
+}
+
 // Takes the offset of a node of either kind.
 pub inline fn Tree.mark_of(self, offset: u32) -> u32 fails Damaged {
+  claim if succeeds { result == @mark_at(offset) }
+
   if @has_marks { @bytes.le32(offset) else fail Damaged {} } else { offset / min_node_size }
 }
 

@@ -27,6 +27,10 @@ pub spec fn Marks.at(self, slot: Int) -> Int {
   if 0 <= slot < @slots.size { max(-1, @slots[slot] - @clock) } else { -1 }
 }
 
+pub spec fn Marks.is_clear(self) -> Bool {
+  every slot in 0..@size() { @at(slot) == -1 }
+}
+
 // How much further the marks can rise, in all.
 pub spec fn Marks.room(self) -> Int {
   opaque
@@ -37,7 +41,7 @@ pub spec fn Marks.room(self) -> Int {
 }
 
 pub inline fn Marks.clear(edit self) {
-  claim @size() == (old self).size() and every slot in 0..@size() { @at(slot) == -1 }
+  claim @size() == (old self).size() and @is_clear()
 
   if @clock > last_clock - span {
     @slots.fill(0)

@@ -2,8 +2,7 @@
 //
 // Only one path leads to a node, and it takes a set number of characters from the last stretch on
 // the way. A searching node is tried at each position once and in order, from the earliest one at
-// which it's reached. So each node's visits are at rising positions, unless the image is damaged. A
-// node's mark is the last of them, and a lookup fails rather than make a visit that isn't later.
+// which it's reached. So each node's visits are at rising positions, unless the image is damaged.
 //
 // Tails are shared by many paths, but each is only matched once in a lookup.
 
@@ -13,17 +12,15 @@ import ./chain { Chain }
 import ./haystack { Buffer, Haystack, block_size, can_copy, in_place }
 import ./image { Damaged, Image, SecondPart }
 import ./layout { Tree, mark_count }
-import ./leaf as leaf_format { Leaf, latest_start, tail_slot }
-import ./marks { Marks }
+import ./leaf as leaf_format { Leaf }
 import ./node { Link, Node }
 import ./ranking { Ranking }
 import ./root { starts_for }
 import ./search { after_finder, chain_offset, finder_candidates }
-
-// What a lookup is about to do. A leaf is reached at most once for each visit to its parent.
-pub type Visit = node(offset: u32, position: Size) | search(offset: u32) | tail(offset: Size)
+import ./visits { Visit, Visits }
 
 pub type Walk { tree: Tree, buffer: Buffer, scratch: Scratch }
+  claim @scratch.visits.tree == @tree
 
 // A side that's yet to be followed.
 data Step { link: Link, position: Size }
@@ -41,22 +38,18 @@ type Scratch {
   searches: List<Search>,
   search_count: Size = 0,
   next_search: Size = 0,  // Those before this one have been started.
-
-  // A plain node's mark is the position of its last visit, and a searching one's is its index among
-  // the searches. A tail's is how many positions it matches from.
-  nodes: Marks,
-  tails: Marks,
+  visits: Visits,
 } where step_count <= steps.size and search_count <= searches.size
 
 pub fn Walk.new(image: Image, second: SecondPart) -> Walk {
+  tree = Tree.new(image, second)
   Walk {
-    tree: Tree.new(image, second),
+    tree,
     buffer: Buffer.new(),
     scratch: Scratch {
       steps: List.filled(image.header.max_steps, Step { link: Link { bits: 0 }, position: 0 }),
       searches: List.filled(second.max_searches, Search { offset: 0, position: 0 }),
-      nodes: Marks.new(mark_count(image, second)),
-      tails: Marks.new(image.header.slot_count),
+      visits: Visits.new(tree, mark_count(image, second), image.header.slot_count),
     },
   }
 }
@@ -64,6 +57,12 @@ pub fn Walk.new(image: Image, second: SecondPart) -> Walk {
 // Offers the ranking each driver that has a matching pattern. `observe` sees every visit.
 pub simd fn Walk.run(edit self, identity: Str, edit ranking: Ranking, observe: fn(Visit))
     fails Damaged {
+  // Each node is read through the record of visits, which has none twice, and isn't restarted.
+  claim never uses Node.at except [Visits.enter]
+  claim never uses leaf_format.latest_start except [Visits.start_count]
+  claim Visits.restart.calls.size <= 1
+  claim before Visits.enter(_, _, _, _) { Visits.restart called }
+
   if not can_copy(identity) {
     return @scratch.walk_in_place(@tree, identity, edit ranking, observe)
   }
@@ -79,6 +78,8 @@ simd fn Scratch.walk_in_place(
   edit ranking: Ranking,
   observe: fn(Visit),
 ) fails Damaged {
+  proved require @visits.tree == tree
+
   @walk(tree, in_place(identity), edit ranking, observe)
 }
 
@@ -89,6 +90,8 @@ inline fn Scratch.walk<margin>(
   edit ranking: Ranking,
   observe: fn(Visit),
 ) fails Damaged {
+  proved require @visits.tree == tree
+
   @restart()
   starts = starts_for(tree.bytes, tree.root, u8.wrap(haystack.word(0)))
   if starts.wild is some(node) { @add_step(start_at(node, 0)) }
@@ -105,8 +108,7 @@ inline fn Scratch.walk<margin>(
 
 inline fn Scratch.restart(edit self) {
   (@step_count, @search_count, @next_search) = (0, 0, 0)
-  @nodes.clear()
-  @tails.clear()
+  @visits.restart()
 }
 
 // Takes a step and all that follow from it, as far as the next searching nodes.
@@ -118,20 +120,20 @@ inline fn Scratch.follow<margin>(
   edit ranking: Ranking,
   observe: fn(Visit),
 ) fails Damaged {
+  proved require @visits.tree == tree
   claim terminates
   claim @next_search == old @next_search and @searches.size == old @searches.size
 
   var link = first.link, position = first.position
   loop {
-    decreases (@nodes.room(), @step_count)
+    decreases (@visits.nodes.room(), @step_count)
 
     if position > haystack.size { fail Damaged {} }
     if link.is_leaf() {
       @visit_leaf(tree, link, haystack, position, edit ranking, observe)
     } else {
-      @nodes.raise(tree.mark_of(link.node()), position)
+      node = @visits.enter(tree, link.node(), position)
       observe(:node(link.node(), position))
-      node = tree.node_at(link.node())
       if node.label.match_at(haystack, position) is some(end) {
         @add_sides(tree, node, end)
         if node.child(tree.bytes, haystack, end) is some(child) {
@@ -160,10 +162,11 @@ inline fn Scratch.add_step(edit self, step: Step) fails Damaged {
 }
 
 inline fn Scratch.add_sides(edit self, tree: Tree, node: Node, position: Size) fails Damaged {
-  claim @nodes.room() <= (old @nodes).room()
+  proved require @visits.tree == tree
+  claim @visits.nodes.room() <= (old @visits.nodes).room()
 
   for index in 0..node.side_count {
-    invariant @nodes.room() <= (old @nodes).room()
+    invariant @visits.nodes.room() <= (old @visits.nodes).room()
 
     link = node.side(tree.bytes, index)
     if link.is_searching() {
@@ -177,10 +180,10 @@ inline fn Scratch.add_sides(edit self, tree: Tree, node: Node, position: Size) f
 // A search covers all later positions, so it's only added when it's first reached. Its parent's
 // visits are all over before it starts, so anything else that has its mark means damage.
 inline fn Scratch.add_search(edit self, tree: Tree, search: Search) fails Damaged {
-  claim @nodes.room() <= (old @nodes).room()
+  proved require @visits.tree == tree
+  claim @visits.nodes.room() <= (old @visits.nodes).room()
 
-  mark = tree.mark_of(search.offset)
-  if @nodes.get(mark) is some(index) {
+  if @visits.reach(tree, search.offset, @search_count) is some(index) {
     is_waiting = @next_search <= index < @search_count
       and @searches[index].offset == search.offset
       and @searches[index].position <= search.position
@@ -189,7 +192,6 @@ inline fn Scratch.add_search(edit self, tree: Tree, search: Search) fails Damage
   }
 
   if @search_count == @searches.size { fail Damaged {} }
-  @nodes.raise(mark, @search_count)
   @searches[@search_count] = search
   @search_count += 1
 }
@@ -203,6 +205,7 @@ inline fn Scratch.search<margin>(
   edit ranking: Ranking,
   observe: fn(Visit),
 ) fails Damaged {
+  proved require @visits.tree == tree
   claim terminates
   claim @next_search == old @next_search and @searches.size == old @searches.size
 
@@ -233,33 +236,19 @@ inline fn Scratch.visit_leaf<margin>(
   observe: fn(Visit),
 ) fails Damaged {
   require position <= haystack.size
+  proved require @visits.tree == tree
+  claim terminates
 
   leaf = Leaf.at(tree.bytes, tree.leaves, link.leaf(tree.driver_bits))
   end = leaf.label.match_at(haystack, position) else return
   has_matched = match leaf.ending {
     leaf_format.exact_ending => end == haystack.size
     leaf_format.open_ending => true
-    else => end < @start_count(tree, Int(tree.leaves) + leaf.tail(tree.bytes), haystack, observe)
+    else =>
+      end < @visits.start_count(tree, Int(tree.leaves) + leaf.tail(tree.bytes), haystack, observe)
   }
 
   if not has_matched { return }
   ranking.offer(link.driver(tree.driver_bits), leaf.literals)
   leaf.each_other_driver(tree.bytes, driver => ranking.offer(driver, leaf.literals))
-}
-
-// Returns how many positions, from the first on, a tail matches the rest of the identity from.
-inline fn Scratch.start_count<margin>(
-  edit self,
-  tree: Tree,
-  offset: Size,
-  haystack: Haystack<margin>,
-  observe: fn(Visit),
-) -> Size fails Damaged {
-  slot = tail_slot(tree.bytes, offset)
-  if @tails.get(slot) is some(count) { return count }
-
-  observe(:tail(offset))
-  count = if latest_start(tree.bytes, offset, haystack) is some(start) { start + 1 } else { 0 }
-  @tails.raise(slot, count)
-  count
 }

@@ -1,0 +1,102 @@
+// The only way to read a node in a lookup, which refuses to visit one twice at the same position.
+//
+// In an image that `pack` made, each node's visits are at rising positions (walk.stet). So it's
+// enough to remember the last of them, and one that isn't later means that the image is damaged.
+
+must not panic
+
+import ./haystack { Haystack }
+import ./image { Damaged }
+import ./layout { Tree }
+import ./leaf { latest_start, tail_slot }
+import ./marks { Marks }
+import ./node { Node }
+
+// A searching node or a tail covers all positions at once.
+pub type Visit = node(offset: u32, position: Size) | search(offset: u32) | tail(offset: Size)
+
+// A plain node's mark is the position of its last visit, and a searching one's is its index among
+// the lookup's searches. A tail's is how many positions it matches from.
+pub type Visits {
+  pub readonly nodes: Marks,
+  pub readonly tails: Marks,
+  pub readonly tree: ProofOnly<Tree>,
+  pub readonly made: ProofOnly<List<Visit>> = proof_only([]),
+}
+  // No visit is made twice in one lookup, whatever the image's bytes are.
+  claim @made.all_distinct(visit => visit)
+  claim every visit in @made { is_marked(@tree, @nodes, @tails, visit) }
+
+spec fn is_marked(tree: Tree, nodes: Marks, tails: Marks, visit: Visit) -> Bool {
+  match visit {
+    :node(offset, position) => nodes.at(tree.mark_at(offset)) >= position
+    :search(offset) => nodes.at(tree.mark_at(offset)) >= 0
+    :tail(offset) => tails.at(tree.slot_at(offset)) >= 0
+  }
+}
+
+pub fn Visits.new(tree: Tree, mark_count: u32, slot_count: u32) -> Visits {
+  claim result.tree == tree
+  claim result.nodes.size() == mark_count and result.tails.size() == slot_count
+
+  Visits { nodes: Marks.new(mark_count), tails: Marks.new(slot_count), tree: proof_only(tree) }
+}
+
+pub inline fn Visits.restart(edit self) {
+  claim @made.is_empty() and @nodes.is_clear() and @tails.is_clear()
+  claim @nodes.size() == (old @nodes).size() and @tails.size() == (old @tails).size()
+
+  @nodes.clear()
+  @tails.clear()
+  @made = proof_only([])
+}
+
+// Returns a plain node, to be tried at this position.
+pub inline fn Visits.enter(edit self, tree: Tree, offset: u32, position: Size) -> Node
+    fails Damaged {
+  from tree
+  require position <= 1 << 48
+  proved require @tree == tree
+  claim if succeeds { @made == old @made + [Visit.node(offset, position)] }
+  claim @nodes.room() <= (old @nodes).room() - Int(succeeds)
+
+  @nodes.raise(tree.mark_of(offset), position)
+  @made = proof_only(@made + [Visit.node(offset, position)])
+  tree.node_at(offset)
+}
+
+// Gives a searching node this index, unless it already has one, which is then returned.
+pub inline fn Visits.reach(edit self, tree: Tree, offset: u32, index: Size) -> Size? fails Damaged {
+  require index <= 1 << 48
+  proved require @tree == tree
+  claim if succeeds and result is none { @made == old @made + [Visit.search(offset)] }
+  claim @nodes.room() <= (old @nodes).room()
+
+  mark = tree.mark_of(offset)
+  if @nodes.get(mark) is some(known) { return known }
+  @nodes.raise(mark, index)
+  @made = proof_only(@made + [Visit.search(offset)])
+  none
+}
+
+// Returns how many positions, from the first on, a tail matches the rest of the identity from.
+pub inline fn Visits.start_count<margin>(
+  edit self,
+  tree: Tree,
+  offset: Size,
+  haystack: Haystack<margin>,
+  observe: fn(Visit),
+) -> Size fails Damaged {
+  proved require @tree == tree
+  claim terminates
+  claim if succeeds and latest_start called { @made == old @made + [Visit.tail(offset)] }
+
+  slot = tail_slot(tree.bytes, offset)
+  if @tails.get(slot) is some(count) { return count }
+
+  observe(:tail(offset))
+  count = if latest_start(tree.bytes, offset, haystack) is some(start) { start + 1 } else { 0 }
+  @tails.raise(slot, count)
+  @made = proof_only(@made + [Visit.tail(offset)])
+  count
+}
