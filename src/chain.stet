@@ -10,11 +10,15 @@
 
 must not panic
 
+part proofs/chain
+
 import masks { bitmask_x32 }
 
-import ./haystack { Haystack, block_size }
+import ./glob { ends_in_order, label_end, nowhere }
+import ./haystack { Haystack, block_size, padded }
 import ./image { Damaged, TooLarge }
-import ./label { Label, padding_size, put_label }
+import ./label { Label, after_label, padding_size, put_label, tokens_at }
+import ./lanes
 import ./pattern { blank }
 
 pub const sketch_size = 4
@@ -44,6 +48,91 @@ pub fn put_chain(edit out: List<u8>, segments: [[u8]]) fails TooLarge {
 
 pub type Probe = Int where 0 <= it < block_size
 
+// Whether the text agrees with the sketch at `offset`, if its label starts at this position.
+pub spec fn agrees(image: [u8], offset: Int, text: [u8], start: Int) -> Bool {
+  opaque
+
+  if offset < 0 or offset + sketch_size > image.size { return false }
+  probe = Int(image[offset + 3] % block_size)
+  padded(text, start) == image[offset]
+    and padded(text, start + probe / 2) == image[offset + 1]
+    and padded(text, start + probe) == image[offset + 2]
+}
+
+pub spec fn is_short_at(image: [u8], offset: Int) -> Bool {
+  0 <= offset and offset + sketch_size <= image.size and image[offset + 3] < max_short_size
+}
+
+// Where the segment at `offset` ends, if it starts at this position.
+pub spec fn segment_end(image: [u8], offset: Int, text: [u8], start: Int) -> Int {
+  opaque
+
+  claim result == nowhere or 0 <= start <= min(result, text.size)
+
+  if start < 0 or start > text.size or not agrees(image, offset, text, start) { return nowhere }
+  if is_short_at(image, offset) { return start + image[offset + 3] + 1 }
+  label_end(tokens_at(image, offset + sketch_size), text, start)
+}
+
+pub spec fn next_segment(image: [u8], offset: Int) -> Int {
+  claim result > offset
+
+  if is_short_at(image, offset) {
+    offset + sketch_size
+  } else {
+    after_label(image, offset + sketch_size)
+  }
+}
+
+// Whether the segments from `offset` to `end` can be found between two positions, first to last.
+pub spec fn fit_forward(
+  image: [u8],
+  offset: Int,
+  end: Int,
+  text: [u8],
+  from: Int,
+  until: Int,
+) -> Bool {
+  opaque
+
+  decreases max(0, end - offset)
+  claim if result { 0 <= from <= until }
+
+  if from < 0 { return false }
+  if offset >= end { return from <= until }
+  any start in from..text.size + 1 {
+    fit_forward(
+      image,
+      next_segment(image, offset),
+      end,
+      text,
+      segment_end(image, offset, text, start),
+      until,
+    )
+  }
+}
+
+// The same, but last to first.
+pub spec fn fit_backward(
+  image: [u8],
+  offset: Int,
+  end: Int,
+  text: [u8],
+  from: Int,
+  until: Int,
+) -> Bool {
+  opaque
+
+  decreases max(0, end - offset)
+  claim if result { from <= until }
+
+  if offset >= end { return from <= until }
+  any start in 0..text.size + 1 {
+    0 <= segment_end(image, offset, text, start) <= until
+      and fit_backward(image, next_segment(image, offset), end, text, from, start)
+  }
+}
+
 // Returns a bit for each position of the block at `base` that agrees with the sketch at `offset`.
 pub inline fn candidates<margin>(
   image: [u8],
@@ -53,6 +142,12 @@ pub inline fn candidates<margin>(
   base: Size,
 ) -> u32 {
   require offset + sketch_size <= image.size, base <= haystack.size
+  proved require probe == image[offset + 3] % block_size
+  claim every lane in 0..block_size {
+    if base + lane <= haystack.size {
+      has_bit(result, lane) == agrees(image, offset, haystack.text(), base + lane)
+    }
+  }
 
   (first, middle, last) = (image[offset], image[offset + 1], image[offset + 2])
   firsts = haystack.block(base)
@@ -61,7 +156,7 @@ pub inline fn candidates<margin>(
   bitmask_x32(k => (firsts[k] == first) & (middles[k] == middle) & (lasts[k] == last))
 }
 
-pub type Chain { image: [u8], start: Size, pub readonly end: Size }
+pub type Chain { pub readonly image: [u8], pub readonly start: Size, pub readonly end: Size }
   where end + padding_size <= image.size
 
 pub inline fn Chain.at(image: [u8], offset: Size) -> Chain fails Damaged {
@@ -73,28 +168,46 @@ pub inline fn Chain.at(image: [u8], offset: Size) -> Chain fails Damaged {
 // Finds each segment after the last, as early as it can be. Returns where the last one ends.
 pub inline fn Chain.first_end<margin>(self, haystack: Haystack<margin>, from: Size) -> Size?
     fails Damaged {
+  claim terminates
+  claim if succeeds {
+    every until in 0..haystack.size {
+      fit_forward(@image, @start, @end, haystack.text(), from, until)
+        == (result is some(end) and end <= until)
+    }
+  }
+
+  spec text = haystack.text()
   var offset = @start, position = from
   while offset < @end {
+    invariant position >= 0 and same_forward(self, text, offset, position, @start, from)
     decreases (@end - offset, max(0, haystack.size - position))
 
     if position >= haystack.size { return none }
     if @image[offset + 3] >= max_short_size {
       segment = Segment.at(@image, offset)
-      position = try segment.first_end(haystack, position)
+      found = segment.first_end(haystack, position)
+      proof first_found(self, text, offset, position, found else nowhere)
+      position = try found
       offset = segment.label.end()
       continue
     }
 
     var passed = 0
+    spec first = offset
     while offset < @end and @image[offset + 3] < max_short_size and passed < block_size {
+      invariant passed >= 0 and offset >= first and (offset > first or passed == 0)
+      invariant same_forward(self, text, offset, position + passed, @start, from)
+
       probe = Int(@image[offset + 3])
-      starts = candidates(@image, offset, probe, haystack, position) >> passed
-      if starts == 0 {
+      starts = candidates(@image, offset, probe, haystack, position)
+      distance = lanes.distance_to_next(starts, passed) else {
+        proof short_skipped(self, text, offset, position, passed, starts)
         passed = block_size
         break
       }
 
-      passed += starts.trailing_zeros() + probe + 1
+      proof short_found(self, text, offset, position, passed, passed + distance, starts)
+      passed += distance + probe + 1
       offset += sketch_size
     }
 
@@ -108,14 +221,26 @@ pub inline fn Chain.first_end<margin>(self, haystack: Haystack<margin>, from: Si
 pub inline fn Chain.last_start<margin>(self, haystack: Haystack<margin>, until: Size) -> Size?
     fails Damaged {
   require until <= haystack.size
+  claim terminates
+  claim if succeeds and result is some(start) { start <= until }
+  claim if succeeds {
+    every from in 0..haystack.size + 1 {
+      fit_backward(@image, @start, @end, haystack.text(), from, until)
+        == (result is some(start) and from <= start)
+    }
+  }
 
+  spec text = haystack.text()
   var offset = @start, limit = until
   while offset < @end {
+    invariant 0 <= limit <= until and same_backward(self, text, offset, limit, @start, until)
     decreases (@end - offset, limit)
 
     if @image[offset + 3] >= max_short_size {
       segment = Segment.at(@image, offset)
-      limit = try segment.last_start(haystack, limit)
+      found = segment.last_start(haystack, limit)
+      proof last_found(self, text, offset, limit, found else nowhere)
+      limit = try found
       offset = segment.label.end()
       continue
     }
@@ -124,18 +249,23 @@ pub inline fn Chain.last_start<margin>(self, haystack: Haystack<margin>, until: 
     spec first = offset
     var left = limit - base
     while offset < @end and @image[offset + 3] < max_short_size {
-      invariant offset >= first and 0 <= left <= limit - base
+      invariant offset >= first
+        and 0 <= left <= limit - base
+        and (offset > first or left == limit - base)
+      invariant same_backward(self, text, offset, base + left, @start, until)
 
       probe = Int(@image[offset + 3])
-      starts = u64(candidates(@image, offset, probe, haystack, base))
-      fitting = if left > probe { starts & ((u64(1) << (left - probe)) - 1) } else { 0 }
+      starts = candidates(@image, offset, probe, haystack, base)
+      fitting = lanes.below(starts, max(0, left - probe))
       if fitting == 0 {
+        proof short_skipped_back(self, text, offset, base, left, starts)
         if base == 0 { return none }
         left = min(left, probe)
         break
       }
 
-      left = fitting.bit_width() - 1
+      proof short_found_back(self, text, offset, base, left, lanes.highest(fitting), starts)
+      left = lanes.highest(fitting)
       offset += sketch_size
     }
 
@@ -147,9 +277,12 @@ pub inline fn Chain.last_start<margin>(self, haystack: Haystack<margin>, until: 
 
 // One that isn't short.
 type Segment { image: [u8], sketch: Size, label: Label } where sketch + sketch_size <= image.size
+  claim not is_short_at(@image, @sketch)
+    and @label.tokens() == tokens_at(@image, @sketch + sketch_size)
 
 inline fn Segment.at(image: [u8], offset: Size) -> Segment fails Damaged {
   require offset + sketch_size <= image.size
+  proved require not is_short_at(image, offset)
 
   Segment { image, sketch: offset, label: Label.at(image, offset + sketch_size) }
 }
@@ -162,16 +295,45 @@ inline fn Segment.candidates<margin>(self, haystack: Haystack<margin>, base: Siz
 
 // Returns the earliest end of a match that starts at this position or later.
 simd fn Segment.first_end<margin>(self, haystack: Haystack<margin>, position: Size) -> Size? {
+  claim terminates
+  claim is_first_end(@image, @sketch, haystack.text(), position, result else nowhere)
+
+  spec text = haystack.text()
   var base = position
   while base < haystack.size {
+    invariant base >= position and has_no_match(@image, @sketch, text, position, base)
+
     var starts = @candidates(haystack, base)
+    spec var tried = 0
     while starts != 0 {
-      start = base + starts.trailing_zeros()
+      invariant 0 <= tried <= block_size
+        and has_no_match(@image, @sketch, text, position, base + tried)
+      invariant every lane in 0..block_size {
+        if lane < tried {
+          not has_bit(starts, lane)
+        } else if base + lane <= haystack.size {
+          has_bit(starts, lane) == agrees(@image, @sketch, text, base + lane)
+        } else {
+          true
+        }
+      }
+
+      decreases starts
+
+      start = base + lanes.lowest(starts)
+      proof lanes_have_no_match(@image, @sketch, text, base, tried, start - base, starts)
       if start >= haystack.size { return none }
-      if @label.match_at(haystack, start) is some(end) { return end }
-      starts &= starts - 1
+      if @label.match_at(haystack, start) is some(end) {
+        prove segment_end(@image, @sketch, text, start) == end
+        return end
+      }
+
+      prove segment_end(@image, @sketch, text, start) == nowhere
+      starts = lanes.without_lowest(starts)
+      spec tried = start - base + 1
     }
 
+    proof lanes_have_no_match(@image, @sketch, text, base, tried, block_size, starts)
     base += block_size
   }
 
@@ -181,22 +343,49 @@ simd fn Segment.first_end<margin>(self, haystack: Haystack<margin>, position: Si
 // Returns the latest start of a match that ends at the limit or earlier.
 simd fn Segment.last_start<margin>(self, haystack: Haystack<margin>, limit: Size) -> Size? {
   require limit <= haystack.size
+  claim terminates
   claim if result is some(start) { start <= limit }
+  claim is_last_start(@image, @sketch, haystack.text(), limit, result else nowhere)
 
+  spec text = haystack.text()
   var untried = limit + 1 - @label.size
+  prove none_ends_by(@image, @sketch, text, max(0, untried), limit) by {
+    prove every start in max(0, untried)..text.size + 1 {
+      not (0 <= segment_end(@image, @sketch, text, start) <= limit)
+    } by {
+      unfold segment_end(@image, @sketch, text, start)
+    }
+  }
+
   while untried > 0 {
+    invariant untried <= limit + 1 and none_ends_by(@image, @sketch, text, max(0, untried), limit)
+
     base = max(0, untried - block_size)
-    var starts = u64(@candidates(haystack, base)) & ((u64(1) << (untried - base)) - 1)
+    var starts = lanes.below(@candidates(haystack, base), untried - base)
+    spec var left = untried - base
     while starts != 0 {
-      lane = starts.bit_width() - 1
+      invariant 0 <= left <= untried - base
+        and none_ends_by(@image, @sketch, text, base + left, limit)
+      invariant every lane in 0..block_size {
+        has_bit(starts, lane) == (lane < left and agrees(@image, @sketch, text, base + lane))
+      }
+
+      decreases left
+
+      lane = lanes.highest(starts)
       start = base + lane
+      proof lanes_have_no_match(@image, @sketch, text, base, lane + 1, left, starts)
       if start <= limit and @label.match_at(haystack, start) is some(end) and end <= limit {
+        prove segment_end(@image, @sketch, text, start) == end
         return start
       }
 
-      starts ^= u64(1) << lane
+      prove not (0 <= segment_end(@image, @sketch, text, start) <= limit)
+      starts = lanes.below(starts, lane)
+      spec left = lane
     }
 
+    proof lanes_have_no_match(@image, @sketch, text, base, 0, left, starts)
     untried = base
   }
 

@@ -5,7 +5,11 @@ must not panic
 
 import masks { bitmask_x16 }
 
-import ./haystack { Haystack }
+import ./glob {
+  is_boundary, label_end, mismatch_lasts, next_boundary, nowhere, prefix_end, same_bytes_match,
+  token_end,
+}
+import ./haystack { Haystack, padded }
 import ./image { Damaged, TooLarge }
 import ./pattern { blank }
 
@@ -27,7 +31,30 @@ pub fn put_label(edit out: List<u8>, tokens: [u8]) fails TooLarge {
 pub type Label { image: [u8], start: Size, pub readonly size: Size }
   where start + size + 16 <= image.size
 
+// The tokens of the label at an offset, and where it ends.
+pub spec fn tokens_at(image: [u8], offset: Int) -> [u8] {
+  opaque
+
+  start = offset + if image.get(offset) == wide_size { 5 } else { 1 }
+  end = after_label(image, offset)
+  if 0 <= start <= end <= image.size { image[start..end] } else { [] }
+}
+
+pub spec fn after_label(image: [u8], offset: Int) -> Int {
+  opaque
+
+  claim result > offset
+
+  if offset < 0 or offset + 5 > image.size { return offset + 1 }
+  if image[offset] != wide_size { return offset + 1 + image[offset] }
+  offset + 5 + little_endian(image[offset + 1..offset + 5])
+}
+
 pub inline fn Label.at(image: [u8], offset: Size) -> Label fails Damaged {
+  claim if succeeds {
+    result.tokens() == tokens_at(image, offset) and result.end() == after_label(image, offset)
+  }
+
   if offset + padding_size > image.size { fail Damaged {} }
   if image[offset] < small_size {
     return Label { image, start: offset + 1, size: image[offset] }
@@ -52,27 +79,73 @@ pub inline fn Label.tokens(self) -> [u8] { @image[@start..@start + @size] }
 pub inline fn Label.match_at<margin>(self, haystack: Haystack<margin>, position: Size) -> Size? {
   require position <= haystack.size
   claim if result is some(end) { position + @size <= end <= haystack.size }
+  claim (result else nowhere) == label_end(@tokens(), haystack.text(), position)
+  claim terminates
 
-  text = haystack.block(position)
-  count = (u32(bitmask_x16(k => @image[@start + k] == text[k])) + 1).trailing_zeros()
+  count = @count_same(haystack, position)
+  spec inside = min(min(count, @size), haystack.size - position)
+  proof same_bytes_match(@tokens(), inside, haystack.text(), position)
   if count >= @size {
     return if position + @size <= haystack.size { position + @size } else { none }
   }
 
   // That doesn't settle a long label, or one with a blank.
-  if count < 16 and @image[@start + count] != blank { return none }
+  if count < 16 and @image[@start + count] != blank {
+    proof mismatch_lasts(@tokens(), inside + 1, haystack.text(), position)
+    return none
+  }
+
   match_slowly(@tokens(), haystack.text(), position)
+}
+
+// Returns how many of the 16 bytes from the label's start are the same as the identity's.
+inline fn Label.count_same<margin>(self, haystack: Haystack<margin>, position: Size) -> Size {
+  require position <= haystack.size
+  claim result <= 16
+  claim every k in 0..result { @image[@start + k] == padded(haystack.text(), position + k) }
+  claim result == 16 or @image[@start + result] != padded(haystack.text(), position + result)
+
+  text = haystack.block(position)
+  count_low_ones(bitmask_x16(k => @image[@start + k] == text[k]))
+}
+
+inline fn count_low_ones(mask: u16) -> Size {
+  claim result <= 16 and not has_bit(mask, result)
+  claim every k in 0..16 { k >= result or has_bit(mask, k) }
+
+  (u32(mask) + 1).trailing_zeros()
 }
 
 fn match_slowly(tokens: [u8], text: [u8], position: Size) -> Size? {
   require position <= text.size
   claim if result is some(end) { position + tokens.size <= end <= text.size }
+  claim (result else nowhere) == label_end(tokens, text, position)
+  claim terminates
 
   var end = position
-  for token in tokens {
-    if end >= text.size or (token != blank and token != text[end]) { return none }
+  for count, token in tokens {
+    invariant position + count <= end <= text.size
+      and end == prefix_end(tokens, count, text, position)
+
+    is_match = end < text.size
+      and if token == blank { starts_character(text[end]) } else { token == text[end] }
+    if not is_match {
+      proof mismatch_lasts(tokens, count + 1, text, position)
+      return none
+    }
+
     end += 1
-    while token == blank and end < text.size and not starts_character(text[end]) { end += 1 }
+    spec first = end
+    while token == blank and end < text.size and not starts_character(text[end]) {
+      invariant first <= end <= text.size
+      invariant if token == blank {
+        next_boundary(text, end) == next_boundary(text, first)
+      } else {
+        end == first
+      }
+
+      end += 1
+    }
   }
 
   end
@@ -81,16 +154,52 @@ fn match_slowly(tokens: [u8], text: [u8], position: Size) -> Size? {
 // Returns where the label starts, if it matches the end of the text.
 pub fn Label.suffix_start(self, text: [u8]) -> Size? {
   claim if result is some(start) { start <= text.size }
+  claim every start in 0..text.size + 1 {
+    (label_end(@tokens(), text, start) == text.size) == (result == start)
+  }
 
+  claim terminates
+
+  tokens = @tokens()
   var start = text.size
-  for token in reverse @tokens() {
-    if start == 0 or (token != blank and token != text[start - 1]) { return none }
-    start -= 1
-    while token == blank and start > 0 and not starts_character(text[start]) { start -= 1 }
+  for count, token in reverse tokens {
+    invariant 0 <= start <= text.size and every first in 0..text.size + 1 {
+      (label_end(tokens, text, first) == text.size)
+        == (prefix_end(tokens, count, text, first) == start)
+    }
+
+    start = try token_start(token, text, start)
   }
 
   start
 }
 
+// Returns where a token starts, if it can end here.
+inline fn token_start(token: u8, text: [u8], end: Size) -> Size? {
+  require end <= text.size
+  claim if result is some(start) { start < end }
+  claim every start in -1..text.size + 1 {
+    (token_end(token, text, start) == end) == (result is some(found) and found == start)
+  }
+
+  if end == 0 { return none }
+  if token != blank {
+    return if token == text[end - 1] { end - 1 } else { none }
+  }
+
+  if end < text.size and not starts_character(text[end]) { return none }
+  for start in reverse 0..end {
+    invariant every inside in start..end { not is_boundary(text, inside) }
+
+    if starts_character(text[start]) { return start }
+  }
+
+  none
+}
+
 // In UTF-8, each byte of a character after its first begins with the bits 10.
-pub inline fn starts_character(byte: u8) -> Bool { byte & 0xc0 != 0x80 }
+pub inline fn starts_character(byte: u8) -> Bool {
+  claim result == not (0x80 <= byte < 0xc0)
+
+  byte & 0xc0 != 0x80
+}

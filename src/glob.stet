@@ -1,0 +1,95 @@
+// What it means for a pattern's tokens (pattern.stet) to match an identity. Only proofs use this.
+
+import ./pattern { blank, stretch }
+
+// Stands for where something ends, if it doesn't match.
+pub const nowhere = -1
+
+// Whether the tokens from `at` on match all of the text from `position` on.
+pub spec fn fits(tokens: [u8], at: Int, text: [u8], position: Int) -> Bool {
+  opaque
+
+  decreases tokens.size - at
+
+  if at < 0 or position < 0 or position > text.size { return false }
+  if at >= tokens.size { return position == text.size }
+  if tokens[at] == stretch {
+    return any later in position..text.size + 1 { fits(tokens, at + 1, text, later) }
+  }
+
+  fits(tokens, at + 1, text, token_end(tokens[at], text, position))
+}
+
+// A blank takes one whole character, and a literal takes the same byte.
+pub spec fn token_end(token: u8, text: [u8], position: Int) -> Int {
+  claim result == nowhere or 0 <= position < result <= text.size
+
+  if position < 0 or position >= text.size { return nowhere }
+  if token != blank {
+    return if text[position] == token { position + 1 } else { nowhere }
+  }
+
+  if is_boundary(text, position) { next_boundary(text, position + 1) } else { nowhere }
+}
+
+// Whether a position isn't inside a character, where UTF-8 has the bytes from 0x80 to 0xbf.
+pub spec fn is_boundary(text: [u8], position: Int) -> Bool {
+  not (0 <= position < text.size and 0x80 <= text[position] < 0xc0)
+}
+
+pub spec fn next_boundary(text: [u8], position: Int) -> Int {
+  decreases text.size - position
+  claim position <= result <= max(position, text.size) and is_boundary(text, result)
+  claim every inside in position..result { not is_boundary(text, inside) }
+
+  if is_boundary(text, position) { position } else { next_boundary(text, position + 1) }
+}
+
+// Where the first `count` tokens end, if none of them is a stretch.
+pub spec fn prefix_end(tokens: [u8], count: Int, text: [u8], position: Int) -> Int {
+  decreases count
+  claim if 0 <= count <= tokens.size and position <= text.size and result != nowhere {
+    position + count <= result <= text.size
+  }
+
+  if count <= 0 or count > tokens.size { return position }
+  token_end(tokens[count - 1], text, prefix_end(tokens, count - 1, text, position))
+}
+
+pub spec fn label_end(tokens: [u8], text: [u8], position: Int) -> Int {
+  opaque
+
+  claim if position <= text.size and result != nowhere {
+    position + tokens.size <= result <= text.size
+  }
+
+  prefix_end(tokens, tokens.size, text, position)
+}
+
+// Tokens that are the same as the text's bytes take one each.
+pub proof fn same_bytes_match(tokens: [u8], count: Int, text: [u8], position: Int) {
+  require 0 <= count <= tokens.size, 0 <= position, position + count <= text.size
+  require every k in 0..count { tokens[k] == text[position + k] and tokens[k] != blank }
+  claim prefix_end(tokens, count, text, position) == position + count
+
+  if count > 0 { same_bytes_match(tokens, count - 1, text, position) }
+}
+
+pub proof fn mismatch_lasts(tokens: [u8], count: Int, text: [u8], position: Int) {
+  require 0 <= count <= tokens.size, prefix_end(tokens, count, text, position) == nowhere
+  decreases tokens.size - count
+  claim label_end(tokens, text, position) == nowhere
+
+  if count < tokens.size { mismatch_lasts(tokens, count + 1, text, position) }
+}
+
+// A match that starts later ends later.
+pub proof fn ends_in_order(tokens: [u8], count: Int, text: [u8], early: Int, late: Int) {
+  require 0 <= count <= tokens.size, 0 <= early < late
+
+  spec (first, second) =
+    (prefix_end(tokens, count, text, early), prefix_end(tokens, count, text, late))
+  claim second == nowhere or first < second
+
+  if count > 0 { ends_in_order(tokens, count - 1, text, early, late) }
+}
