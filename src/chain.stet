@@ -17,7 +17,7 @@ import masks { bitmask_x32 }
 import ./glob { ends_in_order, label_end, nowhere }
 import ./haystack { Haystack, block_size, padded }
 import ./image { Damaged, TooLarge }
-import ./label { Label, after_label, padding_size, put_label, tokens_at }
+import ./label { Label, after_label, is_whole_label, padding_size, put_label, tokens_at }
 import ./lanes
 import ./pattern { blank }
 
@@ -82,6 +82,27 @@ pub spec fn next_segment(image: [u8], offset: Int) -> Int {
   } else {
     after_label(image, offset + sketch_size)
   }
+}
+
+// Where the chain at an offset ends.
+pub spec fn after_chain(image: [u8], offset: Int) -> Int {
+  if offset < 0 or offset + 4 > image.size { return offset + 4 }
+  offset + 4 + little_endian(image[offset..offset + 4])
+}
+
+// Whether the chain at an offset, and each of its segments, is inside the image.
+pub spec fn is_whole_chain(image: [u8], offset: Int) -> Bool {
+  offset >= 0
+    and after_chain(image, offset) + padding_size <= image.size
+    and are_whole(image, offset + 4, after_chain(image, offset))
+}
+
+pub spec fn are_whole(image: [u8], offset: Int, end: Int) -> Bool {
+  decreases max(0, end - offset)
+
+  if offset >= end { return true }
+  (is_short_at(image, offset) or is_whole_label(image, offset + sketch_size))
+    and are_whole(image, next_segment(image, offset), end)
 }
 
 // Whether the segments from `offset` to `end` can be found between two positions, first to last.
@@ -160,6 +181,13 @@ pub type Chain { pub readonly image: [u8], pub readonly start: Size, pub readonl
   where end + padding_size <= image.size
 
 pub inline fn Chain.at(image: [u8], offset: Size) -> Chain fails Damaged {
+  claim succeeds == (after_chain(image, offset) + padding_size <= image.size)
+  claim if succeeds {
+    result.image == image
+      and result.start == offset + 4
+      and result.end == after_chain(image, offset)
+  }
+
   end = offset + 4 + (image.le32(offset) else fail Damaged {})
   if end + padding_size > image.size { fail Damaged {} }
   Chain { image, start: offset + 4, end }
@@ -169,6 +197,7 @@ pub inline fn Chain.at(image: [u8], offset: Size) -> Chain fails Damaged {
 pub inline fn Chain.first_end<margin>(self, haystack: Haystack<margin>, from: Size) -> Size?
     fails Damaged {
   claim terminates
+  claim if are_whole(@image, @start, @end) { succeeds }
   claim if succeeds {
     every until in 0..haystack.size {
       fit_forward(@image, @start, @end, haystack.text(), from, until)
@@ -180,6 +209,7 @@ pub inline fn Chain.first_end<margin>(self, haystack: Haystack<margin>, from: Si
   var offset = @start, position = from
   while offset < @end {
     invariant position >= 0 and same_forward(self, text, offset, position, @start, from)
+    invariant if are_whole(@image, @start, @end) { are_whole(@image, offset, @end) }
     decreases (@end - offset, max(0, haystack.size - position))
 
     if position >= haystack.size { return none }
@@ -196,6 +226,7 @@ pub inline fn Chain.first_end<margin>(self, haystack: Haystack<margin>, from: Si
     spec first = offset
     while offset < @end and @image[offset + 3] < max_short_size and passed < block_size {
       invariant passed >= 0 and offset >= first and (offset > first or passed == 0)
+      invariant if are_whole(@image, @start, @end) { are_whole(@image, offset, @end) }
       invariant same_forward(self, text, offset, position + passed, @start, from)
 
       probe = Int(@image[offset + 3])
@@ -222,6 +253,7 @@ pub inline fn Chain.last_start<margin>(self, haystack: Haystack<margin>, until: 
     fails Damaged {
   require until <= haystack.size
   claim terminates
+  claim if are_whole(@image, @start, @end) { succeeds }
   claim if succeeds and result is some(start) { start <= until }
   claim if succeeds {
     every from in 0..haystack.size + 1 {
@@ -234,6 +266,7 @@ pub inline fn Chain.last_start<margin>(self, haystack: Haystack<margin>, until: 
   var offset = @start, limit = until
   while offset < @end {
     invariant 0 <= limit <= until and same_backward(self, text, offset, limit, @start, until)
+    invariant if are_whole(@image, @start, @end) { are_whole(@image, offset, @end) }
     decreases (@end - offset, limit)
 
     if @image[offset + 3] >= max_short_size {
@@ -252,6 +285,7 @@ pub inline fn Chain.last_start<margin>(self, haystack: Haystack<margin>, until: 
       invariant offset >= first
         and 0 <= left <= limit - base
         and (offset > first or left == limit - base)
+      invariant if are_whole(@image, @start, @end) { are_whole(@image, offset, @end) }
       invariant same_backward(self, text, offset, base + left, @start, until)
 
       probe = Int(@image[offset + 3])

@@ -11,7 +11,7 @@ pub data Shape { seed: u8, slot_count: u32 }
 
 pub inline fn Shape.bucket_count(self) -> Size { Int(@slot_count) / 2 + 1 }
 
-pub data Hash { bucket: Size, rest: u64 }
+pub data Hash { bucket: u32, rest: u64 }
 
 pub inline fn Shape.hash(self, key: u64) -> Hash {
   mixed = key *% (golden_ratio *% (2 * u64(@seed) + 1))
@@ -19,12 +19,16 @@ pub inline fn Shape.hash(self, key: u64) -> Hash {
 }
 
 // Returns the only slot that could have a key, given its bucket's pilot.
-pub inline fn Shape.slot(self, rest: u64, pilot: u8) -> Size {
+pub inline fn Shape.slot(self, rest: u64, pilot: u8) -> u32 {
   scale(rest *% u64(pilot), @slot_count)
 }
 
 // Returns a number below the count, from the high bits of a hash.
-inline fn scale(bits: u64, count: u32) -> Size { Int(((bits >> 32) * u64(count)) >> 32) }
+inline fn scale(bits: u64, count: u32) -> u32 {
+  claim result < max(1, count)
+
+  u32(((bits >> 32) * u64(count)) >> 32)
+}
 
 // An ordinary hash, for text of any size. It's part of the format, so it mustn't change.
 pub fn hash_bytes(bytes: [u8]) -> u32 {

@@ -50,7 +50,17 @@ pub spec fn after_label(image: [u8], offset: Int) -> Int {
   offset + 5 + little_endian(image[offset + 1..offset + 5])
 }
 
+// Whether a label is far enough from the end of the image to be read.
+pub spec fn is_whole_label(image: [u8], offset: Int) -> Bool {
+  opaque
+
+  0 <= offset
+    and offset + padding_size <= image.size
+    and (image[offset] < small_size or after_label(image, offset) + padding_size <= image.size)
+}
+
 pub inline fn Label.at(image: [u8], offset: Size) -> Label fails Damaged {
+  claim succeeds == is_whole_label(image, offset)
   claim if succeeds {
     result.tokens() == tokens_at(image, offset) and result.end() == after_label(image, offset)
   }

@@ -18,10 +18,11 @@
 
 must not panic
 
-import ./chain { Chain }
+import ./chain { Chain, after_chain, fit_backward, is_whole_chain }
+import ./glob { label_end }
 import ./haystack { Haystack }
 import ./image { Damaged }
-import ./label { Label, padding_size }
+import ./label { Label, after_label, is_whole_label, padding_size, tokens_at }
 
 // After the label comes nothing, or only a stretch, or a tail.
 pub const exact_ending: u8 = 0
@@ -33,7 +34,7 @@ pub const borrowed_label: u8 = 8
 pub type Leaf {
   pub readonly ending: u8,
   pub readonly literals: u32,
-  other_count: u32,
+  pub readonly other_count: u32,
   pub readonly label: Label,
   others: Size,  // The offset of the other drivers.
 }
@@ -75,9 +76,8 @@ pub inline fn counts_end(flags: u8) -> Size {
   if flags & wide_counts == 0 { 3 } else { 9 }
 }
 
-pub inline fn Leaf.each_other_driver(self, image: [u8], visit: fn(u32) fails Damaged)
-    fails Damaged {
-  for index in 0..Int(@other_count) { visit(image.le32(@others + 4 * index) else fail Damaged {}) }
+pub inline fn Leaf.other_driver(self, image: [u8], index: u32) -> u32 fails Damaged {
+  image.le32(@others + 4 * Int(index)) else fail Damaged {}
 }
 
 // Returns the offset of the tail among the leaves.
@@ -89,12 +89,40 @@ pub inline fn tail_slot(image: [u8], offset: Size) -> u32 fails Damaged {
   image.le32(offset) else fail Damaged {}
 }
 
+// Whether the tail at an offset matches the rest of the text from this position.
+pub spec fn tail_fits(image: [u8], offset: Int, text: [u8], from: Int) -> Bool {
+  opaque
+
+  chain = after_label(image, offset + 4)
+  any start in 0..text.size + 1 {
+    label_end(tokens_at(image, offset + 4), text, start) == text.size
+      and fit_backward(image, chain + 4, after_chain(image, chain), text, from, start)
+  }
+}
+
+pub spec fn is_whole_tail(image: [u8], offset: Int) -> Bool {
+  is_whole_label(image, offset + 4) and is_whole_chain(image, after_label(image, offset + 4))
+}
+
 // Returns the last position from which a tail matches the rest of the identity. It starts with a
 // stretch, so it also matches from every earlier one, and a lookup only has to ask this once.
 pub inline fn latest_start<margin>(image: [u8], offset: Size, haystack: Haystack<margin>) -> Size?
     fails Damaged {
+  claim terminates
+  claim if is_whole_tail(image, offset) { succeeds }
+  claim if succeeds and result is some(start) { start <= haystack.size }
+  claim if succeeds {
+    every from in 0..haystack.size + 1 {
+      tail_fits(image, offset, haystack.text(), from) == (result is some(start) and from <= start)
+    }
+  }
+
   if offset + 4 + padding_size > image.size { fail Damaged {} }
   suffix = Label.at(image, offset + 4)
   limit = if suffix.size == 0 { haystack.size } else { try suffix.suffix_start(haystack.text()) }
+  prove every start in 0..haystack.size + 1 {
+    (label_end(suffix.tokens(), haystack.text(), start) == haystack.size) == (start == limit)
+  }
+
   Chain.at(image, suffix.end()).last_start(haystack, limit)
 }

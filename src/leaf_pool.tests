@@ -28,7 +28,7 @@ test "a leaf reads back as it was written" {
   leaves = pool.padded()
 
   leaf = Leaf.at(leaves, 0, exact)
-  leaf.each_other_driver(leaves, driver => drivers.push(driver))
+  for index in 0..leaf.other_count { drivers.push(leaf.other_driver(leaves, index)) }
   expect leaf.literals == count and leaf.label.size == count and drivers == others
   expect leaf.ending == exact_ending and Leaf.at(leaves, 0, open).ending == open_ending
 }
@@ -54,7 +54,7 @@ test "a leaf with other counts or drivers borrows its label, and reads back" {
   leaves = pool.padded()
 
   leaf = Leaf.at(leaves, 0, offset)
-  leaf.each_other_driver(leaves, driver => drivers.push(driver))
+  for index in 0..leaf.other_count { drivers.push(leaf.other_driver(leaves, index)) }
   expect leaves.find_all_bytes("label").size == 1 and leaf.label.tokens() == "label".bytes
   expect leaf.literals == head.size + 9 and drivers == others
   expect leaf.ending == tail_ending and leaf.tail(leaves) == 0

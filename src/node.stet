@@ -12,7 +12,7 @@
 must not panic
 
 import ./hashing { Shape }
-import ./haystack { Haystack }
+import ./haystack { Haystack, byte_of }
 import ./image { Damaged }
 import ./label { Label, padding_size }
 
@@ -55,7 +55,7 @@ pub inline fn Link.driver(self, driver_bits: DriverBits) -> u32 {
 
 pub type Node {
   pub readonly label: Label,
-  shape: Shape,
+  pub readonly shape: Shape,
   pub readonly key_size: Width,
   link_size: Width,
   pub readonly side_count: u8,
@@ -86,17 +86,99 @@ pub inline fn Node.child<margin>(
 ) -> Link? fails Damaged {
   require position <= haystack.size
   claim if succeeds and result is not none { position + @key_size <= haystack.size }
+  claim if @has_whole_table(image) { succeeds }
+  claim if succeeds { result == @child_after(image, haystack.text(), position) }
 
-  if @shape.slot_count == 0 or position + @key_size > haystack.size { return none }
-  key = low_bytes(haystack.word(position), @key_size)
-  pilots = @label.end() + Int(@side_count) * @link_size
-  hash = @shape.hash(key)
-  pilot = image.get(pilots + hash.bucket) else fail Damaged {}
-  slot = pilots + @shape.bucket_count() + @shape.slot(hash.rest, pilot) * (@key_size + @link_size)
+  if position + @key_size > haystack.size { return none }
+  word = haystack.word(position)
+  proof is_key_at(word, haystack.text(), position, @key_size)
+  @child_for(image, low_bytes(word, @key_size))
+}
 
+pub inline fn Node.child_for(self, image: [u8], key: u64) -> Link? fails Damaged {
+  claim if @has_whole_table(image) { succeeds }
+
+  if @shape.slot_count == 0 { return none }
+  slot = @slot_offset(@slot_for(image, key))
   if slot + padding_size > image.size { fail Damaged {} }
   if low_bytes(image.load_le64(slot), @key_size) != key { return none }
   Link { bits: low_bytes(image.load_le64(slot + @key_size), @link_size) }
+}
+
+// Returns the only slot that could have a key.
+pub inline fn Node.slot_for(self, image: [u8], key: u64) -> u32 fails Damaged {
+  claim if @shape.slot_count > 0 and @has_whole_table(image) {
+    succeeds and result < @shape.slot_count
+  }
+
+  hash = @shape.hash(key)
+  pilot = image.get(@pilots_offset() + hash.bucket) else fail Damaged {}
+  @shape.slot(hash.rest, pilot)
+}
+
+inline fn Node.pilots_offset(self) -> Int { @label.end() + Int(@side_count) * @link_size }
+
+pub inline fn Node.slot_offset(self, slot: u32) -> Int {
+  @pilots_offset() + @shape.bucket_count() + Int(slot) * (@key_size + @link_size)
+}
+
+// Whether the sides and the slots are all far enough from the end of the image to be read.
+pub fn Node.has_whole_table(self, image: [u8]) -> Bool {
+  @slot_offset(@shape.slot_count) + padding_size <= image.size
+}
+
+// The side with this index, and the child for a key or for the key at a position.
+pub spec fn Node.side_at(self, image: [u8], index: Int) -> Link {
+  opaque
+
+  if 0 <= index < @side_count {
+    @side(image, u8(index)) catch _ { Link { bits: 0 } }
+  } else {
+    Link { bits: 0 }
+  }
+}
+
+pub spec fn Node.child_at(self, image: [u8], key: u64) -> Link? {
+  opaque
+
+  @child_for(image, key) catch _ { none }
+}
+
+pub spec fn Node.child_after(self, image: [u8], text: [u8], position: Int) -> Link? {
+  if position < 0 or position + @key_size > text.size { return none }
+  @child_at(image, key_at(text, position, @key_size))
+}
+
+pub spec fn key_at(text: [u8], position: Int, size: Width) -> u64 {
+  opaque
+
+  claim if 0 <= position and position + size <= text.size {
+    every k in 0..8 {
+      byte_of(result, k) == if k < size { text[position + k] } else { 0 }
+    }
+  }
+
+  if position < 0 or position + size > text.size { return 0 }
+  text[position..position + size].load_le64_padded()
+}
+
+pub proof fn same_bytes_are_equal(a: u64, b: u64) {
+  require every k in 0..8 { byte_of(a, k) == byte_of(b, k) }
+  claim a == b
+}
+
+pub proof fn is_key_at(word: u64, text: [u8], position: Int, size: Width) {
+  require 0 <= position, position + size <= text.size
+  require every k in 0..size { byte_of(word, k) == text[position + k] }
+  claim low_bytes(word, size) == key_at(text, position, size)
+
+  prove every k in 0..8 {
+    byte_of(low_bytes(word, size), k) == if k < size { byte_of(word, k) } else { 0 }
+  } by {
+    cases size
+  }
+
+  same_bytes_are_equal(low_bytes(word, size), key_at(text, position, size))
 }
 
 pub inline fn low_bytes(word: u64, count: Width) -> u64 {

@@ -11,15 +11,28 @@ pub data Match {
   is_tied: Bool,  // Whether another of the lookup's matches has as many.
 }
 
-data Hit { driver: u32, literals: u32 }
+pub data Hit { driver: u32, literals: u32 }
 
 // The first `size` hits are this lookup's. A driver's place is its index among them, unless it's
 // blocked. Places are never cleared, since one that's left from an earlier lookup doesn't lead back
 // to its driver.
-pub type Ranking { hits: List<Hit>, places: List<u32>, size: Size }
-  where size <= hits.size and hits.size < blocked and places.size <= blocked
+pub type Ranking {
+  hits: List<Hit>,
+  places: List<u32>,
+  size: Size,
+  pub readonly offers: ProofOnly<List<Hit>> = proof_only([]),
+} where size <= hits.size and hits.size < blocked and places.size <= blocked
   claim every index, hit in @hits[..@size] {
     hit.driver < @places.size and @places[hit.driver] == index
+  }
+  // The hits are the best of the lookup's offers for each driver that isn't blocked.
+  claim every hit in @hits[..@size] { @offers.has(hit) }
+  claim every offer in @offers {
+    offer.driver < @places.size
+      and (@is_blocked(offer.driver)
+        or (@places[offer.driver] < @size
+          and @hits[@places[offer.driver]].driver == offer.driver
+          and @hits[@places[offer.driver]].literals >= offer.literals))
   }
   claim every method except [block] {
     @places.size == old @places.size
@@ -28,7 +41,7 @@ pub type Ranking { hits: List<Hit>, places: List<u32>, size: Size }
 
 const blocked: u32 = 0xffff_ffff
 
-spec fn Ranking.is_blocked(self, driver: Int) -> Bool {
+pub spec fn Ranking.is_blocked(self, driver: Int) -> Bool {
   0 <= driver < @places.size and @places[driver] == blocked
 }
 
@@ -47,7 +60,12 @@ pub fn Ranking.driver_count(self) -> Size { @places.size }
 
 pub fn Ranking.capacity(self) -> Size { @hits.size }
 
-pub fn Ranking.clear(edit self) { @size = 0 }
+pub fn Ranking.clear(edit self) {
+  claim @offers.is_empty()
+
+  @size = 0
+  @offers = proof_only([])
+}
 
 // Leaves a driver out of every later lookup.
 pub fn Ranking.block(edit self, driver: u32) {
@@ -56,6 +74,26 @@ pub fn Ranking.block(edit self, driver: u32) {
 
   @clear()
   @places[driver] = blocked
+}
+
+pub spec data Numbers { items: List<u32> }
+
+// Whether these offers are for no more than this many drivers.
+pub spec fn fit_in(offers: [Hit], capacity: Int) -> Bool {
+  any all: Numbers {
+    all.items.size <= capacity and every offer in offers { all.items.has(offer.driver) }
+  }
+}
+
+proof fn has_room(hits: [Hit], new: Hit, offers: [Hit], capacity: Int) {
+  require (hits + [new]).all_distinct(hit => hit.driver), every hit in hits { offers.has(hit) }
+  claim if fit_in(offers + [new], capacity) { hits.size < capacity }
+
+  prove every all: Numbers {
+    if every offer in offers + [new] { all.items.has(offer.driver) } { hits.size < all.items.size }
+  } by {
+    pigeonhole(hits + [new], hit => hit.driver, all.items)
+  }
 }
 
 // Records that one of a driver's patterns matched. The driver is ranked by the best of them.
@@ -69,18 +107,30 @@ pub fn Ranking.offer(edit self, driver: u32, literals: u32) fails Damaged {
     @hits[index].driver == hit.driver and @hits[index].literals >= hit.literals
   }
 
+  spec offers = old @offers + [Hit { driver, literals }]
+  claim if succeeds { @offers == offers }
+  claim if driver < @driver_count() and fit_in(offers, @capacity()) { succeeds }
+  claim @capacity() == (old self).capacity()
+
   if driver >= @places.size { fail Damaged {} }
   place = @places[driver]
-  if place == blocked { return }
-  if place < @size and @hits[place].driver == driver {
-    @hits[place].literals = max(@hits[place].literals, literals)
+  if place == blocked {
+    @offers = proof_only(offers)
     return
   }
 
+  if place < @size and @hits[place].driver == driver {
+    @hits[place].literals = max(@hits[place].literals, literals)
+    @offers = proof_only(offers)
+    return
+  }
+
+  proof has_room(@hits[..@size], Hit { driver, literals }, @offers, @hits.size)
   if @size == @hits.size { fail Damaged {} }
   @hits[@size] = Hit { driver, literals }
   @places[driver] = u32(@size)
   @size += 1
+  @offers = proof_only(offers)
 }
 
 // Writes the matches, most specific first, and returns how many there are. Ties are in order of id,
@@ -103,6 +153,7 @@ pub fn Ranking.finish(edit self, image: Image, edit matches: [Match]) -> Size fa
   }
 
   size = replace(edit @size, 0)
+  @offers = proof_only([])
   if size > 1 { sort(edit @hits[..size]) }
   ranked = @hits[..size]
   for index, hit in ranked {

@@ -14,8 +14,8 @@ must not panic
 
 import masks { bitmask_x32 }
 
-import ./chain { put_chain, put_sketch, sketch_size }
-import ./haystack { Haystack, block_size }
+import ./chain { agrees, put_chain, put_sketch, sketch_size }
+import ./haystack { Block, Haystack, block_size, padded }
 import ./image { Damaged, TooLarge }
 import ./label { padding_size }
 import ./pattern { stretch }
@@ -60,8 +60,37 @@ pub inline fn chain_offset(offset: u32) -> Size { Int(offset) + 4 }
 // Returns the offset of the plain node that follows the finder at this offset.
 pub inline fn after_finder(image: [u8], finder: Size) -> Size {
   require finder + sketch_size <= image.size
+  claim result == after_finder_at(image, finder)
 
   finder + sketch_size + tables_size * max(0, Int(image[finder + 3]) - filter_mark)
+}
+
+// Whether the finder at an offset lets its node start at this position.
+pub spec fn may_start(image: [u8], finder: Int, text: [u8], start: Int) -> Bool {
+  opaque
+
+  if finder < 0 or finder + sketch_size > image.size { return false }
+  kind = image[finder + 3]
+  if kind < filter_mark { return agrees(image, finder, text, start) }
+  bytes = [padded(text, start), padded(text, start + 1), padded(text, start + 2)]
+  groups_for(image, finder, 0, bytes[0])
+      & groups_for(image, finder, 1, bytes[1])
+      & groups_for(image, finder, 2, bytes[2])
+    != 0
+}
+
+// The groups of a filter that have a key with this byte in this place.
+pub spec fn groups_for(image: [u8], finder: Int, place: Int, byte: u8) -> u8 {
+  opaque
+
+  tables = finder + sketch_size + place * tables_size
+  if finder < 0 or place < 0 or tables + tables_size > image.size { return 0xff }
+  if place > 0 and place >= Int(image[finder + 3]) - filter_mark { return 0xff }
+  image[tables + (byte & 15)] & image[tables + 16 + (byte >> 4)]
+}
+
+pub spec fn after_finder_at(image: [u8], finder: Int) -> Int {
+  finder + sketch_size + tables_size * max(0, Int(image.get(finder + 3) else 0) - filter_mark)
 }
 
 // Returns a bit for each position of the block at `base` at which the node may start.
@@ -72,24 +101,55 @@ pub inline fn finder_candidates<margin>(
   base: Size,
 ) -> u32 fails Damaged {
   require finder + padding_size <= image.size, base <= haystack.size
+  claim terminates
+  claim if after_finder_at(image, finder) <= image.size { succeeds }
+  claim if succeeds {
+    every lane in 0..block_size {
+      if base + lane <= haystack.size {
+        has_bit(result, lane) == may_start(image, finder, haystack.text(), base + lane)
+      }
+    }
+  }
 
   kind = image[finder + 3]
   if kind < filter_mark {
     return chain.candidates(image, finder, kind % block_size, haystack, base)
   }
 
-  var groups = [u8(0xff); block_size]
-  for place in 0..max_depth {
-    if place > 0 and place >= kind - filter_mark { continue }
-    tables = finder + sketch_size + place * tables_size
-    if tables + tables_size > image.size { fail Damaged {} }
+  firsts = groups_at(image, finder, 0, haystack, base)
+  seconds = groups_at(image, finder, 1, haystack, base)
+  thirds = groups_at(image, finder, 2, haystack, base)
+  bitmask_x32(k => firsts[k] & seconds[k] & thirds[k] != 0)
+}
 
-    var lows = [u8(0); 16], highs = [u8(0); 16]
-    for k in 0..16 { lows[k] = image[tables + k] }
-    for k in 0..16 { highs[k] = image[tables + 16 + k] }
-    text = haystack.block(base + place)
-    for k in 0..block_size { groups[k] &= lows[text[k] & 15] & highs[text[k] >> 4] }
+// Returns the groups that each position of a block allows, going by the byte in one place.
+inline fn groups_at<margin>(
+  image: [u8],
+  finder: Size,
+  place: Size,
+  haystack: Haystack<margin>,
+  base: Size,
+) -> Block fails Damaged {
+  require finder + padding_size <= image.size, base <= haystack.size, place < max_depth
+  claim if after_finder_at(image, finder) <= image.size { succeeds }
+  claim if succeeds {
+    every lane in 0..block_size {
+      if base + lane <= haystack.size {
+        result[lane]
+          == groups_for(image, finder, place, padded(haystack.text(), base + lane + place))
+      }
+    }
   }
 
-  bitmask_x32(k => groups[k] != 0)
+  var groups = [u8(0xff); block_size]
+  if place > 0 and place >= Int(image[finder + 3]) - filter_mark { return groups }
+  tables = finder + sketch_size + place * tables_size
+  if tables + tables_size > image.size { fail Damaged {} }
+
+  var lows = [u8(0); 16], highs = [u8(0); 16]
+  for k in 0..16 { lows[k] = image[tables + k] }
+  for k in 0..16 { highs[k] = image[tables + 16 + k] }
+  text = haystack.block(base + place)
+  for k in 0..block_size { groups[k] = lows[text[k] & 15] & highs[text[k] >> 4] }
+  groups
 }

@@ -250,5 +250,7 @@ inline fn Scratch.visit_leaf<margin>(
 
   if not has_matched { return }
   ranking.offer(link.driver(tree.driver_bits), leaf.literals)
-  leaf.each_other_driver(tree.bytes, driver => ranking.offer(driver, leaf.literals))
+  for index in 0..leaf.other_count {
+    ranking.offer(leaf.other_driver(tree.bytes, index), leaf.literals)
+  }
 }
