@@ -7,7 +7,8 @@
 must not panic
 
 import ./image { Damaged, Image, SecondPart }
-import ./node { DriverBits, Node, driver_bits_for }
+import ./leaf { Leaf }
+import ./node { DriverBits, Link, Node, driver_bits_for }
 
 // No node is smaller than this.
 const min_node_size = 8
@@ -34,17 +35,21 @@ pub spec fn Tree.mark_at(self, offset: u32) -> Int {
   if @has_marks { @slot_at(offset) } else { offset / min_node_size }
 }
 
-pub spec fn Tree.slot_at(self, offset: Size) -> Int {
-  if @bytes.le32(offset) is some(number) { number } else { -1 }
+pub spec fn Tree.slot_at(self, offset: Int) -> Int {
+  if 0 <= offset <= @bytes.size and @bytes.le32(offset) is some(number) { number } else { -1 }
 }
 
 // Takes the offset of a node of either kind.
 pub inline fn Tree.mark_of(self, offset: u32) -> u32 fails Damaged {
-  claim if succeeds { result == @mark_at(offset) }
+  claim if succeeds { result == @mark_at(offset) } else { @mark_at(offset) < 0 }
 
   if @has_marks { @bytes.le32(offset) else fail Damaged {} } else { offset / min_node_size }
 }
 
 pub inline fn Tree.node_at(self, offset: u32) -> Node fails Damaged {
   Node.at(@bytes, Int(offset) + 4 * Int(@has_marks))
+}
+
+pub inline fn Tree.leaf_at(self, link: Link) -> Leaf fails Damaged {
+  Leaf.at(@bytes, @leaves, link.leaf(@driver_bits))
 }
