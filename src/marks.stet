@@ -31,6 +31,13 @@ pub spec fn Marks.is_clear(self) -> Bool {
   every slot in 0..@size() { @at(slot) == -1 }
 }
 
+// Whether these are the earlier marks, but for the one in this slot.
+pub spec fn Marks.is_raised(self, earlier: Marks, slot: Int, mark: Int) -> Bool {
+  @size() == earlier.size() and 0 <= slot < @size() and every other in 0..@size() {
+    @at(other) == if other == slot { mark } else { earlier.at(other) }
+  }
+}
+
 // How much further the marks can rise, in all.
 pub spec fn Marks.room(self) -> Int {
   opaque
@@ -63,9 +70,7 @@ pub inline fn Marks.get(self, slot: u32) -> Mark? fails Damaged {
 pub inline fn Marks.raise(edit self, slot: u32, mark: Mark) fails Damaged {
   claim succeeds == (slot < @size() and (old self).at(slot) < mark)
   claim @room() <= (old self).room() - Int(succeeds)
-  claim @size() == (old self).size() and every other in 0..@size() {
-    @at(other) == if succeeds and other == slot { mark } else { (old self).at(other) }
-  }
+  claim if succeeds { @is_raised(old self, slot, mark) } else { self == old self }
 
   edit stamp = @slots.get(slot) else fail Damaged {}
   if stamp >= @clock + mark { fail Damaged {} }

@@ -73,6 +73,8 @@ pub inline fn Node.at(image: [u8], offset: Size) -> Node fails Damaged {
 }
 
 pub inline fn Node.side(self, image: [u8], index: u8) -> Link fails Damaged {
+  claim if index < @side_count and @has_whole_table(image) { succeeds }
+
   word = image.le64(@label.end() + Int(index) * @link_size) else fail Damaged {}
   Link { bits: low_bytes(word, @link_size) }
 }

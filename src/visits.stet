@@ -5,10 +5,11 @@
 
 must not panic
 
+import ./graph { node_of }
 import ./haystack { Haystack }
 import ./image { Damaged }
 import ./layout { Tree }
-import ./leaf { latest_start, tail_slot }
+import ./leaf { is_whole_tail, latest_start, tail_fits, tail_slot }
 import ./marks { Marks }
 import ./node { Node }
 
@@ -59,6 +60,16 @@ pub inline fn Visits.enter(edit self, tree: Tree, offset: u32, position: Size) -
   proved require @tree == tree
   claim if succeeds { @made == old @made + [Visit.node(offset, position)] }
   claim @nodes.room() <= (old @nodes).room() - Int(succeeds)
+  spec mark = tree.mark_at(offset)
+  claim if succeeds {
+    node_of(tree, offset) == result and @nodes.is_raised(old @nodes, mark, position)
+  }
+
+  claim if 0 <= mark < (old @nodes).size()
+      and (old @nodes).at(mark) < position
+      and node_of(tree, offset) is not none {
+    succeeds
+  }
 
   @nodes.raise(tree.mark_of(offset), position)
   @made = proof_only(@made + [Visit.node(offset, position)])
@@ -71,12 +82,22 @@ pub inline fn Visits.reach(edit self, tree: Tree, offset: u32, index: Size) -> S
   proved require @tree == tree
   claim if succeeds and result is none { @made == old @made + [Visit.search(offset)] }
   claim @nodes.room() <= (old @nodes).room()
+  spec slot = tree.mark_at(offset)
+  claim succeeds == (0 <= slot < (old @nodes).size())
+  claim if succeeds { (result else -1) == (old @nodes).at(slot) }
+  claim if succeeds {
+    if result is none { @nodes.is_raised(old @nodes, slot, index) } else { @nodes == old @nodes }
+  }
 
   mark = tree.mark_of(offset)
   if @nodes.get(mark) is some(known) { return known }
   @nodes.raise(mark, index)
   @made = proof_only(@made + [Visit.search(offset)])
   none
+}
+
+pub spec fn is_start_count(count: Int, image: [u8], tail: Int, text: [u8]) -> Bool {
+  every from in 0..text.size + 1 { tail_fits(image, tail, text, from) == (from < count) }
 }
 
 // Returns how many positions, from the first on, a tail matches the rest of the identity from.
@@ -90,6 +111,16 @@ pub inline fn Visits.start_count<margin>(
   proved require @tree == tree
   claim terminates
   claim if succeeds and latest_start called { @made == old @made + [Visit.tail(offset)] }
+  spec known = (old @tails).at(tree.slot_at(offset))
+  claim if is_whole_tail(tree.bytes, offset) and 0 <= tree.slot_at(offset) < (old @tails).size() {
+    succeeds
+  }
+
+  claim if succeeds and known >= 0 { result == known and @tails == old @tails }
+  claim if succeeds and known < 0 {
+    is_start_count(result, tree.bytes, offset, haystack.text())
+      and @tails.is_raised(old @tails, tree.slot_at(offset), result)
+  }
 
   slot = tail_slot(tree.bytes, offset)
   if @tails.get(slot) is some(count) { return count }
