@@ -4,9 +4,9 @@
 import ./chain { put_chain }
 import ./hashing { hash_bytes }
 import ./image { TooLarge }
-import ./label { put_label, starts_character }
+import ./label { put_label }
 import ./leaf { borrowed_label, counts_end, exact_ending, open_ending, tail_ending, wide_counts }
-import ./pattern { blank, stretch }
+import ./pattern { count_literals, stretch }
 
 pub type LeafPool {
   pub readonly bytes: List<u8> = [],
@@ -36,7 +36,7 @@ pub fn LeafPool.add(edit self, tokens: [u8], start: Size, other_drivers: [u32]) 
     open_ending
   }
 
-  literals = tokens.count(token => (token != stretch) & (token != blank) & starts_character(token))
+  literals = count_literals(tokens)
 
   offset = @next_offset()
   @put_counts(ending, literals, other_drivers.size)

@@ -1,17 +1,61 @@
 // Turns a pattern's text into tokens of one byte each. Literal text stays as its UTF-8, and the two
 // wildcards get bytes that UTF-8 never uses, so no byte of an identity can be mistaken for one.
 
+part proofs/pattern
+
+import ./glob { fits, is_boundary, next_boundary, nowhere }
+import ./haystack { text_has_no_filler }
+import ./meaning { literal_count, literals_from, matches, matches_from, unescaped }
+
 pub const stretch: u8 = 0xfe
 pub const blank: u8 = 0xff
 
 // The offset is that of a backslash that isn't followed by `*`, `?` or another backslash.
 pub data BadEscape { offset: Size }
 
+pub spec fn tokens_of(pattern: [u8]) -> [u8] {
+  opaque
+
+  tokens_from(pattern, 0, false)
+}
+
+spec fn tokens_from(pattern: [u8], at: Int, owes_stretch: Bool) -> [u8] {
+  opaque
+
+  decreases max(0, pattern.size - at)
+
+  owed: [u8] = if owes_stretch { [stretch] } else { [] }
+  if at < 0 or at >= pattern.size { return owed }
+  if pattern[at] == '*' { return tokens_from(pattern, at + 1, true) }
+  if pattern[at] == '?' { return [blank] + tokens_from(pattern, at + 1, owes_stretch) }
+  literal = unescaped(pattern, at)
+  owed + [pattern[literal]] + tokens_from(pattern, literal + 1, false)
+}
+
+pub spec fn literals_in(tokens: [u8]) -> Int {
+  tokens.count(token => token < 0x80 or 0xc0 <= token < stretch)
+}
+
+pub fn count_literals(tokens: [u8]) -> Size {
+  claim result == literals_in(tokens)
+
+  tokens.count(token => (token < 0x80) | ((token >= 0xc0) & (token < stretch)))
+}
+
 // Each run of wildcards becomes its blanks and then at most one stretch, which matches the same
 // identities. So whatever follows a stretch is literal, and a lookup can search ahead for it.
 pub fn tokenize(pattern: Str) -> List<u8> fails BadEscape {
+  claim if succeeds { result.size <= pattern.size }
+  claim if succeeds { result == tokens_of(pattern.bytes) }
+
+  proof unfold tokens_of(pattern.bytes)
   var tokens = List<u8>(), owes_stretch = false, at = 0
   while at < pattern.size {
+    invariant tokens.size + Int(owes_stretch) <= at
+    invariant 0 <= at <= pattern.size
+      and tokens + tokens_from(pattern.bytes, at, owes_stretch) == tokens_of(pattern.bytes)
+
+    proof unfold tokens_from(pattern.bytes, at, owes_stretch)
     match pattern[at] {
       '*' => owes_stretch = true
       '?' => tokens.push(blank)
@@ -30,6 +74,7 @@ pub fn tokenize(pattern: Str) -> List<u8> fails BadEscape {
     at += 1
   }
 
+  proof unfold tokens_from(pattern.bytes, at, owes_stretch)
   if owes_stretch { tokens.push(stretch) }
   tokens
 }
@@ -47,9 +92,16 @@ pub fn first_literal(pattern: Str) -> u8? {
 // patterns, each byte is one token.
 pub fn write_tokens(pattern: Str, edit out: [u8]) -> Size fails BadEscape {
   require out.size == pattern.size
+  claim if succeeds {
+    result <= out.size and out[..result] == tokens_of(pattern.bytes)
+  }
 
   var irregular = u8(pattern.get(0) == '\\')
   for at in 1..pattern.size {
+    invariant if irregular == 0 {
+      every earlier in 0..at { not is_irregular(pattern.bytes, earlier) }
+    }
+
     (before, byte) = (pattern[at - 1], pattern[at])
     irregular |= u8((byte == '\\') | ((before == '*') & ((byte == '*') | (byte == '?'))))
   }
@@ -60,7 +112,11 @@ pub fn write_tokens(pattern: Str, edit out: [u8]) -> Size fails BadEscape {
     return tokens.size
   }
 
+  proof regular_tokens(pattern.bytes, 0)
+  proof unfold tokens_of(pattern.bytes)
   for at, byte in pattern.bytes {
+    invariant every earlier in 0..at { out[earlier] == token_for(pattern[earlier]) }
+
     out[at] = if byte == '*' { stretch } else if byte == '?' { blank } else { byte }
   }
 
