@@ -22,7 +22,7 @@ import ./lanes
 import ./pattern { blank }
 
 pub const sketch_size = 4
-const max_short_size = 3
+pub const max_short_size = 3
 
 fn is_short(tokens: [u8]) -> Bool { tokens.size <= max_short_size and not tokens.has(blank) }
 

@@ -10,6 +10,7 @@ pub spec fn fits(tokens: [u8], at: Int, text: [u8], position: Int) -> Bool {
   opaque
 
   decreases tokens.size - at
+  claim if result { 0 <= position <= text.size }
 
   if at < 0 or position < 0 or position > text.size { return false }
   if at >= tokens.size { return position == text.size }
@@ -92,4 +93,73 @@ pub proof fn ends_in_order(tokens: [u8], count: Int, text: [u8], early: Int, lat
   claim second == nowhere or first < second
 
   if count > 0 { ends_in_order(tokens, count - 1, text, early, late) }
+}
+
+// A label is matched as a whole, and then the rest.
+pub proof fn label_step(tokens: [u8], at: Int, label: [u8], text: [u8], position: Int) {
+  require appears_at(tokens, label, at), not label.has(stretch)
+  claim fits(tokens, at, text, position)
+    == fits(tokens, at + label.size, text, label_end(label, text, position))
+
+  unfold label_end(label, text, position)
+  prefix_step(tokens, at, label, label.size, text, position)
+}
+
+proof fn prefix_step(tokens: [u8], at: Int, label: [u8], count: Int, text: [u8], position: Int) {
+  require appears_at(tokens, label, at), not label.has(stretch), 0 <= count <= label.size
+  decreases count
+  claim fits(tokens, at, text, position)
+    == fits(tokens, at + count, text, prefix_end(label, count, text, position))
+
+  if count > 0 {
+    prefix_step(tokens, at, label, count - 1, text, position)
+    unfold fits(tokens, at + count - 1, text, prefix_end(label, count - 1, text, position))
+  }
+}
+
+pub spec fn have_same_bytes(tokens: [u8], at: Int, count: Int, text: [u8], position: Int) -> Bool {
+  0 <= at
+    and at + count <= tokens.size
+    and 0 <= position
+    and position + count <= text.size
+    and every k in 0..count { text[position + k] == tokens[at + k] }
+}
+
+pub proof fn literal_step(tokens: [u8], at: Int, count: Int, text: [u8], position: Int) {
+  require 0 <= at, 0 <= count, at + count <= tokens.size
+  require every index in at..at + count { tokens[index] < stretch }
+  decreases count
+  claim fits(tokens, at, text, position)
+    == (have_same_bytes(tokens, at, count, text, position)
+      and fits(tokens, at + count, text, position + count))
+
+  if count > 0 {
+    literal_step(tokens, at, count - 1, text, position)
+    unfold fits(tokens, at + count - 1, text, position + count - 1)
+  }
+}
+
+// Only the tokens from `at` on matter.
+pub proof fn same_rest_fits(
+  tokens: [u8],
+  at: Int,
+  other: [u8],
+  other_at: Int,
+  text: [u8],
+  position: Int,
+) {
+  require 0 <= at <= tokens.size, 0 <= other_at <= other.size, tokens[at..] == other[other_at..]
+  decreases tokens.size - at
+  claim fits(tokens, at, text, position) == fits(other, other_at, text, position)
+
+  unfold fits(tokens, at, text, position)
+  unfold fits(other, other_at, text, position)
+  if at < tokens.size {
+    prove tokens[at] == tokens[at..][0] and tokens[at + 1..] == tokens[at..][1..]
+    prove every later in -1..text.size + 1 {
+      fits(tokens, at + 1, text, later) == fits(other, other_at + 1, text, later)
+    } by {
+      same_rest_fits(tokens, at + 1, other, other_at + 1, text, later)
+    }
+  }
 }

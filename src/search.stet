@@ -20,9 +20,9 @@ import ./image { Damaged, TooLarge }
 import ./label { padding_size }
 import ./pattern { stretch }
 
-const filter_mark: u8 = 64
+pub const filter_mark: u8 = 64
 const max_depth = 3
-const tables_size = 32
+pub const tables_size = 32
 
 // Takes the tokens of the node's chain and label. Writes what goes before the label, and returns
 // it.
