@@ -2,10 +2,10 @@
 // counts may be too high, but never too low.
 
 pub data Demand {
-  steps: Int = 0,     // The most sides that are waiting to be followed at once.
-  searches: Int = 0,  // The most searching nodes that are reached.
-  matches: Int = 0,   // The most drivers that are found.
-  marks: Int = 0,     // The marks that its nodes have between them.
+  steps: Size = 0,     // The most sides that are waiting to be followed at once.
+  searches: Size = 0,  // The most searching nodes that are reached.
+  matches: Size = 0,   // The most drivers that are found.
+  marks: Size = 0,     // The marks that its nodes have between them.
 }
 
 // For two branches that one lookup may both take.

@@ -5,13 +5,10 @@ import ./chain { is_whole_chain }
 import ./glob { nowhere }
 import ./graph { Graph, Place, driver_of, leaf_of, node_of, plain_node_of, starts_of, tail_of }
 import ./haystack { padded }
-import ./layout { Tree }
+import ./layout { Room, Tree }
 import ./leaf { exact_ending, is_whole_tail, open_ending }
 import ./node { Link, Node }
 import ./ranking { Numbers }
-
-// The sizes of a matcher's scratch space.
-pub spec data Room { steps: Int, searches: Int, matches: Int, marks: Int, slots: Int, drivers: Int }
 
 pub spec fn is_intact(graph: Graph, room: Room) -> Bool {
   opaque

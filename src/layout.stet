@@ -25,8 +25,25 @@ pub fn Tree.new(image: Image, second: SecondPart) -> Tree {
   }
 }
 
-pub fn mark_count(image: Image, second: SecondPart) -> u32 {
-  second.mark_count else image.header.root / min_node_size + 1
+// The sizes of a matcher's scratch space.
+pub data Room {
+  steps: Size,
+  searches: Size,
+  matches: Size,
+  marks: Size,
+  slots: Size,
+  drivers: Size,
+}
+
+pub fn Room.new(image: Image, second: SecondPart) -> Room {
+  Room {
+    steps: image.header.max_steps,
+    searches: second.max_searches,
+    matches: second.max_matches,
+    marks: second.mark_count else image.header.root / min_node_size + 1,
+    slots: image.header.slot_count,
+    drivers: image.header.driver_count,
+  }
 }
 
 // The mark of the node at an offset, and the slot of the tail at one. Each is -1 if it can't be

@@ -16,7 +16,7 @@ pub type LeafPool {
   // under the first free key from its hash on.
   texts: Map<u32, u32> = Map(),
   leaves: Map<u32, u32> = Map(),
-  tails: Map<List<u8>, u32> = Map(),
+  pub readonly tails: Map<List<u8>, u32> = Map(),  // In order of their slots.
 }
 
 pub fn LeafPool.new() -> LeafPool { LeafPool {} }

@@ -118,6 +118,11 @@ pub inline fn Node.slot_for(self, image: [u8], key: u64) -> u32 fails Damaged {
   @shape.slot(hash.rest, pilot)
 }
 
+// Returns the key in a slot, or 0 if that's outside the image.
+pub fn Node.key_in(self, image: [u8], slot: u32) -> u64 {
+  low_bytes(image.le64(@slot_offset(slot)) else 0, @key_size)
+}
+
 inline fn Node.pilots_offset(self) -> Int { @label.end() + Int(@side_count) * @link_size }
 
 pub inline fn Node.slot_offset(self, slot: u32) -> Int {
@@ -144,6 +149,20 @@ pub spec fn Node.child_at(self, image: [u8], key: u64) -> Link? {
   opaque
 
   @child_for(image, key) catch _ { none }
+}
+
+pub spec fn Node.slot_at(self, image: [u8], key: u64) -> u32? {
+  @slot_for(image, key) catch _ { none }
+}
+
+pub spec fn Node.is_in_its_slot(self, image: [u8], key: u64) -> Bool {
+  @slot_at(image, key) is some(slot) and slot < @shape.slot_count and @key_in(image, slot) == key
+}
+
+pub proof fn child_is_in_its_slot(node: Node, image: [u8], key: u64) {
+  claim if node.child_at(image, key) is not none { node.is_in_its_slot(image, key) }
+
+  unfold node.child_at(image, key)
 }
 
 pub spec fn Node.child_after(self, image: [u8], text: [u8], position: Int) -> Link? {

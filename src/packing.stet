@@ -1,15 +1,15 @@
 // Puts a list of rules together as one image.
 
-import sorted { sort_unstable }
-
+import ./audit { Audit, Tail }
 import ./demand { Demand }
-import ./image { Header, SecondPart, TooLarge, encode_names, header_size }
+import ./image { Damaged, Header, Image, SecondPart, TooLarge, encode_names, header_size }
 import ./label { padding_size }
+import ./layout { Room, Tree }
 import ./name_index { Layout }
 import ./node { driver_bits_for }
-import ./pattern { BadEscape, first_literal, stretch, tokenize, write_tokens }
+import ./pattern { stretch, tokens_of, write_tokens }
 import ./root { put_root }
-import ./tree { Entry, Subtree, Writer }
+import ./tree { Entry, Plot, Subtree, Writer }
 
 // A driver's claim to the devices whose whole identity matches a pattern. In the pattern, `?` is
 // any one character and `*` is any number of them. `\?`, `\*` and `\\` are those characters
@@ -31,24 +31,23 @@ BadRules is Shown {
 }
 
 pub fn pack(rules: [Rule]) -> List<u8> fails BadRules {
-  for index, rule in rules {
-    if rule.pattern.has('\\') {
-      _ = tokenize(rule.pattern) catch e { fail :bad_escape(index, e.offset) }
-    }
+  tokens = tokenize_all(rules)
+  drivers = number_drivers(rules) catch _ { fail :too_large }
+  entries = sorted_entries(tokens, drivers.ids, proof_only(rules))
+  written = write_image(entries, drivers.names) catch _ { fail :too_large }
+  written.audit(entries) catch _ {
+    panic("drivermatch packed an image that doesn't hold its rules")
   }
 
-  write_image(rules) catch e {
-    match e {
-      TooLarge(_) => fail :too_large
-      BadEscape(_) => panic("every escape was checked")
-    }
-  }
+  written.bytes
 }
 
 // The drivers' names in order, and the id of each rule's driver.
 data Drivers { names: List<Str>, ids: List<u32> }
 
 fn number_drivers(rules: [Rule]) -> Drivers fails TooLarge {
+  claim if succeeds { result.ids.size == rules.size }
+
   var numbers = Map<Str, u32>()
   var ids = List.filled(rules.size, u32(0))
   for index, rule in rules {
@@ -70,37 +69,111 @@ fn number_drivers(rules: [Rule]) -> Drivers fails TooLarge {
   Drivers { names, ids }
 }
 
-// Writes the root's children one at a time, so that only one's tokens are in memory at once.
-fn write_tree(rules: [Rule], ids: [u32], edit writer: Writer, edit bytes: List<u8>) -> Subtree {
-  firsts = rules.map(rule => first_literal(rule.pattern) else stretch)
-  var sizes = [0; 256], counts = [0; 256]
-  for index, first in firsts {
-    sizes[first] += rules[index].pattern.size
-    counts[first] += 1
+// Whether these are the rules' tokens and drivers, in any order.
+pub spec fn are_entries(entries: [Entry], rules: [Rule], ids: [u32]) -> Bool {
+  ids.size == rules.size
+    and (every entry in entries {
+      any index in 0..rules.size { is_entry(entry, rules[index], ids[index]) }
+    })
+    and every index in 0..rules.size {
+      any entry in entries { is_entry(entry, rules[index], ids[index]) }
+    }
+}
+
+spec fn is_entry(entry: Entry, rule: Rule, id: u32) -> Bool {
+  entry.tokens == tokens_of(rule.pattern.bytes) and entry.driver == id
+}
+
+// The tokens of all the rules, and where each one's start.
+data Tokens { all: List<u8>, bounds: List<Size> }
+
+spec fn Tokens.has(self, rules: [Rule], index: Int) -> Bool {
+  0 <= index < min(rules.size, @bounds.size - 1)
+    and @bounds[index] <= @bounds[index + 1] <= @all.size
+    and @all[@bounds[index]..@bounds[index + 1]] == tokens_of(rules[index].pattern.bytes)
+}
+
+fn tokenize_all(rules: [Rule]) -> Tokens fails BadRules {
+  claim if succeeds {
+    every index in 0..rules.size { result.has(rules, index) }
   }
 
-  var tokens = List.filled(sizes.max() else 0, u8(0))
-  var children = List<(u8, u32)>(), wild: u32? = none, demand = Demand {}
-  for first in 0..256 {
-    if counts[first] == 0 { continue }
-    var ends = List<(Size, u32)>(), end = 0
-    ends.reserve_exact(counts[first])
-    for index, rule in rules {
-      if firsts[index] != first { continue }
-      end += write_tokens(rule.pattern, edit tokens[end..end + rule.pattern.size])
-      ends.push((end, ids[index]))
+  var tokens = Tokens { all: List.filled(rules.sum(rule => rule.pattern.size), u8(0)), bounds: [0] }
+  tokens.bounds.reserve_exact(rules.size)
+  var end = 0
+  for index, rule in rules {
+    invariant tokens.bounds.size == index + 1 and tokens.bounds[index] == end
+    invariant every earlier in 0..index {
+      tokens.has(rules, earlier) and tokens.bounds[earlier + 1] <= end
     }
 
-    first_mark = if first == stretch { demand.marks } else { 0 }
-    child = writer.write_subtree(sorted_entries(tokens, ends), first_mark, edit bytes)
-    if first == stretch {
+    end += write_tokens(rule.pattern, edit tokens.all[end..end + rule.pattern.size]) catch e {
+      fail :bad_escape(index, e.offset)
+    }
+
+    tokens.bounds.push(end)
+  }
+
+  tokens
+}
+
+fn sorted_entries(tokens: Tokens, ids: [u32], rules: ProofOnly<List<Rule>>) -> List<Entry> {
+  from tokens
+  proved require ids.size == rules.size
+    and every index in 0..rules.size { tokens.has(rules, index) }
+  claim are_entries(result, rules, ids)
+
+  var entries = List.filled_by(ids.size, index => Entry {
+    tokens: tokens.all[tokens.bounds[index]..tokens.bounds[index + 1]],
+    driver: ids[index],
+  })
+
+  spec unsorted = entries
+  prove every index in 0..rules.size { is_entry(unsorted[index], rules[index], ids[index]) }
+  sort_entries(edit entries)
+  proof same_entries_are_kept(unsorted, entries)
+  entries.dedup()
+  prove every index in 0..rules.size { entries.has(unsorted[index]) }
+  entries
+}
+
+// The entries for one child of the root end up together.
+fn sort_entries(edit entries: [Entry]) {
+  claim is_permutation(entries, old entries)
+
+  entries.sort_by(entry => (root_byte(entry), entry.tokens, entry.driver))
+}
+
+proof fn same_entries_are_kept(unsorted: [Entry], sorted: [Entry]) {
+  require is_permutation(sorted, unsorted)
+  claim every entry in unsorted { sorted.deduped().has(entry) }
+  claim every entry in sorted.deduped() { unsorted.has(entry) }
+
+  permutation_has_same_items(sorted, unsorted)
+  prove every entry in sorted.deduped() { sorted.has(entry) }
+}
+
+// Patterns that are empty or start with a wildcard all come under a stretch.
+fn root_byte(entry: Entry) -> u8 { min(entry.tokens.first() else stretch, stretch) }
+
+fn write_tree(entries: [Entry], edit writer: Writer, edit bytes: List<u8>) -> Subtree
+    fails TooLarge {
+  var children = List<(u8, u32)>(), wild: u32? = none, demand = Demand {}, first = 0
+  while first < entries.size {
+    byte = root_byte(entries[first])
+    end = entries.partition_point(entry => root_byte(entry) <= byte)
+    first_mark = if byte == stretch { demand.marks } else { 0 }
+    child = writer.write_subtree(entries[..end], first, first_mark, edit bytes)
+    if byte == stretch {
       wild = child.offset
       demand = demand.and_also(child.demand)
       demand.steps += 1
     } else {
-      children.push((u8(first), child.offset))
+      children.push((byte, child.offset))
       demand = demand.or_else(child.demand)
     }
+
+    first = end
   }
 
   root = narrow(bytes.size)
@@ -108,32 +181,17 @@ fn write_tree(rules: [Rule], ids: [u32], edit writer: Writer, edit bytes: List<u
   Subtree { offset: root, demand }
 }
 
-// Takes where each rule's tokens end, and its driver.
-fn sorted_entries(tokens: [u8], take ends: List<(Size, u32)>) -> List<Entry> {
-  from tokens
+// An image, and what the audit needs to know of it.
+data Written { bytes: List<u8>, plots: List<Plot>, tails: List<Tail> }
 
-  var entries = List.filled_by(ends.size, index => {
-    start = if index == 0 { 0 } else { ends[index - 1].0 }
-    Entry { tokens: tokens[start..ends[index].0], driver: ends[index].1 }
-  })
-
-  sort_unstable(edit entries, (a, b) => {
-    if a.tokens == b.tokens { a.driver < b.driver } else { a.tokens < b.tokens }
-  })
-
-  entries.dedup()
-  entries
-}
-
-fn write_image(rules: [Rule]) -> List<u8> {
-  drivers = number_drivers(rules)
+fn write_image(entries: [Entry], names: [Str]) -> Written fails TooLarge {
   var bytes = List.filled(header_size, u8(0))
-  bytes.append(encode_names(drivers.names, header_size) else fail TooLarge {})
-  driver_count = u32(drivers.names.size)
-  bytes.append(Layout.new(driver_count).encode(drivers.names))
+  bytes.append(encode_names(names, header_size) else fail TooLarge {})
+  driver_count = u32(names.size)
+  bytes.append(Layout.new(driver_count).encode(names))
 
   var writer = Writer.new(driver_bits_for(driver_count))
-  root = write_tree(rules, drivers.ids, edit writer, edit bytes)
+  root = write_tree(entries, edit writer, edit bytes)
   leaves = narrow(bytes.size)
   bytes.reserve_exact(writer.leaves.bytes.size + padding_size)
   bytes.extend(writer.leaves.bytes)
@@ -155,7 +213,27 @@ fn write_image(rules: [Rule]) -> List<u8> {
 
   bytes[..header_size].copy_from(header.encode())
   bytes.shrink_to_fit()
-  bytes
+  tails = writer.leaves.tails.map((tokens, offset) => Tail {
+    offset: Int(leaves) + offset,
+    tokens: [stretch] + tokens,
+  })
+
+  Written { bytes, plots: writer.plots, tails }
+}
+
+fn Written.audit(self, entries: [Entry]) fails Damaged {
+  opened = Image.open(@bytes) catch _ { fail Damaged {} }
+  second = opened.header.second else fail Damaged {}
+  var numbers = Map<u32, Size>()
+  for number, plot in @plots { numbers[plot.offset] = number }
+  Audit {
+    tree: Tree.new(opened, second),
+    room: Room.new(opened, second),
+    entries,
+    plots: @plots,
+    tails: @tails,
+    numbers,
+  }.run()
 }
 
 fn narrow(number: Int) -> u32 fails TooLarge { u32.of(number) else fail TooLarge {} }

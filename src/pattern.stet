@@ -79,15 +79,6 @@ pub fn tokenize(pattern: Str) -> List<u8> fails BadEscape {
   tokens
 }
 
-// Returns the byte that a pattern starts with, unless it's empty or starts with a wildcard.
-pub fn first_literal(pattern: Str) -> u8? {
-  match try pattern.get(0) {
-    '*' | '?' => none
-    '\\' => pattern.get(1)
-    else => pattern[0]
-  }
-}
-
 // Does what tokenize does without allocating, and returns the number of tokens. In nearly all
 // patterns, each byte is one token.
 pub fn write_tokens(pattern: Str, edit out: [u8]) -> Size fails BadEscape {

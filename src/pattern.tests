@@ -29,12 +29,10 @@ table Piece | text: Str {
   backslash | `\\`
 }
 
-test "the quick ways agree with tokenize" (pieces: List<Piece>) {
+test "the quick way agrees with tokenize" (pieces: List<Piece>) {
   pattern = pieces.map(piece => piece.text).join("")
   tokens = tokenize(pattern)
   var out = List.filled(pattern.size, u8(0))
   count = write_tokens(pattern, edit out)
   expect out[..count] == tokens
-  expect first_literal(pattern)
-    == if tokens.first() is some(byte) and byte < stretch { byte } else { none }
 }

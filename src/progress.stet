@@ -4,14 +4,15 @@
 import ./chain { more_room_forward }
 import ./graph { Graph, Place, Route, finder_of, first_edge, last_edge }
 import ./intact {
-  Edge, Room, are_marked_apart, are_unlike, finds_at_most, finds_only, has_own_marks, has_room,
-  is_intact, is_marked, is_tree,
+  Edge, are_marked_apart, are_unlike, finds_at_most, finds_only, has_own_marks, has_room, is_intact,
+  is_marked, is_tree,
 }
+import ./layout
 
 // A round follows one of a search's starts, or the root, as far as the next searching nodes.
 pub spec data Progress {
   graph: Graph,
-  room: Room,
+  room: layout.Room,
   pending: List<Place>,  // Found in this round, and yet to be handled.
   done: List<Place> = [],
   recent: List<Place> = [],    // Done in this round.
@@ -20,7 +21,7 @@ pub spec data Progress {
   cursor: Int = 0,             // The last of those has had its rounds for the starts before this.
 }
 
-pub spec fn Progress.new(graph: Graph, room: Room) -> Progress {
+pub spec fn Progress.new(graph: Graph, room: layout.Room) -> Progress {
   Progress { graph, room, pending: graph.branches(:root) }
 }
 
@@ -160,7 +161,7 @@ proof fn are_in_step(graph: Graph, from: Place, to: Place, other_from: Place, ot
   unfold is_tree(graph)
 }
 
-pub proof fn starts_sound(graph: Graph, room: Room) {
+pub proof fn starts_sound(graph: Graph, room: layout.Room) {
   spec progress = Progress.new(graph, room)
 
   require is_intact(graph, room)

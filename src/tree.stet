@@ -15,6 +15,19 @@ import ./search { put_search }
 
 pub data Entry { tokens: [u8], driver: u32 }
 
+// What a node is meant to hold, for the audit (audit.stet). A searching node has two plots, and the
+// second is for the plain node inside it.
+pub data Plot {
+  offset: u32 = 0,
+  parent: Size?,  // The number of its parent's plot, unless that's the root.
+  is_searching: Bool,
+  is_repeated: Bool,
+  first: Size,  // Its entries are those from this one to `end`.
+  end: Size,
+  depth: Size,  // How many of their tokens lead to it.
+  demand: Demand = Demand {},
+}
+
 // A node whose children are still being written.
 type Branch {
   entries: [Entry],
@@ -24,21 +37,24 @@ type Branch {
   is_below_search: Bool,
   key_size: Width,
   pending: [Entry],  // The entries that have no child yet.
+  next_entry: Size,  // The index of the first of those among all the image's entries.
   first_key: Size,   // Where its own start in the writer's lists.
   first_side: Size,
-  first_mark: Int,             // Its subtree's marks start here, and end with its own.
-  keyed: Demand = Demand {},   // That of the children which exclude each other.
-  demand: Demand = Demand {},  // That of the rest.
+  plot: Size,                 // That of its plain node.
+  first_mark: Int,            // Its subtree's marks start with its own.
+  keyed: Demand = Demand {},  // That of the children which exclude each other.
+  demand: Demand,             // That of the rest.
 }
 
-// The entries of one child, and the token at which its text starts.
-data Group { entries: [Entry], start: Size, way: Way }
+// The entries of one child, the index of the first, and the token at which its text starts.
+data Group { entries: [Entry], first: Size, start: Size, way: Way }
 
 type Way = key(u64) | side | stretch
 
 pub type Writer {
   driver_bits: DriverBits,
   pub readonly leaves: LeafPool = LeafPool.new(),
+  pub readonly plots: List<Plot> = [],
   arranger: Arranger = Arranger.new(),
   keys: List<u64> = [],
   children: List<Link> = [],
@@ -49,39 +65,39 @@ pub fn Writer.new(driver_bits: DriverBits) -> Writer { Writer { driver_bits } }
 
 pub data Subtree { offset: u32, demand: Demand }
 
-// Adds one of the root's children to the end of the image. Its entries have to be distinct and in
-// order.
+// Adds one of the root's children to the end of the image. It has the entries from `first` on,
+// which have to be distinct and in order.
 pub fn Writer.write_subtree(
   edit self,
   entries: [Entry],
+  first: Size,
   first_mark: Int,
   edit image: List<u8>,
 ) -> Subtree fails TooLarge {
-  require not entries.is_empty()
+  require first < entries.size
 
   // A tree can be as deep as a pattern is long, so this keeps a stack and doesn't recurse.
   var ancestors = List<(Branch, Way)>()
   var node =
-    @start_node(Group { entries, start: 0, way: :side }, first_mark, is_below_search: false)
+    @start_node(Group { entries: entries[first..], first, start: 0, way: :side }, none, first_mark)
   loop {
     if node.next_group() is some(group) {
       if is_one_pattern(group) {
         link = @write_leaf(group)
         @adopt(edit node, group.way, link, Demand { matches: group.entries.size })
       } else {
-        child = @start_node(group, node.first_mark_for(group.way), node.is_repeated())
+        child = @start_node(group, node.plot, node.first_mark_for(group.way))
         ancestors.push((replace(edit node, child), group.way))
       }
 
       continue
     }
 
-    offset = u32.of(image.size) else fail TooLarge {}
-    demand = @write_node(node, edit image)
-    (parent, way) = ancestors.pop() else return Subtree { offset, demand }
-    link = Link.to_node(offset, node.is_searching)
+    written = @write_node(node, edit image)
+    (parent, way) = ancestors.pop() else return written
+    link = Link.to_node(written.offset, node.is_searching)
     node = copy parent
-    @adopt(edit node, way, link, demand)
+    @adopt(edit node, way, link, written.demand)
   }
 }
 
@@ -102,9 +118,10 @@ fn Branch.first_mark_for(self, way: Way) -> Int {
   @first_mark + @demand.marks + if @is_exclusive(way) { 0 } else { @keyed.marks }
 }
 
-fn Writer.start_node(self, group: Group, first_mark: Int, is_below_search: Bool) -> Branch {
+fn Writer.start_node(edit self, group: Group, parent: Size?, first_mark: Int) -> Branch {
   from group
 
+  is_below_search = parent is some(number) and @plots[number].is_repeated
   is_searching = group.way is :stretch
   start = group.start + Int(is_searching)
 
@@ -115,6 +132,20 @@ fn Writer.start_node(self, group: Group, first_mark: Int, is_below_search: Bool)
     start + text_size(group.entries, start, is_searching)
   }
 
+  plot = Plot {
+    parent,
+    is_searching,
+    is_repeated: is_searching or is_below_search,
+    first: group.first,
+    end: group.first + group.entries.size,
+    depth: group.start,
+  }
+
+  @plots.push(plot)
+  if is_searching {
+    @plots.push(Plot { ..plot, parent: @plots.size - 1, is_searching: false })
+  }
+
   Branch {
     entries: group.entries,
     start,
@@ -123,9 +154,12 @@ fn Writer.start_node(self, group: Group, first_mark: Int, is_below_search: Bool)
     is_below_search,
     key_size: key_size_for(group.entries, end),
     pending: group.entries,
+    next_entry: group.first,
     first_key: @keys.size,
     first_side: @sides.size,
+    plot: @plots.size - 1,
     first_mark,
+    demand: Demand { marks: 1 + Int(is_searching) },
   }
 }
 
@@ -173,7 +207,8 @@ fn Branch.next_group(edit self) -> Group? {
     }
   }
 
-  group = Group { entries: @pending[..size], start, way }
+  group = Group { entries: @pending[..size], first: @next_entry, start, way }
+  @next_entry += size
   @pending = @pending[size..]
   group
 }
@@ -207,17 +242,15 @@ fn Writer.adopt(edit self, edit parent: Branch, way: Way, link: Link, demand: De
   }
 }
 
-// Returns the demand of the node and all that's below it.
-fn Writer.write_node(edit self, node: Branch, edit image: List<u8>) -> Demand fails TooLarge {
+// Returns where the node is, and the demand of it and all that's below it.
+fn Writer.write_node(edit self, node: Branch, edit image: List<u8>) -> Subtree fails TooLarge {
+  offset = u32.of(image.size) else fail TooLarge {}
+  plain_mark = u32.of(node.first_mark + Int(node.is_searching)) else fail TooLarge {}
   text = node.entries[0].tokens[node.start..node.end]
-  var demand = node.demand.and_also(node.keyed)
-  demand.marks += 1 + Int(node.is_searching)
-  last_mark = u32.of(node.first_mark + demand.marks - 1) else fail TooLarge {}
-
   keys = @keys[node.first_key..]
   draft = Draft {
     label: if node.is_searching {
-      put_search(edit image, last_mark, text, keys, node.key_size)
+      put_search(edit image, plain_mark - 1, text, keys, node.key_size)
     } else {
       text
     },
@@ -227,9 +260,11 @@ fn Writer.write_node(edit self, node: Branch, edit image: List<u8>) -> Demand fa
     sides: @sides[node.first_side..],
   }
 
-  image.put_le32(last_mark - u32(node.is_searching))
+  plain_offset = u32.of(image.size) else fail TooLarge {}
+  image.put_le32(plain_mark)
   draft.write(edit @arranger, edit image)
 
+  var demand = node.demand.and_also(node.keyed)
   demand.steps += draft.sides.count(link => not link.is_searching())
   demand.searches += Int(node.is_searching)
 
@@ -240,8 +275,17 @@ fn Writer.write_node(edit self, node: Branch, edit image: List<u8>) -> Demand fa
     demand.matches = min(demand.matches, drivers.size)
   }
 
+  edit plain = @plots[node.plot]
+  plain.offset = plain_offset
+  plain.depth = node.end - draft.label.size
+  plain.demand = Demand { ..demand, marks: demand.marks - Int(node.is_searching) }
+  if node.is_searching {
+    edit search = @plots[node.plot - 1]
+    (search.offset, search.demand) = (offset, demand)
+  }
+
   @keys.truncate(node.first_key)
   @children.truncate(node.first_key)
   @sides.truncate(node.first_side)
-  demand
+  Subtree { offset, demand }
 }

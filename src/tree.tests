@@ -6,7 +6,7 @@ fn written(patterns: [(Str, u32)]) -> Written {
   tokenized = patterns.map(((text, driver)) => (tokenize(text), driver)).sorted()
   var nodes = List<u8>(), writer = Writer.new(10)
   entries = tokenized.map(each => Entry { tokens: each.0, driver: each.1 })
-  demand = writer.write_subtree(entries, 0, edit nodes).demand
+  demand = writer.write_subtree(entries, 0, 0, edit nodes).demand
   Written { nodes, leaves: writer.leaves.bytes, slot_count: writer.leaves.slot_count, demand }
 }
 

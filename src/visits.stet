@@ -36,7 +36,7 @@ spec fn is_marked(tree: Tree, nodes: Marks, tails: Marks, visit: Visit) -> Bool 
   }
 }
 
-pub fn Visits.new(tree: Tree, mark_count: u32, slot_count: u32) -> Visits {
+pub fn Visits.new(tree: Tree, mark_count: Size, slot_count: Size) -> Visits {
   claim result.tree == tree
   claim result.nodes.size() == mark_count and result.tails.size() == slot_count
 

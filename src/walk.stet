@@ -19,12 +19,12 @@ import ./graph {
 import ./haystack { Buffer, Haystack, block_size, byte_of, can_copy, in_place, padded }
 import ./image { Damaged, Image, SecondPart }
 import ./intact {
-  Edge, Room, are_marked_apart, finds_at_most, finds_only, fits_stack, has_own_marks, has_room,
+  Edge, are_marked_apart, finds_at_most, finds_only, fits_stack, has_own_marks, has_room,
   is_all_readable, is_intact, is_readable, is_readable_leaf, plain_sides, plain_sides_rise,
   waiting_count,
 }
 import ./lanes
-import ./layout { Tree, mark_count }
+import ./layout { Room, Tree }
 import ./leaf { Leaf, exact_ending, is_whole_tail, latest_start, open_ending }
 import ./marks { Marks }
 import ./node { Link, Node }
@@ -62,32 +62,20 @@ type Scratch {
   progress: ProofOnly<Progress>,
 } where step_count <= steps.size and search_count <= searches.size
 
-// The scratch space that an image's header asks for.
-pub spec fn room_for(image: Image, second: SecondPart) -> Room {
-  Room {
-    steps: image.header.max_steps,
-    searches: second.max_searches,
-    matches: second.max_matches,
-    marks: mark_count(image, second),
-    slots: image.header.slot_count,
-    drivers: image.header.driver_count,
-  }
-}
-
 pub spec fn Walk.has(self, room: Room) -> Bool { @scratch.has(room) }
 
 pub fn Walk.new(image: Image, second: SecondPart) -> Walk {
-  claim result.tree == Tree.new(image, second) and result.has(room_for(image, second))
+  claim result.tree == Tree.new(image, second) and result.has(Room.new(image, second))
 
-  tree = Tree.new(image, second)
+  (tree, room) = (Tree.new(image, second), Room.new(image, second))
   Walk {
     tree,
     buffer: Buffer.new(),
     scratch: Scratch {
-      steps: List.filled(image.header.max_steps, Step { link: Link { bits: 0 }, position: 0 }),
-      searches: List.filled(second.max_searches, Search { offset: 0, position: 0 }),
-      visits: Visits.new(tree, mark_count(image, second), image.header.slot_count),
-      progress: proof_only(Progress.new(Graph { tree, text: [] }, room_for(image, second))),
+      steps: List.filled(room.steps, Step { link: Link { bits: 0 }, position: 0 }),
+      searches: List.filled(room.searches, Search { offset: 0, position: 0 }),
+      visits: Visits.new(tree, room.marks, room.slots),
+      progress: proof_only(Progress.new(Graph { tree, text: [] }, room)),
     },
   }
 }

@@ -1,0 +1,42 @@
+import ./pattern { tokenize }
+
+// This has every kind of node, a borrowed label, a shared tail and a filter.
+fn sample() -> List<Rule> {
+  patterns = [
+    "", "?x", "c", "c?", "c*", "a1-text", "a22-text", "a2?*b*c", "a3*b*c", "b*ab*x1", "b*ab*y2*z1",
+    "b*ab*y2*z2", "*long?1", "*long?2",
+  ]
+
+  List.filled_by(patterns.size, n => Rule { pattern: patterns[n], driver: "d{n}" })
+    + [Rule { pattern: "a1-text", driver: "d0" }]
+}
+
+test "the audit refuses an image of other rules" {
+  rules = sample()
+  (tokens, drivers) = (tokenize_all(rules), number_drivers(rules))
+  entries = sorted_entries(tokens, drivers.ids, proof_only(rules))
+  written = write_image(entries, drivers.names)
+  expect written.audit(entries) succeeds
+
+  index = each(0..entries.size)
+  var changed = copy entries, longer = entries[index].tokens + tokenize(each("a", "?", "*a"))
+  changed[index].tokens = longer
+  expect written.audit(changed) fails Damaged {}
+
+  var renamed = copy entries
+  renamed[index].driver ^= 1
+  expect written.audit(renamed) fails Damaged {}
+  expect written.audit(entries[..index]) fails Damaged {}
+  expect written.audit(entries + [entries[index]]) fails Damaged {}
+}
+
+test "the audit refuses a header that asks for too little of any scratch space" {
+  rules = sample()
+  (tokens, drivers) = (tokenize_all(rules), number_drivers(rules))
+  entries = sorted_entries(tokens, drivers.ids, proof_only(rules))
+  var written = write_image(entries, drivers.names)
+
+  at = each(16, 20, 28, 32, 36)
+  written.bytes.store_le32(at, written.bytes.load_le32(at) - 1)
+  expect written.audit(entries) fails Damaged {}
+}
