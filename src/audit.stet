@@ -3,23 +3,38 @@
 // The writer says what it meant each node to hold, and nothing that it says is trusted. Each node
 // is only compared with its own children. The proofs show that this is enough for every identity.
 
-part proofs/audit
+part proofs/audit, proofs/audit_contents, proofs/audit_shape
 
 import ./chain { Chain, after_chain, is_whole_chain }
 import ./demand { Demand }
-import ./graph { driver_of, finder_of, leaf_of, node_of, plain_node_of, starts_of, tail_of }
+import ./glob {
+  ends_in_order, fits, have_same_bytes, label_end, label_step, literal_step, nowhere,
+  same_rest_fits,
+}
+import ./graph {
+  Graph, Place, driver_of, finder_of, first_edge, has_hit, leaf_of, node_of, plain_node_of,
+  starts_of, tail_of,
+}
+import ./haystack { byte_of, padded }
 import ./image { Damaged }
-import ./intact { Sought, plain_sides }
+import ./intact {
+  Edge, Sought, are_marked_apart, are_unlike, finds_at_most, finds_only, fits_stack, has_own_marks,
+  has_room, height, is_all_readable, is_intact, is_marked, is_readable, is_readable_leaf, is_tree,
+  number_of, plain_sides, waiting_count,
+}
 import ./layout { Room, Tree }
 import ./leaf { Leaf, exact_ending, open_ending, tail_slot }
-import ./node { Link, Node, Width, child_is_in_its_slot, is_key_at, key_at, low_bytes }
+import ./node {
+  Link, Node, Width, child_is_in_its_slot, is_key_at, key_at, low_bytes, same_bytes_are_equal,
+}
 import ./pattern { count_literals, literals_in, stretch }
-import ./ranking { Numbers }
+import ./ranking { Hit, Numbers }
 import ./root { Starts, starts_for }
-import ./search { after_finder, chain_offset }
+import ./search { after_finder, chain_offset, may_start }
 import ./spelling {
-  check, check_finder, check_forward_chain, check_literal, check_tail, has_at, is_forward_chain,
-  is_literal, is_tail, passes_finder,
+  check, check_finder, check_forward_chain, check_literal, check_tail, finder_misses_nothing,
+  forward_chain_fits, has_at, is_forward_chain, is_literal, is_tail, passes_finder,
+  tail_fits_as_tokens,
 }
 import ./tree { Entry, Plot }
 
@@ -106,7 +121,7 @@ fn Audit.check_starts(self, byte: u8, wild: u32?) fails Damaged {
   starts = @starts(byte)
   check(starts.wild == wild)
   (first, second) = (@start_demand(wild), @start_demand(starts.literal))
-  check(second.steps + Int(wild is not none) <= @room.steps)
+  check(max(first.steps, second.steps) + Int(wild is not none) <= @room.steps)
   check(first.searches + second.searches <= @room.searches)
   check(min(first.matches + second.matches, @room.drivers) <= @room.matches)
   if wild is some(a) and starts.literal is some(b) { @check_apart(:node(a), :node(b)) }

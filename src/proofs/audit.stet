@@ -59,7 +59,7 @@ spec fn Audit.are_starts(self, byte: u8, wild: u32?) -> Bool {
   starts.wild == wild
     and @is_start(wild)
     and @is_start(starts.literal)
-    and second.steps + Int(wild is not none) <= @room.steps
+    and max(first.steps, second.steps) + Int(wild is not none) <= @room.steps
     and first.searches + second.searches <= @room.searches
     and min(first.matches + second.matches, @room.drivers) <= @room.matches
     and if wild is some(a) and starts.literal is some(b) {
