@@ -5,8 +5,12 @@
 
 pub module
 
-import ./src/image { Image }
+import ./src/image { Image, name_is_found }
+import ./src/layout { Room, Tree }
 import ./src/packing
+import ./src/promise {
+  blocks_by_name, is_answer, is_image_of, ranked_is_answer, works_for, works_for_each,
+}
 import ./src/ranking { Ranking, is_ranked }
 import ./src/v1/walk as first_walk
 import ./src/walk { Walk }
@@ -17,12 +21,41 @@ pub type BadRules = packing.BadRules
 pub type BadImage = image.BadImage
 pub type Damaged = image.Damaged
 
+// Whether these bytes are an image that gives the right answers for these rules, whatever the
+// identity is (src/promise.stet).
+pub spec fn is_packed(bytes: [u8], rules: [Rule]) -> Bool {
+  opened = Image.open(bytes) catch _ { return false }
+  is_image_of(opened, rules)
+}
+
 // Returns the image for these rules. Their order doesn't matter, and nor do repeats.
-pub fn pack(rules: [Rule]) -> List<u8> fails BadRules { packing.pack(rules) }
+pub fn pack(rules: [Rule]) -> List<u8> fails BadRules {
+  claim if succeeds { is_packed(result, rules) }
+
+  packing.pack(rules)
+}
 
 // Borrows an image, and owns the scratch space for one lookup at a time.
-pub type Matcher { image: Image, walk: AnyWalk, ranking: Ranking, matches: List<Match> }
-  where ranking.driver_count() == image.header.driver_count and matches.size == ranking.capacity()
+pub type Matcher {
+  image: Image,
+  walk: AnyWalk,
+  ranking: Ranking,
+  matches: List<Match>,
+  blocked: ProofOnly<List<Text>> = proof_only([]),
+} where ranking.driver_count() == image.header.driver_count and matches.size == ranking.capacity()
+  claim if @image.header.second is some(part) {
+    @walk is :current(walk)
+      and walk.tree == Tree.new(@image, part)
+      and walk.has(Room.new(@image, part))
+      and @matches.size == part.max_matches
+  }
+  claim if @image.has_sound_names() { blocks_by_name(@ranking, @image, @blocked) }
+
+// Whether the matcher's image was packed from these rules.
+pub spec fn Matcher.holds(self, rules: [Rule]) -> Bool { is_image_of(@image, rules) }
+
+// The names that `block` has been given.
+pub spec fn Matcher.blocked_names(self) -> List<Text> { @blocked }
 
 // Each format of image has its own.
 type AnyWalk = current(Walk) | first(first_walk.Walk)
@@ -31,6 +64,11 @@ type AnyWalk = current(Walk) | first(first_walk.Walk)
 pub fn Matcher.open(bytes: [u8]) -> Matcher fails BadImage {
   claim never panics
   claim terminates
+  claim every rules: List<Rule> {
+    if is_packed(bytes, rules) { succeeds and result.holds(rules) }
+  }
+
+  claim if succeeds { result.blocked_names().is_empty() }
 
   opened = Image.open(bytes)
   capacity = opened.header.max_matches()
@@ -51,10 +89,14 @@ pub fn Matcher.block(edit self, driver: Str) -> Bool fails Damaged {
   claim never allocates
   claim never panics
   claim terminates
+  claim if @image.has_sound_names() { succeeds and result == @image.has_driver(driver.bytes) }
+  claim if succeeds { @blocked_names() == (old self).blocked_names() + [driver] }
 
-  id = @image.find_driver(driver) else return false
-  @ranking.block(id)
-  true
+  proof name_is_found(@image, driver)
+  found = @image.find_driver(driver)
+  if found is some(id) { @ranking.block(id) }
+  @blocked = proof_only(@blocked + [driver])
+  found is not none
 }
 
 // Returns each driver that has a matching pattern and isn't blocked, with the most literal
@@ -71,6 +113,17 @@ fn Matcher.fill_matches(edit self, identity: Str) -> Size fails Damaged {
   claim never panics
   claim terminates
   claim if succeeds { result <= @matches.size and is_ranked(@matches[..result]) }
+  claim every rules: List<Rule> {
+    if @holds(rules) {
+      succeeds and is_answer(@matches[..result], rules, @blocked, identity.bytes)
+    }
+  }
+
+  prove every rules: List<Rule> {
+    if @holds(rules) { works_for(@image, rules, identity.bytes) }
+  } by {
+    works_for_each(@image, rules, identity.bytes)
+  }
 
   @ranking.clear()
   match edit @walk {
@@ -78,5 +131,15 @@ fn Matcher.fill_matches(edit self, identity: Str) -> Size fails Damaged {
     :first(walk) => walk.run(@image, identity, edit @ranking, _ => {})
   }
 
-  @ranking.finish(@image, edit @matches)
+  spec offers = @ranking.offers
+  count = @ranking.finish(@image, edit @matches)
+  prove every rules: List<Rule> {
+    if @holds(rules) {
+      is_answer(@matches[..count], rules, @blocked, identity.bytes)
+    }
+  } by {
+    ranked_is_answer(@matches[..count], @ranking, offers, @image, rules, @blocked, identity.bytes)
+  }
+
+  count
 }

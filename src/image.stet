@@ -153,16 +153,37 @@ pub fn Image.driver_name(self, driver: u32) -> Str fails Damaged {
   @bytes.slice(start, end)?.utf8() else fail Damaged {}
 }
 
+// A driver's name, if it can be read.
+pub spec fn Image.name_of(self, driver: u32) -> [u8]? {
+  opaque
+
+  name = @driver_name(driver) catch _ { return none }
+  name.bytes
+}
+
+pub spec fn Image.has_driver(self, name: [u8]) -> Bool {
+  any driver in 0..@header.driver_count { @name_of(driver) == name }
+}
+
 // Returns the id of the driver with this name.
 pub fn Image.find_driver(self, name: Str) -> u32? fails Damaged {
-  claim if succeeds and result is some(driver) { driver < @header.driver_count }
+  claim if succeeds and result is some(driver) {
+    driver < @header.driver_count and @name_of(driver) == name.bytes
+  }
+
+  claim if @has_whole_index() { succeeds }
 
   if @header.second is none { return @search_names(name) }
-  start = @bytes.le32(@header.encoded_size() + 4 * Int(@header.driver_count)) else fail Damaged {}
-  index = @bytes.slice(start, @bytes.size) else fail Damaged {}
+  index = @name_index()
   layout = Layout.new(@header.driver_count)
   first = layout.first_slot(name)
   for attempt in 0..layout.slot_count {
+    invariant every slot in 0..layout.slot_count {
+      if (if slot >= first { slot - first } else { slot + layout.slot_count - first }) < attempt {
+        layout.number_at(index, slot) != 0
+      }
+    }
+
     number = layout.number_at(index, layout.slot(first, attempt)) else fail Damaged {}
     driver = try number.checked_sub(1)
     if driver >= @header.driver_count { fail Damaged {} }
@@ -172,9 +193,121 @@ pub fn Image.find_driver(self, name: Str) -> u32? fails Damaged {
   fail Damaged {}
 }
 
+fn Image.name_index(self) -> [u8] fails Damaged {
+  start = @bytes.le32(@header.encoded_size() + 4 * Int(@header.driver_count)) else fail Damaged {}
+  @bytes.slice(start, @bytes.size) else fail Damaged {}
+}
+
+// Whether every search of the index ends at a driver or at a free slot.
+spec fn Image.has_whole_index(self) -> Bool {
+  index = @name_index() catch _ { return false }
+  layout = Layout.new(@header.driver_count)
+  @header.second is not none
+    and (every driver in 0..@header.driver_count { @name_of(driver) is not none })
+    and (every slot in 0..layout.slot_count {
+      layout.number_at(index, slot) is some(number) and number <= @header.driver_count
+    })
+    and any slot in 0..layout.slot_count { layout.number_at(index, slot) == 0 }
+}
+
+// Whether the names are in order, and the index finds each of them.
+pub spec fn Image.has_sound_names(self) -> Bool {
+  opaque
+
+  claim if result { @has_whole_index() }
+
+  @has_whole_index() and every driver in 0..@header.driver_count {
+    @is_indexed(driver) and every earlier in 0..driver { @is_named_before(earlier, driver) }
+  }
+}
+
+pub spec fn Image.is_named_before(self, a: u32, b: u32) -> Bool {
+  @name_of(a) is some(first) and @name_of(b) is some(second) and first < second
+}
+
+spec fn Image.is_indexed(self, driver: u32) -> Bool {
+  opaque
+
+  name = @driver_name(driver) catch _ { return false }
+  (@find_driver(name) catch _ { none }) == driver
+}
+
+pub proof fn names_differ(image: Image, a: u32, b: u32) {
+  require image.has_sound_names()
+  claim if max(a, b) < image.header.driver_count and image.name_of(a) == image.name_of(b) { a == b }
+
+  unfold image.has_sound_names()
+}
+
+pub proof fn name_is_found(image: Image, name: Str) {
+  claim if image.has_sound_names() {
+    every driver in 0..image.header.driver_count {
+      if image.name_of(driver) == name.bytes { image.find_driver(name) == driver }
+    }
+  } by {
+    unfold image.has_sound_names()
+    prove every driver in 0..image.header.driver_count {
+      if image.name_of(driver) == name.bytes { image.find_driver(name) == driver }
+    } by {
+      unfold image.name_of(driver)
+      unfold image.is_indexed(driver)
+    }
+  }
+}
+
+// Checks that the image has these names, and that its index finds each one.
+pub fn Image.audit_names(self, names: [Str]) fails Damaged {
+  claim if succeeds { @has_sound_names() and names.size == @header.driver_count }
+  claim if succeeds {
+    every driver in 0..@header.driver_count { @name_of(driver) == names[driver].bytes }
+  }
+
+  if @header.second is none or names.size != @header.driver_count { fail Damaged {} }
+  for driver in 0..@header.driver_count {
+    invariant every done in 0..driver { @name_of(done) == names[done].bytes and @is_indexed(done) }
+    invariant every done in 0..driver {
+      every earlier in 0..done { names[earlier] < names[done] }
+    }
+
+    name = @driver_name(driver)
+    if name != names[driver] or @find_driver(name) != driver { fail Damaged {} }
+    if driver > 0 and name <= names[driver - 1] { fail Damaged {} }
+  }
+
+  @audit_slots()
+}
+
+fn Image.audit_slots(self) fails Damaged {
+  claim if succeeds
+      and @header.second is not none
+      and (every driver in 0..@header.driver_count { @name_of(driver) is not none }) {
+    @has_whole_index()
+  }
+
+  (index, layout) = (@name_index(), Layout.new(@header.driver_count))
+  var has_free_slot = false
+  for slot in 0..layout.slot_count {
+    invariant every done in 0..slot {
+      layout.number_at(index, done) is some(number) and number <= @header.driver_count
+    }
+
+    invariant if has_free_slot {
+      any done in 0..slot { layout.number_at(index, done) == 0 }
+    }
+
+    number = layout.number_at(index, slot) else fail Damaged {}
+    if number > @header.driver_count { fail Damaged {} }
+    if number == 0 { has_free_slot = true }
+  }
+
+  if not has_free_slot { fail Damaged {} }
+}
+
 // The first format has no index, so this is a binary search.
 fn Image.search_names(self, name: Str) -> u32? fails Damaged {
-  claim if succeeds and result is some(driver) { driver < @header.driver_count }
+  claim if succeeds and result is some(driver) {
+    driver < @header.driver_count and @name_of(driver) == name.bytes
+  }
 
   var low = u32(0), high = @header.driver_count
   while low < high {

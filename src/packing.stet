@@ -8,7 +8,9 @@ import ./layout { Room, Tree }
 import ./name_index { Layout }
 import ./node { driver_bits_for }
 import ./pattern { stretch, tokens_of, write_tokens }
+import ./promise { audit_is_enough, is_image_of }
 import ./root { put_root }
+import ./spelling { check }
 import ./tree { Entry, Plot, Subtree, Writer }
 
 // A driver's claim to the devices whose whole identity matches a pattern. In the pattern, `?` is
@@ -31,11 +33,15 @@ BadRules is Shown {
 }
 
 pub fn pack(rules: [Rule]) -> List<u8> fails BadRules {
+  claim if succeeds {
+    Image.open(result) returns opened and is_image_of(opened, rules)
+  }
+
   tokens = tokenize_all(rules)
   drivers = number_drivers(rules) catch _ { fail :too_large }
   entries = sorted_entries(tokens, drivers.ids, proof_only(rules))
   written = write_image(entries, drivers.names) catch _ { fail :too_large }
-  written.audit(entries) catch _ {
+  written.audit(entries, rules, drivers) catch _ {
     panic("drivermatch packed an image that doesn't hold its rules")
   }
 
@@ -221,19 +227,48 @@ fn write_image(entries: [Entry], names: [Str]) -> Written fails TooLarge {
   Written { bytes, plots: writer.plots, tails }
 }
 
-fn Written.audit(self, entries: [Entry]) fails Damaged {
+fn Written.audit(self, entries: [Entry], rules: [Rule], drivers: Drivers) fails Damaged {
+  claim if succeeds and are_entries(entries, rules, drivers.ids) {
+    Image.open(@bytes) returns opened and is_image_of(opened, rules)
+  }
+
   opened = Image.open(@bytes) catch _ { fail Damaged {} }
   second = opened.header.second else fail Damaged {}
+  opened.audit_names(drivers.names)
+  drivers.audit_ids(rules)
+
   var numbers = Map<u32, Size>()
   for number, plot in @plots { numbers[plot.offset] = number }
-  Audit {
+  audit = Audit {
     tree: Tree.new(opened, second),
     room: Room.new(opened, second),
     entries,
     plots: @plots,
     tails: @tails,
     numbers,
-  }.run()
+  }
+
+  audit.run()
+  proof if are_entries(entries, rules, drivers.ids) {
+    audit_is_enough(audit, opened, rules, drivers.ids)
+  }
+}
+
+fn Drivers.audit_ids(self, rules: [Rule]) fails Damaged {
+  claim if succeeds {
+    @ids.size == rules.size and every index in 0..rules.size { @is_id_of(index, rules[index]) }
+  }
+
+  check(@ids.size == rules.size)
+  for index, rule in rules {
+    invariant every earlier in 0..index { @is_id_of(earlier, rules[earlier]) }
+
+    check(@ids[index] < @names.size and @names[@ids[index]] == rule.driver)
+  }
+}
+
+spec fn Drivers.is_id_of(self, index: Int, rule: Rule) -> Bool {
+  @ids.get(index) is some(id) and id < @names.size and @names[id] == rule.driver
 }
 
 fn narrow(number: Int) -> u32 fails TooLarge { u32.of(number) else fail TooLarge {} }

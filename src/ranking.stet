@@ -17,14 +17,16 @@ pub data Hit { driver: u32, literals: u32 }
 // blocked. Places are never cleared, since one that's left from an earlier lookup doesn't lead back
 // to its driver.
 pub type Ranking {
-  hits: List<Hit>,
+  pub readonly hits: List<Hit>,
   places: List<u32>,
   size: Size,
   pub readonly offers: ProofOnly<List<Hit>> = proof_only([]),
+  pub readonly blocked_ids: ProofOnly<List<u32>> = proof_only([]),
 } where size <= hits.size and hits.size < blocked and places.size <= blocked
   claim every index, hit in @hits[..@size] {
     hit.driver < @places.size and @places[hit.driver] == index
   }
+  claim every driver in 0..@places.size { @is_blocked(driver) == @blocked_ids.has(u32(driver)) }
   // The hits are the best of the lookup's offers for each driver that isn't blocked.
   claim every hit in @hits[..@size] { @offers.has(hit) }
   claim every offer in @offers {
@@ -48,6 +50,7 @@ pub spec fn Ranking.is_blocked(self, driver: Int) -> Bool {
 // The capacity is the most drivers that one lookup can find.
 pub fn Ranking.new(driver_count: u32, capacity: u32) -> Ranking {
   require capacity < blocked
+  claim result.blocked_ids.is_empty()
 
   Ranking {
     hits: List.filled(capacity, Hit { driver: 0, literals: 0 }),
@@ -71,9 +74,11 @@ pub fn Ranking.clear(edit self) {
 pub fn Ranking.block(edit self, driver: u32) {
   require driver < @places.size
   claim @places == (old @places).with_item_at(driver, blocked)
+  claim @blocked_ids == old @blocked_ids + [driver]
 
   @clear()
   @places[driver] = blocked
+  @blocked_ids = proof_only(@blocked_ids + [driver])
 }
 
 pub spec data Numbers { items: List<u32> }
@@ -133,6 +138,25 @@ pub fn Ranking.offer(edit self, driver: u32, literals: u32) fails Damaged {
   @offers = proof_only(offers)
 }
 
+// Whether the matches are the best of these offers for each driver that isn't blocked, by name.
+pub spec fn Ranking.has_ranked(self, matches: [Match], image: Image, offers: [Hit]) -> Bool {
+  if matches.size > @hits.size { return false }
+  hits = @hits[..matches.size]
+  hits.all_distinct(hit => hit.driver)
+    and is_in_order(hits, hits.size)
+    and (every index, hit in hits {
+      offers.has(hit)
+        and not @blocked_ids.has(hit.driver)
+        and matches[index].literals == hit.literals
+        and image.name_of(hit.driver) == matches[index].driver.bytes
+    })
+    and every offer in offers {
+      @blocked_ids.has(offer.driver) or any hit in hits {
+        hit.driver == offer.driver and hit.literals >= offer.literals
+      }
+    }
+}
+
 // Writes the matches, most specific first, and returns how many there are. Ties are in order of id,
 // which is the order of their names. This leaves the ranking empty.
 pub fn Ranking.finish(edit self, image: Image, edit matches: [Match]) -> Size fails Damaged {
@@ -152,11 +176,17 @@ pub fn Ranking.finish(edit self, image: Image, edit matches: [Match]) -> Size fa
       }
   }
 
+  claim if succeeds { @has_ranked(matches[..result], image, old @offers) }
+  claim if every offer in old @offers { image.name_of(offer.driver) is not none } { succeeds }
+
   size = replace(edit @size, 0)
   @offers = proof_only([])
   if size > 1 { sort(edit @hits[..size]) }
   ranked = @hits[..size]
+  proof permutation_has_same_items(ranked, (old @hits)[..size])
   for index, hit in ranked {
+    prove (old @offers).has(hit)
+    proof unfold image.name_of(hit.driver)
     driver = image.driver_name(hit.driver)
     matches[index] = Match { driver, literals: hit.literals, is_tied: is_tied(ranked, index) }
   }

@@ -584,3 +584,66 @@ proof fn key_means(
     }
   }
 }
+
+// Each entry is in some leaf, so its count of literals fits in a hit.
+pub proof fn literals_fit(audit: Audit) {
+  require audit.has_passed()
+  claim every entry in audit.entries { literals_in(entry.tokens) <= 0xffff_ffff }
+
+  root_starts(audit, [])
+  prove every index in 0..audit.entries.size {
+    literals_in(audit.entries[index].tokens) <= 0xffff_ffff
+  } by {
+    unfold audit.has_start(index, starts_of(audit.tree, padded([], 0))?.wild)
+    prove every number, plot in audit.plots {
+      if plot.first <= index < plot.end { literals_in(audit.entries[index].tokens) <= 0xffff_ffff }
+    } by {
+      is_in_a_leaf(audit, number, index)
+    }
+  }
+}
+
+proof fn is_in_a_leaf(audit: Audit, number: Int, index: Int) {
+  require audit.has_passed(), 0 <= number < audit.plots.size, 0 <= index < audit.entries.size
+
+  spec plot = audit.plots[number]
+  spec does_fit = literals_in(audit.entries[index].tokens) <= 0xffff_ffff
+
+  require plot.first <= index < plot.end
+  decreases audit.plots.size - number
+
+  claim does_fit
+
+  passed_plot(audit, number)
+  prove every later in number + 1..audit.plots.size {
+    if audit.plots[later].first <= index < audit.plots[later].end { does_fit }
+  } by {
+    is_in_a_leaf(audit, later, index)
+  }
+
+  unfold audit.is_search(number)
+  unfold audit.is_node(number)
+  if not plot.is_searching and node_of(audit.tree, plot.offset) is some(node) {
+    unfold audit.has_branches(number, node)
+    unfold audit.is_dealt(number, node, index)
+    prove every part: Part {
+      every side in 0..node.side_count {
+        if part.first <= index < part.end and audit.is_side(number, node, side, part) { does_fit }
+      }
+    } by {
+      unfold audit.is_side(number, node, side, part)
+      unfold audit.is_leaf(node.side_at(audit.tree.bytes, side), part, plot.depth + node.label.size)
+    }
+
+    prove every part: Part {
+      every key: u64 {
+        if part.first <= index < part.end and audit.is_keyed(number, node, key, part) { does_fit }
+      }
+    } by {
+      unfold audit.is_keyed(number, node, key, part)
+      if node.child_at(audit.tree.bytes, key) is some(link) {
+        unfold audit.is_leaf(link, part, plot.depth + node.label.size + node.key_size)
+      }
+    }
+  }
+}

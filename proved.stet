@@ -1,0 +1,34 @@
+// The package's promise, from the rules to the matches, proved of its public calls.
+
+import ./drivermatch { Matcher, Rule }
+import ./src/promise { is_answer }
+
+pub type Call = block(Text) | look_up(Text)
+
+// Packs any rules, and then blocks any names and looks up any identities, in any order. Each lookup
+// succeeds, and gives the right answer (src/promise.stet) for the names that were blocked before
+// it.
+pub fn every_lookup_is_right(rules: [Rule], calls: [Call]) {
+  claim succeeds
+
+  bytes = drivermatch.pack(rules) catch _ { return }
+  var matcher = Matcher.open(bytes), blocked = List<Text>()
+  for call in calls {
+    invariant matcher.holds(rules) and matcher.blocked_names() == blocked
+
+    match call {
+      :block(name) => {
+        _ = matcher.block(name)
+        blocked.push(name)
+      }
+      :look_up(identity) => {
+        found = matcher.lookup(identity)
+        holds(proof_only(is_answer(found, rules, blocked, identity.bytes)))
+      }
+    }
+  }
+}
+
+fn holds(fact: ProofOnly<Bool>) {
+  proved require fact
+}

@@ -1,0 +1,205 @@
+// What the package promises of a lookup, and what that takes of an image. Only proofs use this.
+
+import ./audit { Audit, gives, has_its_entries, is_always_intact, literals_fit }
+import ./graph { Graph }
+import ./image { Image, names_differ }
+import ./intact { is_intact }
+import ./layout { Room, Tree }
+import ./meaning { literal_count, matches }
+import ./packing { Rule, are_entries }
+import ./pattern { tokens_count_the_same, tokens_mean_the_same, tokens_of }
+import ./ranking { Hit, Match, Ranking, is_ranked }
+import ./tree { Entry }
+import ./walk { is_complete }
+
+// Whether these are the right matches for an identity.
+pub spec fn is_answer(found: [Match], rules: [Rule], blocked: [Text], identity: [u8]) -> Bool {
+  // Each one has a pattern that matches, with that many literal characters, and isn't blocked.
+  has_no_others = every each in found {
+    not blocked.has(each.driver) and any rule in rules {
+      rule.driver == each.driver
+        and matches(rule.pattern.bytes, identity)
+        and literal_count(rule.pattern.bytes) == each.literals
+    }
+  }
+
+  // No driver that has a matching pattern is left out unless it's blocked, or is ranked too low.
+  has_them_all = every rule in rules {
+    blocked.has(rule.driver) or not matches(rule.pattern.bytes, identity) or any each in found {
+      each.driver == rule.driver and each.literals >= literal_count(rule.pattern.bytes)
+    }
+  }
+
+  has_ties_by_name = every i in 1..found.size {
+    found[i - 1].literals != found[i].literals or found[i - 1].driver < found[i].driver
+  }
+
+  has_no_others
+    and has_them_all
+    and found.all_distinct(each => each.driver)
+    and is_ranked(found)
+    and has_ties_by_name
+}
+
+spec data Identity { bytes: List<u8> }
+
+// Whether an image is intact for every identity, and leads to just the rules that match it.
+pub spec fn is_image_of(image: Image, rules: [Rule]) -> Bool {
+  opaque
+
+  claim if result { image.has_sound_names() and image.header.second is not none }
+
+  image.has_sound_names()
+    and image.header.second is not none
+    and (every rule in rules {
+      image.has_driver(rule.driver.bytes) and 0 <= literal_count(rule.pattern.bytes) <= 0xffff_ffff
+    })
+    and every identity: Identity {
+      if is_utf8(identity.bytes) { works_for(image, rules, identity.bytes) }
+    }
+}
+
+pub spec fn works_for(image: Image, rules: [Rule], identity: [u8]) -> Bool {
+  second = image.header.second else return false
+  graph = Graph { tree: Tree.new(image, second), text: identity }
+  is_intact(graph, Room.new(image, second)) and every hit: Hit {
+    graph.reaches(:hit(hit)) == any rule in rules { is_hit_of(image, rule, identity, hit) }
+  }
+}
+
+spec fn is_hit_of(image: Image, rule: Rule, identity: [u8], hit: Hit) -> Bool {
+  hit.driver < image.header.driver_count
+    and image.name_of(hit.driver) == rule.driver.bytes
+    and matches(rule.pattern.bytes, identity)
+    and literal_count(rule.pattern.bytes) == hit.literals
+}
+
+pub spec fn are_ids(ids: [u32], image: Image, rules: [Rule]) -> Bool {
+  ids.size == rules.size and every index in 0..rules.size {
+    ids[index] < image.header.driver_count
+      and image.name_of(ids[index]) == rules[index].driver.bytes
+  }
+}
+
+pub proof fn audit_is_enough(audit: Audit, image: Image, rules: [Rule], ids: [u32]) {
+  require image.header.second is some(second)
+    and audit.tree == Tree.new(image, second)
+    and audit.room == Room.new(image, second)
+  require audit.has_passed(),
+    image.has_sound_names(),
+    are_entries(audit.entries, rules, ids),
+    are_ids(ids, image, rules)
+  claim is_image_of(image, rules)
+
+  prove every identity: Identity {
+    if is_utf8(identity.bytes) { works_for(image, rules, identity.bytes) }
+  } by {
+    is_always_intact(audit, identity.bytes)
+    prove every hit: Hit {
+      Graph { tree: audit.tree, text: identity.bytes }.reaches(:hit(hit))
+        == any rule in rules { is_hit_of(image, rule, identity.bytes, hit) }
+    } by {
+      hit_is_of_rule(audit, image, rules, ids, identity.bytes, hit)
+    }
+  }
+
+  prove every index in 0..rules.size {
+    0 <= literal_count(rules[index].pattern.bytes) <= 0xffff_ffff
+  } by {
+    tokens_count_the_same(rules[index].pattern.bytes)
+    literals_fit(audit)
+  }
+
+  unfold is_image_of(image, rules)
+}
+
+proof fn hit_is_of_rule(
+  audit: Audit,
+  image: Image,
+  rules: [Rule],
+  ids: [u32],
+  identity: [u8],
+  hit: Hit,
+) {
+  require audit.has_passed(),
+    image.has_sound_names(),
+    are_entries(audit.entries, rules, ids),
+    are_ids(ids, image, rules),
+    is_utf8(identity)
+  claim Graph { tree: audit.tree, text: identity }.reaches(:hit(hit))
+    == any rule in rules { is_hit_of(image, rule, identity, hit) }
+
+  has_its_entries(audit, identity, hit)
+  prove every index in 0..rules.size {
+    gives(
+      Entry { tokens: tokens_of(rules[index].pattern.bytes), driver: ids[index] },
+      0,
+      identity,
+      0,
+      hit,
+    ) == is_hit_of(image, rules[index], identity, hit)
+  } by {
+    tokens_mean_the_same(rules[index].pattern.bytes, identity)
+    tokens_count_the_same(rules[index].pattern.bytes)
+    names_differ(image, ids[index], hit.driver)
+  }
+}
+
+pub proof fn works_for_each(image: Image, rules: [Rule], identity: [u8]) {
+  require is_utf8(identity)
+  claim if is_image_of(image, rules) { works_for(image, rules, identity) }
+
+  spec wrapped = Identity { bytes: identity }
+  unfold is_image_of(image, rules)
+  prove if is_image_of(image, rules) { works_for(image, rules, wrapped.bytes) }
+}
+
+// Whether the drivers that a ranking leaves out are those with these names.
+pub spec fn blocks_by_name(ranking: Ranking, image: Image, blocked: [Text]) -> Bool {
+  every id in 0..image.header.driver_count {
+    ranking.blocked_ids.has(id) == any name in blocked { image.name_of(id) == name.bytes }
+  }
+}
+
+pub proof fn ranked_is_answer(
+  found: [Match],
+  ranking: Ranking,
+  offers: [Hit],
+  image: Image,
+  rules: [Rule],
+  blocked: [Text],
+  identity: [u8],
+) {
+  require is_image_of(image, rules),
+    works_for(image, rules, identity),
+    blocks_by_name(ranking, image, blocked)
+  require image.header.second is some(second)
+    and is_complete(Graph { tree: Tree.new(image, second), text: identity }, offers)
+  require ranking.has_ranked(found, image, offers), is_ranked(found)
+  claim is_answer(found, rules, blocked, identity)
+
+  spec hits = ranking.hits[..found.size]
+  unfold is_image_of(image, rules)
+  unfold image.has_sound_names()
+  prove every hit: Hit {
+    offers.has(hit) == any rule in rules { is_hit_of(image, rule, identity, hit) }
+  }
+
+  prove every rule in rules {
+    blocked.has(rule.driver) or not matches(rule.pattern.bytes, identity) or any each in found {
+      each.driver == rule.driver and each.literals >= literal_count(rule.pattern.bytes)
+    }
+  } by {
+    prove every id in 0..image.header.driver_count {
+      if image.name_of(id) == rule.driver.bytes and matches(rule.pattern.bytes, identity) {
+        offers.has(Hit { driver: id, literals: u32(literal_count(rule.pattern.bytes)) })
+      }
+    }
+  }
+
+  prove every i in 0..found.size {
+    every j in 0..i { found[i].driver != found[j].driver }
+  } by {
+    names_differ(image, hits[i].driver, hits[j].driver)
+  }
+}
