@@ -43,6 +43,18 @@ fn main() {
   waiting = [Rule { pattern: "*a*b", driver: "b" }, Rule { pattern: "*c", driver: "c" }]
   compare("a long identity", waiting, ["{"a".repeat(10_000_000)}c"])
 
+  // Characters of several sizes keep many blanks live at once, and each node's visits in order.
+  mixed = List.filled_by(20_000, n => Rule {
+    pattern: any_text(edit rng, "aéè😀?*", 9),
+    driver: "d{n % 900}",
+  })
+
+  compare_formats(mixed, List.filled_by(300, _ => any_text(edit rng, "aéè😀", 20)))
+
+  // Each rule makes the tree a level deeper, for the writer and for the audit.
+  nested = List.filled_by(5000, n => Rule { pattern: "{"x".repeat(n)}-", driver: "d{n % 9}" })
+  compare("a deep tree", nested, ["{"x".repeat(4999)}-", "x".repeat(4999)])
+
   refuse_circle(wide + ["?", "?a", "??a", "??b"].map(pattern => Rule { pattern, driver: "blank" }))
 }
 
@@ -67,6 +79,11 @@ fn refuse_circle(rules: [Rule]) {
   }
 
   if refused_count != 10_000 { panic("a circle wasn't reported") }
+}
+
+fn any_text(edit rng: random.Rng, alphabet: Str, limit: Size) -> Text {
+  letters = alphabet.char_list()
+  List.filled_by(rng.below(limit), _ => "{letters[rng.below(letters.size)]}").join("")
 }
 
 fn random_letters(edit rng: random.Rng, size: Size) -> Text {
