@@ -8,9 +8,7 @@ pub module
 import ./src/image { Image, name_is_found }
 import ./src/layout { Room, Tree }
 import ./src/packing
-import ./src/promise {
-  blocks_by_name, is_answer, is_image_of, ranked_is_answer, works_for, works_for_each,
-}
+import ./src/promise { blocks_by_name, is_answer, is_image_of, ranked_is_answer, works_for }
 import ./src/ranking { Ranking, is_ranked }
 import ./src/v1/walk as first_walk
 import ./src/walk { Walk }
@@ -121,8 +119,6 @@ fn Matcher.fill_matches(edit self, identity: Str) -> Size fails Damaged {
 
   prove every rules: List<Rule> {
     if @holds(rules) { works_for(@image, rules, identity.bytes) }
-  } by {
-    works_for_each(@image, rules, identity.bytes)
   }
 
   @ranking.clear()

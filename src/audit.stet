@@ -5,17 +5,14 @@
 
 part proofs/audit, proofs/audit_contents, proofs/audit_shape
 
-import ./chain { Chain, after_chain, is_whole_chain }
+import ./chain { Chain }
 import ./demand { Demand }
-import ./glob {
-  ends_in_order, fits, have_same_bytes, label_end, label_step, literal_step, nowhere,
-  same_rest_fits,
-}
+import ./glob { ends_in_order, fits, label_end, label_step, literal_step, nowhere, same_rest_fits }
 import ./graph {
   Graph, Place, driver_of, finder_of, first_edge, has_hit, leaf_of, node_of, plain_node_of,
   starts_of, tail_of,
 }
-import ./haystack { byte_of, padded }
+import ./haystack { padded }
 import ./image { Damaged }
 import ./intact {
   Edge, Sought, are_marked_apart, are_unlike, finds_at_most, finds_only, fits_stack, has_own_marks,
@@ -24,9 +21,7 @@ import ./intact {
 }
 import ./layout { Room, Tree }
 import ./leaf { Leaf, exact_ending, open_ending, tail_slot }
-import ./node {
-  Link, Node, Width, child_is_in_its_slot, is_key_at, key_at, low_bytes, same_bytes_are_equal,
-}
+import ./node { Link, Node, Width, child_is_in_its_slot, is_key_at, key_at, low_bytes }
 import ./pattern { count_literals, literals_in, stretch }
 import ./ranking { Hit, Numbers }
 import ./root { Starts, starts_for }
@@ -96,8 +91,6 @@ fn Audit.check_root(self) fails Damaged {
   }
 
   for index, entry in @entries {
-    invariant every earlier in 0..index { @has_start(earlier, wild) }
-
     start = if entry.tokens.first() is some(byte) and byte < stretch {
       @starts(byte).literal
     } else {
@@ -201,7 +194,6 @@ fn Audit.check_node(self, number: Size) fails Damaged {
   claim if succeeds { @is_node(number) }
 
   plot = @plots[number]
-  proof unfold node_of(@tree, plot.offset)
   node = @tree.node_at(plot.offset)
   label = node.label.tokens()
   check(node.has_whole_table(@tree.bytes) and not label.has(stretch))
@@ -260,7 +252,6 @@ fn Audit.demand_of(self, spot: Spot) -> Demand fails Damaged {
   claim if succeeds { result == @demand(spot) }
 
   if spot is :leaf(link) {
-    proof unfold leaf_of(@tree, link)
     return Demand { matches: Int(@tree.leaf_at(link).other_count) + 1 }
   }
 
@@ -277,9 +268,6 @@ fn Audit.check_branches(self, number: Size, node: Node, sides: Demand) fails Dam
   depth = plot.depth + node.label.size
   var first = plot.first, side = u8(0), is_used = List.filled(node.shape.slot_count, false)
   while first < plot.end {
-    invariant plot.first <= first
-      and side <= node.side_count
-      and is_used.size == node.shape.slot_count
     invariant every earlier in plot.first..first { @is_dealt(number, node, earlier) }
     invariant every earlier in 0..side { @has_side(number, node, earlier) }
     invariant every slot in 0..is_used.size {
@@ -295,19 +283,14 @@ fn Audit.check_branches(self, number: Size, node: Node, sides: Demand) fails Dam
     } else {
       check(side < node.side_count)
       end = @check_side(number, node, side, first, sides)
-      proof side_is_dealt(self, number, node, side, Part { first, end })
       (first, side) = (end, side + 1)
     }
   }
 
   check(side == node.side_count)
   for slot in 0..node.shape.slot_count {
-    invariant every earlier in 0..slot { is_used[earlier] or @is_spare(node, earlier) }
-
     check(is_used[slot] or node.slot_for(@tree.bytes, node.key_in(@tree.bytes, slot)) != slot)
   }
-
-  proof no_key_is_left(self, number, node, is_used)
 }
 
 fn read_key(tokens: [u8], at: Size, size: Width) -> u64 fails Damaged {
@@ -327,14 +310,9 @@ fn Audit.check_key(self, number: Size, node: Node, key: u64, first: Size, sides:
   claim if succeeds { @is_keyed(number, node, key, Part { first, end: result }) }
 
   depth = @plots[number].depth + node.label.size
-  proof unfold node.child_at(@tree.bytes, key)
   spot = step_spot(node.child_for(@tree.bytes, key) else fail Damaged {})
   end = @check_child(number, spot, first, depth + node.key_size)
   for index in first..end {
-    invariant every earlier in first..index {
-      is_key(key, @entries[earlier].tokens, depth, node.key_size)
-    }
-
     check(read_key(@entries[index].tokens, depth, node.key_size) == key)
   }
 
@@ -424,7 +402,6 @@ fn Audit.check_inner(self, parent: Size, number: Size, first: Size, depth: Size)
 fn Audit.check_leaf(self, link: Link, first: Size, depth: Size) -> Size fails Damaged {
   claim if succeeds { @is_leaf(link, Part { first, end: result }, depth) }
 
-  proof unfold leaf_of(@tree, link)
   leaf = @tree.leaf_at(link)
   end = first + 1 + leaf.other_count
   check(end <= @entries.size)
@@ -432,7 +409,6 @@ fn Audit.check_leaf(self, link: Link, first: Size, depth: Size) -> Size fails Da
   for index in first..end {
     invariant every earlier in first..index { @is_in_leaf(link, first, earlier) }
 
-    proof unfold driver_of(@tree, link, index - first)
     entry = @entries[index]
     driver = if index == first {
       link.driver(@tree.driver_bits)
@@ -463,7 +439,6 @@ fn Audit.check_ending(self, link: Link, leaf: Leaf, rest: [u8]) fails Damaged {
 
   if leaf.ending == exact_ending { return check(rest.is_empty()) }
   if leaf.ending == open_ending { return check(rest == [stretch]) }
-  proof unfold tail_of(@tree, link)
   offset = Int(@tree.leaves) + leaf.tail(@tree.bytes)
   tail = @tails.get(tail_slot(@tree.bytes, offset)) else fail Damaged {}
   check(tail.offset == offset and tail.tokens == rest)

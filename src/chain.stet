@@ -223,12 +223,7 @@ pub inline fn Chain.first_end<margin>(self, haystack: Haystack<margin>, from: Si
     }
 
     var passed = 0
-    spec first = offset
     while offset < @end and @image[offset + 3] < max_short_size and passed < block_size {
-      invariant passed >= 0 and offset >= first and (offset > first or passed == 0)
-      invariant if are_whole(@image, @start, @end) { are_whole(@image, offset, @end) }
-      invariant same_forward(self, text, offset, position + passed, @start, from)
-
       probe = Int(@image[offset + 3])
       starts = candidates(@image, offset, probe, haystack, position)
       distance = lanes.distance_to_next(starts, passed) else {
@@ -285,7 +280,6 @@ pub inline fn Chain.last_start<margin>(self, haystack: Haystack<margin>, until: 
       invariant offset >= first
         and 0 <= left <= limit - base
         and (offset > first or left == limit - base)
-      invariant if are_whole(@image, @start, @end) { are_whole(@image, offset, @end) }
       invariant same_backward(self, text, offset, base + left, @start, until)
 
       probe = Int(@image[offset + 3])
@@ -367,7 +361,6 @@ simd fn Segment.first_end<margin>(self, haystack: Haystack<margin>, position: Si
       spec tried = start - base + 1
     }
 
-    proof lanes_have_no_match(@image, @sketch, text, base, tried, block_size, starts)
     base += block_size
   }
 
@@ -383,13 +376,6 @@ simd fn Segment.last_start<margin>(self, haystack: Haystack<margin>, limit: Size
 
   spec text = haystack.text()
   var untried = limit + 1 - @label.size
-  prove none_ends_by(@image, @sketch, text, max(0, untried), limit) by {
-    prove every start in max(0, untried)..text.size + 1 {
-      not (0 <= segment_end(@image, @sketch, text, start) <= limit)
-    } by {
-      unfold segment_end(@image, @sketch, text, start)
-    }
-  }
 
   while untried > 0 {
     invariant untried <= limit + 1 and none_ends_by(@image, @sketch, text, max(0, untried), limit)
@@ -410,7 +396,6 @@ simd fn Segment.last_start<margin>(self, haystack: Haystack<margin>, limit: Size
       start = base + lane
       proof lanes_have_no_match(@image, @sketch, text, base, lane + 1, left, starts)
       if start <= limit and @label.match_at(haystack, start) is some(end) and end <= limit {
-        prove segment_end(@image, @sketch, text, start) == end
         return start
       }
 

@@ -101,7 +101,6 @@ pub proof fn label_step(tokens: [u8], at: Int, label: [u8], text: [u8], position
   claim fits(tokens, at, text, position)
     == fits(tokens, at + label.size, text, label_end(label, text, position))
 
-  unfold label_end(label, text, position)
   prefix_step(tokens, at, label, label.size, text, position)
 }
 
@@ -111,10 +110,7 @@ proof fn prefix_step(tokens: [u8], at: Int, label: [u8], count: Int, text: [u8],
   claim fits(tokens, at, text, position)
     == fits(tokens, at + count, text, prefix_end(label, count, text, position))
 
-  if count > 0 {
-    prefix_step(tokens, at, label, count - 1, text, position)
-    unfold fits(tokens, at + count - 1, text, prefix_end(label, count - 1, text, position))
-  }
+  if count > 0 { prefix_step(tokens, at, label, count - 1, text, position) }
 }
 
 pub spec fn have_same_bytes(tokens: [u8], at: Int, count: Int, text: [u8], position: Int) -> Bool {
@@ -133,10 +129,7 @@ pub proof fn literal_step(tokens: [u8], at: Int, count: Int, text: [u8], positio
     == (have_same_bytes(tokens, at, count, text, position)
       and fits(tokens, at + count, text, position + count))
 
-  if count > 0 {
-    literal_step(tokens, at, count - 1, text, position)
-    unfold fits(tokens, at + count - 1, text, position + count - 1)
-  }
+  if count > 0 { literal_step(tokens, at, count - 1, text, position) }
 }
 
 // Only the tokens from `at` on matter.
@@ -152,10 +145,7 @@ pub proof fn same_rest_fits(
   decreases tokens.size - at
   claim fits(tokens, at, text, position) == fits(other, other_at, text, position)
 
-  unfold fits(tokens, at, text, position)
-  unfold fits(other, other_at, text, position)
   if at < tokens.size {
-    prove tokens[at] == tokens[at..][0] and tokens[at + 1..] == tokens[at..][1..]
     prove every later in -1..text.size + 1 {
       fits(tokens, at + 1, text, later) == fits(other, other_at + 1, text, later)
     } by {

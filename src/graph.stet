@@ -1,13 +1,13 @@
 // What an image means for one identity, as a graph of the places that its links lead to. It has no
 // order of work, no marks and no scratch space. Only proofs use this.
 
-import ./chain { after_chain, fit_forward, is_whole_chain }
+import ./chain { after_chain, fit_forward }
 import ./glob { label_end, nowhere }
 import ./haystack { padded }
 import ./layout { Tree }
-import ./leaf { Leaf, exact_ending, is_whole_tail, open_ending, tail_fits }
+import ./leaf { Leaf, exact_ending, open_ending, tail_fits }
 import ./node { Link, Node }
-import ./ranking { Hit, Numbers }
+import ./ranking { Hit }
 import ./root { Starts, starts_for }
 import ./search { after_finder_at, may_start }
 
@@ -196,8 +196,6 @@ pub spec fn Graph.reaches(self, place: Place) -> Bool { @leads(:root, place) }
 proof fn by_route(graph: Graph, route: Route, from: Place, to: Place) {
   require graph.has_route(route, from, to)
   claim graph.leads(from, to)
-
-  unfold graph.leads(from, to)
 }
 
 pub proof fn first_edge(graph: Graph, from: Place, to: Place) {

@@ -91,10 +91,8 @@ pub proof fn text_has_no_filler(text: [u8]) {
   claim every at in 0..text.size { text[at] < filler }
 
   if text.size > 0 {
-    utf8_rest(text)
     spec width = utf8_width(text[0])
     text_has_no_filler(text[width..])
-    prove every at in width..text.size { text[at] == text[width..][at - width] }
   }
 }
 

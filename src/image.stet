@@ -235,22 +235,12 @@ spec fn Image.is_indexed(self, driver: u32) -> Bool {
 pub proof fn names_differ(image: Image, a: u32, b: u32) {
   require image.has_sound_names()
   claim if max(a, b) < image.header.driver_count and image.name_of(a) == image.name_of(b) { a == b }
-
-  unfold image.has_sound_names()
 }
 
 pub proof fn name_is_found(image: Image, name: Str) {
   claim if image.has_sound_names() {
     every driver in 0..image.header.driver_count {
       if image.name_of(driver) == name.bytes { image.find_driver(name) == driver }
-    }
-  } by {
-    unfold image.has_sound_names()
-    prove every driver in 0..image.header.driver_count {
-      if image.name_of(driver) == name.bytes { image.find_driver(name) == driver }
-    } by {
-      unfold image.name_of(driver)
-      unfold image.is_indexed(driver)
     }
   }
 }
@@ -264,11 +254,6 @@ pub fn Image.audit_names(self, names: [Str]) fails Damaged {
 
   if @header.second is none or names.size != @header.driver_count { fail Damaged {} }
   for driver in 0..@header.driver_count {
-    invariant every done in 0..driver { @name_of(done) == names[done].bytes and @is_indexed(done) }
-    invariant every done in 0..driver {
-      every earlier in 0..done { names[earlier] < names[done] }
-    }
-
     name = @driver_name(driver)
     if name != names[driver] or @find_driver(name) != driver { fail Damaged {} }
     if driver > 0 and name <= names[driver - 1] { fail Damaged {} }

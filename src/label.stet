@@ -5,10 +5,7 @@ must not panic
 
 import masks { bitmask_x16 }
 
-import ./glob {
-  is_boundary, label_end, mismatch_lasts, next_boundary, nowhere, prefix_end, same_bytes_match,
-  token_end,
-}
+import ./glob { label_end, mismatch_lasts, nowhere, prefix_end, same_bytes_match, token_end }
 import ./haystack { Haystack, padded }
 import ./image { Damaged, TooLarge }
 import ./pattern { blank }
@@ -145,17 +142,7 @@ fn match_slowly(tokens: [u8], text: [u8], position: Size) -> Size? {
     }
 
     end += 1
-    spec first = end
-    while token == blank and end < text.size and not starts_character(text[end]) {
-      invariant first <= end <= text.size
-      invariant if token == blank {
-        next_boundary(text, end) == next_boundary(text, first)
-      } else {
-        end == first
-      }
-
-      end += 1
-    }
+    while token == blank and end < text.size and not starts_character(text[end]) { end += 1 }
   }
 
   end
@@ -199,8 +186,6 @@ inline fn token_start(token: u8, text: [u8], end: Size) -> Size? {
 
   if end < text.size and not starts_character(text[end]) { return none }
   for start in reverse 0..end {
-    invariant every inside in start..end { not is_boundary(text, inside) }
-
     if starts_character(text[start]) { return start }
   }
 

@@ -120,9 +120,6 @@ pub inline fn latest_start<margin>(image: [u8], offset: Size, haystack: Haystack
   if offset + 4 + padding_size > image.size { fail Damaged {} }
   suffix = Label.at(image, offset + 4)
   limit = if suffix.size == 0 { haystack.size } else { try suffix.suffix_start(haystack.text()) }
-  prove every start in 0..haystack.size + 1 {
-    (label_end(suffix.tokens(), haystack.text(), start) == haystack.size) == (start == limit)
-  }
 
   Chain.at(image, suffix.end()).last_start(haystack, limit)
 }

@@ -161,8 +161,6 @@ pub spec fn Node.is_in_its_slot(self, image: [u8], key: u64) -> Bool {
 
 pub proof fn child_is_in_its_slot(node: Node, image: [u8], key: u64) {
   claim if node.child_at(image, key) is not none { node.is_in_its_slot(image, key) }
-
-  unfold node.child_at(image, key)
 }
 
 pub spec fn Node.child_after(self, image: [u8], text: [u8], position: Int) -> Link? {
@@ -195,11 +193,7 @@ pub proof fn is_key_at(word: u64, text: [u8], position: Int, size: Width) {
 
   prove every k in 0..8 {
     byte_of(low_bytes(word, size), k) == if k < size { byte_of(word, k) } else { 0 }
-  } by {
-    cases size
   }
-
-  same_bytes_are_equal(low_bytes(word, size), key_at(text, position, size))
 }
 
 pub inline fn low_bytes(word: u64, count: Width) -> u64 {

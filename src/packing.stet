@@ -135,11 +135,9 @@ fn sorted_entries(tokens: Tokens, ids: [u32], rules: ProofOnly<List<Rule>>) -> L
   })
 
   spec unsorted = entries
-  prove every index in 0..rules.size { is_entry(unsorted[index], rules[index], ids[index]) }
   sort_entries(edit entries)
   proof same_entries_are_kept(unsorted, entries)
   entries.dedup()
-  prove every index in 0..rules.size { entries.has(unsorted[index]) }
   entries
 }
 
@@ -154,9 +152,6 @@ proof fn same_entries_are_kept(unsorted: [Entry], sorted: [Entry]) {
   require is_permutation(sorted, unsorted)
   claim every entry in unsorted { sorted.deduped().has(entry) }
   claim every entry in sorted.deduped() { unsorted.has(entry) }
-
-  permutation_has_same_items(sorted, unsorted)
-  prove every entry in sorted.deduped() { sorted.has(entry) }
 }
 
 // Patterns that are empty or start with a wildcard all come under a stretch.
@@ -261,8 +256,6 @@ fn Drivers.audit_ids(self, rules: [Rule]) fails Damaged {
 
   check(@ids.size == rules.size)
   for index, rule in rules {
-    invariant every earlier in 0..index { @is_id_of(earlier, rules[earlier]) }
-
     check(@ids[index] < @names.size and @names[@ids[index]] == rule.driver)
   }
 }

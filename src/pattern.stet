@@ -3,8 +3,7 @@
 
 part proofs/pattern
 
-import ./glob { fits, is_boundary, next_boundary, nowhere }
-import ./haystack { text_has_no_filler }
+import ./glob { fits, is_boundary, next_boundary }
 import ./meaning { literal_count, literals_from, matches, matches_from, unescaped }
 
 pub const stretch: u8 = 0xfe
@@ -48,14 +47,12 @@ pub fn tokenize(pattern: Str) -> List<u8> fails BadEscape {
   claim if succeeds { result.size <= pattern.size }
   claim if succeeds { result == tokens_of(pattern.bytes) }
 
-  proof unfold tokens_of(pattern.bytes)
   var tokens = List<u8>(), owes_stretch = false, at = 0
   while at < pattern.size {
     invariant tokens.size + Int(owes_stretch) <= at
     invariant 0 <= at <= pattern.size
       and tokens + tokens_from(pattern.bytes, at, owes_stretch) == tokens_of(pattern.bytes)
 
-    proof unfold tokens_from(pattern.bytes, at, owes_stretch)
     match pattern[at] {
       '*' => owes_stretch = true
       '?' => tokens.push(blank)
@@ -74,7 +71,6 @@ pub fn tokenize(pattern: Str) -> List<u8> fails BadEscape {
     at += 1
   }
 
-  proof unfold tokens_from(pattern.bytes, at, owes_stretch)
   if owes_stretch { tokens.push(stretch) }
   tokens
 }
@@ -89,10 +85,6 @@ pub fn write_tokens(pattern: Str, edit out: [u8]) -> Size fails BadEscape {
 
   var irregular = u8(pattern.get(0) == '\\')
   for at in 1..pattern.size {
-    invariant if irregular == 0 {
-      every earlier in 0..at { not is_irregular(pattern.bytes, earlier) }
-    }
-
     (before, byte) = (pattern[at - 1], pattern[at])
     irregular |= u8((byte == '\\') | ((before == '*') & ((byte == '*') | (byte == '?'))))
   }
@@ -104,10 +96,7 @@ pub fn write_tokens(pattern: Str, edit out: [u8]) -> Size fails BadEscape {
   }
 
   proof regular_tokens(pattern.bytes, 0)
-  proof unfold tokens_of(pattern.bytes)
   for at, byte in pattern.bytes {
-    invariant every earlier in 0..at { out[earlier] == token_for(pattern[earlier]) }
-
     out[at] = if byte == '*' { stretch } else if byte == '?' { blank } else { byte }
   }
 

@@ -3,10 +3,7 @@
 
 import ./chain { more_room_forward }
 import ./graph { Graph, Place, Route, finder_of, first_edge, last_edge }
-import ./intact {
-  Edge, are_marked_apart, are_unlike, finds_at_most, finds_only, has_own_marks, has_room, is_intact,
-  is_marked, is_tree,
-}
+import ./intact { Edge, are_unlike, is_intact, is_tree }
 import ./layout
 
 // A round follows one of a search's starts, or the root, as far as the next searching nodes.
@@ -157,8 +154,6 @@ proof fn are_in_step(graph: Graph, from: Place, to: Place, other_from: Place, ot
   claim if edge.is_in(graph) and other.is_in(graph) and to.is_like(other_to) {
     edge.is_in_step(other)
   }
-
-  unfold is_tree(graph)
 }
 
 pub proof fn starts_sound(graph: Graph, room: layout.Room) {
@@ -168,18 +163,7 @@ pub proof fn starts_sound(graph: Graph, room: layout.Room) {
 
   claim progress.is_sound()
 
-  unfold is_intact(graph, room)
-  unfold is_tree(graph)
   first_edge(graph, :root, :root)
-  prove every place in progress.pending { graph.next(:root, place) and graph.reaches(place) } by {
-    unfold graph.next(:root, place)
-    last_edge(graph, :root, :root, place)
-  }
-
-  prove progress.is_real()
-  prove progress.is_closed()
-  prove progress.has_origins()
-  prove progress.is_ordered()
 }
 
 // What's known of a place that's pending.
@@ -192,10 +176,6 @@ pub proof fn is_pending(progress: Progress, index: Int) {
     progress.graph.reaches(other)
       and if other.is_like(place) { other.position() < place.position() } else { true }
   }
-
-  unfold progress.is_sound()
-  unfold progress.is_real()
-  unfold progress.is_ordered()
 }
 
 pub proof fn are_listed(progress: Progress) {
@@ -206,10 +186,6 @@ pub proof fn are_listed(progress: Progress) {
       and place is :search(_, position)
       and position >= 0
   }
-
-  unfold progress.is_sound()
-  unfold progress.is_real()
-  unfold progress.is_ordered()
 }
 
 pub proof fn visit_is_sound(before: Progress) {
@@ -226,23 +202,14 @@ pub proof fn visit_is_sound(before: Progress) {
   prove every branch in graph.branches(place) {
     place is :node(_, _) and graph.next(place, branch) and graph.reaches(branch)
   } by {
-    unfold graph.branches(place)
-    unfold graph.next(place, branch)
     last_edge(graph, :root, place, branch)
   }
 
   prove every other in before.pending { other == place or after.pending.has(other) }
-  prove every other in after.pending {
-    before.pending.has(other) or graph.branches(place).has(other)
-  }
 
   prove after.is_real() by { unfold before.is_real() }
   prove after.is_closed() by { unfold before.is_closed() }
-  prove after.has_origins() by {
-    unfold before.has_origins()
-    origins_last(before, after)
-    prove every branch in graph.branches(place) { after.comes_from(branch, after.recent) }
-  }
+  prove after.has_origins() by { origins_last(before, after) }
 
   visit_is_ordered(before)
 }
@@ -257,8 +224,6 @@ proof fn origins_last(before: Progress, after: Progress) {
   require every place in before.done { after.done.has(place) }
   claim every place in before.pending + before.recent { after.comes_from(place, after.recent) }
   claim every place in before.pending + before.done { after.comes_from(place, after.done) }
-
-  unfold before.has_origins()
 }
 
 proof fn visit_is_ordered(before: Progress) {
@@ -274,14 +239,6 @@ proof fn visit_is_ordered(before: Progress) {
 
   claim after.is_ordered()
 
-  unfold before.is_sound()
-  unfold before.is_ordered()
-  is_pending(before, count)
-  prove are_unlike(graph.branches(place)) by {
-    unfold is_intact(graph, before.room)
-    unfold is_tree(graph)
-  }
-
   prove every branch in graph.branches(place) {
     (every other in before.pending + before.recent { not other.is_like(branch) })
       and every other in before.done {
@@ -290,10 +247,6 @@ proof fn visit_is_ordered(before: Progress) {
   } by {
     branch_is_new(before, branch)
   }
-
-  prove are_unlike(after.pending)
-  prove every index in 0..count { not place.is_like(before.pending[index]) }
-  unfold after.is_ordered()
 }
 
 // Any other place at a branch's node came from an earlier visit to the same parent.
@@ -309,22 +262,6 @@ proof fn branch_is_new(before: Progress, branch: Place) {
   claim every other in before.pending + before.recent { not other.is_like(branch) }
   claim every other in before.done {
     if other.is_like(branch) { other.position() < branch.position() }
-  }
-
-  unfold before.is_sound()
-  unfold before.is_ordered()
-  unfold before.has_origins()
-  unfold is_intact(graph, before.room)
-  is_pending(before, count)
-  prove every other: Place {
-    every from: Place {
-      if other.is_like(branch) and graph.reaches(from) and graph.next(from, other) {
-        from.is_like(place)
-          and (from.position() >= place.position() or other.position() < branch.position())
-      }
-    }
-  } by {
-    are_in_step(graph, from, other, place, branch)
   }
 }
 
@@ -380,20 +317,6 @@ pub proof fn next_search_is_sound(before: Progress) {
   require before.is_sound(), before.is_between_searches(), before.started < before.searches.size
 
   claim after.is_sound()
-
-  unfold before.is_sound()
-  are_listed(before)
-  prove after.is_real() by { unfold before.is_real() }
-  prove after.is_ordered() by { unfold before.is_ordered() }
-  prove after.has_origins() by { unfold before.has_origins() }
-  prove after.is_closed() by {
-    unfold before.is_closed()
-    prove every search in before.searches {
-      every place: Place {
-        if before.graph.next(search, place) { place.position() < before.graph.text.size }
-      }
-    }
-  }
 }
 
 // Whether the last search to be started has no start from the cursor up to this position.
@@ -408,20 +331,6 @@ pub proof fn skip_is_sound(before: Progress, cursor: Int) {
   require before.is_sound(), before.cursor <= cursor, before.can_skip_to(cursor)
 
   claim after.is_sound()
-
-  unfold before.is_sound()
-  prove after.is_real() by { unfold before.is_real() }
-  prove after.is_ordered() by { unfold before.is_ordered() }
-  prove after.has_origins() by { unfold before.has_origins() }
-  prove after.is_closed() by {
-    unfold before.is_closed()
-    spec search = before.searches[before.started - 1]
-    prove every place: Place {
-      if before.graph.next(search, place) { not (before.cursor <= place.position() < cursor) }
-    } by {
-      unfold before.graph.next(search, place)
-    }
-  }
 }
 
 pub proof fn next_round_is_sound(before: Progress, first: Place) {
@@ -480,7 +389,6 @@ pub proof fn nothing_is_missed(progress: Progress, hit: Place) {
   require hit is :hit(_), progress.graph.reaches(hit)
   claim any leaf in progress.done { progress.graph.next(leaf, hit) }
 
-  unfold progress.graph.leads(:root, hit)
   prove every route: Route {
     if progress.graph.has_route(route, :root, hit) {
       any leaf in progress.done { progress.graph.next(leaf, hit) }
@@ -488,8 +396,6 @@ pub proof fn nothing_is_missed(progress: Progress, hit: Place) {
   } by {
     spec last = route.places.size - 2
     route_is_done(progress, route, hit, last)
-    unfold progress.graph.next(route.places[last], hit)
-    prove progress.graph.next(route.places[last], hit)
   }
 }
 
@@ -506,10 +412,6 @@ proof fn route_is_done(progress: Progress, route: Route, hit: Place, index: Int)
 
   if index > 0 {
     route_is_done(progress, route, hit, index - 1)
-    prove graph.next(places[index - 1], places[index])
-      and graph.next(places[index], places[index + 1])
-    unfold graph.next(places[index - 1], places[index])
-    unfold graph.next(places[index], places[index + 1])
     next_is_done(progress, places[index - 1], places[index])
   }
 }
@@ -525,15 +427,11 @@ proof fn next_is_done(progress: Progress, from: Place, to: Place) {
   claim progress.done.has(to)
 
   unfold progress.is_sound()
-  unfold progress.is_closed()
-  unfold progress.is_real()
-  unfold graph.next(from, to)
   if from is :search(offset, late) {
     prove every index, search in progress.searches {
       if search.is_like(from) and search.position() <= late { progress.done.has(to) }
     } by {
       spec finder = finder_of(graph.tree, offset)
-      are_listed(progress)
       more_room_forward(
         graph.tree.bytes,
         offset + 8,
@@ -543,8 +441,6 @@ proof fn next_is_done(progress: Progress, from: Place, to: Place) {
         late,
         to.position(),
       )
-      unfold graph.next(search, to)
-      prove graph.next(search, to) and progress.has_tried(index, to)
     }
   }
 }

@@ -109,8 +109,6 @@ pub proof fn audit_is_enough(audit: Audit, image: Image, rules: [Rule], ids: [u3
     tokens_count_the_same(rules[index].pattern.bytes)
     literals_fit(audit)
   }
-
-  unfold is_image_of(image, rules)
 }
 
 proof fn hit_is_of_rule(
@@ -141,17 +139,12 @@ proof fn hit_is_of_rule(
   } by {
     tokens_mean_the_same(rules[index].pattern.bytes, identity)
     tokens_count_the_same(rules[index].pattern.bytes)
-    names_differ(image, ids[index], hit.driver)
   }
 }
 
 pub proof fn works_for_each(image: Image, rules: [Rule], identity: [u8]) {
   require is_utf8(identity)
   claim if is_image_of(image, rules) { works_for(image, rules, identity) }
-
-  spec wrapped = Identity { bytes: identity }
-  unfold is_image_of(image, rules)
-  prove if is_image_of(image, rules) { works_for(image, rules, wrapped.bytes) }
 }
 
 // Whether the drivers that a ranking leaves out are those with these names.
@@ -179,8 +172,6 @@ pub proof fn ranked_is_answer(
   claim is_answer(found, rules, blocked, identity)
 
   spec hits = ranking.hits[..found.size]
-  unfold is_image_of(image, rules)
-  unfold image.has_sound_names()
   prove every hit: Hit {
     offers.has(hit) == any rule in rules { is_hit_of(image, rule, identity, hit) }
   }

@@ -186,7 +186,6 @@ pub fn Ranking.finish(edit self, image: Image, edit matches: [Match]) -> Size fa
   proof permutation_has_same_items(ranked, (old @hits)[..size])
   for index, hit in ranked {
     prove (old @offers).has(hit)
-    proof unfold image.name_of(hit.driver)
     driver = image.driver_name(hit.driver)
     matches[index] = Match { driver, literals: hit.literals, is_tied: is_tied(ranked, index) }
   }

@@ -7,7 +7,7 @@ import ./chain {
   Chain, after_chain, agrees, are_whole, fit_backward, fit_forward, is_short_at, is_whole_chain,
   max_short_size, next_segment, segment_end, sketch_size,
 }
-import ./glob { fits, label_end, label_step, literal_step, nowhere }
+import ./glob { fits, label_end, label_step, literal_step }
 import ./haystack { block_size, padded }
 import ./image { Damaged }
 import ./label { Label, after_label, is_whole_label, padding_size, tokens_at }

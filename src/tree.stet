@@ -10,7 +10,7 @@ import ./draft { Draft }
 import ./image { TooLarge }
 import ./leaf_pool { LeafPool }
 import ./node { DriverBits, Link, Width, low_bytes, max_key_size }
-import ./pattern { blank, stretch }
+import ./pattern { stretch }
 import ./search { put_search }
 
 pub data Entry { tokens: [u8], driver: u32 }

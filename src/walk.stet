@@ -5,23 +5,26 @@
 // which it's reached. So each node's visits are at rising positions, unless the image is damaged.
 //
 // Tails are shared by many paths, but each is only matched once in a lookup.
+//
+// `progress` and the other proof-only values cost nothing. They follow the walk through the graph
+// of the image (proofs/walk.stet), and `stet doc src/walk.stet --code` prints the code without
+// claims.
 
 must not panic
 
 part proofs/walk
 
-import ./chain { Chain, fit_forward }
+import ./chain { Chain }
 import ./glob { label_end, nowhere }
 import ./graph {
-  Graph, Place, driver_of, finder_of, has_hit, last_edge, leaf_of, node_of, plain_node_of,
-  side_place, start_place, starts_of, step_place, tail_of,
+  Graph, Place, driver_of, has_hit, last_edge, leaf_of, node_of, plain_node_of, side_place,
+  start_place, starts_of, step_place, tail_of,
 }
 import ./haystack { Buffer, Haystack, block_size, byte_of, can_copy, in_place, padded }
 import ./image { Damaged, Image, SecondPart }
 import ./intact {
-  Edge, are_marked_apart, finds_at_most, finds_only, fits_stack, has_own_marks, has_room,
-  is_all_readable, is_intact, is_readable, is_readable_leaf, plain_sides, plain_sides_rise,
-  waiting_count,
+  are_marked_apart, finds_only, fits_stack, has_room, is_all_readable, is_intact, is_readable,
+  is_readable_leaf, plain_sides, plain_sides_rise, waiting_count,
 }
 import ./lanes
 import ./layout { Room, Tree }
@@ -29,12 +32,12 @@ import ./leaf { Leaf, exact_ending, is_whole_tail, latest_start, open_ending }
 import ./marks { Marks }
 import ./node { Link, Node }
 import ./progress {
-  Progress, are_listed, is_pending, list_is_sound, next_round_is_sound, next_search_is_sound,
-  nothing_is_missed, skip_is_sound, starts_sound, visit_is_sound,
+  Progress, is_pending, list_is_sound, next_round_is_sound, next_search_is_sound, nothing_is_missed,
+  skip_is_sound, starts_sound, visit_is_sound,
 }
 import ./ranking { Hit, Numbers, Ranking, fit_in }
 import ./root { starts_for }
-import ./search { after_finder, chain_offset, finder_candidates, may_start }
+import ./search { after_finder, chain_offset, finder_candidates }
 import ./visits { Visit, Visits, is_start_count }
 
 pub type Walk { pub readonly tree: Tree, buffer: Buffer, scratch: Scratch }
@@ -144,7 +147,6 @@ inline fn Scratch.walk<margin>(
   }
 
   while @next_search < @search_count {
-    invariant @is_as_large(old self)
     invariant if was_ready {
       @is_on_course(tree, haystack.text(), ranking)
         and @progress.is_between_searches()
@@ -217,7 +219,6 @@ inline fn Scratch.follow<margin>(
 
   var step = first
   loop {
-    invariant @is_as_large(old self) and @next_search == old @next_search
     invariant if was_on_course {
       @is_on_course(tree, haystack.text(), ranking)
         and @holds(step)
@@ -321,8 +322,6 @@ inline fn Scratch.add_sides(
   }
 
   for index in 0..node.side_count {
-    invariant @is_as_large(old self) and @next_search == old @next_search
-    invariant @visits.nodes.room() <= (old @visits.nodes).room()
     invariant if was_on_course {
       @is_on_course(tree, text, ranking)
         and @progress.cursor == old @progress.cursor
@@ -332,7 +331,7 @@ inline fn Scratch.add_sides(
     }
 
     link = node.side(tree.bytes, index)
-    prove link == node.side_at(tree.bytes, index) by { unfold node.side_at(tree.bytes, index) }
+    prove link == node.side_at(tree.bytes, index)
     prove if was_on_course { @progress.pending[@step_count] == side_place(link, position) }
     proof plain_sides_rise(tree, node, index + 1, node.side_count)
     if link.is_searching() {
@@ -410,7 +409,6 @@ inline fn Scratch.search<margin>(
 ) fails Damaged {
   proved require @visits.tree == tree
   spec text = haystack.text()
-  spec finder = finder_of(tree, search.offset)
   spec was_on_course = (old self).is_on_course(tree, text, old ranking)
     and (old self).is_searching(search)
     and old @progress.cursor == 0
@@ -424,27 +422,18 @@ inline fn Scratch.search<margin>(
   }
 
   observe(:search(search.offset))
-  proof if was_on_course { search_is_readable(@progress) }
   chain = Chain.at(tree.bytes, chain_offset(search.offset))
   earliest = chain.first_end(haystack, search.position)
-  prove if was_on_course { @progress.can_skip_to(earliest else text.size) }
   @skip_to(proof_only(earliest else text.size), proof_only(ranking))
   var base = earliest else return
-  spec first = base
-  prove every start in first..text.size {
-    Graph { tree, text }.is_tried(search.offset, search.position, start)
-      == may_start(tree.bytes, finder, text, start)
-  }
 
   node = u32.of(after_finder(tree.bytes, chain.end)) else fail Damaged {}
   while base < haystack.size {
-    invariant base >= first and @is_as_large(old self) and @next_search == old @next_search
     invariant if was_on_course {
       @is_on_course(tree, text, ranking) and @is_searching(search) and @progress.cursor == base
     }
 
     starts = finder_candidates(tree.bytes, chain.end, haystack, base)
-    prove are_starts(Graph { tree, text }, search, base, 0, starts)
     @try_block(tree, node, base, starts, haystack, edit ranking, proof_only(search), observe)
     base += block_size
   }
@@ -469,7 +458,7 @@ inline fn Scratch.try_block<margin>(
     and (old self).is_searching(search)
     and old @progress.cursor == base
     and node == plain_node_of(tree, search.offset)
-    and are_starts(Graph { tree, text }, search, base, 0, all_starts)
+    and are_starts(Graph { tree, text }, search, base, all_starts)
   claim terminates
   claim @is_as_large(old self) and @next_search == old @next_search
   claim if was_on_course {
@@ -482,7 +471,6 @@ inline fn Scratch.try_block<margin>(
   var starts = lanes.below(all_starts, min(block_size, haystack.size - base))
   spec var tried = 0
   while starts != 0 {
-    invariant @is_as_large(old self) and @next_search == old @next_search
     invariant 0 <= tried <= block_size and every lane in 0..block_size {
       has_bit(starts, lane)
         == (lane >= tried and base + lane < text.size and has_bit(all_starts, lane))
@@ -545,7 +533,6 @@ inline fn Scratch.visit_leaf<margin>(
   }
 
   proof if was_on_course { can_offer(@progress) }
-  proof unfold leaf_of(tree, step.link)
   leaf = tree.leaf_at(step.link)
   if leaf_matches(tree, leaf, step, haystack, edit @visits, proof_only(@progress), observe) {
     offer_drivers(tree, leaf, step.link, edit ranking, proof_only(@progress))
@@ -582,7 +569,6 @@ inline fn leaf_matches<margin>(
       and knows_tails(graph, room, visits.tails)
   }
 
-  proof unfold graph.leaf_fits(step.link, step.position)
   end = leaf.label.match_at(haystack, step.position) else return false
   if leaf.ending == exact_ending { return end == haystack.size }
   if leaf.ending == open_ending { return true }
@@ -591,12 +577,7 @@ inline fn leaf_matches<margin>(
     tail_is_known(graph, room, step.link, step.position, visits.tails)
   }
 
-  proof unfold tail_of(tree, step.link)
   count = visits.start_count(tree, Int(tree.leaves) + leaf.tail(tree.bytes), haystack, observe)
-  proof if was_on_course {
-    tail_is_learned(graph, room, step.link, step.position, old visits.tails, visits.tails, count)
-  }
-
   end < count
 }
 
@@ -642,11 +623,5 @@ inline fn offer_drivers(
     }
 
     ranking.offer(leaf.other_driver(tree.bytes, index), leaf.literals)
-  }
-
-  prove every hit: Hit {
-    ranking.offers.has(hit) == ((old ranking.offers).has(hit) or has_hit(tree, link, hit))
-  } by {
-    unfold has_hit(tree, link, hit)
   }
 }

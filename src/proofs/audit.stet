@@ -349,17 +349,6 @@ spec fn Audit.is_ending(self, link: Link, leaf: Leaf, rest: [u8]) -> Bool {
   @tails.get(@tree.slot_at(offset)) is some(tail) and tail.offset == offset and tail.tokens == rest
 }
 
-// Whether no key leads to a slot.
-spec fn Audit.is_spare(self, node: Node, slot: u32) -> Bool {
-  node.slot_at(@tree.bytes, node.key_in(@tree.bytes, slot)) != slot
-}
-
-proof fn side_is_dealt(audit: Audit, number: Int, node: Node, side: Int, part: Part) {
-  require 0 <= side < node.side_count, audit.is_side(number, node, side, part)
-  claim audit.has_side(number, node, side)
-    and every index in part.first..part.end { audit.is_dealt(number, node, index) }
-}
-
 proof fn key_is_dealt(audit: Audit, number: Int, node: Node, key: u64, part: Part) {
   require audit.is_keyed(number, node, key, part)
   claim audit.has_key(number, node, key)
@@ -367,23 +356,4 @@ proof fn key_is_dealt(audit: Audit, number: Int, node: Node, key: u64, part: Par
   claim node.is_in_its_slot(audit.tree.bytes, key)
 
   child_is_in_its_slot(node, audit.tree.bytes, key)
-}
-
-proof fn no_key_is_left(audit: Audit, number: Int, node: Node, is_used: [Bool]) {
-  spec image = audit.tree.bytes
-
-  require is_used.size == node.shape.slot_count,
-    every slot in 0..is_used.size {
-      if is_used[slot] {
-        audit.has_key(number, node, node.key_in(image, u32(slot)))
-      } else {
-        audit.is_spare(node, u32(slot))
-      }
-    }
-
-  claim every key: u64 {
-    node.child_at(image, key) is none or audit.has_key(number, node, key)
-  } by {
-    child_is_in_its_slot(node, image, key)
-  }
 }

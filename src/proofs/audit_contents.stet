@@ -11,13 +11,11 @@ pub proof fn has_its_entries(audit: Audit, text: [u8], hit: Hit) {
 
   first_edge(graph, :root, :hit(hit))
   root_starts(audit, text)
-  unfold graph.branches(:root)
   prove every start: Place {
     if graph.next(:root, start) and graph.leads(start, :hit(hit)) {
       any entry in audit.entries { gives(entry, 0, text, 0, hit) }
     }
   } by {
-    unfold graph.next(:root, start)
     plot_means(audit, audit.number(spot_at(start)), text, 0, hit)
   }
 
@@ -87,9 +85,6 @@ proof fn passed_plot(audit: Audit, number: Int) {
   } else {
     audit.is_node(number)
   }
-
-  unfold audit.has_passed()
-  unfold audit.is_plot(number)
 }
 
 proof fn root_starts(audit: Audit, text: [u8]) {
@@ -99,14 +94,6 @@ proof fn root_starts(audit: Audit, text: [u8]) {
     and audit.is_start(starts.wild)
     and audit.is_start(starts.literal)
     and every index in 0..audit.entries.size { audit.has_start(index, starts.wild) }
-
-  unfold audit.has_passed()
-  unfold audit.is_root()
-  if starts_of(audit.tree, 0) is some(first) {
-    spec byte = Int(padded(text, 0))
-    prove audit.are_starts(u8(byte), first.wild)
-    unfold audit.are_starts(padded(text, 0), first.wild)
-  }
 }
 
 proof fn entry_is_reached(audit: Audit, index: Int, text: [u8], hit: Hit) {
@@ -127,9 +114,6 @@ proof fn entry_is_reached(audit: Audit, index: Int, text: [u8], hit: Hit) {
     spec offset = (if is_literal_first { starts.literal } else { starts.wild }) else 0
     plot_means(audit, audit.number(:node(offset)), text, 0, hit)
     unfold graph.branches(:root)
-    unfold graph.next(:root, :node(offset, 0))
-    prove graph.next(:root, :node(offset, 0))
-    first_edge(graph, :root, :hit(hit))
   }
 }
 
@@ -141,7 +125,6 @@ proof fn plot_means(audit: Audit, number: Int, text: [u8], position: Int, hit: H
     == audit.any_gives(part_of(plot), plot.depth, text, position, hit)
 
   are_right(audit, number - 1, text, hit)
-  unfold audit.is_right(number, text, hit)
 }
 
 proof fn are_right(audit: Audit, before: Int, text: [u8], hit: Hit) {
@@ -165,8 +148,6 @@ proof fn are_right(audit: Audit, before: Int, text: [u8], hit: Hit) {
         node_means(audit, number, text, position, hit)
       }
     }
-
-    unfold audit.is_right(number, text, hit)
   }
 }
 
@@ -187,11 +168,7 @@ proof fn child_means(
   claim Graph { tree: audit.tree, text }.leads(spot.at(position), :hit(hit))
     == audit.any_gives(part, depth, text, position, hit)
 
-  if spot is :leaf(link) {
-    leaf_means(audit, link, part, depth, text, position, hit)
-  } else {
-    unfold audit.is_right(audit.number(spot), text, hit)
-  }
+  if spot is :leaf(link) { leaf_means(audit, link, part, depth, text, position, hit) }
 }
 
 // A leaf leads only to itself and its hits.
@@ -202,17 +179,6 @@ proof fn leaf_leads(graph: Graph, link: Link, position: Int, to: Place) {
       or (to is :hit(hit) and graph.leaf_fits(link, position) and has_hit(graph.tree, link, hit)))
 
   first_edge(graph, from, to)
-  first_edge(graph, to, to)
-  unfold graph.next(from, to)
-  prove every middle: Place {
-    if graph.next(from, middle) and graph.leads(middle, to) { middle == to }
-  } by {
-    unfold graph.next(from, middle)
-    first_edge(graph, middle, to)
-    prove every later: Place { not graph.next(middle, later) } by {
-      unfold graph.next(middle, later)
-    }
-  }
 }
 
 proof fn leaf_means(
@@ -233,11 +199,6 @@ proof fn leaf_means(
 
   leaf_leads(graph, link, position, :hit(hit))
   leaf_fits_as_tokens(audit, link, part, depth, text, position)
-  unfold audit.is_leaf(link, part, depth)
-  unfold has_hit(audit.tree, link, hit)
-  prove every index in 0..part.end - part.first {
-    audit.is_in_leaf(link, part.first, part.first + index)
-  }
 }
 
 proof fn leaf_fits_as_tokens(
@@ -255,21 +216,15 @@ proof fn leaf_fits_as_tokens(
   claim audit.entries.get(part.first) is some(entry)
     and graph.leaf_fits(link, position) == fits(entry.tokens, depth, text, position)
 
-  unfold audit.is_leaf(link, part, depth)
-  unfold graph.leaf_fits(link, position)
   if leaf_of(audit.tree, link) is some(leaf) {
     spec (tokens, label) = (audit.entries[part.first].tokens, leaf.label.tokens())
     spec (end, after) = (label_end(label, text, position), depth + label.size)
     label_step(tokens, depth, label, text, position)
-    if leaf.ending == exact_ending {
-      unfold fits(tokens, after, text, end)
-    } else if leaf.ending == open_ending {
+    if leaf.ending == exact_ending {} else if leaf.ending == open_ending {
       prove tokens[after] == tokens[after..][0]
-      unfold fits(tokens, after, text, end)
       unfold fits(tokens, after + 1, text, text.size)
     } else if end != nowhere {
       spec tail = audit.tails[audit.tree.slot_at(tail_of(audit.tree, link))]
-      unfold audit.has_passed()
       tail_fits_as_tokens(audit.tree.bytes, tail.offset, tail.tokens, text, end)
       same_rest_fits(tokens, after, tail.tokens, 0, text, end)
     }
@@ -305,13 +260,6 @@ proof fn search_means(audit: Audit, number: Int, text: [u8], position: Int, hit:
     entry_is_searched(audit, number, piece, index, text, position)
   }
 
-  prove every start in 0..text.size + 1 {
-    graph.leads(:node(plain, start), :hit(hit))
-      == audit.any_gives(part_of(plot), depth, text, start, hit)
-  } by {
-    child_means(audit, number, :node(plain), part_of(plot), depth, text, start, hit)
-  }
-
   search_leads(graph, plot.offset, plain, position, :hit(hit))
 }
 
@@ -325,17 +273,6 @@ proof fn search_leads(graph: Graph, offset: u32, plain: u32, position: Int, to: 
   }
 
   first_edge(graph, from, to)
-  prove every start in 0..graph.text.size + 1 {
-    graph.next(from, :node(plain, start)) == graph.is_tried(offset, position, start)
-  } by {
-    unfold graph.next(from, :node(plain, start))
-  }
-
-  prove every middle: Place {
-    if graph.next(from, middle) { middle == :node(plain, middle.position()) }
-  } by {
-    unfold graph.next(from, middle)
-  }
 }
 
 proof fn entry_is_searched(
@@ -380,14 +317,6 @@ proof fn key_step(key: u64, tokens: [u8], at: Int, size: Width, text: [u8], posi
       and fits(tokens, at + size, text, position + size))
 
   literal_step(tokens, at, size, text, position)
-  if have_same_bytes(tokens, at, size, text, position) {
-    same_bytes_are_equal(key_at(text, position, size), key)
-  } else if position + size <= text.size {
-    prove every k in 0..size {
-      byte_of(key, k) == tokens[at + k]
-        and byte_of(key_at(text, position, size), k) == text[position + k]
-    }
-  }
 }
 
 proof fn node_means(audit: Audit, number: Int, text: [u8], position: Int, hit: Hit) {
@@ -405,10 +334,7 @@ proof fn node_means(audit: Audit, number: Int, text: [u8], position: Int, hit: H
   claim graph.leads(from, :hit(hit))
     == audit.any_gives(part_of(plot), plot.depth, text, position, hit)
 
-  passed_plot(audit, number)
-  unfold audit.is_node(number)
   fork_leads(graph, from, :hit(hit))
-  unfold graph.branches(from)
   if node_of(audit.tree, plot.offset) is some(node) {
     spec label = node.label.tokens()
     spec (end, depth) = (label_end(label, text, position), plot.depth + label.size)
@@ -430,11 +356,6 @@ proof fn fork_leads(graph: Graph, from: Place, to: Place) {
     == (from == to or any branch in graph.branches(from) { graph.leads(branch, to) })
 
   first_edge(graph, from, to)
-  prove every middle: Place { graph.next(from, middle) == graph.branches(from).has(middle) } by {
-    unfold graph.next(from, middle)
-  }
-
-  prove every branch in graph.branches(from) { graph.next(from, branch) }
 }
 
 proof fn branches_mean(audit: Audit, number: Int, node: Node, text: [u8], end: Int, hit: Hit) {
@@ -456,7 +377,6 @@ proof fn branches_mean(audit: Audit, number: Int, node: Node, text: [u8], end: I
   prove every side in 0..node.side_count {
     if graph.leads(branches[side], :hit(hit)) { is_given }
   } by {
-    unfold audit.has_side(number, node, side)
     prove every part: Part {
       if audit.is_side(number, node, side, part) { is_given }
     } by {
@@ -466,7 +386,6 @@ proof fn branches_mean(audit: Audit, number: Int, node: Node, text: [u8], end: I
 
   spec key = key_at(text, end, node.key_size)
   if graph.child(node, end).first() is some(child) and graph.leads(child, :hit(hit)) {
-    unfold audit.has_key(number, node, key)
     prove every part: Part {
       if audit.is_keyed(number, node, key, part) { is_given }
     } by {
@@ -479,7 +398,6 @@ proof fn branches_mean(audit: Audit, number: Int, node: Node, text: [u8], end: I
       is_reached
     }
   } by {
-    unfold audit.is_dealt(number, node, index)
     prove every part: Part {
       every side in 0..node.side_count {
         if part.first <= index < part.end and audit.is_side(number, node, side, part) { is_reached }
@@ -524,7 +442,6 @@ proof fn side_means(
         == audit.any_gives(part, depth, text, end, hit)
   }
 
-  unfold audit.is_side(number, node, side, part)
   if audit.is_side(number, node, side, part) {
     child_means(audit, number, audit.side_spot_at(node, side), part, depth, text, end, hit)
   }
@@ -559,7 +476,6 @@ proof fn key_means(
           and graph.leads(child, :hit(hit)))
   }
 
-  unfold audit.is_keyed(number, node, key, part)
   if audit.is_keyed(number, node, key, part)
       and node.child_at(audit.tree.bytes, key) is some(link) {
     prove every index in part.first..part.end {
@@ -590,11 +506,9 @@ pub proof fn literals_fit(audit: Audit) {
   require audit.has_passed()
   claim every entry in audit.entries { literals_in(entry.tokens) <= 0xffff_ffff }
 
-  root_starts(audit, [])
   prove every index in 0..audit.entries.size {
     literals_in(audit.entries[index].tokens) <= 0xffff_ffff
   } by {
-    unfold audit.has_start(index, starts_of(audit.tree, padded([], 0))?.wild)
     prove every number, plot in audit.plots {
       if plot.first <= index < plot.end { literals_in(audit.entries[index].tokens) <= 0xffff_ffff }
     } by {
@@ -622,9 +536,7 @@ proof fn is_in_a_leaf(audit: Audit, number: Int, index: Int) {
   }
 
   unfold audit.is_search(number)
-  unfold audit.is_node(number)
   if not plot.is_searching and node_of(audit.tree, plot.offset) is some(node) {
-    unfold audit.has_branches(number, node)
     unfold audit.is_dealt(number, node, index)
     prove every part: Part {
       every side in 0..node.side_count {
@@ -632,18 +544,6 @@ proof fn is_in_a_leaf(audit: Audit, number: Int, index: Int) {
       }
     } by {
       unfold audit.is_side(number, node, side, part)
-      unfold audit.is_leaf(node.side_at(audit.tree.bytes, side), part, plot.depth + node.label.size)
-    }
-
-    prove every part: Part {
-      every key: u64 {
-        if part.first <= index < part.end and audit.is_keyed(number, node, key, part) { does_fit }
-      }
-    } by {
-      unfold audit.is_keyed(number, node, key, part)
-      if node.child_at(audit.tree.bytes, key) is some(link) {
-        unfold audit.is_leaf(link, part, plot.depth + node.label.size + node.key_size)
-      }
     }
   }
 }

@@ -13,7 +13,6 @@ pub proof fn is_always_intact(audit: Audit, text: [u8]) {
   has_one_parent(audit, text)
   marks_are_own(audit, text)
   room_is_enough(audit, text)
-  unfold is_intact(graph, audit.room)
 }
 
 // The number of a place's plot, or -1 if it has none, as the root doesn't.
@@ -74,13 +73,7 @@ proof fn child_is_edge(
   }
 
   if spot is :leaf(link) and audit.is_leaf(link, part, depth) {
-    unfold audit.is_leaf(link, part, depth)
-    unfold audit.has_passed()
     unfold is_readable_leaf(audit.tree, audit.room, link)
-    unfold tail_of(audit.tree, link)
-    prove every index in 0..part.end - part.first {
-      audit.is_in_leaf(link, part.first, part.first + index)
-    }
   }
 }
 
@@ -131,8 +124,6 @@ proof fn node_branches(audit: Audit, text: [u8], from: Place) {
     }
 
   passed_plot(audit, number)
-  unfold audit.is_node(number)
-  unfold graph.branches(from)
   if node_of(audit.tree, from.offset()) is some(node) {
     spec end = label_end(node.label.tokens(), text, from.position())
     prove every index in 0..branches.size {
@@ -153,14 +144,11 @@ proof fn side_is_branch(audit: Audit, number: Int, node: Node, text: [u8], end: 
   spec branch = Graph { tree: audit.tree, text }.sides(node, end)[side]
   claim audit.is_branch_at(number, node, end, side, branch)
 
-  unfold audit.has_branches(number, node)
-  unfold audit.has_side(number, node, side)
   prove every part: Part {
     if audit.is_side(number, node, side, part) {
       audit.is_branch_at(number, node, end, side, branch)
     }
   } by {
-    unfold audit.is_side(number, node, side, part)
     child_is_edge(
       audit,
       number,
@@ -180,14 +168,11 @@ proof fn child_is_branch(audit: Audit, number: Int, node: Node, text: [u8], end:
   claim audit.is_branch_at(number, node, end, node.side_count, children[0])
 
   spec key = key_at(text, end, node.key_size)
-  unfold audit.has_branches(number, node)
-  unfold audit.has_key(number, node, key)
   prove every part: Part {
     if audit.is_keyed(number, node, key, part) {
       audit.is_branch_at(number, node, end, node.side_count, children[0])
     }
   } by {
-    unfold audit.is_keyed(number, node, key, part)
     child_is_edge(
       audit,
       number,
@@ -220,20 +205,9 @@ proof fn fork_branches(audit: Audit, text: [u8], from: Place) {
       every j in 0..min(node.side_count, branches.size) {
         i == j or audit.are_apart(spot_at(branches[i]), spot_at(branches[j]))
       }
-    } by {
-      unfold audit.is_branch(
-        audit.rank(from),
-        node,
-        spot_at(branches[i]),
-        if i < node.side_count { i } else { -1 },
-      )
     }
   } else {
-    unfold graph.branches(from)
     root_starts(audit, text)
-    if starts_of(audit.tree, padded(text, 0)) is some(starts) {
-      unfold audit.are_starts(padded(text, 0), starts.wild)
-    }
   }
 }
 
@@ -248,17 +222,7 @@ proof fn next_is_edge(audit: Audit, text: [u8], from: Place, to: Place) {
     audit.is_edge(audit.rank(from), to)
   }
 
-  unfold graph.next(from, to)
   fork_branches(audit, text, from)
-  if from is :search(_, _) {
-    passed_plot(audit, audit.rank(from))
-    unfold audit.is_search(audit.rank(from))
-  }
-
-  if from is :leaf(link, _) and to is :hit(hit) {
-    unfold has_hit(audit.tree, link, hit)
-    unfold is_readable_leaf(audit.tree, audit.room, link)
-  }
 }
 
 // This falls along every edge.
@@ -282,7 +246,6 @@ proof fn all_below_is_under(audit: Audit, text: [u8], from: Place, to: Place) {
     and (from is :root or is_marked(from) or not is_marked(to))
 
   first_edge(graph, from, to)
-  if audit.rank(from) >= 0 { passed_plot(audit, audit.rank(from)) }
   prove every middle: Place {
     if graph.next(from, middle) and graph.leads(middle, to) {
       audit.is_under(audit.rank(from), to)
@@ -310,22 +273,11 @@ proof fn all_is_readable(audit: Audit, text: [u8]) {
 
   claim is_all_readable(graph, audit.room)
 
-  root_starts(audit, text)
   prove every place: Place {
     if graph.reaches(place) { is_readable(audit.tree, audit.room, place) }
   } by {
     reached_is_covered(audit, text, place)
-    if is_marked(place) {
-      passed_plot(audit, audit.rank(place))
-      if place is :node(_, _) {
-        node_branches(audit, text, place)
-      } else {
-        unfold audit.is_search(audit.rank(place))
-      }
-    }
   }
-
-  unfold is_all_readable(graph, audit.room)
 }
 
 proof fn has_one_parent(audit: Audit, text: [u8]) {
@@ -340,11 +292,6 @@ proof fn has_one_parent(audit: Audit, text: [u8]) {
   } by {
     reached_is_covered(audit, text, place)
     fork_branches(audit, text, place)
-    prove every branch in graph.branches(place) {
-      audit.rank(branch) < 0 or audit.demand(spot_at(branch)).marks > 0
-    } by {
-      passed_plot(audit, audit.rank(branch))
-    }
   }
 
   prove every first: Edge {
@@ -356,8 +303,6 @@ proof fn has_one_parent(audit: Audit, text: [u8]) {
   } by {
     edges_are_in_step(audit, text, first, second)
   }
-
-  unfold is_tree(graph)
 }
 
 proof fn edges_are_in_step(audit: Audit, text: [u8], first: Edge, second: Edge) {
@@ -368,19 +313,15 @@ proof fn edges_are_in_step(audit: Audit, text: [u8], first: Edge, second: Edge) 
   claim first.is_in_step(second)
 
   reached_is_covered(audit, text, first.from)
-  reached_is_covered(audit, text, second.from)
   next_is_edge(audit, text, first.from, first.to)
   next_is_edge(audit, text, second.from, second.to)
   unfold graph.next(first.from, first.to)
   unfold graph.next(second.from, second.to)
-  prove first.from.is_like(second.from)
   spec (early, late) = (first.from.position(), second.from.position())
   if first.from is :node(offset, _) and early < late and node_of(audit.tree, offset) is some(node) {
     spec label = node.label.tokens()
     node_branches(audit, text, first.from)
     node_branches(audit, text, second.from)
-    unfold label_end(label, text, early)
-    unfold label_end(label, text, late)
     ends_in_order(label, label.size, text, early, late)
   }
 }
@@ -397,12 +338,8 @@ proof fn marks_are_own(audit: Audit, text: [u8]) {
       if graph.reaches(a) and graph.reaches(b) { are_marked_apart(audit.tree, a, b) }
     }
   } by {
-    reached_is_covered(audit, text, a)
-    reached_is_covered(audit, text, b)
     if is_marked(a) and is_marked(b) { marks_below_are_own(audit, text, :root, a, b) }
   }
-
-  unfold has_own_marks(graph)
 }
 
 proof fn marks_below_are_own(audit: Audit, text: [u8], from: Place, a: Place, b: Place) {
@@ -421,21 +358,12 @@ proof fn marks_below_are_own(audit: Audit, text: [u8], from: Place, a: Place, b:
 
   all_below_is_under(audit, text, from, a)
   all_below_is_under(audit, text, from, b)
-  if number >= 0 { passed_plot(audit, number) }
   if number < 0 or not audit.plots[number].is_repeated {
     fork_leads(graph, from, a)
     fork_leads(graph, from, b)
     fork_branches(audit, text, from)
     prove every branch in branches {
       if graph.leads(branch, a) { is_marked(branch) and audit.is_under(audit.rank(branch), a) }
-    } by {
-      all_below_is_under(audit, text, branch, a)
-    }
-
-    prove every branch in branches {
-      if graph.leads(branch, b) { is_marked(branch) and audit.is_under(audit.rank(branch), b) }
-    } by {
-      all_below_is_under(audit, text, branch, b)
     }
 
     prove every branch in branches {
@@ -459,13 +387,11 @@ proof fn room_is_enough(audit: Audit, text: [u8]) {
   } by {
     reached_is_covered(audit, text, edge.from)
     next_is_edge(audit, text, edge.from, edge.to)
-    if audit.rank(edge.to) >= 0 { passed_plot(audit, audit.rank(edge.to)) }
     stack_is_enough(audit, text, edge.to, room.steps)
   }
 
   root_finds_few(audit, text, :searches)
   root_finds_few(audit, text, :drivers)
-  unfold has_room(graph, room)
 }
 
 proof fn root_fits_stack(audit: Audit, text: [u8]) {
@@ -476,18 +402,13 @@ proof fn root_fits_stack(audit: Audit, text: [u8]) {
   claim fits_stack(graph, :root, room)
 
   root_starts(audit, text)
-  unfold graph.branches(:root)
-  unfold waiting_count(graph, :root)
   if starts_of(audit.tree, padded(text, 0)) is some(starts) {
-    unfold audit.are_starts(padded(text, 0), starts.wild)
     prove every branch in graph.branches(:root) {
       every more in room - waiting_count(graph, :root)..room + 1 { fits_stack(graph, branch, more) }
     } by {
       stack_is_enough(audit, text, branch, more)
     }
   }
-
-  unfold fits_stack(graph, :root, room)
 }
 
 proof fn stack_is_enough(audit: Audit, text: [u8], from: Place, room: Int) {
@@ -500,7 +421,6 @@ proof fn stack_is_enough(audit: Audit, text: [u8], from: Place, room: Int) {
   claim fits_stack(graph, from, room)
 
   spec branches = graph.branches(from)
-  unfold waiting_count(graph, from)
   if from is :node(offset, _) and node_of(audit.tree, offset) is some(node) {
     node_branches(audit, text, from)
     prove every index in 0..branches.size {
@@ -508,37 +428,14 @@ proof fn stack_is_enough(audit: Audit, text: [u8], from: Place, room: Int) {
         height(branches[index]) < height(from) and fits_stack(graph, branches[index], more)
       }
     } by {
-      unfold audit.is_branch(
-        audit.rank(from),
-        node,
-        spot_at(branches[index]),
-        if index < node.side_count { index } else { -1 },
-      )
       stack_is_enough(audit, text, branches[index], more)
     }
-
-    prove every index in 0..branches.size { height(branches[index]) < height(from) } by {
-      unfold audit.is_branch(
-        audit.rank(from),
-        node,
-        spot_at(branches[index]),
-        if index < node.side_count { index } else { -1 },
-      )
-    }
-  } else {
-    unfold graph.branches(from)
   }
-
-  unfold fits_stack(graph, from, room)
 }
 
 proof fn by_list(graph: Graph, from: Place, sought: Sought, count: Int, items: List<u32>) {
   require items.size <= count, finds_only(graph, from, sought, items)
   claim finds_at_most(graph, from, sought, count)
-
-  spec all = Numbers { items }
-  prove finds_only(graph, from, sought, all.items)
-  unfold finds_at_most(graph, from, sought, count)
 }
 
 spec fn Audit.total(self, places: [Place], count: Int, sought: Sought) -> Int {
@@ -579,12 +476,9 @@ proof fn totals_add_up(
     } by {
       fork_leads(graph, from, place)
     }
-
-    by_list(graph, from, sought, limit, found)
   } else {
     spec branch = branches[count - 1]
     spec own = amount(audit.demand(spot_at(branch)), sought)
-    unfold finds_at_most(graph, branch, sought, own)
     prove every all: Numbers {
       if all.items.size <= own and finds_only(graph, branch, sought, all.items) {
         finds_at_most(graph, from, sought, limit)
@@ -612,22 +506,14 @@ proof fn root_finds_few(audit: Audit, text: [u8], sought: Sought) {
       reached_is_covered(audit, text, place)
       if place is :hit(found) { prove ids[found.driver] == found.driver }
     }
-
-    by_list(graph, :root, sought, limit, ids)
   } else if starts_of(audit.tree, padded(text, 0)) is some(starts) {
-    root_starts(audit, text)
-    unfold audit.are_starts(padded(text, 0), starts.wild)
-    unfold graph.branches(:root)
     prove every branch in branches {
       finds_at_most(graph, branch, sought, amount(audit.demand(spot_at(branch)), sought))
     } by {
       finds_few(audit, text, branch, sought)
     }
 
-    unfold audit.total(branches, branches.size, sought) 3
     totals_add_up(audit, text, :root, sought, branches.size, [], limit)
-  } else {
-    root_starts(audit, text)
   }
 }
 
@@ -659,7 +545,6 @@ proof fn finds_few(audit: Audit, text: [u8], from: Place, sought: Sought) {
     search_finds_few(audit, text, from, sought)
   } else {
     node_branches(audit, text, from)
-    fork_branches(audit, text, from)
     prove every branch in branches {
       finds_at_most(graph, branch, sought, amount(audit.demand(spot_at(branch)), sought))
     } by {
@@ -670,7 +555,6 @@ proof fn finds_few(audit: Audit, text: [u8], from: Place, sought: Sought) {
       sides_add_up(audit, node, branches, node.side_count, sought)
     }
 
-    prove audit.total(branches, branches.size, sought) <= limit
     totals_add_up(audit, text, from, sought, branches.size, [], limit)
   }
 }
@@ -696,12 +580,6 @@ proof fn leaf_finds_few(audit: Audit, text: [u8], link: Link, position: Int, sou
     }
   } by {
     leaf_leads(graph, link, position, place)
-    if place is :hit(hit) {
-      unfold has_hit(audit.tree, link, hit)
-      prove every index in 0..limit {
-        driver_of(audit.tree, link, index) != hit.driver or drivers[index] == hit.driver
-      }
-    }
   }
 
   by_list(graph, :leaf(link, position), sought, limit, drivers)
@@ -720,8 +598,6 @@ proof fn search_finds_few(audit: Audit, text: [u8], from: Place, sought: Sought)
   claim finds_at_most(graph, from, sought, limit)
 
   passed_plot(audit, number)
-  unfold audit.is_search(number)
-  unfold audit.has_totals(number)
   prove every drivers: Numbers {
     every searches: Numbers {
       if audit.are_totals(number, drivers, searches) { finds_at_most(graph, from, sought, limit) }
@@ -734,7 +610,5 @@ proof fn search_finds_few(audit: Audit, text: [u8], from: Place, sought: Sought)
       all_below_is_under(audit, text, from, place)
       if place is :hit(hit) { plot_means(audit, number, text, from.position(), hit) }
     }
-
-    by_list(graph, from, sought, limit, items)
   }
 }

@@ -70,13 +70,6 @@ proof fn lanes_have_no_match(
   }
 
   claim has_no_match(image, offset, text, base + first, base + end)
-
-  prove every start in base + first..base + end {
-    segment_end(image, offset, text, start) == nowhere
-  } by {
-    prove not has_bit(starts, start - base)
-    unfold segment_end(image, offset, text, start)
-  }
 }
 
 pub proof fn more_room_forward(
@@ -92,27 +85,6 @@ pub proof fn more_room_forward(
   claim if fit_forward(image, offset, end, text, late, until) {
     fit_forward(image, offset, end, text, early, until)
   }
-
-  unfold fit_forward(image, offset, end, text, late, until)
-  unfold fit_forward(image, offset, end, text, early, until)
-}
-
-proof fn more_room_backward(
-  image: [u8],
-  offset: Int,
-  end: Int,
-  text: [u8],
-  from: Int,
-  early: Int,
-  late: Int,
-) {
-  require early <= late
-  claim if fit_backward(image, offset, end, text, from, early) {
-    fit_backward(image, offset, end, text, from, late)
-  }
-
-  unfold fit_backward(image, offset, end, text, from, early)
-  unfold fit_backward(image, offset, end, text, from, late)
 }
 
 proof fn segments_end_in_order(image: [u8], offset: Int, text: [u8], early: Int, late: Int) {
@@ -122,26 +94,7 @@ proof fn segments_end_in_order(image: [u8], offset: Int, text: [u8], early: Int,
   claim second == nowhere or segment_end(image, offset, text, early) <= second
 
   spec tokens = tokens_at(image, offset + sketch_size)
-  unfold segment_end(image, offset, text, early)
-  unfold segment_end(image, offset, text, late)
-  unfold label_end(tokens, text, early)
-  unfold label_end(tokens, text, late)
   if early < late { ends_in_order(tokens, tokens.size, text, early, late) }
-}
-
-proof fn skipped(chain: Chain, text: [u8], offset: Int, from: Int, later: Int) {
-  require offset < chain.end,
-    0 <= from <= later,
-    has_no_match(chain.image, offset, text, from, later)
-  claim same_forward(chain, text, offset, later, offset, from)
-
-  prove every until in 0..text.size {
-    fit_forward(chain.image, offset, chain.end, text, later, until)
-      == fit_forward(chain.image, offset, chain.end, text, from, until)
-  } by {
-    unfold fit_forward(chain.image, offset, chain.end, text, later, until)
-    unfold fit_forward(chain.image, offset, chain.end, text, from, until)
-  }
 }
 
 proof fn taken(chain: Chain, text: [u8], offset: Int, start: Int) {
@@ -156,22 +109,12 @@ proof fn taken(chain: Chain, text: [u8], offset: Int, start: Int) {
     fit_forward(image, next, chain.end, text, found, until)
       == fit_forward(image, offset, chain.end, text, start, until)
   } by {
-    unfold fit_forward(image, offset, chain.end, text, start, until)
     prove every later in start..text.size + 1 {
       if fit_forward(image, next, chain.end, text, segment_end(image, offset, text, later), until) {
         fit_forward(image, next, chain.end, text, found, until)
       }
     } by {
       segments_end_in_order(image, offset, text, start, later)
-      more_room_forward(
-        image,
-        next,
-        chain.end,
-        text,
-        found,
-        segment_end(image, offset, text, later),
-        until,
-      )
     }
   }
 }
@@ -185,16 +128,13 @@ proof fn first_found(chain: Chain, text: [u8], offset: Int, from: Int, found: In
 
   claim same_forward(chain, text, next, found, offset, from)
 
-  if found == nowhere {
-    skipped(chain, text, offset, from, text.size)
-  } else {
+  if found == nowhere {} else {
     prove every start in from..text.size + 1 {
       if segment_end(chain.image, offset, text, start) == found
           and has_no_match(chain.image, offset, text, from, start) {
         same_forward(chain, text, next, found, offset, from)
       }
     } by {
-      skipped(chain, text, offset, from, start)
       taken(chain, text, offset, start)
     }
   }
@@ -213,9 +153,6 @@ proof fn short_skipped(chain: Chain, text: [u8], offset: Int, base: Int, passed:
   require are_candidates(starts, chain.image, offset, text, base)
   require every lane in passed..block_size { not has_bit(starts, lane) }
   claim same_forward(chain, text, offset, base + block_size, offset, base + passed)
-
-  lanes_have_no_match(chain.image, offset, text, base, passed, block_size, starts)
-  skipped(chain, text, offset, base + passed, base + block_size)
 }
 
 proof fn short_found(
@@ -241,13 +178,6 @@ proof fn short_found(
     offset,
     base + passed,
   )
-
-  lanes_have_no_match(chain.image, offset, text, base, passed, first, starts)
-  skipped(chain, text, offset, base + passed, base + first)
-  if base + first <= text.size {
-    unfold segment_end(chain.image, offset, text, base + first)
-    taken(chain, text, offset, base + first)
-  }
 }
 
 proof fn last_found(chain: Chain, text: [u8], offset: Int, limit: Int, found: Int) {
@@ -256,43 +186,6 @@ proof fn last_found(chain: Chain, text: [u8], offset: Int, limit: Int, found: In
   require offset < chain.end, is_last_start(image, offset, text, limit, found)
 
   claim same_backward(chain, text, next, found, offset, limit)
-
-  prove every from in 0..text.size + 1 {
-    fit_backward(image, next, chain.end, text, from, found)
-      == fit_backward(image, offset, chain.end, text, from, limit)
-  } by {
-    unfold fit_backward(image, offset, chain.end, text, from, limit)
-    prove every start in 0..found + 1 {
-      if fit_backward(image, next, chain.end, text, from, start) {
-        fit_backward(image, next, chain.end, text, from, found)
-      }
-    } by {
-      more_room_backward(image, next, chain.end, text, from, start, found)
-    }
-  }
-}
-
-// No short segment that starts in these lanes or later ends by the limit, which is `left` lanes in.
-proof fn short_ends_late(
-  image: [u8],
-  offset: Int,
-  text: [u8],
-  base: Int,
-  left: Int,
-  first: Int,
-  starts: u32,
-) {
-  require is_short_at(image, offset), 0 <= base, 0 <= first, 0 <= left <= block_size
-  require are_candidates(starts, image, offset, text, base)
-  require every lane in first..left - image[offset + 3] { not has_bit(starts, lane) }
-  claim none_ends_by(image, offset, text, base + first, base + left)
-
-  lanes_have_no_match(image, offset, text, base, first, left - image[offset + 3], starts)
-  prove every start in base + first..text.size + 1 {
-    not (0 <= segment_end(image, offset, text, start) <= base + left)
-  } by {
-    unfold segment_end(image, offset, text, start)
-  }
 }
 
 proof fn short_skipped_back(
@@ -311,23 +204,6 @@ proof fn short_skipped_back(
 
   spec limit = if base == 0 { nowhere } else { base + min(left, image[offset + 3]) }
   claim same_backward(chain, text, offset, limit, offset, base + left)
-
-  short_ends_late(image, offset, text, base, left, 0, starts)
-  prove every start in 0..text.size + 1 {
-    if 0 <= segment_end(image, offset, text, start) <= base + left {
-      segment_end(image, offset, text, start) <= limit
-    }
-  } by {
-    unfold segment_end(image, offset, text, start)
-  }
-
-  prove every from in 0..text.size + 1 {
-    fit_backward(image, offset, chain.end, text, from, limit)
-      == fit_backward(image, offset, chain.end, text, from, base + left)
-  } by {
-    unfold fit_backward(image, offset, chain.end, text, from, limit)
-    unfold fit_backward(image, offset, chain.end, text, from, base + left)
-  }
 }
 
 proof fn short_found_back(
@@ -351,8 +227,4 @@ proof fn short_found_back(
   require every lane in last + 1..left - image[offset + 3] { not has_bit(starts, lane) }
 
   claim same_backward(chain, text, offset + sketch_size, base + last, offset, base + left)
-
-  short_ends_late(image, offset, text, base, left, last + 1, starts)
-  unfold segment_end(image, offset, text, base + last)
-  last_found(chain, text, offset, base + left, base + last)
 }

@@ -33,7 +33,6 @@ proof fn sketch_agrees(image: [u8], offset: Int, tokens: [u8], at: Int, text: [u
   }
 
   literal_step(tokens, at, image[offset + 3] % block_size + 1, text, start)
-  unfold agrees(image, offset, text, start)
 }
 
 proof fn segment_step(
@@ -51,19 +50,8 @@ proof fn segment_step(
   claim fits(tokens, at, text, start)
     == fits(tokens, at + segment.size, text, segment_end(image, offset, text, start))
 
-  unfold is_segment(image, offset, segment)
-  unfold segment_end(image, offset, text, start)
-  prove is_sketch(image, offset, tokens, at) by {
-    prove every index in at..at + segment.size { tokens[index] == segment[index - at] }
-  }
-
   sketch_agrees(image, offset, tokens, at, text, start)
-  if is_short_at(image, offset) {
-    literal_step(tokens, at, segment.size, text, start)
-    unfold agrees(image, offset, text, start)
-  } else {
-    label_step(tokens, at, segment, text, start)
-  }
+  if is_short_at(image, offset) {} else { label_step(tokens, at, segment, text, start) }
 }
 
 // Takes a pattern that has the chain's tokens at `base`.
@@ -120,14 +108,7 @@ proof fn forward_fits(
   claim fits(tokens, base + at, text, from)
     == fits_after_chain(image, offset, end, tokens, rest, text, from)
 
-  unfold fits(tokens, base + at, text, from)
-  if offset >= end {
-    prove every until in 0..text.size + 1 {
-      fit_forward(image, offset, end, text, from, until) == (0 <= from <= until)
-    } by {
-      unfold fit_forward(image, offset, end, text, from, until)
-    }
-  } else {
+  if offset >= end {} else {
     spec later = next_segment(image, offset)
     prove every start in 0..text.size + 1 {
       fits(tokens, base + at + 1, text, start) == fits_after_chain(
@@ -168,15 +149,6 @@ proof fn forward_fits(
         )
       }
     }
-
-    prove every until in 0..text.size + 1 {
-      fit_forward(image, offset, end, text, from, until)
-        == (from >= 0 and any start in from..text.size + 1 {
-          fit_forward(image, later, end, text, segment_end(image, offset, text, start), until)
-        })
-    } by {
-      unfold fit_forward(image, offset, end, text, from, until)
-    }
   }
 }
 
@@ -186,14 +158,11 @@ pub proof fn tail_fits_as_tokens(image: [u8], tail: Int, tokens: [u8], text: [u8
 
   spec (suffix, chain) = (tokens_at(image, tail + 4), after_label(image, tail + 4))
   spec cut = tokens.size - suffix.size
-  unfold is_tail(image, tail, tokens)
-  unfold tail_fits(image, tail, text, from)
   backward_fits(image, chain + 4, after_chain(image, chain), tokens, cut - 1, text, from)
   prove every start in 0..text.size + 1 {
     fits(tokens, cut, text, start) == (label_end(suffix, text, start) == text.size)
   } by {
     label_step(tokens, cut, suffix, text, start)
-    unfold fits(tokens, tokens.size, text, label_end(suffix, text, start))
   }
 }
 
@@ -224,23 +193,8 @@ proof fn backward_fits(
   decreases max(0, end - offset)
   claim fits(tokens, 0, text, from) == fits_before(image, offset, end, tokens, at + 1, text, from)
 
-  if offset >= end {
-    unfold fits(tokens, 0, text, from)
-    prove every until in 0..text.size + 1 {
-      fit_backward(image, offset, end, text, from, until) == (from <= until)
-    } by {
-      unfold fit_backward(image, offset, end, text, from, until)
-    }
-  } else {
+  if offset >= end {} else {
     spec later = next_segment(image, offset)
-    prove every until in 0..text.size + 1 {
-      fit_backward(image, offset, end, text, from, until) == any start in 0..text.size + 1 {
-        0 <= segment_end(image, offset, text, start) <= until
-          and fit_backward(image, later, end, text, from, start)
-      }
-    } by {
-      unfold fit_backward(image, offset, end, text, from, until)
-    }
 
     prove every next in 0..at {
       if is_segment(image, offset, tokens[next + 1..at])
@@ -256,7 +210,6 @@ proof fn backward_fits(
         }
       } by {
         segment_step(image, offset, tokens, next + 1, tokens[next + 1..at], text, start)
-        unfold fits(tokens, at, text, segment_end(image, offset, text, start))
       }
     }
   }
@@ -273,18 +226,5 @@ pub proof fn finder_misses_nothing(
   require passes_finder(image, finder, tokens, at), fits(tokens, at, text, start)
   claim start < text.size and may_start(image, finder, text, start)
 
-  unfold passes_finder(image, finder, tokens, at)
-  unfold may_start(image, finder, text, start)
-  if image[finder + 3] < filter_mark {
-    sketch_agrees(image, finder, tokens, at, text, start)
-  } else {
-    literal_step(tokens, at, max(1, image[finder + 3] - filter_mark), text, start)
-    prove every place in 0..3 {
-      groups_for(image, finder, place, padded(text, start + place))
-        == groups_for(image, finder, place, padded(tokens, at + place))
-    } by {
-      unfold groups_for(image, finder, place, padded(text, start + place))
-      unfold groups_for(image, finder, place, padded(tokens, at + place))
-    }
-  }
+  if image[finder + 3] < filter_mark { sketch_agrees(image, finder, tokens, at, text, start) }
 }

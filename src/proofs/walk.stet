@@ -149,8 +149,8 @@ spec fn sides_fit(graph: Graph, node: Node, end: Int, room: Int) -> Bool {
 }
 
 // Whether these are a search's starts in the block at `base`.
-spec fn are_starts(graph: Graph, search: Search, base: Int, first: Int, starts: u32) -> Bool {
-  every lane in first..block_size {
+spec fn are_starts(graph: Graph, search: Search, base: Int, starts: u32) -> Bool {
+  every lane in 0..block_size {
     if base + lane < graph.text.size {
       has_bit(starts, lane) == graph.is_tried(search.offset, search.position, base + lane)
     }
@@ -160,17 +160,6 @@ spec fn are_starts(graph: Graph, search: Search, base: Int, first: Int, starts: 
 proof fn place_is_readable(graph: Graph, room: Room, place: Place) {
   require is_intact(graph, room), graph.reaches(place)
   claim is_readable(graph.tree, room, place)
-
-  unfold is_intact(graph, room)
-  unfold is_all_readable(graph, room)
-}
-
-proof fn are_apart(graph: Graph, room: Room, a: Place, b: Place) {
-  require is_intact(graph, room)
-  claim if graph.reaches(a) and graph.reaches(b) { are_marked_apart(graph.tree, a, b) }
-
-  unfold is_intact(graph, room)
-  unfold has_own_marks(graph)
 }
 
 proof fn root_is_ready(graph: Graph, room: Room, nodes: Marks, tails: Marks, ranking: Ranking) {
@@ -216,12 +205,7 @@ proof fn is_own_mark(progress: Progress, marks: Marks, index: Int) {
     mark < searches.size and searches[mark].is_like(place) and searches[mark].position() <= position
   }
 
-  is_pending(progress, index)
-  are_listed(progress)
-  unfold are_marks(graph, progress.done, searches, marks)
-  prove every other in progress.done { are_marked_apart(graph.tree, other, place) } by {
-    are_apart(graph, progress.room, other, place)
-  }
+  prove every other in progress.done { are_marked_apart(graph.tree, other, place) }
 }
 
 proof fn can_enter(progress: Progress, marks: Marks) {
@@ -236,9 +220,7 @@ proof fn can_enter(progress: Progress, marks: Marks) {
   claim is_readable(graph.tree, progress.room, place)
     and marks.at(graph.tree.mark_at(place.offset())) < place.position()
 
-  is_pending(progress, last)
   is_own_mark(progress, marks, last)
-  place_is_readable(graph, progress.room, place)
 }
 
 proof fn node_is_visited(before: Progress, earlier: Marks, marks: Marks, ranking: Ranking) {
@@ -257,22 +239,6 @@ proof fn node_is_visited(before: Progress, earlier: Marks, marks: Marks, ranking
     and has_offers(graph, after.done, ranking.offers)
 
   visit_is_sound(before)
-  is_pending(before, last)
-  unfold are_marks(graph, before.done, before.searches, earlier)
-  unfold are_marks(graph, after.done, after.searches, marks)
-  prove after.done.has(place)
-  has_no_hits(graph, before.done, place, ranking.offers)
-}
-
-proof fn has_no_hits(graph: Graph, done: [Place], place: Place, offers: [Hit]) {
-  require has_offers(graph, done, offers), place is not :leaf(_, _)
-  claim has_offers(graph, done + [place], offers)
-
-  unfold has_offers(graph, done, offers)
-  unfold has_offers(graph, done + [place], offers)
-  prove every hit: Hit { not graph.next(place, :hit(hit)) } by {
-    unfold graph.next(place, :hit(hit))
-  }
 }
 
 proof fn branches_of(graph: Graph, offset: u32, position: Int, node: Node, room: Int) {
@@ -291,10 +257,6 @@ proof fn branches_of(graph: Graph, offset: u32, position: Int, node: Node, room:
         fits_stack(graph, child, room - plain_sides(graph.tree, node, node.side_count))
       }
   }
-
-  unfold graph.branches(place)
-  unfold fits_stack(graph, place, room)
-  unfold waiting_count(graph, place)
 }
 
 proof fn can_list(progress: Progress, marks: Marks, index: Int) {
@@ -320,15 +282,10 @@ proof fn can_list(progress: Progress, marks: Marks, index: Int) {
     searches.size < progress.room.searches and every other in searches { not other.is_like(place) }
   }
 
-  is_pending(progress, index)
   is_own_mark(progress, marks, index)
   place_is_readable(graph, progress.room, place)
-  are_listed(progress)
   if mark < 0 {
-    unfold are_marks(graph, progress.done, searches, marks)
     unfold is_intact(graph, progress.room)
-    unfold has_room(graph, progress.room)
-    unfold finds_at_most(graph, :root, :searches, progress.room.searches)
     prove every all: Numbers {
       if finds_only(graph, :root, :searches, all.items) { searches.size < all.items.size }
     } by {
@@ -366,19 +323,7 @@ proof fn search_is_listed(
     and are_marks(graph, after.done, after.searches, marks)
     and has_offers(graph, after.done, ranking.offers)
 
-  can_list(before, earlier, index)
   list_is_sound(before, index, earlier.at(slot) < 0)
-  unfold are_marks(graph, before.done, before.searches, earlier)
-  unfold are_marks(graph, after.done, after.searches, marks)
-  has_no_hits(graph, before.done, place, ranking.offers)
-}
-
-proof fn search_is_readable(progress: Progress) {
-  require progress.is_sound(), progress.started > 0
-  claim is_readable(progress.graph.tree, progress.room, progress.searches[progress.started - 1])
-
-  are_listed(progress)
-  place_is_readable(progress.graph, progress.room, progress.searches[progress.started - 1])
 }
 
 proof fn lanes_are_skipped(
@@ -391,18 +336,12 @@ proof fn lanes_are_skipped(
 ) {
   require progress.searches.get(progress.started - 1) == search.place(),
     progress.cursor == base + first
-  require 0 <= first, end <= block_size, are_starts(progress.graph, search, base, 0, starts)
+  require 0 <= first, end <= block_size, are_starts(progress.graph, search, base, starts)
   require every lane in first..end {
     base + lane >= progress.graph.text.size or not has_bit(starts, lane)
   }
 
   claim progress.can_skip_to(base + end)
-
-  prove every start in base + first..base + end {
-    not progress.graph.is_tried(search.offset, search.position, start)
-  } by {
-    prove start >= progress.graph.text.size or not has_bit(starts, start - base)
-  }
 }
 
 proof fn round_is_started(before: Progress, first: Place, marks: Marks, ranking: Ranking) {
@@ -419,12 +358,7 @@ proof fn round_is_started(before: Progress, first: Place, marks: Marks, ranking:
 
   claim before.next_round(first).is_sound() and fits_stack(graph, first, before.room.steps)
 
-  are_listed(before)
-  unfold graph.next(search, first)
   next_round_is_sound(before, first)
-  unfold is_intact(graph, before.room)
-  unfold has_room(graph, before.room)
-  prove Edge { from: search, to: first }.is_in(graph)
 }
 
 proof fn can_offer(progress: Progress) {
@@ -443,16 +377,13 @@ proof fn can_offer(progress: Progress) {
       }
     }
 
-  is_pending(progress, last)
   place_is_readable(graph, progress.room, place)
   if place is :leaf(link, position) {
-    unfold is_readable_leaf(graph.tree, progress.room, link)
     prove every hit: Hit {
       if graph.leaf_fits(link, position) and has_hit(graph.tree, link, hit) {
         graph.reaches(:hit(hit))
       }
     } by {
-      unfold graph.next(place, :hit(hit))
       last_edge(graph, :root, place, :hit(hit))
     }
   }
@@ -479,16 +410,6 @@ proof fn leaf_is_visited(before: Progress, marks: Marks, earlier: Ranking, ranki
   claim graph.branches(place).is_empty()
 
   visit_is_sound(before)
-  unfold graph.branches(place)
-  unfold are_marks(graph, before.done, before.searches, marks)
-  unfold are_marks(graph, after.done, after.searches, marks)
-  unfold has_offers(graph, before.done, earlier.offers)
-  unfold has_offers(graph, after.done, ranking.offers)
-  prove every hit: Hit {
-    if graph.next(place, :hit(hit)) { ranking.offers.has(hit) }
-  } by {
-    unfold graph.next(place, :hit(hit))
-  }
 }
 
 proof fn tail_is_known(graph: Graph, room: Room, link: Link, position: Int, tails: Marks) {
@@ -504,42 +425,6 @@ proof fn tail_is_known(graph: Graph, room: Room, link: Link, position: Int, tail
     and is_whole_tail(graph.tree.bytes, tail)
     and 0 <= graph.tree.slot_at(tail) < tails.size()
   claim knows_tail(graph, tail, tails)
-
-  place_is_readable(graph, room, :leaf(link, position))
-  unfold is_readable_leaf(graph.tree, room, link)
-  unfold knows_tails(graph, room, tails)
-}
-
-proof fn tail_is_learned(
-  graph: Graph,
-  room: Room,
-  link: Link,
-  position: Int,
-  earlier: Marks,
-  tails: Marks,
-  count: Int,
-) {
-  spec tail = tail_of(graph.tree, link)
-
-  require is_intact(graph, room),
-    graph.reaches(:leaf(link, position)),
-    knows_tails(graph, room, earlier),
-    tail != nowhere
-  require tails == earlier
-    or (tails.is_raised(earlier, graph.tree.slot_at(tail), count)
-      and is_start_count(count, graph.tree.bytes, tail, graph.text))
-
-  claim knows_tails(graph, room, tails)
-
-  unfold knows_tails(graph, room, earlier)
-  unfold knows_tails(graph, room, tails)
-  prove every place: Place {
-    if graph.reaches(place) and place is :leaf(other, _) {
-      knows_tail(graph, tail_of(graph.tree, other), tails)
-    }
-  } by {
-    are_apart(graph, room, place, :leaf(link, position))
-  }
 }
 
 proof fn driver_is_ranked(
@@ -560,11 +445,7 @@ proof fn driver_is_ranked(
   claim driver_of(graph.tree, link, index) is not none and hit.driver < room.drivers
   claim graph.reaches(:hit(hit)) and fit_in(ranking.offers + [hit], room.matches)
 
-  unfold is_readable_leaf(graph.tree, room, link)
-  unfold has_hit(graph.tree, link, hit)
-  unfold is_intact(graph, room)
   unfold has_room(graph, room)
-  unfold finds_at_most(graph, :root, :drivers, room.matches)
   prove graph.reaches(:hit(hit))
 }
 
@@ -578,7 +459,6 @@ proof fn offers_are_complete(progress: Progress, ranking: Ranking) {
 
   claim is_complete(graph, ranking.offers)
 
-  unfold has_offers(graph, progress.done, ranking.offers)
   prove every hit: Hit {
     if graph.reaches(:hit(hit)) { ranking.offers.has(hit) }
   } by {
