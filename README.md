@@ -25,7 +25,7 @@ fn main() {
 
 | Call | What it does |
 |-|-|
-| `pack(rules)` | Returns the image, which you can save, or make a `const` so that it's part of your program. It fails on a bad escape, or if the image would outgrow its 32-bit offsets. |
+| `pack(rules)` | Returns the image, which you can save, or make a `const` so that it's part of your program. It fails on a bad escape, or if the image would outgrow its 32-bit offsets. It audits the image against the rules before it returns it. |
 | `Matcher.open(image)` | Borrows the image, checks its header, and allocates the scratch space for all later lookups. Open one matcher for each thread. |
 | `matcher.block(driver)` | Leaves a driver out of this matcher's lookups. It returns false if the image has no such driver. |
 | `matcher.lookup(identity)` | Returns each matching driver once, with the most literal characters first, as a slice that lasts until the matcher's next call. |
@@ -38,46 +38,61 @@ An image has no checksum, since testing one would mean reading all of it. `block
 
 demo/main.stet chooses drivers for a small laptop. Build it with `stet build demo/main.stet -o tmp/demo`, and run `tmp/demo`.
 
-Images that earlier versions saved, which start with `DDM1`, still open and give the same answers at their old speed. Pack the rules again to get the faster `DDM2`, which earlier versions can't open.
+Images that earlier versions saved, which start with `DDM1` or `DDM2`, still open and give the same answers. `DDM1` is as slow as it was, and a `DDM2` image takes about its own size in scratch space. Pack the rules again to get `DDM3`, which earlier versions can't open.
 
 ## Size and speed
 bench/startups.stet, which is built in the same way, invents 50,000 rules for about 5,000 drivers in the style of PCI, USB, device trees, ACPI and DMI. Each startup opens the image, blocks 10 drivers and looks up 300 identities. On one core of a shared x86-64 machine with AVX2:
 
 | | Now | With `DDM1` |
 |-|-|-|
-| A startup | 54 µs | 260 µs |
-| Packing 2.2 MB of rules | 20 ms | 82 ms |
-| The memory that packing takes | 3.4 MB | 24 MB |
-| The image | 0.77 MB | 1.08 MB |
+| A startup | 58 µs | 260 µs |
+| Packing 2.2 MB of rules | 32 ms | 82 ms |
+| The memory that packing takes | 7 MB | 24 MB |
+| The image | 0.80 MB | 1.08 MB |
 
-A matcher's scratch space for that image is 47 KB. bench/main.stet times other rules beside a scan of the list, where a lookup takes 0.17 µs and the scan 500 µs.
+A matcher's scratch space for that image is 51 KB. bench/main.stet times other rules beside a scan of the list, where a lookup takes 0.17 µs and the scan 500 µs.
 
-At worst a lookup visits each node once at each position. The worst table in test/large.stet has 50,000 patterns such as `*a*b*c*…`, nearly all live at once, and takes 14 ms for an identity of 60 characters.
+At worst a lookup visits each node once at each position. The worst table in test/large.stet has 50,000 patterns such as `*a*b*c*…`, nearly all live at once, and takes 16 ms for an identity of 60 characters.
 
 `DDM1` also shared whole subtrees that led to the same drivers, so it was better for one driver with thousands of overlapping patterns. With all 4,096 patterns of twelve `a`s or `?`s, a lookup that they all match took 0.5 µs, and now takes 120 µs.
 
 ## What's proved
-These hold for any identity and any image of either format, even a damaged one.
+**For any rules that `pack` accepts,** any names that you block and any identity, in any order of calls (proved.stet):
+- A lookup returns exactly the drivers that have a matching pattern and aren't blocked. Each comes once, with the number of literal characters in its most specific pattern that matches.
+- Those are drivers' names, and not only their numbers: no name comes twice, a blocked name never comes, and blocking one hides no other.
+- More literal characters come first, every tie is marked, and ties are in order of name.
+- `open`, `block` and `lookup` never fail. So the scratch space is always enough, and an intact image is never called damaged.
+
+src/meaning.stet says what "matching" and "literal characters" mean there, and `is_answer` in src/promise.stet says what a right answer is.
+
+**That proof rests on a check that runs in every call of `pack`.** The code that writes an image isn't proved. Instead `pack` audits the finished bytes against the rules, and panics if they don't hold them. What's proved is that an image which passes gives the right answer for every identity. It covers those bytes only for as long as they're unchanged.
+
+**For any bytes at all,** in any of the three formats and however they're damaged:
+- A lookup never visits the same node twice at the same position. In `DDM2` and `DDM3` it fails with `Damaged` instead, and also matches each shared tail only once. A leaf counts as part of the node that links to it, so a shared one may be read once for each link that's followed to it.
 - `open`, `block` and `lookup` always end and never panic, short of `open` running out of memory. In a native build, `block` and `lookup` never allocate.
 - More literal characters always come first, and a match is marked as tied exactly when another has as many.
-- No driver is ranked twice, and one that has been blocked is never ranked. The proof knows a driver by its number in the image, and not by its name.
-
-In a `DDM1` image, it's also proved that a lookup never visits the same node twice at the same position.
+- No driver's number is ranked twice, and one that has been blocked is never ranked. Damage can give two numbers one name, or hide a name from `block`.
 
 ## What's only tested
-- That a lookup in an image which `pack` makes now never visits the same node twice at the same position, and matches a shared tail only once. If that image is damaged, a lookup may repeat a visit, but it still ends.
-- That the search finds exactly the drivers with a matching pattern, counts their literal characters correctly, and never fails on an image that `pack` made. That includes its scratch space being enough. Lookups are compared with a plain scan and with `DDM1`'s, on generated rules and at full size.
-- That each name has one number, that `block` finds the right one, and that ties are in order of name.
-- Everything about `pack`, including that identical tails are shared.
+- That `pack` accepts all valid rules, so that its audit never panics, and that it refuses a bad escape.
+- That identical tails are stored once, and that the image doesn't depend on the rules' order.
+- That `block` returns false for a name which no rule has.
+- That an image which an earlier version saved gives the right answers, and has enough scratch space. It was never audited. `DDM1` is compared with a plain scan on generated rules, and `DDM2` on one saved image.
+- The times above. The proofs limit a lookup's visits, and not how long each one takes.
 
 ## The code
 A node branches on up to eight bytes at once, by a perfect hash, and the text after a stretch is looked for 32 bytes at a time. What follows a pattern's last branch is stored once, whichever driver it's for.
 
 | In src/ | |
 |-|-|
-| image.stet, name_index.stet | The header and the drivers' names |
-| root.stet, node.stet, search.stet, leaf.stet | The kinds of node |
-| label.stet, chain.stet, hashing.stet | A node's text and keys, and how they're matched |
+| image.stet, name_index.stet, layout.stet | The header, the drivers' names, and how the formats differ |
+| root.stet, node.stet, search.stet, leaf.stet | The kinds of node, and the leaves |
+| label.stet, chain.stet, hashing.stet, lanes.stet | A node's text and keys, and how they're matched |
 | packing.stet, pattern.stet, tree.stet, draft.stet, arranger.stet, leaf_pool.stet, demand.stet | Making an image, and working out the scratch space that it needs |
-| walk.stet, haystack.stet, ranking.stet | A lookup |
+| audit.stet, spelling.stet | Checking that image against its rules |
+| walk.stet, visits.stet, marks.stet, haystack.stet, ranking.stet | A lookup |
 | v1/ | A lookup in a `DDM1` image. The packer for those is kept in tests/v1/ |
+| meaning.stet, promise.stet | What's promised |
+| glob.stet, graph.stet, intact.stet, progress.stet, proofs/ | The steps of the proof |
+
+The proof has three steps. A pattern's tokens match what the pattern does (proofs/pattern.stet). An image that passes the audit is an intact graph, which leads to just the matching rules (proofs/audit_shape.stet and proofs/audit_contents.stet). And a walk of an intact graph finds all that it leads to (progress.stet and proofs/walk.stet).

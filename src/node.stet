@@ -181,11 +181,6 @@ pub spec fn key_at(text: [u8], position: Int, size: Width) -> u64 {
   text[position..position + size].load_le64_padded()
 }
 
-pub proof fn same_bytes_are_equal(a: u64, b: u64) {
-  require every k in 0..8 { byte_of(a, k) == byte_of(b, k) }
-  claim a == b
-}
-
 pub proof fn is_key_at(word: u64, text: [u8], position: Int, size: Width) {
   require 0 <= position, position + size <= text.size
   require every k in 0..size { byte_of(word, k) == text[position + k] }
