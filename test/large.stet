@@ -56,6 +56,26 @@ fn main() {
   compare("a deep tree", nested, ["{"x".repeat(4999)}-", "x".repeat(4999)])
 
   refuse_circle(wide + ["?", "?a", "??a", "??b"].map(pattern => Rule { pattern, driver: "blank" }))
+  rank_alternating(199_650)
+}
+
+// Every driver matches, and every other one matches better, so they're found far out of order. This
+// takes hundredths of a second, or many seconds if the time to sort them grows with their square.
+fn rank_alternating(count: Size) {
+  names = List.filled_by(count, n => "d{n.zero_pad(6)}")
+  better = List.filled_by(count / 2, n => names[2 * n])
+  worse = List.filled_by(count / 2, n => names[2 * n + 1])
+  image = drivermatch.pack(
+    names.map(driver => Rule { pattern: "usb:v1*", driver })
+      + better.map(driver => Rule { pattern: "usb:*:p0001", driver })
+  )
+
+  var matcher = Matcher.open(image)
+  start = Clock.monotonic()
+  matches = matcher.lookup("usb:v1:p0001")
+  spent = Clock.monotonic() - start
+  if matches.map(each => "{each.driver}") != better + worse { panic("the ranking is wrong") }
+  if spent > 1s { panic("ranking {count} drivers took {spent}") }
 }
 
 // Points a side back at its own node, in a large image. If the lookups went round it for a time
