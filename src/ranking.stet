@@ -2,6 +2,8 @@
 
 must not panic
 
+import cost
+
 import ./image { Damaged, Image }
 
 // A driver that has a matching pattern.
@@ -206,6 +208,9 @@ pub spec fn is_ranked(matches: [Match]) -> Bool {
 // to its last pass, an insertion sort.
 fn sort(edit hits: [Hit]) {
   claim is_permutation(hits, old hits) and is_in_order(hits, hits.size)
+
+  // However many drivers match, and in whatever order they're found, this can't stall a lookup.
+  claim cost.steps() <= 200 * hits.size
 
   var gap = hits.size / 3
   while gap > 1 {
