@@ -204,40 +204,75 @@ pub spec fn is_ranked(matches: [Match]) -> Bool {
   }
 }
 
-// This is Shell sort, which needs no memory or recursion. The usual two or three hits go straight
-// to its last pass, an insertion sort.
+// This is heapsort, which needs no memory or recursion. The library's `sort_unstable` doesn't claim
+// that its result is in order.
 fn sort(edit hits: [Hit]) {
   claim is_permutation(hits, old hits) and is_in_order(hits, hits.size)
 
   // However many drivers match, and in whatever order they're found, this can't stall a lookup.
   claim cost.steps() <= 200 * hits.size
 
-  var gap = hits.size / 3
-  while gap > 1 {
-    insertion_pass(edit hits, gap)
-    gap = gap * 5 / 11
+  for top in reverse 0..hits.size / 2 {
+    invariant is_heap(hits, top, hits.size)
+
+    sink(edit hits, top, hits.size)
   }
 
-  insertion_pass(edit hits, 1)
+  for last in reverse 1..hits.size {
+    invariant is_heap(hits, 0, last)
+    invariant every i in last..hits.size {
+      every j in 0..i { not outranks(hits[i], hits[j]) }
+    }
+
+    proof worst_is_on_top(hits, last + 1)
+    hits.swap(0, last)
+    sink(edit hits, 0, last)
+  }
 }
 
-fn insertion_pass(edit hits: [Hit], gap: Size) {
-  require gap > 0
-  claim is_permutation(hits, old hits)
-  claim if gap == 1 { is_in_order(hits, hits.size) }
+// Whether no hit from `top` on outranks one of its two children that are before `end`.
+spec fn is_heap(hits: [Hit], top: Int, end: Int) -> Bool {
+  end <= hits.size and every i in 1..end {
+    (i - 1) / 2 < top or not outranks(hits[(i - 1) / 2], hits[i])
+  }
+}
 
-  for next in 0..hits.size {
-    var at = next
-    while at >= gap and outranks(hits[at], hits[at - gap]) {
-      invariant if gap == 1 {
-        every i in 0..=next {
-          every j in 0..i { i == at or not outranks(hits[i], hits[j]) }
-        }
+proof fn worst_is_on_top(hits: [Hit], end: Int) {
+  require is_heap(hits, 0, end)
+  claim every i in 0..end { not outranks(hits[0], hits[i]) }
+
+  if end > 1 { worst_is_on_top(hits, end - 1) }
+}
+
+// Moves the hit at `top` down to its place in the heap that's below it.
+fn sink(edit hits: [Hit], top: Size, end: Size) {
+  require top < end <= hits.size
+  proved require is_heap(hits, top + 1, end)
+  claim is_heap(hits, top, end) and is_permutation(hits, old hits)
+  claim every i in end..hits.size { hits[i] == (old hits)[i] }
+  claim every i in 0..end {
+    any j in 0..end { hits[i] == (old hits)[j] }
+  }
+
+  claim cost.steps() <= 64
+
+  var at = top
+  while 2 * at + 1 < end {
+    invariant top <= at < end and cost.steps() <= (at + 1).bit_width()
+    invariant every i in 1..end {
+      parent = (i - 1) / 2
+      if parent == at {
+        at == top or not outranks(hits[(at - 1) / 2], hits[i])
+      } else {
+        parent < top or not outranks(hits[parent], hits[i])
       }
-
-      hits.swap(at, at - gap)
-      at -= gap
     }
+
+    var child = 2 * at + 1
+    if child + 1 < end and outranks(hits[child], hits[child + 1]) { child += 1 }
+    if not outranks(hits[at], hits[child]) { return }
+    hits.swap(at, child)
+    at = child
   }
 }
 
