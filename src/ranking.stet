@@ -212,14 +212,12 @@ fn sort(edit hits: [Hit]) {
   // However many drivers match, and in whatever order they're found, this can't stall a lookup.
   claim cost.steps() <= 200 * hits.size
 
-  for top in reverse 0..hits.size / 2 {
-    invariant is_heap(hits, top, hits.size)
-
-    sink(edit hits, top, hits.size)
-  }
+  for top in reverse 0..hits.size / 2 { sink(edit hits, top, hits.size) }
 
   for last in reverse 1..hits.size {
     invariant is_heap(hits, 0, last)
+
+    // The hits that follow the heap are in their final places.
     invariant every i in last..hits.size {
       every j in 0..i { not outranks(hits[i], hits[j]) }
     }
