@@ -34,7 +34,7 @@ A driver is ranked by its most specific pattern that matches. Drivers with equal
 
 A pattern has to match the whole identity. `?` is any one character (a Unicode code point), and `*` is any number of them, even none. `\?`, `\*` and `\\` are those characters themselves, and any other backslash is refused. Everything else is literal, including `[` and `]`, and case matters.
 
-An image has no checksum, since testing one would mean reading all of it. `block` and `lookup` fail with `Damaged` if they meet bytes that make no sense, but other damage can give wrong drivers.
+An image has no checksum, since testing one would mean reading all of it. `block` and `lookup` fail with `Damaged` if they meet bytes that make no sense, but much damage goes unnoticed and gives wrong drivers, even one that you blocked. An image that's forged to be slow can make one lookup take half a minute or more. So if yours could be changed, check it yourself before you open it.
 
 demo/main.stet chooses drivers for a small laptop. Build it with `stet build demo/main.stet -o tmp/demo`, and run `tmp/demo`.
 
@@ -79,10 +79,10 @@ src/meaning.stet says what "matching" and "literal characters" mean there, and `
 - That identical tails are stored once, and that the image doesn't depend on the rules' order.
 - That `block` returns false for a name which no rule has.
 - That an image which an earlier version saved gives the right answers, and has enough scratch space. It was never audited. `DDM1` is compared with a plain scan on generated rules, and `DDM2` on one saved image.
-- The times above. The proofs limit a lookup's visits, and not how long each one takes.
+- The times above, and that no pattern or damage stalls a lookup. The proofs limit its visits and its sorting, and not how long each visit takes.
 
 ## The code
-A node branches on up to eight bytes at once, by a perfect hash, and the text after a stretch is looked for 32 bytes at a time. What follows a pattern's last branch is stored once, whichever driver it's for.
+A node branches on up to eight bytes at once, by a perfect hash, and the text after a stretch is looked for 32 bytes at a time. What follows a pattern's last branch is stored once, whichever driver it's for. Since branches differ in width, patterns that end alike can have up to eight copies of that ending.
 
 | In src/ | |
 |-|-|
