@@ -71,7 +71,7 @@ src/meaning.stet says what "matching" and "literal characters" mean there, and `
 - A lookup never visits the same node twice at the same position. In `DDM2` and `DDM3` it fails with `Damaged` instead, and also matches each shared tail only once. A leaf counts as part of the node that links to it, so a shared one may be read once for each link that's followed to it.
 - `open`, `block` and `lookup` always end and never panic, short of `open` running out of memory. In a native build, `block` and `lookup` never allocate.
 - More literal characters always come first, and a match is marked as tied exactly when another has as many.
-- Sorting the matches takes at most 200 steps for each, however many there are. A step is about one turn of a loop.
+- Sorting the matches takes at most 200 comparisons for each, however many there are.
 - No driver's number is ranked twice, and one that has been blocked is never ranked. Damage can give two numbers one name, or hide a name from `block`.
 
 ## What's only tested

@@ -2,8 +2,6 @@
 
 must not panic
 
-import cost
-
 import ./image { Damaged, Image }
 
 // A driver that has a matching pattern.
@@ -210,12 +208,17 @@ fn sort(edit hits: [Hit]) {
   claim is_permutation(hits, old hits) and is_in_order(hits, hits.size)
 
   // However many drivers match, and in whatever order they're found, this can't stall a lookup.
-  claim cost.steps() <= 200 * hits.size
+  claim outranks.calls.size <= 200 * hits.size
 
-  for top in reverse 0..hits.size / 2 { sink(edit hits, top, hits.size) }
+  for top in reverse 0..hits.size / 2 {
+    invariant outranks.calls.size <= 128 * (hits.size / 2 - top)
+
+    sink(edit hits, top, hits.size)
+  }
 
   for last in reverse 1..hits.size {
     invariant is_heap(hits, 0, last)
+    invariant outranks.calls.size <= 128 * (hits.size / 2 + hits.size - last)
 
     // The hits that follow the heap are in their final places.
     invariant every i in last..hits.size {
@@ -252,11 +255,11 @@ fn sink(edit hits: [Hit], top: Size, end: Size) {
     any j in 0..end { hits[i] == (old hits)[j] }
   }
 
-  claim cost.steps() <= 64
+  claim outranks.calls.size <= 128
 
   var at = top
   while 2 * at + 1 < end {
-    invariant top <= at < end and cost.steps() <= (at + 1).bit_width()
+    invariant top <= at < end and outranks.calls.size <= 2 * (at + 1).bit_width()
     invariant every i in 1..end {
       parent = (i - 1) / 2
       if parent == at {
