@@ -217,10 +217,10 @@ fn sort(edit hits: [Hit]) {
   }
 
   for last in reverse 1..hits.size {
-    invariant is_heap(hits, 0, last)
     invariant outranks.calls.size <= 128 * (hits.size / 2 + hits.size - last)
 
-    // The hits that follow the heap are in their final places.
+    // The heap has its worst hit on top, and the hits that follow it are in their final places.
+    invariant is_heap(hits, 0, last)
     invariant every i in last..hits.size {
       every j in 0..i { not outranks(hits[i], hits[j]) }
     }
