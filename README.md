@@ -79,10 +79,10 @@ src/meaning.stet says what "matching" and "literal characters" mean there, and `
 - That identical tails are stored once, and that the image doesn't depend on the rules' order.
 - That `block` returns false for a name which no rule has.
 - That an image which an earlier version saved gives the right answers, and has enough scratch space. It was never audited. `DDM1` is compared with a plain scan on generated rules, and `DDM2` on one saved image.
-- The times above, and that no pattern or damage stalls a lookup. The proofs limit its visits and its sorting, and not how long each visit takes.
+- The times above. The proofs limit a lookup's visits and its sorting, and not how long each visit takes, so some patterns or damage can still make it slow.
 
 ## The code
-A node branches on up to eight bytes at once, by a perfect hash, and the text after a stretch is looked for 32 bytes at a time. What follows a pattern's last branch is stored once, whichever driver it's for. Since branches differ in width, patterns that end alike can have up to eight copies of that ending.
+A node branches on up to eight bytes at once, by a perfect hash, and the text after a stretch is looked for 32 bytes at a time. What follows a pattern's last branch is stored once, whichever driver it's for. That's all of the text from where the branch cuts it, so patterns that only end alike needn't share their ending: 100 patterns of 16 random hex digits and then the same 200 letters hold those letters 100 times.
 
 | In src/ | |
 |-|-|
