@@ -2,7 +2,7 @@
 
 import random
 
-import drivermatch { Matcher, Rule }
+import drivermatch { Match, Matcher, Rule }
 
 import ./model { plain_lookup }
 
@@ -66,4 +66,17 @@ test "an image in the second format still gives the same answers" (seed: Int) {
 
     expect matcher.lookup(identity) == plain_lookup(rules, identity, ["d1"])
   }
+}
+
+// The last release that wrote each format before there were sets made these of `d[0-2]` for old,
+// and `*[!a]?[` for odd.
+const first_brackets: [u8] = embed "saved/brackets1.ddm"
+const second_brackets: [u8] = embed "saved/brackets2.ddm"
+const third_brackets: [u8] = embed "saved/brackets3.ddm"
+
+test "brackets are literal in an image that an earlier version saved" {
+  var matcher = Matcher.open(each(first_brackets, second_brackets, third_brackets))
+  expect matcher.lookup("d[0-2]") == [Match { driver: "old", literals: 6, is_tied: false }]
+  expect matcher.lookup("x[!a]é[") == [Match { driver: "odd", literals: 5, is_tied: false }]
+  expect matcher.lookup("d1").is_empty() and matcher.lookup("xbé[").is_empty()
 }
