@@ -28,6 +28,41 @@ pub spec fn matches_from(pattern: [u8], at: Int, identity: [u8], position: Int) 
     and matches_from(pattern, literal + 1, identity, position + 1)
 }
 
+// Takes what's between a set's brackets.
+pub spec fn is_in_set(set: [u8], code: Int) -> Bool {
+  opaque
+
+  if set.first() is some('!' | '^') { not lists(set, 1, code) } else { lists(set, 0, code) }
+}
+
+// From the left, a character, a dash and another character make a range.
+pub spec fn lists(set: [u8], at: Int, code: Int) -> Bool {
+  decreases max(0, set.size - at)
+
+  if at < 0 or at >= set.size { return false }
+  (low, dash) = member_at(set, at)
+  if dash + 1 < set.size and set[dash] == '-' {
+    (high, end) = member_at(set, dash + 1)
+    return low <= code <= high or lists(set, end, code)
+  }
+
+  code == low or lists(set, dash, code)
+}
+
+// The code point of one of a set's characters, which may be escaped, and where it ends.
+pub spec fn member_at(set: [u8], at: Int) -> (Int, Int) {
+  require 0 <= at < set.size
+
+  start = unescaped(set, at)
+  (code_point(set, start), start + utf8_width(set[start]))
+}
+
+pub spec fn code_point(text: [u8], at: Int) -> Int {
+  opaque
+
+  if text.decode_char(at) is some((character, _)) { Int(character) } else { -1 }
+}
+
 // How many characters of a pattern aren't wildcards, or the backslashes that escape others.
 pub spec fn literal_count(pattern: [u8]) -> Int { literals_from(pattern, 0) }
 
