@@ -1,14 +1,15 @@
-// A run of literal bytes and blanks in an image. It's written as its size and then its tokens. The
-// size is one byte if it's below 255, or else 255 and then four bytes.
+// A run of literal bytes, blanks and sets in an image. It's written as its size and then its
+// tokens. The size is one byte if it's below 255, or else 255 and then four bytes.
 
 must not panic
 
 import masks { bitmask_x16 }
 
+import ./charset
 import ./glob { label_end, mismatch_lasts, nowhere, prefix_end, same_bytes_match, token_end }
 import ./haystack { Haystack, padded }
 import ./image { Damaged, TooLarge }
-import ./pattern { blank }
+import ./pattern { blank, set_close, set_open }
 
 // One test shows that all of a usual node's fields are inside the image, so this many bytes have to
 // follow anything that's read.
@@ -85,7 +86,7 @@ pub inline fn Label.tokens(self) -> [u8] { @image[@start..@start + @size] }
 // Returns where the label ends, if it matches at this position.
 pub inline fn Label.match_at<margin>(self, haystack: Haystack<margin>, position: Size) -> Size? {
   require position <= haystack.size
-  claim if result is some(end) { position + @size <= end <= haystack.size }
+  claim if result is some(end) { position <= end <= haystack.size }
   claim (result else nowhere) == label_end(@tokens(), haystack.text(), position)
   claim terminates
 
@@ -96,8 +97,8 @@ pub inline fn Label.match_at<margin>(self, haystack: Haystack<margin>, position:
     return if position + @size <= haystack.size { position + @size } else { none }
   }
 
-  // That doesn't settle a long label, or one with a blank.
-  if count < 16 and @image[@start + count] != blank {
+  // That doesn't settle a long label, or one with a blank or a set.
+  if count < 16 and @image[@start + count] < set_open {
     proof mismatch_lasts(@tokens(), inside + 1, haystack.text(), position)
     return none
   }
@@ -125,27 +126,32 @@ inline fn count_low_ones(mask: u16) -> Size {
 
 fn match_slowly(tokens: [u8], text: [u8], position: Size) -> Size? {
   require position <= text.size
-  claim if result is some(end) { position + tokens.size <= end <= text.size }
+  claim if result is some(end) { position <= end <= text.size }
   claim (result else nowhere) == label_end(tokens, text, position)
   claim terminates
 
-  var end = position
-  for count, token in tokens {
-    invariant position + count <= end <= text.size
-      and end == prefix_end(tokens, count, text, position)
-
-    is_match = end < text.size
-      and if token == blank { starts_character(text[end]) } else { token == text[end] }
-    if not is_match {
-      proof mismatch_lasts(tokens, count + 1, text, position)
-      return none
-    }
-
-    end += 1
-    while token == blank and end < text.size and not starts_character(text[end]) { end += 1 }
-  }
+  var end = position, count = 0
+  while count < tokens.size { (count, end) = try step_forward(tokens, count, text, end) }
 
   end
+}
+
+// Matches the literal byte, blank or set that follows the first `count` tokens. Returns where it
+// ends among the tokens, and in the text.
+inline fn step_forward(tokens: [u8], count: Size, text: [u8], start: Size) -> (Size, Size)? {
+  require count < tokens.size
+  claim if result is some((next, end)) { count < next <= tokens.size and start < end <= text.size }
+
+  if start >= text.size { return none }
+  token = tokens[count]
+  if token < set_open {
+    return if token == text[start] { (count + 1, start + 1) } else { none }
+  }
+
+  end = try character_end(text, start)
+  if token == blank { return (count + 1, end) }
+  close = try find_close(tokens, count)
+  if charset.matches_at(tokens[count + 1..close], text, start) { (close + 1, end) } else { none }
 }
 
 // Returns where the label starts, if it matches the end of the text.
@@ -158,30 +164,72 @@ pub fn Label.suffix_start(self, text: [u8]) -> Size? {
   claim terminates
 
   tokens = @tokens()
-  var start = text.size
-  for count, token in reverse tokens {
+  var start = text.size, count = tokens.size
+  while count > 0 {
     invariant 0 <= start <= text.size and every first in 0..text.size + 1 {
       (label_end(tokens, text, first) == text.size)
         == (prefix_end(tokens, count, text, first) == start)
     }
 
-    start = try token_start(token, text, start)
+    (count, start) = try step_back(tokens, count, text, start)
   }
 
   start
 }
 
-// Returns where a token starts, if it can end here.
-inline fn token_start(token: u8, text: [u8], end: Size) -> Size? {
+// Matches the last literal byte, blank or set of the first `count` tokens. Returns where it starts
+// among the tokens, and in the text.
+inline fn step_back(tokens: [u8], count: Size, text: [u8], end: Size) -> (Size, Size)? {
+  require 0 < count <= tokens.size, end <= text.size
+  claim if result is some((left, start)) { left < count and start < end }
+
+  if end == 0 { return none }
+  token = tokens[count - 1]
+  if token < set_open {
+    return if token == text[end - 1] { (count - 1, end - 1) } else { none }
+  }
+
+  start = try character_start(text, end)
+  if token == blank { return (count - 1, start) }
+  open = try find_open(tokens, count - 1)
+  if charset.matches_at(tokens[open + 1..count - 1], text, start) { (open, start) } else { none }
+}
+
+// Each of these takes the index of one end of a set, and returns that of the other.
+pub fn find_close(tokens: [u8], open: Size) -> Size? {
+  require open < tokens.size
+  claim if result is some(close) { open < close < tokens.size }
+
+  close = open + 1 + (try tokens[open + 1..].find_where(token => token >= set_open))
+  if tokens[open] == set_open and tokens[close] == set_close { close } else { none }
+}
+
+fn find_open(tokens: [u8], close: Size) -> Size? {
+  require close < tokens.size
+  claim if result is some(open) { open < close }
+
+  open = try tokens[..close].find_last_where(token => token >= set_open)
+  if tokens[open] == set_open and tokens[close] == set_close { open } else { none }
+}
+
+// Returns where a character ends, if one starts here.
+inline fn character_end(text: [u8], start: Size) -> Size? {
+  require start < text.size
+  claim if result is some(end) { start < end <= text.size }
+  claim (result else nowhere) == token_end(blank, text, start)
+
+  if not starts_character(text[start]) { return none }
+  var end = start + 1
+  while end < text.size and not starts_character(text[end]) { end += 1 }
+  end
+}
+
+// Returns where a character starts, if one ends here.
+inline fn character_start(text: [u8], end: Size) -> Size? {
   require end <= text.size
   claim if result is some(start) { start < end }
   claim every start in -1..text.size + 1 {
-    (token_end(token, text, start) == end) == (result is some(found) and found == start)
-  }
-
-  if end == 0 { return none }
-  if token != blank {
-    return if token == text[end - 1] { end - 1 } else { none }
+    (token_end(blank, text, start) == end) == (result is some(found) and found == start)
   }
 
   if end < text.size and not starts_character(text[end]) { return none }

@@ -3,7 +3,7 @@ import ./pattern { tokenize }
 
 fn image_with(pattern: Str) -> List<u8> {
   var bytes = List<u8>()
-  put_label(edit bytes, tokenize(pattern))
+  put_label(edit bytes, tokenize(pattern).replace("[", [set_open]).replace("]", [set_close]))
   bytes + List.filled(padding_size, u8(0))
 }
 
@@ -32,6 +32,23 @@ test "a blank takes one whole character" {
   label = Label.at(image, 0)
   expect label.match_at(in_place("a€b😀c"), 0) == 9 and label.suffix_start("éa€b😀") == 2
   expect label.match_at(in_place("a€b"), 0) is none and label.suffix_start("€b😀") is none
+}
+
+test "a set takes one whole character that it lists, from either end" {
+  image = image_with("[a-€]b[!0-9]")
+  label = Label.at(image, 0)
+  expect label.match_at(in_place("€b😀c"), 0) == 8 and label.suffix_start("é€b😀") == 2
+  expect label.match_at(in_place("€b😀"), 1) is none
+
+  other = each("😀bc", "ab5", "ab", "", "[a-€]b[!0-9]0")
+  expect label.match_at(in_place(other), 0) is none and label.suffix_start(other) is none
+}
+
+test "a set that has lost an end matches nothing" {
+  var image = image_with("[a]")
+  image[each(1, 3)] = each('a', blank)
+  (label, text) = (Label.at(image, 0), each("a", "aa", "aaa"))
+  expect label.match_at(in_place(text), 0) is none and label.suffix_start(text) is none
 }
 
 test "a label that's cut short is refused" {

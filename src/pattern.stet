@@ -6,6 +6,9 @@ part proofs/pattern
 import ./glob { fits, is_boundary, next_boundary }
 import ./meaning { literal_count, literals_from, matches, matches_from, unescaped }
 
+// Every byte of UTF-8 is below these.
+pub const set_open: u8 = 0xfc
+pub const set_close: u8 = 0xfd
 pub const stretch: u8 = 0xfe
 pub const blank: u8 = 0xff
 
