@@ -3,7 +3,8 @@
 //   a chain    its size in 32 bits, and then its segments in the order that they're looked for
 //   a segment  a sketch, and then a label unless it's short, which is up to three literal bytes
 //   a sketch   three of a label's leading literal bytes: the first, the one halfway to the probe and
-//              the one at the probe. Then the probe, plus 32 if the label isn't short
+//              the one at the probe. Then the probe, plus 32 if the label isn't short. A label that
+//              starts with a set has no such bytes, so its sketch is three zeros and `anywhere`
 //
 // Short segments are the usual kind. As many as possible are looked for in one block, so that the
 // processor can start on each before it knows where the last one was.
@@ -19,17 +20,24 @@ import ./haystack { Haystack, block_size, padded }
 import ./image { Damaged, TooLarge }
 import ./label { Label, after_label, is_whole_label, padding_size, put_label, tokens_at }
 import ./lanes
-import ./pattern { blank }
+import ./pattern { set_open }
 
 pub const sketch_size = 4
 pub const max_short_size = 3
 
-fn is_short(tokens: [u8]) -> Bool { tokens.size <= max_short_size and not tokens.has(blank) }
+// The last byte of a sketch that every position agrees with.
+pub const anywhere: u8 = 3
+
+fn is_short(tokens: [u8]) -> Bool {
+  tokens.size <= max_short_size and tokens.all(token => token < set_open)
+}
 
 pub fn put_sketch(edit out: List<u8>, tokens: [u8]) {
-  require tokens.size > 0
+  head = tokens.first_items(block_size)
+  literal_size = head.find_where(token => token >= set_open) else head.size
+  if literal_size == 0 { return out.extend([0, 0, 0, anywhere]) }
 
-  probe = max(0, tokens.first_items(block_size).find_or_end(blank) - 1)
+  probe = literal_size - 1
   last_byte = u8(probe) + if is_short(tokens) { 0 } else { block_size }
   out.extend([tokens[0], tokens[probe / 2], tokens[probe], last_byte])
 }
@@ -53,6 +61,7 @@ pub spec fn agrees(image: [u8], offset: Int, text: [u8], start: Int) -> Bool {
   opaque
 
   if offset < 0 or offset + sketch_size > image.size { return false }
+  if image[offset + 3] == anywhere { return true }
   probe = Int(image[offset + 3] % block_size)
   padded(text, start) == image[offset]
     and padded(text, start + probe / 2) == image[offset + 1]
@@ -170,6 +179,7 @@ pub inline fn candidates<margin>(
     }
   }
 
+  if image[offset + 3] == anywhere { return u32.max_value() }
   (first, middle, last) = (image[offset], image[offset + 1], image[offset + 2])
   firsts = haystack.block(base)
   middles = haystack.block(base + probe / 2)
@@ -375,7 +385,9 @@ simd fn Segment.last_start<margin>(self, haystack: Haystack<margin>, limit: Size
   claim is_last_start(@image, @sketch, haystack.text(), limit, result else nowhere)
 
   spec text = haystack.text()
-  var untried = limit + 1 - @label.size
+
+  // Each token before the first set takes a byte or more, so a later start leaves too little room.
+  var untried = limit + 1 - @label.tokens().first_items(limit + 1).find_or_end(set_open)
 
   while untried > 0 {
     invariant untried <= limit + 1 and none_ends_by(@image, @sketch, text, max(0, untried), limit)

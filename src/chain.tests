@@ -1,11 +1,12 @@
 import random
 
 import ./haystack { Buffer, in_place }
-import ./pattern { tokenize }
+import ./pattern { blank, set_close, tokenize }
 
 fn image_with(patterns: [Text]) -> List<u8> {
   var bytes = List<u8>()
-  segments = patterns.map(pattern => tokenize(pattern))
+  segments =
+    patterns.map(pattern => tokenize(pattern).replace("[", [set_open]).replace("]", [set_close]))
   put_chain(edit bytes, segments.map(tokens => tokens[..]))
   bytes + List.filled(padding_size, u8(0))
 }
@@ -14,6 +15,7 @@ test "the layout, worked by hand" {
   short: List<u8> = ['a', 'a', 'b', 1]
   long: List<u8> = ['c', 'd', 'e', 34, 5, 'c', 'd', 'e', blank, 'f']
   expect image_with(["ab", "cde?f"]).starts_with(concat([[u8(14), 0, 0, 0], short, long]))
+  expect image_with(["[a]"]).starts_with([8, 0, 0, 0, 0, 0, 0, 3, 3, set_open, 'a', set_close])
 }
 
 test "a chain that's cut short is refused" {
@@ -23,12 +25,19 @@ test "a chain that's cut short is refused" {
 
 data Span { start: Size, end: Size }
 
+// In these tests' patterns, # stands for this set.
+const some_set = "[b-mé€]"
+
+fn takes(token: Char, letter: Char) -> Bool {
+  token == '?' or token == letter or (token == '#' and letter is 'b'..='m' | 'é' | '€')
+}
+
 // Tries the pattern at each character of the text.
 fn plain_spans(pattern: [Char], text: [Char]) -> List<Span> {
   var spans = List<Span>(), start = 0
   for at in 0..=text.size - pattern.size {
     part = text[at..at + pattern.size]
-    if every i in 0..part.size { pattern[i] == '?' or pattern[i] == part[i] } {
+    if every i in 0..part.size { takes(pattern[i], part[i]) } {
       spans.push(Span { start, end: start + part.sum(letter => letter.utf8_size()) })
     }
 
@@ -51,11 +60,12 @@ fn check<margin>(chain: Chain, haystack: Haystack<margin>, spans: [List<Span>], 
 
 fn text_of(letters: [Char]) -> Text { letters.map(letter => "{letter}").join("") }
 
-// Returns a part of the text, in which a character or two may have become blanks.
+// Returns a part of the text, in which a character or two may have become blanks or sets.
 fn any_segment(edit rng: random.Rng, text: [Char]) -> List<Char> {
   size = rng.between(1, min(text.size, if rng.chance(0.8) { 3 } else { 70 }))
   var pattern = copy text[rng.between(0, text.size - size)..][..size]
   while size > 1 and rng.chance(0.2) { pattern[rng.between(1, size - 1)] = '?' }
+  while rng.chance(0.2) { pattern[rng.below(size)] = '#' }
   pattern
 }
 
@@ -66,7 +76,7 @@ test "segments are found where a plain search finds them" (seed: Int) {
     text = List.filled_by(rng.between(1, 100), _ => letters[rng.below(letters.size)])
     segments = List.filled_by(rng.between(1, 4), _ => any_segment(edit rng, text))
 
-    image = image_with(segments.map(segment => text_of(segment)))
+    image = image_with(segments.map(segment => text_of(segment).replace("#", some_set)))
     identity = text_of(text)
     spans = segments.map(segment => plain_spans(segment, text))
     buffer.load(identity)

@@ -2,7 +2,7 @@
 //
 //   4 bytes   its mark (layout.stet)
 //   a chain   segments that all its patterns have next, each followed by another stretch
-//   a finder  a sketch of its label, or a filter if that's empty
+//   a finder  a sketch of its label, or a filter if that's empty and the node has keys
 //   a plain node
 //
 // A node with no label has to try its keys at every position, and a filter rules out most of them.
@@ -35,7 +35,12 @@ pub fn put_search(edit out: List<u8>, mark: u32, tokens: [u8], keys: [u64], key_
   put_chain(edit out, tokens[..label_start].split(stretch).list())
 
   label = tokens[label_start..]
-  if label.is_empty() { put_filter(edit out, keys, key_size) } else { put_sketch(edit out, label) }
+  if label.is_empty() and not keys.is_empty() {
+    put_filter(edit out, keys, key_size)
+  } else {
+    put_sketch(edit out, label)
+  }
+
   label
 }
 

@@ -31,3 +31,7 @@ test "a filter hides none of many keys" {
   keys = List.filled_by(200, n => (n * 37).hex(4))
   for key in keys { expect candidates(keys, "--{key}") & 0b100 != 0 }
 }
+
+test "a node that branches only on sets may start anywhere" {
+  expect candidates([], "abc") == u32.max_value()
+}
