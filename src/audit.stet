@@ -22,7 +22,7 @@ import ./intact {
 import ./layout { Room, Tree }
 import ./leaf { Leaf, exact_ending, open_ending, tail_slot }
 import ./node { Link, Node, Width, child_is_in_its_slot, is_key_at, key_at, low_bytes }
-import ./pattern { count_literals, literals_in, stretch }
+import ./pattern { count_literals, count_sets, literals_in, sets_in, stretch }
 import ./ranking { Hit, Numbers }
 import ./root { Starts, starts_for }
 import ./search { after_finder, chain_offset, may_start }
@@ -426,6 +426,7 @@ fn Audit.check_leaf(self, link: Link, first: Size, depth: Size) -> Size fails Da
   label = leaf.label.tokens()
   check(
     leaf.literals == count_literals(tokens)
+      and leaf.sets == count_sets(tokens)
       and has_at(tokens, label, depth)
       and not label.has(stretch)
   )

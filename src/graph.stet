@@ -156,7 +156,7 @@ pub spec fn has_hit(tree: Tree, link: Link, hit: Hit) -> Bool {
   opaque
 
   leaf = leaf_of(tree, link) else return false
-  hit.literals == leaf.literals
+  hit == leaf.hit_for(hit.driver)
     and any index in 0..leaf.other_count + 1 { driver_of(tree, link, index) == hit.driver }
 }
 

@@ -1,9 +1,11 @@
 // The part of a pattern that follows its last branch in the tree.
 //
 // A leaf has
-//   1 byte    its Ending, plus 4 if its counts are wide, plus 8 if its label is borrowed
+//   1 byte    its Ending, plus 4 if its counts are wide, plus 8 if its label is borrowed, plus 16
+//             if its pattern has sets
 //   2 counts  of one byte each, or four if they're wide: the literal characters of the whole pattern,
 //             and the drivers that have it besides the one in the link that leads here
+//   a count   of the same width, for the sets of the whole pattern, if it has any
 //   a label   the tokens up to the first stretch. If an earlier leaf has the same text, this is
 //             borrowed instead, as the offset of that one's label in 4 bytes
 //   drivers   the ids of those others, in 32 bits each
@@ -23,6 +25,7 @@ import ./glob { label_end }
 import ./haystack { Haystack }
 import ./image { Damaged }
 import ./label { Label, after_label, is_whole_label, padding_size, tokens_at }
+import ./ranking { Hit }
 
 // After the label comes nothing, or only a stretch, or a tail.
 pub const exact_ending: u8 = 0
@@ -30,10 +33,12 @@ pub const open_ending: u8 = 1
 pub const tail_ending: u8 = 2
 pub const wide_counts: u8 = 4
 pub const borrowed_label: u8 = 8
+pub const with_sets: u8 = 16
 
 pub type Leaf {
   pub readonly ending: u8,
   pub readonly literals: u32,
+  pub readonly sets: u32,
   pub readonly other_count: u32,
   pub readonly label: Label,
   others: Size,  // The offset of the other drivers.
@@ -49,18 +54,20 @@ pub inline fn Leaf.at(image: [u8], leaves: u32, offset: u32) -> Leaf fails Damag
     return Leaf {
       ending: flags,
       literals: image[at + 1],
+      sets: 0,
       other_count: image[at + 2],
       label,
       others: label.end(),
     }
   }
 
-  (literals, other_count) = if flags & wide_counts == 0 {
-    (u32(image[at + 1]), u32(image[at + 2]))
+  (literals, other_count, third_count) = if flags & wide_counts == 0 {
+    (u32(image[at + 1]), u32(image[at + 2]), u32(image[at + 3]))
   } else {
-    (image.load_le32(at + 1), image.load_le32(at + 5))
+    (image.load_le32(at + 1), image.load_le32(at + 5), image.load_le32(at + 9))
   }
 
+  sets = if flags & with_sets == 0 { 0 } else { third_count }
   after_counts = at + counts_end(flags)
   is_borrowed = flags & borrowed_label != 0
   label = Label.at(
@@ -68,12 +75,17 @@ pub inline fn Leaf.at(image: [u8], leaves: u32, offset: u32) -> Leaf fails Damag
     if is_borrowed { Int(leaves) + image.load_le32(after_counts) } else { after_counts },
   )
   others = if is_borrowed { after_counts + 4 } else { label.end() }
-  Leaf { ending: flags % wide_counts, literals, other_count, label, others }
+  Leaf { ending: flags % wide_counts, literals, sets, other_count, label, others }
 }
 
 // Returns how far into a leaf its label is.
 pub inline fn counts_end(flags: u8) -> Size {
-  if flags & wide_counts == 0 { 3 } else { 9 }
+  width = if flags & wide_counts == 0 { 1 } else { 4 }
+  1 + if flags & with_sets == 0 { 2 * width } else { 3 * width }
+}
+
+pub inline fn Leaf.hit_for(self, driver: u32) -> Hit {
+  Hit { driver, literals: @literals, sets: @sets }
 }
 
 pub inline fn Leaf.other_driver(self, image: [u8], index: u32) -> u32 fails Damaged {

@@ -5,8 +5,10 @@ import ./chain { put_chain }
 import ./hashing { hash_bytes }
 import ./image { TooLarge }
 import ./label { put_label }
-import ./leaf { borrowed_label, counts_end, exact_ending, open_ending, tail_ending, wide_counts }
-import ./pattern { count_literals, stretch }
+import ./leaf {
+  borrowed_label, counts_end, exact_ending, open_ending, tail_ending, wide_counts, with_sets,
+}
+import ./pattern { count_literals, count_sets, stretch }
 
 pub type LeafPool {
   pub readonly bytes: List<u8> = [],
@@ -36,10 +38,8 @@ pub fn LeafPool.add(edit self, tokens: [u8], start: Size, other_drivers: [u32]) 
     open_ending
   }
 
-  literals = count_literals(tokens)
-
   offset = @next_offset()
-  @put_counts(ending, literals, other_drivers.size)
+  @put_counts(ending, tokens, other_drivers.size)
   label_start = @bytes.size
   put_label(edit @bytes, label)
   label_end = @bytes.size
@@ -57,13 +57,17 @@ pub fn LeafPool.add(edit self, tokens: [u8], start: Size, other_drivers: [u32]) 
   @keep_once(offset)
 }
 
-fn LeafPool.put_counts(edit self, ending: u8, literals: Size, other_count: Size) fails TooLarge {
-  if max(literals, other_count) <= 255 {
-    @bytes.extend([ending, u8(literals), u8(other_count)])
+fn LeafPool.put_counts(edit self, ending: u8, tokens: [u8], other_count: Size) fails TooLarge {
+  (literals, sets) = (count_literals(tokens), count_sets(tokens))
+  flags = if sets > 0 { ending + with_sets } else { ending }
+  if max(max(literals, sets), other_count) <= 255 {
+    @bytes.extend([flags, u8(literals), u8(other_count)])
+    if sets > 0 { @bytes.push(u8(sets)) }
   } else {
-    @bytes.push(ending + wide_counts)
+    @bytes.push(flags + wide_counts)
     @bytes.put_le32(u32.of(literals) else fail TooLarge {})
     @bytes.put_le32(u32(other_count))
+    if sets > 0 { @bytes.put_le32(u32.of(sets) else fail TooLarge {}) }
   }
 }
 

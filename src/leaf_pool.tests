@@ -1,7 +1,7 @@
 import ./haystack { in_place }
 import ./label { padding_size }
 import ./leaf { Leaf, latest_start }
-import ./pattern { blank, tokenize }
+import ./pattern { blank, set_close, set_open, tokenize }
 
 fn LeafPool.padded(self) -> List<u8> { @bytes + List.filled(padding_size, u8(0)) }
 
@@ -31,6 +31,19 @@ test "a leaf reads back as it was written" {
   for index in 0..leaf.other_count { drivers.push(leaf.other_driver(leaves, index)) }
   expect leaf.literals == count and leaf.label.size == count and drivers == others
   expect leaf.ending == exact_ending and Leaf.at(leaves, 0, open).ending == open_ending
+}
+
+test "a leaf counts its whole pattern's sets, and nothing in them as literal" {
+  count = each(1, 255, 256)
+  head = [set_open, 'a', 'b', set_close].repeat(count)
+  var pool = LeafPool.new()
+  if each(false, true) { _ = pool.add("label", 0, []) }
+  offset = pool.add(concat([head, "label"]), head.size, [7])
+  leaves = pool.padded()
+
+  leaf = Leaf.at(leaves, 0, offset)
+  expect leaf.literals == 5 and leaf.sets == count and leaf.other_driver(leaves, 0) == 7
+  expect leaves.find_all_bytes("label").size == 1 and leaf.label.tokens() == "label".bytes
 }
 
 test "identical tails are stored once, and so are identical leaves" {

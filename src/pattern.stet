@@ -34,14 +34,49 @@ spec fn tokens_from(pattern: [u8], at: Int, owes_stretch: Bool) -> [u8] {
   owed + [pattern[literal]] + tokens_from(pattern, literal + 1, false)
 }
 
+// The literal characters, which leave out those inside a set.
 pub spec fn literals_in(tokens: [u8]) -> Int {
-  tokens.count(token => token < 0x80 or 0xc0 <= token < stretch)
+  opaque
+
+  claim result >= 0
+
+  literals_after(tokens, 0, false)
+}
+
+spec fn literals_after(tokens: [u8], at: Int, is_inside_set: Bool) -> Int {
+  decreases max(0, tokens.size - at)
+  claim result >= 0
+
+  token = tokens.get(at) else return 0
+  if is_inside_set { return literals_after(tokens, at + 1, token != set_close) }
+  Int(starts_literal(token)) + literals_after(tokens, at + 1, token == set_open)
 }
 
 pub fn count_literals(tokens: [u8]) -> Size {
   claim result == literals_in(tokens)
 
-  tokens.count(token => (token < 0x80) | ((token >= 0xc0) & (token < stretch)))
+  // Most patterns have no set, and can be counted many bytes at a time.
+  if not tokens.has(set_open) { return tokens.count(token => starts_literal(token)) }
+
+  var count = 0, is_inside_set = false
+  for token in tokens {
+    count += Int(not is_inside_set and starts_literal(token))
+    is_inside_set = if is_inside_set { token != set_close } else { token == set_open }
+  }
+
+  count
+}
+
+inline fn starts_literal(token: u8) -> Bool {
+  (token < 0x80) | ((token >= 0xc0) & (token < set_open))
+}
+
+pub spec fn sets_in(tokens: [u8]) -> Int { tokens.count(token => token == set_open) }
+
+pub fn count_sets(tokens: [u8]) -> Size {
+  claim result == sets_in(tokens)
+
+  tokens.count(token => token == set_open)
 }
 
 // Each run of wildcards becomes its blanks and then at most one stretch, which matches the same

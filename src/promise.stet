@@ -1,6 +1,6 @@
 // What the package promises of a lookup, and what that takes of an image. Only proofs use this.
 
-import ./audit { Audit, gives, has_its_entries, is_always_intact, literals_fit }
+import ./audit { Audit, gives, has_its_entries, is_always_intact, counts_fit }
 import ./graph { Graph }
 import ./image { Image, names_differ }
 import ./intact { is_intact }
@@ -107,7 +107,7 @@ pub proof fn audit_is_enough(audit: Audit, image: Image, rules: [Rule], ids: [u3
     0 <= literal_count(rules[index].pattern.bytes) <= 0xffff_ffff
   } by {
     tokens_count_the_same(rules[index].pattern.bytes)
-    literals_fit(audit)
+    counts_fit(audit)
   }
 }
 
@@ -178,7 +178,7 @@ pub proof fn ranked_is_answer(
   } by {
     prove every id in 0..image.header.driver_count {
       if image.name_of(id) == rule.driver.bytes and matches(rule.pattern.bytes, identity) {
-        offers.has(Hit { driver: id, literals: u32(literal_count(rule.pattern.bytes)) })
+        offers.has(Hit { driver: id, literals: u32(literal_count(rule.pattern.bytes)), sets: 0 })
       }
     }
   }

@@ -4,14 +4,21 @@ must not panic
 
 import ./image { Damaged, Image }
 
-// A driver that has a matching pattern.
+// A driver that has a matching pattern. Both counts are of its most specific one.
 pub data Match {
   driver: Str,
-  literals: u32,  // The number of literal characters in its most specific pattern that matches.
-  is_tied: Bool,  // Whether another of the lookup's matches has as many.
+  literals: u32,  // The number of literal characters.
+  sets: u32 = 0,  // The number of sets, such as `[0-9]`.
+  is_tied: Bool,  // Whether another of the lookup's matches has as many of each.
 }
 
-pub data Hit { driver: u32, literals: u32 }
+pub data Hit { driver: u32, literals: u32, sets: u32 }
+
+// More literal characters make a higher score, and among equals more sets do.
+pub inline fn Hit.score(self) -> u64 { u64(@literals) * (1 << 32) + @sets }
+
+// Pairs are compared by their first parts, and then by their second.
+pub spec fn Match.counts(self) -> (Int, Int) { (@literals, @sets) }
 
 // The first `size` hits are this lookup's. A driver's place is its index among them, unless it's
 // blocked. Places are never cleared, since one that's left from an earlier lookup doesn't lead back
@@ -34,7 +41,7 @@ pub type Ranking {
       and (@is_blocked(offer.driver)
         or (@places[offer.driver] < @size
           and @hits[@places[offer.driver]].driver == offer.driver
-          and @hits[@places[offer.driver]].literals >= offer.literals))
+          and @hits[@places[offer.driver]].score() >= offer.score()))
   }
   claim every method except [block] {
     @places.size == old @places.size
@@ -53,7 +60,7 @@ pub fn Ranking.new(driver_count: u32, capacity: u32) -> Ranking {
   claim result.blocked_ids.is_empty()
 
   Ranking {
-    hits: List.filled(capacity, Hit { driver: 0, literals: 0 }),
+    hits: List.filled(capacity, Hit { driver: 0, literals: 0, sets: 0 }),
     places: List.filled(driver_count, u32(0)),
     size: 0,
   }
@@ -102,21 +109,22 @@ proof fn has_room(hits: [Hit], new: Hit, offers: [Hit], capacity: Int) {
 }
 
 // Records that one of a driver's patterns matched. The driver is ranked by the best of them.
-pub fn Ranking.offer(edit self, driver: u32, literals: u32) fails Damaged {
-  claim if succeeds and not @is_blocked(driver) {
-    @hits[..@size].any(hit => hit.driver == driver and hit.literals >= literals)
+pub fn Ranking.offer(edit self, new: Hit) fails Damaged {
+  claim if succeeds and not @is_blocked(new.driver) {
+    @hits[..@size].any(hit => hit.driver == new.driver and hit.score() >= new.score())
   }
 
   // No driver that was found earlier is lost, or ranked lower.
   claim @size >= old @size and every index, hit in (old @hits)[..old @size] {
-    @hits[index].driver == hit.driver and @hits[index].literals >= hit.literals
+    @hits[index].driver == hit.driver and @hits[index].score() >= hit.score()
   }
 
-  spec offers = old @offers + [Hit { driver, literals }]
+  spec offers = old @offers + [new]
   claim if succeeds { @offers == offers }
-  claim if driver < @driver_count() and fit_in(offers, @capacity()) { succeeds }
+  claim if new.driver < @driver_count() and fit_in(offers, @capacity()) { succeeds }
   claim @capacity() == (old self).capacity()
 
+  driver = new.driver
   if driver >= @places.size { fail Damaged {} }
   place = @places[driver]
   if place == blocked {
@@ -125,14 +133,14 @@ pub fn Ranking.offer(edit self, driver: u32, literals: u32) fails Damaged {
   }
 
   if place < @size and @hits[place].driver == driver {
-    @hits[place].literals = max(@hits[place].literals, literals)
+    if new.score() > @hits[place].score() { @hits[place] = new }
     @offers = proof_only(offers)
     return
   }
 
-  proof has_room(@hits[..@size], Hit { driver, literals }, @offers, @hits.size)
+  proof has_room(@hits[..@size], new, @offers, @hits.size)
   if @size == @hits.size { fail Damaged {} }
-  @hits[@size] = Hit { driver, literals }
+  @hits[@size] = new
   @places[driver] = u32(@size)
   @size += 1
   @offers = proof_only(offers)
@@ -148,12 +156,12 @@ pub spec fn Ranking.has_ranked(self, matches: [Match], image: Image, offers: [Hi
       offers.has(hit)
         and not @blocked_ids.has(hit.driver)
         and matches[index].literals == hit.literals
+        and matches[index].sets == hit.sets
         and image.name_of(hit.driver) == matches[index].driver.bytes
     })
     and every offer in offers {
-      @blocked_ids.has(offer.driver) or any hit in hits {
-        hit.driver == offer.driver and hit.literals >= offer.literals
-      }
+      @blocked_ids.has(offer.driver)
+        or any hit in hits { hit.driver == offer.driver and hit.score() >= offer.score() }
     }
 }
 
@@ -172,6 +180,7 @@ pub fn Ranking.finish(edit self, image: Image, edit matches: [Match]) -> Size fa
       and every index, hit in @hits[..result] {
         not @is_blocked(hit.driver)
           and matches[index].literals == hit.literals
+          and matches[index].sets == hit.sets
           and matches[index].driver == image.driver_name(hit.driver)
       }
   }
@@ -187,18 +196,24 @@ pub fn Ranking.finish(edit self, image: Image, edit matches: [Match]) -> Size fa
   for index, hit in ranked {
     prove (old @offers).has(hit)
     driver = image.driver_name(hit.driver)
-    matches[index] = Match { driver, literals: hit.literals, is_tied: is_tied(ranked, index) }
+    matches[index] = Match {
+      driver,
+      literals: hit.literals,
+      sets: hit.sets,
+      is_tied: is_tied(ranked, index),
+    }
   }
 
   size
 }
 
-// More literal characters always come first, and a match is marked exactly if another has as many.
+// More literal characters always come first, and among equals more sets do. A match is marked
+// exactly if another has as many of each.
 pub spec fn is_ranked(matches: [Match]) -> Bool {
   every i in 0..matches.size {
-    (every j in 0..i { matches[j].literals >= matches[i].literals })
+    (every j in 0..i { matches[j].counts() >= matches[i].counts() })
       and matches[i].is_tied
-        == any j in 0..matches.size { j != i and matches[j].literals == matches[i].literals }
+        == any j in 0..matches.size { j != i and matches[j].counts() == matches[i].counts() }
   }
 }
 
@@ -284,14 +299,14 @@ spec fn is_in_order(hits: [Hit], count: Int) -> Bool {
 }
 
 fn outranks(a: Hit, b: Hit) -> Bool {
-  a.literals > b.literals or (a.literals == b.literals and a.driver < b.driver)
+  a.score() > b.score() or (a.score() == b.score() and a.driver < b.driver)
 }
 
-// Whether another of the ranked hits has as many literal characters as this one.
+// Whether another of the ranked hits has the same score as this one.
 fn is_tied(ranked: [Hit], index: Size) -> Bool {
   require index < ranked.size
 
-  literals = ranked[index].literals
-  (index > 0 and ranked[index - 1].literals == literals)
-    or (index + 1 < ranked.size and ranked[index + 1].literals == literals)
+  score = ranked[index].score()
+  (index > 0 and ranked[index - 1].score() == score)
+    or (index + 1 < ranked.size and ranked[index + 1].score() == score)
 }

@@ -4,26 +4,31 @@ const names: List<Text> = ["a", "b", "c", "d", "e"]
 
 type Few = u32 where it < 5
 
-fn plain_ranking(offers: [(Few, Few)]) -> List<Match> {
-  var best = Map<u32, u32>()
-  for (driver, literals) in offers { best[driver] = max(best.get(driver) else 0, literals) }
-  matches = best.map((driver, literals) => {
+fn plain_ranking(offers: [(Few, Few, Few)]) -> List<Match> {
+  var best = Map<u32, (u32, u32)>()
+  for (driver, literals, sets) in offers {
+    counts: (u32, u32) = (literals, sets)
+    if counts >= (best.get(driver) else (0, 0)) { best[driver] = counts }
+  }
+
+  matches = best.map((driver, counts) => {
     Match {
       driver: names[driver],
-      literals,
-      is_tied: best.count((_, other) => other == literals) > 1,
+      literals: counts.0,
+      sets: counts.1,
+      is_tied: best.count((_, other) => other == counts) > 1,
     }
   })
 
-  matches.sorted_by(each => (-Int(each.literals), each.driver))
+  matches.sorted_by(each => (-Int(each.literals), -Int(each.sets), each.driver))
 }
 
-test "each lookup gets its own drivers, at their best" (lookups: List<List<(Few, Few)>>) {
+test "each lookup gets its own drivers, at their best" (lookups: List<List<(Few, Few, Few)>>) {
   bytes = image_of(names.map(name => name[..]))
   image = Image.open(bytes)
   var ranking = Ranking.new(5, 5), matches = [Match { driver: "", literals: 0, is_tied: false }; 5]
   for offers in lookups {
-    for (driver, literals) in offers { ranking.offer(driver, literals) }
+    for (driver, literals, sets) in offers { ranking.offer(Hit { driver, literals, sets }) }
     count = ranking.finish(image, edit matches)
     expect matches[..count] == plain_ranking(offers)
   }
@@ -31,12 +36,12 @@ test "each lookup gets its own drivers, at their best" (lookups: List<List<(Few,
 
 test "a driver that the image doesn't have is refused" {
   var ranking = Ranking.new(5, 5)
-  expect ranking.offer(5, 1) fails Damaged {}
+  expect ranking.offer(Hit { driver: 5, literals: 1, sets: 0 }) fails Damaged {}
 }
 
 test "more drivers than the image said that a lookup could find are refused" {
   var ranking = Ranking.new(5, 1)
   ranking.block(0)
-  for driver in [u32(0), 3, 3] { ranking.offer(driver, 1) }
-  expect ranking.offer(4, 1) fails Damaged {}
+  for driver in [u32(0), 3, 3] { ranking.offer(Hit { driver, literals: 1, sets: 0 }) }
+  expect ranking.offer(Hit { driver: 4, literals: 1, sets: 0 }) fails Damaged {}
 }

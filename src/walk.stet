@@ -607,13 +607,13 @@ inline fn offer_drivers(
 
   proof unfold driver_of(tree, link, 0)
   proof if was_on_course { driver_is_ranked(graph, room, link, leaf, 0, ranking) }
-  ranking.offer(link.driver(tree.driver_bits), leaf.literals)
+  ranking.offer(leaf.hit_for(link.driver(tree.driver_bits)))
   for index in 0..leaf.other_count {
     invariant if was_on_course { can_rank(graph, room, ranking) }
     invariant every hit: Hit {
       ranking.offers.has(hit)
         == ((old ranking.offers).has(hit)
-          or (hit.literals == leaf.literals
+          or (hit == leaf.hit_for(hit.driver)
             and any done in 0..index + 1 { driver_of(tree, link, done) == hit.driver }))
     }
 
@@ -622,6 +622,6 @@ inline fn offer_drivers(
       driver_is_ranked(graph, room, link, leaf, index + 1, ranking)
     }
 
-    ranking.offer(leaf.other_driver(tree.bytes, index), leaf.literals)
+    ranking.offer(leaf.hit_for(leaf.other_driver(tree.bytes, index)))
   }
 }

@@ -330,6 +330,7 @@ spec fn Audit.is_leaf(self, link: Link, part: Part, depth: Int) -> Bool {
   part.end == part.first + 1 + leaf.other_count
     and (every index in part.first..part.end { @is_in_leaf(link, part.first, index) })
     and leaf.literals == literals_in(tokens)
+    and leaf.sets == sets_in(tokens)
     and appears_at(tokens, label, depth)
     and not label.has(stretch)
     and @is_ending(link, leaf, tokens[depth + label.size..])

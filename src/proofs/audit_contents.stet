@@ -30,6 +30,7 @@ pub proof fn has_its_entries(audit: Audit, text: [u8], hit: Hit) {
 pub spec fn gives(entry: Entry, depth: Int, text: [u8], position: Int, hit: Hit) -> Bool {
   entry.driver == hit.driver
     and literals_in(entry.tokens) == hit.literals
+    and sets_in(entry.tokens) == hit.sets
     and fits(entry.tokens, depth, text, position)
 }
 
@@ -501,16 +502,18 @@ proof fn key_means(
   }
 }
 
-// Each entry is in some leaf, so its count of literals fits in a hit.
-pub proof fn literals_fit(audit: Audit) {
-  require audit.has_passed()
-  claim every entry in audit.entries { literals_in(entry.tokens) <= 0xffff_ffff }
+spec fn has_small_counts(entry: Entry) -> Bool {
+  max(literals_in(entry.tokens), sets_in(entry.tokens)) <= 0xffff_ffff
+}
 
-  prove every index in 0..audit.entries.size {
-    literals_in(audit.entries[index].tokens) <= 0xffff_ffff
-  } by {
+// Each entry is in some leaf, so its counts fit in a hit.
+pub proof fn counts_fit(audit: Audit) {
+  require audit.has_passed()
+  claim every entry in audit.entries { has_small_counts(entry) }
+
+  prove every index in 0..audit.entries.size { has_small_counts(audit.entries[index]) } by {
     prove every number, plot in audit.plots {
-      if plot.first <= index < plot.end { literals_in(audit.entries[index].tokens) <= 0xffff_ffff }
+      if plot.first <= index < plot.end { has_small_counts(audit.entries[index]) }
     } by {
       is_in_a_leaf(audit, number, index)
     }
@@ -521,7 +524,7 @@ proof fn is_in_a_leaf(audit: Audit, number: Int, index: Int) {
   require audit.has_passed(), 0 <= number < audit.plots.size, 0 <= index < audit.entries.size
 
   spec plot = audit.plots[number]
-  spec does_fit = literals_in(audit.entries[index].tokens) <= 0xffff_ffff
+  spec does_fit = has_small_counts(audit.entries[index])
 
   require plot.first <= index < plot.end
   decreases audit.plots.size - number

@@ -441,7 +441,7 @@ proof fn driver_is_ranked(
     if has_hit(graph.tree, link, hit) { graph.reaches(:hit(hit)) }
   }
 
-  spec hit = Hit { driver: driver_of(graph.tree, link, index) else 0, literals: leaf.literals }
+  spec hit = leaf.hit_for(driver_of(graph.tree, link, index) else 0)
   claim driver_of(graph.tree, link, index) is not none and hit.driver < room.drivers
   claim graph.reaches(:hit(hit)) and fit_in(ranking.offers + [hit], room.matches)
 

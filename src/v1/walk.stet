@@ -13,7 +13,7 @@ import ../image { Damaged, Image }
 import ./node { Node }
 import ../pattern { blank, stretch }
 import ./queue { Progress, Queue, Step }
-import ../ranking { Ranking }
+import ../ranking { Hit, Ranking }
 
 // Each searching node has a slot in `sleepers`. While it has a step in the queue to wake it, that
 // holds the most literal characters of any path that has reached it.
@@ -69,7 +69,8 @@ inline fn Walk.visit(edit self, image: Image, step: Step, identity: [u8], edit r
   match node.kind {
     :fixed => _ = advance(node, step, identity, edit @queue, edit ranking)
     :searching => @search(node, step, identity, edit ranking)
-    :trailing => node.each_driver(driver => ranking.offer(driver, step.literals))
+    :trailing =>
+      node.each_driver(driver => ranking.offer(Hit { driver, literals: step.literals, sets: 0 }))
   }
 }
 
@@ -156,7 +157,7 @@ inline fn advance(
   }
 
   if position >= identity.size {
-    node.each_driver(driver => ranking.offer(driver, literals))
+    node.each_driver(driver => ranking.offer(Hit { driver, literals, sets: 0 }))
   } else if not keys.is_empty() and keys.find(identity[position]) is some(index) {
     with_key = u32.of(count + Int(starts_character(identity[position]))) else fail Damaged {}
     queue.push(Step { position: position + 1, node: node.child(index), literals: with_key })
