@@ -5,7 +5,7 @@
 //   1 byte   each for the hash's seed, the sizes of a key and of a link, less one, and the number of sides
 //   a label  what all its patterns have next (label.stet)
 //   sides    links that are followed whatever comes next: to patterns that end here, or that go on
-//            with a wildcard
+//            with a wildcard or a set
 //   pilots   of the perfect hash (hashing.stet), if there are any slots
 //   slots    a key and a link in each. The key is the literal bytes that lead to that child
 

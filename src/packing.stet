@@ -7,7 +7,7 @@ import ./label { padding_size }
 import ./layout { Room, Tree }
 import ./name_index { Layout }
 import ./node { driver_bits_for }
-import ./pattern { stretch, tokens_of, write_tokens }
+import ./pattern { set_open, stretch, tokens_of, write_tokens }
 import ./promise { audit_is_enough, is_image_of }
 import ./root { put_root }
 import ./spelling { check }
@@ -154,8 +154,10 @@ proof fn same_entries_are_kept(unsorted: [Entry], sorted: [Entry]) {
   claim every entry in sorted.deduped() { unsorted.has(entry) }
 }
 
-// Patterns that are empty or start with a wildcard all come under a stretch.
-fn root_byte(entry: Entry) -> u8 { min(entry.tokens.first() else stretch, stretch) }
+// Patterns that are empty or start with a wildcard or a set all come under a stretch.
+fn root_byte(entry: Entry) -> u8 {
+  if entry.tokens.first() is some(byte) and byte < set_open { byte } else { stretch }
+}
 
 fn write_tree(entries: [Entry], edit writer: Writer, edit bytes: List<u8>) -> Subtree
     fails TooLarge {

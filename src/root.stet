@@ -1,6 +1,6 @@
 // The root of the tree. Every lookup waits for it, so it's indexed by a byte and not by a hash.
 //
-//   4 bytes   the node for the patterns that are empty or start with a wildcard
+//   4 bytes   the node for the patterns that are empty or start with a wildcard or a set
 //   1 byte    each for the lowest byte that any other pattern starts with, and how far above it the
 //             highest is
 //   children  the node for the patterns that start with each byte from that one on, in 4 bytes each

@@ -3,6 +3,9 @@
 // Below the root (root.stet), most nodes are plain ones (node.stet). The child after a
 // stretch is a searching node (search.stet), and one that has a single pattern is a leaf
 // (leaf.stet).
+//
+// Sets may overlap, so each one that a node branches on is a side. A node's text never ends inside
+// a set.
 
 import ./arranger { Arranger }
 import ./demand { Demand }
@@ -10,8 +13,12 @@ import ./draft { Draft }
 import ./image { TooLarge }
 import ./leaf_pool { LeafPool }
 import ./node { DriverBits, Link, Width, low_bytes, max_key_size }
-import ./pattern { stretch }
+import ./pattern { set_close, set_open, stretch }
 import ./search { put_search }
+
+// A node can't have many sides. If it has more sets than this, each side is a node for some of
+// them.
+const max_set_sides = 16
 
 pub data Entry { tokens: [u8], driver: u32 }
 
@@ -36,6 +43,7 @@ type Branch {
   is_searching: Bool,
   is_below_search: Bool,
   key_size: Width,
+  sets_per_side: Size,
   pending: [Entry],  // The entries that have no child yet.
   next_entry: Size,  // The index of the first of those among all the image's entries.
   first_key: Size,   // Where its own start in the writer's lists.
@@ -49,7 +57,7 @@ type Branch {
 // The entries of one child, the index of the first, and the token at which its text starts.
 data Group { entries: [Entry], first: Size, start: Size, way: Way }
 
-type Way = key(u64) | side | stretch
+type Way = key(u64) | side | set | stretch
 
 pub type Writer {
   driver_bits: DriverBits,
@@ -82,7 +90,7 @@ pub fn Writer.write_subtree(
     @start_node(Group { entries: entries[first..], first, start: 0, way: :side }, none, first_mark)
   loop {
     if node.next_group() is some(group) {
-      if is_one_pattern(group) {
+      if is_one_pattern(group) and group.way is not :set {
         link = @write_leaf(group)
         @adopt(edit node, group.way, link, Demand { matches: group.entries.size })
       } else {
@@ -125,9 +133,10 @@ fn Writer.start_node(edit self, group: Group, parent: Size?, first_mark: Int) ->
   is_searching = group.way is :stretch
   start = group.start + Int(is_searching)
 
-  // A child of the root may have one pattern, whose text then goes in a leaf, to be shared.
+  // A child of the root, or one for a set, may have one pattern. Its text after that set then goes
+  // in a leaf, to be shared.
   end = if is_one_pattern(group) {
-    start
+    start + set_at(group.entries[0].tokens, start).size
   } else {
     start + text_size(group.entries, start, is_searching)
   }
@@ -153,6 +162,7 @@ fn Writer.start_node(edit self, group: Group, parent: Size?, first_mark: Int) ->
     is_searching,
     is_below_search,
     key_size: key_size_for(group.entries, end),
+    sets_per_side: count_sets_at(group.entries, end).ceil_div(max_set_sides),
     pending: group.entries,
     next_entry: group.first,
     first_key: @keys.size,
@@ -165,12 +175,41 @@ fn Writer.start_node(edit self, group: Group, parent: Size?, first_mark: Int) ->
 
 // Returns how many of the tokens that all the entries have next belong in one node.
 fn text_size(entries: [Entry], start: Size, is_searching: Bool) -> Size {
-  first = entries[0].tokens[start..]
-  common = first.common_prefix(entries[entries.size - 1].tokens[start..])
+  (first, last) = (entries[0].tokens[start..], entries[entries.size - 1].tokens[start..])
+  common = without_open_set(first.common_prefix(last))
   if not is_searching { return common.find_or_end(stretch) }
 
-  // A stretch that ends a pattern leaves nothing to search for, so it goes in a leaf.
-  common.size - Int(common.size == first.size and common.last() == stretch)
+  // A stretch that ends a pattern leaves nothing to search for, so it goes in a leaf. And one
+  // search is never for both keys and sets.
+  is_one_search =
+    common.size < first.size and has_set_at(first, common.size) == has_set_at(last, common.size)
+  common.size - Int(common.last() == stretch and not is_one_search)
+}
+
+fn without_open_set(tokens: [u8]) -> [u8] {
+  open = tokens.find_last(set_open) else return tokens
+  if tokens[open..].has(set_close) { tokens } else { tokens[..open] }
+}
+
+fn has_set_at(tokens: [u8], at: Size) -> Bool { tokens.get(at) == set_open }
+
+// Returns the tokens of the set that starts here, which are empty if none does.
+fn set_at(tokens: [u8], at: Size) -> [u8] {
+  if not has_set_at(tokens, at) { return tokens[..0] }
+  tokens[at..=at + (tokens[at..].find(set_close) else panic("each set is closed"))]
+}
+
+// Returns how many different sets the entries have at this token.
+fn count_sets_at(entries: [Entry], at: Size) -> Size {
+  var count = 0, previous: [u8] = []
+  for entry in entries[entries.partition_point(each => (each.tokens.get(at) else 0) < set_open)..] {
+    set = set_at(entry.tokens, at)
+    if set.is_empty() { break }
+    count += Int(set != previous)
+    previous = set
+  }
+
+  count
 }
 
 // A key is literal, and every entry that goes on with a literal needs one. Within that, keys are as
@@ -179,7 +218,7 @@ fn key_size_for(entries: [Entry], end: Size) -> Width {
   var longest = max_key_size, previous: u64? = none, differences = u32(0)
   for entry in entries {
     next = entry.tokens[end..].first_items(longest)
-    run = next.find_where(token => token >= stretch) else next.size
+    run = next.find_where(token => token >= set_open) else next.size
     if run == 0 { continue }
     longest = run
 
@@ -191,16 +230,26 @@ fn key_size_for(entries: [Entry], end: Size) -> Width {
   max(1, (differences & ((u32(1) << longest) - 1)).bit_width())
 }
 
-// In order, the entries are those that end here, those with a key, those that end with a stretch,
-// those that go on after one, and those with a blank.
+// In order, the entries are those that end here, those with a key, those with a set, those that end
+// with a stretch, those with a literal after one, those with a set after one, and those with a
+// blank. A search for a set has to try every position, so it's kept from slowing the one for
+// literals.
 fn Branch.next_group(edit self) -> Group? {
   (first, end) = ((try @pending.first()).tokens, @end)
   (size, start, way) = match first.get(end) {
+    _ if @is_for_one_set() => (@pending.size, end, Way.side)
     none => (@count_while(tokens => tokens.size == end), end, Way.side)
     some(pattern.blank) => (@pending.size, end, Way.side)
+    some(pattern.set_open) => (@count_for_set_side(), end, Way.set)
     some(pattern.stretch) if first.size == end + 1 =>
       (@count_while(tokens => tokens[end..] == [stretch]), end, Way.side)
-    some(pattern.stretch) => (@count_while(tokens => tokens[end] == stretch), end, Way.stretch)
+    some(pattern.stretch) => {
+      is_for_sets = has_set_at(first, end + 1)
+      count = @count_while(
+        tokens => tokens[end] == stretch and has_set_at(tokens, end + 1) == is_for_sets
+      )
+      (count, end, Way.stretch)
+    }
     else => {
       key = @key_of(first)
       (@count_while(tokens => @key_of(tokens) == key), end + @key_size, Way.key(key))
@@ -211,6 +260,26 @@ fn Branch.next_group(edit self) -> Group? {
   @next_entry += size
   @pending = @pending[size..]
   group
+}
+
+// Whether the node only holds the set that leads to one pattern's leaf.
+fn Branch.is_for_one_set(self) -> Bool {
+  @start < @end
+    and has_set_at(@entries[0].tokens, @start)
+    and @entries[0].tokens[@end..] == @entries[@entries.size - 1].tokens[@end..]
+}
+
+// Returns how many of the pending entries have the sets for the next side.
+fn Branch.count_for_set_side(self) -> Size {
+  var count = 0
+  for _ in 0..@sets_per_side {
+    rest = @pending[count..]
+    set = set_at((rest.first() else break).tokens, @end)
+    if set.is_empty() { break }
+    count += rest.find_where(entry => not entry.tokens[@end..].starts_with(set)) else rest.size
+  }
+
+  count
 }
 
 fn Branch.count_while(self, belongs: fn([u8]) -> Bool) -> Size {

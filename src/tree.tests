@@ -3,7 +3,14 @@ import ./pattern { tokenize }
 data Written { nodes: List<u8>, leaves: List<u8>, slot_count: u32, demand: Demand }
 
 fn written(patterns: [(Str, u32)]) -> Written {
-  tokenized = patterns.map(((text, driver)) => (tokenize(text), driver)).sorted()
+  tokenized = patterns
+    .map(
+      ((text, driver)) => (
+        tokenize(text).replace("[", [set_open]).replace("]", [set_close]),
+        driver,
+      )
+    )
+    .sorted()
   var nodes = List<u8>(), writer = Writer.new(10)
   entries = tokenized.map(each => Entry { tokens: each.0, driver: each.1 })
   demand = writer.write_subtree(entries, 0, 0, edit nodes).demand
@@ -52,4 +59,20 @@ test "rules that can all match need room for each of their drivers" {
   patterns = List.filled_by(100, n => "*:{n}:*")
   rules = List.filled_by(100, n => (patterns[n][..], u32(n % 7)))
   expect written(rules).demand.matches == 7
+}
+
+test "a branch takes a whole set, so what follows different sets is stored once" {
+  tree = for_one_driver(["d[0-1]text", "d[0-2]text", "d3text"])
+  expect tree.nodes.contains("0-1") and tree.nodes.contains("0-2")
+  expect (tree.nodes + tree.leaves).find_all_bytes("text").size == 1
+}
+
+test "thousands of sets at one place are spread over a few levels" {
+  demand = for_one_driver(List.filled_by(4096, n => "d[{n}]")).demand
+  expect demand.steps == 3 * max_set_sides + 1 and demand.matches == 4096
+}
+
+test "sets and literals are searched for apart" {
+  expect for_one_driver(["*a", "*b", "*[c]", "*[d]"]).demand.searches == 2
+  expect for_one_driver(["*x*a", "*x*b", "*x*[c]", "*x*[d]"]).demand.searches == 3
 }
