@@ -7,7 +7,9 @@ part proofs/audit, proofs/audit_contents, proofs/audit_shape
 
 import ./chain { Chain }
 import ./demand { Demand }
-import ./glob { ends_in_order, fits, label_end, label_step, literal_step, nowhere, same_rest_fits }
+import ./glob {
+  ends_in_order, fits, is_label, label_end, label_step, literal_step, nowhere, same_rest_fits,
+}
 import ./graph {
   Graph, Place, driver_of, finder_of, first_edge, has_hit, leaf_of, node_of, plain_node_of,
   starts_of, tail_of,
@@ -22,14 +24,14 @@ import ./intact {
 import ./layout { Room, Tree }
 import ./leaf { Leaf, exact_ending, open_ending, tail_slot }
 import ./node { Link, Node, Width, child_is_in_its_slot, is_key_at, key_at, low_bytes }
-import ./pattern { count_literals, count_sets, literals_in, sets_in, stretch }
+import ./pattern { count_literals, count_sets, literals_in, set_open, sets_in, stretch }
 import ./ranking { Hit, Numbers }
 import ./root { Starts, starts_for }
 import ./search { after_finder, chain_offset, may_start }
 import ./spelling {
-  check, check_finder, check_forward_chain, check_literal, check_tail, finder_misses_nothing,
-  forward_chain_fits, has_at, is_forward_chain, is_literal, is_tail, passes_finder,
-  tail_fits_as_tokens,
+  check, check_finder, check_forward_chain, check_label, check_literal, check_tail,
+  finder_misses_nothing, forward_chain_fits, has_at, is_forward_chain, is_literal, is_tail,
+  passes_finder, tail_fits_as_tokens,
 }
 import ./tree { Entry, Plot }
 
@@ -91,7 +93,7 @@ fn Audit.check_root(self) fails Damaged {
   }
 
   for index, entry in @entries {
-    start = if entry.tokens.first() is some(byte) and byte < stretch {
+    start = if entry.tokens.first() is some(byte) and byte < set_open {
       @starts(byte).literal
     } else {
       wild
@@ -196,7 +198,8 @@ fn Audit.check_node(self, number: Size) fails Damaged {
   plot = @plots[number]
   node = @tree.node_at(plot.offset)
   label = node.label.tokens()
-  check(node.has_whole_table(@tree.bytes) and not label.has(stretch))
+  check(node.has_whole_table(@tree.bytes))
+  check_label(label)
   for index in plot.first..plot.end {
     invariant every earlier in plot.first..index {
       appears_at(@entries[earlier].tokens, label, plot.depth)
@@ -274,7 +277,9 @@ fn Audit.check_branches(self, number: Size, node: Node, sides: Demand) fails Dam
       if is_used[slot] { @has_key(number, node, node.key_in(@tree.bytes, u32(slot))) }
     }
 
-    if @entries[first].tokens.get(depth) is some(token) and token < stretch {
+    if node.shape.slot_count > 0
+        and @entries[first].tokens.get(depth) is some(token)
+        and token < set_open {
       key = read_key(@entries[first].tokens, depth, node.key_size)
       end = @check_key(number, node, key, first, sides)
       proof key_is_dealt(self, number, node, key, Part { first, end })
@@ -428,8 +433,8 @@ fn Audit.check_leaf(self, link: Link, first: Size, depth: Size) -> Size fails Da
     leaf.literals == count_literals(tokens)
       and leaf.sets == count_sets(tokens)
       and has_at(tokens, label, depth)
-      and not label.has(stretch)
   )
+  check_label(label)
   @check_ending(link, leaf, tokens[depth + label.size..])
   end
 }

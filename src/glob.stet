@@ -1,6 +1,6 @@
 // What it means for a pattern's tokens (pattern.stet) to match an identity. Only proofs use this.
 
-import ./pattern { blank, stretch }
+import ./pattern { blank, set_close, set_open, stretch }
 
 // Stands for where something ends, if it doesn't match.
 pub const nowhere = -1
@@ -19,6 +19,23 @@ pub spec fn fits(tokens: [u8], at: Int, text: [u8], position: Int) -> Bool {
   }
 
   fits(tokens, at + 1, text, token_end(tokens[at], text, position))
+}
+
+// Whether these are the indexes of a set's two ends.
+pub spec fn is_set(tokens: [u8], open: Int, close: Int) -> Bool {
+  0 <= open < close < tokens.size
+    and tokens[open] == set_open
+    and tokens[close] == set_close
+    and every inside in open + 1..close { tokens[inside] < set_open }
+}
+
+// A label has no stretch, and doesn't end inside a set.
+pub spec fn is_label(tokens: [u8]) -> Bool {
+  opaque
+
+  not tokens.has(stretch) and every open in 0..tokens.size {
+    tokens[open] != set_open or any close in 0..tokens.size { is_set(tokens, open, close) }
+  }
 }
 
 // A blank takes one whole character, and a literal takes the same byte.

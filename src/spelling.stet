@@ -4,15 +4,15 @@
 part proofs/spelling
 
 import ./chain {
-  Chain, after_chain, agrees, are_whole, fit_backward, fit_forward, is_short_at, is_whole_chain,
-  max_short_size, next_segment, segment_end, sketch_size,
+  Chain, after_chain, agrees, anywhere, are_whole, fit_backward, fit_forward, is_short_at,
+  is_whole_chain, max_short_size, next_segment, segment_end, sketch_size,
 }
-import ./glob { fits, label_end, label_step, literal_step }
+import ./glob { fits, is_label, label_end, label_step, literal_step }
 import ./haystack { block_size, padded }
 import ./image { Damaged }
-import ./label { Label, after_label, is_whole_label, padding_size, tokens_at }
+import ./label { Label, after_label, find_close, is_whole_label, padding_size, tokens_at }
 import ./leaf { is_whole_tail, tail_fits }
-import ./pattern { stretch }
+import ./pattern { set_open, stretch }
 import ./search { filter_mark, groups_for, may_start, tables_size }
 
 pub inline fn check(holds: Bool) fails Damaged {
@@ -28,18 +28,28 @@ pub fn has_at(tokens: [u8], part: [u8], at: Size) -> Bool {
 pub spec fn is_literal(tokens: [u8], at: Int, count: Int) -> Bool {
   0 <= at
     and at + count <= tokens.size
-    and every index in at..at + count { tokens[index] < stretch }
+    and every index in at..at + count { tokens[index] < set_open }
 }
 
 pub fn check_literal(tokens: [u8], at: Size, count: Size) fails Damaged {
   claim if succeeds { is_literal(tokens, at, count) }
 
   check(at + count <= tokens.size)
-  for index in at..at + count { check(tokens[index] < stretch) }
+  for index in at..at + count { check(tokens[index] < set_open) }
+}
+
+pub fn check_label(tokens: [u8]) fails Damaged {
+  claim if succeeds { is_label(tokens) }
+
+  check(not tokens.has(stretch))
+  for open in tokens.find_or_end(set_open)..tokens.size {
+    check(tokens[open] != set_open or find_close(tokens, open) is not none)
+  }
 }
 
 spec fn is_sketch(image: [u8], offset: Int, tokens: [u8], at: Int) -> Bool {
   if offset < 0 or offset + sketch_size > image.size { return false }
+  if image[offset + 3] == anywhere { return tokens.get(at) == set_open }
   probe = Int(image[offset + 3] % block_size)
   is_literal(tokens, at, probe + 1)
     and image[offset] == tokens[at]
@@ -51,6 +61,7 @@ fn check_sketch(image: [u8], offset: Size, tokens: [u8], at: Size) fails Damaged
   claim if succeeds { is_sketch(image, offset, tokens, at) }
 
   check(offset + sketch_size <= image.size)
+  if image[offset + 3] == anywhere { return check(tokens.get(at) == set_open) }
   probe = Int(image[offset + 3] % block_size)
   check_literal(tokens, at, probe + 1)
   check(image[offset..offset + 3] == [tokens[at], tokens[at + probe / 2], tokens[at + probe]])
@@ -60,7 +71,7 @@ spec fn is_segment(image: [u8], offset: Int, tokens: [u8]) -> Bool {
   opaque
 
   is_sketch(image, offset, tokens, 0)
-    and not tokens.has(stretch)
+    and is_label(tokens)
     and if is_short_at(image, offset) {
       tokens.size == image[offset + 3] + 1
     } else {
@@ -79,7 +90,7 @@ fn check_segment(image: [u8], offset: Size, tokens: [u8]) -> Size fails Damaged 
   }
 
   check_sketch(image, offset, tokens, 0)
-  check(not tokens.has(stretch))
+  check_label(tokens)
   if image[offset + 3] < max_short_size {
     check(tokens.size == image[offset + 3] + 1)
     return offset + sketch_size
@@ -130,7 +141,7 @@ pub spec fn is_tail(image: [u8], offset: Int, tokens: [u8]) -> Bool {
   cut = tokens.size - suffix.size
   is_whole_tail(image, offset)
     and appears_at(tokens, suffix, cut)
-    and not suffix.has(stretch)
+    and is_label(suffix)
     and spells_backward(image, chain + 4, after_chain(image, chain), tokens, cut - 1)
 }
 
@@ -141,7 +152,8 @@ pub fn check_tail(image: [u8], tail: Size, tokens: [u8]) fails Damaged {
   chain = Chain.at(image, suffix.end())
   var offset = chain.start, at = tokens.size - suffix.size - 1
   check(at >= 0 and tokens[at] == stretch)
-  check(has_at(tokens, suffix.tokens(), at + 1) and not suffix.tokens().has(stretch))
+  check(has_at(tokens, suffix.tokens(), at + 1))
+  check_label(suffix.tokens())
   spec last = at
   while offset < chain.end {
     invariant 0 <= at < tokens.size and tokens[at] == stretch

@@ -1,7 +1,7 @@
 import ./chain { put_chain }
 import ./leaf { Leaf }
 import ./leaf_pool { LeafPool }
-import ./pattern { tokenize }
+import ./pattern { set_close, tokenize }
 import ./search { put_search }
 
 fn padded_image(bytes: [u8]) -> List<u8> { concat([bytes, [u8(0); padding_size]]) }
@@ -34,4 +34,10 @@ test "a finder passes for text that it would find" {
   image = padded_image(bytes)
   expect check_finder(image, 8, tokenize("-abc*"), 1) succeeds
   expect check_finder(image, 8, tokenize(each("-abz", "-ab", "-a?c")), 1) fails Damaged {}
+}
+
+test "a label passes only if its sets are whole" {
+  tokens = ['x', set_open, 'a', set_close, set_open, 'b', set_close]
+  expect check_label(tokens[..each(1, 4, 7)]) succeeds
+  expect check_label(tokens[..each(2, 3, 5, 6)]) fails Damaged {}
 }

@@ -82,7 +82,7 @@ spec fn Audit.has_start(self, index: Int, wild: u32?) -> Bool {
   opaque
 
   entry = @entries.get(index) else return false
-  start = if entry.tokens.first() is some(byte) and byte < stretch {
+  start = if entry.tokens.first() is some(byte) and byte < set_open {
     starts_of(@tree, byte)?.literal
   } else {
     wild
@@ -161,7 +161,7 @@ spec fn Audit.is_node(self, number: Int) -> Bool {
   plot = @plots.get(number) else return false
   node = node_of(@tree, plot.offset) else return false
   node.has_whole_table(@tree.bytes)
-    and not node.label.tokens().has(stretch)
+    and is_label(node.label.tokens())
     and (every index in plot.first..plot.end {
       @entries.get(index) is some(entry)
         and appears_at(entry.tokens, node.label.tokens(), plot.depth)
@@ -332,7 +332,7 @@ spec fn Audit.is_leaf(self, link: Link, part: Part, depth: Int) -> Bool {
     and leaf.literals == literals_in(tokens)
     and leaf.sets == sets_in(tokens)
     and appears_at(tokens, label, depth)
-    and not label.has(stretch)
+    and is_label(label)
     and @is_ending(link, leaf, tokens[depth + label.size..])
 }
 
