@@ -5,8 +5,7 @@ import ./pattern { blank, set_close, tokenize }
 
 fn image_with(patterns: [Text]) -> List<u8> {
   var bytes = List<u8>()
-  segments =
-    patterns.map(pattern => tokenize(pattern).replace("[", [set_open]).replace("]", [set_close]))
+  segments = patterns.map(pattern => tokenize(pattern))
   put_chain(edit bytes, segments.map(tokens => tokens[..]))
   bytes + List.filled(padding_size, u8(0))
 }

@@ -3,7 +3,7 @@ import ./pattern { tokenize }
 
 fn image_with(pattern: Str) -> List<u8> {
   var bytes = List<u8>()
-  put_label(edit bytes, tokenize(pattern).replace("[", [set_open]).replace("]", [set_close]))
+  put_label(edit bytes, tokenize(pattern))
   bytes + List.filled(padding_size, u8(0))
 }
 

@@ -23,9 +23,38 @@ pub spec fn matches_from(pattern: [u8], at: Int, identity: [u8], position: Int) 
     return matches_from(pattern, at + 1, identity, next_boundary(identity, position + 1))
   }
 
+  if pattern[at] == '[' {
+    return is_in_set(
+      pattern[at + 1..closing_bracket(pattern, at + 1)],
+      code_point(identity, position),
+    )
+      and matches_from(
+        pattern,
+        after_set(pattern, at),
+        identity,
+        next_boundary(identity, position + 1),
+      )
+  }
+
   literal = unescaped(pattern, at)
   identity[position] == pattern[literal]
     and matches_from(pattern, literal + 1, identity, position + 1)
+}
+
+// The first `]` from here on that isn't escaped. `pack` refuses a set that has none.
+pub spec fn closing_bracket(pattern: [u8], at: Int) -> Int {
+  require 0 <= at <= pattern.size
+  decreases pattern.size - at
+  claim at <= result <= pattern.size and (result == pattern.size or pattern[result] == ']')
+
+  if at == pattern.size or pattern[at] == ']' { return at }
+  closing_bracket(pattern, unescaped(pattern, at) + 1)
+}
+
+pub spec fn after_set(pattern: [u8], open: Int) -> Int {
+  require 0 <= open < pattern.size
+
+  min(closing_bracket(pattern, open + 1) + 1, pattern.size)
 }
 
 // Takes what's between a set's brackets.
@@ -63,7 +92,8 @@ pub spec fn code_point(text: [u8], at: Int) -> Int {
   if text.decode_char(at) is some((character, _)) { Int(character) } else { -1 }
 }
 
-// How many characters of a pattern aren't wildcards, or the backslashes that escape others.
+// How many characters of a pattern aren't wildcards, parts of a set, or the backslashes that escape
+// others.
 pub spec fn literal_count(pattern: [u8]) -> Int { literals_from(pattern, 0) }
 
 pub spec fn literals_from(pattern: [u8], at: Int) -> Int {
@@ -71,8 +101,19 @@ pub spec fn literals_from(pattern: [u8], at: Int) -> Int {
 
   if at < 0 or at >= pattern.size { return 0 }
   if pattern[at] == '*' or pattern[at] == '?' { return literals_from(pattern, at + 1) }
+  if pattern[at] == '[' { return literals_from(pattern, after_set(pattern, at)) }
   literal = unescaped(pattern, at)
   Int(is_boundary(pattern, literal)) + literals_from(pattern, literal + 1)
+}
+
+pub spec fn set_count(pattern: [u8]) -> Int { sets_from(pattern, 0) }
+
+pub spec fn sets_from(pattern: [u8], at: Int) -> Int {
+  decreases max(0, pattern.size - at)
+
+  if at < 0 or at >= pattern.size { return 0 }
+  if pattern[at] == '[' { return 1 + sets_from(pattern, after_set(pattern, at)) }
+  sets_from(pattern, unescaped(pattern, at) + 1)
 }
 
 // Passes over a backslash.

@@ -7,26 +7,28 @@ import ./label { padding_size }
 import ./layout { Room, Tree }
 import ./name_index { Layout }
 import ./node { driver_bits_for }
-import ./pattern { set_open, stretch, tokens_of, write_tokens }
+import ./pattern { BadPattern, set_open, stretch, tokens_of, write_tokens }
 import ./promise { audit_is_enough, is_image_of }
 import ./root { put_root }
 import ./spelling { check }
 import ./tree { Entry, Plot, Subtree, Writer }
 
 // A driver's claim to the devices whose whole identity matches a pattern. In the pattern, `?` is
-// any one character and `*` is any number of them. `\?`, `\*` and `\\` are those characters
-// themselves.
+// any one character and `*` is any number of them. A set such as `[0-9a]` is any one
+// character that it lists, or with `!` or `^` first, any that it doesn't. `\?`, `\*`, `\[`, `\]`
+// and `\\` are those characters themselves.
 pub data Rule { pattern: Text, driver: Text }
 
 pub type BadRules =
   | bad_escape(rule: Size, offset: Size)  // The rule's index, and the byte of its pattern.
+  | bad_set(rule: Size, offset: Size)     // The byte is that of the opening bracket.
   | too_large                             // The image's numbers wouldn't fit in 32 bits.
 
 BadRules is Shown {
   fn text(self) -> Text {
     match self {
-      :bad_escape(rule, offset) =>
-        "the backslash at byte {offset} of rule {rule} has to be followed by *, ? or a backslash"
+      :bad_escape(rule, offset) => BadPattern.bad_escape(offset).describe("rule {rule}")
+      :bad_set(rule, offset) => BadPattern.bad_set(offset).describe("rule {rule}")
       :too_large => "the rules are too large for one image"
     }
   }
@@ -114,7 +116,10 @@ fn tokenize_all(rules: [Rule]) -> Tokens fails BadRules {
     }
 
     end += write_tokens(rule.pattern, edit tokens.all[end..end + rule.pattern.size]) catch e {
-      fail :bad_escape(index, e.offset)
+      match e {
+        :bad_escape(offset) => fail :bad_escape(index, offset)
+        :bad_set(offset) => fail :bad_set(index, offset)
+      }
     }
 
     tokens.bounds.push(end)

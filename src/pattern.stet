@@ -1,10 +1,15 @@
 // Turns a pattern's text into tokens of one byte each. Literal text stays as its UTF-8, and the two
-// wildcards get bytes that UTF-8 never uses, so no byte of an identity can be mistaken for one.
+// wildcards get bytes that UTF-8 never uses, so no byte of an identity can be mistaken for one. So
+// do a set's two brackets, and the text between them stays as it was written (charset.stet).
 
 part proofs/pattern
 
+import ./charset
 import ./glob { fits, is_boundary, next_boundary }
-import ./meaning { literal_count, literals_from, matches, matches_from, unescaped }
+import ./meaning {
+  after_set, closing_bracket, literal_count, literals_from, matches, matches_from, set_count,
+  sets_from, unescaped,
+}
 
 // Every byte of UTF-8 is below these.
 pub const set_open: u8 = 0xfc
@@ -12,8 +17,18 @@ pub const set_close: u8 = 0xfd
 pub const stretch: u8 = 0xfe
 pub const blank: u8 = 0xff
 
-// The offset is that of a backslash that isn't followed by `*`, `?` or another backslash.
-pub data BadEscape { offset: Size }
+// The offset is that of the backslash, or of the set's opening bracket.
+pub type BadPattern = bad_escape(offset: Size) | bad_set(offset: Size)
+
+// Takes the words for the pattern, such as "rule 3".
+pub fn BadPattern.describe(self, place: Str) -> Text {
+  match self {
+    :bad_escape(offset) =>
+      "the backslash at byte {offset} of {place} has to be followed by *, ?, [, ] or a backslash"
+    :bad_set(offset) =>
+      "the set at byte {offset} of {place} is unclosed, lists nothing or has a backward range"
+  }
+}
 
 pub spec fn tokens_of(pattern: [u8]) -> [u8] {
   opaque
@@ -30,6 +45,11 @@ spec fn tokens_from(pattern: [u8], at: Int, owes_stretch: Bool) -> [u8] {
   if at < 0 or at >= pattern.size { return owed }
   if pattern[at] == '*' { return tokens_from(pattern, at + 1, true) }
   if pattern[at] == '?' { return [blank] + tokens_from(pattern, at + 1, owes_stretch) }
+  if pattern[at] == '[' {
+    set = [set_open] + pattern[at + 1..closing_bracket(pattern, at + 1)] + [set_close]
+    return owed + set + tokens_from(pattern, after_set(pattern, at), false)
+  }
+
   literal = unescaped(pattern, at)
   owed + [pattern[literal]] + tokens_from(pattern, literal + 1, false)
 }
@@ -80,8 +100,9 @@ pub fn count_sets(tokens: [u8]) -> Size {
 }
 
 // Each run of wildcards becomes its blanks and then at most one stretch, which matches the same
-// identities. So whatever follows a stretch is literal, and a lookup can search ahead for it.
-pub fn tokenize(pattern: Str) -> List<u8> fails BadEscape {
+// identities. So whatever follows a stretch is literal or a set, and a lookup can search ahead for
+// it.
+pub fn tokenize(pattern: Str) -> List<u8> fails BadPattern {
   claim if succeeds { result.size <= pattern.size }
   claim if succeeds { result == tokens_of(pattern.bytes) }
 
@@ -95,14 +116,18 @@ pub fn tokenize(pattern: Str) -> List<u8> fails BadEscape {
       '*' => owes_stretch = true
       '?' => tokens.push(blank)
       else => {
-        if pattern[at] == '\\' {
-          if pattern.get(at + 1) is not some('*' | '?' | '\\') { fail BadEscape { offset: at } }
-          at += 1
-        }
-
         if owes_stretch { tokens.push(stretch) }
         owes_stretch = false
-        tokens.push(pattern[at])
+        if pattern[at] == '[' {
+          close = read_set(pattern, at)
+          tokens.push(set_open)
+          tokens.extend(pattern.bytes[at + 1..close])
+          tokens.push(set_close)
+          at = close
+        } else {
+          at = unescape(pattern, at)
+          tokens.push(pattern[at])
+        }
       }
     }
 
@@ -113,18 +138,55 @@ pub fn tokenize(pattern: Str) -> List<u8> fails BadEscape {
   tokens
 }
 
+// Returns the index of the byte itself, which is after its backslash if it has one.
+fn unescape(pattern: [u8], at: Size) -> Size fails BadPattern {
+  require at < pattern.size
+  claim if succeeds { result == unescaped(pattern, at) }
+
+  if pattern[at] != '\\' { return at }
+  if pattern.get(at + 1) is not some('*' | '?' | '[' | ']' | '\\') { fail :bad_escape(at) }
+  at + 1
+}
+
+// Takes the index of a set's opening bracket, and returns that of its closing one.
+fn read_set(pattern: [u8], open: Size) -> Size fails BadPattern {
+  require open < pattern.size
+  claim if succeeds {
+    result == closing_bracket(pattern, open + 1) and result < pattern.size
+  }
+
+  var close = open + 1
+  while close < pattern.size and pattern[close] != ']' {
+    member = unescape(pattern, close) catch e {
+      // A backward range that comes before the escape is the first fault.
+      if charset.has_backward_range(pattern[open + 1..close]) { fail :bad_set(open) }
+      fail e
+    }
+
+    close = member + 1
+  }
+
+  set = pattern[open + 1..close]
+  if close == pattern.size or charset.lists_nothing(set) or charset.has_backward_range(set) {
+    fail :bad_set(open)
+  }
+
+  close
+}
+
 // Does what tokenize does without allocating, and returns the number of tokens. In nearly all
 // patterns, each byte is one token.
-pub fn write_tokens(pattern: Str, edit out: [u8]) -> Size fails BadEscape {
+pub fn write_tokens(pattern: Str, edit out: [u8]) -> Size fails BadPattern {
   require out.size == pattern.size
   claim if succeeds {
     result <= out.size and out[..result] == tokens_of(pattern.bytes)
   }
 
-  var irregular = u8(pattern.get(0) == '\\')
+  var irregular = u8(pattern.get(0) is some('\\' | '['))
   for at in 1..pattern.size {
     (before, byte) = (pattern[at - 1], pattern[at])
-    irregular |= u8((byte == '\\') | ((before == '*') & ((byte == '*') | (byte == '?'))))
+    irregular |= u8((byte == '\\') | (byte == '['))
+    irregular |= u8((before == '*') & ((byte == '*') | (byte == '?')))
   }
 
   if irregular != 0 {

@@ -1,8 +1,9 @@
 test tokenize {
-  ""      => []
-  "a?b*"  => ['a', blank, 'b', stretch]
-  "é"     => [0xc3, 0xa9]
-  "[0-9]" => ['[', '0', '-', '9', ']']
+  ""       => []
+  "a?b*"   => ['a', blank, 'b', stretch]
+  "é"      => [0xc3, 0xa9]
+  "[0-9]"  => [set_open, '0', '-', '9', set_close]
+  `*[\]]]` => [stretch, set_open, '\\', ']', set_close, ']']
 }
 
 test "a run of wildcards becomes its blanks and then one stretch" {
@@ -10,14 +11,15 @@ test "a run of wildcards becomes its blanks and then one stretch" {
   expect tokenize("a*?*?b") == ['a', blank, blank, stretch, 'b']
 }
 
-test "a backslash makes a wildcard or a backslash literal" {
+test "a backslash makes a wildcard, a bracket or a backslash literal" {
   expect tokenize(`\*\?\\`) == ['*', '?', '\\']
+  expect tokenize(`\[a\]`) == ['[', 'a', ']']
   expect tokenize(`*\**`) == [stretch, '*', stretch]
 }
 
 test "any other backslash is refused" {
-  expect tokenize(`acpi:\_SB`) fails BadEscape { offset: 5 }
-  expect tokenize(`\\\`) fails BadEscape { offset: 2 }
+  expect tokenize(`acpi:\_SB`) fails :bad_escape(5)
+  expect tokenize(`\\\`) fails :bad_escape(2)
 }
 
 table Piece | text: Str {
@@ -25,6 +27,7 @@ table Piece | text: Str {
   acute     | "é"
   one       | "?"
   many      | "*"
+  set       | "[*?]"
   star      | `\*`
   backslash | `\\`
 }

@@ -5,7 +5,7 @@ import ./graph { Graph }
 import ./image { Image, names_differ }
 import ./intact { is_intact }
 import ./layout { Room, Tree }
-import ./meaning { literal_count, matches }
+import ./meaning { literal_count, matches, set_count }
 import ./packing { Rule, are_entries }
 import ./pattern { tokens_count_the_same, tokens_mean_the_same, tokens_of }
 import ./ranking { Hit, Match, Ranking, is_ranked }
@@ -14,24 +14,25 @@ import ./walk { is_complete }
 
 // Whether these are the right matches for an identity.
 pub spec fn is_answer(found: [Match], rules: [Rule], blocked: [Text], identity: [u8]) -> Bool {
-  // Each one has a pattern that matches, with that many literal characters, and isn't blocked.
+  // Each one has a pattern that matches, with that many literal characters and sets, and isn't
+  // blocked.
   has_no_others = every each in found {
     not blocked.has(each.driver) and any rule in rules {
       rule.driver == each.driver
         and matches(rule.pattern.bytes, identity)
-        and literal_count(rule.pattern.bytes) == each.literals
+        and counts_of(rule) == each.counts()
     }
   }
 
   // No driver that has a matching pattern is left out unless it's blocked, or is ranked too low.
   has_them_all = every rule in rules {
     blocked.has(rule.driver) or not matches(rule.pattern.bytes, identity) or any each in found {
-      each.driver == rule.driver and each.literals >= literal_count(rule.pattern.bytes)
+      each.driver == rule.driver and each.counts() >= counts_of(rule)
     }
   }
 
   has_ties_by_name = every i in 1..found.size {
-    found[i - 1].literals != found[i].literals or found[i - 1].driver < found[i].driver
+    found[i - 1].counts() != found[i].counts() or found[i - 1].driver < found[i].driver
   }
 
   has_no_others
@@ -39,6 +40,16 @@ pub spec fn is_answer(found: [Match], rules: [Rule], blocked: [Text], identity: 
     and found.all_distinct(each => each.driver)
     and is_ranked(found)
     and has_ties_by_name
+}
+
+// What a rule is ranked by, in order of importance.
+spec fn counts_of(rule: Rule) -> (Int, Int) {
+  (literal_count(rule.pattern.bytes), set_count(rule.pattern.bytes))
+}
+
+spec fn fits_in_hit(rule: Rule) -> Bool {
+  (literals, sets) = counts_of(rule)
+  0 <= literals <= 0xffff_ffff and 0 <= sets <= 0xffff_ffff
 }
 
 spec data Identity { bytes: List<u8> }
@@ -51,9 +62,7 @@ pub spec fn is_image_of(image: Image, rules: [Rule]) -> Bool {
 
   image.has_sound_names()
     and image.header.second is not none
-    and (every rule in rules {
-      image.has_driver(rule.driver.bytes) and 0 <= literal_count(rule.pattern.bytes) <= 0xffff_ffff
-    })
+    and (every rule in rules { image.has_driver(rule.driver.bytes) and fits_in_hit(rule) })
     and every identity: Identity {
       if is_utf8(identity.bytes) { works_for(image, rules, identity.bytes) }
     }
@@ -72,6 +81,7 @@ spec fn is_hit_of(image: Image, rule: Rule, identity: [u8], hit: Hit) -> Bool {
     and image.name_of(hit.driver) == rule.driver.bytes
     and matches(rule.pattern.bytes, identity)
     and literal_count(rule.pattern.bytes) == hit.literals
+    and set_count(rule.pattern.bytes) == hit.sets
 }
 
 pub spec fn are_ids(ids: [u32], image: Image, rules: [Rule]) -> Bool {
@@ -103,9 +113,7 @@ pub proof fn audit_is_enough(audit: Audit, image: Image, rules: [Rule], ids: [u3
     }
   }
 
-  prove every index in 0..rules.size {
-    0 <= literal_count(rules[index].pattern.bytes) <= 0xffff_ffff
-  } by {
+  prove every index in 0..rules.size { fits_in_hit(rules[index]) } by {
     tokens_count_the_same(rules[index].pattern.bytes)
     counts_fit(audit)
   }
@@ -173,12 +181,16 @@ pub proof fn ranked_is_answer(
 
   prove every rule in rules {
     blocked.has(rule.driver) or not matches(rule.pattern.bytes, identity) or any each in found {
-      each.driver == rule.driver and each.literals >= literal_count(rule.pattern.bytes)
+      each.driver == rule.driver and each.counts() >= counts_of(rule)
     }
   } by {
     prove every id in 0..image.header.driver_count {
       if image.name_of(id) == rule.driver.bytes and matches(rule.pattern.bytes, identity) {
-        offers.has(Hit { driver: id, literals: u32(literal_count(rule.pattern.bytes)), sets: 0 })
+        offers.has(Hit {
+          driver: id,
+          literals: u32(counts_of(rule).0),
+          sets: u32(counts_of(rule).1),
+        })
       }
     }
   }

@@ -3,14 +3,7 @@ import ./pattern { tokenize }
 data Written { nodes: List<u8>, leaves: List<u8>, slot_count: u32, demand: Demand }
 
 fn written(patterns: [(Str, u32)]) -> Written {
-  tokenized = patterns
-    .map(
-      ((text, driver)) => (
-        tokenize(text).replace("[", [set_open]).replace("]", [set_close]),
-        driver,
-      )
-    )
-    .sorted()
+  tokenized = patterns.map(((text, driver)) => (tokenize(text), driver)).sorted()
   var nodes = List<u8>(), writer = Writer.new(10)
   entries = tokenized.map(each => Entry { tokens: each.0, driver: each.1 })
   demand = writer.write_subtree(entries, 0, 0, edit nodes).demand

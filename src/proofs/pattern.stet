@@ -1,4 +1,5 @@
-// Why a pattern's tokens match the same identities as the pattern, and have as many literals.
+// Why a pattern's tokens match the same identities as the pattern, and have as many literals and
+// sets.
 
 part of pattern
 
@@ -12,6 +13,7 @@ pub proof fn tokens_mean_the_same(pattern: [u8], text: [u8]) {
 pub proof fn tokens_count_the_same(pattern: [u8]) {
   require is_utf8(pattern)
   claim literals_in(tokens_of(pattern)) == literal_count(pattern)
+  claim sets_in(tokens_of(pattern)) == set_count(pattern)
 
   count_the_same(pattern, 0, false)
 }

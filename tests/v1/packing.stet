@@ -3,7 +3,7 @@
 
 import /src/image { Header, encode_names, first_header_size, max_steps_per_byte }
 import /src/v1/node { padding_size }
-import /src/pattern { tokenize }
+import /src/pattern { set_open, tokenize }
 import /src/packing { BadRules, Rule }
 import ./tree { Entry }
 
@@ -32,7 +32,8 @@ pub fn pack(rules: [Rule]) -> List<u8> fails BadRules {
 fn entries_for(rules: [Rule], sorted_names: [Str]) -> List<Entry> fails BadRules {
   var entries = List<Entry>()
   for index, rule in rules {
-    tokens = tokenize(rule.pattern) catch e { fail :bad_escape(index, e.offset) }
+    tokens = tokenize(rule.pattern) catch _ { panic("rule {index} has a bad pattern") }
+    if tokens.has(set_open) { panic("the first format has no sets") }
     driver = u32(sorted_names.partition_point(name => name < rule.driver))
     entries.push(Entry { tokens, driver })
   }

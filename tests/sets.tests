@@ -1,0 +1,80 @@
+import drivermatch { BadRules, Matcher, Rule, pack }
+
+// Shows each match as its driver, its literal characters and its sets.
+fn found(pairs: [(Str, Str)], identity: Str, blocked: [Str] = []) -> Text {
+  image = pack(pairs.map(((pattern, driver)) => Rule { pattern, driver }))
+  var matcher = Matcher.open(image)
+  for driver in blocked { expect matcher.block(driver) }
+  matches = matcher.lookup(identity)
+  matches
+    .map(it => "{it.driver} {it.literals} {it.sets}{if it.is_tied { " tied" } else { "" }}")
+    .join(", ")
+}
+
+test "a driver for some revisions beats one for all of them" {
+  rules = [("usb:v054Cp0010d[0-2]*", "quirk"), ("usb:v054Cp0010d*", "camera"), ("usb:*", "plain")]
+  expect found(rules, "usb:v054Cp0010d2107") == "quirk 15 1, camera 15 0, plain 4 0"
+  expect found(rules, "usb:v054Cp0010d3000") == "camera 15 0, plain 4 0"
+}
+
+test "literal characters rank first and then sets, and a tie takes both" {
+  rules = [
+    ("a[0-9][0-9]", "x"),
+    ("a??", "x"),
+    ("a[1][!a-z]", "w"),
+    ("a1?", "z"),
+    ("[a][1][2]", "v"),
+  ]
+  expect found(rules, "a12") == "z 2 0, w 1 2 tied, x 1 2 tied, v 0 3"
+  expect found(rules, "a12", blocked: ["w"]) == "z 2 0, x 1 2, v 0 3"
+}
+
+test "both of a driver's counts come from one pattern" {
+  expect found([("ab?", "d"), ("[a][b][c]", "d")], "abc") == "d 2 0"
+}
+
+fn match_one(pattern: Str, identity: Str) -> Text { found([(pattern, "d")], identity) }
+
+test match_one {
+  "*[à-ü][^0-9]", "café€" => "d 0 2"
+  "*[à-ü][^0-9]", "éé"    => "d 0 2"
+  "*[à-ü][^0-9]", "café1" => ""
+  "*[à-ü][^0-9]", "café"  => ""
+  `\[a]`, "[a]"           => "d 3 0"
+  `\[a]`, "a"             => ""
+  "[!a]", ""              => ""
+  "*[!é]*", "éé"          => ""
+}
+
+test "a wildcard in a set is itself, and so is a dash at its end" {
+  expect match_one(`[*a-c\]-]`, each("*", "b", "]", "-")) == "d 0 1"
+  expect match_one(`[*a-c\]-]`, each("d", "B", `\`)) == ""
+}
+
+fn refusal(pattern: Str) -> BadRules? {
+  _ = pack([Rule { pattern: "[a]", driver: "d" }, Rule { pattern, driver: "d" }]) catch e {
+    return e
+  }
+
+  none
+}
+
+test refusal {
+  "ab[0-2"  => :bad_set(1, 2)
+  "ab[]"    => :bad_set(1, 2)
+  "ab[!]"   => :bad_set(1, 2)
+  "ab[^]"   => :bad_set(1, 2)
+  "é[9-0]"  => :bad_set(1, 2)
+  `[a\-z]`  => :bad_escape(1, 2)
+  "["       => :bad_set(1, 0)
+  "[]a]"    => :bad_set(1, 0)
+  `[a\]`    => :bad_set(1, 0)
+  "[a][b"   => :bad_set(1, 3)
+  `[9-0\x]` => :bad_set(1, 0)
+  `[\x9-0]` => :bad_escape(1, 1)
+  `[z-\a]`  => :bad_escape(1, 3)
+  `[a\`     => :bad_escape(1, 2)
+  `[]\x`    => :bad_set(1, 0)
+  `\x[]`    => :bad_escape(1, 0)
+  `[\\]]`   => none
+}
