@@ -1,6 +1,7 @@
 // The layout of a whole image. Numbers are little-endian, of 32 bits each.
 //
-//   "DDM3"   the format and its version
+//   "DDM3"   the format and its version. It's "DDM4" if any pattern has a set, so that a version
+//            which knows nothing of sets refuses the image, and doesn't silently miss drivers
 //   header   the fields of Header, and then those of SecondPart
 //   bounds   the offset at which each driver's name starts, and at which the last one ends
 //   names    the drivers' names in byte order. A driver's id is its position among them
@@ -62,7 +63,14 @@ pub data Header {
 
 // What the second format added: the offset of the leaves, and the most searching nodes and drivers
 // that one lookup can reach. The third added the number of marks that its nodes take turns with.
-pub data SecondPart { leaves: u32, max_searches: u32, max_matches: u32, mark_count: u32? }
+// The fourth only added sets.
+pub data SecondPart {
+  leaves: u32,
+  max_searches: u32,
+  max_matches: u32,
+  mark_count: u32?,
+  has_sets: Bool,
+}
 
 pub fn Header.encoded_size(self) -> Size {
   part = @second else return first_header_size
@@ -74,9 +82,13 @@ pub fn Header.max_matches(self) -> u32 { @second?.max_matches else @driver_count
 pub type Image { pub readonly bytes: [u8], pub readonly header: Header }
   where header.max_matches() <= header.driver_count < 1 << 30
 
+fn Header.version(self) -> u8 {
+  part = @second else return 1
+  if part.mark_count is none { 2 } else if part.has_sets { 4 } else { 3 }
+}
+
 pub fn Header.encode(self) -> List<u8> {
-  version = if @second is some(part) { 2 + Int(part.mark_count is not none) } else { 1 }
-  var bytes = concat(["DDM{version}"])
+  var bytes = concat(["DDM{@version()}"])
   for number in [@size, @root, @driver_count, @slot_count, @max_steps] { bytes.put_le32(number) }
   if @second is some(part) {
     for number in [part.leaves, part.max_searches, part.max_matches] { bytes.put_le32(number) }
@@ -101,7 +113,8 @@ pub fn encode_names(sorted_names: [Str], start: Size) -> List<u8>? {
 
 // Reads only the header. The rest is checked as lookups reach it.
 pub fn Image.open(bytes: [u8]) -> Image fails BadImage {
-  second = if bytes.size >= header_size and bytes.starts_with("DDM3") {
+  second = if bytes.size >= header_size
+      and (bytes.starts_with("DDM3") or bytes.starts_with("DDM4")) {
     second_part(bytes, bytes.load_le32(36))
   } else if bytes.size >= second_header_size and bytes.starts_with("DDM2") {
     second_part(bytes, none)
@@ -143,6 +156,7 @@ fn second_part(bytes: [u8], mark_count: u32?) -> SecondPart {
     max_searches: bytes.load_le32(28),
     max_matches: bytes.load_le32(32),
     mark_count,
+    has_sets: bytes.starts_with("DDM4"),
   }
 }
 

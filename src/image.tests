@@ -43,8 +43,16 @@ test "a header can't ask for more scratch space than its image could need" {
 }
 
 test "a later format's header reads back, and can't ask for too much either" {
-  (magic, mark_count, size): (Str, u32?, Size) = each(("DDM2", none, 36), ("DDM3", 5, 40))
-  second = SecondPart { leaves: 41, max_searches: 3, max_matches: 1, mark_count }
+  (magic, mark_count, size): (Str, u32?, Size) =
+    each(("DDM2", none, 36), ("DDM3", 5, 40), ("DDM4", 5, 40))
+  second = SecondPart {
+    leaves: 41,
+    max_searches: 3,
+    max_matches: 1,
+    mark_count,
+    has_sets: magic == "DDM4",
+  }
+
   header = Header { size: 44, root: 40, driver_count: 1, slot_count: 2, max_steps: 4, second }
   var bytes = header.encode()
   expect bytes.size == size and header.encoded_size() == size

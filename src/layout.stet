@@ -1,8 +1,8 @@
-// What a lookup has to know to find its way around an image of the second or the third format.
+// What a lookup has to know to find its way around an image of any format but the first.
 //
-// A lookup marks each node that it visits. In the third format, a node's first four bytes say which
-// mark is its own, and nodes that no lookup can reach together share one. The second format doesn't
-// say, so there a node's offset picks its mark, which takes more of them.
+// A lookup marks each node that it visits. From the third format on, a node's first four bytes say
+// which mark is its own, and nodes that no lookup can reach together share one. The second format
+// doesn't say, so there a node's offset picks its mark, which takes more of them.
 
 must not panic
 

@@ -13,6 +13,7 @@ import ./pattern { count_literals, count_sets, stretch }
 pub type LeafPool {
   pub readonly bytes: List<u8> = [],
   pub readonly slot_count: u32 = 0,
+  pub readonly has_sets: Bool = false,
 
   // The offset of the first leaf with each text, and those of the leaves that hold none. Each is
   // under the first free key from its hash on.
@@ -59,6 +60,7 @@ pub fn LeafPool.add(edit self, tokens: [u8], start: Size, other_drivers: [u32]) 
 
 fn LeafPool.put_counts(edit self, ending: u8, tokens: [u8], other_count: Size) fails TooLarge {
   (literals, sets) = (count_literals(tokens), count_sets(tokens))
+  if sets > 0 { @has_sets = true }
   flags = if sets > 0 { ending + with_sets } else { ending }
   if max(max(literals, sets), other_count) <= 255 {
     @bytes.extend([flags, u8(literals), u8(other_count)])

@@ -216,6 +216,7 @@ fn write_image(entries: [Entry], names: [Str]) -> Written fails TooLarge {
       max_searches: narrow(root.demand.searches),
       max_matches: narrow(min(root.demand.matches, driver_count)),
       mark_count: narrow(root.demand.marks),
+      has_sets: writer.leaves.has_sets,
     },
   }
 

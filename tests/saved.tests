@@ -2,7 +2,7 @@
 
 import random
 
-import drivermatch { Match, Matcher, Rule }
+import drivermatch { Match, Matcher, Rule, pack }
 
 import ./model { plain_lookup }
 
@@ -79,4 +79,16 @@ test "brackets are literal in an image that an earlier version saved" {
   expect matcher.lookup("d[0-2]") == [Match { driver: "old", literals: 6, is_tied: false }]
   expect matcher.lookup("x[!a]é[") == [Match { driver: "odd", literals: 5, is_tied: false }]
   expect matcher.lookup("d1").is_empty() and matcher.lookup("xbé[").is_empty()
+}
+
+test "the same rule packed anew has a set, in a format that earlier versions refuse" {
+  image = pack([Rule { pattern: "d[0-2]", driver: "old" }])
+  var matcher = Matcher.open(image)
+  expect matcher.lookup("d1") == [Match { driver: "old", literals: 1, sets: 1, is_tied: false }]
+  expect matcher.lookup("d[0-2]").is_empty() and image.starts_with("DDM4")
+}
+
+test "rules without sets pack to the bytes that they did before" {
+  rules = [Rule { pattern: `d\[0-2]`, driver: "old" }, Rule { pattern: `*\[!a]?\[`, driver: "odd" }]
+  expect pack(rules) == third_brackets
 }
