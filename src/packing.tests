@@ -1,10 +1,10 @@
 import ./pattern { tokenize }
 
-// This has every kind of node, a borrowed label, a shared tail and a filter.
+// This has every kind of node, a borrowed label, a shared tail, a filter and sets.
 fn sample() -> List<Rule> {
   patterns = [
     "", "?x", "c", "c?", "c*", "a1-text", "a22-text", "a2?*b*c", "a3*b*c", "b*ab*x1", "b*ab*y2*z1",
-    "b*ab*y2*z2", "*long?1", "*long?2",
+    "b*ab*y2*z2", "*long?1", "*long?2", "c[a]x", "c[b]", "*[a]*[b]1", "*[a]*[c]*[d]*",
   ]
 
   List.filled_by(patterns.size, n => Rule { pattern: patterns[n], driver: "d{n}" })
@@ -19,7 +19,7 @@ test "the audit refuses an image of other rules" {
   expect written.audit(entries, rules, drivers) succeeds
 
   index = each(0..entries.size)
-  var changed = copy entries, longer = entries[index].tokens + tokenize(each("a", "?", "*a"))
+  var changed = copy entries, longer = entries[index].tokens + tokenize(each("a", "?", "*a", "[a]"))
   changed[index].tokens = longer
   expect written.audit(changed, rules, drivers) fails Damaged {}
 

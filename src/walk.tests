@@ -30,13 +30,23 @@ fn random_text(edit rng: random.Rng, alphabet: Str, max_size: Size) -> Text {
   text
 }
 
+fn with_sets(pattern: Str) -> Text {
+  pattern.replace("1", "[ab]").replace("2", "[!b]").replace("3", "[a-😀]")
+}
+
 // With so few letters, many branches are live at once, and a few rules leave the lists little
 // slack.
 test "no place is visited twice, and the scratch space never runs out" (seed: Int) {
   var rng = random.new(seed), total = 0
-  for (pieces, letters) in [("a??*", "a"), ("aab?*", "aab"), ("a😀😁?*", "a😀😁")] {
+  for (pieces, letters) in [
+    ("a??*", "a"),
+    ("aab?*", "aab"),
+    ("a😀😁?*", "a😀😁"),
+    ("a123?**", "ab😀"),
+  ] {
     for rule_count in [1, 2, 3, 20] {
-      bytes = image_for(List.filled_by(rule_count, _ => random_text(edit rng, pieces, 9)))
+      bytes =
+        image_for(List.filled_by(rule_count, _ => with_sets(random_text(edit rng, pieces, 9))))
       for _ in 0..4 {
         total += visits(bytes, random_text(edit rng, letters, 24)).size
       }
@@ -99,7 +109,8 @@ test "a side that leads back to its own node is refused at once" {
 test "whichever bit is flipped, no place is visited twice" {
   patterns: List<Text> = ["*a?b", "*a??1", "*a??2", "*ab*a1", "*ab*a2*b*", "a?a", "a?b", "a??*"]
   identities = ["ababaéa2ab1", "baaab1aé1b2"]
-  var bytes = if each(false, true) { image_for(patterns) } else { copy second_image }
+  set_patterns = ["*1a", "*2*3", "*2*1b", "13*", "12*"].map(pattern => with_sets(pattern))
+  var bytes = each(image_for(patterns), image_for(set_patterns), copy second_image)
   var refused_count = 0
   for bit in 0..8 * bytes.size {
     bytes[bit / 8] ^= u8(1) << (bit % 8)

@@ -19,14 +19,20 @@ fn sample(format: Format) -> List<u8> {
   ])
 }
 
+// This has sets at a branch, in a leaf, in a tail and in both kinds of search.
+fn sample_with_sets() -> List<u8> {
+  patterns = ["pci:v80d[0-1]*", "pci:v80d[à-ü][!a]*[s]v", "[t-v]s[b]", "*[:]*[A]*", `*[:]*[B\]]:`]
+  drivermatch.pack(patterns.map(pattern => Rule { pattern, driver: "d{pattern.size}" }))
+}
+
 // Returns the matches, or none if the lookup met damage.
 fn try_lookup(edit matcher: Matcher, identity: Str) -> List<Text>? {
   matches = matcher.lookup(identity) catch _ { return none }
-  matches.map(each => "{each.driver}:{each.literals}")
+  matches.map(each => "{each.driver}:{each.literals}:{each.sets}")
 }
 
 test "whichever bit is flipped, a lookup ends, and leaves nothing behind for the next" {
-  var image = sample(each(Format.all)), refused_count = 0
+  var image = each(sample(:first), sample(:current), sample_with_sets()), refused_count = 0
   for bit in 0..8 * image.size {
     image[bit / 8] ^= u8(1) << (bit % 8)
     refused_count += refusals(image)

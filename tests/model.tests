@@ -39,7 +39,10 @@ fn counts_matched(pattern: [Char], text: [Char]) -> Counts? {
   if text.is_empty() { return none }
   if pattern[0] == '?' { return counts_matched(pattern[1..], text[1..]) }
   if pattern[0] == '[' {
-    (literals, sets) = try counts_matched(try after_set(pattern, text[0]), text[1..])
+    (members, rest) = cut_set(pattern)
+    is_listed = ranges_of(members).any(((low, high)) => low <= text[0] <= high)
+    if is_listed == (pattern[1] is '!' | '^') { return none }
+    (literals, sets) = try counts_matched(rest, text[1..])
     return (literals, sets + 1)
   }
 
@@ -49,23 +52,30 @@ fn counts_matched(pattern: [Char], text: [Char]) -> Counts? {
   (literals + 1, sets)
 }
 
-// Returns the rest of a pattern that starts with a set, if that matches the letter.
-fn after_set(pattern: [Char], letter: Char) -> [Char]? {
-  is_negated = pattern[1] is '!' | '^'
-  var members = List<Char>(), at = 1 + Int(is_negated)
+// Takes a pattern that starts with a set. Returns its characters without their escapes, and the
+// rest of the pattern.
+fn cut_set(pattern: [Char]) -> (List<Char>, [Char]) {
+  var members = List<Char>(), at = 1 + Int(pattern[1] is '!' | '^')
   while pattern[at] != ']' {
     if pattern[at] == '\\' { at += 1 }
     members.push(pattern[at])
     at += 1
   }
 
-  if is_listed(members, letter) != is_negated { pattern[at + 1..] } else { none }
+  (members, pattern[at + 1..])
 }
 
-fn is_listed(members: [Char], letter: Char) -> Bool {
+fn ranges_of(members: [Char]) -> List<(Char, Char)> {
   match members {
-    [] => false
-    [low, '-', high, ..] => low <= letter <= high or is_listed(members[3..], letter)
-    [member, ..] => member == letter or is_listed(members[1..], letter)
+    [] => []
+    [low, '-', high, ..] => [(low, high)] + ranges_of(members[3..])
+    [member, ..] => [(member, member)] + ranges_of(members[1..])
   }
+}
+
+// Takes a set that's closed, and has no bad escape.
+pub fn plain_is_good_set(set: Str) -> Bool {
+  pattern = set.char_list()
+  ranges = ranges_of(cut_set(pattern).0)
+  not ranges.is_empty() and ranges.all(((low, high)) => low <= high)
 }

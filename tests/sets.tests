@@ -1,4 +1,8 @@
+import random
+
 import drivermatch { BadRules, Matcher, Rule, pack }
+
+import ./model { plain_is_good_set, plain_lookup }
 
 // Shows each match as its driver, its literal characters and its sets.
 fn found(pairs: [(Str, Str)], identity: Str, blocked: [Str] = []) -> Text {
@@ -77,4 +81,51 @@ test refusal {
   `[]\x`    => :bad_set(1, 0)
   `\x[]`    => :bad_escape(1, 0)
   `[\\]]`   => none
+}
+
+const letters: List<Char> = "\0!*-[\\]^abèé€😀".char_list()
+
+fn any_letter(edit rng: random.Rng) -> Char { letters[rng.below(letters.size)] }
+
+fn escaped(letter: Char) -> Text {
+  if letter is '*' | '[' | ']' | '\\' { "\\{letter}" } else { "{letter}" }
+}
+
+fn any_set(edit rng: random.Rng) -> Text {
+  loop {
+    members = List.filled_by(rng.between(1, 6), _ => {
+      escaped(if rng.chance(0.3) { '-' } else { any_letter(edit rng) })
+    })
+
+    set = "[{["", "!"][rng.below(2)]}{members.join("")}]"
+    if plain_is_good_set(set) { return set }
+    expect refusal(set) == :bad_set(1, 0)
+  }
+}
+
+// With few sets, patterns share long heads and tails. With many, one node has more than its sides.
+test "sets agree with a plain scan" (seed: Int) {
+  var rng = random.new(seed)
+  (set_count, rule_count) = [(1, 3), (3, 30), (40, 100)][rng.below(3)]
+  sets = List.filled_by(set_count, _ => any_set(edit rng))
+  rules = List.filled_by(rule_count, _ => {
+    pieces = List.filled_by(rng.below(7), _ => {
+      ["a", "é", "?", "*", "*"].get(rng.below(8)) else sets[rng.below(set_count)][..]
+    })
+
+    Rule { pattern: pieces.join(""), driver: "d{rng.below(rule_count)}" }
+  })
+
+  image = pack(rules)
+  expect pack(rules.reversed() + rules) == image
+  var matcher = Matcher.open(image)
+  _ = matcher.block("d0")
+  for _ in 0..10 {
+    var identity = ""
+    for _ in 0..rng.below(7) {
+      identity.push_char(['a', 'é', any_letter(edit rng)][rng.below(3)])
+    }
+
+    expect matcher.lookup(identity) == plain_lookup(rules, identity, ["d0"])
+  }
 }

@@ -54,3 +54,12 @@ test "text is stored once, whatever leads to it and whichever drivers have it" (
     expect matcher.lookup(identity) == plain_lookup(rules, identity)
   }
 }
+
+test "text is stored once if the last branch is on a set, and so are the sets in it" {
+  (head, label, set, tail) = (each("", "d", "d*"), letters(1, 12), letters(2, 12), letters(3, 12))
+  image = pack(List.filled_by(300, n => {
+    Rule { pattern: "{head}[{n}]{label}[{set}]*[{tail}]*", driver: "d{n}" }
+  }))
+
+  for text in [label, set, tail] { expect image.find_all_bytes(text).size == 1 }
+}
