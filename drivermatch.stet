@@ -5,6 +5,7 @@
 
 pub module
 
+import ./src/aliases
 import ./src/image { Image, name_is_found }
 import ./src/layout { Room, Tree }
 import ./src/packing
@@ -15,9 +16,14 @@ import ./src/walk { Walk }
 
 pub type Rule = packing.Rule
 pub type Match = ranking.Match
+pub type BadAliases = aliases.BadAliases
 pub type BadRules = packing.BadRules
 pub type BadImage = image.BadImage
 pub type Damaged = image.Damaged
+
+// Returns the rules of an alias list, in order. Each line is `alias PATTERN DRIVER`, unless it's
+// empty or starts with `#`. Any other line, or a bad pattern, refuses the whole list.
+pub fn parse_aliases(text: Str) -> List<Rule> fails BadAliases { aliases.parse(text) }
 
 // Whether these bytes are an image that gives the right answers for these rules, whatever the
 // identity is (src/promise.stet).
@@ -98,8 +104,8 @@ pub fn Matcher.block(edit self, driver: Str) -> Bool fails Damaged {
 }
 
 // Returns each driver that has a matching pattern and isn't blocked, with the most literal
-// characters first, and ties in order of name. The result is in the scratch space, so it lasts
-// until the matcher's next call.
+// characters first, then the most sets, and ties in order of name. The result is in the scratch
+// space, so it lasts until the matcher's next call.
 pub fn Matcher.lookup(edit self, identity: Str) -> edit [Match] fails Damaged {
   count = @fill_matches(identity)
   @matches[..count]

@@ -1,0 +1,61 @@
+// Reads an alias list, which has a line such as `alias usb:v054Cp*d[0-2]* camera` for each rule.
+
+import ./packing { Rule }
+import ./pattern { BadPattern, tokenize }
+
+// Lines count from 1. An offset is a byte of that line's pattern, from 0.
+pub type BadAliases =
+  | not_an_alias(line: Size)
+  | bad_escape(line: Size, offset: Size)
+  | bad_set(line: Size, offset: Size)
+
+BadAliases is Shown {
+  fn text(self) -> Text {
+    match self {
+      :not_an_alias(line) => "line {line} isn't an alias, which is written `alias PATTERN DRIVER`"
+      :bad_escape(line, offset) =>
+        BadPattern.bad_escape(offset).describe("the pattern on line {line}")
+      :bad_set(line, offset) => BadPattern.bad_set(offset).describe("the pattern on line {line}")
+    }
+  }
+}
+
+const keyword = "alias"
+
+// The library's `trim` and `words` would also take other characters, such as a lone CR.
+const spacing = ascii_set(" \t")
+
+pub fn parse(text: Str) -> List<Rule> fails BadAliases {
+  // `lines` would drop a byte order mark.
+  if text.starts_with("\u{feff}") { fail :not_an_alias(1) }
+
+  var rules = List<Rule>()
+  for index, whole_line in text.lines() {
+    line = whole_line.trim_chars(spacing)
+    if line.is_empty() or line[0] == '#' { continue }
+    rule = read_alias(line) else fail :not_an_alias(index + 1)
+    check_pattern(rule.pattern, index + 1)
+    rules.push(rule)
+  }
+
+  rules
+}
+
+// Takes a line with no spacing at its ends.
+fn read_alias(line: Str) -> Rule? {
+  if not line.starts_with(keyword) { return none }
+  pattern_start = line.skip(keyword.size, spacing)
+  driver_start = 1 + (try line.bytes.find_last_where(byte => spacing.has(byte)))
+  pattern_end = 1 + (try line.bytes[..driver_start].find_last_where(byte => not spacing.has(byte)))
+  if not (keyword.size < pattern_start < pattern_end) { return none }
+  Rule { pattern: line[pattern_start..pattern_end], driver: line[driver_start..] }
+}
+
+fn check_pattern(pattern: Str, line: Size) fails BadAliases {
+  _ = tokenize(pattern) catch e {
+    match e {
+      :bad_escape(offset) => fail :bad_escape(line, offset)
+      :bad_set(offset) => fail :bad_set(line, offset)
+    }
+  }
+}

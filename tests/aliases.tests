@@ -1,0 +1,70 @@
+import drivermatch { BadAliases, Rule, parse_aliases }
+
+const list = "# made today\r\n\r\n  alias\tplatform:Fixed MDIO bus  fixed \r\nalias d[0-2] quirk"
+
+fn pairs(text: Str) -> List<(Text, Text)> {
+  parse_aliases(text).map(rule => (rule.pattern, rule.driver))
+}
+
+test "a list gives its rules in order" {
+  expect pairs(list) == [("platform:Fixed MDIO bus", "fixed"), ("d[0-2]", "quirk")]
+  expect pairs("alias b x\nalias a x\nalias b x\n") == [("b", "x"), ("a", "x"), ("b", "x")]
+  expect pairs(each("", "\n", " \t\r\n\t#alias a b")) == []
+}
+
+test "a line that isn't an alias refuses the list" {
+  line = each(
+    "alias lonely",
+    "options quirk slow=1",
+    "alias",
+    "alias  a ",
+    "aliases a b",
+    "Alias a b",
+    "\r",
+  )
+  expect parse_aliases("{list}\r\n{line}") fails :not_an_alias(5)
+  expect parse_aliases("\u{feff}{list}") fails :not_an_alias(1)
+}
+
+test "the first bad pattern refuses the list, with its line and its byte" {
+  expect parse_aliases("{list}\r\nalias d[2-0] quirk") fails :bad_set(5, 1)
+  expect parse_aliases("\n alias  é \\ x\nalias [ y\nnonsense") fails :bad_escape(2, 3)
+  expect "{BadAliases.bad_set(5, 1)}".starts_with("the set at byte 1 of the pattern on line 5 ")
+}
+
+test "only spaces and tabs separate words, and only a line can be a comment" {
+  expect pairs("alias a b # c") == [("a b #", "c")]
+  expect pairs("alias a\rb\u{c}c d\u{a0}e\r") == [("a\rb\u{c}c", "d\u{a0}e\r")]
+  expect pairs("alias a b\r\r\n") == [("a", "b\r")]
+}
+
+table Word | text: Str {
+  keyword  | "alias"
+  hash     | "#"
+  set      | "[ é]"
+  escapes  | `\[\\`
+  control  | "\r\u{b}"
+}
+
+table Gap | text: Str {
+  space   | " "
+  tab     | "\t"
+  wide    | " \t "
+}
+
+data Line { first: Word, others: List<(Gap, Word)>, driver: Word, gap: Gap, is_padded: Bool }
+
+test "every alias that's written is read back unchanged" (lines: List<Line>) {
+  rules = lines.map(line => Rule {
+    pattern: line.first.text + line.others.map(((gap, word)) => gap.text + word.text).join(""),
+    driver: line.driver.text.replace(" ", ""),  // A driver is one word.
+  })
+
+  texts = List.filled_by(lines.size, index => {
+    (rule, gap) = (rules[index], lines[index].gap.text)
+    padding = if lines[index].is_padded { gap } else { "" }
+    "{padding}alias{gap}{rule.pattern}{gap}{rule.driver}{padding}"
+  })
+
+  expect parse_aliases(texts.join(each("\n", "\r\n", "\n\r\n # alias a b\n"))) == rules
+}
