@@ -1,17 +1,11 @@
 // Chooses a driver for each device of an imaginary laptop, whose owner has blocked one driver.
 
-import drivermatch { Match, Matcher, Rule }
+import drivermatch { Match, Matcher }
+
+const aliases: Str = embed "modules.alias"
 
 // The image is packed when this program is built, so at startup there's nothing to parse.
-const image: List<u8> = drivermatch.pack([
-  Rule { pattern: "pci:v8086d15??sv*sd*bc02*", driver: "lark_ethernet" },
-  Rule { pattern: "pci:v*d*sv*sd*bc02*", driver: "plain_network" },
-  Rule { pattern: "pci:v10DEd*sv*sd*bc03*", driver: "heron_graphics" },
-  Rule { pattern: "pci:v*d*sv*sd*bc03*", driver: "plain_display" },
-  Rule { pattern: "usb:v046Dp08??ic*", driver: "finch_camera" },
-  Rule { pattern: "usb:v046Dp*ic0E", driver: "wren_camera" },
-  Rule { pattern: "acpi*:PNP0C0D:*", driver: "lid_switch" },
-]) catch e {
+const image: List<u8> = drivermatch.pack(drivermatch.parse_aliases(aliases)) catch e {
   panic("{e}")
 }
 
@@ -19,6 +13,7 @@ const devices: List<Text> = [
   "pci:v8086d15F3sv17AAsd22D8bc02sc00",
   "pci:v10DEd25A0sv17AAsd22D8bc03sc00",
   "usb:v046Dp0825ic0E",
+  "usb:v054Cp0010d2107",
   "acpi:LID0001:PNP0C0D:",
   "i2c:ELAN0678",
 ]
@@ -31,7 +26,9 @@ fn main() {
     matches = matcher.lookup(identity)
     Console.print("{identity}: {choice(matches)}")
     for each in matches {
-      Console.print("  {each.driver}, {each.literals} literal characters")
+      Console.print(
+        "  {each.driver}, {each.literals} literal characters, {Int(each.sets).with_noun("set", "sets")}"
+      )
     }
   }
 }

@@ -9,6 +9,7 @@ test "each device gets its most specific driver, a tie, or none" {
     "pci:v8086d15F3sv17AAsd22D8bc02sc00: load lark_ethernet",
     "pci:v10DEd25A0sv17AAsd22D8bc03sc00: load plain_display",
     "usb:v046Dp0825ic0E: a tie, so ask the owner",
+    "usb:v054Cp0010d2107: load early_robin_reader",
     "acpi:LID0001:PNP0C0D:: load lid_switch",
     "i2c:ELAN0678: no driver",
   ]
