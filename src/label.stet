@@ -150,8 +150,8 @@ inline fn step_forward(tokens: [u8], count: Size, text: [u8], start: Size) -> (S
 
   end = try character_end(text, start)
   if token == blank { return (count + 1, end) }
-  close = try find_close(tokens, count)
-  if charset.matches_at(tokens[count + 1..close], text, start) { (close + 1, end) } else { none }
+  if token != set_open { return none }
+  (1 + (try cross_set(tokens, count, text, start)), end)
 }
 
 // Returns where the label starts, if it matches the end of the text.
@@ -191,11 +191,23 @@ inline fn step_back(tokens: [u8], count: Size, text: [u8], end: Size) -> (Size, 
 
   start = try character_start(text, end)
   if token == blank { return (count - 1, start) }
-  open = try find_open(tokens, count - 1)
-  if charset.matches_at(tokens[open + 1..count - 1], text, start) { (open, start) } else { none }
+  if token != set_close { return none }
+  (try cross_set(tokens, count - 1, text, start), start)
 }
 
-// Each of these takes the index of one end of a set, and returns that of the other.
+// Takes the index of one end of a set. If the set matches the character at this position, returns
+// that of its other end. With one function for both ways, it stays out of the loops for literals.
+fn cross_set(tokens: [u8], at: Size, text: [u8], position: Size) -> Size? {
+  require at < tokens.size
+  claim if result is some(other) {
+    if tokens[at] == set_open { at < other < tokens.size } else { other < at }
+  }
+
+  other = try (if tokens[at] == set_open { find_close(tokens, at) } else { find_open(tokens, at) })
+  set = tokens[min(at, other) + 1..max(at, other)]
+  if charset.matches_at(set, text, position) { other } else { none }
+}
+
 pub fn find_close(tokens: [u8], open: Size) -> Size? {
   require open < tokens.size
   claim if result is some(close) { open < close < tokens.size }

@@ -84,9 +84,7 @@ pub inline fn counts_end(flags: u8) -> Size {
   1 + if flags & with_sets == 0 { 2 * width } else { 3 * width }
 }
 
-pub inline fn Leaf.hit_for(self, driver: u32) -> Hit {
-  Hit { driver, literals: @literals, sets: @sets }
-}
+pub inline fn Leaf.hit_for(self, driver: u32) -> Hit { Hit.new(driver, @literals, @sets) }
 
 pub inline fn Leaf.other_driver(self, image: [u8], index: u32) -> u32 fails Damaged {
   image.le32(@others + 4 * Int(index)) else fail Damaged {}

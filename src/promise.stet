@@ -80,8 +80,8 @@ spec fn is_hit_of(image: Image, rule: Rule, identity: [u8], hit: Hit) -> Bool {
   hit.driver < image.header.driver_count
     and image.name_of(hit.driver) == rule.driver.bytes
     and matches(rule.pattern.bytes, identity)
-    and literal_count(rule.pattern.bytes) == hit.literals
-    and set_count(rule.pattern.bytes) == hit.sets
+    and literal_count(rule.pattern.bytes) == hit.literals()
+    and set_count(rule.pattern.bytes) == hit.sets()
 }
 
 pub spec fn are_ids(ids: [u32], image: Image, rules: [Rule]) -> Bool {
@@ -186,11 +186,7 @@ pub proof fn ranked_is_answer(
   } by {
     prove every id in 0..image.header.driver_count {
       if image.name_of(id) == rule.driver.bytes and matches(rule.pattern.bytes, identity) {
-        offers.has(Hit {
-          driver: id,
-          literals: u32(counts_of(rule).0),
-          sets: u32(counts_of(rule).1),
-        })
+        offers.has(Hit.new(id, u32(counts_of(rule).0), u32(counts_of(rule).1)))
       }
     }
   }

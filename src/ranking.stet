@@ -12,10 +12,18 @@ pub data Match {
   is_tied: Bool,  // Whether another of the lookup's matches has as many of each.
 }
 
-pub data Hit { driver: u32, literals: u32, sets: u32 }
+// More literal characters make a higher score, and among equals more sets do. Hits are quicker to
+// sort by that one number than by both counts.
+pub data Hit { driver: u32, score: u64 }
 
-// More literal characters make a higher score, and among equals more sets do.
-pub inline fn Hit.score(self) -> u64 { u64(@literals) * (1 << 32) + @sets }
+pub inline fn Hit.new(driver: u32, literals: u32, sets: u32) -> Hit {
+  claim result.driver == driver and result.literals() == literals and result.sets() == sets
+
+  Hit { driver, score: u64(literals) * (1 << 32) + sets }
+}
+
+pub inline fn Hit.literals(self) -> u32 { u32(@score / (1 << 32)) }
+pub inline fn Hit.sets(self) -> u32 { u32(@score % (1 << 32)) }
 
 // Pairs are compared by their first parts, and then by their second.
 pub spec fn Match.counts(self) -> (Int, Int) { (@literals, @sets) }
@@ -41,7 +49,7 @@ pub type Ranking {
       and (@is_blocked(offer.driver)
         or (@places[offer.driver] < @size
           and @hits[@places[offer.driver]].driver == offer.driver
-          and @hits[@places[offer.driver]].score() >= offer.score()))
+          and @hits[@places[offer.driver]].score >= offer.score))
   }
   claim every method except [block] {
     @places.size == old @places.size
@@ -60,7 +68,7 @@ pub fn Ranking.new(driver_count: u32, capacity: u32) -> Ranking {
   claim result.blocked_ids.is_empty()
 
   Ranking {
-    hits: List.filled(capacity, Hit { driver: 0, literals: 0, sets: 0 }),
+    hits: List.filled(capacity, Hit { driver: 0, score: 0 }),
     places: List.filled(driver_count, u32(0)),
     size: 0,
   }
@@ -111,12 +119,12 @@ proof fn has_room(hits: [Hit], new: Hit, offers: [Hit], capacity: Int) {
 // Records that one of a driver's patterns matched. The driver is ranked by the best of them.
 pub fn Ranking.offer(edit self, new: Hit) fails Damaged {
   claim if succeeds and not @is_blocked(new.driver) {
-    @hits[..@size].any(hit => hit.driver == new.driver and hit.score() >= new.score())
+    @hits[..@size].any(hit => hit.driver == new.driver and hit.score >= new.score)
   }
 
   // No driver that was found earlier is lost, or ranked lower.
   claim @size >= old @size and every index, hit in (old @hits)[..old @size] {
-    @hits[index].driver == hit.driver and @hits[index].score() >= hit.score()
+    @hits[index].driver == hit.driver and @hits[index].score >= hit.score
   }
 
   spec offers = old @offers + [new]
@@ -133,7 +141,7 @@ pub fn Ranking.offer(edit self, new: Hit) fails Damaged {
   }
 
   if place < @size and @hits[place].driver == driver {
-    if new.score() > @hits[place].score() { @hits[place] = new }
+    if new.score > @hits[place].score { @hits[place] = new }
     @offers = proof_only(offers)
     return
   }
@@ -155,13 +163,13 @@ pub spec fn Ranking.has_ranked(self, matches: [Match], image: Image, offers: [Hi
     and (every index, hit in hits {
       offers.has(hit)
         and not @blocked_ids.has(hit.driver)
-        and matches[index].literals == hit.literals
-        and matches[index].sets == hit.sets
+        and matches[index].literals == hit.literals()
+        and matches[index].sets == hit.sets()
         and image.name_of(hit.driver) == matches[index].driver.bytes
     })
     and every offer in offers {
       @blocked_ids.has(offer.driver)
-        or any hit in hits { hit.driver == offer.driver and hit.score() >= offer.score() }
+        or any hit in hits { hit.driver == offer.driver and hit.score >= offer.score }
     }
 }
 
@@ -179,8 +187,8 @@ pub fn Ranking.finish(edit self, image: Image, edit matches: [Match]) -> Size fa
       and @hits[..result].all_distinct(hit => hit.driver)
       and every index, hit in @hits[..result] {
         not @is_blocked(hit.driver)
-          and matches[index].literals == hit.literals
-          and matches[index].sets == hit.sets
+          and matches[index].literals == hit.literals()
+          and matches[index].sets == hit.sets()
           and matches[index].driver == image.driver_name(hit.driver)
       }
   }
@@ -198,8 +206,8 @@ pub fn Ranking.finish(edit self, image: Image, edit matches: [Match]) -> Size fa
     driver = image.driver_name(hit.driver)
     matches[index] = Match {
       driver,
-      literals: hit.literals,
-      sets: hit.sets,
+      literals: hit.literals(),
+      sets: hit.sets(),
       is_tied: is_tied(ranked, index),
     }
   }
@@ -299,14 +307,14 @@ spec fn is_in_order(hits: [Hit], count: Int) -> Bool {
 }
 
 fn outranks(a: Hit, b: Hit) -> Bool {
-  a.score() > b.score() or (a.score() == b.score() and a.driver < b.driver)
+  a.score > b.score or (a.score == b.score and a.driver < b.driver)
 }
 
 // Whether another of the ranked hits has the same score as this one.
 fn is_tied(ranked: [Hit], index: Size) -> Bool {
   require index < ranked.size
 
-  score = ranked[index].score()
-  (index > 0 and ranked[index - 1].score() == score)
-    or (index + 1 < ranked.size and ranked[index + 1].score() == score)
+  score = ranked[index].score
+  (index > 0 and ranked[index - 1].score == score)
+    or (index + 1 < ranked.size and ranked[index + 1].score == score)
 }

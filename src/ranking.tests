@@ -28,7 +28,7 @@ test "each lookup gets its own drivers, at their best" (lookups: List<List<(Few,
   image = Image.open(bytes)
   var ranking = Ranking.new(5, 5), matches = [Match { driver: "", literals: 0, is_tied: false }; 5]
   for offers in lookups {
-    for (driver, literals, sets) in offers { ranking.offer(Hit { driver, literals, sets }) }
+    for (driver, literals, sets) in offers { ranking.offer(Hit.new(driver, literals, sets)) }
     count = ranking.finish(image, edit matches)
     expect matches[..count] == plain_ranking(offers)
   }
@@ -36,12 +36,12 @@ test "each lookup gets its own drivers, at their best" (lookups: List<List<(Few,
 
 test "a driver that the image doesn't have is refused" {
   var ranking = Ranking.new(5, 5)
-  expect ranking.offer(Hit { driver: 5, literals: 1, sets: 0 }) fails Damaged {}
+  expect ranking.offer(Hit.new(5, 1, sets: 0)) fails Damaged {}
 }
 
 test "more drivers than the image said that a lookup could find are refused" {
   var ranking = Ranking.new(5, 1)
   ranking.block(0)
-  for driver in [u32(0), 3, 3] { ranking.offer(Hit { driver, literals: 1, sets: 0 }) }
-  expect ranking.offer(Hit { driver: 4, literals: 1, sets: 0 }) fails Damaged {}
+  for driver in [u32(0), 3, 3] { ranking.offer(Hit.new(driver, 1, sets: 0)) }
+  expect ranking.offer(Hit.new(4, 1, sets: 0)) fails Damaged {}
 }

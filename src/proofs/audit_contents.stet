@@ -29,8 +29,8 @@ pub proof fn has_its_entries(audit: Audit, text: [u8], hit: Hit) {
 // Whether an entry's tokens from `depth` on match the rest of the text, and it stands for this hit.
 pub spec fn gives(entry: Entry, depth: Int, text: [u8], position: Int, hit: Hit) -> Bool {
   entry.driver == hit.driver
-    and literals_in(entry.tokens) == hit.literals
-    and sets_in(entry.tokens) == hit.sets
+    and literals_in(entry.tokens) == hit.literals()
+    and sets_in(entry.tokens) == hit.sets()
     and fits(entry.tokens, depth, text, position)
 }
 

@@ -69,8 +69,7 @@ inline fn Walk.visit(edit self, image: Image, step: Step, identity: [u8], edit r
   match node.kind {
     :fixed => _ = advance(node, step, identity, edit @queue, edit ranking)
     :searching => @search(node, step, identity, edit ranking)
-    :trailing =>
-      node.each_driver(driver => ranking.offer(Hit { driver, literals: step.literals, sets: 0 }))
+    :trailing => node.each_driver(driver => ranking.offer(Hit.new(driver, step.literals, sets: 0)))
   }
 }
 
@@ -157,7 +156,7 @@ inline fn advance(
   }
 
   if position >= identity.size {
-    node.each_driver(driver => ranking.offer(Hit { driver, literals, sets: 0 }))
+    node.each_driver(driver => ranking.offer(Hit.new(driver, literals, sets: 0)))
   } else if not keys.is_empty() and keys.find(identity[position]) is some(index) {
     with_key = u32.of(count + Int(starts_character(identity[position]))) else fail Damaged {}
     queue.push(Step { position: position + 1, node: node.child(index), literals: with_key })
