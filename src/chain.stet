@@ -15,7 +15,7 @@ part proofs/chain
 
 import masks { bitmask_x32 }
 
-import ./glob { ends_in_order, label_end, nowhere }
+import ./glob { ends_in_order, label_end, nowhere, takes_enough }
 import ./haystack { Haystack, block_size, padded }
 import ./image { Damaged, TooLarge }
 import ./label { Label, after_label, is_whole_label, padding_size, put_label, tokens_at }
@@ -387,7 +387,9 @@ simd fn Segment.last_start<margin>(self, haystack: Haystack<margin>, limit: Size
   spec text = haystack.text()
 
   // Each token before the first set takes a byte or more, so a later start leaves too little room.
-  var untried = limit + 1 - @label.tokens().first_items(limit + 1).find_or_end(set_open)
+  least_size = @label.tokens().first_items(limit + 1).find_or_end(set_open)
+  proof needs_room(@image, @sketch, text, least_size, limit)
+  var untried = limit + 1 - least_size
 
   while untried > 0 {
     invariant untried <= limit + 1 and none_ends_by(@image, @sketch, text, max(0, untried), limit)

@@ -62,11 +62,18 @@ inline fn read_member(set: [u8], at: Size) -> (Int, Size) {
   (decode(set, start), start + character_size(set[start]))
 }
 
-// Only a damaged image has bytes that aren't UTF-8, which get a number that no character has.
+// Only a damaged image has a character that's cut short, which gets a number that none has.
 inline fn decode(text: [u8], at: Size) -> Int {
   claim result == code_point(text, at)
 
-  if text.decode_char(at) is some((character, _)) { Int(character) } else { -1 }
+  first = text.get(at) else return -1
+  if first < 0x80 { return first }
+  match text.slice(at, at + character_size(first)) {
+    some([a, b]) => Int(a % 32) * 64 + b % 64
+    some([a, b, c]) => (Int(a % 16) * 64 + b % 64) * 64 + c % 64
+    some([a, b, c, d]) => ((Int(a % 8) * 64 + b % 64) * 64 + c % 64) * 64 + d % 64
+    else => -1
+  }
 }
 
 table character_size(first_byte: u8) -> Size {

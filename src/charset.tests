@@ -34,3 +34,10 @@ test has_backward_range {
   "a-c-a" => false
   "^-0"   => false
 }
+
+test "characters of every size decode to their code points" {
+  for code in 0..0x11_0000 by 61 {
+    letter = Char.of(u32(code)) else continue
+    expect decode("-{letter}", 1) == code
+  }
+}

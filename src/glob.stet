@@ -1,5 +1,6 @@
 // What it means for a pattern's tokens (pattern.stet) to match an identity. Only proofs use this.
 
+import ./meaning { code_point, is_in_set }
 import ./pattern { blank, set_close, set_open, stretch }
 
 // Stands for where something ends, if it doesn't match.
@@ -18,7 +19,18 @@ pub spec fn fits(tokens: [u8], at: Int, text: [u8], position: Int) -> Bool {
     return any later in position..text.size + 1 { fits(tokens, at + 1, text, later) }
   }
 
-  fits(tokens, at + 1, text, token_end(tokens[at], text, position))
+  fits(tokens, next_step(tokens, at), text, step_end(tokens, at, text, position))
+}
+
+// A step is a literal byte, a blank or a whole set. These are where it ends, among the tokens and
+// in the text.
+pub spec fn next_step(tokens: [u8], at: Int) -> Int { (close_of(tokens, at) else at) + 1 }
+
+pub spec fn step_end(tokens: [u8], at: Int, text: [u8], position: Int) -> Int {
+  require 0 <= at < tokens.size
+
+  close = close_of(tokens, at) else return token_end(tokens[at], text, position)
+  set_end(tokens[at + 1..close], text, position)
 }
 
 // Whether these are the indexes of a set's two ends.
@@ -29,12 +41,40 @@ pub spec fn is_set(tokens: [u8], open: Int, close: Int) -> Bool {
     and every inside in open + 1..close { tokens[inside] < set_open }
 }
 
+// Where a set that starts at this index ends, and where one that ends at it starts.
+pub spec fn close_of(tokens: [u8], open: Int) -> Int? {
+  opaque
+
+  claim if result is some(close) { is_set(tokens, open, close) }
+  claim every close in 0..tokens.size {
+    if is_set(tokens, open, close) { result == close }
+  }
+
+  range_list(0, tokens.size).find_where(close => is_set(tokens, open, close))
+}
+
+pub spec fn open_of(tokens: [u8], close: Int) -> Int? {
+  opaque
+
+  claim if result is some(open) { is_set(tokens, open, close) }
+  claim every open in 0..tokens.size {
+    if is_set(tokens, open, close) { result == open }
+  }
+
+  range_list(0, tokens.size).find_where(open => is_set(tokens, open, close))
+}
+
+// Whether the first `count` tokens end inside a set.
+pub spec fn cuts_set(tokens: [u8], count: Int) -> Bool {
+  any open in 0..count { close_of(tokens, open) is some(close) and count <= close }
+}
+
 // A label has no stretch, and doesn't end inside a set.
 pub spec fn is_label(tokens: [u8]) -> Bool {
   opaque
 
   not tokens.has(stretch) and every open in 0..tokens.size {
-    tokens[open] != set_open or any close in 0..tokens.size { is_set(tokens, open, close) }
+    tokens[open] != set_open or close_of(tokens, open) is not none
   }
 }
 
@@ -44,10 +84,19 @@ pub spec fn token_end(token: u8, text: [u8], position: Int) -> Int {
 
   if position < 0 or position >= text.size { return nowhere }
   if token != blank {
-    return if text[position] == token { position + 1 } else { nowhere }
+    return if text[position] == token and token < set_open { position + 1 } else { nowhere }
   }
 
   if is_boundary(text, position) { next_boundary(text, position + 1) } else { nowhere }
+}
+
+// A set takes what a blank would, if that's one of its characters.
+pub spec fn set_end(set: [u8], text: [u8], position: Int) -> Int {
+  if is_in_set(set, code_point(text, position)) {
+    token_end(blank, text, position)
+  } else {
+    nowhere
+  }
 }
 
 // Whether a position isn't inside a character, where UTF-8 has the bytes from 0x80 to 0xbf.
@@ -67,19 +116,21 @@ pub spec fn next_boundary(text: [u8], position: Int) -> Int {
 pub spec fn prefix_end(tokens: [u8], count: Int, text: [u8], position: Int) -> Int {
   decreases count
   claim if 0 <= count <= tokens.size and position <= text.size and result != nowhere {
-    position + count <= result <= text.size
+    position <= result <= text.size
   }
 
   if count <= 0 or count > tokens.size { return position }
+  if open_of(tokens, count - 1) is some(open) {
+    return set_end(tokens[open + 1..count - 1], text, prefix_end(tokens, open, text, position))
+  }
+
   token_end(tokens[count - 1], text, prefix_end(tokens, count - 1, text, position))
 }
 
 pub spec fn label_end(tokens: [u8], text: [u8], position: Int) -> Int {
   opaque
 
-  claim if position <= text.size and result != nowhere {
-    position + tokens.size <= result <= text.size
-  }
+  claim if position <= text.size and result != nowhere { position <= result <= text.size }
 
   prefix_end(tokens, tokens.size, text, position)
 }
@@ -87,7 +138,7 @@ pub spec fn label_end(tokens: [u8], text: [u8], position: Int) -> Int {
 // Tokens that are the same as the text's bytes take one each.
 pub proof fn same_bytes_match(tokens: [u8], count: Int, text: [u8], position: Int) {
   require 0 <= count <= tokens.size, 0 <= position, position + count <= text.size
-  require every k in 0..count { tokens[k] == text[position + k] and tokens[k] != blank }
+  require every k in 0..count { tokens[k] == text[position + k] and tokens[k] < set_open }
   claim prefix_end(tokens, count, text, position) == position + count
 
   if count > 0 { same_bytes_match(tokens, count - 1, text, position) }
@@ -95,10 +146,38 @@ pub proof fn same_bytes_match(tokens: [u8], count: Int, text: [u8], position: In
 
 pub proof fn mismatch_lasts(tokens: [u8], count: Int, text: [u8], position: Int) {
   require 0 <= count <= tokens.size, prefix_end(tokens, count, text, position) == nowhere
+  require not cuts_set(tokens, count)
   decreases tokens.size - count
   claim label_end(tokens, text, position) == nowhere
 
-  if count < tokens.size { mismatch_lasts(tokens, count + 1, text, position) }
+  if count < tokens.size {
+    mismatch_lasts(tokens, next_step(tokens, count), text, position)
+  }
+}
+
+pub proof fn next_prefix(tokens: [u8], count: Int, text: [u8], position: Int) {
+  require 0 <= count < tokens.size, not cuts_set(tokens, count)
+
+  spec next = next_step(tokens, count)
+  spec end = step_end(tokens, count, text, prefix_end(tokens, count, text, position))
+  claim not cuts_set(tokens, next) and prefix_end(tokens, next, text, position) == end
+  claim if end == nowhere { label_end(tokens, text, position) == nowhere }
+
+  if end == nowhere { mismatch_lasts(tokens, next, text, position) }
+}
+
+// Each token before the first set takes a byte or more.
+pub proof fn takes_enough(tokens: [u8], count: Int, plain: Int, text: [u8], position: Int) {
+  require 0 <= count <= tokens.size, 0 <= plain <= tokens.size
+  require every index in 0..plain { tokens[index] != set_open }
+  decreases count
+
+  spec end = prefix_end(tokens, count, text, position)
+  claim end == nowhere or end >= position + min(count, plain)
+
+  if count > 0 {
+    takes_enough(tokens, open_of(tokens, count - 1) else (count - 1), plain, text, position)
+  }
 }
 
 // A match that starts later ends later.
@@ -109,12 +188,14 @@ pub proof fn ends_in_order(tokens: [u8], count: Int, text: [u8], early: Int, lat
     (prefix_end(tokens, count, text, early), prefix_end(tokens, count, text, late))
   claim second == nowhere or first < second
 
-  if count > 0 { ends_in_order(tokens, count - 1, text, early, late) }
+  if count > 0 {
+    ends_in_order(tokens, open_of(tokens, count - 1) else (count - 1), text, early, late)
+  }
 }
 
 // A label is matched as a whole, and then the rest.
 pub proof fn label_step(tokens: [u8], at: Int, label: [u8], text: [u8], position: Int) {
-  require appears_at(tokens, label, at), not label.has(stretch)
+  require appears_at(tokens, label, at), is_label(label)
   claim fits(tokens, at, text, position)
     == fits(tokens, at + label.size, text, label_end(label, text, position))
 
@@ -122,12 +203,24 @@ pub proof fn label_step(tokens: [u8], at: Int, label: [u8], text: [u8], position
 }
 
 proof fn prefix_step(tokens: [u8], at: Int, label: [u8], count: Int, text: [u8], position: Int) {
-  require appears_at(tokens, label, at), not label.has(stretch), 0 <= count <= label.size
+  require appears_at(tokens, label, at), is_label(label), 0 <= count <= label.size
+  require not cuts_set(label, count)
   decreases count
   claim fits(tokens, at, text, position)
     == fits(tokens, at + count, text, prefix_end(label, count, text, position))
 
-  if count > 0 { prefix_step(tokens, at, label, count - 1, text, position) }
+  if open_of(label, count - 1) is some(open) {
+    prove is_set(label, open, count - 1)
+    prove is_set(tokens, at + open, at + count - 1)
+    prove tokens[at + open + 1..at + count - 1] == label[open + 1..count - 1]
+    prefix_step(tokens, at, label, open, text, position)
+    unfold fits(tokens, at + open, text, prefix_end(label, open, text, position))
+  } else if count > 0 {
+    prove label[count - 1] != set_open and label[count - 1] != stretch
+    prove close_of(tokens, at + count - 1) is none
+    prefix_step(tokens, at, label, count - 1, text, position)
+    unfold fits(tokens, at + count - 1, text, prefix_end(label, count - 1, text, position))
+  }
 }
 
 pub spec fn have_same_bytes(tokens: [u8], at: Int, count: Int, text: [u8], position: Int) -> Bool {
@@ -140,7 +233,7 @@ pub spec fn have_same_bytes(tokens: [u8], at: Int, count: Int, text: [u8], posit
 
 pub proof fn literal_step(tokens: [u8], at: Int, count: Int, text: [u8], position: Int) {
   require 0 <= at, 0 <= count, at + count <= tokens.size
-  require every index in at..at + count { tokens[index] < stretch }
+  require every index in at..at + count { tokens[index] < set_open }
   decreases count
   claim fits(tokens, at, text, position)
     == (have_same_bytes(tokens, at, count, text, position)
@@ -163,10 +256,24 @@ pub proof fn same_rest_fits(
   claim fits(tokens, at, text, position) == fits(other, other_at, text, position)
 
   if at < tokens.size {
+    set_is_in_both(tokens, at, other, other_at)
+    set_is_in_both(other, other_at, tokens, at)
+    spec size = next_step(tokens, at) - at
     prove every later in -1..text.size + 1 {
-      fits(tokens, at + 1, text, later) == fits(other, other_at + 1, text, later)
+      fits(tokens, at + size, text, later) == fits(other, other_at + size, text, later)
     } by {
-      same_rest_fits(tokens, at + 1, other, other_at + 1, text, later)
+      same_rest_fits(tokens, at + size, other, other_at + size, text, later)
     }
+
+    unfold fits(tokens, at, text, position)
+    unfold fits(other, other_at, text, position)
+  }
+}
+
+proof fn set_is_in_both(tokens: [u8], at: Int, other: [u8], other_at: Int) {
+  require 0 <= at <= tokens.size, 0 <= other_at <= other.size, tokens[at..] == other[other_at..]
+  claim if close_of(tokens, at) is some(close) {
+    is_set(other, other_at, other_at + close - at)
+      and tokens[at + 1..close] == other[other_at + 1..other_at + close - at]
   }
 }

@@ -2,6 +2,8 @@
 
 must not panic
 
+import ./pattern { set_open }
+
 pub const block_size = 32
 
 // UTF-8 never uses this byte, so it matches no literal.
@@ -17,7 +19,7 @@ pub type Block = [u8; block_size]
 
 // The identity is the first `size` bytes. A block of filler follows it, or else nothing does.
 pub type Haystack<margin> { bytes: [u8], pub readonly size: Size } where size + margin <= bytes.size
-  claim every at in 0..@size { @bytes[at] < filler }
+  claim every at in 0..@size { @bytes[at] < set_open }
   claim every at in @size..min(@size + block_size, @bytes.size) { @bytes[at] == filler }
 
 // What a read at this position gets.
@@ -88,7 +90,7 @@ pub inline fn in_place(identity: Str) -> Haystack<0> {
 pub proof fn text_has_no_filler(text: [u8]) {
   require is_utf8(text)
   decreases text.size
-  claim every at in 0..text.size { text[at] < filler }
+  claim every at in 0..text.size { text[at] < set_open }
 
   if text.size > 0 {
     spec width = utf8_width(text[0])

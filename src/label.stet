@@ -6,7 +6,10 @@ must not panic
 import masks { bitmask_x16 }
 
 import ./charset
-import ./glob { label_end, mismatch_lasts, nowhere, prefix_end, same_bytes_match, token_end }
+import ./glob {
+  cuts_set, label_end, mismatch_lasts, next_prefix, next_step, nowhere, prefix_end,
+  same_bytes_match, step_end, token_end,
+}
 import ./haystack { Haystack, padded }
 import ./image { Damaged, TooLarge }
 import ./pattern { blank, set_close, set_open }
@@ -131,7 +134,13 @@ fn match_slowly(tokens: [u8], text: [u8], position: Size) -> Size? {
   claim terminates
 
   var end = position, count = 0
-  while count < tokens.size { (count, end) = try step_forward(tokens, count, text, end) }
+  while count < tokens.size {
+    invariant 0 <= count <= tokens.size and position <= end <= text.size
+    invariant end == prefix_end(tokens, count, text, position) and not cuts_set(tokens, count)
+
+    proof next_prefix(tokens, count, text, position)
+    (count, end) = try step_forward(tokens, count, text, end)
+  }
 
   end
 }
@@ -141,6 +150,8 @@ fn match_slowly(tokens: [u8], text: [u8], position: Size) -> Size? {
 inline fn step_forward(tokens: [u8], count: Size, text: [u8], start: Size) -> (Size, Size)? {
   require count < tokens.size
   claim if result is some((next, end)) { count < next <= tokens.size and start < end <= text.size }
+  claim (result?.1 else nowhere) == step_end(tokens, count, text, start)
+  claim if result is some((next, _)) { next == next_step(tokens, count) }
 
   if start >= text.size { return none }
   token = tokens[count]

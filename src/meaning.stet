@@ -86,10 +86,17 @@ pub spec fn member_at(set: [u8], at: Int) -> (Int, Int) {
   (code_point(set, start), start + utf8_width(set[start]))
 }
 
+// UTF-8 has a code point's highest bits at the end of its first byte, and six in each later one.
 pub spec fn code_point(text: [u8], at: Int) -> Int {
   opaque
 
-  if text.decode_char(at) is some((character, _)) { Int(character) } else { -1 }
+  if at < 0 or at >= text.size or at + utf8_width(text[at]) > text.size { return -1 }
+  match text[at..at + utf8_width(text[at])] {
+    [a, b] => a % 32 * 64 + b % 64
+    [a, b, c] => (a % 16 * 64 + b % 64) * 64 + c % 64
+    [a, b, c, d] => ((a % 8 * 64 + b % 64) * 64 + c % 64) * 64 + d % 64
+    else => text[at]
+  }
 }
 
 // How many characters of a pattern aren't wildcards, parts of a set, or the backslashes that escape

@@ -5,7 +5,7 @@
 part proofs/pattern
 
 import ./charset
-import ./glob { fits, is_boundary, next_boundary }
+import ./glob { close_of, fits, is_boundary, is_set, next_boundary }
 import ./meaning {
   after_set, closing_bracket, literal_count, literals_from, matches, matches_from, set_count,
   sets_from, unescaped,
@@ -76,10 +76,13 @@ pub fn count_literals(tokens: [u8]) -> Size {
   claim result == literals_in(tokens)
 
   // Most patterns have no set, and can be counted many bytes at a time.
+  proof literals_without_sets(tokens, 0)
   if not tokens.has(set_open) { return tokens.count(token => starts_literal(token)) }
 
   var count = 0, is_inside_set = false
-  for token in tokens {
+  for at, token in tokens {
+    invariant count + literals_after(tokens, at, is_inside_set) == literals_in(tokens)
+
     count += Int(not is_inside_set and starts_literal(token))
     is_inside_set = if is_inside_set { token != set_close } else { token == set_open }
   }
@@ -157,6 +160,9 @@ fn read_set(pattern: [u8], open: Size) -> Size fails BadPattern {
 
   var close = open + 1
   while close < pattern.size and pattern[close] != ']' {
+    invariant open < close <= pattern.size
+      and closing_bracket(pattern, close) == closing_bracket(pattern, open + 1)
+
     member = unescape(pattern, close) catch e {
       // A backward range that comes before the escape is the first fault.
       if charset.has_backward_range(pattern[open + 1..close]) { fail :bad_set(open) }

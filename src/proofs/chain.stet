@@ -72,6 +72,21 @@ proof fn lanes_have_no_match(
   claim has_no_match(image, offset, text, base + first, base + end)
 }
 
+proof fn needs_room(image: [u8], offset: Int, text: [u8], size: Int, limit: Int) {
+  spec tokens = tokens_at(image, offset + sketch_size)
+
+  require not is_short_at(image, offset), 0 <= size <= tokens.size
+  require every index in 0..size { tokens[index] != set_open }
+
+  claim none_ends_by(image, offset, text, limit + 1 - size, limit)
+
+  prove every start in limit + 1 - size..text.size + 1 {
+    not (0 <= segment_end(image, offset, text, start) <= limit)
+  } by {
+    takes_enough(tokens, tokens.size, size, text, start)
+  }
+}
+
 pub proof fn more_room_forward(
   image: [u8],
   offset: Int,

@@ -15,19 +15,64 @@ pub proof fn tokens_count_the_same(pattern: [u8]) {
   claim literals_in(tokens_of(pattern)) == literal_count(pattern)
   claim sets_in(tokens_of(pattern)) == set_count(pattern)
 
-  count_the_same(pattern, 0, false)
+  count_the_same(pattern, 0, false, tokens_of(pattern), 0)
 }
 
-proof fn count_the_same(pattern: [u8], at: Int, owes_stretch: Bool) {
-  require 0 <= at, every byte in pattern { byte < stretch }
-  decreases max(0, pattern.size - at)
-  claim literals_in(tokens_from(pattern, at, owes_stretch)) == literals_from(pattern, at)
+proof fn count_the_same(pattern: [u8], at: Int, owes_stretch: Bool, tokens: [u8], index: Int) {
+  require 0 <= at, every byte in pattern { byte < set_open }
+  require 0 <= index <= tokens.size, tokens[index..] == tokens_from(pattern, at, owes_stretch)
+  decreases (max(0, pattern.size - at), Int(owes_stretch))
+  claim literals_after(tokens, index, false) == literals_from(pattern, at)
+  claim sets_in(tokens_from(pattern, at, owes_stretch)) == sets_from(pattern, at)
 
-  if at < pattern.size {
-    count_the_same(pattern, at + 1, true)
-    count_the_same(pattern, at + 1, owes_stretch)
-    count_the_same(pattern, unescaped(pattern, at) + 1, false)
+  unfold tokens_from(pattern, at, owes_stretch)
+  if at >= pattern.size { return }
+  if pattern[at] == '*' {
+    count_the_same(pattern, at + 1, true, tokens, index)
+  } else if pattern[at] == '?' {
+    count_the_same(pattern, at + 1, owes_stretch, tokens, index + 1)
+  } else if owes_stretch {
+    count_the_same(pattern, at, false, tokens, index + 1)
+  } else if pattern[at] == '[' {
+    spec close = index + closing_bracket(pattern, at + 1) - at
+    set_tokens(pattern, at, tokens, index)
+    set_has_no_literals(tokens, index + 1, close)
+    count_the_same(pattern, after_set(pattern, at), false, tokens, close + 1)
+  } else {
+    count_the_same(pattern, unescaped(pattern, at) + 1, false, tokens, index + 1)
   }
+}
+
+// A set's tokens have its text between their two ends.
+proof fn set_tokens(pattern: [u8], at: Int, tokens: [u8], index: Int) {
+  require 0 <= at < pattern.size, pattern[at] == '[', every byte in pattern { byte < set_open }
+  require 0 <= index <= tokens.size, tokens[index..] == tokens_from(pattern, at, false)
+
+  spec set = pattern[at + 1..closing_bracket(pattern, at + 1)]
+  spec close = index + 1 + set.size
+  claim is_set(tokens, index, close)
+    and tokens[index + 1..close] == set
+    and tokens[close + 1..] == tokens_from(pattern, after_set(pattern, at), false)
+
+  unfold tokens_from(pattern, at, false)
+}
+
+proof fn set_has_no_literals(tokens: [u8], at: Int, close: Int) {
+  require 0 <= at <= close < tokens.size, tokens[close] == set_close
+  require every inside in at..close { tokens[inside] < set_open }
+  decreases close - at
+  claim literals_after(tokens, at, true) == literals_after(tokens, close + 1, false)
+
+  if at < close { set_has_no_literals(tokens, at + 1, close) }
+}
+
+proof fn literals_without_sets(tokens: [u8], at: Int) {
+  require 0 <= at <= tokens.size
+  decreases tokens.size - at
+  claim tokens.has(set_open)
+    or literals_after(tokens, at, false) == tokens[at..].count(token => starts_literal(token))
+
+  if at < tokens.size { literals_without_sets(tokens, at + 1) }
 }
 
 // Whether the pattern matches from here, or from any later character if a stretch comes first.
@@ -57,7 +102,7 @@ proof fn mean_the_same(
   text: [u8],
   position: Int,
 ) {
-  require is_utf8(pattern), is_utf8(text), every byte in pattern { byte < stretch }
+  require is_utf8(pattern), is_utf8(text), every byte in pattern { byte < set_open }
   require 0 <= at <= pattern.size, 0 <= index <= tokens.size, 0 <= position <= text.size
   require tokens[index..] == tokens_from(pattern, at, owes_stretch)
   require are_aligned(pattern, at, text, position), not owes_stretch or is_boundary(pattern, at)
@@ -90,6 +135,17 @@ proof fn mean_the_same(
       if is_boundary(text, later) {
         mean_the_same(pattern, at, false, tokens, index + 1, text, later)
       }
+    }
+  } else if at < pattern.size and pattern[at] == '[' {
+    spec close = index + closing_bracket(pattern, at + 1) - at
+    set_tokens(pattern, at, tokens, index)
+    prove close_of(tokens, index) == close
+    prove is_boundary(pattern, after_set(pattern, at)) and is_boundary(text, position)
+    unfold fits(tokens, index, text, position)
+    unfold matches_from(pattern, at, text, position)
+    if position < text.size {
+      spec next = next_boundary(text, position + 1)
+      mean_the_same(pattern, after_set(pattern, at), false, tokens, close + 1, text, next)
     }
   } else {
     unfold fits(tokens, index, text, position)
@@ -127,6 +183,7 @@ proof fn blank_goes_first(pattern: [u8], at: Int, owes_stretch: Bool, text: [u8]
 spec fn is_irregular(pattern: [u8], at: Int) -> Bool {
   0 <= at < pattern.size
     and (pattern[at] == '\\'
+      or pattern[at] == '['
       or (at > 0 and pattern[at - 1] == '*' and (pattern[at] == '*' or pattern[at] == '?')))
 }
 

@@ -32,7 +32,9 @@ proof fn sketch_agrees(image: [u8], offset: Int, tokens: [u8], at: Int, text: [u
     start < text.size and agrees(image, offset, text, start)
   }
 
-  literal_step(tokens, at, image[offset + 3] % block_size + 1, text, start)
+  if image[offset + 3] != anywhere {
+    literal_step(tokens, at, image[offset + 3] % block_size + 1, text, start)
+  }
 }
 
 proof fn segment_step(
