@@ -23,7 +23,11 @@ pub type Damaged = image.Damaged
 
 // Returns the rules of an alias list, in order. Each line is `alias PATTERN DRIVER`, unless it's
 // empty or starts with `#`. Any other line, or a bad pattern, refuses the whole list.
-pub fn parse_aliases(text: Str) -> List<Rule> fails BadAliases { aliases.parse(text) }
+pub fn parse_aliases(text: Str) -> List<Rule> fails BadAliases {
+  claim if succeeds { aliases.are_rules_of(result, text.line_list()) }
+
+  aliases.parse(text)
+}
 
 // Whether these bytes are an image that gives the right answers for these rules, whatever the
 // identity is (src/promise.stet).

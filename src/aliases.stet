@@ -25,12 +25,47 @@ const keyword = "alias"
 // The library's `trim` and `words` would also take other characters, such as a lone CR.
 const spacing = ascii_set(" \t")
 
+// Whether there's one rule for each line that isn't empty or a comment, in order and unchanged.
+pub spec fn are_rules_of(rules: [Rule], lines: [List<u8>]) -> Bool {
+  decreases lines.size
+
+  last = lines.last() else return rules.is_empty()
+  (earlier, line) = (lines[..lines.size - 1], last.trim_chars(spacing))
+  if line.is_empty() or line[0] == '#' { return are_rules_of(rules, earlier) }
+  rule = rules.last() else return false
+  is_alias(line, rule) and are_rules_of(rules[..rules.size - 1], earlier)
+}
+
+// Whether a line is just the keyword, the rule's pattern and its driver, with gaps between them.
+spec fn is_alias(line: [u8], rule: Rule) -> Bool {
+  opaque
+
+  (pattern, driver) = (rule.pattern.bytes, rule.driver.bytes)
+  if not appears_at(line, keyword, 0) { return false }
+  (pattern_start, driver_start) = (line.skip(keyword.size, spacing), line.size - driver.size)
+  is_gap(line, keyword.size, pattern_start)
+    and appears_at(line, pattern, pattern_start)
+    and is_gap(line, pattern_start + pattern.size, driver_start)
+    and appears_at(line, driver, driver_start)
+    and every byte in driver { not spacing.has(byte) }
+}
+
+// Whether this is all of the spacing between two words.
+spec fn is_gap(line: [u8], start: Int, end: Int) -> Bool {
+  0 < start < end < line.size
+    and every at in start - 1..end + 1 { spacing.has(line[at]) == (start <= at < end) }
+}
+
 pub fn parse(text: Str) -> List<Rule> fails BadAliases {
+  claim if succeeds { are_rules_of(result, text.line_list()) }
+
   // `lines` would drop a byte order mark.
   if text.starts_with("\u{feff}") { fail :not_an_alias(1) }
 
   var rules = List<Rule>()
   for index, whole_line in text.lines() {
+    invariant are_rules_of(rules, text.line_list()[..index])
+
     line = whole_line.trim_chars(spacing)
     if line.is_empty() or line[0] == '#' { continue }
     rule = read_alias(line) else fail :not_an_alias(index + 1)
@@ -43,6 +78,9 @@ pub fn parse(text: Str) -> List<Rule> fails BadAliases {
 
 // Takes a line with no spacing at its ends.
 fn read_alias(line: Str) -> Rule? {
+  proved require line.size > 0 and not spacing.has(line[line.size - 1])
+  claim if result is some(rule) { is_alias(line, rule) }
+
   if not line.starts_with(keyword) { return none }
   pattern_start = line.skip(keyword.size, spacing)
   driver_start = 1 + (try line.bytes.find_last_where(byte => spacing.has(byte)))
