@@ -387,7 +387,8 @@ simd fn Segment.last_start<margin>(self, haystack: Haystack<margin>, limit: Size
   spec text = haystack.text()
 
   // Each token before the first set takes a byte or more, so a later start leaves too little room.
-  least_size = @label.tokens().first_items(limit + 1).find_or_end(set_open)
+  head = @label.tokens().first_items(limit + 1)
+  least_size = head.find_where(token => token == set_open) else head.size
   proof needs_room(@image, @sketch, text, least_size, limit)
   var untried = limit + 1 - least_size
 

@@ -93,6 +93,7 @@ pub inline fn Label.match_at<margin>(self, haystack: Haystack<margin>, position:
   claim (result else nowhere) == label_end(@tokens(), haystack.text(), position)
   claim terminates
 
+  if @size == 0 { return position }
   count = @count_same(haystack, position)
   spec inside = min(min(count, @size), haystack.size - position)
   proof same_bytes_match(@tokens(), inside, haystack.text(), position)
@@ -101,7 +102,7 @@ pub inline fn Label.match_at<margin>(self, haystack: Haystack<margin>, position:
   }
 
   // That doesn't settle a long label, or one with a blank or a set.
-  if count < 16 and @image[@start + count] < set_open {
+  if count < 16 and @image[@start + count] is not pattern.blank | pattern.set_open {
     proof mismatch_lasts(@tokens(), inside + 1, haystack.text(), position)
     return none
   }
