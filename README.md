@@ -25,20 +25,41 @@ fn main() {
 
 | Call | What it does |
 |-|-|
-| `pack(rules)` | Returns the image, which you can save, or make a `const` so that it's part of your program. It fails on a bad escape, or if the image would outgrow its 32-bit offsets. It audits the image against the rules before it returns it. |
+| `parse_aliases(text)` | Returns the rules of an alias list, in order and ready to pack. It opens no file. |
+| `pack(rules)` | Returns the image, which you can save, or make a `const` so that it's part of your program. It fails on a bad escape or set, with the rule's index and the byte of its pattern, or if the image would outgrow its 32-bit offsets. It audits the image against the rules before it returns it. |
 | `Matcher.open(image)` | Borrows the image, checks its header, and allocates the scratch space for all later lookups. Open one matcher for each thread. |
 | `matcher.block(driver)` | Leaves a driver out of this matcher's lookups. It returns false if the image has no such driver. |
-| `matcher.lookup(identity)` | Returns each matching driver once, with the most literal characters first, as a slice that lasts until the matcher's next call. |
+| `matcher.lookup(identity)` | Returns each matching driver once, with the most literal characters first and then the most sets, as a slice that lasts until the matcher's next call. |
 
-A driver is ranked by its most specific pattern that matches. Drivers with equally many literal characters have `is_tied` set and are in order of name, so look at `is_tied` before you load the first one.
+A driver is ranked by its best matching pattern in that order, and its match gives that pattern's `literals` and `sets`. So a driver for some revisions beats one for all of them. Drivers with equally many of both have `is_tied` set and are in order of name, so look at `is_tied` before you load the first one.
 
-A pattern has to match the whole identity. `?` is any one character (a Unicode code point), and `*` is any number of them, even none. `\?`, `\*` and `\\` are those characters themselves, and any other backslash is refused. Everything else is literal, including `[` and `]`, and case matters.
+A pattern has to match the whole identity. `?` is any one character (a Unicode code point), and `*` is any number of them, even none. `\?`, `\*`, `\[`, `\]` and `\\` are those characters themselves, inside a set too, and any other backslash is refused. `[` opens a set. Everything else is literal, and case matters.
+
+A set such as `[0-9A]` is any one character that it lists, and `[!0-9A]` or `[^0-9A]` is any one that it doesn't. From the left, a character, `-` and another character make an inclusive range of code points. Any other `-` is itself, as are `*`, `?` and `[`, and the first unescaped `]` closes the set. One that's unclosed, lists nothing or has a backward range is refused. A set never counts as a literal character, even `[a]`.
 
 An image has no checksum, since testing one would mean reading all of it. `block` and `lookup` fail with `Damaged` if they meet bytes that make no sense, but much damage goes unnoticed and gives wrong drivers, even one that you blocked. An image that's forged to be slow can make one lookup take half a minute or more. So if yours could be changed, check it yourself before you open it.
 
-demo/main.stet chooses drivers for a small laptop. Build it with `stet build demo/main.stet -o tmp/demo`, and run `tmp/demo`.
+Images that earlier versions saved, which start with `DDM1`, `DDM2` or `DDM3`, still open and give the same answers, with literal brackets and no sets. `DDM1` is as slow as it was, and a `DDM2` image takes about its own size in scratch space. `pack` writes `DDM3`, or `DDM4` if any pattern has a set, which earlier versions refuse to open. Before you pack old rules again, write `\[` for each `[` that should stay literal.
 
-Images that earlier versions saved, which start with `DDM1` or `DDM2`, still open and give the same answers. `DDM1` is as slow as it was, and a `DDM2` image takes about its own size in scratch space. Pack the rules again to get `DDM3`, which earlier versions can't open.
+## Alias lists
+```text
+# modules.alias
+alias usb:v054Cp0010d[0-2]*    quirk
+alias usb:v054Cp0010d*         camera
+alias platform:Fixed MDIO bus  fixed
+```
+This packs that list while your program is built. `usb:v054Cp0010d2107` then gives quirk before camera, and `usb:v054Cp0010d3000` gives only camera.
+```stet
+const aliases: Str = embed "modules.alias"
+const image: List<u8> = drivermatch.pack(drivermatch.parse_aliases(aliases)) catch e {
+  panic("{e}")
+}
+```
+Lines end in LF or CRLF, and the last needn't. Spaces and tabs separate words, and are ignored at a line's ends. A line that's then empty or starts with `#` is skipped, and every other is `alias PATTERN DRIVER`. The driver is the last word, and the pattern keeps its inner spacing.
+
+The first bad line refuses the whole list, as `:not_an_alias(line)`, `:bad_escape(line, offset)` or `:bad_set(line, offset)`. Lines count from 1, and the offset is a byte of the pattern, from 0.
+
+demo/main.stet chooses drivers for a small laptop from such a list. Build it with `stet build demo/main.stet -o tmp/demo`, and run `tmp/demo`.
 
 ## Size and speed
 bench/startups.stet, which is built in the same way, invents 50,000 rules for about 5,000 drivers in the style of PCI, USB, device trees, ACPI and DMI. Each startup opens the image, blocks 10 drivers and looks up 300 identities. On one core of a shared x86-64 machine with AVX2:
@@ -50,45 +71,52 @@ bench/startups.stet, which is built in the same way, invents 50,000 rules for ab
 | The memory that packing takes | 7 MB | 24 MB |
 | The image | 0.80 MB | 1.08 MB |
 
-A matcher's scratch space for that image is 51 KB. bench/main.stet times other rules beside a scan of the list, where a lookup takes 0.17 µs and the scan 500 µs.
+A matcher's scratch space for that image is about 63 KB. bench/main.stet times other rules beside a scan of the list, where a lookup takes 0.17 µs and the scan 500 µs.
 
 At worst a lookup visits each node once at each position. The worst table in test/large.stet has 50,000 patterns such as `*a*b*c*…`, nearly all live at once, and takes 16 ms for an identity of 60 characters.
+
+A set is stored as it's written, and is read through once for each character that it's tried on. `[0-9A-F]` written 64 times packs to 660 bytes. Sets may overlap, so a lookup tries each different one at a branch that it reaches: 100,000 of them at one place take 2 ms.
 
 `DDM1` also shared whole subtrees that led to the same drivers, so it was better for one driver with thousands of overlapping patterns. With all 4,096 patterns of twelve `a`s or `?`s, a lookup that they all match took 0.5 µs, and now takes 120 µs.
 
 ## What's proved
 **For any rules that `pack` accepts,** any names that you block and any identity, in any order of calls (proved.stet):
-- A lookup returns exactly the drivers that have a matching pattern and aren't blocked. Each comes once, with the number of literal characters in its most specific pattern that matches.
+- A lookup returns exactly the drivers that have a matching pattern and aren't blocked. Each comes once, with the numbers of literal characters and of sets in its best pattern that matches.
 - Those are drivers' names, and not only their numbers: no name comes twice, a blocked name never comes, and blocking one hides no other.
-- More literal characters come first, every tie is marked, and ties are in order of name.
+- More literal characters come first and then more sets, every tie is marked, and ties are in order of name.
 - `open`, `block` and `lookup` never fail. So the scratch space is always enough, and an intact image is never called damaged.
 
-src/meaning.stet says what "matching" and "literal characters" mean there, and `is_answer` in src/promise.stet says what a right answer is.
+src/meaning.stet says what "matching", "literal characters" and "sets" mean there, and `is_answer` in src/promise.stet says what a right answer is.
 
 **That proof rests on a check that runs in every call of `pack`.** The code that writes an image isn't proved. Instead `pack` audits the finished bytes against the rules, and panics if they don't hold them. What's proved is that an image which passes gives the right answer for every identity. It covers those bytes only for as long as they're unchanged.
 
-**For any bytes at all,** in any of the three formats and however they're damaged:
-- A lookup never visits the same node twice at the same position. In `DDM2` and `DDM3` it fails with `Damaged` instead, and also matches each shared tail only once. A leaf counts as part of the node that links to it, so a shared one may be read once for each link that's followed to it.
+**For any bytes at all,** in any of the four formats and however they're damaged:
+- A lookup never visits the same node twice at the same position. From `DDM2` on, it fails with `Damaged` instead, and also matches each shared tail only once. A leaf counts as part of the node that links to it, so a shared one may be read once for each link that's followed to it.
 - `open`, `block` and `lookup` always end and never panic, short of `open` running out of memory. In a native build, `block` and `lookup` never allocate.
-- More literal characters always come first, and a match is marked as tied exactly when another has as many.
+- More literal characters always come first and then more sets, and a match is marked as tied exactly when another has as many of both.
 - Sorting the matches takes at most 200 comparisons for each, however many there are.
 - No driver's number is ranked twice, and one that has been blocked is never ranked. Damage can give two numbers one name, or hide a name from `block`.
 
+**For any list that `parse_aliases` accepts,** there's one rule for each line that isn't empty or a comment, in order, with exactly that line's pattern and driver (`are_rules_of` in src/aliases.stet).
+
 ## What's only tested
-- That `pack` accepts all valid rules, so that its audit never panics, and that it refuses a bad escape.
+- That `pack` accepts all valid rules, so that its audit never panics, and that it refuses a bad escape or set.
+- That `parse_aliases` accepts all valid lists, and refuses a bad pattern, and that a refusal names the first fault.
+- That a set costs by how long it's written.
 - That identical tails are stored once, and that the image doesn't depend on the rules' order.
 - That `block` returns false for a name which no rule has.
-- That an image which an earlier version saved gives the right answers, and has enough scratch space. It was never audited. `DDM1` is compared with a plain scan on generated rules, and `DDM2` on one saved image.
+- That an image which an earlier version saved gives the right answers, and has enough scratch space. `DDM1` and `DDM2` were never audited. `DDM1` is compared with a plain scan on generated rules, and `DDM2` on one saved image. Each of the three formats also has a saved image with brackets.
 - The times above. The proofs limit a lookup's visits and its sorting, and not how long each visit takes, so some patterns or damage can still make it slow.
 
 ## The code
-A node branches on up to eight bytes at once, by a perfect hash, and the text after a stretch is looked for 32 bytes at a time. What follows a pattern's last branch is stored once, whichever driver it's for. That's all of the text from where the branch cuts it, so patterns that only end alike needn't share their ending: 100 patterns of 16 random hex digits and then the same 200 letters hold those letters 100 times.
+A node branches on up to eight bytes at once, by a perfect hash, or on a whole set. The text after a stretch is looked for 32 bytes at a time. What follows a pattern's last branch is stored once, whichever driver it's for. That's all of the text from where the branch cuts it, so patterns that only end alike needn't share their ending: 100 patterns of 16 random hex digits and then the same 200 letters hold those letters 100 times.
 
 | In src/ | |
 |-|-|
 | image.stet, name_index.stet, layout.stet | The header, the drivers' names, and how the formats differ |
 | root.stet, node.stet, search.stet, leaf.stet | The kinds of node, and the leaves |
-| label.stet, chain.stet, hashing.stet, lanes.stet | A node's text and keys, and how they're matched |
+| label.stet, charset.stet, chain.stet, hashing.stet, lanes.stet | A node's text, sets and keys, and how they're matched |
+| aliases.stet | Reading an alias list |
 | packing.stet, pattern.stet, tree.stet, draft.stet, arranger.stet, leaf_pool.stet, demand.stet | Making an image, and working out the scratch space that it needs |
 | audit.stet, spelling.stet | Checking that image against its rules |
 | walk.stet, visits.stet, marks.stet, haystack.stet, ranking.stet | A lookup |
