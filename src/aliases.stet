@@ -64,8 +64,6 @@ pub fn parse(text: Str) -> List<Rule> fails BadAliases {
 
   var rules = List<Rule>()
   for index, whole_line in text.lines() {
-    invariant are_rules_of(rules, text.line_list()[..index])
-
     line = whole_line.trim_chars(spacing)
     if line.is_empty() or line[0] == '#' { continue }
     rule = read_alias(line) else fail :not_an_alias(index + 1)

@@ -209,17 +209,8 @@ proof fn prefix_step(tokens: [u8], at: Int, label: [u8], count: Int, text: [u8],
   claim fits(tokens, at, text, position)
     == fits(tokens, at + count, text, prefix_end(label, count, text, position))
 
-  if open_of(label, count - 1) is some(open) {
-    prove is_set(label, open, count - 1)
-    prove is_set(tokens, at + open, at + count - 1)
-    prove tokens[at + open + 1..at + count - 1] == label[open + 1..count - 1]
-    prefix_step(tokens, at, label, open, text, position)
-    unfold fits(tokens, at + open, text, prefix_end(label, open, text, position))
-  } else if count > 0 {
-    prove label[count - 1] != set_open and label[count - 1] != stretch
-    prove close_of(tokens, at + count - 1) is none
-    prefix_step(tokens, at, label, count - 1, text, position)
-    unfold fits(tokens, at + count - 1, text, prefix_end(label, count - 1, text, position))
+  if count > 0 {
+    prefix_step(tokens, at, label, open_of(label, count - 1) else (count - 1), text, position)
   }
 }
 
@@ -256,24 +247,11 @@ pub proof fn same_rest_fits(
   claim fits(tokens, at, text, position) == fits(other, other_at, text, position)
 
   if at < tokens.size {
-    set_is_in_both(tokens, at, other, other_at)
-    set_is_in_both(other, other_at, tokens, at)
     spec size = next_step(tokens, at) - at
     prove every later in -1..text.size + 1 {
       fits(tokens, at + size, text, later) == fits(other, other_at + size, text, later)
     } by {
       same_rest_fits(tokens, at + size, other, other_at + size, text, later)
     }
-
-    unfold fits(tokens, at, text, position)
-    unfold fits(other, other_at, text, position)
-  }
-}
-
-proof fn set_is_in_both(tokens: [u8], at: Int, other: [u8], other_at: Int) {
-  require 0 <= at <= tokens.size, 0 <= other_at <= other.size, tokens[at..] == other[other_at..]
-  claim if close_of(tokens, at) is some(close) {
-    is_set(other, other_at, other_at + close - at)
-      and tokens[at + 1..close] == other[other_at + 1..other_at + close - at]
   }
 }

@@ -136,7 +136,6 @@ fn match_slowly(tokens: [u8], text: [u8], position: Size) -> Size? {
 
   var end = position, count = 0
   while count < tokens.size {
-    invariant 0 <= count <= tokens.size and position <= end <= text.size
     invariant end == prefix_end(tokens, count, text, position) and not cuts_set(tokens, count)
 
     proof next_prefix(tokens, count, text, position)

@@ -53,8 +53,6 @@ proof fn set_tokens(pattern: [u8], at: Int, tokens: [u8], index: Int) {
   claim is_set(tokens, index, close)
     and tokens[index + 1..close] == set
     and tokens[close + 1..] == tokens_from(pattern, after_set(pattern, at), false)
-
-  unfold tokens_from(pattern, at, false)
 }
 
 proof fn set_has_no_literals(tokens: [u8], at: Int, close: Int) {
