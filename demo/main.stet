@@ -26,9 +26,8 @@ fn main() {
     matches = matcher.lookup(identity)
     Console.print("{identity}: {choice(matches)}")
     for each in matches {
-      Console.print(
-        "  {each.driver}, {each.literals} literal characters, {Int(each.sets).with_noun("set", "sets")}"
-      )
+      sets = Int(each.sets).with_noun("set", "sets")
+      Console.print("  {each.driver}, {each.literals} literal characters, {sets}")
     }
   }
 }
