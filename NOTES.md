@@ -1,7 +1,10 @@
 # Notes
 
 ## Open questions
-None. The owner has accepted each answer under "Decided".
+- **May every `open` set aside room for all of the image's drivers?** A list of identities can match them all, and rule 6 says that a lookup can't ask for more. So it does, even for a caller who only looks up one identity at a time. README.md has the cost. The other way is a second kind of matcher, just for lists.
+- **Is each identity in a list a string of its own, for rule 5?** It's taken to be, so one that's repeated is followed again. Finding the repeats in a list of any length would take memory, or time that grows with the square of its length.
+
+The owner has accepted each answer under "Decided".
 
 ## Rules that must always hold
 1. I get every driver that has a pattern matching my device, and no other.
@@ -15,13 +18,14 @@ None. The owner has accepted each answer under "Decided".
 9. The text after a pattern's last branch is stored once, whatever comes before it and whichever drivers have it.
 10. A set costs by how long it's written, never by how many characters or combinations it stands for, in packing, in the image and in a lookup.
 11. No alias in a list is ever silently dropped or changed.
+12. I get exactly the unblocked drivers that match at least one of my device's identities, once each. A pattern has to match the whole of one, and never matches across two.
+13. A list of one identity gives the same answer as looking that identity up alone.
 
 ## Other rules
 - The image depends only on the set of rules. Their order doesn't change it, and nor does repeating one.
 - An empty pattern matches only the empty identity. Any text can be a driver's name, even an empty one.
 - A set is only found to be unclosed at the pattern's end, so a bad escape inside it is met first. A backward range is met before any bad escape that follows it.
-- In an alias list, a CR that no LF follows is an ordinary character, and so is a byte order mark. So a list that starts with that mark is refused at line 1.
-- A `#` only starts a comment at the start of a line, so `alias a b # c` gives the pattern `a b #` to the driver c.
+- If any identity in a list meets damage, the whole lookup fails, and gives none of the others' matches.
 
 ### Decided
 - **Damage needn't all be noticed,** since a checksum means reading the whole image. So rules 1 to 3 only hold for an undamaged one.
@@ -32,3 +36,7 @@ None. The owner has accepted each answer under "Decided".
 - **`pack` may take longer so that its images are proved right,** since it runs ahead of time.
 - **Nothing breaks a tie.** Only literal characters and sets count, so `ab?` ties with `ab*`, and `abc` ties with `abc*`.
 - **A driver is blocked, and not a pattern.** That's by name, on one matcher and not in the image.
+- **An image with a set is marked `DDM4`,** so that earlier versions refuse it, and don't silently miss drivers.
+- **In an alias list, a CR that no LF follows is an ordinary character, and so is a byte order mark.** So a list that starts with that mark is refused at line 1.
+- **A `#` only starts a comment at the start of a line,** so `alias a b # c` gives the pattern `a b #` to the driver c.
+- **Lookups may be slightly slower than they were before sets,** even in an image that has none.
