@@ -50,12 +50,14 @@ pub type Matcher {
   ranking: Ranking,
   matches: List<Match>,
   blocked: ProofOnly<List<Text>> = proof_only([]),
-} where ranking.driver_count() == image.header.driver_count and matches.size == ranking.capacity()
+}
+  where ranking.driver_count() == image.header.driver_count
+    and matches.size == ranking.driver_count()
   claim if @image.header.second is some(part) {
     @walk is :current(walk)
       and walk.tree == Tree.new(@image, part)
       and walk.has(Room.new(@image, part))
-      and @matches.size == part.max_matches
+      and @ranking.capacity() == part.max_matches
   }
   claim if @image.has_sound_names() { blocks_by_name(@ranking, @image, @blocked) }
 
@@ -79,15 +81,15 @@ pub fn Matcher.open(bytes: [u8]) -> Matcher fails BadImage {
   claim if succeeds { result.blocked_names().is_empty() }
 
   opened = Image.open(bytes)
-  capacity = opened.header.max_matches()
+  driver_count = opened.header.driver_count
   Matcher {
     image: opened,
     walk: match opened.header.second {
       some(part) => :current(Walk.new(opened, part))
       none => :first(first_walk.Walk.new(opened))
     },
-    ranking: Ranking.new(opened.header.driver_count, capacity),
-    matches: List.filled(capacity, Match { driver: "", literals: 0, is_tied: false }),
+    ranking: Ranking.new(driver_count, opened.header.max_matches()),
+    matches: List.filled(driver_count, Match { driver: "", literals: 0, is_tied: false }),
   }
 }
 

@@ -31,20 +31,26 @@ pub spec fn Match.counts(self) -> (Int, Int) { (@literals, @sets) }
 // The first `size` hits are this lookup's. A driver's place is its index among them, unless it's
 // blocked. Places are never cleared, since one that's left from an earlier lookup doesn't lead back
 // to its driver.
+//
+// A lookup takes its identities in turn. Between them they may find every driver.
 pub type Ranking {
   pub readonly hits: List<Hit>,
   places: List<u32>,
-  size: Size,
-  pub readonly offers: ProofOnly<List<Hit>> = proof_only([]),
+  size: Size = 0,
+  kept: Size = 0,  // How many of the hits were found for the earlier identities.
+  capacity: Size,  // The most that one identity can add.
+  pub readonly offers: ProofOnly<List<Hit>> = proof_only([]),  // For the current identity.
+  pub readonly kept_offers: ProofOnly<List<Hit>> = proof_only([]),
   pub readonly blocked_ids: ProofOnly<List<u32>> = proof_only([]),
-} where size <= hits.size and hits.size < blocked and places.size <= blocked
+} where kept <= size <= hits.size and hits.size == places.size and places.size < blocked
   claim every index, hit in @hits[..@size] {
     hit.driver < @places.size and @places[hit.driver] == index
   }
   claim every driver in 0..@places.size { @is_blocked(driver) == @blocked_ids.has(u32(driver)) }
   // The hits are the best of the lookup's offers for each driver that isn't blocked.
-  claim every hit in @hits[..@size] { @offers.has(hit) }
-  claim every offer in @offers {
+  claim every hit in @hits[..@size] { @all_offers().has(hit) }
+  claim every hit in @hits[@kept..@size] { @offers.has(hit) }
+  claim every offer in @all_offers() {
     offer.driver < @places.size
       and (@is_blocked(offer.driver)
         or (@places[offer.driver] < @size
@@ -62,26 +68,38 @@ pub spec fn Ranking.is_blocked(self, driver: Int) -> Bool {
   0 <= driver < @places.size and @places[driver] == blocked
 }
 
-// The capacity is the most drivers that one lookup can find.
+pub spec fn Ranking.all_offers(self) -> [Hit] { @kept_offers + @offers }
+
+// The capacity is the most drivers that one identity can find.
 pub fn Ranking.new(driver_count: u32, capacity: u32) -> Ranking {
-  require capacity < blocked
+  require driver_count < blocked
   claim result.blocked_ids.is_empty()
 
   Ranking {
-    hits: List.filled(capacity, Hit { driver: 0, score: 0 }),
+    hits: List.filled(driver_count, Hit { driver: 0, score: 0 }),
     places: List.filled(driver_count, u32(0)),
-    size: 0,
+    capacity,
   }
 }
 
 pub fn Ranking.driver_count(self) -> Size { @places.size }
 
-pub fn Ranking.capacity(self) -> Size { @hits.size }
+pub fn Ranking.capacity(self) -> Size { @capacity }
 
 pub fn Ranking.clear(edit self) {
-  claim @offers.is_empty()
+  claim @all_offers().is_empty()
 
-  @size = 0
+  (@size, @kept) = (0, 0)
+  @offers = proof_only([])
+  @kept_offers = proof_only([])
+}
+
+// Keeps what an identity found, and makes room for what the next one finds.
+pub fn Ranking.end_identity(edit self) {
+  claim @offers.is_empty() and @kept_offers == (old self).all_offers()
+
+  @kept = @size
+  @kept_offers = proof_only(@all_offers())
   @offers = proof_only([])
 }
 
@@ -146,8 +164,9 @@ pub fn Ranking.offer(edit self, new: Hit) fails Damaged {
     return
   }
 
-  proof has_room(@hits[..@size], new, @offers, @hits.size)
-  if @size == @hits.size { fail Damaged {} }
+  proof has_room(@hits[@kept..@size], new, @offers, @capacity)
+  if @size - @kept == @capacity { fail Damaged {} }
+  proof pigeonhole_in_range(@hits[..@size] + [new], hit => hit.driver, 0, @places.size)
   @hits[@size] = new
   @places[driver] = u32(@size)
   @size += 1
@@ -193,16 +212,17 @@ pub fn Ranking.finish(edit self, image: Image, edit matches: [Match]) -> Size fa
       }
   }
 
-  claim if succeeds { @has_ranked(matches[..result], image, old @offers) }
-  claim if every offer in old @offers { image.name_of(offer.driver) is not none } { succeeds }
+  spec offers = (old self).all_offers()
+  claim if succeeds { @has_ranked(matches[..result], image, offers) }
+  claim if every offer in offers { image.name_of(offer.driver) is not none } { succeeds }
 
-  size = replace(edit @size, 0)
-  @offers = proof_only([])
+  size = @size
+  @clear()
   if size > 1 { sort(edit @hits[..size]) }
   ranked = @hits[..size]
   proof permutation_has_same_items(ranked, (old @hits)[..size])
   for index, hit in ranked {
-    prove (old @offers).has(hit)
+    prove offers.has(hit)
     driver = image.driver_name(hit.driver)
     matches[index] = Match {
       driver,

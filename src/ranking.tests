@@ -34,6 +34,23 @@ test "each lookup gets its own drivers, at their best" (lookups: List<List<(Few,
   }
 }
 
+test "a lookup ranks its identities' drivers together, though each has room for just one" (
+  lookups: List<List<(Few, Few, Few)>>,
+) {
+  bytes = image_of(names.map(name => name[..]))
+  image = Image.open(bytes)
+  var ranking = Ranking.new(5, 1), matches = [Match { driver: "", literals: 0, is_tied: false }; 5]
+  for offers in lookups {
+    for (driver, literals, sets) in offers {
+      ranking.offer(Hit.new(driver, literals, sets))
+      ranking.end_identity()
+    }
+
+    count = ranking.finish(image, edit matches)
+    expect matches[..count] == plain_ranking(offers)
+  }
+}
+
 test "a driver that the image doesn't have is refused" {
   var ranking = Ranking.new(5, 5)
   expect ranking.offer(Hit.new(5, 1, sets: 0)) fails Damaged {}
@@ -43,5 +60,13 @@ test "more drivers than the image said that a lookup could find are refused" {
   var ranking = Ranking.new(5, 1)
   ranking.block(0)
   for driver in [u32(0), 3, 3] { ranking.offer(Hit.new(driver, 1, sets: 0)) }
+  expect ranking.offer(Hit.new(4, 1, sets: 0)) fails Damaged {}
+}
+
+test "a later identity is held to that number too" {
+  var ranking = Ranking.new(5, 1)
+  ranking.offer(Hit.new(0, 1, sets: 0))
+  ranking.end_identity()
+  for driver in [u32(0), 3] { ranking.offer(Hit.new(driver, 1, sets: 0)) }
   expect ranking.offer(Hit.new(4, 1, sets: 0)) fails Damaged {}
 }
