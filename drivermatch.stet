@@ -9,7 +9,7 @@ import ./src/aliases
 import ./src/image { Image, name_is_found }
 import ./src/layout { Room, Tree }
 import ./src/packing
-import ./src/promise { blocks_by_name, is_answer, is_image_of, ranked_is_answer, works_for }
+import ./src/promise { blocks_by_name, is_answer, is_image_of }
 import ./src/ranking { Ranking, is_ranked }
 import ./src/v1/walk as first_walk
 import ./src/walk { Walk }
@@ -113,41 +113,37 @@ pub fn Matcher.block(edit self, driver: Str) -> Bool fails Damaged {
 // characters first, then the most sets, and ties in order of name. The result is in the scratch
 // space, so it lasts until the matcher's next call.
 pub fn Matcher.lookup(edit self, identity: Str) -> edit [Match] fails Damaged {
-  count = @fill_matches(identity)
+  @lookup_device([identity])
+}
+
+// The same, for a device that has any number of identities. A pattern matches the device if it
+// matches the whole of any one of them, so their order doesn't matter, and nor do repeats.
+pub fn Matcher.lookup_device(edit self, identities: [Str]) -> edit [Match] fails Damaged {
+  count = @fill_matches(identities)
   @matches[..count]
 }
 
-// Returns the number of matches. The claims are here because `lookup` returns a place.
-fn Matcher.fill_matches(edit self, identity: Str) -> Size fails Damaged {
+// Returns the number of matches. The claims are here because a lookup returns a place.
+fn Matcher.fill_matches(edit self, identities: [Str]) -> Size fails Damaged {
   claim never allocates
   claim never panics
   claim terminates
   claim if succeeds { result <= @matches.size and is_ranked(@matches[..result]) }
   claim every rules: List<Rule> {
     if @holds(rules) {
-      succeeds and is_answer(@matches[..result], rules, @blocked, identity.bytes)
+      succeeds and is_answer(@matches[..result], rules, @blocked, identities)
     }
-  }
-
-  prove every rules: List<Rule> {
-    if @holds(rules) { works_for(@image, rules, identity.bytes) }
   }
 
   @ranking.clear()
-  match edit @walk {
-    :current(walk) => walk.run(identity, edit @ranking, _ => {})
-    :first(walk) => walk.run(@image, identity, edit @ranking, _ => {})
-  }
-
-  spec offers = @ranking.offers
-  count = @ranking.finish(@image, edit @matches)
-  prove every rules: List<Rule> {
-    if @holds(rules) {
-      is_answer(@matches[..count], rules, @blocked, identity.bytes)
+  for identity in identities {
+    match edit @walk {
+      :current(walk) => walk.run(identity, edit @ranking, _ => {})
+      :first(walk) => walk.run(@image, identity, edit @ranking, _ => {})
     }
-  } by {
-    ranked_is_answer(@matches[..count], @ranking, offers, @image, rules, @blocked, identity.bytes)
+
+    @ranking.end_identity()
   }
 
-  count
+  @ranking.finish(@image, edit @matches)
 }

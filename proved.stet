@@ -3,11 +3,11 @@
 import ./drivermatch { Matcher, Rule }
 import ./src/promise { is_answer }
 
-pub type Call = block(Text) | look_up(Text)
+pub type Call = block(Text) | look_up(Text) | look_up_device(List<Text>)
 
-// Packs any rules, and then blocks any names and looks up any identities, in any order. Each lookup
-// succeeds, and gives the right answer (src/promise.stet) for the names that were blocked before
-// it.
+// Packs any rules, and then blocks any names and looks up any identities, alone or in lists, in any
+// order. Each lookup succeeds, and gives the right answer (src/promise.stet) for the names that
+// were blocked before it.
 pub fn every_lookup_is_right(rules: [Rule], calls: [Call]) {
   claim succeeds
 
@@ -23,7 +23,12 @@ pub fn every_lookup_is_right(rules: [Rule], calls: [Call]) {
       }
       :look_up(identity) => {
         found = matcher.lookup(identity)
-        holds(proof_only(is_answer(found, rules, blocked, identity.bytes)))
+        holds(proof_only(is_answer(found, rules, blocked, [identity])))
+      }
+      :look_up_device(texts) => {
+        identities: [Str] = texts
+        found = matcher.lookup_device(identities)
+        holds(proof_only(is_answer(found, rules, blocked, identities)))
       }
     }
   }

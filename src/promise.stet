@@ -10,23 +10,22 @@ import ./packing { Rule, are_entries }
 import ./pattern { tokens_count_the_same, tokens_mean_the_same, tokens_of }
 import ./ranking { Hit, Match, Ranking, is_ranked }
 import ./tree { Entry }
-import ./walk { is_complete }
 
-// Whether these are the right matches for an identity.
-pub spec fn is_answer(found: [Match], rules: [Rule], blocked: [Text], identity: [u8]) -> Bool {
+// Whether these are the right matches for a device with these identities.
+pub spec fn is_answer(found: [Match], rules: [Rule], blocked: [Text], identities: [Str]) -> Bool {
   // Each one has a pattern that matches, with that many literal characters and sets, and isn't
   // blocked.
   has_no_others = every each in found {
     not blocked.has(each.driver) and any rule in rules {
       rule.driver == each.driver
-        and matches(rule.pattern.bytes, identity)
+        and matches_device(rule, identities)
         and counts_of(rule) == each.counts()
     }
   }
 
   // No driver that has a matching pattern is left out unless it's blocked, or is ranked too low.
   has_them_all = every rule in rules {
-    blocked.has(rule.driver) or not matches(rule.pattern.bytes, identity) or any each in found {
+    blocked.has(rule.driver) or not matches_device(rule, identities) or any each in found {
       each.driver == rule.driver and each.counts() >= counts_of(rule)
     }
   }
@@ -40,6 +39,10 @@ pub spec fn is_answer(found: [Match], rules: [Rule], blocked: [Text], identity: 
     and found.all_distinct(each => each.driver)
     and is_ranked(found)
     and has_ties_by_name
+}
+
+spec fn matches_device(rule: Rule, identities: [Str]) -> Bool {
+  any identity in identities { matches(rule.pattern.bytes, identity.bytes) }
 }
 
 // What a rule is ranked by, in order of importance.
@@ -157,6 +160,15 @@ pub spec fn blocks_by_name(ranking: Ranking, image: Image, blocked: [Text]) -> B
   }
 }
 
+// Whether these are just the hits of the rules that match a device.
+pub spec fn are_offers_for(offers: [Hit], image: Image, rules: [Rule], identities: [Str]) -> Bool {
+  every hit: Hit {
+    offers.has(hit) == any identity in identities {
+      any rule in rules { is_hit_of(image, rule, identity.bytes, hit) }
+    }
+  }
+}
+
 pub proof fn ranked_is_answer(
   found: [Match],
   ranking: Ranking,
@@ -164,28 +176,22 @@ pub proof fn ranked_is_answer(
   image: Image,
   rules: [Rule],
   blocked: [Text],
-  identity: [u8],
+  identities: [Str],
 ) {
   require is_image_of(image, rules),
-    works_for(image, rules, identity),
+    are_offers_for(offers, image, rules, identities),
     blocks_by_name(ranking, image, blocked)
-  require image.header.second is some(second)
-    and is_complete(Graph { tree: Tree.new(image, second), text: identity }, offers)
   require ranking.has_ranked(found, image, offers), is_ranked(found)
-  claim is_answer(found, rules, blocked, identity)
+  claim is_answer(found, rules, blocked, identities)
 
   spec hits = ranking.hits[..found.size]
-  prove every hit: Hit {
-    offers.has(hit) == any rule in rules { is_hit_of(image, rule, identity, hit) }
-  }
-
   prove every rule in rules {
-    blocked.has(rule.driver) or not matches(rule.pattern.bytes, identity) or any each in found {
+    blocked.has(rule.driver) or not matches_device(rule, identities) or any each in found {
       each.driver == rule.driver and each.counts() >= counts_of(rule)
     }
   } by {
     prove every id in 0..image.header.driver_count {
-      if image.name_of(id) == rule.driver.bytes and matches(rule.pattern.bytes, identity) {
+      if image.name_of(id) == rule.driver.bytes and matches_device(rule, identities) {
         offers.has(Hit.new(id, u32(counts_of(rule).0), u32(counts_of(rule).1)))
       }
     }

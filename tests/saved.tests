@@ -81,6 +81,13 @@ test "brackets are literal in an image that an earlier version saved" {
   expect matcher.lookup("d1").is_empty() and matcher.lookup("xbé[").is_empty()
 }
 
+test "a list of identities works in an image that an earlier version saved" {
+  var matcher = Matcher.open(each(first_brackets, second_brackets, third_brackets))
+  expect matcher.lookup_device(["d1", "d[0-2]"])
+    == [Match { driver: "old", literals: 6, is_tied: false }]
+  expect matcher.lookup_device(["d1", "d2"]).is_empty()
+}
+
 test "the same rule packed anew has a set, in a format that earlier versions refuse" {
   image = pack([Rule { pattern: "d[0-2]", driver: "old" }])
   var matcher = Matcher.open(image)

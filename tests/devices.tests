@@ -1,0 +1,73 @@
+import drivermatch { Match, Matcher, Rule, pack }
+
+import ./formats { Format }
+
+fn rules_of(pairs: [(Str, Str)]) -> List<Rule> {
+  pairs.map(((pattern, driver)) => Rule { pattern, driver })
+}
+
+// Shows each match as its driver, its literal characters and its sets.
+fn shown(matches: [Match]) -> Text {
+  matches
+    .map(it => "{it.driver} {it.literals} {it.sets}{if it.is_tied { " tied" } else { "" }}")
+    .join(", ")
+}
+
+fn found(image: [u8], identities: [Str]) -> Text {
+  var matcher = Matcher.open(image)
+  shown(matcher.lookup_device(identities))
+}
+
+const bus: Str = "i2c:ELAN0678"
+const firmware: Str = "acpi:ELAN0678:PNP0C50:"
+
+fn touchpad_rules() -> List<Rule> {
+  rules_of([("i2c:ELAN*", "elan"), ("acpi*:ELAN0678:*", "elan"), ("acpi*:PNP0C50:*", "hid")])
+}
+
+test "a driver comes once, at its best for any identity, and the next lookup starts afresh" {
+  image = each(Format.all).pack(touchpad_rules())
+  var matcher = Matcher.open(image)
+  expect shown(matcher.lookup_device(each([bus, firmware], [firmware, bus])))
+    == "elan 14 0, hid 13 0"
+  expect shown(matcher.lookup(bus)) == "elan 8 0"
+}
+
+test "a blocked driver is left out for every identity" {
+  image = each(Format.all).pack(touchpad_rules())
+  var matcher = Matcher.open(image)
+  expect matcher.block("elan")
+  expect shown(matcher.lookup_device([bus, firmware])) == "hid 13 0"
+}
+
+test "drivers tie, whichever identities they came from" {
+  image = each(Format.all).pack(rules_of([("a?", "y"), ("?b", "x"), ("??", "z")]))
+  expect found(image, ["a1", "2b"]) == "x 1 0 tied, y 1 0 tied, z 0 0"
+}
+
+test "another identity can break a tie, and repeating it changes nothing" {
+  image = pack(rules_of([("a[0-9]", "x"), ("?b", "x"), ("a?", "w")]))
+  expect found(image, ["ab"]) == "w 1 0 tied, x 1 0 tied"
+
+  pair: List<Str> = ["ab", "a1"]
+  expect found(image, List.filled_by(2 * each(1, 1000), n => pair[n % 2])) == "x 1 1, w 1 0"
+}
+
+test "a pattern never matches across two identities" {
+  image = each(Format.all).pack(rules_of([("ab", "d"), ("a*b", "d")]))
+  expect found(image, ["a", "b"]) == ""
+}
+
+test "an empty list matches nothing, but an empty identity is like any other" {
+  image = each(Format.all).pack(rules_of([("*", "d")]))
+  var matcher = Matcher.open(image)
+  expect shown(matcher.lookup_device([""])) == "d 0 0"
+  expect matcher.lookup_device([]).is_empty()
+}
+
+// The image's header says that one identity can find only one driver.
+test "a list can find every driver of an image" {
+  names = List.filled_by(300, n => n.zero_pad(3))
+  image = each(Format.all).pack(names.map(driver => Rule { pattern: driver, driver }))
+  expect found(image, names.reversed()) == names.map(name => "{name} 3 0 tied").join(", ")
+}
