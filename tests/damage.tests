@@ -56,16 +56,67 @@ fn refusals(image: [u8]) -> Int {
   count
 }
 
-test "damage that a lookup doesn't reach is never read" {
-  // This spoils the first format's flags, or the current one's size of the label.
-  (format, distance) = each((Format.first, 3), (Format.current, 1))
+// This spoils the first format's flags, or the current one's size of the label.
+fn spoiled_sample(format: Format) -> List<u8> {
   var image = sample(format)
   at = image.find_bytes("0sv") else panic("the sample has this label")
-  image[at - distance] = 0xff
+  image[at - if format is :first { 3 } else { 1 }] = 0xff
+  image
+}
 
+test "damage that a lookup doesn't reach is never read" {
+  image = spoiled_sample(each(Format.all))
   var matcher = Matcher.open(image)
   expect matcher.lookup("pci:v80d10sv1sd2") fails Damaged {}
   expect matcher.lookup("acpi:A:x") == [Match { driver: "lid", literals: 7, is_tied: false }]
+}
+
+// Returns the drivers, or none if the lookup met damage.
+fn try_device(edit matcher: Matcher, device: [Str]) -> Set<Text>? {
+  matches = matcher.lookup_device(device) catch _ { return none }
+  Set.of(matches.map(each => "{each.driver}"))
+}
+
+test "whichever bit is flipped, a list finds what its identities do, and leaves nothing behind" {
+  var image = each(sample(:first), sample(:current), sample_with_sets())
+  for bit in 0..8 * image.size {
+    image[bit / 8] ^= u8(1) << (bit % 8)
+    compare_list(image)
+    image[bit / 8] ^= u8(1) << (bit % 8)
+  }
+}
+
+fn compare_list(image: [u8]) {
+  var reused = Matcher.open(image) catch _ { return }
+  together = try_device(edit reused, identities)
+  var apart = Set<Text>(), has_failed = false
+  for identity in identities {
+    var fresh = Matcher.open(image)
+    expect try_lookup(edit reused, identity) == try_lookup(edit fresh, identity)
+    if try_device(edit fresh, [identity]) is some(drivers) {
+      apart.add_all(drivers)
+    } else {
+      has_failed = true
+    }
+  }
+
+  // An identity that finds too many drivers alone may not add too many to those of the others.
+  if not has_failed { expect together == apart }
+}
+
+test "damage that one identity meets fails the whole list" {
+  image = spoiled_sample(each(Format.all))
+  var matcher = Matcher.open(image)
+  expect matcher.lookup_device(["acpi:A:x", "pci:v80d10sv1sd2", "usb"]) fails Damaged {}
+  expect matcher.lookup_device(["usb"]) == [Match { driver: "hub", literals: 1, is_tied: false }]
+}
+
+test "an identity that finds more drivers than the header allows is refused" {
+  var image = sample(:current)
+  image.store_le32(32, 1)
+  var matcher = Matcher.open(image)
+  expect matcher.lookup("pci:v80d10sv") fails Damaged {}
+  expect matcher.lookup_device(["pci:v80d10sv"]) fails Damaged {}
 }
 
 test "blocking a driver reports a damaged table of names" {

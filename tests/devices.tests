@@ -1,6 +1,9 @@
+import random
+
 import drivermatch { Match, Matcher, Rule, pack }
 
 import ./formats { Format }
+import ./model { plain_lookup, plain_lookup_device }
 
 fn rules_of(pairs: [(Str, Str)]) -> List<Rule> {
   pairs.map(((pattern, driver)) => Rule { pattern, driver })
@@ -70,4 +73,46 @@ test "a list can find every driver of an image" {
   names = List.filled_by(300, n => n.zero_pad(3))
   image = each(Format.all).pack(names.map(driver => Rule { pattern: driver, driver }))
   expect found(image, names.reversed()) == names.map(name => "{name} 3 0 tied").join(", ")
+}
+
+fn any_text(edit rng: random.Rng, pieces: [Str]) -> Text {
+  List.filled_by(rng.below(6), _ => pieces[rng.below(pieces.size)]).join("")
+}
+
+// With so few letters, the identities share nodes and tails, which each has to match for itself.
+test "a list agrees with a plain scan, in any order and with repeats" (seed: Int) {
+  var rng = random.new(seed), pieces: List<Str> = ["a", "b", "é", "?", "*"]
+  format = each(Format.all)
+  if format is :current { pieces += ["[ab]", "[!a]"] }
+  rules = List.filled_by([3, 40][rng.below(2)], _ => {
+    Rule { pattern: any_text(edit rng, pieces), driver: "d{rng.below(20)}" }
+  })
+
+  image = format.pack(rules)
+  var matcher = Matcher.open(image), blocked = List<Text>()
+  for _ in 0..4 {
+    identities = List.filled_by(rng.below(7), _ => any_text(edit rng, ["a", "b", "é"]))
+    expected = plain_lookup_device(rules, identities, blocked)
+    expect matcher.lookup_device(identities) == expected
+
+    var mixed = identities + identities[..rng.below(identities.size + 1)]
+    rng.shuffle(edit mixed)
+    expect matcher.lookup_device(mixed) == expected
+
+    for identity in identities {
+      alone = plain_lookup(rules, identity, blocked)
+      expect matcher.lookup_device([identity]) == alone
+      expect matcher.lookup(identity) == alone
+    }
+
+    name = "d{rng.below(20)}"
+    _ = matcher.block(name)
+    blocked.push(name)
+  }
+}
+
+test "an identity that's too long to be copied can come among short ones" {
+  image = pack(rules_of([("a*b*c", "long"), ("a*b*d", "short"), ("a", "bare")]))
+  expect found(image, ["abd", "a{"b".repeat(1000)}c", "a"])
+    == "long 3 0 tied, short 3 0 tied, bare 1 0"
 }

@@ -7,11 +7,17 @@ import drivermatch { Match, Rule }
 type Counts = (u32, u32)
 
 pub fn plain_lookup(rules: [Rule], identity: Str, blocked: [Str] = []) -> List<Match> {
+  plain_lookup_device(rules, [identity], blocked)
+}
+
+pub fn plain_lookup_device(rules: [Rule], identities: [Str], blocked: [Str] = []) -> List<Match> {
   var best = Map<Str, Counts>()
   for rule in rules {
     if blocked.has(rule.driver) { continue }
-    counts = counts_matched(rule.pattern.char_list(), identity.char_list()) else continue
-    if counts >= (best.get(rule.driver) else (0, 0)) { best[rule.driver] = counts }
+    for identity in identities {
+      counts = counts_matched(rule.pattern.char_list(), identity.char_list()) else continue
+      if counts >= (best.get(rule.driver) else (0, 0)) { best[rule.driver] = counts }
+    }
   }
 
   matches = best.map((driver, counts) => {

@@ -4,7 +4,7 @@ import random
 
 import drivermatch { Match, Matcher, Rule, pack }
 
-import ./model { plain_lookup }
+import ./model { plain_lookup, plain_lookup_device }
 
 pub const second_image: [u8] = embed "saved/second.ddm"
 
@@ -53,6 +53,7 @@ test "an image in the second format still gives the same answers" (seed: Int) {
   expect second_image.starts_with("DDM2") and matcher.block("d1")
 
   // Each identity is made from a pattern, so that every rule has its turn to match.
+  var identities = List<Text>()
   for rule in rules {
     var identity = ""
     for letter in rule.pattern.chars {
@@ -65,6 +66,11 @@ test "an image in the second format still gives the same answers" (seed: Int) {
     }
 
     expect matcher.lookup(identity) == plain_lookup(rules, identity, ["d1"])
+    identities.push(identity)
+  }
+
+  for device in identities.chunks([3, identities.size][rng.below(2)]) {
+    expect matcher.lookup_device(device) == plain_lookup_device(rules, device, ["d1"])
   }
 }
 
