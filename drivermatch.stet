@@ -9,7 +9,9 @@ import ./src/aliases
 import ./src/image { Image, name_is_found }
 import ./src/layout { Room, Tree }
 import ./src/packing
-import ./src/promise { blocks_by_name, is_answer, is_image_of }
+import ./src/promise {
+  are_offers_for, blocks_by_name, is_answer, is_image_of, ranked_is_answer, works_for,
+}
 import ./src/ranking { Ranking, is_ranked }
 import ./src/v1/walk as first_walk
 import ./src/walk { Walk }
@@ -136,7 +138,18 @@ fn Matcher.fill_matches(edit self, identities: [Str]) -> Size fails Damaged {
   }
 
   @ranking.clear()
-  for identity in identities {
+  for done, identity in identities {
+    invariant @ranking.offers.is_empty()
+    invariant every rules: List<Rule> {
+      if @holds(rules) {
+        are_offers_for(@ranking.kept_offers, @image, rules, identities[..done])
+      }
+    }
+
+    prove every rules: List<Rule> {
+      if @holds(rules) { works_for(@image, rules, identity.bytes) }
+    }
+
     match edit @walk {
       :current(walk) => walk.run(identity, edit @ranking, _ => {})
       :first(walk) => walk.run(@image, identity, edit @ranking, _ => {})
@@ -145,5 +158,13 @@ fn Matcher.fill_matches(edit self, identities: [Str]) -> Size fails Damaged {
     @ranking.end_identity()
   }
 
-  @ranking.finish(@image, edit @matches)
+  spec offers = @ranking.all_offers()
+  count = @ranking.finish(@image, edit @matches)
+  prove every rules: List<Rule> {
+    if @holds(rules) { is_answer(@matches[..count], rules, @blocked, identities) }
+  } by {
+    ranked_is_answer(@matches[..count], @ranking, offers, @image, rules, @blocked, identities)
+  }
+
+  count
 }

@@ -34,6 +34,14 @@ pub fn every_lookup_is_right(rules: [Rule], calls: [Call]) {
   }
 }
 
+// This covers the list of one that `lookup` makes, too.
+pub fn no_lookup_allocates(edit matcher: Matcher, identity: Str, identities: [Str]) {
+  claim never allocates
+
+  _ = matcher.lookup(identity).size
+  _ = matcher.lookup_device(identities).size
+}
+
 fn holds(fact: ProofOnly<Bool>) {
   proved require fact
 }

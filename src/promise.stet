@@ -190,6 +190,7 @@ pub proof fn ranked_is_answer(
       each.driver == rule.driver and each.counts() >= counts_of(rule)
     }
   } by {
+    prove image.has_driver(rule.driver.bytes) and fits_in_hit(rule)
     prove every id in 0..image.header.driver_count {
       if image.name_of(id) == rule.driver.bytes and matches_device(rule, identities) {
         offers.has(Hit.new(id, u32(counts_of(rule).0), u32(counts_of(rule).1)))
