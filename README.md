@@ -30,6 +30,7 @@ fn main() {
 | `Matcher.open(image)` | Borrows the image, checks its header, and allocates the scratch space for all later lookups. Open one matcher for each thread. |
 | `matcher.block(driver)` | Leaves a driver out of this matcher's lookups. It returns false if the image has no such driver. |
 | `matcher.lookup(identity)` | Returns each matching driver once, with the most literal characters first and then the most sets, as a slice that lasts until the matcher's next call. |
+| `matcher.lookup_device(identities)` | Does the same for a device that has a list of identities, of any length. |
 
 A driver is ranked by its best matching pattern in that order, and its match gives that pattern's `literals` and `sets`. So a driver for some revisions beats one for all of them. Drivers with equally many of both have `is_tied` set and are in order of name, so look at `is_tied` before you load the first one.
 
@@ -37,9 +38,29 @@ A pattern has to match the whole identity. `?` is any one character (a Unicode c
 
 A set such as `[0-9A]` is any one character that it lists, and `[!0-9A]` or `[^0-9A]` is any one that it doesn't. From the left, a character, `-` and another character make an inclusive range of code points. Any other `-` is itself, as are `*`, `?` and `[`, and the first unescaped `]` closes the set. One that's unclosed, lists nothing or has a backward range is refused. A set never counts as a literal character, even `[a]`.
 
-An image has no checksum, since testing one would mean reading all of it. `block` and `lookup` fail with `Damaged` if they meet bytes that make no sense, but much damage goes unnoticed and gives wrong drivers, even one that you blocked. An image that's forged to be slow can make one lookup take half a minute or more. So if yours could be changed, check it yourself before you open it.
+An image has no checksum, since testing one would mean reading all of it. `block` and both lookups fail with `Damaged` if they meet bytes that make no sense, but much damage goes unnoticed and gives wrong drivers, even one that you blocked. An image that's forged to be slow can make one lookup take half a minute or more. So if yours could be changed, check it yourself before you open it.
 
 Images that earlier versions saved, which start with `DDM1`, `DDM2` or `DDM3`, still open and give the same answers, with literal brackets and no sets. `DDM1` is as slow as it was, and a `DDM2` image takes about its own size in scratch space. `pack` writes `DDM3`, or `DDM4` if any pattern has a set, which earlier versions refuse to open. Before you pack old rules again, write `\[` for each `[` that should stay literal.
+
+## A device with several identities
+A touchpad has one identity from its bus and another from the firmware, and a driver may claim either.
+```stet
+image = drivermatch.pack([
+  Rule { pattern: "i2c:ELAN*", driver: "elan" },
+  Rule { pattern: "acpi*:ELAN0678:*", driver: "elan" },
+  Rule { pattern: "acpi*:PNP0C50:*", driver: "hid" },
+])
+
+var matcher = Matcher.open(image)
+
+// This prints "elan 14" and then "hid 13". The first identity alone would give "elan 8".
+for found in matcher.lookup_device(["i2c:ELAN0678", "acpi:ELAN0678:PNP0C50:"]) {
+  Console.print("{found.driver} {found.literals}")
+}
+```
+A pattern matches the device if it matches the whole of any one identity, and never across two. Each driver comes once, ranked by its best pattern for any of them, so drivers can tie though they matched different identities. The identities' order makes no difference, and nor do repeats. An empty list gives no matches, and an empty identity is like any other. It works on images of every format.
+
+The list is a `[Str]`. If you pass Texts, Stet allocates a list that borrows them before the lookup starts.
 
 ## Alias lists
 ```text
@@ -59,7 +80,7 @@ Lines end in LF or CRLF, and the last needn't. Spaces and tabs separate words, a
 
 The first bad line refuses the whole list, as `:not_an_alias(line)`, `:bad_escape(line, offset)` or `:bad_set(line, offset)`. Lines count from 1, and the offset is a byte of the pattern, from 0.
 
-demo/main.stet chooses drivers for a small laptop from such a list. Build it with `stet build demo/main.stet -o tmp/demo`, and run `tmp/demo`.
+demo/main.stet chooses drivers for a small laptop from such a list, and its touchpad has two identities. Build it with `stet build demo/main.stet -o tmp/demo`, and run `tmp/demo`.
 
 ## Size and speed
 bench/startups.stet, which is built in the same way, invents 50,000 rules for about 5,000 drivers in the style of PCI, USB, device trees, ACPI and DMI. Each startup opens the image, blocks 10 drivers and looks up 300 identities. On one core of a shared x86-64 machine with AVX2:
@@ -71,28 +92,32 @@ bench/startups.stet, which is built in the same way, invents 50,000 rules for ab
 | The memory that packing takes | 7 MB | 24 MB |
 | The image | 0.80 MB | 1.08 MB |
 
-A matcher's scratch space for that image is about 63 KB. bench/main.stet times other rules beside a scan of the list, where a lookup takes 0.17 µs and the scan 500 µs.
+A matcher's scratch space for that image is about 255 KB. Most of that is 52 bytes for each driver, since a list of identities may find them all. That room makes `open` take about 3 µs, and a startup about 8% longer than the table says, which was timed before there were lists.
 
-At worst a lookup visits each node once at each position. The worst table in test/large.stet has 50,000 patterns such as `*a*b*c*…`, nearly all live at once, and takes 16 ms for an identity of 60 characters.
+bench/main.stet times other rules beside a scan of the list, where a lookup takes 0.17 µs and the scan 500 µs.
+
+A list takes about as long as looking up each of its identities, repeats included, and its matches are sorted once. 500,000 of that laptop's take 60 ms.
+
+At worst a lookup visits each node once at each position of each identity. The worst table in test/large.stet has 50,000 patterns such as `*a*b*c*…`, nearly all live at once, and takes 16 ms for an identity of 60 characters.
 
 A set is stored as it's written, and is read through once for each character that it's tried on. `[0-9A-F]` written 64 times packs to 660 bytes. Sets may overlap, so a lookup tries each different one at a branch that it reaches: 100,000 of them at one place take 2 ms.
 
 `DDM1` also shared whole subtrees that led to the same drivers, so it was better for one driver with thousands of overlapping patterns. With all 4,096 patterns of twelve `a`s or `?`s, a lookup that they all match took 0.5 µs, and now takes 120 µs.
 
 ## What's proved
-**For any rules that `pack` accepts,** any names that you block and any identity, in any order of calls (proved.stet):
-- A lookup returns exactly the drivers that have a matching pattern and aren't blocked. Each comes once, with the numbers of literal characters and of sets in its best pattern that matches.
+**For any rules that `pack` accepts,** any names that you block and any identity or list of identities, in any order of calls (proved.stet):
+- A lookup returns exactly the drivers that have a matching pattern and aren't blocked. Each comes once, with the numbers of literal characters and of sets in its best pattern that matches. For a list, a pattern matches if it matches the whole of any one identity.
 - Those are drivers' names, and not only their numbers: no name comes twice, a blocked name never comes, and blocking one hides no other.
 - More literal characters come first and then more sets, every tie is marked, and ties are in order of name.
-- `open`, `block` and `lookup` never fail. So the scratch space is always enough, and an intact image is never called damaged.
+- `open`, `block` and both lookups never fail. So the scratch space is always enough, and an intact image is never called damaged.
 
 src/meaning.stet says what "matching", "literal characters" and "sets" mean there, and `is_answer` in src/promise.stet says what a right answer is.
 
 **That proof rests on a check that runs in every call of `pack`.** The code that writes an image isn't proved. Instead `pack` audits the finished bytes against the rules, and panics if they don't hold them. What's proved is that an image which passes gives the right answer for every identity. It covers those bytes only for as long as they're unchanged.
 
 **For any bytes at all,** in any of the four formats and however they're damaged:
-- A lookup never visits the same node twice at the same position. From `DDM2` on, it fails with `Damaged` instead, and also matches each shared tail only once. A leaf counts as part of the node that links to it, so a shared one may be read once for each link that's followed to it.
-- `open`, `block` and `lookup` always end and never panic, short of `open` running out of memory. In a native build, `block` and `lookup` never allocate.
+- A lookup never visits the same node twice at the same position of an identity. Each one in a list counts separately, even a repeat. From `DDM2` on, it fails with `Damaged` instead, and also matches each shared tail only once. A leaf counts as part of the node that links to it, so a shared one may be read once for each link that's followed to it.
+- `open`, `block` and both lookups always end and never panic, short of `open` running out of memory. In a native build, `block` and the lookups never allocate.
 - More literal characters always come first and then more sets, and a match is marked as tied exactly when another has as many of both.
 - Sorting the matches takes at most 200 comparisons for each, however many there are.
 - No driver's number is ranked twice, and one that has been blocked is never ranked. Damage can give two numbers one name, or hide a name from `block`.
@@ -104,8 +129,9 @@ src/meaning.stet says what "matching", "literal characters" and "sets" mean ther
 - That `parse_aliases` accepts all valid lists, and refuses a bad pattern, and that a refusal names the first fault.
 - That a set costs by how long it's written.
 - That identical tails are stored once, and that the image doesn't depend on the rules' order.
+- That a list gives an identical answer when it's reordered or has repeats, and that a list of one gives the same as `lookup`. `lookup` just calls `lookup_device` with such a list.
 - That `block` returns false for a name which no rule has.
-- That an image which an earlier version saved gives the right answers, and has enough scratch space. `DDM1` and `DDM2` were never audited. `DDM1` is compared with a plain scan on generated rules, and `DDM2` on one saved image. Each of the three formats also has a saved image with brackets.
+- That an image which an earlier version saved gives the right answers, for one identity or a list, and has enough scratch space. `DDM1` and `DDM2` were never audited. `DDM1` is compared with a plain scan on generated rules, and `DDM2` on one saved image. Each of the three formats also has a saved image with brackets.
 - The times above. The proofs limit a lookup's visits and its sorting, and not how long each visit takes, so some patterns or damage can still make it slow.
 
 ## The code

@@ -18,17 +18,22 @@ const devices: List<Text> = [
   "i2c:ELAN0678",
 ]
 
+// This device has one identity from its bus, and another from the firmware.
+const touchpad: List<Str> = ["i2c:OTTR0678", "acpi:OTTR0678:PNP0C50:"]
+
 fn main() {
   var matcher = Matcher.open(image)
   _ = matcher.block("heron_graphics")
 
-  for identity in devices {
-    matches = matcher.lookup(identity)
-    Console.print("{identity}: {choice(matches)}")
-    for each in matches {
-      sets = Int(each.sets).with_noun("set", "sets")
-      Console.print("  {each.driver}, {each.literals} literal characters, {sets}")
-    }
+  for identity in devices { report(identity, matcher.lookup(identity)) }
+  report(touchpad.join(" and "), matcher.lookup_device(touchpad))
+}
+
+fn report(device: Str, matches: [Match]) {
+  Console.print("{device}: {choice(matches)}")
+  for each in matches {
+    sets = Int(each.sets).with_noun("set", "sets")
+    Console.print("  {each.driver}, {each.literals} literal characters, {sets}")
   }
 }
 

@@ -12,5 +12,6 @@ test "each device gets its most specific driver, a tie, or none" {
     "usb:v054Cp0010d2107: load early_robin_reader",
     "acpi:LID0001:PNP0C0D:: load lid_switch",
     "i2c:ELAN0678: no driver",
+    "i2c:OTTR0678 and acpi:OTTR0678:PNP0C50:: load otter_touchpad",
   ]
 }

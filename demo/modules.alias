@@ -8,3 +8,6 @@ alias usb:v046Dp*ic0E            wren_camera
 alias usb:v054Cp0010d[0-2]*      early_robin_reader
 alias usb:v054Cp0010d*           robin_reader
 alias acpi*:PNP0C0D:*            lid_switch
+alias i2c:OTTR*                  otter_touchpad
+alias acpi*:OTTR0678:*           otter_touchpad
+alias acpi*:PNP0C50:*            plain_hid
