@@ -106,8 +106,7 @@ A set is stored as it's written, and is read through once for each character tha
 
 ## What's proved
 **For any rules that `pack` accepts,** any names that you block and any identity or list of identities, in any order of calls (proved.stet):
-- A lookup returns exactly the drivers that have a matching pattern and aren't blocked. Each comes once, with the numbers of literal characters and of sets in its best pattern that matches. For a list, a pattern matches if it matches the whole of any one identity.
-- Those are drivers' names, and not only their numbers: no name comes twice, a blocked name never comes, and blocking one hides no other.
+- A lookup returns exactly the drivers that have a matching pattern and aren't blocked. Each name comes once, with the counts of literal characters and sets in its best matching pattern. For a list, a pattern matches if it matches the whole of any one identity.
 - More literal characters come first and then more sets, every tie is marked, and ties are in order of name.
 - `open`, `block` and both lookups never fail. So the scratch space is always enough, and an intact image is never called damaged.
 
@@ -116,17 +115,21 @@ src/meaning.stet says what "matching", "literal characters" and "sets" mean ther
 **That proof rests on a check that runs in every call of `pack`.** The code that writes an image isn't proved. Instead `pack` audits the finished bytes against the rules, and panics if they don't hold them. What's proved is that an image which passes gives the right answer for every identity. It covers those bytes only for as long as they're unchanged.
 
 **For any bytes at all,** in any of the four formats and however they're damaged:
-- A lookup never visits the same node twice at the same position of an identity. Each one in a list counts separately, even a repeat. From `DDM2` on, it fails with `Damaged` instead, and also matches each shared tail only once. A leaf counts as part of the node that links to it, so a shared one may be read once for each link that's followed to it.
-- `open`, `block` and both lookups always end and never panic, short of `open` running out of memory. In a native build, `block` and the lookups never allocate.
-- More literal characters always come first and then more sets, and a match is marked as tied exactly when another has as many of both.
-- Sorting the matches takes at most 200 comparisons for each, however many there are.
-- No driver's number is ranked twice, and one that has been blocked is never ranked. Damage can give two numbers one name, or hide a name from `block`.
+- A lookup never visits the same node twice at the same position of an identity, and matches each shared tail at most once. Each identity in a list counts separately, even a repeat. From `DDM2` on that's checked at every visit, and the lookup fails with `Damaged` rather than repeat one. A leaf isn't a node, so one that several patterns share may be read for each of them.
+- `open`, `block` and both lookups always end and never panic, short of `open` running out of memory. They aren't proved to end quickly.
+- In a native build, `block` and the lookups never allocate. That leaves out the list that Stet makes if you pass Texts to `lookup_device`.
+- The matches are in order of the counts that they report, and are marked as tied exactly when those are equal.
+- Sorting takes at most 200 comparisons for each match, however many there are.
+- No entry in the image's table of drivers comes twice, and none comes after `block` has found it.
 
-**For any list that `parse_aliases` accepts,** there's one rule for each line that isn't empty or a comment, in order, with exactly that line's pattern and driver (`are_rules_of` in src/aliases.stet).
+None of that makes a damaged image's answer right. Its counts may be wrong, and so its order. A name may be missing, come twice, or come though you blocked it.
+
+**For any list that `parse_aliases` accepts,** there's one rule for each line that isn't empty or a comment, in order, with exactly that line's pattern and driver (`are_rules_of` in src/aliases.stet). A lone CR doesn't end a line, so a list that ends its lines that way can lose its aliases with no error.
 
 ## What's only tested
 - That `pack` accepts all valid rules, so that its audit never panics, and that it refuses a bad escape or set.
 - That `parse_aliases` accepts all valid lists, and refuses a bad pattern, and that a refusal names the first fault.
+- That only spaces and tabs separate an alias's words. The proof takes those characters from the code.
 - That a set costs by how long it's written.
 - That identical tails are stored once, and that the image doesn't depend on the rules' order.
 - That a list gives an identical answer when it's reordered or has repeats, and that a list of one gives the same as `lookup`. `lookup` just calls `lookup_device` with such a list.
