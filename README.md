@@ -115,7 +115,8 @@ src/meaning.stet says what "matching", "literal characters" and "sets" mean ther
 **That proof rests on a check that runs in every call of `pack`.** The code that writes an image isn't proved. Instead `pack` audits the finished bytes against the rules, and panics if they don't hold them. What's proved is that an image which passes gives the right answer for every identity. It covers those bytes only for as long as they're unchanged.
 
 **For any bytes at all,** in any of the four formats and however they're damaged:
-- A lookup never visits the same node twice at the same position of an identity, and matches each shared tail at most once. Each identity in a list counts separately, even a repeat. From `DDM2` on that's checked at every visit, and the lookup fails with `Damaged` rather than repeat one. A leaf isn't a node, so one that several patterns share may be read for each of them.
+- A lookup never visits the same node twice at the same position of an identity. Each identity in a list counts separately, even a repeat. From `DDM2` on that's checked at every visit, and the lookup fails with `Damaged` rather than repeat one. A leaf isn't a node, so one that several patterns share may be read for each of them.
+- From `DDM2` on, the part of a shared tail from its first `*` on is matched at most once for each identity.
 - `open`, `block` and both lookups always end and never panic, short of `open` running out of memory. They aren't proved to end quickly.
 - In a native build, `block` and the lookups never allocate. That leaves out the list that Stet makes if you pass Texts to `lookup_device`.
 - The matches are in order of the counts that they report, and are marked as tied exactly when those are equal.
