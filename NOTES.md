@@ -1,10 +1,7 @@
 # Notes
 
 ## Open questions
-- **May every `open` set aside room for all of the image's drivers?** A list of identities can match them all, and rule 6 says that a lookup can't ask for more. So it does, even for a caller who only looks up one identity at a time. README.md has the cost. The other way is a second kind of matcher, just for lists.
-- **Is each identity in a list a string of its own, for rule 5?** It's taken to be, so one that's repeated is followed again. Finding the repeats in a list of any length would take memory, or time that grows with the square of its length.
-
-The owner has accepted each answer under "Decided".
+None. The owner has accepted each answer under "Decided".
 
 ## Rules that must always hold
 1. I get every driver that has a pattern matching my device, and no other.
@@ -25,11 +22,10 @@ The owner has accepted each answer under "Decided".
 - The image depends only on the set of rules. Their order doesn't change it, and nor does repeating one.
 - An empty pattern matches only the empty identity. Any text can be a driver's name, even an empty one.
 - A set is only found to be unclosed at the pattern's end, so a bad escape inside it is met first. A backward range is met before any bad escape that follows it.
-- If any identity in a list meets damage, the whole lookup fails, and gives none of the others' matches.
 
 ### Decided
 - **Damage needn't all be noticed,** since a checksum means reading the whole image. So rules 1 to 3 only hold for an undamaged one.
-- **A forged image may be slow.** A lookup in one ends, but the caller has to know where its image came from.
+- **A forged image may be slow, and so may contrived patterns.** A lookup ends, but the caller has to know where its image came from.
 - **The package opens no file.** The image is searched in place, as borrowed bytes, so a caller who keeps it in a file has to put those bytes in memory.
 - **A tail is what follows a pattern's last branch,** wherever that branch cuts it. Alike subtrees needn't be shared.
 - **A leaf isn't a node, for rule 5.** It belongs to the link that leads to it, so two links that share a leaf may each read it at the same position.
@@ -40,3 +36,8 @@ The owner has accepted each answer under "Decided".
 - **In an alias list, a CR that no LF follows is an ordinary character, and so is a byte order mark.** So a list that starts with that mark is refused at line 1.
 - **A `#` only starts a comment at the start of a line,** so `alias a b # c` gives the pattern `a b #` to the driver c.
 - **Lookups may be slightly slower than they were before sets,** even in an image that has none.
+- **Opening an image may set aside room for all of its drivers,** since a list of identities can match them all.
+- **Each identity in a list counts separately for rule 5,** even a repeat. Damage that one meets fails the whole lookup.
+- **A list of identities that has to be converted may allocate** before the lookup starts, despite rule 6.
+- **An alias list's last line needs no end.** So, despite rule 11, joining two lists without one runs two lines together, and a list that was cut short may go unnoticed.
+- **Brackets are a set, whatever was meant,** as in `Book[2020]`.

@@ -78,6 +78,8 @@ const image: List<u8> = drivermatch.pack(drivermatch.parse_aliases(aliases)) cat
 ```
 Lines end in LF or CRLF, and the last needn't. Spaces and tabs separate words, and are ignored at a line's ends. A line that's then empty or starts with `#` is skipped, and every other is `alias PATTERN DRIVER`. The driver is the last word, and the pattern keeps its inner spacing.
 
+**Before you join two lists, see that the first ends its last line.** Otherwise two lines run together as one wrong alias, with no error. A list that was cut short may go unnoticed too: `alias platform:Fixed MDIO bus` is an alias for the driver `bus`.
+
 The first bad line refuses the whole list, as `:not_an_alias(line)`, `:bad_escape(line, offset)` or `:bad_set(line, offset)`. Lines count from 1, and the offset is a byte of the pattern, from 0.
 
 demo/main.stet chooses drivers for a small laptop from such a list, and its touchpad has two identities. Build it with `stet build demo/main.stet -o tmp/demo`, and run `tmp/demo`.
