@@ -17,6 +17,7 @@ None. The owner has accepted each answer under "Decided".
 11. No alias in a list is ever silently dropped or changed.
 12. I get exactly the unblocked drivers that match at least one of my device's identities, once each. A pattern has to match the whole of one, and never matches across two.
 13. A list of one identity gives the same answer as looking that identity up alone.
+14. A program that uses the package as README.md shows can be released, straight after adding it.
 
 ## Other rules
 - The image depends only on the set of rules. Their order doesn't change it, and nor does repeating one.

@@ -73,8 +73,6 @@ pub inline fn Node.at(image: [u8], offset: Size) -> Node fails Damaged {
 }
 
 pub inline fn Node.side(self, image: [u8], index: u8) -> Link fails Damaged {
-  claim if index < @side_count and @has_whole_table(image) { succeeds }
-
   word = image.le64(@label.end() + Int(index) * @link_size) else fail Damaged {}
   Link { bits: low_bytes(word, @link_size) }
 }
@@ -145,6 +143,12 @@ pub spec fn Node.side_at(self, image: [u8], index: Int) -> Link {
   }
 }
 
+// As a claim on `side` itself, this would stop an importer's release (test/callers.sh).
+pub proof fn side_is_readable(node: Node, image: [u8], index: u8) {
+  require index < node.side_count, node.has_whole_table(image)
+  claim node.side(image, index) returns _
+}
+
 pub spec fn Node.child_at(self, image: [u8], key: u64) -> Link? {
   opaque
 
@@ -160,6 +164,7 @@ pub spec fn Node.is_in_its_slot(self, image: [u8], key: u64) -> Bool {
 }
 
 pub proof fn child_is_in_its_slot(node: Node, image: [u8], key: u64) {
+  require image.size <= Size.max_items()  // An importer's proof doesn't infer this.
   claim if node.child_at(image, key) is not none { node.is_in_its_slot(image, key) }
 }
 
