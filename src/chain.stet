@@ -276,6 +276,7 @@ pub inline fn Chain.last_start<margin>(self, haystack: Haystack<margin>, until: 
 
     if @image[offset + 3] >= max_short_size {
       segment = Segment.at(@image, offset)
+      if limit > haystack.size { fail Damaged {} }
       found = segment.last_start(haystack, limit)
       proof last_found(self, text, offset, limit, found else nowhere)
       limit = try found

@@ -181,10 +181,8 @@ pub spec fn Image.has_driver(self, name: [u8]) -> Bool {
 
 // Returns the id of the driver with this name.
 pub fn Image.find_driver(self, name: Str) -> u32? fails Damaged {
-  claim if succeeds and result is some(driver) {
-    driver < @header.driver_count and @name_of(driver) == name.bytes
-  }
-
+  claim if succeeds and result is some(driver) { driver < @header.driver_count }
+  claim if succeeds and result is some(driver) { @name_of(driver) == name.bytes }
   claim if @has_whole_index() { succeeds }
 
   if @header.second is none { return @search_names(name) }
@@ -304,9 +302,8 @@ fn Image.audit_slots(self) fails Damaged {
 
 // The first format has no index, so this is a binary search.
 fn Image.search_names(self, name: Str) -> u32? fails Damaged {
-  claim if succeeds and result is some(driver) {
-    driver < @header.driver_count and @name_of(driver) == name.bytes
-  }
+  claim if succeeds and result is some(driver) { driver < @header.driver_count }
+  claim if succeeds and result is some(driver) { @name_of(driver) == name.bytes }
 
   var low = u32(0), high = @header.driver_count
   while low < high {

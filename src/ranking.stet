@@ -165,8 +165,8 @@ pub fn Ranking.offer(edit self, new: Hit) fails Damaged {
   }
 
   proof has_room(@hits[@kept..@size], new, @offers, @capacity)
-  if @size - @kept == @capacity { fail Damaged {} }
   proof pigeonhole_in_range(@hits[..@size] + [new], hit => hit.driver, 0, @places.size)
+  if @size - @kept == @capacity or @size == @hits.size { fail Damaged {} }
   @hits[@size] = new
   @places[driver] = u32(@size)
   @size += 1
@@ -197,7 +197,8 @@ pub spec fn Ranking.has_ranked(self, matches: [Match], image: Image, offers: [Hi
 pub fn Ranking.finish(edit self, image: Image, edit matches: [Match]) -> Size fails Damaged {
   from image
   require @hits.size <= matches.size
-  claim if succeeds { result <= matches.size and is_ranked(matches[..result]) }
+  claim if succeeds { result <= matches.size }
+  claim if succeeds { is_ranked(matches[..result]) }
 
   // The matches are the drivers that were found, once each, and none of them is blocked.
   claim if succeeds {
