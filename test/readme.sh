@@ -1,7 +1,7 @@
 #!/bin/sh
 # Releases README.md's examples, each as a new program that adds the package.
 
-. test/caller.sh
+. test/helpers.sh
 
 new_caller first
 readme_block '"lark 12"' >src/main.stet

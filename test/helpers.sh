@@ -30,3 +30,12 @@ expect_output() {
   "$@" </dev/null >"$callers/output"
   diff - "$callers/output"
 }
+
+# Releases the program on standard input, which can embed saved.ddm. It has to print this.
+release() {
+  new_caller "$1"
+  cp "$package/tests/saved/brackets3.ddm" src/saved.ddm
+  cat >src/main.stet
+  stet release
+  echo "$2" | expect_output out/main
+}
