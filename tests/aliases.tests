@@ -32,8 +32,28 @@ test "the first bad pattern refuses the list, with its line and its byte" {
   expect "{BadAliases.bad_set(5, 1)}".starts_with("the set at byte 1 of the pattern on line 5 ")
 }
 
-test "only spaces and tabs separate words, and only a line can be a comment" {
-  expect pairs("alias a b # c") == [("a b #", "c")]
+fn refusal(text: Str) -> Text {
+  _ = parse_aliases(text) catch e { return "{e}" }
+  "accepted"
+}
+
+fn for_comment(line: Size) -> Text {
+  "line {line} has a word that starts with #, but a comment needs a line of its own"
+}
+
+test "a comment after an alias refuses the list, ahead of a bad pattern" {
+  expect refusal("alias a x\nalias usb:v1* one # old camera\n") == for_comment(2)
+  expect refusal(each("alias a b #c", "alias #a b", "alias a[ b # c", "alias a\tb\t#"))
+    == for_comment(1)
+  expect parse_aliases("alias a[ x\nalias a b # c") fails :bad_set(1, 1)
+  expect parse_aliases(each("alias #a", "options a b # c")) fails :not_an_alias(1)
+}
+
+test "a # is ordinary later in a word, and anywhere in a comment line" {
+  expect pairs("  # alias a b # c\nalias a#1 b#\n") == [("a#1", "b#")]
+}
+
+test "only spaces and tabs separate words" {
   expect pairs("alias a\rb\u{c}c d\u{a0}e\r") == [("a\rb\u{c}c", "d\u{a0}e\r")]
   expect pairs("alias a b\r\r\n") == [("a", "b\r")]
 }
