@@ -33,7 +33,12 @@ pub spec fn are_rules_of(rules: [Rule], lines: [List<u8>]) -> Bool {
   (earlier, line) = (lines[..lines.size - 1], last.trim_chars(spacing))
   if line.is_empty() or line[0] == '#' { return are_rules_of(rules, earlier) }
   rule = rules.last() else return false
-  is_alias(line, rule) and are_rules_of(rules[..rules.size - 1], earlier)
+  is_alias(line, rule) and is_uncommented(line) and are_rules_of(rules[..rules.size - 1], earlier)
+}
+
+// Whether no later word starts with `#`, which would put a comment in the pattern or the driver.
+spec fn is_uncommented(line: [u8]) -> Bool {
+  every at in 1..line.size { line[at] != '#' or not spacing.has(line[at - 1]) }
 }
 
 // Whether a line is just the keyword, the rule's pattern and its driver, with gaps between them.

@@ -60,7 +60,7 @@ test "only spaces and tabs separate words" {
 
 table Word | text: Str {
   keyword  | "alias"
-  hash     | "#"
+  hash     | "a#"
   set      | "[ é]"
   escapes  | `\[\\`
   control  | "\r\u{b}"
@@ -74,17 +74,32 @@ table Gap | text: Str {
 
 data Line { first: Word, others: List<(Gap, Word)>, driver: Word, gap: Gap, is_padded: Bool }
 
+fn Line.rule(self) -> Rule {
+  Rule {
+    pattern: @first.text + @others.map(((gap, word)) => gap.text + word.text).join(""),
+    driver: @driver.text.replace(" ", ""),  // A driver is one word.
+  }
+}
+
+fn Line.written(self) -> Text {
+  (rule, gap) = (@rule(), @gap.text)
+  padding = if @is_padded { gap } else { "" }
+  "{padding}alias{gap}{rule.pattern}{gap}{rule.driver}{padding}"
+}
+
 test "every alias that's written is read back unchanged" (lines: List<Line>) {
-  rules = lines.map(line => Rule {
-    pattern: line.first.text + line.others.map(((gap, word)) => gap.text + word.text).join(""),
-    driver: line.driver.text.replace(" ", ""),  // A driver is one word.
-  })
+  text = lines.map(line => line.written()).join(each("\n", "\r\n", "\n\r\n # alias a b\n"))
+  expect parse_aliases(text) == lines.map(line => line.rule())
+}
 
-  texts = List.filled_by(lines.size, index => {
-    (rule, gap) = (rules[index], lines[index].gap.text)
-    padding = if lines[index].is_padded { gap } else { "" }
-    "{padding}alias{gap}{rule.pattern}{gap}{rule.driver}{padding}"
-  })
-
-  expect parse_aliases(texts.join(each("\n", "\r\n", "\n\r\n # alias a b\n"))) == rules
+test "a comment that starts after any gap of an alias is refused at its line" (
+  earlier: List<Line>,
+  line: Line,
+) {
+  head = earlier.map(each => "{each.written()}\n").join("")
+  text = "{line.written()} "
+  for at in text.skip(0, ascii_set(" \t")) + 1..=text.size {
+    if text[at - 1] is not ' ' | '\t' { continue }
+    expect refusal("{head}{text[..at]}#{text[at..]}\noops") == for_comment(earlier.size + 1)
+  }
 }
