@@ -8,6 +8,7 @@ pub type BadAliases =
   | not_an_alias(line: Size)
   | bad_escape(line: Size, offset: Size)
   | bad_set(line: Size, offset: Size)
+  | trailing_comment(line: Size)
 
 BadAliases is Shown {
   fn text(self) -> Text {
@@ -16,6 +17,8 @@ BadAliases is Shown {
       :bad_escape(line, offset) =>
         BadPattern.bad_escape(offset).describe("the pattern on line {line}")
       :bad_set(line, offset) => BadPattern.bad_set(offset).describe("the pattern on line {line}")
+      :trailing_comment(line) =>
+        "line {line} has a word that starts with #, but a comment needs a line of its own"
     }
   }
 }
@@ -72,6 +75,7 @@ pub fn parse(text: Str) -> List<Rule> fails BadAliases {
     line = whole_line.trim_chars(spacing)
     if line.is_empty() or line[0] == '#' { continue }
     rule = read_alias(line) else fail :not_an_alias(index + 1)
+    if has_comment(line) { fail :trailing_comment(index + 1) }
     check_pattern(rule.pattern, index + 1)
     rules.push(rule)
   }
@@ -90,6 +94,17 @@ fn read_alias(line: Str) -> Rule? {
   pattern_end = 1 + (try line.bytes[..driver_start].find_last_where(byte => not spacing.has(byte)))
   if not (keyword.size < pattern_start < pattern_end) { return none }
   Rule { pattern: line[pattern_start..pattern_end], driver: line[driver_start..] }
+}
+
+fn has_comment(line: Str) -> Bool {
+  claim result == not is_uncommented(line)
+
+  prove every at in 1..line.size {
+    (line[at] == '#' and spacing.has(line[at - 1]))
+      == (appears_at(line, " #", at - 1) or appears_at(line, "\t#", at - 1))
+  }
+
+  line.has('#') and (line.contains(" #") or line.contains("\t#"))
 }
 
 fn check_pattern(pattern: Str, line: Size) fails BadAliases {
