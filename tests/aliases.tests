@@ -20,7 +20,7 @@ test "a line that isn't an alias refuses the list" {
     "alias  a ",
     "aliases a b",
     "Alias a b",
-    "\r",
+    "\u{c}",
   )
   expect parse_aliases("{list}\r\n{line}") fails :not_an_alias(5)
   expect parse_aliases("\u{feff}{list}") fails :not_an_alias(1)
@@ -53,9 +53,28 @@ test "a # is ordinary later in a word, and anywhere in a comment line" {
   expect pairs("  # alias a b # c\nalias a#1 b#\n") == [("a#1", "b#")]
 }
 
+fn for_cr(line: Size) -> Text {
+  "line {line} has a CR that no LF follows, but a line has to end in LF or CRLF"
+}
+
+test "a CR that no LF follows refuses the list, wherever it is" {
+  expect refusal(each("# list\ralias a x\ralias b y\r", "alias a x\r\r\n", "alias a x\r", "\r"))
+    == for_cr(1)
+  expect refusal("alias a x\r\n\n# b\rc\n") == for_cr(3)
+  expect refusal("{list}\r\n\r") == for_cr(5)
+  expect pairs("alias a x\r\nalias b y") == [("a", "x"), ("b", "y")]
+}
+
+test "a lone CR comes before its own line's other faults, but not an earlier line's" {
+  expect refusal(each("alias a[ x\r", `alias \a x` + "\r", "alias a x # c\r", "oops\r"))
+    == for_cr(1)
+  expect parse_aliases("oops\nalias a x\r") fails :not_an_alias(1)
+  expect parse_aliases("alias a[ x\nalias a x\r") fails :bad_set(1, 1)
+  expect refusal("alias a x # c\nalias a x\r") == for_comment(1)
+}
+
 test "only spaces and tabs separate words" {
-  expect pairs("alias a\rb\u{c}c d\u{a0}e\r") == [("a\rb\u{c}c", "d\u{a0}e\r")]
-  expect pairs("alias a b\r\r\n") == [("a", "b\r")]
+  expect pairs("alias a\u{b}b\u{c}c d\u{a0}e\u{c}") == [("a\u{b}b\u{c}c", "d\u{a0}e\u{c}")]
 }
 
 table Word | text: Str {
