@@ -28,6 +28,7 @@ pub type Damaged = image.Damaged
 // whole list.
 pub fn parse_aliases(text: Str) -> List<Rule> fails BadAliases {
   claim if succeeds { aliases.are_rules_of(result, text.line_list()) }
+  claim if succeeds { aliases.has_no_lone_cr(text) }
 
   aliases.parse(text)
 }

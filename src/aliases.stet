@@ -64,8 +64,14 @@ spec fn is_gap(line: [u8], start: Int, end: Int) -> Bool {
     and every at in start - 1..end + 1 { spacing.has(line[at]) == (start <= at < end) }
 }
 
+// Whether each CR is part of a line's end, so that none hides a line or gets into a rule.
+pub spec fn has_no_lone_cr(text: [u8]) -> Bool {
+  every at in 0..text.size { text[at] != '\r' or text.get(at + 1) == '\n' }
+}
+
 pub fn parse(text: Str) -> List<Rule> fails BadAliases {
   claim if succeeds { are_rules_of(result, text.line_list()) }
+  claim if succeeds { has_no_lone_cr(text) }
 
   // `lines` would drop a byte order mark.
   if text.starts_with("\u{feff}") { fail :not_an_alias(1) }

@@ -82,7 +82,7 @@ table Word | text: Str {
   hash     | "a#"
   set      | "[ é]"
   escapes  | `\[\\`
-  control  | "\r\u{b}"
+  control  | "\u{c}\u{b}"
 }
 
 table Gap | text: Str {
@@ -120,5 +120,18 @@ test "a comment that starts after any gap of an alias is refused at its line" (
   for at in text.skip(0, ascii_set(" \t")) + 1..=text.size {
     if text[at - 1] is not ' ' | '\t' { continue }
     expect refusal("{head}{text[..at]}#{text[at..]}\noops") == for_comment(earlier.size + 1)
+  }
+}
+
+test "a CR at any place in a list is part of a line's end, or is refused at its line" (line: Line) {
+  text = "# é\n{line.written()}\r\n\n \n{line.written()}"
+  for at in 0..=text.size {
+    if not text.is_boundary(at) { continue }
+    (head, tail) = (text[..at], text[at..])
+    if tail.starts_with("\n") and not head.ends_with("\r") {
+      expect parse_aliases("{head}\r{tail}") == [line.rule(), line.rule()]
+    } else {
+      expect refusal("{head}\r{tail}") == for_cr(head.count("\n") + 1)
+    }
   }
 }
