@@ -14,7 +14,7 @@ None. The owner has accepted each answer under "Decided".
 8. An image that an earlier version saved still opens, and gives the same answers, with literal brackets and no sets.
 9. The text after a pattern's last branch is stored once, whatever comes before it and whichever drivers have it.
 10. A set costs by how long it's written, never by how many characters or combinations it stands for, in packing, in the image and in a lookup.
-11. No alias in a list is ever silently dropped or changed, not even by a comment after it.
+11. No alias in a list is ever silently dropped or changed, not even by a lone CR or a comment after it.
 12. I get exactly the unblocked drivers that match at least one of my device's identities, once each. A pattern has to match the whole of one, and never matches across two.
 13. A list of one identity gives the same answer as looking that identity up alone.
 14. A program that uses the package as README.md shows can be released, straight after adding it.
@@ -23,7 +23,7 @@ None. The owner has accepted each answer under "Decided".
 - The image depends only on the set of rules. Their order doesn't change it, and nor does repeating one.
 - An empty pattern matches only the empty identity. Any text can be a driver's name, even an empty one.
 - A set is only found to be unclosed at the pattern's end, so a bad escape inside it is met first. A backward range is met before any bad escape that follows it.
-- A line that lacks the keyword, a pattern or a driver is refused as not an alias, even if it has a comment, as `alias #a` does.
+- A line with several faults is refused for the first of these: a byte order mark that starts the list, a lone CR, not being an alias, a comment, and a bad pattern. So `alias #a`, which lacks a driver, is refused as not an alias.
 
 ### Decided
 - **Damage needn't all be noticed,** since a checksum means reading the whole image. So rules 1 to 3 only hold for an undamaged one.
@@ -35,7 +35,8 @@ None. The owner has accepted each answer under "Decided".
 - **Nothing breaks a tie.** Only literal characters and sets count, so `ab?` ties with `ab*`, and `abc` ties with `abc*`.
 - **A driver is blocked, and not a pattern.** That's by name, on one matcher and not in the image.
 - **An image with a set is marked `DDM4`,** so that earlier versions refuse it, and don't silently miss drivers.
-- **In an alias list, a CR that no LF follows is an ordinary character, and so is a byte order mark.** So a list that starts with that mark is refused at line 1.
+- **A CR that no LF directly follows refuses an alias list,** even in a comment or at the very end. Lines are counted by their LFs.
+- **In an alias list, a byte order mark is an ordinary character.** So a list that starts with that mark is refused at line 1, as not an alias.
 - **A comment needs a line of its own.** A word after `alias` that starts with `#` refuses the list.
 - **Lookups may be slightly slower than they were before sets,** even in an image that has none.
 - **Opening an image may set aside room for all of its drivers,** since a list of identities can match them all.

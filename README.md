@@ -76,11 +76,11 @@ const image: List<u8> = drivermatch.pack(drivermatch.parse_aliases(aliases)) cat
   panic("{e}")
 }
 ```
-Lines end in LF or CRLF, and the last needn't. Spaces and tabs separate words, and are ignored at a line's ends. A line that's then empty or starts with `#` is skipped, and every other is `alias PATTERN DRIVER`. The driver is the last word, and the pattern keeps its inner spacing. A comment needs a line of its own, so a word after `alias` that starts with `#` is refused. A `#` later in a word is ordinary.
+Lines end in LF or CRLF, and the last needn't. Any other CR is refused, even in a comment. Spaces and tabs separate words, and are ignored at a line's ends. A line that's then empty or starts with `#` is skipped, and every other is `alias PATTERN DRIVER`. The driver is the last word, and the pattern keeps its inner spacing. A comment needs a line of its own, so a word after `alias` that starts with `#` is refused. A `#` later in a word is ordinary.
 
 **Before you join two lists, see that the first ends its last line.** Otherwise two lines run together as one wrong alias, with no error. A list that was cut short may go unnoticed too: `alias platform:Fixed MDIO bus` is an alias for the driver `bus`.
 
-The first bad line refuses the whole list, as `:not_an_alias(line)`, `:trailing_comment(line)`, `:bad_escape(line, offset)` or `:bad_set(line, offset)`. Lines count from 1, and the offset is a byte of the pattern, from 0.
+The first bad line refuses the whole list, as `:lone_cr(line)`, `:not_an_alias(line)`, `:trailing_comment(line)`, `:bad_escape(line, offset)` or `:bad_set(line, offset)`. Lines count from 1, by their LFs, and the offset is a byte of the pattern, from 0.
 
 demo/main.stet chooses drivers for a small laptop from such a list, and its touchpad has two identities. Build it with `stet build demo/main.stet -o tmp/demo`, and run `tmp/demo`.
 
@@ -127,7 +127,7 @@ src/meaning.stet says what "matching", "literal characters" and "sets" mean ther
 
 None of that makes a damaged image's answer right. Its counts may be wrong, and so its order. A name may be missing, come twice, or come though you blocked it.
 
-**For any list that `parse_aliases` accepts,** there's one rule for each line that isn't empty or a comment, in order, with exactly that line's pattern and driver (`are_rules_of` in src/aliases.stet). No word of either starts with `#`. A lone CR doesn't end a line, so a list that ends its lines that way can lose its aliases with no error.
+**For any list that `parse_aliases` accepts,** there's one rule for each line that isn't empty or a comment, in order, with exactly that line's pattern and driver (`are_rules_of` in src/aliases.stet). No word of either starts with `#`. Every CR in the list is directly before an LF.
 
 ## What's only tested
 - That `pack` accepts all valid rules, so that its audit never panics, and that it refuses a bad escape or set.

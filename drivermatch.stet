@@ -24,8 +24,8 @@ pub type BadImage = image.BadImage
 pub type Damaged = image.Damaged
 
 // Returns the rules of an alias list, in order. Each line is `alias PATTERN DRIVER`, unless it's
-// empty or starts with `#`. Any other line, a comment after an alias or a bad pattern refuses the
-// whole list.
+// empty or starts with `#`. Any other line, a comment after an alias, a CR that no LF follows or a
+// bad pattern refuses the whole list.
 pub fn parse_aliases(text: Str) -> List<Rule> fails BadAliases {
   claim if succeeds { aliases.are_rules_of(result, text.line_list()) }
   claim if succeeds { aliases.has_no_lone_cr(text) }

@@ -9,6 +9,7 @@ pub type BadAliases =
   | bad_escape(line: Size, offset: Size)
   | bad_set(line: Size, offset: Size)
   | trailing_comment(line: Size)
+  | lone_cr(line: Size)
 
 BadAliases is Shown {
   fn text(self) -> Text {
@@ -19,13 +20,15 @@ BadAliases is Shown {
       :bad_set(line, offset) => BadPattern.bad_set(offset).describe("the pattern on line {line}")
       :trailing_comment(line) =>
         "line {line} has a word that starts with #, but a comment needs a line of its own"
+      :lone_cr(line) =>
+        "line {line} has a CR that no LF follows, but a line has to end in LF or CRLF"
     }
   }
 }
 
 const keyword = "alias"
 
-// The library's `trim` and `words` would also take other characters, such as a lone CR.
+// The library's `trim` and `words` would also take other characters, such as a form feed.
 const spacing = ascii_set(" \t")
 
 // Whether there's one rule for each line that isn't empty or a comment, in order and unchanged.
@@ -78,6 +81,7 @@ pub fn parse(text: Str) -> List<Rule> fails BadAliases {
 
   var rules = List<Rule>()
   for index, whole_line in text.lines() {
+    if whole_line.has('\r') { fail :lone_cr(index + 1) }
     line = whole_line.trim_chars(spacing)
     if line.is_empty() or line[0] == '#' { continue }
     rule = read_alias(line) else fail :not_an_alias(index + 1)
@@ -86,7 +90,16 @@ pub fn parse(text: Str) -> List<Rule> fails BadAliases {
     rules.push(rule)
   }
 
+  proof lone_cr_is_in_a_line(text)
   rules
+}
+
+proof fn lone_cr_is_in_a_line(text: [u8]) {
+  decreases text.size
+  claim has_no_lone_cr(text) or any line in text.line_list() { line.has('\r') }
+
+  spec end = text.find_or_end('\n')
+  if end < text.size { lone_cr_is_in_a_line(text[end + 1..]) }
 }
 
 // Takes a line with no spacing at its ends.
