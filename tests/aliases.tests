@@ -29,6 +29,7 @@ test "a line that isn't an alias refuses the list" {
 test "the first bad pattern refuses the list, with its line and its byte" {
   expect parse_aliases("{list}\r\nalias d[2-0] quirk") fails :bad_set(5, 1)
   expect parse_aliases("\n alias  é \\ x\nalias [ y\nnonsense") fails :bad_escape(2, 3)
+  expect parse_aliases("alias a x\nalias d[[:digit:]]* y\n") fails :bad_set(2, 1)
   expect "{BadAliases.bad_set(5, 1)}".starts_with("the set at byte 1 of the pattern on line 5 ")
 }
 

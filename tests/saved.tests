@@ -105,3 +105,12 @@ test "rules without sets pack to the bytes that they did before" {
   rules = [Rule { pattern: `d\[0-2]`, driver: "old" }, Rule { pattern: `*\[!a]?\[`, driver: "odd" }]
   expect pack(rules) == third_brackets
 }
+
+// The last release that accepted a named class made this of `d[[:digit:]]*` for x.
+const class_image: [u8] = embed "saved/class4.ddm"
+
+test "a named class is still a plain set in an image that an earlier version saved" {
+  var matcher = Matcher.open(class_image)
+  expect matcher.lookup("dd]") == [Match { driver: "x", literals: 2, sets: 1, is_tied: false }]
+  expect matcher.lookup("d1").is_empty()
+}

@@ -83,6 +83,19 @@ test refusal {
   `[\\]]`   => none
 }
 
+test "a shell's named class is a bad set, unless a bad escape comes first" {
+  expect refusal(each("d[[:digit:]]*", "d[![:alpha:]]", "d[A-[:]", `d[[:\a]`)) == :bad_set(1, 1)
+  expect refusal(`d[\a[:]`) == :bad_escape(1, 2)
+  expect "{BadRules.bad_set(1, 1)}".contains("[:")
+}
+
+test "a bracket and a colon are ordinary in any other arrangement" {
+  rules = [(`d[\[:]`, "x"), ("e[:[]", "y"), (`f\[[:a]`, "z")]
+  expect found(rules, each("d[", "d:")) == "x 1 1"
+  expect found(rules, "e[") == "y 1 1"
+  expect found(rules, "f[:") == "z 2 1"
+}
+
 const letters: List<Char> = "\0!*-[\\]^abèé€😀".char_list()
 
 fn any_letter(edit rng: random.Rng) -> Char { letters[rng.below(letters.size)] }
