@@ -1,7 +1,7 @@
 // A slow and obvious matcher, written from the spec. It tries every rule, one character at a time,
 // and calls nothing of the package's.
 
-import drivermatch { Match, Rule }
+import drivermatch { BadRules, Match, Rule }
 
 // A pattern's literal characters, and its sets.
 type Counts = (u32, u32)
@@ -79,7 +79,39 @@ fn ranges_of(members: [Char]) -> List<(Char, Char)> {
   }
 }
 
-// Takes a set that's closed, and has no bad escape.
+// Reads an ASCII pattern from the left, and returns the first fault, as that of this rule.
+pub fn plain_fault(pattern: Str, rule: Size) -> BadRules? {
+  var open: Size? = none, members = List<Char>(), is_escaped = false
+  for at, byte in pattern.bytes {
+    next = pattern.get(at + 1)
+    if not is_escaped and byte == '\\' {
+      if next is not some('*' | '?' | '[' | ']' | '\\') { return :bad_escape(rule, at) }
+      is_escaped = true
+      continue
+    }
+
+    is_special = not replace(edit is_escaped, false)
+    start = open else {
+      if is_special and byte == '[' { (open, members) = (at, []) }
+      continue
+    }
+
+    if is_special and byte == ']' {
+      if members.is_empty() { return :bad_set(rule, start) }
+      open = none
+    } else if at > start + 1 or byte is not '!' | '^' {
+      members.push(Char(byte))
+      is_class = is_special and byte == '[' and next == ':'
+      if is_class or ranges_of(members).any(((low, high)) => low > high) {
+        return :bad_set(rule, start)
+      }
+    }
+  }
+
+  :bad_set(rule, try open)
+}
+
+// Takes a set that's closed, and has no bad escape and no named class.
 pub fn plain_is_good_set(set: Str) -> Bool {
   pattern = set.char_list()
   ranges = ranges_of(cut_set(pattern).0)

@@ -1,8 +1,8 @@
 import random
 
-import drivermatch { BadRules, Matcher, Rule, pack }
+import drivermatch { BadRules, Matcher, Rule, pack, parse_aliases }
 
-import ./model { plain_is_good_set, plain_lookup }
+import ./model { plain_fault, plain_is_good_set, plain_lookup }
 
 // Shows each match as its driver, its literal characters and its sets.
 fn found(pairs: [(Str, Str)], identity: Str, blocked: [Str] = []) -> Text {
@@ -96,7 +96,24 @@ test "a bracket and a colon are ordinary in any other arrangement" {
   expect found(rules, "f[:") == "z 2 1"
 }
 
-const letters: List<Char> = "\0!*-[\\]^abèé€😀".char_list()
+test "a pattern is refused for just its first fault, in a rule and in a list" (seed: Int) {
+  var rng = random.new(seed)
+  pieces = ["[", "[", "[", "]", "]", ":", ":", `\`, "-", "!", "^", "A", "a", "*"]
+  for _ in 0..20 {
+    pattern = List.filled_by(rng.between(1, 9), _ => pieces[rng.below(pieces.size)]).join("")
+    fault = plain_fault(pattern, 1)
+    expect (pattern, refusal(pattern)) == (pattern, fault)
+
+    line = "alias {pattern} d"
+    match fault {
+      some(:bad_escape(_, at)) => expect parse_aliases(line) fails :bad_escape(1, at)
+      some(:bad_set(_, at)) => expect parse_aliases(line) fails :bad_set(1, at)
+      else => expect parse_aliases(line) == [Rule { pattern, driver: "d" }]
+    }
+  }
+}
+
+const letters: List<Char> = "\0!*-:[\\]^abèé€😀".char_list()
 
 fn any_letter(edit rng: random.Rng) -> Char { letters[rng.below(letters.size)] }
 
