@@ -11,7 +11,7 @@ None. The owner has accepted each answer under "Decided".
 5. A lookup never visits the same node twice at the same position in the string, even in a damaged image.
 6. A lookup allocates nothing, and never runs out of the scratch space that was set aside when the image was opened.
 7. A damaged image can't crash or hang my startup.
-8. An image that an earlier version saved still opens, and gives the same answers, with literal brackets and no sets.
+8. An image that an earlier version saved still opens, and gives the same answers. One from before there were sets has literal brackets.
 9. The text after a pattern's last branch is stored once, whatever comes before it and whichever drivers have it.
 10. A set costs by how long it's written, never by how many characters or combinations it stands for, in packing, in the image and in a lookup.
 11. No alias in a list is ever silently dropped or changed, not even by a lone CR or a comment after it.
@@ -22,7 +22,7 @@ None. The owner has accepted each answer under "Decided".
 ## Other rules
 - The image depends only on the set of rules. Their order doesn't change it, and nor does repeating one.
 - An empty pattern matches only the empty identity. Any text can be a driver's name, even an empty one.
-- A set is only found to be unclosed at the pattern's end, so a bad escape inside it is met first. A backward range is met before any bad escape that follows it.
+- A set is only found to be unclosed at the pattern's end, so a bad escape inside it is met first. A backward range or a `[:` is met before any bad escape that follows it.
 - A line with several faults is refused for the first of these: a byte order mark that starts the list, a lone CR, not being an alias, a comment, and a bad pattern. So `alias #a`, which lacks a driver, is refused as not an alias.
 
 ### Decided
@@ -43,4 +43,4 @@ None. The owner has accepted each answer under "Decided".
 - **Each identity in a list counts separately for rule 5,** even a repeat. Damage that one meets fails the whole lookup.
 - **A list of identities that has to be converted may allocate** before the lookup starts, despite rule 6.
 - **An alias list's last line needs no end.** So, despite rule 11, joining two lists without one runs two lines together, and a list that was cut short may go unnoticed.
-- **Brackets are a set, whatever was meant,** as in `Book[2020]`.
+- **A shell's named class is refused, and other brackets are a set, whatever was meant,** as in `Book[2020]`.

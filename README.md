@@ -36,11 +36,11 @@ A driver is ranked by its best matching pattern in that order, and its match giv
 
 A pattern has to match the whole identity. `?` is any one character (a Unicode code point), and `*` is any number of them, even none. `\?`, `\*`, `\[`, `\]` and `\\` are those characters themselves, inside a set too, and any other backslash is refused. `[` opens a set. Everything else is literal, and case matters.
 
-A set such as `[0-9A]` is any one character that it lists, and `[!0-9A]` or `[^0-9A]` is any one that it doesn't. From the left, a character, `-` and another character make an inclusive range of code points. Any other `-` is itself, as are `*`, `?` and `[`, and the first unescaped `]` closes the set. One that's unclosed, lists nothing or has a backward range is refused. A set never counts as a literal character, even `[a]`.
+A set such as `[0-9A]` is any one character that it lists, and `[!0-9A]` or `[^0-9A]` is any one that it doesn't. From the left, a character, `-` and another character make an inclusive range of code points. Any other `-` is itself, as are `*`, `?` and `[`, and the first unescaped `]` closes the set. One that's unclosed, lists nothing or has a backward range is refused. So is one that has an unescaped `[` directly before a `:`, even at the end of a range, since there are no named classes such as `[[:digit:]]`. Write `\[:` to list those two characters. A set never counts as a literal character, even `[a]`.
 
 An image has no checksum, since testing one would mean reading all of it. `block` and both lookups fail with `Damaged` if they meet bytes that make no sense, but much damage goes unnoticed and gives wrong drivers, even one that you blocked. An image that's forged to be slow can make one lookup take half a minute or more. So if yours could be changed, check it yourself before you open it.
 
-Images that earlier versions saved, which start with `DDM1`, `DDM2` or `DDM3`, still open and give the same answers, with literal brackets and no sets. `DDM1` is as slow as it was, and a `DDM2` image takes about its own size in scratch space. `pack` writes `DDM3`, or `DDM4` if any pattern has a set, which earlier versions refuse to open. Before you pack old rules again, write `\[` for each `[` that should stay literal.
+Images that earlier versions saved, which start with `DDM1`, `DDM2` or `DDM3`, still open and give the same answers, with literal brackets and no sets. `DDM1` is as slow as it was, and a `DDM2` image takes about its own size in scratch space. `pack` writes `DDM3`, or `DDM4` if any pattern has a set, which earlier versions refuse to open. Before you pack old rules again, write `\[` for each `[` that should stay literal. A saved `DDM4` image keeps its answers too, even if it was packed from a named class.
 
 ## A device with several identities
 A touchpad has one identity from its bus and another from the firmware, and a driver may claim either.
@@ -137,7 +137,7 @@ None of that makes a damaged image's answer right. Its counts may be wrong, and 
 - That identical tails are stored once, and that the image doesn't depend on the rules' order.
 - That a list gives an identical answer when it's reordered or has repeats, and that a list of one gives the same as `lookup`. `lookup` just calls `lookup_device` with such a list.
 - That `block` returns false for a name which no rule has.
-- That an image which an earlier version saved gives the right answers, for one identity or a list, and has enough scratch space. `DDM1` and `DDM2` were never audited. `DDM1` is compared with a plain scan on generated rules, and `DDM2` on one saved image. Each of the three formats also has a saved image with brackets.
+- That an image which an earlier version saved gives the right answers, for one identity or a list, and has enough scratch space. `DDM1` and `DDM2` were never audited. `DDM1` is compared with a plain scan on generated rules, and `DDM2` on one saved image. Each of the three formats also has a saved image with brackets, and `DDM4` has one with a named class.
 - The times above. The proofs limit a lookup's visits and its sorting, and not how long each visit takes, so some patterns or damage can still make it slow.
 
 ## The code

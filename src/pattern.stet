@@ -26,7 +26,8 @@ pub fn BadPattern.describe(self, place: Str) -> Text {
     :bad_escape(offset) =>
       "the backslash at byte {offset} of {place} has to be followed by *, ?, [, ] or a backslash"
     :bad_set(offset) =>
-      "the set at byte {offset} of {place} is unclosed, lists nothing or has a backward range"
+      "the set at byte {offset} of {place} is unclosed, lists nothing, has a backward range, "
+        + "or has an unescaped [: as in a named class, which isn't supported"
   }
 }
 
@@ -162,6 +163,9 @@ fn read_set(pattern: [u8], open: Size) -> Size fails BadPattern {
   while close < pattern.size and pattern[close] != ']' {
     invariant open < close <= pattern.size
       and closing_bracket(pattern, close) == closing_bracket(pattern, open + 1)
+
+    // A shell would read a named class here, such as [:digit:].
+    if pattern[close] == '[' and pattern.get(close + 1) == ':' { fail :bad_set(open) }
 
     member = unescape(pattern, close) catch e {
       // A backward range that comes before the escape is the first fault.
