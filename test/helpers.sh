@@ -21,7 +21,7 @@ readme_block() {
     /^```/ { if (is_inside && index(block, text)) { printf "%s", block; is_found = 1; exit }
              is_inside = !is_inside; block = ""; next }
     { block = block $0 "\n" }
-    END { exit !is_found }
+    END { if (!is_found) { print "README.md has no block with " text >"/dev/stderr"; exit 1 } }
   ' "$package/README.md"
 }
 
