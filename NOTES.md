@@ -44,3 +44,4 @@ None. The owner has accepted each answer under "Decided".
 - **A list of identities that has to be converted may allocate** before the lookup starts, despite rule 6.
 - **An alias list's last line needs no end.** So, despite rule 11, joining two lists without one runs two lines together, and a list that was cut short may go unnoticed.
 - **A shell's named class is refused, and other brackets are a set, whatever was meant,** as in `Book[2020]`.
+- **The compiler's limit on a `const` needn't be raised.** A list that's too long for it is packed and saved beforehand.

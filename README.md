@@ -26,7 +26,7 @@ fn main() {
 | Call | What it does |
 |-|-|
 | `parse_aliases(text)` | Returns the rules of an alias list, in order and ready to pack. It opens no file. |
-| `pack(rules)` | Returns the image, which you can save, or make a `const` so that it's part of your program. It fails on a bad escape or set, with the rule's index and the byte of its pattern, or if the image would outgrow its 32-bit offsets. It audits the image against the rules before it returns it. |
+| `pack(rules)` | Returns the image, which you can save, or make a `const` so that it's part of your program, if there aren't too many rules ([Long lists](#long-lists)). It fails on a bad escape or set, with the rule's index and the byte of its pattern, or if the image would outgrow its 32-bit offsets. It audits the image against the rules before it returns it. |
 | `Matcher.open(image)` | Borrows the image, checks its header, and allocates the scratch space for all later lookups. Open one matcher for each thread. |
 | `matcher.block(driver)` | Leaves a driver out of this matcher's lookups. It returns false if the image has no such driver. |
 | `matcher.lookup(identity)` | Returns each matching driver once, with the most literal characters first and then the most sets, as a slice that lasts until the matcher's next call. |
@@ -69,7 +69,7 @@ alias usb:v054Cp0010d[0-2]*    quirk
 alias usb:v054Cp0010d*         camera
 alias platform:Fixed MDIO bus  fixed
 ```
-This packs that list while your program is built. `usb:v054Cp0010d2107` then gives quirk before camera, and `usb:v054Cp0010d3000` gives only camera.
+This packs that list while your program is built, which has a limit ([Long lists](#long-lists)). `usb:v054Cp0010d2107` then gives quirk before camera, and `usb:v054Cp0010d3000` gives only camera.
 ```stet
 const aliases: Str = embed "modules.alias"
 const image: List<u8> = drivermatch.pack(drivermatch.parse_aliases(aliases)) catch e {
@@ -83,6 +83,43 @@ Lines end in LF or CRLF, and the last needn't. Any other CR is refused, even in 
 The first bad line refuses the whole list, as `:lone_cr(line)`, `:not_an_alias(line)`, `:trailing_comment(line)`, `:bad_escape(line, offset)` or `:bad_set(line, offset)`. Lines count from 1, by their LFs, and the offset is a byte of the pattern, from 0.
 
 demo/main.stet chooses drivers for a small laptop from such a list, and its touchpad has two identities. Build it with `stet build demo/main.stet -o tmp/demo`, and run `tmp/demo`.
+
+## Long lists
+**Stet stops a build if a `const` takes more than a billion steps to work out.** For the example above that's about 51,000 aliases of 80 bytes each, such as `alias dmi:bvn*:bvr*:bd*:svn*Vendor12*:pn*Book123*:rvn*:rn*Board123*: d12`, and fewer if they're longer. 52,000 of those fail.
+
+That limit doesn't apply at run time. So for a longer list, save its image beforehand with a small program beside your own:
+```stet
+// tools/pack.stet
+import io
+
+import local/drivermatch
+
+fn main() {
+  rules = drivermatch.parse_aliases(io.read_text("src/modules.alias"))
+  io.save("src/modules.ddm", drivermatch.pack(rules))
+}
+```
+Your program then embeds that image. This one prints the drivers for each of its arguments.
+```stet
+// src/main.stet
+import local/drivermatch { Matcher }
+
+const image: [u8] = embed "modules.ddm"
+
+fn main() {
+  var matcher = Matcher.open(image)
+  for identity in Env.args() {
+    for found in matcher.lookup(identity) {
+      Console.print("{found.driver} {found.literals} {found.sets}")
+    }
+  }
+}
+```
+Put the list in src/modules.alias, and run these from your project's folder. Run both again whenever the list changes, since a build doesn't notice that the saved image is out of date.
+```sh
+stet run tools/pack.stet
+stet release
+```
 
 ## Size and speed
 bench/startups.stet, which is built in the same way, invents 50,000 rules for about 5,000 drivers in the style of PCI, USB, device trees, ACPI and DMI. Each startup opens the image, blocks 10 drivers and looks up 300 identities. On one core of a shared x86-64 machine with AVX2:
@@ -138,6 +175,7 @@ None of that makes a damaged image's answer right. Its counts may be wrong, and 
 - That a list gives an identical answer when it's reordered or has repeats, and that a list of one gives the same as `lookup`. `lookup` just calls `lookup_device` with such a list.
 - That `block` returns false for a name which no rule has.
 - That an image which an earlier version saved gives the right answers, for one identity or a list, and has enough scratch space. `DDM1` and `DDM2` were never audited. `DDM1` is compared with a plain scan on generated rules, and `DDM2` on one saved image. Each of the three formats also has a saved image with brackets, and `DDM4` has one with a named class.
+- That a program which adds the package can be released. The scripts in test/ release the first example and those for alias lists, and callers that have claims of their own or say `must not panic`. Under that line, `pack` can only be called in a `const`, since its audit may panic.
 - The times above. The proofs limit a lookup's visits and its sorting, and not how long each visit takes, so some patterns or damage can still make it slow.
 
 ## The code
