@@ -11,8 +11,8 @@ const span = 1 << 49
 const last_clock = (1 << 63) - 2 * span
 
 // A slot holds its mark plus the clock, so it's empty if it's below the clock.
-pub type Marks { slots: List<Int>, clock: Int }
-  where span <= clock <= last_clock and slots.all(stamp => stamp < clock + span)
+pub type Marks { slots: List<Int>, clock: Int } where span <= clock <= last_clock
+  claim every stamp in @slots { stamp < @clock + span }
 
 pub fn Marks.new(count: Size) -> Marks {
   claim result.size() == count
@@ -63,7 +63,7 @@ pub inline fn Marks.get(self, slot: u32) -> Mark? fails Damaged {
   claim if succeeds { @at(slot) == (result else -1) }
 
   stamp = @slots.get(slot) else fail Damaged {}
-  if stamp < @clock { none } else { stamp - @clock }
+  if stamp < @clock { none } else { Mark.of(stamp - @clock) else fail Damaged {} }
 }
 
 // A mark can only rise.
