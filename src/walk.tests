@@ -2,7 +2,7 @@ import random
 
 import ./packing { Rule, pack }
 
-const second_image: [u8] = embed "../tests/saved/second.ddm"
+const ddm2_image: [u8] = embed "../tests/saved/shapes2.ddm"
 
 fn image_for(patterns: [Text]) -> List<u8> {
   pack(List.filled_by(patterns.size, n => Rule { pattern: patterns[n], driver: "d{n}" }))
@@ -110,7 +110,7 @@ test "whichever bit is flipped, no place is visited twice" {
   patterns: List<Text> = ["*a?b", "*a??1", "*a??2", "*ab*a1", "*ab*a2*b*", "a?a", "a?b", "a??*"]
   identities = ["ababaéa2ab1", "baaab1aé1b2"]
   set_patterns = ["*1a", "*2*3", "*2*1b", "13*", "12*"].map(pattern => with_sets(pattern))
-  var bytes = each(image_for(patterns), image_for(set_patterns), copy second_image)
+  var bytes = each(image_for(patterns), image_for(set_patterns), copy ddm2_image)
   var refused_count = 0
   for bit in 0..8 * bytes.size {
     bytes[bit / 8] ^= u8(1) << (bit % 8)

@@ -1,22 +1,13 @@
 import random
 
-import drivermatch { Match, Matcher, Rule, pack }
+import drivermatch { Matcher, Rule, pack }
 
 import ./formats { Format }
+import ./helpers { rules_of, shown }
 import ./model { plain_lookup, plain_lookup_device }
 
-fn rules_of(pairs: [(Str, Str)]) -> List<Rule> {
-  pairs.map(((pattern, driver)) => Rule { pattern, driver })
-}
-
-// Shows each match as its driver, its literal characters and its sets.
-fn shown(matches: [Match]) -> Text {
-  matches
-    .map(it => "{it.driver} {it.literals} {it.sets}{if it.is_tied { " tied" } else { "" }}")
-    .join(", ")
-}
-
-fn found(image: [u8], identities: [Str]) -> Text {
+// Shows what a device with these identities matches.
+fn device_matches(image: [u8], identities: [Str]) -> Text {
   var matcher = Matcher.open(image)
   shown(matcher.lookup_device(identities))
 }
@@ -45,20 +36,21 @@ test "a blocked driver is left out for every identity" {
 
 test "drivers tie, whichever identities they came from" {
   image = each(Format.all).pack(rules_of([("a?", "y"), ("?b", "x"), ("??", "z")]))
-  expect found(image, ["a1", "2b"]) == "x 1 0 tied, y 1 0 tied, z 0 0"
+  expect device_matches(image, ["a1", "2b"]) == "x 1 0 tied, y 1 0 tied, z 0 0"
 }
 
 test "another identity can break a tie, and repeating it changes nothing" {
   image = pack(rules_of([("a[0-9]", "x"), ("?b", "x"), ("a?", "w")]))
-  expect found(image, ["ab"]) == "w 1 0 tied, x 1 0 tied"
+  expect device_matches(image, ["ab"]) == "w 1 0 tied, x 1 0 tied"
 
   pair: List<Str> = ["ab", "a1"]
-  expect found(image, List.filled_by(2 * each(1, 1000), n => pair[n % 2])) == "x 1 1, w 1 0"
+  expect device_matches(image, List.filled_by(2 * each(1, 1000), n => pair[n % 2]))
+    == "x 1 1, w 1 0"
 }
 
 test "a pattern never matches across two identities" {
   image = each(Format.all).pack(rules_of([("ab", "d"), ("a*b", "d")]))
-  expect found(image, ["a", "b"]) == ""
+  expect device_matches(image, ["a", "b"]) == ""
 }
 
 test "an empty list matches nothing, but an empty identity is like any other" {
@@ -72,7 +64,7 @@ test "an empty list matches nothing, but an empty identity is like any other" {
 test "a list can find every driver of an image" {
   names = List.filled_by(300, n => n.zero_pad(3))
   image = each(Format.all).pack(names.map(driver => Rule { pattern: driver, driver }))
-  expect found(image, names.reversed()) == names.map(name => "{name} 3 0 tied").join(", ")
+  expect device_matches(image, names.reversed()) == names.map(name => "{name} 3 0 tied").join(", ")
 }
 
 fn any_text(edit rng: random.Rng, pieces: [Str]) -> Text {
@@ -113,6 +105,6 @@ test "a list agrees with a plain scan, in any order and with repeats" (seed: Int
 
 test "an identity that's too long to be copied can come among short ones" {
   image = pack(rules_of([("a*b*c", "long"), ("a*b*d", "short"), ("a", "bare")]))
-  expect found(image, ["abd", "a{"b".repeat(1000)}c", "a"])
+  expect device_matches(image, ["abd", "a{"b".repeat(1000)}c", "a"])
     == "long 3 0 tied, short 3 0 tied, bare 1 0"
 }

@@ -1,52 +1,37 @@
-import codec
 import random
 
 import drivermatch { Matcher, Rule, pack }
 
 import ./formats { Format }
+import ./helpers { found, rules_of }
 import ./model { plain_lookup }
-
-fn rules_of(pairs: [(Str, Str)]) -> List<Rule> {
-  pairs.map(((pattern, driver)) => Rule { pattern, driver })
-}
-
-// Shows each match as its driver and its literals, with a = between them if it's tied.
-fn found(pairs: [(Str, Str)], identity: Str, blocked: [Str] = []) -> Text {
-  image = pack(rules_of(pairs))
-  var matcher = Matcher.open(image)
-  for driver in blocked { expect matcher.block(driver) }
-  matches = matcher.lookup(identity)
-  matches
-    .map(each => "{each.driver}{if each.is_tied { "=" } else { ":" }}{each.literals}")
-    .join(" ")
-}
 
 test "more literal characters come first" {
   rules = [("pci:*", "generic"), ("pci:v8086d*", "intel"), ("pci:v8086d10??", "e1000")]
-  expect found(rules, "pci:v8086d10D3") == "e1000:12 intel:10 generic:4"
-  expect found(rules, "pci:v8086d10D") == "intel:10 generic:4"
+  expect found(rules, "pci:v8086d10D3") == "e1000 12 0, intel 10 0, generic 4 0"
+  expect found(rules, "pci:v8086d10D") == "intel 10 0, generic 4 0"
   expect found(rules, "usb:v8086d10D3") == ""
 }
 
 test "ties are reported at every rank, in order of name" {
   rules = [("ab?", "z"), ("*bc", "y"), ("abc", "x"), ("a*", "w"), ("??c", "v"), ("*", "u")]
-  expect found(rules, "abc") == "x:3 y=2 z=2 v=1 w=1 u:0"
+  expect found(rules, "abc") == "x 3 0, y 2 0 tied, z 2 0 tied, v 1 0 tied, w 1 0 tied, u 0 0"
 }
 
 test "a driver comes once, at its best, and doesn't tie with itself" {
-  expect found([("a*", "x"), ("*bc", "x"), ("ab*", "x"), ("ab*", "x")], "abc") == "x:2"
+  expect found([("a*", "x"), ("*bc", "x"), ("ab*", "x"), ("ab*", "x")], "abc") == "x 2 0"
 }
 
 test "paths that share a tail keep their own counts" {
   rules = [("a*-*!", "x"), ("?bcd*-*!", "x")]
-  expect found(rules, "abcd-!") == "x:5" and found(rules, "ab-d-!") == "x:3"
+  expect found(rules, "abcd-!") == "x 5 0" and found(rules, "ab-d-!") == "x 3 0"
 }
 
 test "a blocked driver is left out, and neither ties with another nor hides it" {
   rules = [("ab*", "x"), ("ab*", "y"), ("a*", "z"), ("*", "x")]
-  expect found(rules, "ab") == "x=2 y=2 z:1"
-  expect found(rules, "ab", blocked: ["x"]) == "y:2 z:1"
-  expect found(rules, "ab", blocked: ["y", "x", "y"]) == "z:1"
+  expect found(rules, "ab") == "x 2 0 tied, y 2 0 tied, z 1 0"
+  expect found(rules, "ab", blocked: ["x"]) == "y 2 0, z 1 0"
+  expect found(rules, "ab", blocked: ["y", "x", "y"]) == "z 1 0"
 }
 
 test "each of many drivers can be blocked by its name, and no other name is known" {
@@ -60,12 +45,12 @@ test "each of many drivers can be blocked by its name, and no other name is know
 }
 
 test "a character counts once, however many bytes it has" {
-  expect found([("é?*", "x"), ("?€?", "y"), ("??", "z")], "é€😀") == "x=1 y=1"
+  expect found([("é?*", "x"), ("?€?", "y"), ("??", "z")], "é€😀") == "x 1 0 tied, y 1 0 tied"
 }
 
 test "nothing is special about being empty" {
   expect found([], "a") == "" and found([("", "x")], "a") == ""
-  expect found([("", ""), ("*", "y"), ("?", "z")], "") == "=0 y=0"
+  expect found([("", ""), ("*", "y"), ("?", "z")], "") == " 0 0 tied, y 0 0 tied"
 }
 
 test "a bad escape is refused, with its place" {
@@ -159,17 +144,4 @@ test "it agrees with a plain scan where many rules match" (seed: Int) {
 
     expect matcher.lookup(identity) == plain_lookup(rules, identity)
   }
-}
-
-// The rules are "pci:v80*d1?" for net, and "pci:*" for plain.
-const saved_image =
-  "44444d314f0000004100000002000000010000000400000024000000270000002c0000006e65747"
-    + "06c61696e1403006431ff0001000002013830fe0918000001010004027063693a76fe0c05000000"
-
-test "an image that the first release saved still works" {
-  image = codec.from_hex(saved_image) else panic("it's hex")
-  var matcher = Matcher.open(image)
-  expect matcher.lookup("pci:v80d10").map(each => (each.driver, each.literals))
-    == [("net", 9), ("plain", 4)]
-  expect matcher.block("net") and matcher.lookup("pci:v80d10").size == 1
 }

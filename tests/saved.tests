@@ -1,15 +1,26 @@
-// saved/second.ddm is what the release that wrote DDM2 made of these rules.
+// Opens the images in saved/, which earlier releases wrote. Each name ends in its format's number.
 
 import random
 
 import drivermatch { Match, Matcher, Rule, pack }
 
+import ./helpers { shown }
 import ./model { plain_lookup, plain_lookup_device }
 
-pub const second_image: [u8] = embed "saved/second.ddm"
+// The first release made this of `pci:v80*d1?` for net, and `pci:*` for plain.
+const pci_image: [u8] = embed "saved/pci1.ddm"
+
+test "an image that the first release saved still works" {
+  var matcher = Matcher.open(pci_image)
+  expect shown(matcher.lookup("pci:v80d10")) == "net 9 0, plain 4 0"
+  expect matcher.block("net") and shown(matcher.lookup("pci:v80d10")) == "plain 4 0"
+}
+
+// The release that wrote DDM2 made this of the rules below.
+const shapes_image: [u8] = embed "saved/shapes2.ddm"
 
 // These make every kind of node and leaf that the format has.
-fn saved_rules() -> List<Rule> {
+fn shapes_rules() -> List<Rule> {
   patterns = [
     "",
     "*",
@@ -48,9 +59,9 @@ fn saved_rules() -> List<Rule> {
 }
 
 test "an image in the second format still gives the same answers" (seed: Int) {
-  var rng = random.new(seed), matcher = Matcher.open(second_image)
-  rules = saved_rules()
-  expect second_image.starts_with("DDM2") and matcher.block("d1")
+  var rng = random.new(seed), matcher = Matcher.open(shapes_image)
+  rules = shapes_rules()
+  expect shapes_image.starts_with("DDM2") and matcher.block("d1")
 
   // Each identity is made from a pattern, so that every rule has its turn to match.
   var identities = List<Text>()

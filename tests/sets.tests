@@ -2,18 +2,8 @@ import random
 
 import drivermatch { BadRules, Matcher, Rule, pack, parse_aliases }
 
+import ./helpers { found }
 import ./model { plain_fault, plain_is_good_set, plain_lookup }
-
-// Shows each match as its driver, its literal characters and its sets.
-fn found(pairs: [(Str, Str)], identity: Str, blocked: [Str] = []) -> Text {
-  image = pack(pairs.map(((pattern, driver)) => Rule { pattern, driver }))
-  var matcher = Matcher.open(image)
-  for driver in blocked { expect matcher.block(driver) }
-  matches = matcher.lookup(identity)
-  matches
-    .map(it => "{it.driver} {it.literals} {it.sets}{if it.is_tied { " tied" } else { "" }}")
-    .join(", ")
-}
 
 test "a driver for some revisions beats one for all of them" {
   rules = [("usb:v054Cp0010d[0-2]*", "quirk"), ("usb:v054Cp0010d*", "camera"), ("usb:*", "plain")]
