@@ -74,6 +74,12 @@ test "a lone CR comes before its own line's other faults, but not an earlier lin
   expect refusal("alias a x # c\nalias a x\r") == for_comment(1)
 }
 
+test "a byte order mark is an ordinary character, and comes before a lone CR if it starts the list" {
+  expect parse_aliases("\u{feff}# c\ralias a x") fails :not_an_alias(1)
+  expect parse_aliases("alias a x\n\u{feff}alias b y") fails :not_an_alias(2)
+  expect pairs("alias \u{feff}a x") == [("\u{feff}a", "x")]
+}
+
 test "only spaces and tabs separate words" {
   expect pairs("alias a\u{b}b\u{c}c d\u{a0}e\u{c}") == [("a\u{b}b\u{c}c", "d\u{a0}e\u{c}")]
 }

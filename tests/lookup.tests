@@ -1,9 +1,9 @@
 import random
 
-import drivermatch { Matcher, Rule, pack }
+import drivermatch { BadRules, Matcher, Rule, pack }
 
 import ./formats { Format }
-import ./helpers { found, rules_of }
+import ./helpers { found, rules_of, shown }
 import ./model { plain_lookup }
 
 test "more literal characters come first" {
@@ -16,6 +16,12 @@ test "more literal characters come first" {
 test "ties are reported at every rank, in order of name" {
   rules = [("ab?", "z"), ("*bc", "y"), ("abc", "x"), ("a*", "w"), ("??c", "v"), ("*", "u")]
   expect found(rules, "abc") == "x 3 0, y 2 0 tied, z 2 0 tied, v 1 0 tied, w 1 0 tied, u 0 0"
+}
+
+test "a wildcard breaks no tie, and case matters" {
+  rules = [("abc", "x"), ("abc*", "y"), ("ab?", "z"), ("ab*", "w")]
+  expect found(rules, "abc") == "x 3 0 tied, y 3 0 tied, w 2 0 tied, z 2 0 tied"
+  expect found(rules, "ABC") == ""
 }
 
 test "a driver comes once, at its best, and doesn't tie with itself" {
@@ -34,6 +40,16 @@ test "a blocked driver is left out, and neither ties with another nor hides it" 
   expect found(rules, "ab", blocked: ["y", "x", "y"]) == "z 1 0"
 }
 
+test "names are ordered and blocked by their bytes, and a block is for one matcher" {
+  image = pack(["é", "a", "Z", "d10", "d9"].map(driver => Rule { pattern: "a*", driver }))
+  var matcher = Matcher.open(image), other = Matcher.open(image)
+  four = "a 1 0 tied, d10 1 0 tied, d9 1 0 tied, é 1 0 tied"
+  expect shown(matcher.lookup("a")) == "Z 1 0 tied, {four}"
+  expect not matcher.block("z") and matcher.block("Z") and matcher.block("Z")
+  expect shown(matcher.lookup("a")) == four
+  expect shown(other.lookup("a")) == "Z 1 0 tied, {four}"
+}
+
 test "each of many drivers can be blocked by its name, and no other name is known" {
   names = List.filled_by(each(1, 255, 256), n => "{"x".repeat(n % 20)}{n}")
   image = each(Format.all).pack(names.map(driver => Rule { pattern: driver, driver }))
@@ -48,6 +64,12 @@ test "a character counts once, however many bytes it has" {
   expect found([("é?*", "x"), ("?€?", "y"), ("??", "z")], "é€😀") == "x 1 0 tied, y 1 0 tied"
 }
 
+test "a combining accent is a character of its own" {
+  rules = [("?", "one"), ("??", "two"), ("e[!a]", "set")]
+  expect found(rules, "e\u{301}") == "set 1 1, two 0 0"
+  expect found(rules, "\u{e9}") == "one 0 0"
+}
+
 test "nothing is special about being empty" {
   expect found([], "a") == "" and found([("", "x")], "a") == ""
   expect found([("", ""), ("*", "y"), ("?", "z")], "") == " 0 0 tied, y 0 0 tied"
@@ -55,6 +77,13 @@ test "nothing is special about being empty" {
 
 test "a bad escape is refused, with its place" {
   expect pack(rules_of([(`a\*`, "x"), (`ab\c`, "y")])) fails :bad_escape(1, 2)
+}
+
+test "the message names the first bad rule, and counts its bytes" {
+  rules = rules_of([("a", "x"), (`é\d`, "y"), ("[", "z")])
+  expect pack(rules) fails :bad_escape(1, 2)
+  expect "{BadRules.bad_escape(1, 2)}"
+    == "the backslash at byte 2 of rule 1 has to be followed by *, ?, [, ] or a backslash"
 }
 
 // é and è have the same first byte, so the tree also branches inside a character.

@@ -125,3 +125,17 @@ test "a named class is still a plain set in an image that an earlier version sav
   expect matcher.lookup("dd]") == [Match { driver: "x", literals: 2, sets: 1, is_tied: false }]
   expect matcher.lookup("d1").is_empty()
 }
+
+// These are in the formats that `pack` writes today, so a change to its bytes shows here.
+const shapes3_image: [u8] = embed "saved/shapes3.ddm"
+const shapes4_image: [u8] = embed "saved/shapes4.ddm"
+
+test "every kind of node and leaf packs to the bytes that it did before" {
+  set_patterns: List<Text> = [
+    "[ab]text", "c[a]x", "c[a]y", "c[b]text", "c[c][d]", "*[a]*[b]1", "*[a]*[c]*[d]*",
+  ]
+  many_sets = List.filled_by(20, n => "e[{n}]")
+  set_rules = (many_sets + set_patterns).map(pattern => Rule { pattern, driver: "d{pattern.size}" })
+  expect pack(shapes_rules()) == shapes3_image
+  expect pack(shapes_rules() + set_rules) == shapes4_image
+}
