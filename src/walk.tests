@@ -1,6 +1,7 @@
 import random
 
 import ./packing { Rule, pack }
+import /tests/draw { any_text }
 
 const ddm2_image: [u8] = embed "../tests/saved/shapes2.ddm"
 
@@ -23,32 +24,21 @@ fn visits(bytes: [u8], identity: Str) -> List<Visit> {
   seen
 }
 
-fn random_text(edit rng: random.Rng, alphabet: Str, max_size: Size) -> Text {
-  letters = alphabet.char_list()
-  var text = ""
-  for _ in 0..rng.between(0, max_size) { text.push_char(letters[rng.below(letters.size)]) }
-  text
-}
-
-fn with_sets(pattern: Str) -> Text {
-  pattern.replace("1", "[ab]").replace("2", "[!b]").replace("3", "[a-😀]")
-}
-
 // With so few letters, many branches are live at once, and a few rules leave the lists little
 // slack.
 test "no place is visited twice, and the scratch space never runs out" (seed: Int) {
   var rng = random.new(seed), total = 0
   for (pieces, letters) in [
-    ("a??*", "a"),
-    ("aab?*", "aab"),
-    ("a😀😁?*", "a😀😁"),
-    ("a123?**", "ab😀"),
+    ("a ? ? *", "a"),
+    ("a a b ? *", "a a b"),
+    ("a 😀 😁 ? *", "a 😀 😁"),
+    ("a [ab] [!b] [a-😀] ? * *", "a b 😀"),
   ] {
     for rule_count in [1, 2, 3, 20] {
       bytes =
-        image_for(List.filled_by(rule_count, _ => with_sets(random_text(edit rng, pieces, 9))))
+        image_for(List.filled_by(rule_count, _ => any_text(edit rng, pieces, rng.between(0, 9))))
       for _ in 0..4 {
-        total += visits(bytes, random_text(edit rng, letters, 24)).size
+        total += visits(bytes, any_text(edit rng, letters, rng.between(0, 24))).size
       }
     }
   }
@@ -109,7 +99,7 @@ test "a side that leads back to its own node is refused at once" {
 test "whichever bit is flipped, no place is visited twice" {
   patterns: List<Text> = ["*a?b", "*a??1", "*a??2", "*ab*a1", "*ab*a2*b*", "a?a", "a?b", "a??*"]
   identities = ["ababaéa2ab1", "baaab1aé1b2"]
-  set_patterns = ["*1a", "*2*3", "*2*1b", "13*", "12*"].map(pattern => with_sets(pattern))
+  set_patterns: List<Text> = ["*[ab]a", "*[!b]*[a-😀]", "*[!b]*[ab]b", "[ab][a-😀]*", "[ab][!b]*"]
   var bytes = each(image_for(patterns), image_for(set_patterns), copy ddm2_image)
   var refused_count = 0
   for bit in 0..8 * bytes.size {

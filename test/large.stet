@@ -7,6 +7,7 @@ import drivermatch { Matcher, Rule }
 import ../bench/catalog
 import ../bench/laptop { Laptop }
 import ../bench/scan
+import ../tests/draw { any_text }
 import ../tests/v1/packing as first_packing
 
 fn main() {
@@ -30,11 +31,15 @@ fn main() {
     Rule { pattern: "{pattern}*", driver: "driver_{n % 5000}" }
   })
 
-  compare("only stretches", crowded, List.filled_by(5, _ => random_letters(edit rng, 60)))
+  compare("only stretches", crowded, List.filled_by(5, _ => any_text(edit rng, "a b c d e f", 60)))
 
   // One driver makes the tails the same, so that many paths meet.
   shared = crowded.map(rule => Rule { ..rule, driver: "one" })
-  compare("shared stretches", shared, List.filled_by(20, n => random_letters(edit rng, 4 + n)))
+  compare(
+    "shared stretches",
+    shared,
+    List.filled_by(20, n => any_text(edit rng, "a b c d e f", 4 + n)),
+  )
 
   deep = Rule { pattern: "*a".repeat(200_000), driver: "deep" }
   compare("a deep pattern", [deep], ["a".repeat(199_999), "ba".repeat(200_000)])
@@ -45,11 +50,11 @@ fn main() {
 
   // Characters of several sizes keep many blanks live at once, and each node's visits in order.
   mixed = List.filled_by(20_000, n => Rule {
-    pattern: any_text(edit rng, "aéè😀?*", 9),
+    pattern: any_text(edit rng, "a é è 😀 ? *", rng.below(9)),
     driver: "d{n % 900}",
   })
 
-  compare_formats(mixed, List.filled_by(300, _ => any_text(edit rng, "aéè😀", 20)))
+  compare_formats(mixed, List.filled_by(300, _ => any_text(edit rng, "a é è 😀", rng.below(20))))
 
   // Each rule makes the tree a level deeper, for the writer and for the audit.
   nested = List.filled_by(5000, n => Rule { pattern: "{"x".repeat(n)}-", driver: "d{n % 9}" })
@@ -99,15 +104,6 @@ fn refuse_circle(rules: [Rule]) {
   }
 
   if refused_count != 10_000 { panic("a circle wasn't reported") }
-}
-
-fn any_text(edit rng: random.Rng, alphabet: Str, limit: Size) -> Text {
-  letters = alphabet.char_list()
-  List.filled_by(rng.below(limit), _ => "{letters[rng.below(letters.size)]}").join("")
-}
-
-fn random_letters(edit rng: random.Rng, size: Size) -> Text {
-  List.filled_by(size, _ => u8('a' + rng.below(6))).into_text_lossy()
 }
 
 fn compare(title: Str, rules: [Rule], identities: [Text]) {

@@ -2,6 +2,7 @@ import random
 
 import drivermatch { Matcher, Rule, pack }
 
+import ./draw { any_text }
 import ./formats { Format }
 import ./helpers { rules_of, shown }
 import ./model { plain_lookup, plain_lookup_device }
@@ -67,23 +68,19 @@ test "a list can find every driver of an image" {
   expect device_matches(image, names.reversed()) == names.map(name => "{name} 3 0 tied").join(", ")
 }
 
-fn any_text(edit rng: random.Rng, pieces: [Str]) -> Text {
-  List.filled_by(rng.below(6), _ => pieces[rng.below(pieces.size)]).join("")
-}
-
 // With so few letters, the identities share nodes and tails, which each has to match for itself.
 test "a list agrees with a plain scan, in any order and with repeats" (seed: Int) {
-  var rng = random.new(seed), pieces: List<Str> = ["a", "b", "é", "?", "*"]
+  var rng = random.new(seed)
   format = each(Format.all)
-  if format is :current { pieces += ["[ab]", "[!a]"] }
+  pieces = if format is :current { "a b é ? * [ab] [!a]" } else { "a b é ? *" }
   rules = List.filled_by([3, 40][rng.below(2)], _ => {
-    Rule { pattern: any_text(edit rng, pieces), driver: "d{rng.below(20)}" }
+    Rule { pattern: any_text(edit rng, pieces, rng.below(6)), driver: "d{rng.below(20)}" }
   })
 
   image = format.pack(rules)
   var matcher = Matcher.open(image), blocked = List<Text>()
   for _ in 0..4 {
-    identities = List.filled_by(rng.below(7), _ => any_text(edit rng, ["a", "b", "é"]))
+    identities = List.filled_by(rng.below(7), _ => any_text(edit rng, "a b é", rng.below(6)))
     expected = plain_lookup_device(rules, identities, blocked)
     expect matcher.lookup_device(identities) == expected
 

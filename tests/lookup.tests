@@ -2,6 +2,7 @@ import random
 
 import drivermatch { BadRules, Matcher, Rule, pack }
 
+import ./draw { Blur, any_pattern, any_text }
 import ./formats { Format }
 import ./helpers { found, rules_of, shown }
 import ./model { plain_lookup }
@@ -131,34 +132,16 @@ test "it agrees with a plain scan" (drawn: List<(Pattern, Driver)>, actions: Lis
   }
 }
 
-// Turns a text into a pattern that matches it, or that just fails to.
-fn blurred(edit rng: random.Rng, text: [Char]) -> Text {
-  var pattern = "", at = 0
-  while at < text.size {
-    match rng.below(16) {
-      0 | 1 => pattern.push('?')
-      2 | 3 => {
-        pattern.push('*')
-        at += rng.below(5) - 1
-      }
-      4 => pattern.push('a')
-      else => pattern.push_char(text[at])
-    }
-
-    at += 1
-  }
-
-  pattern
-}
-
 // Rules that are drawn apart from the identities seldom match them, or share a tail.
 test "it agrees with a plain scan where many rules match" (seed: Int) {
   var rng = random.new(seed)
-  letters = "aabé€".char_list()
-  texts = List.filled_by(3, _ => List.filled_by(rng.between(2, 7), _ => letters[rng.below(5)]))
-  heads = List.filled_by(9, n => blurred(edit rng, texts[n % 3]))
-  tails =
-    List.filled_by(3, n => "{if rng.chance(0.5) { "*" } else { "" }}{blurred(edit rng, texts[n])}")
+  blur = Blur { blank: 0.125, stretch: 0.125, wrong: 0.0625, max_stretch: 4 }
+  texts = List.filled_by(3, _ => any_text(edit rng, "a a b é €", rng.between(2, 7)))
+  heads = List.filled_by(9, n => any_pattern(edit rng, texts[n % 3], blur))
+  tails = List.filled_by(3, n => {
+    "{if rng.chance(0.5) { "*" } else { "" }}{any_pattern(edit rng, texts[n], blur)}"
+  })
+
   rules = List.filled_by(30, _ => {
     Rule { pattern: heads[rng.below(9)] + tails[rng.below(3)], driver: "d{rng.below(5)}" }
   })
@@ -166,11 +149,7 @@ test "it agrees with a plain scan where many rules match" (seed: Int) {
   image = each(Format.all).pack(rules)
   var matcher = Matcher.open(image)
   for _ in 0..12 {
-    var identity = ""
-    for _ in 0..rng.between(2, 3) {
-      for letter in texts[rng.below(3)] { identity.push_char(letter) }
-    }
-
+    identity = List.filled_by(rng.between(2, 3), _ => texts[rng.below(3)][..]).join("")
     expect matcher.lookup(identity) == plain_lookup(rules, identity)
   }
 }

@@ -2,6 +2,7 @@ import random
 
 import drivermatch { BadRules, Matcher, Rule, pack, parse_aliases }
 
+import ./draw { any_text }
 import ./helpers { found }
 import ./model { plain_fault, plain_is_good_set, plain_lookup }
 
@@ -88,9 +89,8 @@ test "a bracket and a colon are ordinary in any other arrangement" {
 
 test "a pattern is refused for just its first fault, in a rule and in a list" (seed: Int) {
   var rng = random.new(seed)
-  pieces = ["[", "[", "[", "]", "]", ":", ":", `\`, "-", "!", "^", "A", "a", "*"]
   for _ in 0..20 {
-    pattern = List.filled_by(rng.between(1, 9), _ => pieces[rng.below(pieces.size)]).join("")
+    pattern = any_text(edit rng, `[ [ [ ] ] : : \ - ! ^ A a *`, rng.between(1, 9))
     fault = plain_fault(pattern, 1)
     expect (pattern, refusal(pattern)) == (pattern, fault)
 

@@ -2,6 +2,7 @@ import random
 
 import drivermatch { Matcher, Rule, pack }
 
+import ./draw { any_text }
 import ./model { plain_lookup }
 
 fn letters(seed: Int, size: Size) -> Text {
@@ -37,7 +38,7 @@ test "text is stored once, whatever leads to it and whichever drivers have it" (
   var rng = random.new(seed), rules = List<Rule>()
   (label, tail) = (letters(1, 12), letters(2, 12))
   for _ in 0..rng.between(1, 20) {
-    head = List.filled_by(rng.below(8), _ => ["a", "b", "é", "?", "*"][rng.below(5)]).join("")
+    head = any_text(edit rng, "a b é ? *", rng.below(8))
     for twin in ["0", "1"] {
       for _ in 0..rng.between(1, 3) {
         rules.push(Rule { pattern: "{head}{twin}?{label}*{tail}", driver: "d{rng.below(5)}" })

@@ -2,6 +2,7 @@ import random
 
 import ../image { max_steps_per_byte }
 import ../packing { Rule }
+import /tests/draw { any_text }
 import /tests/v1/packing as first_packing { pack }
 
 fn rules_for(patterns: [Text]) -> List<Rule> {
@@ -25,22 +26,17 @@ fn visits(bytes: [u8], identity: Str) -> List<(Size, u32)> {
   places
 }
 
-fn random_text(edit rng: random.Rng, alphabet: Str, max_size: Size) -> Text {
-  letters = alphabet.char_list()
-  var text = ""
-  for _ in 0..rng.between(0, max_size) { text.push_char(letters[rng.below(letters.size)]) }
-  text
-}
-
 // With so few letters, many branches are live at once, and a few rules leave the queue little
 // slack.
 test "no place is visited twice, and the queue never overflows" (seed: Int) {
   var rng = random.new(seed)
-  for (pieces, letters) in [("a??*", "a"), ("aab?*", "aab"), ("a😀😁?*", "a😀😁")] {
+  for (pieces, letters) in [("a ? ? *", "a"), ("a a b ? *", "a a b"), ("a 😀 😁 ? *", "a 😀 😁")] {
     for rule_count in [1, 2, 3, 20] {
-      bytes = pack(rules_for(List.filled_by(rule_count, _ => random_text(edit rng, pieces, 9))))
+      bytes = pack(
+        rules_for(List.filled_by(rule_count, _ => any_text(edit rng, pieces, rng.between(0, 9))))
+      )
       for _ in 0..4 {
-        expect not visits(bytes, random_text(edit rng, letters, 24)).is_empty()
+        expect not visits(bytes, any_text(edit rng, letters, rng.between(0, 24))).is_empty()
       }
     }
   }
