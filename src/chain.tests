@@ -1,13 +1,14 @@
 import random
 
 import ./haystack { Buffer, in_place }
+import ./image_helpers { padded_image }
 import ./pattern { blank, set_close, tokenize }
 
 fn image_with(patterns: [Text]) -> List<u8> {
   var bytes = List<u8>()
   segments = patterns.map(pattern => tokenize(pattern))
   put_chain(edit bytes, segments.map(tokens => tokens[..]))
-  bytes + List.filled(padding_size, u8(0))
+  padded_image(bytes)
 }
 
 test "the layout, worked by hand" {

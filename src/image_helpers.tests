@@ -1,4 +1,10 @@
 import ./image { Header, encode_names, first_header_size }
+import ./label { padding_size }
+
+// Returns a part of an image, followed by the padding that lets it be read.
+pub fn padded_image(bytes: [u8], padding: Size = padding_size) -> List<u8> {
+  concat([bytes, List.filled(padding, u8(0))])
+}
 
 // Returns an image with these names and no nodes.
 pub fn image_of(names: [Str]) -> List<u8> {

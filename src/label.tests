@@ -1,10 +1,11 @@
 import ./haystack { in_place }
+import ./image_helpers { padded_image }
 import ./pattern { tokenize }
 
 fn image_with(pattern: Str) -> List<u8> {
   var bytes = List<u8>()
   put_label(edit bytes, tokenize(pattern))
-  bytes + List.filled(padding_size, u8(0))
+  padded_image(bytes)
 }
 
 test "the layout, worked by hand" {

@@ -1,14 +1,12 @@
 import ./haystack { in_place }
-import ./label { padding_size }
+import ./image_helpers { padded_image }
 import ./leaf { Leaf, latest_start }
 import ./pattern { blank, set_close, set_open, tokenize }
-
-fn LeafPool.padded(self) -> List<u8> { @bytes + List.filled(padding_size, u8(0)) }
 
 fn start_of(pattern: Str, identity: Str) -> Size? {
   var pool = LeafPool.new()
   offset = pool.add(tokenize(pattern), 0, [])
-  leaves = pool.padded()
+  leaves = padded_image(pool.bytes)
   latest_start(leaves, Leaf.at(leaves, 0, offset).tail(leaves), in_place(identity))
 }
 
@@ -25,7 +23,7 @@ test "a leaf reads back as it was written" {
   var pool = LeafPool.new(), drivers = List<u32>()
   exact = pool.add("a".repeat(count), 0, others)
   open = pool.add(tokenize("ab*"), 1, [])
-  leaves = pool.padded()
+  leaves = padded_image(pool.bytes)
 
   leaf = Leaf.at(leaves, 0, exact)
   for index in 0..leaf.other_count { drivers.push(leaf.other_driver(leaves, index)) }
@@ -39,7 +37,7 @@ test "a leaf counts its whole pattern's sets, and nothing in them as literal" {
   var pool = LeafPool.new()
   if each(false, true) { _ = pool.add("label", 0, []) }
   offset = pool.add(concat([head, "label"]), head.size, [7])
-  leaves = pool.padded()
+  leaves = padded_image(pool.bytes)
 
   leaf = Leaf.at(leaves, 0, offset)
   expect leaf.literals == 5 and leaf.sets == count and leaf.other_driver(leaves, 0) == 7
@@ -64,7 +62,7 @@ test "a leaf with other counts or drivers borrows its label, and reads back" {
   _ = pool.add(tokenize("label*tail"), 0, [])
   offset = pool.add(tokenize("{head}label*tail"), head.size, others)
   expect pool.add(tokenize("{head}label*tail"), head.size, others) == offset
-  leaves = pool.padded()
+  leaves = padded_image(pool.bytes)
 
   leaf = Leaf.at(leaves, 0, offset)
   for index in 0..leaf.other_count { drivers.push(leaf.other_driver(leaves, index)) }
@@ -91,7 +89,7 @@ test "two texts with one hash are kept apart, and each is still stored once" {
 
   second = pool.add("b", 0, [])
   expect second != first and pool.add("b", 0, []) == second
-  expect Leaf.at(pool.padded(), 0, second).label.tokens() == ['b']
+  expect Leaf.at(padded_image(pool.bytes), 0, second).label.tokens() == ['b']
 }
 
 test "two leaves with one hash are kept apart, and each is still stored once" {

@@ -1,19 +1,19 @@
 import ./arranger { Arranger }
 import ./draft { Draft }
 import ./haystack { in_place }
+import ./image_helpers { padded_image }
 
 fn written(draft: Draft) -> List<u8> {
   var arranger = Arranger.new(), image = List<u8>()
   draft.write(edit arranger, edit image)
-  image + List.filled(padding_size, u8(0))
+  padded_image(image)
 }
 
 test "the layout, worked by hand" {
   children = [Link.to_leaf(3, 1, driver_bits: 2)]
   sides = [Link.to_node(64, is_searching: true)]
   image = written(Draft { label: "x", key_size: 2, keys: [0x6261], children, sides })
-  expect image[..image.size - padding_size]
-    == [1, 0, 0, 0, 0, 1, 1, 1, 1, 'x', 3, 1, 1, 'a', 'b', 26, 0]
+  expect image == padded_image([1, 0, 0, 0, 0, 1, 1, 1, 1, 'x', 3, 1, 1, 'a', 'b', 26, 0])
 }
 
 test "a link reads back, at the ends of its ranges" {

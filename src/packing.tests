@@ -11,44 +11,48 @@ fn sample() -> List<Rule> {
     + [Rule { pattern: "a1-text", driver: "d0" }]
 }
 
-test "the audit refuses an image of other rules" {
+// Packs the sample as far as its audit, which it passes. Its parts borrow from each other, so they
+// go to a closure.
+fn with_sample(try_audits: fn(Written, [Entry], [Rule], Drivers)) {
   rules = sample()
   (tokens, drivers) = (tokenize_all(rules), number_drivers(rules))
   entries = sorted_entries(tokens, drivers.ids, proof_only(rules))
   written = write_image(entries, drivers.names)
   expect written.audit(entries, rules, drivers) succeeds
+  try_audits(written, entries, rules, drivers)
+}
 
-  index = each(0..entries.size)
-  var changed = copy entries, longer = entries[index].tokens + tokenize(each("a", "?", "*a", "[a]"))
-  changed[index].tokens = longer
-  expect written.audit(changed, rules, drivers) fails Damaged {}
+test "the audit refuses an image of other rules" {
+  with_sample((written, entries, rules, drivers) => {
+    index = each(0..entries.size)
+    longer = entries[index].tokens + tokenize(each("a", "?", "*a", "[a]"))
+    var changed = copy entries
+    changed[index].tokens = longer
+    expect written.audit(changed, rules, drivers) fails Damaged {}
 
-  var renamed = copy entries
-  renamed[index].driver ^= 1
-  expect written.audit(renamed, rules, drivers) fails Damaged {}
-  expect written.audit(entries[..index], rules, drivers) fails Damaged {}
-  expect written.audit(entries + [entries[index]], rules, drivers) fails Damaged {}
+    var renamed = copy entries
+    renamed[index].driver ^= 1
+    expect written.audit(renamed, rules, drivers) fails Damaged {}
+    expect written.audit(entries[..index], rules, drivers) fails Damaged {}
+    expect written.audit(entries + [entries[index]], rules, drivers) fails Damaged {}
+  })
 }
 
 test "the audit refuses a header that asks for too little of any scratch space" {
-  rules = sample()
-  (tokens, drivers) = (tokenize_all(rules), number_drivers(rules))
-  entries = sorted_entries(tokens, drivers.ids, proof_only(rules))
-  var written = write_image(entries, drivers.names)
-
-  at = each(16, 20, 28, 32, 36)
-  written.bytes.store_le32(at, written.bytes.load_le32(at) - 1)
-  expect written.audit(entries, rules, drivers) fails Damaged {}
+  with_sample((written, entries, rules, drivers) => {
+    at = each(16, 20, 28, 32, 36)
+    var changed = copy written
+    changed.bytes.store_le32(at, written.bytes.load_le32(at) - 1)
+    expect changed.audit(entries, rules, drivers) fails Damaged {}
+  })
 }
 
 test "the audit refuses an image whose names or index are wrong" {
-  rules = sample()
-  (tokens, drivers) = (tokenize_all(rules), number_drivers(rules))
-  entries = sorted_entries(tokens, drivers.ids, proof_only(rules))
-  var written = write_image(entries, drivers.names)
-
-  // The names and their index run from the header to the first node.
-  first_node = written.plots.map(plot => plot.offset).min() else panic("there are nodes")
-  written.bytes[each(header_size..Int(first_node))] ^= 0x40
-  expect written.audit(entries, rules, drivers) fails Damaged {}
+  with_sample((written, entries, rules, drivers) => {
+    // The names and their index run from the header to the first node.
+    first_node = written.plots.map(plot => plot.offset).min() else panic("there are nodes")
+    var changed = copy written
+    changed.bytes[each(header_size..Int(first_node))] ^= 0x40
+    expect changed.audit(entries, rules, drivers) fails Damaged {}
+  })
 }

@@ -1,4 +1,5 @@
 import ./haystack { in_place }
+import ./image_helpers { padded_image }
 import ./pattern { tokenize }
 
 fn written(mark: u32, pattern: Str, keys: [Str] = []) -> List<u8> {
@@ -6,7 +7,7 @@ fn written(mark: u32, pattern: Str, keys: [Str] = []) -> List<u8> {
   words = keys.map(key => key.bytes.load_le64_padded())
   tokens = tokenize(pattern)
   label = put_search(edit image, mark, tokens, words, keys.first()?.size else 1)
-  concat([image, label, [u8(0); padding_size]])
+  padded_image(concat([image, label]))
 }
 
 test "the layout, worked by hand" {

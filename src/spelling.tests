@@ -1,10 +1,9 @@
 import ./chain { put_chain }
+import ./image_helpers { padded_image }
 import ./leaf { Leaf }
 import ./leaf_pool { LeafPool }
 import ./pattern { set_close, tokenize }
 import ./search { put_search }
-
-fn padded_image(bytes: [u8]) -> List<u8> { concat([bytes, [u8(0); padding_size]]) }
 
 test "a chain passes for its own tokens alone" {
   var bytes = List<u8>()

@@ -1,10 +1,12 @@
+import ../image_helpers { padded_image }
+
 fn leaf() -> Draft {
   Draft { kind: :fixed, label: [], keys: [], children: [], drivers: [0] }
 }
 
 // Returns an image that has nothing but this node, at this offset.
 fn image_with(draft: Draft, offset: u32, slot: u32 = 0) -> List<u8> {
-  concat([List.filled(offset, u8(0)), draft.encode(offset, slot), [u8(0); padding_size]])
+  padded_image(List.filled(offset, u8(0)) + draft.encode(offset, slot), padding_size)
 }
 
 fn drivers_of(node: Node) -> List<u32> {

@@ -1,3 +1,4 @@
+import /src/image_helpers { padded_image }
 import /src/v1/node { Node, padding_size }
 import /src/pattern { blank, tokenize }
 
@@ -6,8 +7,7 @@ data Written { image: List<u8>, tree: Tree }
 fn written(entries: [Entry]) -> Written {
   var image = List<u8>()
   tree = write(entries, edit image)
-  image.grow_by(padding_size, 0)
-  Written { image, tree }
+  Written { image: padded_image(image, padding_size), tree }
 }
 
 fn written_for(patterns: [(Str, u32)]) -> Written {
