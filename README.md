@@ -190,7 +190,7 @@ A node branches on up to eight bytes at once, by a perfect hash, or on a whole s
 | packing.stet, pattern.stet, tree.stet, draft.stet, arranger.stet, leaf_pool.stet, demand.stet | Making an image, and working out the scratch space that it needs |
 | audit.stet, spelling.stet | Checking that image against its rules |
 | walk.stet, visits.stet, marks.stet, haystack.stet, ranking.stet | A lookup |
-| v1/ | A lookup in a `DDM1` image. The packer for those is kept in tests/v1/ |
+| ddm1/ | A lookup in a `DDM1` image. The packer for those is kept in tests/ddm1/ |
 | meaning.stet, promise.stet | What's promised |
 | glob.stet, graph.stet, intact.stet, progress.stet, proofs/ | The steps of the proof |
 

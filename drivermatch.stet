@@ -13,7 +13,7 @@ import ./src/promise {
   are_offers_for, blocks_by_name, is_answer, is_image_of, ranked_is_answer, works_for,
 }
 import ./src/ranking { Ranking, is_ranked }
-import ./src/v1/walk as first_walk
+import ./src/ddm1/walk as ddm1_walk
 import ./src/walk { Walk }
 
 pub type Rule = packing.Rule
@@ -72,7 +72,7 @@ pub spec fn Matcher.holds(self, rules: [Rule]) -> Bool { is_image_of(@image, rul
 pub spec fn Matcher.blocked_names(self) -> List<Text> { @blocked }
 
 // Each format of image has its own.
-type AnyWalk = current(Walk) | first(first_walk.Walk)
+type AnyWalk = current(Walk) | ddm1(ddm1_walk.Walk)
 
 // Reads the image's header, and allocates all the memory that any lookup in it can need.
 pub fn Matcher.open(bytes: [u8]) -> Matcher fails BadImage {
@@ -90,7 +90,7 @@ pub fn Matcher.open(bytes: [u8]) -> Matcher fails BadImage {
     image: opened,
     walk: match opened.header.second {
       some(part) => :current(Walk.new(opened, part))
-      none => :first(first_walk.Walk.new(opened))
+      none => :ddm1(ddm1_walk.Walk.new(opened))
     },
     ranking: Ranking.new(driver_count, opened.header.max_matches()),
     matches: List.filled(driver_count, Match { driver: "", literals: 0, is_tied: false }),
@@ -158,7 +158,7 @@ fn Matcher.fill_matches(edit self, identities: [Str]) -> Size fails Damaged {
 
     match edit @walk {
       :current(walk) => walk.run(identity, edit @ranking, _ => {})
-      :first(walk) => walk.run(@image, identity, edit @ranking, _ => {})
+      :ddm1(walk) => walk.run(@image, identity, edit @ranking, _ => {})
     }
 
     @ranking.end_identity()

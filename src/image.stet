@@ -12,7 +12,7 @@
 //
 // Two earlier formats are still read, but no longer written. "DDM2" has no `mark_count`, its nodes
 // don't say where they're marked (layout.stet), and its leaves borrow no labels. "DDM1" has no
-// SecondPart, index or leaves, and its own kind of node (v1/node.stet).
+// SecondPart, index or leaves, and its own kind of node (ddm1/node.stet).
 //
 // There's no checksum, since testing one would mean reading the whole image.
 

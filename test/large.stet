@@ -8,7 +8,7 @@ import ../bench/catalog
 import ../bench/laptop { Laptop }
 import ../bench/scan
 import ../tests/draw { any_text }
-import ../tests/v1/packing as first_packing
+import ../tests/ddm1/packing as ddm1_packing
 
 fn main() {
   invented = catalog.invent(50_000)
@@ -126,8 +126,8 @@ fn compare(title: Str, rules: [Rule], identities: [Text]) {
 }
 
 fn compare_formats(rules: [Rule], identities: [Text]) {
-  (first_image, image) = (first_packing.pack(rules), drivermatch.pack(rules))
-  var plain = Matcher.open(first_image), matcher = Matcher.open(image)
+  (ddm1_image, image) = (ddm1_packing.pack(rules), drivermatch.pack(rules))
+  var plain = Matcher.open(ddm1_image), matcher = Matcher.open(image)
   for identity in identities {
     if matcher.lookup(identity) != plain.lookup(identity) {
       panic("the formats disagree about {identity}")

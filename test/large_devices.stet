@@ -3,13 +3,13 @@
 import drivermatch { Match, Matcher, Rule }
 
 import ../bench/laptop { Laptop }
-import ../tests/v1/packing as first_packing
+import ../tests/ddm1/packing as ddm1_packing
 
 fn main() {
   var laptop = Laptop.new(50_000)
   devices = List.filled_by(500_000, _ => laptop.any_identity())
   compare_with_merge(drivermatch.pack(laptop.rules), devices)
-  compare_with_merge(first_packing.pack(laptop.rules), devices)
+  compare_with_merge(ddm1_packing.pack(laptop.rules), devices)
 
   // Each identity has a driver of its own, so the list finds them all. This takes minutes if its
   // time grows with the square of its length, or with its length times the number of drivers.

@@ -1,12 +1,12 @@
 import drivermatch { Damaged, Match, Matcher, Rule }
 
-import ./formats { Format }
+import ./formats { Packer }
 
 const identities: List<Text> = ["pci:v80d10sv1sd2", "pci:v80dé!sv", "acpi:A:B:", "usb", ""]
 
 // This has every kind of node, a shared tail, a blank in a label and a blank as a key.
-fn sample(format: Format) -> List<u8> {
-  format.pack([
+fn sample(packer: Packer) -> List<u8> {
+  packer.pack([
     Rule { pattern: "pci:v80d10sv*sd*", driver: "net" },
     Rule { pattern: "pci:v80d2?sv*sd*", driver: "net" },
     Rule { pattern: "pci:v80d??*", driver: "écran" },
@@ -32,7 +32,7 @@ fn try_lookup(edit matcher: Matcher, identity: Str) -> List<Text>? {
 }
 
 test "whichever bit is flipped, a lookup ends, and leaves nothing behind for the next" {
-  var image = each(sample(:first), sample(:current), sample_with_sets()), refused_count = 0
+  var image = each(sample(:ddm1), sample(:current), sample_with_sets()), refused_count = 0
   for bit in 0..8 * image.size {
     image[bit / 8] ^= u8(1) << (bit % 8)
     refused_count += refusals(image)
@@ -56,16 +56,16 @@ fn refusals(image: [u8]) -> Int {
   count
 }
 
-// This spoils the first format's flags, or the current one's size of the label.
-fn spoiled_sample(format: Format) -> List<u8> {
-  var image = sample(format)
+// This spoils a node's flags in DDM1, or the size of its label in today's formats.
+fn spoiled_sample(packer: Packer) -> List<u8> {
+  var image = sample(packer)
   at = image.find_bytes("0sv") else panic("the sample has this label")
-  image[at - if format is :first { 3 } else { 1 }] = 0xff
+  image[at - if packer is :ddm1 { 3 } else { 1 }] = 0xff
   image
 }
 
 test "damage that a lookup doesn't reach is never read" {
-  image = spoiled_sample(each(Format.all))
+  image = spoiled_sample(each(Packer.all))
   var matcher = Matcher.open(image)
   expect matcher.lookup("pci:v80d10sv1sd2") fails Damaged {}
   expect matcher.lookup("acpi:A:x") == [Match { driver: "lid", literals: 7, is_tied: false }]
@@ -78,7 +78,7 @@ fn try_device(edit matcher: Matcher, device: [Str]) -> Set<Text>? {
 }
 
 test "whichever bit is flipped, a list finds what its identities do, and leaves nothing behind" {
-  var image = each(sample(:first), sample(:current), sample_with_sets())
+  var image = each(sample(:ddm1), sample(:current), sample_with_sets())
   for bit in 0..8 * image.size {
     image[bit / 8] ^= u8(1) << (bit % 8)
     compare_list(image)
@@ -105,7 +105,7 @@ fn compare_list(image: [u8]) {
 }
 
 test "damage that one identity meets fails the whole list" {
-  image = spoiled_sample(each(Format.all))
+  image = spoiled_sample(each(Packer.all))
   var matcher = Matcher.open(image)
   expect matcher.lookup_device(["acpi:A:x", "pci:v80d10sv1sd2", "usb"]) fails Damaged {}
   expect matcher.lookup_device(["usb"]) == [Match { driver: "hub", literals: 1, is_tied: false }]
@@ -120,7 +120,7 @@ test "an identity that finds more drivers than the header allows is refused" {
 }
 
 test "blocking a driver reports a damaged table of names" {
-  var image = sample(each(Format.all))
+  var image = sample(each(Packer.all))
   at = image.find_bytes("lid") else panic("the sample has this driver")
   image[at] = 0xff
 

@@ -3,7 +3,7 @@ import random
 import drivermatch { Matcher, Rule, pack }
 
 import ./draw { any_text }
-import ./formats { Format }
+import ./formats { Packer }
 import ./helpers { rules_of, shown }
 import ./model { plain_lookup, plain_lookup_device }
 
@@ -21,7 +21,7 @@ fn touchpad_rules() -> List<Rule> {
 }
 
 test "a driver comes once, at its best for any identity, and the next lookup starts afresh" {
-  image = each(Format.all).pack(touchpad_rules())
+  image = each(Packer.all).pack(touchpad_rules())
   var matcher = Matcher.open(image)
   expect shown(matcher.lookup_device(each([bus, firmware], [firmware, bus])))
     == "elan 14 0, hid 13 0"
@@ -29,14 +29,14 @@ test "a driver comes once, at its best for any identity, and the next lookup sta
 }
 
 test "a blocked driver is left out for every identity" {
-  image = each(Format.all).pack(touchpad_rules())
+  image = each(Packer.all).pack(touchpad_rules())
   var matcher = Matcher.open(image)
   expect matcher.block("elan")
   expect shown(matcher.lookup_device([bus, firmware])) == "hid 13 0"
 }
 
 test "drivers tie, whichever identities they came from" {
-  image = each(Format.all).pack(rules_of([("a?", "y"), ("?b", "x"), ("??", "z")]))
+  image = each(Packer.all).pack(rules_of([("a?", "y"), ("?b", "x"), ("??", "z")]))
   expect device_matches(image, ["a1", "2b"]) == "x 1 0 tied, y 1 0 tied, z 0 0"
 }
 
@@ -50,12 +50,12 @@ test "another identity can break a tie, and repeating it changes nothing" {
 }
 
 test "a pattern never matches across two identities" {
-  image = each(Format.all).pack(rules_of([("ab", "d"), ("a*b", "d")]))
+  image = each(Packer.all).pack(rules_of([("ab", "d"), ("a*b", "d")]))
   expect device_matches(image, ["a", "b"]) == ""
 }
 
 test "an empty list matches nothing, but an empty identity is like any other" {
-  image = each(Format.all).pack(rules_of([("*", "d")]))
+  image = each(Packer.all).pack(rules_of([("*", "d")]))
   var matcher = Matcher.open(image)
   expect shown(matcher.lookup_device([""])) == "d 0 0"
   expect matcher.lookup_device([]).is_empty()
@@ -64,20 +64,20 @@ test "an empty list matches nothing, but an empty identity is like any other" {
 // The image's header says that one identity can find only one driver.
 test "a list can find every driver of an image" {
   names = List.filled_by(300, n => n.zero_pad(3))
-  image = each(Format.all).pack(names.map(driver => Rule { pattern: driver, driver }))
+  image = each(Packer.all).pack(names.map(driver => Rule { pattern: driver, driver }))
   expect device_matches(image, names.reversed()) == names.map(name => "{name} 3 0 tied").join(", ")
 }
 
 // With so few letters, the identities share nodes and tails, which each has to match for itself.
 test "a list agrees with a plain scan, in any order and with repeats" (seed: Int) {
   var rng = random.new(seed)
-  format = each(Format.all)
-  pieces = if format is :current { "a b é ? * [ab] [!a]" } else { "a b é ? *" }
+  packer = each(Packer.all)
+  pieces = if packer is :current { "a b é ? * [ab] [!a]" } else { "a b é ? *" }
   rules = List.filled_by([3, 40][rng.below(2)], _ => {
     Rule { pattern: any_text(edit rng, pieces, rng.below(6)), driver: "d{rng.below(20)}" }
   })
 
-  image = format.pack(rules)
+  image = packer.pack(rules)
   var matcher = Matcher.open(image), blocked = List<Text>()
   for _ in 0..4 {
     identities = List.filled_by(rng.below(7), _ => any_text(edit rng, "a b é", rng.below(6)))

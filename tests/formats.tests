@@ -3,14 +3,14 @@ import random
 import drivermatch { Matcher, Rule }
 
 import ./draw { Blur, any_pattern, any_text }
-import ./v1/packing
+import ./ddm1/packing
 
-// Images in the first format are no longer written, but have to give the same answers.
-pub type Format = first | current
+// The package no longer writes DDM1 images, but they have to give the same answers.
+pub type Packer = ddm1 | current
 
-pub fn Format.pack(self, rules: [Rule]) -> List<u8> {
+pub fn Packer.pack(self, rules: [Rule]) -> List<u8> {
   match self {
-    :first => packing.pack(rules)
+    :ddm1 => packing.pack(rules)
     :current => drivermatch.pack(rules)
   }
 }
@@ -37,9 +37,9 @@ test "the two formats agree on long patterns and identities" (seed: Int) {
     Rule { pattern: any_pattern(edit rng, texts[n % 4], blur), driver: "d{rng.below(8)}" }
   })
 
-  (first_image, image) = (Format.first.pack(rules), Format.current.pack(rules))
-  var plain = Matcher.open(first_image), matcher = Matcher.open(image)
+  (ddm1_image, image) = (Packer.ddm1.pack(rules), Packer.current.pack(rules))
+  var plain = Matcher.open(ddm1_image), matcher = Matcher.open(image)
   for text in texts { expect matcher.lookup(text) == plain.lookup(text) }
 
-  expect Format.current.pack(rules.reversed() + rules) == image
+  expect Packer.current.pack(rules.reversed() + rules) == image
 }

@@ -3,7 +3,7 @@ import random
 import drivermatch { BadRules, Matcher, Rule, pack }
 
 import ./draw { Blur, any_pattern, any_text }
-import ./formats { Format }
+import ./formats { Packer }
 import ./helpers { found, rules_of, shown }
 import ./model { plain_lookup }
 
@@ -53,7 +53,7 @@ test "names are ordered and blocked by their bytes, and a block is for one match
 
 test "each of many drivers can be blocked by its name, and no other name is known" {
   names = List.filled_by(each(1, 255, 256), n => "{"x".repeat(n % 20)}{n}")
-  image = each(Format.all).pack(names.map(driver => Rule { pattern: driver, driver }))
+  image = each(Packer.all).pack(names.map(driver => Rule { pattern: driver, driver }))
   var matcher = Matcher.open(image)
   for name in names {
     expect not matcher.block("{name}-") and matcher.lookup(name).size == 1
@@ -116,7 +116,7 @@ test "it agrees with a plain scan" (drawn: List<(Pattern, Driver)>, actions: Lis
     Rule { pattern: pieces.map(piece => piece.text).join(""), driver: driver.name }
   })
 
-  image = each(Format.all).pack(rules)
+  image = each(Packer.all).pack(rules)
   var matcher = Matcher.open(image), blocked = List<Str>()
   for action in actions {
     match action {
@@ -146,7 +146,7 @@ test "it agrees with a plain scan where many rules match" (seed: Int) {
     Rule { pattern: heads[rng.below(9)] + tails[rng.below(3)], driver: "d{rng.below(5)}" }
   })
 
-  image = each(Format.all).pack(rules)
+  image = each(Packer.all).pack(rules)
   var matcher = Matcher.open(image)
   for _ in 0..12 {
     identity = List.filled_by(rng.between(2, 3), _ => texts[rng.below(3)][..]).join("")

@@ -58,7 +58,7 @@ fn shapes_rules() -> List<Rule> {
     + [Rule { pattern: "ab*", driver: "écran" }, Rule { pattern: "*a1*", driver: "" }]
 }
 
-test "an image in the second format still gives the same answers" (seed: Int) {
+test "a DDM2 image still gives the same answers" (seed: Int) {
   var rng = random.new(seed), matcher = Matcher.open(shapes_image)
   rules = shapes_rules()
   expect shapes_image.starts_with("DDM2") and matcher.block("d1")
@@ -87,19 +87,19 @@ test "an image in the second format still gives the same answers" (seed: Int) {
 
 // The last release that wrote each format before there were sets made these of `d[0-2]` for old,
 // and `*[!a]?[` for odd.
-const first_brackets: [u8] = embed "saved/brackets1.ddm"
-const second_brackets: [u8] = embed "saved/brackets2.ddm"
-const third_brackets: [u8] = embed "saved/brackets3.ddm"
+const brackets1_image: [u8] = embed "saved/brackets1.ddm"
+const brackets2_image: [u8] = embed "saved/brackets2.ddm"
+const brackets3_image: [u8] = embed "saved/brackets3.ddm"
 
 test "brackets are literal in an image that an earlier version saved" {
-  var matcher = Matcher.open(each(first_brackets, second_brackets, third_brackets))
+  var matcher = Matcher.open(each(brackets1_image, brackets2_image, brackets3_image))
   expect matcher.lookup("d[0-2]") == [Match { driver: "old", literals: 6, is_tied: false }]
   expect matcher.lookup("x[!a]é[") == [Match { driver: "odd", literals: 5, is_tied: false }]
   expect matcher.lookup("d1").is_empty() and matcher.lookup("xbé[").is_empty()
 }
 
 test "a list of identities works in an image that an earlier version saved" {
-  var matcher = Matcher.open(each(first_brackets, second_brackets, third_brackets))
+  var matcher = Matcher.open(each(brackets1_image, brackets2_image, brackets3_image))
   expect matcher.lookup_device(["d1", "d[0-2]"])
     == [Match { driver: "old", literals: 6, is_tied: false }]
   expect matcher.lookup_device(["d1", "d2"]).is_empty()
@@ -114,7 +114,7 @@ test "the same rule packed anew has a set, in a format that earlier versions ref
 
 test "rules without sets pack to the bytes that they did before" {
   rules = [Rule { pattern: `d\[0-2]`, driver: "old" }, Rule { pattern: `*\[!a]?\[`, driver: "odd" }]
-  expect pack(rules) == third_brackets
+  expect pack(rules) == brackets3_image
 }
 
 // The last release that accepted a named class made this of `d[[:digit:]]*` for x.

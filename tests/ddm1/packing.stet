@@ -1,8 +1,7 @@
-// Packs rules in the first format, as the package used to, for the tests that those images still
-// work.
+// Packs rules in DDM1, as the package used to, for the tests that those images still work.
 
 import /src/image { Header, encode_names, first_header_size, max_steps_per_byte }
-import /src/v1/node { padding_size }
+import /src/ddm1/node { padding_size }
 import /src/pattern { set_open, tokenize }
 import /src/packing { BadRules, Rule }
 import ./tree { Entry }
@@ -33,7 +32,7 @@ fn entries_for(rules: [Rule], sorted_names: [Str]) -> List<Entry> fails BadRules
   var entries = List<Entry>()
   for index, rule in rules {
     tokens = tokenize(rule.pattern) catch _ { panic("rule {index} has a bad pattern") }
-    if tokens.has(set_open) { panic("the first format has no sets") }
+    if tokens.has(set_open) { panic("DDM1 has no sets") }
     driver = u32(sorted_names.partition_point(name => name < rule.driver))
     entries.push(Entry { tokens, driver })
   }

@@ -1,10 +1,11 @@
-// Builds the path-compressed trie of a set of patterns, from the leaves up, and writes each
-// distinct node once. Two nodes are the same if they have the same text, children and drivers, so a
-// tail that many patterns end with is stored once.
+// Builds the DDM1 trie of a set of patterns, from the leaves up, and writes each distinct node
+// once. Two nodes are the same if they have the same text, children and drivers, so a tail that
+// many patterns end with is stored once.
 
 import /src/image { TooLarge }
 import ./demand { Demand }
-import /src/v1/node { Draft, Kind, max_label_size }
+import ./draft { Draft }
+import /src/ddm1/node { Kind, max_label_size }
 import /src/pattern { stretch }
 
 pub data Entry { tokens: List<u8>, driver: u32 }

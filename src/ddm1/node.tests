@@ -1,4 +1,5 @@
 import ../image_helpers { padded_image }
+import /tests/ddm1/draft { Draft }
 
 fn leaf() -> Draft {
   Draft { kind: :fixed, label: [], keys: [], children: [], drivers: [0] }

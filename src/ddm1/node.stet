@@ -1,4 +1,5 @@
-// How one node of the tree is written in an image, and read back in place.
+// Reads one node of a DDM1 image in place. That's the oldest format, which the package still opens
+// but no longer writes. The tests keep a packer for it, in tests/ddm1/.
 //
 //   1 byte   bits 0-1: the width of each number below, less one. Bits 2-3: the Kind. Bit 4: whether
 //            a pattern ends here
@@ -21,23 +22,14 @@ pub const max_label_size = 255
 // A number is read with one 4-byte load, so this many bytes have to follow the last node.
 pub const padding_size = 3
 
-const ends_pattern_bit: u8 = 1 << 4
+pub const ends_pattern_bit: u8 = 1 << 4
 
 pub type Kind =
   | fixed      // The label has to start right where its parent left off.
   | searching  // It follows a stretch, so the label may start at any later position.
   | trailing   // It follows a stretch that ends all its patterns, so it has only drivers.
 
-// A node that's yet to be written. Its children are, so equal drafts stand for equal tails.
-pub data Draft {
-  kind: Kind,
-  label: List<u8>,
-  keys: List<u8>,
-  children: List<u32>,
-  drivers: List<u32>,
-}
-
-type Width = Int where 1 <= it <= 4
+pub type Width = Int where 1 <= it <= 4
 
 pub type Node {
   pub readonly kind: Kind,
@@ -48,31 +40,6 @@ pub type Node {
   width: Width,
   numbers: [u8],
 } where label.size <= max_label_size and keys.size <= 255
-
-// Returns the bytes of a node that will start at this offset. A searching node gets the slot.
-pub fn Draft.encode(self, offset: u32, slot: u32) -> List<u8> {
-  require @label.size <= max_label_size, @keys.size <= 255, @drivers.size < 1 << 32
-  require @children.all(child => child < offset)
-
-  var numbers = @children.map(child => offset - child)
-  if @kind is :searching { numbers.push(slot) }
-  if not @drivers.is_empty() { numbers += [u32(@drivers.size)] + @drivers }
-
-  width = width_for(numbers.max() else 0)
-  var flags = u8(width - 1) | u8(Int(@kind) << 2)
-  if not @drivers.is_empty() { flags |= ends_pattern_bit }
-
-  var bytes = concat([[flags, u8(@label.size), u8(@keys.size)], @label, @keys])
-  for number in numbers { bytes.extend(number.le_bytes()[..width]) }
-  bytes
-}
-
-table width_for(number: u32) -> Width {
-  0..=0xff             => 1
-  0x100..=0xffff       => 2
-  0x1_0000..=0xff_ffff => 3
-  else                 => 4
-}
 
 pub inline fn Node.at(image: [u8], offset: u32) -> Node fails Damaged {
   label_start = Int(offset) + 3

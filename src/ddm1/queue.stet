@@ -1,4 +1,5 @@
-// The steps that a lookup has yet to take, as a binary heap of a fixed capacity.
+// The steps that a lookup in an old DDM1 image has yet to take, as a binary heap of a fixed
+// capacity.
 
 must not panic
 

@@ -1,5 +1,5 @@
 import /src/image_helpers { padded_image }
-import /src/v1/node { Node, padding_size }
+import /src/ddm1/node { Node, padding_size }
 import /src/pattern { blank, tokenize }
 
 data Written { image: List<u8>, tree: Tree }

@@ -1,11 +1,12 @@
-// Works out how many steps a lookup can have waiting at once, whatever the identity is.
+// Works out how many steps a DDM1 lookup can have waiting at once, whatever the identity is.
 //
 // A sweep is what follows from trying a node at one position, up to the next stretches. The root
 // starts one sweep, and a searching node may start one at every character. The counts treat a
 // shared tail as if each parent had its own, so they may be too high, but never too low.
 
-import /src/v1/node { Draft, Kind }
+import /src/ddm1/node { Kind }
 import /src/pattern
+import ./draft { Draft }
 
 pub type Demand {
   kind: Kind,

@@ -1,4 +1,5 @@
-// Follows every live branch of the tree along an identity.
+// Follows every live branch of an old DDM1 image along an identity. Every later format has the walk
+// in src/walk.stet.
 //
 // Steps are taken in the order of their positions, so all the paths that reach a node at one
 // position have met in the queue before it's visited there, and it's visited there once.

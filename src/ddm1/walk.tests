@@ -3,7 +3,7 @@ import random
 import ../image { max_steps_per_byte }
 import ../packing { Rule }
 import /tests/draw { any_text }
-import /tests/v1/packing as first_packing { pack }
+import /tests/ddm1/packing as ddm1_packing { pack }
 
 fn rules_for(patterns: [Text]) -> List<Rule> {
   patterns.map(pattern => Rule { pattern, driver: "x" })
