@@ -57,11 +57,11 @@ pub type Matcher {
 }
   where ranking.driver_count() == image.header.driver_count
     and matches.size == ranking.driver_count()
-  claim if @image.header.second is some(part) {
+  claim if @image.header.format is not :ddm1 {
     @walk is :current(walk)
-      and walk.tree == Tree.new(@image, part)
-      and walk.has(Room.new(@image, part))
-      and @ranking.capacity() == part.max_matches
+      and walk.tree == Tree.new(@image)
+      and walk.has(Room.new(@image))
+      and @ranking.capacity() == @image.header.max_matches
   }
   claim if @image.has_sound_names() { blocks_by_name(@ranking, @image, @blocked) }
 
@@ -71,7 +71,7 @@ pub spec fn Matcher.holds(self, rules: [Rule]) -> Bool { is_image_of(@image, rul
 // The names that `block` has been given.
 pub spec fn Matcher.blocked_names(self) -> List<Text> { @blocked }
 
-// Each format of image has its own.
+// DDM1 has a walk of its own.
 type AnyWalk = current(Walk) | ddm1(ddm1_walk.Walk)
 
 // Reads the image's header, and allocates all the memory that any lookup in it can need.
@@ -88,11 +88,11 @@ pub fn Matcher.open(bytes: [u8]) -> Matcher fails BadImage {
   driver_count = opened.header.driver_count
   Matcher {
     image: opened,
-    walk: match opened.header.second {
-      some(part) => :current(Walk.new(opened, part))
-      none => :ddm1(ddm1_walk.Walk.new(opened))
+    walk: match opened.header.format {
+      :ddm1 => :ddm1(ddm1_walk.Walk.new(opened))
+      :ddm2 | :ddm3 | :ddm4 => :current(Walk.new(opened))
     },
-    ranking: Ranking.new(driver_count, opened.header.max_matches()),
+    ranking: Ranking.new(driver_count, opened.header.max_matches),
     matches: List.filled(driver_count, Match { driver: "", literals: 0, is_tied: false }),
   }
 }

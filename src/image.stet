@@ -1,8 +1,6 @@
 // The layout of a whole image. Numbers are little-endian, of 32 bits each.
 //
-//   "DDM3"   the format and its version. It's "DDM4" if any pattern has a set, so that a version
-//            which knows nothing of sets refuses the image, and doesn't silently miss drivers
-//   header   the fields of Header, and then those of SecondPart
+//   header   the format's magic, and then the fields of Header
 //   bounds   the offset at which each driver's name starts, and at which the last one ends
 //   names    the drivers' names in byte order. A driver's id is its position among them
 //   index    of the names (name_index.stet)
@@ -10,9 +8,7 @@
 //   leaves   each distinct leaf and tail once (leaf.stet)
 //   padding
 //
-// Two earlier formats are still read, but no longer written. "DDM2" has no `mark_count`, its nodes
-// don't say where they're marked (layout.stet), and its leaves borrow no labels. "DDM1" has no
-// SecondPart, index or leaves, and its own kind of node (ddm1/node.stet).
+// That's what `pack` writes. Format says how older images differ.
 //
 // There's no checksum, since testing one would mean reading the whole image.
 
@@ -20,14 +16,25 @@ must not panic
 
 import ./name_index { Layout }
 
-pub const first_header_size = 24
-const second_header_size = 36
-pub const header_size = 40
+// The four bytes that start an image say which of these it is. All are read, but `pack` only writes
+// the last two.
+//
+//   DDM1  has its own kind of node (ddm1/node.stet), and no leaves or index of names
+//   DDM2  added those, and today's nodes
+//   DDM3  added a mark to each node (layout.stet), and lets a leaf borrow its label
+//   DDM4  is DDM3 with sets. It has its own magic so that a version which knows nothing of sets
+//         refuses the image, and doesn't silently miss drivers
+pub table Format | magic: Str | header_size: Size | has_marks: Bool {
+  ddm1           | "DDM1"     | 24                | false
+  ddm2           | "DDM2"     | 36                | false
+  ddm3           | "DDM3"     | 40                | true
+  ddm4           | "DDM4"     | 40                | true
+}
 
-// No lookup has more steps waiting than this for each byte of its image. The first format needs the
-// most. There a node with a label of n tokens takes at least n + 3 bytes. Only its last n + 2
-// visits can have left steps that are still waiting, at most three each, and a searching node has
-// one more of its own.
+// No lookup has more steps waiting than this for each byte of its image. DDM1 needs the most.
+// There a node with a label of n tokens takes at least n + 3 bytes. Only its last n + 2 visits can
+// have left steps that are still waiting, at most three each, and a searching node has one more of
+// its own.
 pub const max_steps_per_byte = 3
 
 pub type BadImage = unknown_format | wrong_size(Size) | impossible_header
@@ -52,50 +59,60 @@ Damaged is Shown {
 // The image would outgrow its 32-bit offsets.
 pub data TooLarge {}
 
+// The numbers are stored in this order, as far as the format's header has room for them.
 pub data Header {
+  format: Format,
   size: u32,
-  root: u32,
+  root: u32,  // An offset.
   driver_count: u32,
-  slot_count: u32,
-  max_steps: u32,
-  second: SecondPart? = none,
+  slot_count: u32,        // One for each tail, or in DDM1 for each searching node.
+  max_steps: u32,         // The most steps that a lookup can have waiting.
+  leaves: u32 = 0,        // An offset. DDM1 doesn't store this field or the later ones.
+  max_searches: u32 = 0,  // The most searching nodes that one identity can reach.
+  max_matches: u32,       // The most drivers that it can find, which in DDM1 is all of them.
+  mark_count: u32 = 0,    // How many marks the nodes take turns with. DDM2 doesn't store this.
 }
-
-// What the second format added: the offset of the leaves, and the most searching nodes and drivers
-// that one lookup can reach. The third added the number of marks that its nodes take turns with.
-// The fourth only added sets.
-pub data SecondPart {
-  leaves: u32,
-  max_searches: u32,
-  max_matches: u32,
-  mark_count: u32?,
-  has_sets: Bool,
-}
-
-pub fn Header.encoded_size(self) -> Size {
-  part = @second else return first_header_size
-  if part.mark_count is none { second_header_size } else { header_size }
-}
-
-pub fn Header.max_matches(self) -> u32 { @second?.max_matches else @driver_count }
 
 pub type Image { pub readonly bytes: [u8], pub readonly header: Header }
-  where header.max_matches() <= header.driver_count < 1 << 30
-
-fn Header.version(self) -> u8 {
-  part = @second else return 1
-  if part.mark_count is none { 2 } else if part.has_sets { 4 } else { 3 }
-}
+  where header.max_matches <= header.driver_count < 1 << 30
 
 pub fn Header.encode(self) -> List<u8> {
-  var bytes = concat(["DDM{@version()}"])
+  var bytes = concat([@format.magic])
   for number in [@size, @root, @driver_count, @slot_count, @max_steps] { bytes.put_le32(number) }
-  if @second is some(part) {
-    for number in [part.leaves, part.max_searches, part.max_matches] { bytes.put_le32(number) }
-    if part.mark_count is some(number) { bytes.put_le32(number) }
-  }
-
+  for number in [@leaves, @max_searches, @max_matches, @mark_count] { bytes.put_le32(number) }
+  bytes.truncate(@format.header_size)
   bytes
+}
+
+// Returns none unless the bytes start with a whole header, of a format that's known.
+fn Header.decode(bytes: [u8]) -> Header? {
+  format = try Format.all.first_where(each => bytes.starts_with(each.magic))
+  stored = try bytes.slice(0, format.header_size)
+  driver_count = try stored.le32(12)
+  Header {
+    format,
+    size: try stored.le32(4),
+    root: try stored.le32(8),
+    driver_count,
+    slot_count: try stored.le32(16),
+    max_steps: try stored.le32(20),
+    leaves: stored.le32(24) else 0,
+    max_searches: stored.le32(28) else 0,
+    max_matches: stored.le32(32) else driver_count,
+    mark_count: stored.le32(36) else 0,
+  }
+}
+
+// The counts decide how much scratch space is allocated, so a small image can't have large ones.
+fn Header.is_possible(self) -> Bool {
+  @root < @size
+    and @driver_count <= @size / 4
+    and @slot_count <= @size / 4
+    and @max_steps <= max_steps_per_byte * Int(@size)
+    and @leaves <= @size
+    and @max_searches <= @size / 4
+    and @max_matches <= @driver_count
+    and @mark_count <= @size / 4
 }
 
 // Returns what goes between the header and the nodes, or none if its offsets don't fit in 32 bits.
@@ -113,55 +130,14 @@ pub fn encode_names(sorted_names: [Str], start: Size) -> List<u8>? {
 
 // Reads only the header. The rest is checked as lookups reach it.
 pub fn Image.open(bytes: [u8]) -> Image fails BadImage {
-  second = if bytes.size >= header_size
-      and (bytes.starts_with("DDM3") or bytes.starts_with("DDM4")) {
-    second_part(bytes, bytes.load_le32(36))
-  } else if bytes.size >= second_header_size and bytes.starts_with("DDM2") {
-    second_part(bytes, none)
-  } else if bytes.size >= first_header_size and bytes.starts_with("DDM1") {
-    none
-  } else {
-    fail :unknown_format
-  }
-
-  header = Header {
-    size: bytes.load_le32(4),
-    root: bytes.load_le32(8),
-    driver_count: bytes.load_le32(12),
-    slot_count: bytes.load_le32(16),
-    max_steps: bytes.load_le32(20),
-    second,
-  }
-
+  header = Header.decode(bytes) else fail :unknown_format
   if header.size != bytes.size { fail :wrong_size(header.size) }
-
-  // The counts decide how much scratch space is allocated, so a small image can't have large ones.
-  is_possible = header.root < bytes.size
-    and header.driver_count <= bytes.size / 4
-    and header.slot_count <= bytes.size / 4
-    and header.max_steps <= max_steps_per_byte * bytes.size
-    and header.max_matches() <= header.driver_count
-    and (second?.leaves else 0) <= bytes.size
-    and (second?.max_searches else 0) <= bytes.size / 4
-    and (second?.mark_count else 0) <= bytes.size / 4
-  if not is_possible { fail :impossible_header }
+  if not header.is_possible() { fail :impossible_header }
   Image { bytes, header }
 }
 
-fn second_part(bytes: [u8], mark_count: u32?) -> SecondPart {
-  require bytes.size >= second_header_size
-
-  SecondPart {
-    leaves: bytes.load_le32(24),
-    max_searches: bytes.load_le32(28),
-    max_matches: bytes.load_le32(32),
-    mark_count,
-    has_sets: bytes.starts_with("DDM4"),
-  }
-}
-
 pub fn Image.driver_name(self, driver: u32) -> Str fails Damaged {
-  at = @header.encoded_size() + 4 * Int(driver)
+  at = @header.format.header_size + 4 * Int(driver)
   start = @bytes.le32(at) else fail Damaged {}
   end = @bytes.le32(at + 4) else fail Damaged {}
   @bytes.slice(start, end)?.utf8() else fail Damaged {}
@@ -185,7 +161,7 @@ pub fn Image.find_driver(self, name: Str) -> u32? fails Damaged {
   claim if succeeds and result is some(driver) { @name_of(driver) == name.bytes }
   claim if @has_whole_index() { succeeds }
 
-  if @header.second is none { return @search_names(name) }
+  if @header.format is :ddm1 { return @search_names(name) }
   index = @name_index()
   layout = Layout.new(@header.driver_count)
   first = layout.first_slot(name)
@@ -206,7 +182,8 @@ pub fn Image.find_driver(self, name: Str) -> u32? fails Damaged {
 }
 
 fn Image.name_index(self) -> [u8] fails Damaged {
-  start = @bytes.le32(@header.encoded_size() + 4 * Int(@header.driver_count)) else fail Damaged {}
+  start = @bytes.le32(@header.format.header_size + 4 * Int(@header.driver_count))
+    else fail Damaged {}
   @bytes.slice(start, @bytes.size) else fail Damaged {}
 }
 
@@ -214,7 +191,7 @@ fn Image.name_index(self) -> [u8] fails Damaged {
 spec fn Image.has_whole_index(self) -> Bool {
   index = @name_index() catch _ { return false }
   layout = Layout.new(@header.driver_count)
-  @header.second is not none
+  @header.format is not :ddm1
     and (every driver in 0..@header.driver_count { @name_of(driver) is not none })
     and (every slot in 0..layout.slot_count {
       layout.number_at(index, slot) is some(number) and number <= @header.driver_count
@@ -264,7 +241,7 @@ pub fn Image.audit_names(self, names: [Str]) fails Damaged {
     every driver in 0..@header.driver_count { @name_of(driver) == names[driver].bytes }
   }
 
-  if @header.second is none or names.size != @header.driver_count { fail Damaged {} }
+  if @header.format is :ddm1 or names.size != @header.driver_count { fail Damaged {} }
   for driver in 0..@header.driver_count {
     name = @driver_name(driver)
     if name != names[driver] or @find_driver(name) != driver { fail Damaged {} }
@@ -276,7 +253,7 @@ pub fn Image.audit_names(self, names: [Str]) fails Damaged {
 
 fn Image.audit_slots(self) fails Damaged {
   claim if succeeds
-      and @header.second is not none
+      and @header.format is not :ddm1
       and (every driver in 0..@header.driver_count { @name_of(driver) is not none }) {
     @has_whole_index()
   }
@@ -300,7 +277,7 @@ fn Image.audit_slots(self) fails Damaged {
   if not has_free_slot { fail Damaged {} }
 }
 
-// The first format has no index, so this is a binary search.
+// DDM1 has no index, so this is a binary search.
 fn Image.search_names(self, name: Str) -> u32? fails Damaged {
   claim if succeeds and result is some(driver) { driver < @header.driver_count }
   claim if succeeds and result is some(driver) { @name_of(driver) == name.bytes }

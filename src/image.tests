@@ -9,7 +9,7 @@ test "the layout, worked by hand" {
 test "the header and the names read back" {
   bytes = image_of(["", "snd", "écran"])
   image = Image.open(bytes)
-  expect image.header.encode() == bytes[..first_header_size]
+  expect image.header.encode() == bytes[..Format.ddm1.header_size]
   expect [u32(0), 1, 2].map(driver => image.driver_name(driver)) == ["", "snd", "écran"]
 }
 
@@ -32,7 +32,7 @@ test "other files are refused" {
 
 test "an image that's cut short or has grown is refused" {
   bytes = image_of(["a", "bc"])
-  expect Image.open(bytes[..each(first_header_size..bytes.size)]) fails :wrong_size(39)
+  expect Image.open(bytes[..each(Format.ddm1.header_size..bytes.size)]) fails :wrong_size(39)
   expect Image.open(bytes + [0]) fails :wrong_size(39)
 }
 
@@ -43,19 +43,23 @@ test "a header can't ask for more scratch space than its image could need" {
 }
 
 test "a later format's header reads back, and can't ask for too much either" {
-  (magic, mark_count, size): (Str, u32?, Size) =
-    each(("DDM2", none, 36), ("DDM3", 5, 40), ("DDM4", 5, 40))
-  second = SecondPart {
+  (format, magic, size, mark_count): (Format, Str, Size, u32) =
+    each((:ddm2, "DDM2", 36, 0), (:ddm3, "DDM3", 40, 5), (:ddm4, "DDM4", 40, 5))
+  header = Header {
+    format,
+    size: 44,
+    root: 40,
+    driver_count: 1,
+    slot_count: 2,
+    max_steps: 4,
     leaves: 41,
     max_searches: 3,
     max_matches: 1,
     mark_count,
-    has_sets: magic == "DDM4",
   }
 
-  header = Header { size: 44, root: 40, driver_count: 1, slot_count: 2, max_steps: 4, second }
   var bytes = header.encode()
-  expect bytes.size == size and header.encoded_size() == size
+  expect bytes.size == size and format.header_size == size
   bytes.grow_to(44, 0)
   expect bytes.starts_with(magic) and Image.open(bytes).header == header
 

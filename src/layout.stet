@@ -1,12 +1,12 @@
-// What a lookup has to know to find its way around an image of any format but the first.
+// What a lookup has to know to find its way around an image of any format but DDM1.
 //
-// A lookup marks each node that it visits. From the third format on, a node's first four bytes say
-// which mark is its own, and nodes that no lookup can reach together share one. The second format
-// doesn't say, so there a node's offset picks its mark, which takes more of them.
+// A lookup marks each node that it visits. From DDM3 on, a node's first four bytes say which mark
+// is its own, and nodes that no lookup can reach together share one. DDM2 doesn't say, so there a
+// node's offset picks its mark, which takes more of them.
 
 must not panic
 
-import ./image { Damaged, Image, SecondPart }
+import ./image { Damaged, Image }
 import ./leaf { Leaf }
 import ./node { DriverBits, Link, Node, driver_bits_for }
 
@@ -15,13 +15,13 @@ const min_node_size = 8
 
 pub data Tree { bytes: [u8], leaves: u32, root: u32, driver_bits: DriverBits, has_marks: Bool }
 
-pub fn Tree.new(image: Image, second: SecondPart) -> Tree {
+pub fn Tree.new(image: Image) -> Tree {
   Tree {
     bytes: image.bytes,
-    leaves: second.leaves,
+    leaves: image.header.leaves,
     root: image.header.root,
     driver_bits: driver_bits_for(image.header.driver_count),
-    has_marks: second.mark_count is not none,
+    has_marks: image.header.format.has_marks,
   }
 }
 
@@ -35,14 +35,19 @@ pub data Room {
   drivers: Size,
 }
 
-pub fn Room.new(image: Image, second: SecondPart) -> Room {
+pub fn Room.new(image: Image) -> Room {
+  header = image.header
   Room {
-    steps: image.header.max_steps,
-    searches: second.max_searches,
-    matches: second.max_matches,
-    marks: second.mark_count else image.header.root / min_node_size + 1,
-    slots: image.header.slot_count,
-    drivers: image.header.driver_count,
+    steps: header.max_steps,
+    searches: header.max_searches,
+    matches: header.max_matches,
+    marks: if header.format.has_marks {
+      header.mark_count
+    } else {
+      header.root / min_node_size + 1
+    },
+    slots: header.slot_count,
+    drivers: header.driver_count,
   }
 }
 

@@ -2,7 +2,7 @@
 
 import ./audit { Audit, Tail }
 import ./demand { Demand }
-import ./image { Damaged, Header, Image, SecondPart, TooLarge, encode_names, header_size }
+import ./image { Damaged, Format, Header, Image, TooLarge, encode_names }
 import ./label { padding_size }
 import ./layout { Room, Tree }
 import ./name_index { Layout }
@@ -189,6 +189,9 @@ fn write_tree(entries: [Entry], edit writer: Writer, edit bytes: List<u8>) -> Su
   Subtree { offset: root, demand }
 }
 
+// DDM4's is the same, so room can be left for the header before the format is known.
+const header_size = Format.ddm3.header_size
+
 // An image, and what the audit needs to know of it.
 data Written { bytes: List<u8>, plots: List<Plot>, tails: List<Tail> }
 
@@ -206,18 +209,16 @@ fn write_image(entries: [Entry], names: [Str]) -> Written fails TooLarge {
   bytes.grow_by(padding_size, 0)
 
   header = Header {
+    format: if writer.leaves.has_sets { :ddm4 } else { :ddm3 },
     size: narrow(bytes.size),
     root: root.offset,
     driver_count,
     slot_count: writer.leaves.slot_count,
     max_steps: narrow(root.demand.steps),
-    second: SecondPart {
-      leaves,
-      max_searches: narrow(root.demand.searches),
-      max_matches: narrow(min(root.demand.matches, driver_count)),
-      mark_count: narrow(root.demand.marks),
-      has_sets: writer.leaves.has_sets,
-    },
+    leaves,
+    max_searches: narrow(root.demand.searches),
+    max_matches: narrow(min(root.demand.matches, driver_count)),
+    mark_count: narrow(root.demand.marks),
   }
 
   bytes[..header_size].copy_from(header.encode())
@@ -236,15 +237,14 @@ fn Written.audit(self, entries: [Entry], rules: [Rule], drivers: Drivers) fails 
   }
 
   opened = Image.open(@bytes) catch _ { fail Damaged {} }
-  second = opened.header.second else fail Damaged {}
   opened.audit_names(drivers.names)
   drivers.audit_ids(rules)
 
   var numbers = Map<u32, Size>()
   for number, plot in @plots { numbers[plot.offset] = number }
   audit = Audit {
-    tree: Tree.new(opened, second),
-    room: Room.new(opened, second),
+    tree: Tree.new(opened),
+    room: Room.new(opened),
     entries,
     plots: @plots,
     tails: @tails,

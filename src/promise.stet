@@ -61,10 +61,10 @@ spec data Identity { bytes: List<u8> }
 pub spec fn is_image_of(image: Image, rules: [Rule]) -> Bool {
   opaque
 
-  claim if result { image.has_sound_names() and image.header.second is not none }
+  claim if result { image.has_sound_names() and image.header.format is not :ddm1 }
 
   image.has_sound_names()
-    and image.header.second is not none
+    and image.header.format is not :ddm1
     and (every rule in rules { image.has_driver(rule.driver.bytes) and fits_in_hit(rule) })
     and every identity: Identity {
       if is_utf8(identity.bytes) { works_for(image, rules, identity.bytes) }
@@ -72,9 +72,9 @@ pub spec fn is_image_of(image: Image, rules: [Rule]) -> Bool {
 }
 
 pub spec fn works_for(image: Image, rules: [Rule], identity: [u8]) -> Bool {
-  second = image.header.second else return false
-  graph = Graph { tree: Tree.new(image, second), text: identity }
-  is_intact(graph, Room.new(image, second)) and every hit: Hit {
+  if image.header.format is :ddm1 { return false }
+  graph = Graph { tree: Tree.new(image), text: identity }
+  is_intact(graph, Room.new(image)) and every hit: Hit {
     graph.reaches(:hit(hit)) == any rule in rules { is_hit_of(image, rule, identity, hit) }
   }
 }
@@ -95,9 +95,9 @@ pub spec fn are_ids(ids: [u32], image: Image, rules: [Rule]) -> Bool {
 }
 
 pub proof fn audit_is_enough(audit: Audit, image: Image, rules: [Rule], ids: [u32]) {
-  require image.header.second is some(second)
-    and audit.tree == Tree.new(image, second)
-    and audit.room == Room.new(image, second)
+  require image.header.format is not :ddm1
+    and audit.tree == Tree.new(image)
+    and audit.room == Room.new(image)
   require audit.has_passed(),
     image.has_sound_names(),
     are_entries(audit.entries, rules, ids),

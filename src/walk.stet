@@ -21,7 +21,7 @@ import ./graph {
   start_place, starts_of, step_place, tail_of,
 }
 import ./haystack { Buffer, Haystack, block_size, byte_of, can_copy, in_place, padded }
-import ./image { Damaged, Image, SecondPart }
+import ./image { Damaged, Image }
 import ./intact {
   are_marked_apart, finds_only, fits_stack, has_room, is_all_readable, is_intact, is_readable,
   is_readable_leaf, plain_sides, plain_sides_rise, waiting_count,
@@ -67,10 +67,10 @@ type Scratch {
 
 pub spec fn Walk.has(self, room: Room) -> Bool { @scratch.has(room) }
 
-pub fn Walk.new(image: Image, second: SecondPart) -> Walk {
-  claim result.tree == Tree.new(image, second) and result.has(Room.new(image, second))
+pub fn Walk.new(image: Image) -> Walk {
+  claim result.tree == Tree.new(image) and result.has(Room.new(image))
 
-  (tree, room) = (Tree.new(image, second), Room.new(image, second))
+  (tree, room) = (Tree.new(image), Room.new(image))
   Walk {
     tree,
     buffer: Buffer.new(),

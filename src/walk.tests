@@ -9,15 +9,11 @@ fn image_for(patterns: [Text]) -> List<u8> {
   pack(List.filled_by(patterns.size, n => Rule { pattern: patterns[n], driver: "d{n}" }))
 }
 
-fn walk_for(image: Image) -> Walk {
-  Walk.new(image, image.header.second else panic("pack writes the current format"))
-}
-
 // Returns what a walk visits. It fails if the image's header allows too little room.
 fn visits(bytes: [u8], identity: Str) -> List<Visit> {
   opened = Image.open(bytes)
-  var walk = walk_for(opened)
-  var ranking = Ranking.new(opened.header.driver_count, opened.header.max_matches())
+  var walk = Walk.new(opened)
+  var ranking = Ranking.new(opened.header.driver_count, opened.header.max_matches)
   var seen = List<Visit>()
   walk.run(identity, edit ranking, visit => seen.push(visit))
   expect Set.of(seen).size == seen.size
@@ -68,7 +64,7 @@ test "a lookup among many rules visits only the nodes on its way" {
 test "no mark outlasts the clock's restart" {
   bytes = image_for(["*a*b*"])
   opened = Image.open(bytes)
-  var walk = walk_for(opened), ranking = Ranking.new(1, 1), tail_count = 0
+  var walk = Walk.new(opened), ranking = Ranking.new(1, 1), tail_count = 0
   for _ in 0..20_000 {
     walk.run("ab", edit ranking, visit => tail_count += Int(visit is :tail(_)))
   }
@@ -79,9 +75,9 @@ test "no mark outlasts the clock's restart" {
 // Returns how many visits a walk makes, which are all different even if it fails.
 fn visit_count(bytes: [u8], identity: Str) -> (Size, Bool) {
   opened = Image.open(bytes) catch _ { return (0, false) }
-  second = opened.header.second else return (0, false)
-  var walk = Walk.new(opened, second), seen = Set<Visit>(), has_succeeded = true
-  var ranking = Ranking.new(opened.header.driver_count, opened.header.max_matches())
+  if opened.header.format is :ddm1 { return (0, false) }
+  var walk = Walk.new(opened), seen = Set<Visit>(), has_succeeded = true
+  var ranking = Ranking.new(opened.header.driver_count, opened.header.max_matches)
   walk.run(identity, edit ranking, visit => { expect seen.add(visit) }) catch _ {
     has_succeeded = false
   }

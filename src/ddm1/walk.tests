@@ -18,7 +18,7 @@ fn max_steps_for(patterns: [Text]) -> u32 {
 fn visits(bytes: [u8], identity: Str) -> List<(Size, u32)> {
   opened = Image.open(bytes)
   var walk = Walk.new(opened)
-  var ranking = Ranking.new(opened.header.driver_count, opened.header.max_matches())
+  var ranking = Ranking.new(opened.header.driver_count, opened.header.max_matches)
   var places = List<(Size, u32)>()
   walk.run(opened, identity, edit ranking, step => places.push((step.position, step.node)))
   expect Set.of(places).size == places.size

@@ -1,6 +1,6 @@
 // Packs rules in DDM1, as the package used to, for the tests that those images still work.
 
-import /src/image { Header, encode_names, first_header_size, max_steps_per_byte }
+import /src/image { Format, Header, encode_names, max_steps_per_byte }
 import /src/ddm1/node { padding_size }
 import /src/pattern { set_open, tokenize }
 import /src/packing { BadRules, Rule }
@@ -11,20 +11,22 @@ pub fn pack(rules: [Rule]) -> List<u8> fails BadRules {
   names.dedup()
   entries = entries_for(rules, names)
 
-  var bytes = List.filled(first_header_size, u8(0))
-  bytes.append(encode_names(names, first_header_size) else fail :too_large)
+  var bytes = List.filled(Format.ddm1.header_size, u8(0))
+  bytes.append(encode_names(names, Format.ddm1.header_size) else fail :too_large)
   nodes = tree.write(entries, edit bytes) catch image.TooLarge(_) { fail :too_large }
   bytes.grow_by(padding_size, 0)
 
   header = Header {
+    format: :ddm1,
     size: u32.of(bytes.size) else fail :too_large,
     root: nodes.root,
     driver_count: u32(names.size),
     slot_count: nodes.slot_count,
     max_steps: u32.of(min(nodes.max_steps, max_steps_per_byte * bytes.size)) else fail :too_large,
+    max_matches: u32(names.size),
   }
 
-  bytes[..first_header_size].copy_from(header.encode())
+  bytes[..Format.ddm1.header_size].copy_from(header.encode())
   bytes
 }
 
