@@ -6,14 +6,15 @@
 pub module
 
 import ./src/aliases
+import ./src/ddm1/walk as ddm1_walk
 import ./src/image { Image, name_is_found }
-import ./src/layout { Room, Tree }
 import ./src/packing
 import ./src/promise {
   are_offers_for, blocks_by_name, is_answer, is_image_of, ranked_is_answer, works_for,
 }
 import ./src/ranking { Ranking, is_ranked }
-import ./src/ddm1/walk as ddm1_walk
+import ./src/room { Room }
+import ./src/tree { Tree }
 import ./src/walk { Walk }
 
 pub type Rule = packing.Rule

@@ -21,11 +21,11 @@ import ./intact {
   has_room, height, is_all_readable, is_intact, is_marked, is_readable, is_readable_leaf, is_tree,
   number_of, plain_sides, waiting_count,
 }
-import ./layout { Room, Tree }
 import ./leaf { Leaf, exact_ending, open_ending, tail_slot }
 import ./node { Link, Node, Width, child_is_in_its_slot, is_key_at, key_at, low_bytes }
 import ./pattern { count_literals, count_sets, literals_in, set_open, sets_in, stretch }
 import ./ranking { Hit, Numbers }
+import ./room { Room }
 import ./root { Starts, starts_for }
 import ./search { after_finder, chain_offset, may_start }
 import ./spelling {
@@ -33,7 +33,8 @@ import ./spelling {
   finder_misses_nothing, forward_chain_fits, has_at, is_forward_chain, is_literal, is_tail,
   passes_finder, tail_fits_as_tokens,
 }
-import ./tree { Entry, Plot }
+import ./tree { Tree }
+import ./writer { Entry, Plot }
 
 // A tail's tokens start with its stretch.
 pub data Tail { offset: Size, tokens: List<u8> }

@@ -4,12 +4,12 @@
 import ./chain { after_chain, fit_forward }
 import ./glob { label_end, nowhere }
 import ./haystack { padded }
-import ./layout { Tree }
 import ./leaf { Leaf, exact_ending, open_ending, tail_fits }
 import ./node { Link, Node }
 import ./ranking { Hit }
 import ./root { Starts, starts_for }
 import ./search { after_finder_at, may_start }
+import ./tree { Tree }
 
 pub spec type Place =
   | root

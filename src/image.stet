@@ -4,7 +4,7 @@
 //   bounds   the offset at which each driver's name starts, and at which the last one ends
 //   names    the drivers' names in byte order. A driver's id is its position among them
 //   index    of the names (name_index.stet)
-//   nodes    each after its children (tree.stet)
+//   nodes    each after its children (writer.stet)
 //   leaves   each distinct leaf and tail once (leaf.stet)
 //   padding
 //
@@ -14,14 +14,14 @@
 
 must not panic
 
-import ./name_index { Layout }
+import ./name_index { NameIndex }
 
 // The four bytes that start an image say which of these it is. All are read, but `pack` only writes
 // the last two.
 //
 //   DDM1  has its own kind of node (ddm1/node.stet), and no leaves or index of names
 //   DDM2  added those, and today's nodes
-//   DDM3  added a mark to each node (layout.stet), and lets a leaf borrow its label
+//   DDM3  added a mark to each node (tree.stet), and lets a leaf borrow its label
 //   DDM4  is DDM3 with sets. It has its own magic so that a version which knows nothing of sets
 //         refuses the image, and doesn't silently miss drivers
 pub table Format | magic: Str | header_size: Size | has_marks: Bool {
@@ -163,7 +163,7 @@ pub fn Image.find_driver(self, name: Str) -> u32? fails Damaged {
 
   if @header.format is :ddm1 { return @search_names(name) }
   index = @name_index()
-  layout = Layout.new(@header.driver_count)
+  layout = NameIndex.new(@header.driver_count)
   first = layout.first_slot(name)
   for attempt in 0..layout.slot_count {
     invariant every slot in 0..layout.slot_count {
@@ -190,7 +190,7 @@ fn Image.name_index(self) -> [u8] fails Damaged {
 // Whether every search of the index ends at a driver or at a free slot.
 spec fn Image.has_whole_index(self) -> Bool {
   index = @name_index() catch _ { return false }
-  layout = Layout.new(@header.driver_count)
+  layout = NameIndex.new(@header.driver_count)
   @header.format is not :ddm1
     and (every driver in 0..@header.driver_count { @name_of(driver) is not none })
     and (every slot in 0..layout.slot_count {
@@ -258,7 +258,7 @@ fn Image.audit_slots(self) fails Damaged {
     @has_whole_index()
   }
 
-  (index, layout) = (@name_index(), Layout.new(@header.driver_count))
+  (index, layout) = (@name_index(), NameIndex.new(@header.driver_count))
   var has_free_slot = false
   for slot in 0..layout.slot_count {
     invariant every done in 0..slot {

@@ -5,10 +5,11 @@ import ./chain { is_whole_chain }
 import ./glob { nowhere }
 import ./graph { Graph, Place, driver_of, leaf_of, node_of, plain_node_of, starts_of, tail_of }
 import ./haystack { padded }
-import ./layout { Room, Tree }
 import ./leaf { exact_ending, is_whole_tail, open_ending }
 import ./node { Link, Node }
 import ./ranking { Numbers }
+import ./room { Room }
+import ./tree { Tree }
 
 pub spec fn is_intact(graph: Graph, room: Room) -> Bool {
   opaque

@@ -5,22 +5,22 @@ must not panic
 
 import ./hashing { hash_bytes }
 
-pub data Layout { slot_count: u32, width: Width } where slot_count > 0
+pub data NameIndex { slot_count: u32, width: Width } where slot_count > 0
 
 type Width = Int where 1 <= it <= 4
 
 // A third of the slots stay free, which keeps searches short.
-pub fn Layout.new(driver_count: u32) -> Layout {
+pub fn NameIndex.new(driver_count: u32) -> NameIndex {
   require driver_count < 1 << 30
 
-  Layout {
+  NameIndex {
     slot_count: driver_count + driver_count / 2 + 1,
     width: max(1, driver_count.bit_width().ceil_div(8)),
   }
 }
 
 // Returns the slot to try after this many others, going round at the end.
-pub inline fn Layout.slot(self, first: u32, attempt: u32) -> Size {
+pub inline fn NameIndex.slot(self, first: u32, attempt: u32) -> Size {
   require first < @slot_count, attempt < @slot_count
   claim result < @slot_count
 
@@ -28,18 +28,18 @@ pub inline fn Layout.slot(self, first: u32, attempt: u32) -> Size {
   if slot < @slot_count { slot } else { slot - @slot_count }
 }
 
-pub fn Layout.first_slot(self, name: [u8]) -> u32 {
+pub fn NameIndex.first_slot(self, name: [u8]) -> u32 {
   claim result < @slot_count
 
   u32((u64(hash_bytes(name)) * @slot_count) >> 32)
 }
 
 // Returns the number in a slot, or none if the bytes end too soon.
-pub inline fn Layout.number_at(self, index: [u8], slot: Size) -> u32? {
+pub inline fn NameIndex.number_at(self, index: [u8], slot: Size) -> u32? {
   (try index.le32(slot * @width)) & (u32(0xffff_ffff) >> (32 - 8 * @width))
 }
 
-pub fn Layout.encode(self, names: [Str]) -> List<u8> {
+pub fn NameIndex.encode(self, names: [Str]) -> List<u8> {
   require names.size < @slot_count
 
   var slots = List.filled(@slot_count, u32(0))

@@ -1,6 +1,6 @@
 // A plain node, which is a label and the ways on from its end.
 //
-// It comes after its mark (layout.stet), and has
+// It comes after its mark (tree.stet), and has
 //   4 bytes  the number of slots
 //   1 byte   each for the hash's seed, the sizes of a key and of a link, less one, and the number of sides
 //   a label  what all its patterns have next (label.stet)

@@ -4,14 +4,15 @@ import ./audit { Audit, Tail }
 import ./demand { Demand }
 import ./image { Damaged, Format, Header, Image, TooLarge, encode_names }
 import ./label { padding_size }
-import ./layout { Room, Tree }
-import ./name_index { Layout }
+import ./name_index { NameIndex }
 import ./node { driver_bits_for }
 import ./pattern { BadPattern, set_open, stretch, tokens_of, write_tokens }
 import ./promise { audit_is_enough, is_image_of }
+import ./room { Room }
 import ./root { put_root }
 import ./spelling { check }
-import ./tree { Entry, Plot, Subtree, Writer }
+import ./tree { Tree }
+import ./writer { Entry, Plot, Subtree, Writer }
 
 // A driver's claim to the devices whose whole identity matches a pattern. In the pattern, `?` is
 // any one character and `*` is any number of them. A set such as `[0-9a]` is any one
@@ -199,7 +200,7 @@ fn write_image(entries: [Entry], names: [Str]) -> Written fails TooLarge {
   var bytes = List.filled(header_size, u8(0))
   bytes.append(encode_names(names, header_size) else fail TooLarge {})
   driver_count = u32(names.size)
-  bytes.append(Layout.new(driver_count).encode(names))
+  bytes.append(NameIndex.new(driver_count).encode(names))
 
   var writer = Writer.new(driver_bits_for(driver_count))
   root = write_tree(entries, edit writer, edit bytes)

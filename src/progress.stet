@@ -4,12 +4,12 @@
 import ./chain { more_room_forward }
 import ./graph { Graph, Place, Route, finder_of, first_edge, last_edge }
 import ./intact { Edge, are_unlike, is_intact, is_tree }
-import ./layout
+import ./room { Room }
 
 // A round follows one of a search's starts, or the root, as far as the next searching nodes.
 pub spec data Progress {
   graph: Graph,
-  room: layout.Room,
+  room: Room,
   pending: List<Place>,  // Found in this round, and yet to be handled.
   done: List<Place> = [],
   recent: List<Place> = [],    // Done in this round.
@@ -18,7 +18,7 @@ pub spec data Progress {
   cursor: Int = 0,             // The last of those has had its rounds for the starts before this.
 }
 
-pub spec fn Progress.new(graph: Graph, room: layout.Room) -> Progress {
+pub spec fn Progress.new(graph: Graph, room: Room) -> Progress {
   Progress { graph, room, pending: graph.branches(:root) }
 }
 
@@ -156,7 +156,7 @@ proof fn are_in_step(graph: Graph, from: Place, to: Place, other_from: Place, ot
   }
 }
 
-pub proof fn starts_sound(graph: Graph, room: layout.Room) {
+pub proof fn starts_sound(graph: Graph, room: Room) {
   spec progress = Progress.new(graph, room)
 
   require is_intact(graph, room)

@@ -1,15 +1,16 @@
 // What the package promises of a lookup, and what that takes of an image. Only proofs use this.
 
-import ./audit { Audit, gives, has_its_entries, is_always_intact, counts_fit }
+import ./audit { Audit, counts_fit, gives, has_its_entries, is_always_intact }
 import ./graph { Graph }
 import ./image { Image, names_differ }
 import ./intact { is_intact }
-import ./layout { Room, Tree }
 import ./meaning { literal_count, matches, set_count }
 import ./packing { Rule, are_entries }
 import ./pattern { tokens_count_the_same, tokens_mean_the_same, tokens_of }
 import ./ranking { Hit, Match, Ranking, is_ranked }
-import ./tree { Entry }
+import ./room { Room }
+import ./tree { Tree }
+import ./writer { Entry }
 
 // Whether these are the right matches for a device with these identities.
 pub spec fn is_answer(found: [Match], rules: [Rule], blocked: [Text], identities: [Str]) -> Bool {

@@ -1,6 +1,6 @@
 // A searching node, which follows a stretch, and so may start at any later position.
 //
-//   4 bytes   its mark (layout.stet)
+//   4 bytes   its mark (tree.stet)
 //   a chain   segments that all its patterns have next, each followed by another stretch
 //   a finder  a sketch of its label, or a filter if that's empty and the node has keys
 //   a plain node

@@ -8,10 +8,10 @@ must not panic
 import ./graph { node_of }
 import ./haystack { Haystack }
 import ./image { Damaged }
-import ./layout { Tree }
 import ./leaf { is_whole_tail, latest_start, tail_fits, tail_slot }
 import ./marks { Marks }
 import ./node { Node }
+import ./tree { Tree }
 
 // A searching node or a tail covers all positions at once.
 pub type Visit = node(offset: u32, position: Size) | search(offset: u32) | tail(offset: Size)

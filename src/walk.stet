@@ -27,7 +27,6 @@ import ./intact {
   is_readable_leaf, plain_sides, plain_sides_rise, waiting_count,
 }
 import ./lanes
-import ./layout { Room, Tree }
 import ./leaf { Leaf, exact_ending, is_whole_tail, latest_start, open_ending }
 import ./marks { Marks }
 import ./node { Link, Node }
@@ -36,8 +35,10 @@ import ./progress {
   skip_is_sound, starts_sound, visit_is_sound,
 }
 import ./ranking { Hit, Numbers, Ranking, fit_in }
+import ./room { Room }
 import ./root { starts_for }
 import ./search { after_finder, chain_offset, finder_candidates }
+import ./tree { Tree }
 import ./visits { Visit, Visits, is_start_count }
 
 pub type Walk { pub readonly tree: Tree, buffer: Buffer, scratch: Scratch }
