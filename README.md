@@ -183,7 +183,7 @@ A node branches on up to eight bytes at once, by a perfect hash, or on a whole s
 
 | In src/ | |
 |-|-|
-| image.stet, name_index.stet, tree.stet, room.stet | The header, the drivers' names, and how the formats differ |
+| image.stet, header.stet, names.stet, name_index.stet, tree.stet, room.stet | The header, the drivers' names, and how the formats differ |
 | root.stet, node.stet, search.stet, leaf.stet | The kinds of node, and the leaves |
 | label.stet, charset.stet, chain.stet, hashing.stet, lanes.stet | A node's text, sets and keys, and how they're matched |
 | aliases.stet | Reading an alias list |

@@ -7,7 +7,10 @@ pub module
 
 import ./src/aliases
 import ./src/ddm1/walk as ddm1_walk
-import ./src/image { Image, name_is_found }
+import ./src/errors
+import ./src/image { Image }
+import ./src/name_index { find_driver, has_sound_names, name_is_found }
+import ./src/names { has_driver }
 import ./src/packing
 import ./src/promise {
   are_offers_for, blocks_by_name, is_answer, is_image_of, ranked_is_answer, works_for,
@@ -21,8 +24,8 @@ pub type Rule = packing.Rule
 pub type Match = ranking.Match
 pub type BadAliases = aliases.BadAliases
 pub type BadRules = packing.BadRules
-pub type BadImage = image.BadImage
-pub type Damaged = image.Damaged
+pub type BadImage = errors.BadImage
+pub type Damaged = errors.Damaged
 
 // Returns the rules of an alias list, in order. Each line is `alias PATTERN DRIVER`, unless it's
 // empty or starts with `#`. Any other line, a comment after an alias, a CR that no LF follows or a
@@ -64,7 +67,7 @@ pub type Matcher {
       and walk.has(Room.new(@image))
       and @ranking.capacity() == @image.header.max_matches
   }
-  claim if @image.has_sound_names() { blocks_by_name(@ranking, @image, @blocked) }
+  claim if has_sound_names(@image) { blocks_by_name(@ranking, @image, @blocked) }
 
 // Whether the matcher's image was packed from these rules.
 pub spec fn Matcher.holds(self, rules: [Rule]) -> Bool { is_image_of(@image, rules) }
@@ -104,11 +107,11 @@ pub fn Matcher.block(edit self, driver: Str) -> Bool fails Damaged {
   claim never allocates
   claim never panics
   claim terminates
-  claim if @image.has_sound_names() { succeeds and result == @image.has_driver(driver.bytes) }
+  claim if has_sound_names(@image) { succeeds and result == has_driver(@image, driver.bytes) }
   claim if succeeds { @blocked_names() == (old self).blocked_names() + [driver] }
 
   proof name_is_found(@image, driver)
-  found = @image.find_driver(driver)
+  found = find_driver(@image, driver)
   if found is some(id) { @ranking.block(id) }
   @blocked = proof_only(@blocked + [driver])
   found is not none

@@ -7,6 +7,7 @@ part proofs/audit, proofs/audit_contents, proofs/audit_shape
 
 import ./chain { Chain }
 import ./demand { Demand }
+import ./errors { Damaged }
 import ./glob {
   ends_in_order, fits, is_label, label_end, label_step, literal_step, nowhere, same_rest_fits,
 }
@@ -15,7 +16,6 @@ import ./graph {
   starts_of, tail_of,
 }
 import ./haystack { padded }
-import ./image { Damaged }
 import ./intact {
   Edge, Sought, are_marked_apart, are_unlike, finds_at_most, finds_only, fits_stack, has_own_marks,
   has_room, height, is_all_readable, is_intact, is_marked, is_readable, is_readable_leaf, is_tree,

@@ -15,9 +15,9 @@ part proofs/chain
 
 import masks { bitmask_x32 }
 
+import ./errors { Damaged, TooLarge }
 import ./glob { ends_in_order, label_end, nowhere, takes_enough }
 import ./haystack { Haystack, block_size, padded }
-import ./image { Damaged, TooLarge }
 import ./label { Label, after_label, is_whole_label, padding_size, put_label, tokens_at }
 import ./lanes
 import ./pattern { set_open }

@@ -1,7 +1,7 @@
 // Writes a plain node (node.stet).
 
 import ./arranger { Arranger }
-import ./image { TooLarge }
+import ./errors { TooLarge }
 import ./label { put_label }
 import ./node { Link, Width }
 

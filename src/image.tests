@@ -1,4 +1,6 @@
+import ./header { Format }
 import ./image_helpers { image_of }
+import ./names { driver_name }
 
 test "the layout, worked by hand" {
   header: List<u8> = [39, 0, 0, 0, 0, 0, 0, 0, 2, 0, 0, 0, 1, 0, 0, 0, 2, 0, 0, 0]
@@ -10,19 +12,7 @@ test "the header and the names read back" {
   bytes = image_of(["", "snd", "écran"])
   image = Image.open(bytes)
   expect image.header.encode() == bytes[..Format.ddm1.header_size]
-  expect [u32(0), 1, 2].map(driver => image.driver_name(driver)) == ["", "snd", "écran"]
-}
-
-test "a driver is found by its whole name, in byte order" {
-  names: List<Str> = ["", "Snd", "snd", "snd_hda", "écran"]
-  bytes = image_of(names[..each(0..=5)])
-  image = Image.open(bytes)
-  for driver, name in names {
-    expect image.find_driver(name)
-      == if driver < image.header.driver_count { u32(driver) } else { none }
-  }
-
-  expect image.find_driver("sn") is none
+  expect [u32(0), 1, 2].map(driver => driver_name(image, driver)) == ["", "snd", "écran"]
 }
 
 test "other files are refused" {
@@ -65,11 +55,4 @@ test "a later format's header reads back, and can't ask for too much either" {
 
   bytes.store_le32(each(24, 28, 32, size - 4), 45)
   expect Image.open(bytes) fails :impossible_header
-}
-
-test "a name that's outside the image or isn't text is refused" {
-  var bytes = image_of(["a"])
-  bytes[each(24, 28, 32)] = 0xff
-  image = Image.open(bytes)
-  expect image.driver_name(0) fails Damaged {}
 }

@@ -1,5 +1,6 @@
-import ./image { Format, Header, encode_names }
+import ./header { Format, Header }
 import ./label { padding_size }
+import ./names { encode_names }
 
 // Returns a part of an image, followed by the padding that lets it be read.
 pub fn padded_image(bytes: [u8], padding: Size = padding_size) -> List<u8> {

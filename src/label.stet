@@ -6,12 +6,12 @@ must not panic
 import masks { bitmask_x16 }
 
 import ./charset
+import ./errors { Damaged, TooLarge }
 import ./glob {
   cuts_set, label_end, mismatch_lasts, next_prefix, next_step, nowhere, prefix_end,
   same_bytes_match, step_end, token_end,
 }
 import ./haystack { Haystack, padded }
-import ./image { Damaged, TooLarge }
 import ./pattern { blank, set_close, set_open }
 
 // One test shows that all of a usual node's fields are inside the image, so this many bytes have to

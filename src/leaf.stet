@@ -21,9 +21,9 @@
 must not panic
 
 import ./chain { Chain, after_chain, fit_backward, is_whole_chain }
+import ./errors { Damaged }
 import ./glob { label_end }
 import ./haystack { Haystack }
-import ./image { Damaged }
 import ./label { Label, after_label, is_whole_label, padding_size, tokens_at }
 import ./ranking { Hit }
 

@@ -2,8 +2,8 @@
 // their counts or drivers share their text.
 
 import ./chain { put_chain }
+import ./errors { TooLarge }
 import ./hashing { hash_bytes }
-import ./image { TooLarge }
 import ./label { put_label }
 import ./leaf {
   borrowed_label, counts_end, exact_ending, open_ending, tail_ending, wide_counts, with_sets,

@@ -2,7 +2,7 @@
 
 must not panic
 
-import ./image { Damaged }
+import ./errors { Damaged }
 
 // This has room for any position in an identity, or index in a list, and for the one after it.
 pub type Mark = Int where 0 <= it < span

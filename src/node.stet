@@ -11,9 +11,9 @@
 
 must not panic
 
+import ./errors { Damaged }
 import ./hashing { Shape }
 import ./haystack { Haystack, byte_of }
-import ./image { Damaged }
 import ./label { Label, padding_size }
 
 pub const max_key_size = 8

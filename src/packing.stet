@@ -2,9 +2,13 @@
 
 import ./audit { Audit, Tail }
 import ./demand { Demand }
-import ./image { Damaged, Format, Header, Image, TooLarge, encode_names }
+import ./errors { Damaged, TooLarge }
+import ./header { Format, Header }
+import ./image { Image }
 import ./label { padding_size }
+import ./name_audit { audit_names }
 import ./name_index { NameIndex }
+import ./names { encode_names }
 import ./node { driver_bits_for }
 import ./pattern { BadPattern, set_open, stretch, tokens_of, write_tokens }
 import ./promise { audit_is_enough, is_image_of }
@@ -238,7 +242,7 @@ fn Written.audit(self, entries: [Entry], rules: [Rule], drivers: Drivers) fails 
   }
 
   opened = Image.open(@bytes) catch _ { fail Damaged {} }
-  opened.audit_names(drivers.names)
+  audit_names(opened, drivers.names)
   drivers.audit_ids(rules)
 
   var numbers = Map<u32, Size>()

@@ -2,9 +2,11 @@
 
 import ./audit { Audit, counts_fit, gives, has_its_entries, is_always_intact }
 import ./graph { Graph }
-import ./image { Image, names_differ }
+import ./image { Image }
 import ./intact { is_intact }
 import ./meaning { literal_count, matches, set_count }
+import ./name_index { has_sound_names, names_differ }
+import ./names { has_driver, name_of }
 import ./packing { Rule, are_entries }
 import ./pattern { tokens_count_the_same, tokens_mean_the_same, tokens_of }
 import ./ranking { Hit, Match, Ranking, is_ranked }
@@ -62,11 +64,11 @@ spec data Identity { bytes: List<u8> }
 pub spec fn is_image_of(image: Image, rules: [Rule]) -> Bool {
   opaque
 
-  claim if result { image.has_sound_names() and image.header.format is not :ddm1 }
+  claim if result { has_sound_names(image) and image.header.format is not :ddm1 }
 
-  image.has_sound_names()
+  has_sound_names(image)
     and image.header.format is not :ddm1
-    and (every rule in rules { image.has_driver(rule.driver.bytes) and fits_in_hit(rule) })
+    and (every rule in rules { has_driver(image, rule.driver.bytes) and fits_in_hit(rule) })
     and every identity: Identity {
       if is_utf8(identity.bytes) { works_for(image, rules, identity.bytes) }
     }
@@ -82,7 +84,7 @@ pub spec fn works_for(image: Image, rules: [Rule], identity: [u8]) -> Bool {
 
 spec fn is_hit_of(image: Image, rule: Rule, identity: [u8], hit: Hit) -> Bool {
   hit.driver < image.header.driver_count
-    and image.name_of(hit.driver) == rule.driver.bytes
+    and name_of(image, hit.driver) == rule.driver.bytes
     and matches(rule.pattern.bytes, identity)
     and literal_count(rule.pattern.bytes) == hit.literals()
     and set_count(rule.pattern.bytes) == hit.sets()
@@ -91,7 +93,7 @@ spec fn is_hit_of(image: Image, rule: Rule, identity: [u8], hit: Hit) -> Bool {
 pub spec fn are_ids(ids: [u32], image: Image, rules: [Rule]) -> Bool {
   ids.size == rules.size and every index in 0..rules.size {
     ids[index] < image.header.driver_count
-      and image.name_of(ids[index]) == rules[index].driver.bytes
+      and name_of(image, ids[index]) == rules[index].driver.bytes
   }
 }
 
@@ -100,7 +102,7 @@ pub proof fn audit_is_enough(audit: Audit, image: Image, rules: [Rule], ids: [u3
     and audit.tree == Tree.new(image)
     and audit.room == Room.new(image)
   require audit.has_passed(),
-    image.has_sound_names(),
+    has_sound_names(image),
     are_entries(audit.entries, rules, ids),
     are_ids(ids, image, rules)
   claim is_image_of(image, rules)
@@ -132,7 +134,7 @@ proof fn hit_is_of_rule(
   hit: Hit,
 ) {
   require audit.has_passed(),
-    image.has_sound_names(),
+    has_sound_names(image),
     are_entries(audit.entries, rules, ids),
     are_ids(ids, image, rules),
     is_utf8(identity)
@@ -157,7 +159,7 @@ proof fn hit_is_of_rule(
 // Whether the drivers that a ranking leaves out are those with these names.
 pub spec fn blocks_by_name(ranking: Ranking, image: Image, blocked: [Text]) -> Bool {
   every id in 0..image.header.driver_count {
-    ranking.blocked_ids.has(id) == any name in blocked { image.name_of(id) == name.bytes }
+    ranking.blocked_ids.has(id) == any name in blocked { name_of(image, id) == name.bytes }
   }
 }
 
@@ -191,9 +193,9 @@ pub proof fn ranked_is_answer(
       each.driver == rule.driver and each.counts() >= counts_of(rule)
     }
   } by {
-    prove image.has_driver(rule.driver.bytes) and fits_in_hit(rule)
+    prove has_driver(image, rule.driver.bytes) and fits_in_hit(rule)
     prove every id in 0..image.header.driver_count {
-      if image.name_of(id) == rule.driver.bytes and matches_device(rule, identities) {
+      if name_of(image, id) == rule.driver.bytes and matches_device(rule, identities) {
         offers.has(Hit.new(id, u32(counts_of(rule).0), u32(counts_of(rule).1)))
       }
     }

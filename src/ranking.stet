@@ -2,7 +2,9 @@
 
 must not panic
 
-import ./image { Damaged, Image }
+import ./errors { Damaged }
+import ./image { Image }
+import ./names { driver_name, name_of }
 
 // A driver that has a matching pattern. Both counts are of its most specific one.
 pub data Match {
@@ -184,7 +186,7 @@ pub spec fn Ranking.has_ranked(self, matches: [Match], image: Image, offers: [Hi
         and not @blocked_ids.has(hit.driver)
         and matches[index].literals == hit.literals()
         and matches[index].sets == hit.sets()
-        and image.name_of(hit.driver) == matches[index].driver.bytes
+        and name_of(image, hit.driver) == matches[index].driver.bytes
     })
     and every offer in offers {
       @blocked_ids.has(offer.driver)
@@ -209,13 +211,13 @@ pub fn Ranking.finish(edit self, image: Image, edit matches: [Match]) -> Size fa
         not @is_blocked(hit.driver)
           and matches[index].literals == hit.literals()
           and matches[index].sets == hit.sets()
-          and matches[index].driver == image.driver_name(hit.driver)
+          and matches[index].driver == driver_name(image, hit.driver)
       }
   }
 
   spec offers = (old self).all_offers()
   claim if succeeds { @has_ranked(matches[..result], image, offers) }
-  claim if every offer in offers { image.name_of(offer.driver) is not none } { succeeds }
+  claim if every offer in offers { name_of(image, offer.driver) is not none } { succeeds }
 
   size = @size
   @clear()
@@ -224,7 +226,7 @@ pub fn Ranking.finish(edit self, image: Image, edit matches: [Match]) -> Size fa
   proof permutation_has_same_items(ranked, (old @hits)[..size])
   for index, hit in ranked {
     prove offers.has(hit)
-    driver = image.driver_name(hit.driver)
+    driver = driver_name(image, hit.driver)
     matches[index] = Match {
       driver,
       literals: hit.literals(),

@@ -1,6 +1,6 @@
 import ./image_helpers { image_of }
 
-const names: List<Text> = ["a", "b", "c", "d", "e"]
+const drivers: List<Text> = ["a", "b", "c", "d", "e"]
 
 type Few = u32 where it < 5
 
@@ -13,7 +13,7 @@ fn plain_ranking(offers: [(Few, Few, Few)]) -> List<Match> {
 
   matches = best.map((driver, counts) => {
     Match {
-      driver: names[driver],
+      driver: drivers[driver],
       literals: counts.0,
       sets: counts.1,
       is_tied: best.count((_, other) => other == counts) > 1,
@@ -24,7 +24,7 @@ fn plain_ranking(offers: [(Few, Few, Few)]) -> List<Match> {
 }
 
 test "each lookup gets its own drivers, at their best" (lookups: List<List<(Few, Few, Few)>>) {
-  bytes = image_of(names.map(name => name[..]))
+  bytes = image_of(drivers.map(name => name[..]))
   image = Image.open(bytes)
   var ranking = Ranking.new(5, 5), matches = [Match { driver: "", literals: 0, is_tied: false }; 5]
   for offers in lookups {
@@ -37,7 +37,7 @@ test "each lookup gets its own drivers, at their best" (lookups: List<List<(Few,
 test "a lookup ranks its identities' drivers together, though each has room for just one" (
   lookups: List<List<(Few, Few, Few)>>,
 ) {
-  bytes = image_of(names.map(name => name[..]))
+  bytes = image_of(drivers.map(name => name[..]))
   image = Image.open(bytes)
   var ranking = Ranking.new(5, 1), matches = [Match { driver: "", literals: 0, is_tied: false }; 5]
   for offers in lookups {

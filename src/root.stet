@@ -9,7 +9,7 @@
 
 must not panic
 
-import ./image { Damaged }
+import ./errors { Damaged }
 
 pub fn put_root(edit out: List<u8>, wild: u32?, children: [(u8, u32)]) {
   var offsets = [u32(0); 256]

@@ -15,8 +15,8 @@ must not panic
 import masks { bitmask_x32 }
 
 import ./chain { agrees, put_chain, put_sketch, sketch_size }
+import ./errors { Damaged, TooLarge }
 import ./haystack { Block, Haystack, block_size, padded }
-import ./image { Damaged, TooLarge }
 import ./label { padding_size }
 import ./pattern { stretch }
 

@@ -7,9 +7,9 @@ import ./chain {
   Chain, after_chain, agrees, anywhere, are_whole, fit_backward, fit_forward, is_short_at,
   is_whole_chain, max_short_size, next_segment, segment_end, sketch_size,
 }
+import ./errors { Damaged }
 import ./glob { fits, is_label, label_end, label_step, literal_step }
 import ./haystack { block_size, padded }
-import ./image { Damaged }
 import ./label { Label, after_label, find_close, is_whole_label, padding_size, tokens_at }
 import ./leaf { is_whole_tail, tail_fits }
 import ./pattern { set_open, stretch }

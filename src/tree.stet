@@ -6,7 +6,8 @@
 
 must not panic
 
-import ./image { Damaged, Image }
+import ./errors { Damaged }
+import ./image { Image }
 import ./leaf { Leaf }
 import ./node { DriverBits, Link, Node, driver_bits_for }
 

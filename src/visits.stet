@@ -5,9 +5,9 @@
 
 must not panic
 
+import ./errors { Damaged }
 import ./graph { node_of }
 import ./haystack { Haystack }
-import ./image { Damaged }
 import ./leaf { is_whole_tail, latest_start, tail_fits, tail_slot }
 import ./marks { Marks }
 import ./node { Node }

@@ -15,13 +15,14 @@ must not panic
 part proofs/walk
 
 import ./chain { Chain }
+import ./errors { Damaged }
 import ./glob { label_end, nowhere }
 import ./graph {
   Graph, Place, driver_of, has_hit, last_edge, leaf_of, node_of, plain_node_of, side_place,
   start_place, starts_of, step_place, tail_of,
 }
 import ./haystack { Buffer, Haystack, block_size, byte_of, can_copy, in_place, padded }
-import ./image { Damaged, Image }
+import ./image { Image }
 import ./intact {
   are_marked_apart, finds_only, fits_stack, has_room, is_all_readable, is_intact, is_readable,
   is_readable_leaf, plain_sides, plain_sides_rise, waiting_count,

@@ -10,7 +10,7 @@
 import ./arranger { Arranger }
 import ./demand { Demand }
 import ./draft { Draft }
-import ./image { TooLarge }
+import ./errors { TooLarge }
 import ./leaf_pool { LeafPool }
 import ./node { DriverBits, Link, Width, low_bytes, max_key_size }
 import ./pattern { set_close, set_open, stretch }

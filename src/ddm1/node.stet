@@ -15,7 +15,7 @@
 
 must not panic
 
-import ../image { Damaged }
+import ../errors { Damaged }
 
 pub const max_label_size = 255
 

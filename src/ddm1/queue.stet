@@ -3,7 +3,7 @@
 
 must not panic
 
-import ../image { Damaged }
+import ../errors { Damaged }
 
 // A node to try at a position in the identity, with the literal characters matched on the way
 // there.

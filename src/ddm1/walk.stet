@@ -10,7 +10,8 @@
 
 must not panic
 
-import ../image { Damaged, Image }
+import ../errors { Damaged }
+import ../image { Image }
 import ./node { Node }
 import ../pattern { blank, stretch }
 import ./queue { Progress, Queue, Step }

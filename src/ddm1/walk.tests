@@ -1,9 +1,9 @@
 import random
 
-import ../image { max_steps_per_byte }
+import ../header { max_steps_per_byte }
 import ../packing { Rule }
-import /tests/draw { any_text }
 import /tests/ddm1/packing as ddm1_packing { pack }
+import /tests/draw { any_text }
 
 fn rules_for(patterns: [Text]) -> List<Rule> {
   patterns.map(pattern => Rule { pattern, driver: "x" })

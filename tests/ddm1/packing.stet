@@ -1,10 +1,12 @@
 // Packs rules in DDM1, as the package used to, for the tests that those images still work.
 
-import /src/image { Format, Header, encode_names, max_steps_per_byte }
-import /src/ddm1/node { padding_size }
-import /src/pattern { set_open, tokenize }
-import /src/packing { BadRules, Rule }
 import ./tree { Entry }
+import /src/ddm1/node { padding_size }
+import /src/errors
+import /src/header { Format, Header, max_steps_per_byte }
+import /src/names { encode_names }
+import /src/packing { BadRules, Rule }
+import /src/pattern { set_open, tokenize }
 
 pub fn pack(rules: [Rule]) -> List<u8> fails BadRules {
   var names = rules.map(rule => rule.driver[..]).sorted()
@@ -13,7 +15,7 @@ pub fn pack(rules: [Rule]) -> List<u8> fails BadRules {
 
   var bytes = List.filled(Format.ddm1.header_size, u8(0))
   bytes.append(encode_names(names, Format.ddm1.header_size) else fail :too_large)
-  nodes = tree.write(entries, edit bytes) catch image.TooLarge(_) { fail :too_large }
+  nodes = tree.write(entries, edit bytes) catch errors.TooLarge(_) { fail :too_large }
   bytes.grow_by(padding_size, 0)
 
   header = Header {

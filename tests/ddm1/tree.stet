@@ -2,10 +2,10 @@
 // once. Two nodes are the same if they have the same text, children and drivers, so a tail that
 // many patterns end with is stored once.
 
-import /src/image { TooLarge }
 import ./demand { Demand }
 import ./draft { Draft }
 import /src/ddm1/node { Kind, max_label_size }
+import /src/errors { TooLarge }
 import /src/pattern { stretch }
 
 pub data Entry { tokens: List<u8>, driver: u32 }
