@@ -23,15 +23,15 @@ import ./intact {
 }
 import ./leaf { Leaf, exact_ending, open_ending, tail_slot }
 import ./node { Link, Node, Width, child_is_in_its_slot, is_key_at, key_at, low_bytes }
-import ./pattern { count_literals, count_sets, literals_in, set_open, sets_in, stretch }
+import ./pattern { count_literals, count_sets, is_literal, literals_in, sets_in, stretch }
 import ./ranking { Hit, Numbers }
 import ./room { Room }
 import ./root { Starts, starts_for }
 import ./search { after_finder, chain_offset, may_start }
 import ./spelling {
-  check, check_finder, check_forward_chain, check_label, check_literal, check_tail,
-  finder_misses_nothing, forward_chain_fits, has_at, is_forward_chain, is_literal, is_tail,
-  passes_finder, tail_fits_as_tokens,
+  are_literal, check, check_finder, check_forward_chain, check_label, check_literal, check_tail,
+  finder_misses_nothing, forward_chain_fits, has_at, is_forward_chain, is_tail, passes_finder,
+  tail_fits_as_tokens,
 }
 import ./tree { Tree }
 import ./writer { Entry, Plot }
@@ -94,7 +94,7 @@ fn Audit.check_root(self) fails Damaged {
   }
 
   for index, entry in @entries {
-    start = if entry.tokens.first() is some(byte) and byte < set_open {
+    start = if entry.tokens.first() is some(byte) and is_literal(byte) {
       @starts(byte).literal
     } else {
       wild
@@ -280,7 +280,7 @@ fn Audit.check_branches(self, number: Size, node: Node, sides: Demand) fails Dam
 
     if node.shape.slot_count > 0
         and @entries[first].tokens.get(depth) is some(token)
-        and token < set_open {
+        and is_literal(token) {
       key = read_key(@entries[first].tokens, depth, node.key_size)
       end = @check_key(number, node, key, first, sides)
       proof key_is_dealt(self, number, node, key, Part { first, end })

@@ -20,7 +20,7 @@ import ./glob { ends_in_order, label_end, nowhere, takes_enough }
 import ./haystack { Haystack, block_size, padded }
 import ./label { Label, after_label, is_whole_label, padding_size, put_label, tokens_at }
 import ./lanes
-import ./pattern { set_open }
+import ./pattern { is_literal, set_open }
 
 pub const sketch_size = 4
 pub const max_short_size = 3
@@ -28,13 +28,11 @@ pub const max_short_size = 3
 // The last byte of a sketch that every position agrees with.
 pub const anywhere: u8 = 3
 
-fn is_short(tokens: [u8]) -> Bool {
-  tokens.size <= max_short_size and tokens.all(token => token < set_open)
-}
+fn is_short(tokens: [u8]) -> Bool { tokens.size <= max_short_size and tokens.all(is_literal) }
 
 pub fn put_sketch(edit out: List<u8>, tokens: [u8]) {
   head = tokens.first_items(block_size)
-  literal_size = head.find_where(token => token >= set_open) else head.size
+  literal_size = head.find_where(token => not is_literal(token)) else head.size
   if literal_size == 0 { return out.extend([0, 0, 0, anywhere]) }
 
   probe = literal_size - 1

@@ -1,7 +1,7 @@
 // What it means for a pattern's tokens (pattern.stet) to match an identity. Only proofs use this.
 
 import ./meaning { code_point, is_in_set }
-import ./pattern { blank, set_close, set_open, stretch }
+import ./pattern { blank, is_literal, set_close, set_open, stretch }
 
 // Stands for where something ends, if it doesn't match.
 pub const nowhere = -1
@@ -38,7 +38,7 @@ pub spec fn is_set(tokens: [u8], open: Int, close: Int) -> Bool {
   0 <= open < close < tokens.size
     and tokens[open] == set_open
     and tokens[close] == set_close
-    and every inside in open + 1..close { tokens[inside] < set_open }
+    and every inside in open + 1..close { is_literal(tokens[inside]) }
 }
 
 // Where a set that starts at this index ends, and where one that ends at it starts.
@@ -84,7 +84,7 @@ pub spec fn token_end(token: u8, text: [u8], position: Int) -> Int {
 
   if position < 0 or position >= text.size { return nowhere }
   if token != blank {
-    return if text[position] == token and token < set_open { position + 1 } else { nowhere }
+    return if text[position] == token and is_literal(token) { position + 1 } else { nowhere }
   }
 
   if is_boundary(text, position) { next_boundary(text, position + 1) } else { nowhere }
@@ -138,7 +138,7 @@ pub spec fn label_end(tokens: [u8], text: [u8], position: Int) -> Int {
 // Tokens that are the same as the text's bytes take one each.
 pub proof fn same_bytes_match(tokens: [u8], count: Int, text: [u8], position: Int) {
   require 0 <= count <= tokens.size, 0 <= position, position + count <= text.size
-  require every k in 0..count { tokens[k] == text[position + k] and tokens[k] < set_open }
+  require every k in 0..count { tokens[k] == text[position + k] and is_literal(tokens[k]) }
   claim prefix_end(tokens, count, text, position) == position + count
 
   if count > 0 { same_bytes_match(tokens, count - 1, text, position) }
@@ -224,7 +224,7 @@ pub spec fn have_same_bytes(tokens: [u8], at: Int, count: Int, text: [u8], posit
 
 pub proof fn literal_step(tokens: [u8], at: Int, count: Int, text: [u8], position: Int) {
   require 0 <= at, 0 <= count, at + count <= tokens.size
-  require every index in at..at + count { tokens[index] < set_open }
+  require every index in at..at + count { is_literal(tokens[index]) }
   decreases count
   claim fits(tokens, at, text, position)
     == (have_same_bytes(tokens, at, count, text, position)

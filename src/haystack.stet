@@ -2,12 +2,15 @@
 
 must not panic
 
-import ./pattern { set_open }
+import ./pattern { is_literal, utf8_is_literal }
 
 pub const block_size = 32
 
-// UTF-8 never uses this byte, so it matches no literal.
+// What a read past the end gets. Any byte that isn't literal would do, so it doesn't matter that
+// this one is also `stretch`. Only a damaged label has that, and none can match past the end.
 pub const filler: u8 = 0xfe
+
+claim not is_literal(filler)
 
 // A read may start up to a block past the end, so with this margin none needs a check.
 pub const full_margin = 2 * block_size
@@ -19,7 +22,7 @@ pub type Block = [u8; block_size]
 
 // The identity is the first `size` bytes. A block of filler follows it, or else nothing does.
 pub type Haystack<margin> { bytes: [u8], pub readonly size: Size } where size + margin <= bytes.size
-  claim every at in 0..@size { @bytes[at] < set_open }
+  claim every at in 0..@size { is_literal(@bytes[at]) }
   claim every at in @size..min(@size + block_size, @bytes.size) { @bytes[at] == filler }
 
 // What a read at this position gets.
@@ -76,26 +79,15 @@ pub inline fn Buffer.haystack(self, identity: Str) -> Haystack<full_margin> {
   proved require @holds(identity)
   claim result.text() == identity.bytes
 
-  proof text_has_no_filler(identity.bytes)
+  proof utf8_is_literal(identity.bytes)
   Haystack { bytes: @bytes[..], size: identity.size }
 }
 
 pub inline fn in_place(identity: Str) -> Haystack<0> {
   claim result.text() == identity.bytes
 
-  proof text_has_no_filler(identity.bytes)
+  proof utf8_is_literal(identity.bytes)
   Haystack { bytes: identity, size: identity.size }
-}
-
-pub proof fn text_has_no_filler(text: [u8]) {
-  require is_utf8(text)
-  decreases text.size
-  claim every at in 0..text.size { text[at] < set_open }
-
-  if text.size > 0 {
-    spec width = utf8_width(text[0])
-    text_has_no_filler(text[width..])
-  }
 }
 
 pub inline fn Haystack.text(self) -> [u8] { @bytes[..@size] }

@@ -12,7 +12,7 @@ import ./glob {
   same_bytes_match, step_end, token_end,
 }
 import ./haystack { Haystack, padded }
-import ./pattern { blank, set_close, set_open }
+import ./pattern { blank, is_literal, set_close, set_open }
 
 // One test shows that all of a usual node's fields are inside the image, so this many bytes have to
 // follow anything that's read.
@@ -155,7 +155,7 @@ inline fn step_forward(tokens: [u8], count: Size, text: [u8], start: Size) -> (S
 
   if start >= text.size { return none }
   token = tokens[count]
-  if token < set_open {
+  if is_literal(token) {
     return if token == text[start] { (count + 1, start + 1) } else { none }
   }
 
@@ -196,7 +196,7 @@ inline fn step_back(tokens: [u8], count: Size, text: [u8], end: Size) -> (Size, 
 
   if end == 0 { return none }
   token = tokens[count - 1]
-  if token < set_open {
+  if is_literal(token) {
     return if token == text[end - 1] { (count - 1, end - 1) } else { none }
   }
 
@@ -223,7 +223,7 @@ pub fn find_close(tokens: [u8], open: Size) -> Size? {
   require open < tokens.size
   claim if result is some(close) { open < close < tokens.size }
 
-  close = open + 1 + (try tokens[open + 1..].find_where(token => token >= set_open))
+  close = open + 1 + (try tokens[open + 1..].find_where(token => not is_literal(token)))
   if tokens[open] == set_open and tokens[close] == set_close { close } else { none }
 }
 
@@ -231,7 +231,7 @@ fn find_open(tokens: [u8], close: Size) -> Size? {
   require close < tokens.size
   claim if result is some(open) { open < close }
 
-  open = try tokens[..close].find_last_where(token => token >= set_open)
+  open = try tokens[..close].find_last_where(token => not is_literal(token))
   if tokens[open] == set_open and tokens[close] == set_close { open } else { none }
 }
 

@@ -10,7 +10,7 @@ import ./name_audit { audit_names }
 import ./name_index { NameIndex }
 import ./names { encode_names }
 import ./node { driver_bits_for }
-import ./pattern { BadPattern, set_open, stretch, tokens_of, write_tokens }
+import ./pattern { BadPattern, is_literal, stretch, tokens_of, write_tokens }
 import ./promise { audit_is_enough, is_image_of }
 import ./room { Room }
 import ./root { put_root }
@@ -166,7 +166,7 @@ proof fn same_entries_are_kept(unsorted: [Entry], sorted: [Entry]) {
 
 // Patterns that are empty or start with a wildcard or a set all come under a stretch.
 fn root_byte(entry: Entry) -> u8 {
-  if entry.tokens.first() is some(byte) and byte < set_open { byte } else { stretch }
+  if entry.tokens.first() is some(byte) and is_literal(byte) { byte } else { stretch }
 }
 
 fn write_tree(entries: [Entry], edit writer: Writer, edit bytes: List<u8>) -> Subtree

@@ -17,6 +17,25 @@ pub const set_close: u8 = 0xfd
 pub const stretch: u8 = 0xfe
 pub const blank: u8 = 0xff
 
+// Whether a token is a byte of text. That includes the text inside a set.
+pub inline fn is_literal(token: u8) -> Bool { token < set_open }
+
+claim every token: u8 {
+  is_literal(token) == not [set_open, set_close, stretch, blank].has(token)
+}
+
+// So no byte of an identity can be mistaken for a wildcard or a bracket.
+pub proof fn utf8_is_literal(text: [u8]) {
+  require is_utf8(text)
+  decreases text.size
+  claim every at in 0..text.size { is_literal(text[at]) }
+
+  if text.size > 0 {
+    spec width = utf8_width(text[0])
+    utf8_is_literal(text[width..])
+  }
+}
+
 // The offset is that of the backslash, or of the set's opening bracket.
 pub type BadPattern = bad_escape(offset: Size) | bad_set(offset: Size)
 
@@ -92,7 +111,7 @@ pub fn count_literals(tokens: [u8]) -> Size {
 }
 
 inline fn starts_literal(token: u8) -> Bool {
-  (token < 0x80) | ((token >= 0xc0) & (token < set_open))
+  (token < 0x80) | ((token >= 0xc0) & is_literal(token))
 }
 
 pub spec fn sets_in(tokens: [u8]) -> Int { tokens.count(token => token == set_open) }
@@ -100,6 +119,8 @@ pub spec fn sets_in(tokens: [u8]) -> Int { tokens.count(token => token == set_op
 pub fn count_sets(tokens: [u8]) -> Size {
   claim result == sets_in(tokens)
 
+  // Most patterns have no set, and `has` takes far fewer of a `const`'s steps (test/long_list.sh).
+  if not tokens.has(set_open) { return 0 }
   tokens.count(token => token == set_open)
 }
 

@@ -12,7 +12,7 @@ import ./glob { fits, is_label, label_end, label_step, literal_step }
 import ./haystack { block_size, padded }
 import ./label { Label, after_label, find_close, is_whole_label, padding_size, tokens_at }
 import ./leaf { is_whole_tail, tail_fits }
-import ./pattern { set_open, stretch }
+import ./pattern { is_literal, set_open, stretch }
 import ./search { filter_mark, groups_for, may_start, tables_size }
 
 pub inline fn check(holds: Bool) fails Damaged {
@@ -25,17 +25,17 @@ pub fn has_at(tokens: [u8], part: [u8], at: Size) -> Bool {
   at + part.size <= tokens.size and tokens[at..at + part.size] == part
 }
 
-pub spec fn is_literal(tokens: [u8], at: Int, count: Int) -> Bool {
+pub spec fn are_literal(tokens: [u8], at: Int, count: Int) -> Bool {
   0 <= at
     and at + count <= tokens.size
-    and every index in at..at + count { tokens[index] < set_open }
+    and every index in at..at + count { is_literal(tokens[index]) }
 }
 
 pub fn check_literal(tokens: [u8], at: Size, count: Size) fails Damaged {
-  claim if succeeds { is_literal(tokens, at, count) }
+  claim if succeeds { are_literal(tokens, at, count) }
 
   check(at + count <= tokens.size)
-  for index in at..at + count { check(tokens[index] < set_open) }
+  for index in at..at + count { check(is_literal(tokens[index])) }
 }
 
 pub fn check_label(tokens: [u8]) fails Damaged {
@@ -51,7 +51,7 @@ spec fn is_sketch(image: [u8], offset: Int, tokens: [u8], at: Int) -> Bool {
   if offset < 0 or offset + sketch_size > image.size { return false }
   if image[offset + 3] == anywhere { return tokens.get(at) == set_open }
   probe = Int(image[offset + 3] % block_size)
-  is_literal(tokens, at, probe + 1)
+  are_literal(tokens, at, probe + 1)
     and image[offset] == tokens[at]
     and image[offset + 1] == tokens[at + probe / 2]
     and image[offset + 2] == tokens[at + probe]
@@ -175,7 +175,7 @@ pub spec fn passes_finder(image: [u8], finder: Int, tokens: [u8], at: Int) -> Bo
 
   if finder < 0 or finder + sketch_size > image.size { return false }
   if image[finder + 3] < filter_mark { return is_sketch(image, finder, tokens, at) }
-  is_literal(tokens, at, max(1, image[finder + 3] - filter_mark))
+  are_literal(tokens, at, max(1, image[finder + 3] - filter_mark))
     and groups_for(image, finder, 0, padded(tokens, at))
         & groups_for(image, finder, 1, padded(tokens, at + 1))
         & groups_for(image, finder, 2, padded(tokens, at + 2))

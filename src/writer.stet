@@ -13,7 +13,7 @@ import ./draft { Draft }
 import ./errors { TooLarge }
 import ./leaf_pool { LeafPool }
 import ./node { DriverBits, Link, Width, low_bytes, max_key_size }
-import ./pattern { set_close, set_open, stretch }
+import ./pattern { is_literal, set_close, set_open, stretch }
 import ./search { put_search }
 
 // A node can't have many sides. If it has more sets than this, each side is a node for some of
@@ -202,7 +202,7 @@ fn set_at(tokens: [u8], at: Size) -> [u8] {
 // Returns how many different sets the entries have at this token.
 fn count_sets_at(entries: [Entry], at: Size) -> Size {
   var count = 0, previous: [u8] = []
-  for entry in entries[entries.partition_point(each => (each.tokens.get(at) else 0) < set_open)..] {
+  for entry in entries[entries.partition_point(each => is_literal(each.tokens.get(at) else 0))..] {
     set = set_at(entry.tokens, at)
     if set.is_empty() { break }
     count += Int(set != previous)
@@ -218,7 +218,7 @@ fn key_size_for(entries: [Entry], end: Size) -> Width {
   var longest = max_key_size, previous: u64? = none, differences = u32(0)
   for entry in entries {
     next = entry.tokens[end..].first_items(longest)
-    run = next.find_where(token => token >= set_open) else next.size
+    run = next.find_where(token => not is_literal(token)) else next.size
     if run == 0 { continue }
     longest = run
 

@@ -82,7 +82,7 @@ spec fn Audit.has_start(self, index: Int, wild: u32?) -> Bool {
   opaque
 
   entry = @entries.get(index) else return false
-  start = if entry.tokens.first() is some(byte) and byte < set_open {
+  start = if entry.tokens.first() is some(byte) and is_literal(byte) {
     starts_of(@tree, byte)?.literal
   } else {
     wild
@@ -271,7 +271,7 @@ spec fn Audit.is_keyed(self, number: Int, node: Node, key: u64, part: Part) -> B
 }
 
 spec fn is_key(key: u64, tokens: [u8], at: Int, size: Width) -> Bool {
-  is_literal(tokens, at, size) and key == key_at(tokens, at, size)
+  are_literal(tokens, at, size) and key == key_at(tokens, at, size)
 }
 
 spec fn Audit.is_branch(self, number: Int, node: Node, spot: Spot, own_side: Int) -> Bool {

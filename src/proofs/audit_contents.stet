@@ -107,7 +107,7 @@ proof fn entry_is_reached(audit: Audit, index: Int, text: [u8], hit: Hit) {
   claim graph.reaches(:hit(hit))
 
   spec tokens = audit.entries[index].tokens
-  spec is_literal_first = tokens.size > 0 and tokens[0] < set_open
+  spec is_literal_first = tokens.size > 0 and is_literal(tokens[0])
   root_starts(audit, text)
   if is_literal_first { literal_step(tokens, 0, 1, text, 0) }
   if starts_of(audit.tree, padded(text, 0)) is some(starts) {

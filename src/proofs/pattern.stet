@@ -19,7 +19,7 @@ pub proof fn tokens_count_the_same(pattern: [u8]) {
 }
 
 proof fn count_the_same(pattern: [u8], at: Int, owes_stretch: Bool, tokens: [u8], index: Int) {
-  require 0 <= at, every byte in pattern { byte < set_open }
+  require 0 <= at, every byte in pattern { is_literal(byte) }
   require 0 <= index <= tokens.size, tokens[index..] == tokens_from(pattern, at, owes_stretch)
   decreases (max(0, pattern.size - at), Int(owes_stretch))
   claim literals_after(tokens, index, false) == literals_from(pattern, at)
@@ -45,7 +45,7 @@ proof fn count_the_same(pattern: [u8], at: Int, owes_stretch: Bool, tokens: [u8]
 
 // A set's tokens have its text between their two ends.
 proof fn set_tokens(pattern: [u8], at: Int, tokens: [u8], index: Int) {
-  require 0 <= at < pattern.size, pattern[at] == '[', every byte in pattern { byte < set_open }
+  require 0 <= at < pattern.size, pattern[at] == '[', every byte in pattern { is_literal(byte) }
   require 0 <= index <= tokens.size, tokens[index..] == tokens_from(pattern, at, false)
 
   spec set = pattern[at + 1..closing_bracket(pattern, at + 1)]
@@ -57,7 +57,7 @@ proof fn set_tokens(pattern: [u8], at: Int, tokens: [u8], index: Int) {
 
 proof fn set_has_no_literals(tokens: [u8], at: Int, close: Int) {
   require 0 <= at <= close < tokens.size, tokens[close] == set_close
-  require every inside in at..close { tokens[inside] < set_open }
+  require every inside in at..close { is_literal(tokens[inside]) }
   decreases close - at
   claim literals_after(tokens, at, true) == literals_after(tokens, close + 1, false)
 
@@ -100,7 +100,7 @@ proof fn mean_the_same(
   text: [u8],
   position: Int,
 ) {
-  require is_utf8(pattern), is_utf8(text), every byte in pattern { byte < set_open }
+  require is_utf8(pattern), is_utf8(text), every byte in pattern { is_literal(byte) }
   require 0 <= at <= pattern.size, 0 <= index <= tokens.size, 0 <= position <= text.size
   require tokens[index..] == tokens_from(pattern, at, owes_stretch)
   require are_aligned(pattern, at, text, position), not owes_stretch or is_boundary(pattern, at)
