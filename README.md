@@ -185,7 +185,7 @@ A node branches on up to eight bytes at once, by a perfect hash, or on a whole s
 |-|-|
 | image.stet, header.stet, names.stet, name_index.stet, tree.stet, room.stet | The header, the drivers' names, and how the formats differ |
 | root.stet, node.stet, search.stet, leaf.stet | The kinds of node, and the leaves |
-| label.stet, charset.stet, chain.stet, hashing.stet, lanes.stet | A node's text, sets and keys, and how they're matched |
+| label.stet, charset.stet, chain.stet, sketch.stet, hashing.stet, lanes.stet | A node's text, sets and keys, and how they're matched |
 | aliases.stet | Reading an alias list |
 | packing.stet, pattern.stet, writer.stet, draft.stet, arranger.stet, leaf_pool.stet, demand.stet | Making an image, and working out the scratch space that it needs |
 | audit.stet, spelling.stet | Checking that image against its rules |

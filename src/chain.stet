@@ -1,10 +1,7 @@
 // A row of segments, which are the labels between a pattern's stretches, and how they're found.
 //
 //   a chain    its size in 32 bits, and then its segments in the order that they're looked for
-//   a segment  a sketch, and then a label unless it's short, which is up to three literal bytes
-//   a sketch   three of a label's leading literal bytes: the first, the one halfway to the probe and
-//              the one at the probe. Then the probe, plus 32 if the label isn't short. A label that
-//              starts with a set has no such bytes, so its sketch is three zeros and `anywhere`
+//   a segment  a sketch (sketch.stet), and then a label unless the sketch is that of a short one
 //
 // Short segments are the usual kind. As many as possible are looked for in one block, so that the
 // processor can start on each before it knows where the last one was.
@@ -13,32 +10,13 @@ must not panic
 
 part proofs/chain
 
-import masks { bitmask_x32 }
-
 import ./errors { Damaged, TooLarge }
 import ./glob { ends_in_order, label_end, nowhere, takes_enough }
-import ./haystack { Haystack, block_size, padded }
+import ./haystack { Haystack, block_size }
 import ./label { Label, after_label, is_whole_label, padding_size, put_label, tokens_at }
 import ./lanes
-import ./pattern { is_literal, set_open }
-
-pub const sketch_size = 4
-pub const max_short_size = 3
-
-// The last byte of a sketch that every position agrees with.
-pub const anywhere: u8 = 3
-
-fn is_short(tokens: [u8]) -> Bool { tokens.size <= max_short_size and tokens.all(is_literal) }
-
-pub fn put_sketch(edit out: List<u8>, tokens: [u8]) {
-  head = tokens.first_items(block_size)
-  literal_size = head.find_where(token => not is_literal(token)) else head.size
-  if literal_size == 0 { return out.extend([0, 0, 0, anywhere]) }
-
-  probe = literal_size - 1
-  last_byte = u8(probe) + if is_short(tokens) { 0 } else { block_size }
-  out.extend([tokens[0], tokens[probe / 2], tokens[probe], last_byte])
-}
+import ./pattern { set_open }
+import ./sketch { Tag, agrees, candidates, is_short, is_short_at, put_sketch, sketch_size }
 
 pub fn put_chain(edit out: List<u8>, segments: [[u8]]) fails TooLarge {
   var bytes = List<u8>()
@@ -52,24 +30,6 @@ pub fn put_chain(edit out: List<u8>, segments: [[u8]]) fails TooLarge {
   out.extend(bytes)
 }
 
-pub type Probe = Int where 0 <= it < block_size
-
-// Whether the text agrees with the sketch at `offset`, if its label starts at this position.
-pub spec fn agrees(image: [u8], offset: Int, text: [u8], start: Int) -> Bool {
-  opaque
-
-  if offset < 0 or offset + sketch_size > image.size { return false }
-  if image[offset + 3] == anywhere { return true }
-  probe = Int(image[offset + 3] % block_size)
-  padded(text, start) == image[offset]
-    and padded(text, start + probe / 2) == image[offset + 1]
-    and padded(text, start + probe) == image[offset + 2]
-}
-
-pub spec fn is_short_at(image: [u8], offset: Int) -> Bool {
-  0 <= offset and offset + sketch_size <= image.size and image[offset + 3] < max_short_size
-}
-
 // Where the segment at `offset` ends, if it starts at this position.
 pub spec fn segment_end(image: [u8], offset: Int, text: [u8], start: Int) -> Int {
   opaque
@@ -77,7 +37,7 @@ pub spec fn segment_end(image: [u8], offset: Int, text: [u8], start: Int) -> Int
   claim result == nowhere or 0 <= start <= min(result, text.size)
 
   if start < 0 or start > text.size or not agrees(image, offset, text, start) { return nowhere }
-  if is_short_at(image, offset) { return start + image[offset + 3] + 1 }
+  if is_short_at(image, offset) { return start + Tag.at(image, offset).probe() + 1 }
   label_end(tokens_at(image, offset + sketch_size), text, start)
 }
 
@@ -161,30 +121,6 @@ pub spec fn fit_backward(
   }
 }
 
-// Returns a bit for each position of the block at `base` that agrees with the sketch at `offset`.
-pub inline fn candidates<margin>(
-  image: [u8],
-  offset: Size,
-  probe: Probe,
-  haystack: Haystack<margin>,
-  base: Size,
-) -> u32 {
-  require offset + sketch_size <= image.size, base <= haystack.size
-  proved require probe == image[offset + 3] % block_size
-  claim every lane in 0..block_size {
-    if base + lane <= haystack.size {
-      has_bit(result, lane) == agrees(image, offset, haystack.text(), base + lane)
-    }
-  }
-
-  if image[offset + 3] == anywhere { return u32.max_value() }
-  (first, middle, last) = (image[offset], image[offset + 1], image[offset + 2])
-  firsts = haystack.block(base)
-  middles = haystack.block(base + probe / 2)
-  lasts = haystack.block(base + probe)
-  bitmask_x32(k => (firsts[k] == first) & (middles[k] == middle) & (lasts[k] == last))
-}
-
 pub type Chain { pub readonly image: [u8], pub readonly start: Size, pub readonly end: Size }
   where end + padding_size <= image.size
 
@@ -221,7 +157,7 @@ pub inline fn Chain.first_end<margin>(self, haystack: Haystack<margin>, from: Si
     decreases (@end - offset, max(0, haystack.size - position))
 
     if position >= haystack.size { return none }
-    if @image[offset + 3] >= max_short_size {
+    if not Tag.at(@image, offset).is_short() {
       segment = Segment.at(@image, offset)
       found = segment.first_end(haystack, position)
       proof first_found(self, text, offset, position, found else nowhere)
@@ -231,9 +167,9 @@ pub inline fn Chain.first_end<margin>(self, haystack: Haystack<margin>, from: Si
     }
 
     var passed = 0
-    while offset < @end and @image[offset + 3] < max_short_size and passed < block_size {
-      probe = Int(@image[offset + 3])
-      starts = candidates(@image, offset, probe, haystack, position)
+    while offset < @end and Tag.at(@image, offset).is_short() and passed < block_size {
+      probe = Tag.at(@image, offset).probe()
+      starts = candidates(@image, offset, haystack, position)
       distance = lanes.distance_to_next(starts, passed) else {
         proof short_skipped(self, text, offset, position, passed, starts)
         passed = block_size
@@ -272,7 +208,7 @@ pub inline fn Chain.last_start<margin>(self, haystack: Haystack<margin>, until: 
     invariant if are_whole(@image, @start, @end) { are_whole(@image, offset, @end) }
     decreases (@end - offset, limit)
 
-    if @image[offset + 3] >= max_short_size {
+    if not Tag.at(@image, offset).is_short() {
       segment = Segment.at(@image, offset)
       if limit > haystack.size { fail Damaged {} }
       found = segment.last_start(haystack, limit)
@@ -285,14 +221,14 @@ pub inline fn Chain.last_start<margin>(self, haystack: Haystack<margin>, until: 
     base = max(0, limit - block_size)
     spec first = offset
     var left = limit - base
-    while offset < @end and @image[offset + 3] < max_short_size {
+    while offset < @end and Tag.at(@image, offset).is_short() {
       invariant offset >= first
         and 0 <= left <= limit - base
         and (offset > first or left == limit - base)
       invariant same_backward(self, text, offset, base + left, @start, until)
 
-      probe = Int(@image[offset + 3])
-      starts = candidates(@image, offset, probe, haystack, base)
+      probe = Tag.at(@image, offset).probe()
+      starts = candidates(@image, offset, haystack, base)
       fitting = lanes.below(starts, max(0, left - probe))
       if fitting == 0 {
         proof short_skipped_back(self, text, offset, base, left, starts)
@@ -327,7 +263,7 @@ inline fn Segment.at(image: [u8], offset: Size) -> Segment fails Damaged {
 inline fn Segment.candidates<margin>(self, haystack: Haystack<margin>, base: Size) -> u32 {
   require base <= haystack.size
 
-  candidates(@image, @sketch, @image[@sketch + 3] % block_size, haystack, base)
+  candidates(@image, @sketch, haystack, base)
 }
 
 // Returns the earliest end of a match that starts at this position or later.

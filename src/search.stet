@@ -7,20 +7,20 @@
 //
 // A node with no label has to try its keys at every position, and a filter rules out most of them.
 // The keys are dealt into eight groups. For each of their first few bytes, two tables give the
-// groups that have a key with this low half of a byte there, and with this high half. Before the
-// tables come three zeros, and then 64 plus the number of those bytes.
+// groups that have a key with this low half of a byte there, and with this high half. The number of
+// those bytes is the filter's depth, which is in a tag before the tables (sketch.stet).
 
 must not panic
 
 import masks { bitmask_x32 }
 
-import ./chain { agrees, put_chain, put_sketch, sketch_size }
+import ./chain { put_chain }
 import ./errors { Damaged, TooLarge }
 import ./haystack { Block, Haystack, block_size, padded }
 import ./label { padding_size }
 import ./pattern { stretch }
+import ./sketch { Tag, agrees, put_filter_tag, put_sketch, sketch_size }
 
-pub const filter_mark: u8 = 64
 const max_depth = 3
 pub const tables_size = 32
 
@@ -46,7 +46,7 @@ pub fn put_search(edit out: List<u8>, mark: u32, tokens: [u8], keys: [u64], key_
 
 fn put_filter(edit out: List<u8>, keys: [u64], key_size: Size) {
   depth = min(key_size, max_depth)
-  out.extend([0, 0, 0, filter_mark + u8(depth)])
+  put_filter_tag(edit out, u8(depth))
   for place in 0..depth {
     var tables = [u8(0); tables_size]
     for index, key in keys {
@@ -67,7 +67,7 @@ pub inline fn after_finder(image: [u8], finder: Size) -> Size {
   require finder + sketch_size <= image.size
   claim result == after_finder_at(image, finder)
 
-  finder + sketch_size + tables_size * max(0, Int(image[finder + 3]) - filter_mark)
+  finder + sketch_size + tables_size * Tag.at(image, finder).depth()
 }
 
 // Whether the finder at an offset lets its node start at this position.
@@ -75,8 +75,7 @@ pub spec fn may_start(image: [u8], finder: Int, text: [u8], start: Int) -> Bool 
   opaque
 
   if finder < 0 or finder + sketch_size > image.size { return false }
-  kind = image[finder + 3]
-  if kind < filter_mark { return agrees(image, finder, text, start) }
+  if not Tag.at(image, finder).is_filter() { return agrees(image, finder, text, start) }
   bytes = [padded(text, start), padded(text, start + 1), padded(text, start + 2)]
   groups_for(image, finder, 0, bytes[0])
       & groups_for(image, finder, 1, bytes[1])
@@ -90,12 +89,13 @@ pub spec fn groups_for(image: [u8], finder: Int, place: Int, byte: u8) -> u8 {
 
   tables = finder + sketch_size + place * tables_size
   if finder < 0 or place < 0 or tables + tables_size > image.size { return 0xff }
-  if place > 0 and place >= Int(image[finder + 3]) - filter_mark { return 0xff }
+  if place > 0 and place >= Tag.at(image, finder).depth() { return 0xff }
   image[tables + (byte & 15)] & image[tables + 16 + (byte >> 4)]
 }
 
 pub spec fn after_finder_at(image: [u8], finder: Int) -> Int {
-  finder + sketch_size + tables_size * max(0, Int(image.get(finder + 3) else 0) - filter_mark)
+  if finder < 0 or finder + sketch_size > image.size { return finder + sketch_size }
+  finder + sketch_size + tables_size * Tag.at(image, finder).depth()
 }
 
 // Returns a bit for each position of the block at `base` at which the node may start.
@@ -116,9 +116,8 @@ pub inline fn finder_candidates<margin>(
     }
   }
 
-  kind = image[finder + 3]
-  if kind < filter_mark {
-    return chain.candidates(image, finder, kind % block_size, haystack, base)
+  if not Tag.at(image, finder).is_filter() {
+    return sketch.candidates(image, finder, haystack, base)
   }
 
   firsts = groups_at(image, finder, 0, haystack, base)
@@ -147,7 +146,7 @@ inline fn groups_at<margin>(
   }
 
   var groups = [u8(0xff); block_size]
-  if place > 0 and place >= Int(image[finder + 3]) - filter_mark { return groups }
+  if place > 0 and place >= Tag.at(image, finder).depth() { return groups }
   tables = finder + sketch_size + place * tables_size
   if tables + tables_size > image.size { fail Damaged {} }
 

@@ -4,16 +4,17 @@
 part proofs/spelling
 
 import ./chain {
-  Chain, after_chain, agrees, anywhere, are_whole, fit_backward, fit_forward, is_short_at,
-  is_whole_chain, max_short_size, next_segment, segment_end, sketch_size,
+  Chain, after_chain, are_whole, fit_backward, fit_forward, is_whole_chain, next_segment,
+  segment_end,
 }
 import ./errors { Damaged }
 import ./glob { fits, is_label, label_end, label_step, literal_step }
-import ./haystack { block_size, padded }
+import ./haystack { padded }
 import ./label { Label, after_label, find_close, is_whole_label, padding_size, tokens_at }
 import ./leaf { is_whole_tail, tail_fits }
 import ./pattern { is_literal, set_open, stretch }
-import ./search { filter_mark, groups_for, may_start, tables_size }
+import ./search { groups_for, may_start, tables_size }
+import ./sketch { Tag, agrees, is_short_at, sketch_size }
 
 pub inline fn check(holds: Bool) fails Damaged {
   if not holds { fail Damaged {} }
@@ -49,8 +50,8 @@ pub fn check_label(tokens: [u8]) fails Damaged {
 
 spec fn is_sketch(image: [u8], offset: Int, tokens: [u8], at: Int) -> Bool {
   if offset < 0 or offset + sketch_size > image.size { return false }
-  if image[offset + 3] == anywhere { return tokens.get(at) == set_open }
-  probe = Int(image[offset + 3] % block_size)
+  if Tag.at(image, offset).is_anywhere() { return tokens.get(at) == set_open }
+  probe = Tag.at(image, offset).probe()
   are_literal(tokens, at, probe + 1)
     and image[offset] == tokens[at]
     and image[offset + 1] == tokens[at + probe / 2]
@@ -61,8 +62,8 @@ fn check_sketch(image: [u8], offset: Size, tokens: [u8], at: Size) fails Damaged
   claim if succeeds { is_sketch(image, offset, tokens, at) }
 
   check(offset + sketch_size <= image.size)
-  if image[offset + 3] == anywhere { return check(tokens.get(at) == set_open) }
-  probe = Int(image[offset + 3] % block_size)
+  if Tag.at(image, offset).is_anywhere() { return check(tokens.get(at) == set_open) }
+  probe = Tag.at(image, offset).probe()
   check_literal(tokens, at, probe + 1)
   check(image[offset..offset + 3] == [tokens[at], tokens[at + probe / 2], tokens[at + probe]])
 }
@@ -73,7 +74,7 @@ spec fn is_segment(image: [u8], offset: Int, tokens: [u8]) -> Bool {
   is_sketch(image, offset, tokens, 0)
     and is_label(tokens)
     and if is_short_at(image, offset) {
-      tokens.size == image[offset + 3] + 1
+      tokens.size == Tag.at(image, offset).probe() + 1
     } else {
       tokens == tokens_at(image, offset + sketch_size)
     }
@@ -91,8 +92,8 @@ fn check_segment(image: [u8], offset: Size, tokens: [u8]) -> Size fails Damaged 
 
   check_sketch(image, offset, tokens, 0)
   check_label(tokens)
-  if image[offset + 3] < max_short_size {
-    check(tokens.size == image[offset + 3] + 1)
+  if Tag.at(image, offset).is_short() {
+    check(tokens.size == Tag.at(image, offset).probe() + 1)
     return offset + sketch_size
   }
 
@@ -174,8 +175,8 @@ pub spec fn passes_finder(image: [u8], finder: Int, tokens: [u8], at: Int) -> Bo
   opaque
 
   if finder < 0 or finder + sketch_size > image.size { return false }
-  if image[finder + 3] < filter_mark { return is_sketch(image, finder, tokens, at) }
-  are_literal(tokens, at, max(1, image[finder + 3] - filter_mark))
+  if not Tag.at(image, finder).is_filter() { return is_sketch(image, finder, tokens, at) }
+  are_literal(tokens, at, max(1, Tag.at(image, finder).depth()))
     and groups_for(image, finder, 0, padded(tokens, at))
         & groups_for(image, finder, 1, padded(tokens, at + 1))
         & groups_for(image, finder, 2, padded(tokens, at + 2))
@@ -186,8 +187,8 @@ pub fn check_finder(image: [u8], finder: Size, tokens: [u8], at: Size) fails Dam
   claim if succeeds { passes_finder(image, finder, tokens, at) }
 
   check(finder + sketch_size <= image.size)
-  if image[finder + 3] < filter_mark { return check_sketch(image, finder, tokens, at) }
-  check_literal(tokens, at, max(1, image[finder + 3] - filter_mark))
+  if not Tag.at(image, finder).is_filter() { return check_sketch(image, finder, tokens, at) }
+  check_literal(tokens, at, max(1, Tag.at(image, finder).depth()))
   firsts = token_groups(image, finder, 0, tokens, at)
   seconds = token_groups(image, finder, 1, tokens, at)
   check(firsts & seconds & token_groups(image, finder, 2, tokens, at) != 0)
@@ -199,7 +200,7 @@ fn token_groups(image: [u8], finder: Size, place: u8, tokens: [u8], at: Size) ->
     result == groups_for(image, finder, place, padded(tokens, at + place))
   }
 
-  if place > 0 and place >= Int(image[finder + 3]) - filter_mark { return 0xff }
+  if place > 0 and place >= Tag.at(image, finder).depth() { return 0xff }
   tables = finder + sketch_size + Int(place) * tables_size
   check(tables + tables_size <= image.size)
   byte = tokens.get(at + place) else fail Damaged {}
