@@ -40,7 +40,6 @@ type Branch {
   entries: [Entry],
   start: Size,  // Its text is these tokens of each entry.
   end: Size,
-  is_searching: Bool,
   is_below_search: Bool,
   key_size: Width,
   sets_per_side: Size,
@@ -48,7 +47,8 @@ type Branch {
   next_entry: Size,  // The index of the first of those among all the image's entries.
   first_key: Size,   // Where its own start in the writer's lists.
   first_side: Size,
-  plot: Size,                 // That of its plain node.
+  search_plot: Size?,  // Only a searching node has this one.
+  plain_plot: Size,
   first_mark: Int,            // Its subtree's marks start with its own.
   keyed: Demand = Demand {},  // That of the children which exclude each other.
   demand: Demand,             // That of the rest.
@@ -90,33 +90,36 @@ pub fn Writer.write_subtree(
     @start_node(Group { entries: entries[first..], first, start: 0, way: :side }, none, first_mark)
   loop {
     if node.next_group() is some(group) {
-      if is_one_pattern(group) and group.way is not :set {
-        link = @write_leaf(group)
-        @adopt(edit node, group.way, link, Demand { matches: group.entries.size })
+      if group.is_one_pattern() and group.way is not :set {
+        @add_leaf(edit node, group)
       } else {
-        child = @start_node(group, node.plot, node.first_mark_for(group.way))
+        child = @start_node(group, node.plain_plot, node.first_mark_for(group.way))
         ancestors.push((replace(edit node, child), group.way))
       }
 
       continue
     }
 
-    written = @write_node(node, edit image)
+    written = @finish_node(node, edit image)
     (parent, way) = ancestors.pop() else return written
-    link = Link.to_node(written.offset, node.is_searching)
+    link = Link.to_node(written.offset, node.is_searching())
     node = copy parent
     @adopt(edit node, way, link, written.demand)
   }
 }
 
-fn is_one_pattern(group: Group) -> Bool {
-  group.entries.size == 1
-    or group.entries[0].tokens[group.start..]
-      == group.entries[group.entries.size - 1].tokens[group.start..]
+// Whether the entries differ only in their drivers.
+fn Group.is_one_pattern(self) -> Bool {
+  @entries.size == 1 or @entries[0].tokens[@start..] == @entries[@entries.size - 1].tokens[@start..]
 }
 
+// A searching node's text starts after its stretch.
+fn Group.text_start(self) -> Size { @start + Int(@way is :stretch) }
+
+fn Branch.is_searching(self) -> Bool { @search_plot is not none }
+
 // Whether a lookup may try the node at more than one position.
-fn Branch.is_repeated(self) -> Bool { @is_searching or @is_below_search }
+fn Branch.is_repeated(self) -> Bool { @is_searching() or @is_below_search }
 
 // Only one key is there at one position.
 fn Branch.is_exclusive(self, way: Way) -> Bool { way is :key(_) and not @is_repeated() }
@@ -126,21 +129,41 @@ fn Branch.first_mark_for(self, way: Way) -> Int {
   @first_mark + @demand.marks + if @is_exclusive(way) { 0 } else { @keyed.marks }
 }
 
-fn Writer.start_node(edit self, group: Group, parent: Size?, first_mark: Int) -> Branch {
+// Starts the node for a group, which holds the text that all its entries have next.
+//
+// A child of the root, or one for a set, has to be a node even if it has one pattern. That node
+// holds no more than a set, so that the rest of the pattern goes in a leaf, to be shared.
+fn Writer.start_node(edit self, group: Group, parent: Size?, first_mark: Int) -> Branch
+    fails TooLarge {
+  from group
+
+  if not group.is_one_pattern() {
+    return @new_branch(group, text_size(group), parent, first_mark)
+  }
+
+  set = set_at(group.entries[0].tokens, group.start)
+  var node = @new_branch(group, set.size, parent, first_mark)
+  if not set.is_empty() {
+    rest = node.take_group(group.entries.size, node.end, :side)
+    @add_leaf(edit node, rest)
+  }
+
+  node
+}
+
+// Takes how many tokens the node holds. Its plots are added now, to come before its children's.
+fn Writer.new_branch(
+  edit self,
+  group: Group,
+  size: Size,
+  parent: Size?,
+  first_mark: Int,
+) -> Branch {
   from group
 
   is_below_search = parent is some(number) and @plots[number].is_repeated
   is_searching = group.way is :stretch
-  start = group.start + Int(is_searching)
-
-  // A child of the root, or one for a set, may have one pattern. Its text after that set then goes
-  // in a leaf, to be shared.
-  end = if is_one_pattern(group) {
-    start + set_at(group.entries[0].tokens, start).size
-  } else {
-    start + text_size(group.entries, start, is_searching)
-  }
-
+  (start, end) = (group.text_start(), group.text_start() + size)
   plot = Plot {
     parent,
     is_searching,
@@ -150,16 +173,12 @@ fn Writer.start_node(edit self, group: Group, parent: Size?, first_mark: Int) ->
     depth: group.start,
   }
 
-  @plots.push(plot)
-  if is_searching {
-    @plots.push(Plot { ..plot, parent: @plots.size - 1, is_searching: false })
-  }
-
+  search_plot = if is_searching { @add_plot(plot) } else { none }
+  plain_plot = @add_plot(Plot { ..plot, parent: search_plot else parent, is_searching: false })
   Branch {
     entries: group.entries,
     start,
     end,
-    is_searching,
     is_below_search,
     key_size: key_size_for(group.entries, end),
     sets_per_side: count_sets_at(group.entries, end).ceil_div(max_set_sides),
@@ -167,17 +186,24 @@ fn Writer.start_node(edit self, group: Group, parent: Size?, first_mark: Int) ->
     next_entry: group.first,
     first_key: @keys.size,
     first_side: @sides.size,
-    plot: @plots.size - 1,
+    search_plot,
+    plain_plot,
     first_mark,
     demand: Demand { marks: 1 + Int(is_searching) },
   }
 }
 
+fn Writer.add_plot(edit self, plot: Plot) -> Size {
+  @plots.push(plot)
+  @plots.size - 1
+}
+
 // Returns how many of the tokens that all the entries have next belong in one node.
-fn text_size(entries: [Entry], start: Size, is_searching: Bool) -> Size {
+fn text_size(group: Group) -> Size {
+  (entries, start) = (group.entries, group.text_start())
   (first, last) = (entries[0].tokens[start..], entries[entries.size - 1].tokens[start..])
   common = without_open_set(first.common_prefix(last))
-  if not is_searching { return common.find_or_end(stretch) }
+  if group.way is not :stretch { return common.find_or_end(stretch) }
 
   // A stretch that ends a pattern leaves nothing to search for, so it goes in a leaf. And one
   // search is never for both keys and sets.
@@ -237,7 +263,6 @@ fn key_size_for(entries: [Entry], end: Size) -> Width {
 fn Branch.next_group(edit self) -> Group? {
   (first, end) = ((try @pending.first()).tokens, @end)
   (size, start, way) = match first.get(end) {
-    _ if @is_for_one_set() => (@pending.size, end, Way.side)
     none => (@count_while(tokens => tokens.size == end), end, Way.side)
     some(pattern.blank) => (@pending.size, end, Way.side)
     some(pattern.set_open) => (@count_for_set_side(), end, Way.set)
@@ -256,17 +281,15 @@ fn Branch.next_group(edit self) -> Group? {
     }
   }
 
+  @take_group(size, start, way)
+}
+
+// Takes this many of the pending entries, for the next child.
+fn Branch.take_group(edit self, size: Size, start: Size, way: Way) -> Group {
   group = Group { entries: @pending[..size], first: @next_entry, start, way }
   @next_entry += size
   @pending = @pending[size..]
   group
-}
-
-// Whether the node only holds the set that leads to one pattern's leaf.
-fn Branch.is_for_one_set(self) -> Bool {
-  @start < @end
-    and has_set_at(@entries[0].tokens, @start)
-    and @entries[0].tokens[@end..] == @entries[@entries.size - 1].tokens[@end..]
 }
 
 // Returns how many of the pending entries have the sets for the next side.
@@ -290,10 +313,11 @@ fn Branch.key_of(self, tokens: [u8]) -> u64 {
   low_bytes(tokens[@end..].load_le64_padded(), @key_size)
 }
 
-fn Writer.write_leaf(edit self, group: Group) -> Link fails TooLarge {
+fn Writer.add_leaf(edit self, edit parent: Branch, group: Group) fails TooLarge {
   first = group.entries[0]
   offset = @leaves.add(first.tokens, group.start, group.entries[1..].map(entry => entry.driver))
-  Link.to_leaf(offset, first.driver, @driver_bits)
+  link = Link.to_leaf(offset, first.driver, @driver_bits)
+  @adopt(edit parent, group.way, link, Demand { matches: group.entries.size })
 }
 
 fn Writer.adopt(edit self, edit parent: Branch, way: Way, link: Link, demand: Demand) {
@@ -311,15 +335,31 @@ fn Writer.adopt(edit self, edit parent: Branch, way: Way, link: Link, demand: De
   }
 }
 
-// Returns where the node is, and the demand of it and all that's below it.
-fn Writer.write_node(edit self, node: Branch, edit image: List<u8>) -> Subtree fails TooLarge {
+// Takes a node that has all its children. Returns where it is, and the demand of it and all that's
+// below it.
+fn Writer.finish_node(edit self, node: Branch, edit image: List<u8>) -> Subtree fails TooLarge {
+  placement = @write_node(node, edit image)
+  demand = node.total_demand(@sides[node.first_side..])
+  @complete_plots(node, placement, demand)
+
+  @keys.truncate(node.first_key)
+  @children.truncate(node.first_key)
+  @sides.truncate(node.first_side)
+  Subtree { offset: placement.offset, demand }
+}
+
+// Where a node was written. The two offsets only differ for a searching node, whose label is the
+// part of its text that's after its chain.
+data Placement { offset: u32, plain_offset: u32, label_size: Size }
+
+fn Writer.write_node(edit self, node: Branch, edit image: List<u8>) -> Placement fails TooLarge {
   offset = u32.of(image.size) else fail TooLarge {}
-  plain_mark = u32.of(node.first_mark + Int(node.is_searching)) else fail TooLarge {}
+  plain_mark = u32.of(node.first_mark + Int(node.is_searching())) else fail TooLarge {}
   text = node.entries[0].tokens[node.start..node.end]
   keys = @keys[node.first_key..]
   draft = Draft {
-    label: if node.is_searching {
-      put_search(edit image, plain_mark - 1, text, keys, node.key_size)
+    label: if node.is_searching() {
+      put_search(edit image, u32(node.first_mark), text, keys, node.key_size)
     } else {
       text
     },
@@ -332,29 +372,33 @@ fn Writer.write_node(edit self, node: Branch, edit image: List<u8>) -> Subtree f
   plain_offset = u32.of(image.size) else fail TooLarge {}
   image.put_le32(plain_mark)
   draft.write(edit @arranger, edit image)
+  Placement { offset, plain_offset, label_size: draft.label.size }
+}
 
-  var demand = node.demand.and_also(node.keyed)
-  demand.steps += draft.sides.count(link => not link.is_searching())
-  demand.searches += Int(node.is_searching)
+fn Branch.total_demand(self, sides: [Link]) -> Demand {
+  var demand = @demand.and_also(@keyed)
+  demand.steps += sides.count(link => not link.is_searching())
+  demand.searches += Int(@is_searching())
 
   // One identity can match all of many patterns that start with a stretch, but they share drivers.
-  if node.is_searching and not node.is_below_search {
+  if @is_searching() and not @is_below_search {
     var drivers = Set<u32>()
-    for entry in node.entries { drivers.add(entry.driver) }
+    for entry in @entries { drivers.add(entry.driver) }
     demand.matches = min(demand.matches, drivers.size)
   }
 
-  edit plain = @plots[node.plot]
-  plain.offset = plain_offset
-  plain.depth = node.end - draft.label.size
-  plain.demand = Demand { ..demand, marks: demand.marks - Int(node.is_searching) }
-  if node.is_searching {
-    edit search = @plots[node.plot - 1]
-    (search.offset, search.demand) = (offset, demand)
+  demand
+}
+
+// Fills in what wasn't known when the node was started.
+fn Writer.complete_plots(edit self, node: Branch, placement: Placement, demand: Demand) {
+  if node.search_plot is some(number) {
+    edit search = @plots[number]
+    (search.offset, search.demand) = (placement.offset, demand)
   }
 
-  @keys.truncate(node.first_key)
-  @children.truncate(node.first_key)
-  @sides.truncate(node.first_side)
-  Subtree { offset, demand }
+  edit plain = @plots[node.plain_plot]
+  plain.offset = placement.plain_offset
+  plain.depth = node.end - placement.label_size
+  plain.demand = Demand { ..demand, marks: demand.marks - Int(node.is_searching()) }
 }
