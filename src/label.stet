@@ -29,6 +29,16 @@ pub fn put_label(edit out: List<u8>, tokens: [u8]) fails TooLarge {
   out.extend(tokens)
 }
 
+// Whether the bytes start with what `put_label` writes for these tokens. They needn't be padded.
+pub fn starts_with_label(bytes: [u8], tokens: [u8]) -> Bool {
+  size = bytes.first() else return false
+  if size != wide_size {
+    return size == tokens.size and bytes[1..].starts_with(tokens)
+  }
+
+  bytes.size >= 5 and bytes.load_le32(1) == tokens.size and bytes[5..].starts_with(tokens)
+}
+
 pub type Label { image: [u8], start: Size, pub readonly size: Size }
   where start + size + 16 <= image.size
 

@@ -28,6 +28,13 @@ test "a label matches only its own text, on both sides of each size that's speci
   }
 }
 
+test "a written label is told from others that start alike" {
+  (size, other) = (each(0, 1, 254, 255, 256), each(0, 1, 254, 255, 256))
+  image = image_with("a".repeat(size))
+  expect starts_with_label(image, "a".repeat(other)) == (other == size)
+  expect not starts_with_label(image, "{"a".repeat(other)}b")
+}
+
 test "a blank takes one whole character" {
   image = image_with("a?b?")
   label = Label.at(image, 0)

@@ -4,7 +4,7 @@
 import ./chain { put_chain }
 import ./errors { TooLarge }
 import ./hashing { hash_bytes }
-import ./label { put_label }
+import ./label { put_label, starts_with_label }
 import ./leaf {
   borrowed_label, counts_end, exact_ending, open_ending, tail_ending, wide_counts, with_sets,
 }
@@ -14,6 +14,7 @@ pub type LeafPool {
   pub readonly bytes: List<u8> = [],
   pub readonly slot_count: u32 = 0,
   pub readonly has_sets: Bool = false,
+  candidate: List<u8> = [],  // The leaf that's being added, until it's known to be new.
 
   // The offset of the first leaf with each text, and those of the leaves that hold none. Each is
   // under the first free key from its hash on.
@@ -23,6 +24,9 @@ pub type LeafPool {
 }
 
 pub fn LeafPool.new() -> LeafPool { LeafPool {} }
+
+// A leaf that's yet to be written. Its tail already is.
+data Draft { ending: u8, literals: u32, sets: u32, label: [u8], other_drivers: [u32], tail: u32? }
 
 // Returns the offset of the leaf for a pattern's tokens from `start` on.
 pub fn LeafPool.add(edit self, tokens: [u8], start: Size, other_drivers: [u32]) -> u32
@@ -39,70 +43,82 @@ pub fn LeafPool.add(edit self, tokens: [u8], start: Size, other_drivers: [u32]) 
     open_ending
   }
 
-  offset = @next_offset()
-  @put_counts(ending, tokens, other_drivers.size)
-  label_start = @bytes.size
-  put_label(edit @bytes, label)
-  label_end = @bytes.size
-  for driver in other_drivers { @bytes.put_le32(driver) }
-  if tail is some(at) { @bytes.put_le32(at) }
-  if label.is_empty() { return @keep_once(offset) }
-
-  first = @first_with(tokens[start..], offset, label_start, label_end)
-  if first == offset or @drop_if_like(offset, first) { return first }
-
-  lender = u32(@label_of(first))
-  @bytes[offset] += borrowed_label
-  @bytes.remove_range(label_start, label_end)
-  for index, byte in lender.le_bytes() { @bytes.insert(label_start + index, byte) }
-  @keep_once(offset)
+  literals = u32.of(count_literals(tokens)) else fail TooLarge {}
+  sets = u32.of(count_sets(tokens)) else fail TooLarge {}
+  if sets > 0 { @has_sets = true }
+  @add_draft(Draft { ending, literals, sets, label, other_drivers, tail }, tokens[start..])
 }
 
-fn LeafPool.put_counts(edit self, ending: u8, tokens: [u8], other_count: Size) fails TooLarge {
-  (literals, sets) = (count_literals(tokens), count_sets(tokens))
-  if sets > 0 { @has_sets = true }
-  flags = if sets > 0 { ending + with_sets } else { ending }
-  if max(max(literals, sets), other_count) <= 255 {
-    @bytes.extend([flags, u8(literals), u8(other_count)])
-    if sets > 0 { @bytes.push(u8(sets)) }
+// Only the first leaf with some text holds its label. A later one is either that same leaf, or
+// borrows the label from it.
+fn LeafPool.add_draft(edit self, draft: Draft, text: [u8]) -> u32 fails TooLarge {
+  draft.encode(edit @candidate, lent_label: none)
+  if draft.label.is_empty() { return @keep_once() }
+
+  first = @first_with(text, draft.label) else return @keep()
+  if @has_candidate_at(first) { return first }
+
+  draft.encode(edit @candidate, lent_label: u32(@label_of(first)))
+  @keep_once()
+}
+
+// Replaces `out` with the leaf's bytes. Takes the offset of the label that it borrows, if any.
+fn Draft.encode(self, edit out: List<u8>, lent_label: u32?) fails TooLarge {
+  out.clear()
+  @put_counts(edit out, is_borrowed: lent_label is not none)
+  if lent_label is some(offset) { out.put_le32(offset) } else { put_label(edit out, @label) }
+  for driver in @other_drivers { out.put_le32(driver) }
+  if @tail is some(offset) { out.put_le32(offset) }
+}
+
+fn Draft.put_counts(self, edit out: List<u8>, is_borrowed: Bool) {
+  var flags = @ending
+  if is_borrowed { flags += borrowed_label }
+  if @sets > 0 { flags += with_sets }
+
+  other_count = u32(@other_drivers.size)
+  if max(max(@literals, @sets), other_count) <= 255 {
+    out.extend([flags, u8(@literals), u8(other_count)])
+    if @sets > 0 { out.push(u8(@sets)) }
   } else {
-    @bytes.push(flags + wide_counts)
-    @bytes.put_le32(u32.of(literals) else fail TooLarge {})
-    @bytes.put_le32(u32(other_count))
-    if sets > 0 { @bytes.put_le32(u32.of(sets) else fail TooLarge {}) }
+    out.push(flags + wide_counts)
+    out.put_le32(@literals)
+    out.put_le32(other_count)
+    if @sets > 0 { out.put_le32(@sets) }
   }
 }
 
 fn LeafPool.label_of(self, leaf: u32) -> Size { Int(leaf) + counts_end(@bytes[leaf]) }
 
-// Takes the leaf that was just written, and where its label is. Returns the first leaf that has the
-// same text, which may be that one.
-fn LeafPool.first_with(edit self, text: [u8], offset: u32, start: Size, end: Size) -> u32 {
+// Returns the first leaf that has this text. If there's none, the next one that's kept will be it.
+fn LeafPool.first_with(edit self, text: [u8], label: [u8]) -> u32? fails TooLarge {
+  offset = @next_offset()
   var key = hash_bytes(text)
   loop {
     known = copy @texts.get_or_insert(key, offset)
-    if known == offset or @bytes[@label_of(known)..].starts_with(@bytes[start..end]) {
-      return known
-    }
-
+    if known == offset { return none }
+    if starts_with_label(@bytes[@label_of(known)..], label) { return known }
     key +%= 1
   }
 }
 
-// Drops the leaf that was just written, if an earlier one is like it.
-fn LeafPool.drop_if_like(edit self, offset: u32, earlier: u32) -> Bool {
-  is_like = @bytes[earlier..offset].starts_with(@bytes[offset..])
-  if is_like { @bytes.truncate(offset) }
-  is_like
+fn LeafPool.has_candidate_at(self, offset: u32) -> Bool { @bytes[offset..].starts_with(@candidate) }
+
+// Adds the candidate, and returns its offset.
+fn LeafPool.keep(edit self) -> u32 fails TooLarge {
+  offset = @next_offset()
+  @bytes.extend(@candidate)
+  offset
 }
 
-// Takes the offset of the leaf that was just written. If there's an earlier one like it, this drops
-// the new one and returns the other's offset.
-fn LeafPool.keep_once(edit self, offset: u32) -> u32 {
-  var key = hash_bytes(@bytes[offset..])
+// The same, unless an earlier leaf is like it, whose offset is then returned.
+fn LeafPool.keep_once(edit self) -> u32 fails TooLarge {
+  offset = @next_offset()
+  var key = hash_bytes(@candidate)
   loop {
     known = copy @leaves.get_or_insert(key, offset)
-    if known == offset or @drop_if_like(offset, known) { return known }
+    if known == offset { return @keep() }
+    if @has_candidate_at(known) { return known }
     key +%= 1
   }
 }

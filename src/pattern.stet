@@ -205,8 +205,9 @@ fn read_set(pattern: [u8], open: Size) -> Size fails BadPattern {
   close
 }
 
-// Does what tokenize does without allocating, and returns the number of tokens. In nearly all
-// patterns, each byte is one token.
+// Does what tokenize does into `out`, and returns the number of tokens. Most patterns have no set,
+// escape, `**` or `*?`, so their bytes are turned into tokens directly, without allocating. The
+// rest go through tokenize, which allocates.
 pub fn write_tokens(pattern: Str, edit out: [u8]) -> Size fails BadPattern {
   require out.size == pattern.size
   claim if succeeds {
