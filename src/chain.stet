@@ -16,7 +16,7 @@ import ./haystack { Haystack, block_size }
 import ./label { Label, after_label, is_whole_label, padding_size, put_label, tokens_at }
 import ./lanes
 import ./pattern { set_open }
-import ./sketch { Tag, agrees, candidates, is_short, is_short_at, put_sketch, sketch_size }
+import ./sketch { Tag, agrees, candidates, is_short, is_short_at, put_sketch, sketch_size, tag_at }
 
 pub fn put_chain(edit out: List<u8>, segments: [[u8]]) fails TooLarge {
   var bytes = List<u8>()
@@ -37,7 +37,7 @@ pub spec fn segment_end(image: [u8], offset: Int, text: [u8], start: Int) -> Int
   claim result == nowhere or 0 <= start <= min(result, text.size)
 
   if start < 0 or start > text.size or not agrees(image, offset, text, start) { return nowhere }
-  if is_short_at(image, offset) { return start + Tag.at(image, offset).probe() + 1 }
+  if is_short_at(image, offset) { return start + tag_at(image, offset).probe() + 1 }
   label_end(tokens_at(image, offset + sketch_size), text, start)
 }
 

@@ -19,7 +19,7 @@ import ./errors { Damaged, TooLarge }
 import ./haystack { Block, Haystack, block_size, padded }
 import ./label { padding_size }
 import ./pattern { stretch }
-import ./sketch { Tag, agrees, put_filter_tag, put_sketch, sketch_size }
+import ./sketch { Tag, agrees, put_filter_tag, put_sketch, sketch_size, tag_at }
 
 const max_depth = 3
 pub const tables_size = 32
@@ -75,7 +75,7 @@ pub spec fn may_start(image: [u8], finder: Int, text: [u8], start: Int) -> Bool 
   opaque
 
   if finder < 0 or finder + sketch_size > image.size { return false }
-  if not Tag.at(image, finder).is_filter() { return agrees(image, finder, text, start) }
+  if not tag_at(image, finder).is_filter() { return agrees(image, finder, text, start) }
   bytes = [padded(text, start), padded(text, start + 1), padded(text, start + 2)]
   groups_for(image, finder, 0, bytes[0])
       & groups_for(image, finder, 1, bytes[1])
@@ -89,13 +89,12 @@ pub spec fn groups_for(image: [u8], finder: Int, place: Int, byte: u8) -> u8 {
 
   tables = finder + sketch_size + place * tables_size
   if finder < 0 or place < 0 or tables + tables_size > image.size { return 0xff }
-  if place > 0 and place >= Tag.at(image, finder).depth() { return 0xff }
+  if place > 0 and place >= tag_at(image, finder).depth() { return 0xff }
   image[tables + (byte & 15)] & image[tables + 16 + (byte >> 4)]
 }
 
 pub spec fn after_finder_at(image: [u8], finder: Int) -> Int {
-  if finder < 0 or finder + sketch_size > image.size { return finder + sketch_size }
-  finder + sketch_size + tables_size * Tag.at(image, finder).depth()
+  finder + sketch_size + tables_size * tag_at(image, finder).depth()
 }
 
 // Returns a bit for each position of the block at `base` at which the node may start.

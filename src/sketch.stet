@@ -30,11 +30,15 @@ pub data Tag { byte: u8 }
 pub type Probe = Int where 0 <= it < block_size
 
 // Takes the offset of a sketch or a filter.
-pub inline fn Tag.at(image: [u8], offset: Int) -> Tag {
-  require 0 <= offset, offset + sketch_size <= image.size
+pub inline fn Tag.at(image: [u8], offset: Size) -> Tag {
+  require offset + sketch_size <= image.size
 
   Tag { byte: image[offset + 3] }
 }
+
+// The same, for specs. A proof's list may be longer than ordinary code allows, so a spec that
+// called `Tag.at` would stop an importer's release (test/callers.sh).
+pub spec fn tag_at(image: [u8], offset: Int) -> Tag { Tag { byte: image.get(offset + 3) else 0 } }
 
 pub inline fn Tag.is_short(self) -> Bool { @byte < max_short_size }
 pub inline fn Tag.is_anywhere(self) -> Bool { @byte == anywhere_byte }
@@ -75,15 +79,15 @@ pub spec fn agrees(image: [u8], offset: Int, text: [u8], start: Int) -> Bool {
   opaque
 
   if offset < 0 or offset + sketch_size > image.size { return false }
-  if Tag.at(image, offset).is_anywhere() { return true }
-  probe = Tag.at(image, offset).probe()
+  if tag_at(image, offset).is_anywhere() { return true }
+  probe = tag_at(image, offset).probe()
   padded(text, start) == image[offset]
     and padded(text, start + probe / 2) == image[offset + 1]
     and padded(text, start + probe) == image[offset + 2]
 }
 
 pub spec fn is_short_at(image: [u8], offset: Int) -> Bool {
-  0 <= offset and offset + sketch_size <= image.size and Tag.at(image, offset).is_short()
+  0 <= offset and offset + sketch_size <= image.size and tag_at(image, offset).is_short()
 }
 
 // Returns a bit for each position of the block at `base` that agrees with the sketch at `offset`.

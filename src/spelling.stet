@@ -14,7 +14,7 @@ import ./label { Label, after_label, find_close, is_whole_label, padding_size, t
 import ./leaf { is_whole_tail, tail_fits }
 import ./pattern { is_literal, set_open, stretch }
 import ./search { groups_for, may_start, tables_size }
-import ./sketch { Tag, agrees, is_short_at, sketch_size }
+import ./sketch { Tag, agrees, is_short_at, sketch_size, tag_at }
 
 pub inline fn check(holds: Bool) fails Damaged {
   if not holds { fail Damaged {} }
@@ -50,8 +50,8 @@ pub fn check_label(tokens: [u8]) fails Damaged {
 
 spec fn is_sketch(image: [u8], offset: Int, tokens: [u8], at: Int) -> Bool {
   if offset < 0 or offset + sketch_size > image.size { return false }
-  if Tag.at(image, offset).is_anywhere() { return tokens.get(at) == set_open }
-  probe = Tag.at(image, offset).probe()
+  if tag_at(image, offset).is_anywhere() { return tokens.get(at) == set_open }
+  probe = tag_at(image, offset).probe()
   are_literal(tokens, at, probe + 1)
     and image[offset] == tokens[at]
     and image[offset + 1] == tokens[at + probe / 2]
@@ -74,7 +74,7 @@ spec fn is_segment(image: [u8], offset: Int, tokens: [u8]) -> Bool {
   is_sketch(image, offset, tokens, 0)
     and is_label(tokens)
     and if is_short_at(image, offset) {
-      tokens.size == Tag.at(image, offset).probe() + 1
+      tokens.size == tag_at(image, offset).probe() + 1
     } else {
       tokens == tokens_at(image, offset + sketch_size)
     }
@@ -175,8 +175,8 @@ pub spec fn passes_finder(image: [u8], finder: Int, tokens: [u8], at: Int) -> Bo
   opaque
 
   if finder < 0 or finder + sketch_size > image.size { return false }
-  if not Tag.at(image, finder).is_filter() { return is_sketch(image, finder, tokens, at) }
-  are_literal(tokens, at, max(1, Tag.at(image, finder).depth()))
+  if not tag_at(image, finder).is_filter() { return is_sketch(image, finder, tokens, at) }
+  are_literal(tokens, at, max(1, tag_at(image, finder).depth()))
     and groups_for(image, finder, 0, padded(tokens, at))
         & groups_for(image, finder, 1, padded(tokens, at + 1))
         & groups_for(image, finder, 2, padded(tokens, at + 2))

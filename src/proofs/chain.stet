@@ -189,7 +189,7 @@ proof fn short_found(
     chain,
     text,
     offset + sketch_size,
-    base + first + Tag.at(chain.image, offset).probe() + 1,
+    base + first + tag_at(chain.image, offset).probe() + 1,
     offset,
     base + passed,
   )
@@ -215,9 +215,9 @@ proof fn short_skipped_back(
 
   require offset < chain.end, is_short_at(image, offset), 0 <= base, 0 <= left <= block_size
   require are_candidates(starts, image, offset, text, base)
-  require every lane in 0..left - Tag.at(image, offset).probe() { not has_bit(starts, lane) }
+  require every lane in 0..left - tag_at(image, offset).probe() { not has_bit(starts, lane) }
 
-  spec limit = if base == 0 { nowhere } else { base + min(left, Tag.at(image, offset).probe()) }
+  spec limit = if base == 0 { nowhere } else { base + min(left, tag_at(image, offset).probe()) }
   claim same_backward(chain, text, offset, limit, offset, base + left)
 }
 
@@ -238,8 +238,8 @@ proof fn short_found_back(
     left <= block_size,
     base + left <= text.size
   require are_candidates(starts, image, offset, text, base)
-  require 0 <= last < left - Tag.at(image, offset).probe(), has_bit(starts, last)
-  require every lane in last + 1..left - Tag.at(image, offset).probe() { not has_bit(starts, lane) }
+  require 0 <= last < left - tag_at(image, offset).probe(), has_bit(starts, last)
+  require every lane in last + 1..left - tag_at(image, offset).probe() { not has_bit(starts, lane) }
 
   claim same_backward(chain, text, offset + sketch_size, base + last, offset, base + left)
 }

@@ -32,8 +32,8 @@ proof fn sketch_agrees(image: [u8], offset: Int, tokens: [u8], at: Int, text: [u
     start < text.size and agrees(image, offset, text, start)
   }
 
-  if not Tag.at(image, offset).is_anywhere() {
-    literal_step(tokens, at, Tag.at(image, offset).probe() + 1, text, start)
+  if not tag_at(image, offset).is_anywhere() {
+    literal_step(tokens, at, tag_at(image, offset).probe() + 1, text, start)
   }
 }
 
@@ -228,5 +228,5 @@ pub proof fn finder_misses_nothing(
   require passes_finder(image, finder, tokens, at), fits(tokens, at, text, start)
   claim start < text.size and may_start(image, finder, text, start)
 
-  if not Tag.at(image, finder).is_filter() { sketch_agrees(image, finder, tokens, at, text, start) }
+  if not tag_at(image, finder).is_filter() { sketch_agrees(image, finder, tokens, at, text, start) }
 }
