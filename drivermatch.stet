@@ -134,7 +134,7 @@ pub fn Matcher.lookup_device(edit self, identities: [Str]) -> edit [Match] fails
 // Returns the number of matches. The claims are here because a lookup returns a place.
 //
 // A caller that says `must not panic` can't use the longer proofs. So each bound that a guard needs
-// is a claim of its own, and the code tests the few that are hard to prove (test/callers.sh).
+// is a claim of its own, here and in the functions that this calls (test/callers.sh).
 fn Matcher.fill_matches(edit self, identities: [Str]) -> Size fails Damaged {
   claim never allocates
   claim never panics

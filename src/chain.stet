@@ -210,7 +210,11 @@ pub inline fn Chain.last_start<margin>(self, haystack: Haystack<margin>, until: 
 
     if not Tag.at(@image, offset).is_short() {
       segment = Segment.at(@image, offset)
+
+      // The limit only falls, so this never fails. But a caller that says `must not panic` can't
+      // use that proof, and wouldn't be released without the test (test/callers.sh).
       if limit > haystack.size { fail Damaged {} }
+
       found = segment.last_start(haystack, limit)
       proof last_found(self, text, offset, limit, found else nowhere)
       limit = try found

@@ -63,7 +63,11 @@ pub inline fn Marks.get(self, slot: u32) -> Mark? fails Damaged {
   claim if succeeds { @at(slot) == (result else -1) }
 
   stamp = @slots.get(slot) else fail Damaged {}
-  if stamp < @clock { none } else { Mark.of(stamp - @clock) else fail Damaged {} }
+  if stamp < @clock { return none }
+
+  // The claim on Marks shows that this never fails. But a caller that says `must not panic` can't
+  // use that proof, and wouldn't be released without the test (test/callers.sh).
+  Mark.of(stamp - @clock) else fail Damaged {}
 }
 
 // A mark can only rise.

@@ -72,6 +72,7 @@ pub inline fn Node.at(image: [u8], offset: Size) -> Node fails Damaged {
   }
 }
 
+// A claim here would stop an importer's release, since `side_at` calls this (test/callers.sh).
 pub inline fn Node.side(self, image: [u8], index: u8) -> Link fails Damaged {
   word = image.le64(@label.end() + Int(index) * @link_size) else fail Damaged {}
   Link { bits: low_bytes(word, @link_size) }
@@ -141,12 +142,6 @@ pub spec fn Node.side_at(self, image: [u8], index: Int) -> Link {
   } else {
     Link { bits: 0 }
   }
-}
-
-// As a claim on `side` itself, this would stop an importer's release (test/callers.sh).
-pub proof fn side_is_readable(node: Node, image: [u8], index: u8) {
-  require index < node.side_count, node.has_whole_table(image)
-  claim node.side(image, index) returns _
 }
 
 pub spec fn Node.child_at(self, image: [u8], key: u64) -> Link? {

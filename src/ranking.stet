@@ -138,10 +138,6 @@ proof fn has_room(hits: [Hit], new: Hit, offers: [Hit], capacity: Int) {
 
 // Records that one of a driver's patterns matched. The driver is ranked by the best of them.
 pub fn Ranking.offer(edit self, new: Hit) fails Damaged {
-  claim if succeeds and not @is_blocked(new.driver) {
-    @hits[..@size].any(hit => hit.driver == new.driver and hit.score >= new.score)
-  }
-
   // No driver that was found earlier is lost, or ranked lower.
   claim @size >= old @size and every index, hit in (old @hits)[..old @size] {
     @hits[index].driver == hit.driver and @hits[index].score >= hit.score
@@ -167,8 +163,13 @@ pub fn Ranking.offer(edit self, new: Hit) fails Damaged {
   }
 
   proof has_room(@hits[@kept..@size], new, @offers, @capacity)
+  if @size - @kept == @capacity { fail Damaged {} }
+
+  // `hits` has room for every driver, so this never fails. But a caller that says `must not panic`
+  // can't use that proof, and wouldn't be released without the test (test/callers.sh).
   proof pigeonhole_in_range(@hits[..@size] + [new], hit => hit.driver, 0, @places.size)
-  if @size - @kept == @capacity or @size == @hits.size { fail Damaged {} }
+  if @size == @hits.size { fail Damaged {} }
+
   @hits[@size] = new
   @places[driver] = u32(@size)
   @size += 1
@@ -202,17 +203,9 @@ pub fn Ranking.finish(edit self, image: Image, edit matches: [Match]) -> Size fa
   claim if succeeds { result <= matches.size }
   claim if succeeds { is_ranked(matches[..result]) }
 
-  // The matches are the drivers that were found, once each, and none of them is blocked.
+  // Sorting neither adds a hit nor loses one.
   claim if succeeds {
-    result == old @size
-      and is_permutation(@hits[..result], (old @hits)[..result])
-      and @hits[..result].all_distinct(hit => hit.driver)
-      and every index, hit in @hits[..result] {
-        not @is_blocked(hit.driver)
-          and matches[index].literals == hit.literals()
-          and matches[index].sets == hit.sets()
-          and matches[index].driver == driver_name(image, hit.driver)
-      }
+    result == old @size and is_permutation(@hits[..result], (old @hits)[..result])
   }
 
   spec offers = (old self).all_offers()

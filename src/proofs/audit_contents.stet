@@ -221,10 +221,10 @@ proof fn leaf_fits_as_tokens(
     spec (tokens, label) = (audit.entries[part.first].tokens, leaf.label.tokens())
     spec (end, after) = (label_end(label, text, position), depth + label.size)
     label_step(tokens, depth, label, text, position)
-    if leaf.ending == exact_ending {} else if leaf.ending == open_ending {
+    if leaf.ending == open_ending {
       prove tokens[after] == tokens[after..][0]
       unfold fits(tokens, after + 1, text, text.size)
-    } else if end != nowhere {
+    } else if leaf.ending != exact_ending and end != nowhere {
       spec tail = audit.tails[audit.tree.slot_at(tail_of(audit.tree, link))]
       tail_fits_as_tokens(audit.tree.bytes, tail.offset, tail.tokens, text, end)
       same_rest_fits(tokens, after, tail.tokens, 0, text, end)

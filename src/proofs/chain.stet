@@ -143,7 +143,7 @@ proof fn first_found(chain: Chain, text: [u8], offset: Int, from: Int, found: In
 
   claim same_forward(chain, text, next, found, offset, from)
 
-  if found == nowhere {} else {
+  if found != nowhere {
     prove every start in from..text.size + 1 {
       if segment_end(chain.image, offset, text, start) == found
           and has_no_match(chain.image, offset, text, from, start) {

@@ -53,7 +53,7 @@ proof fn segment_step(
     == fits(tokens, at + segment.size, text, segment_end(image, offset, text, start))
 
   sketch_agrees(image, offset, tokens, at, text, start)
-  if is_short_at(image, offset) {} else { label_step(tokens, at, segment, text, start) }
+  if not is_short_at(image, offset) { label_step(tokens, at, segment, text, start) }
 }
 
 // Takes a pattern that has the chain's tokens at `base`.
@@ -110,7 +110,7 @@ proof fn forward_fits(
   claim fits(tokens, base + at, text, from)
     == fits_after_chain(image, offset, end, tokens, rest, text, from)
 
-  if offset >= end {} else {
+  if offset < end {
     spec later = next_segment(image, offset)
     prove every start in 0..text.size + 1 {
       fits(tokens, base + at + 1, text, start) == fits_after_chain(
@@ -195,7 +195,7 @@ proof fn backward_fits(
   decreases max(0, end - offset)
   claim fits(tokens, 0, text, from) == fits_before(image, offset, end, tokens, at + 1, text, from)
 
-  if offset >= end {} else {
+  if offset < end {
     spec later = next_segment(image, offset)
 
     prove every next in 0..at {
