@@ -11,16 +11,12 @@ write_aliases() {
 }
 
 new_caller constant
-write_aliases 51000
-cat >src/main.stet <<END
-import local/drivermatch
-
-$(readme_block 'embed "modules.alias"')
-
-fn main() { Console.print("{image.starts_with("DDM")}") }
-END
+write_aliases 53000
+readme_block '# Each line is' >>src/modules.alias
+readme_block 'embed "modules.alias"' >src/main.stet
 stet build
-echo true | expect_output tmp/main
+readme_block 'camera: quirk' >"$callers/shown"
+expect_output tmp/main <"$callers/shown"
 
 new_caller saved
 write_aliases 100000
